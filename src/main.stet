@@ -1,0 +1,3 @@
+must be proved
+
+fn main() {}
