@@ -1,0 +1,36 @@
+// The form in which phrases and slips are compared, so that case and spacing don't matter.
+
+import unicode
+
+// `offsets[i]` is where the character at `text[i]` starts in the original. There's one more offset
+// for the end.
+pub data Folded { text: Text, offsets: List<Size> }
+
+// Folds case, and turns a hyphen or a run of whitespace into one space. A blank line becomes a line
+// break, which no phrase holds, so a phrase can wrap but can't join two paragraphs.
+pub fn fold(original: Str) -> Folded {
+  var text = "", offsets = List<Size>(), rest = original
+  loop {
+    offset = original.size - rest.size
+    (space, after) = unicode.split_prefix_where(rest, char => char.is_space())
+    if space.is_empty() {
+      text.push_char(fold_char(rest.next_char() else break))
+    } else {
+      text.push(if space.count("\n") > 1 { '\n' } else { ' ' })
+      rest = after
+    }
+
+    offsets.grow_to(text.size, offset)
+  }
+
+  offsets.push(original.size)
+  Folded { text, offsets }
+}
+
+fn fold_char(char: Char) -> Char {
+  match char {
+    '-' | '\u{2010}' | '\u{2011}' => ' '
+    '’' => '\''
+    else => unicode.fold_char(char)
+  }
+}
