@@ -1,0 +1,78 @@
+fn found(slip: Str, list: Str = phrases.built_in_list) -> List<Text> {
+  find_mentions(slip, phrases.parse(list)).map(mention => {
+    place = mention.position
+    "{place.line}:{place.column} {slip[mention.start..mention.end]} = {kind(mention.meaning)}"
+  })
+}
+
+fn kind(meaning: Meaning) -> Str {
+  match meaning {
+    :term(term) => term.name
+    :layer => "layer"
+    :ignore => "ignore"
+  }
+}
+
+test "an annual aggregate limit isn't a limit" {
+  expect found("Annual Aggregate Limit: 10m\nLimit: 5m")
+    == ["1:1 Annual Aggregate Limit = aggregate", "2:1 Limit = limit"]
+  expect found("annual\n  aggregate limit") == ["1:1 annual\n  aggregate limit = aggregate"]
+  expect found("Sub-limit 1m") == ["1:1 Sub-limit = ignore"]
+}
+
+test "a phrase doesn't run over a blank line or into a bullet" {
+  expect found("aggregate\n\nlimit") == ["1:1 aggregate = aggregate", "3:1 limit = limit"]
+  expect found("- aggregate\n- limit") == ["1:3 aggregate = aggregate", "2:3 limit = limit"]
+}
+
+test "only whole words match" {
+  expect found("unlimited, delimit, limité, players").is_empty()
+  expect found("5m xs5m") == ["1:4 xs = attachment"]
+  expect found("excess offered") == ["1:1 excess = attachment"]
+  expect found("part 12", "layer: part 1").is_empty()
+}
+
+test "the longest phrase wins, wherever it starts and however it's spaced" {
+  list = "limit: net cover\naggregate: cover per year"
+  expect found("net          cover per year", list) == ["1:14 cover per year = aggregate"]
+}
+
+test "lengths and columns count characters" {
+  expect found("€€ ÉÉÉ a bcde", "limit: ééé a\naggregate: a bcde") == ["1:8 a bcde = aggregate"]
+}
+
+expect found("limit", "").is_empty()
+expect found("").is_empty()
+
+// With so few words, phrases often overlap.
+type Word = a | bb | ccc
+type Wording = List<Word> where 1 <= it.size <= 3
+
+fn spelled(words: [Word]) -> Text { words.map(word => word.name).join(" ") }
+
+// Takes the longest and then earliest match that overlaps none taken so far, until there's none.
+fn model(slip: Str, wordings: [Text]) -> List<(Size, Size)> {
+  padded = " {slip} "
+  var taken = List<(Size, Size)>()
+  for size in reverse 1..slip.size + 1 {
+    for start in 0..=slip.size - size {
+      end = start + size
+      is_phrase = wordings.any(wording => padded[start..end + 2] == " {wording} ")
+      if is_phrase and taken.all(((from, to)) => to <= start or end <= from) {
+        taken.push((start, end))
+      }
+    }
+  }
+
+  taken.sorted()
+}
+
+type Prose = List<Word> where it.size <= 20
+
+test "the search agrees with a plain one" (words: Prose, listed: List<Wording>) {
+  slip = spelled(words)
+  wordings = listed.map(wording => spelled(wording))
+  list = phrases.parse(wordings.map(wording => "limit: {wording}").join("\n"))
+  expect find_mentions(slip, list).map(mention => (mention.start, mention.end))
+    == model(slip, wordings)
+}
