@@ -1,4 +1,61 @@
-// Amounts of money.
+// Amounts of money, and their currencies.
+
+import messages
 
 // A whole number of a currency's minor units, such as cents.
 pub type Amount = Int where it >= 0
+
+// A code of ISO 4217.
+pub type Currency { pub readonly code: Text }
+
+const codes = """
+  AED AFN ALL AMD ANG AOA ARS AUD AWG AZN BAM BBD BDT BGN BHD BIF BMD BND BOB BRL BSD BTN BWP BYN
+  BZD CAD CDF CHF CLF CLP CNY COP CRC CUP CVE CZK DJF DKK DOP DZD EGP ERN ETB EUR FJD FKP GBP GEL
+  GHS GIP GMD GNF GTQ GYD HKD HNL HTG HUF IDR ILS INR IQD IRR ISK JMD JOD JPY KES KGS KHR KMF KPW
+  KRW KWD KYD KZT LAK LBP LKR LRD LSL LYD MAD MDL MGA MKD MMK MNT MOP MRU MUR MVR MWK MXN MYR MZN
+  NAD NGN NIO NOK NPR NZD OMR PAB PEN PGK PHP PKR PLN PYG QAR RON RSD RUB RWF SAR SBD SCR SDG SEK
+  SGD SHP SLE SOS SRD SSP STN SVC SYP SZL THB TJS TMT TND TOP TRY TTD TWD TZS UAH UGX USD UYU UZS
+  VES VND VUV WST XAF XCD XCG XOF XPF YER ZAR ZMW ZWG
+  """
+
+const known_codes: Set<Text> = Set.of(codes.words().map(code => "{code}"))
+
+pub fn Currency.of(code: Str) -> Currency? {
+  if known_codes.has(code) { Currency { code } } else { none }
+}
+
+// How many decimal places the minor unit is. A slip that names no currency is read in hundredths.
+fn decimal_places(currency: Currency?) -> Size {
+  known = currency else return 2
+  (_, fraction) = messages.Money.minor(1, known.code).amount.cut('.')
+  fraction?.size else 0
+}
+
+// A number as it's written: "2.5m" has the digits "2" and "5", and a `power` of ten of 6.
+pub data Figure { whole: Text, fraction: Text = "", power: u8 = 0 }
+  where is_digits(whole) and is_digits(fraction) and whole.size > 0
+
+fn is_digits(text: Str) -> Bool { text.bytes.all(byte => byte.is_digit()) }
+
+pub type Inexact = too_precise | too_large
+
+// Works on the digits, so that nothing can be rounded.
+pub fn Figure.minor_units(self, currency: Currency?) -> Amount {
+  places = decimal_places(currency) + @power
+
+  // Spare zeros only go from a scaled figure, since "EUR 5.000" may well mean five thousand.
+  var fraction = @fraction[..]
+  while @power > 0 and fraction.ends_with("0") { fraction = fraction[..fraction.size - 1] }
+  if fraction.size > places { fail Inexact.too_precise }
+
+  (@whole + fraction.pad_end(places, '0')).parse_digits(10) else fail Inexact.too_large
+}
+
+// As in "USD 5,000,000" or "USD 0.01".
+pub fn show(amount: Amount, currency: Currency?) -> Text {
+  places = decimal_places(currency)
+  unit = Int(10).pow(places)
+  var number = (amount / unit).with_commas()
+  if amount % unit != 0 { number.add(".{(amount % unit).zero_pad(places)}") }
+  if currency is some(known) { "{known.code} {number}" } else { number }
+}
