@@ -35,6 +35,11 @@ fn decimal_places(currency: Currency?) -> Size {
 pub data Figure { whole: Text, fraction: Text = "", power: u8 = 0 }
   where is_digits(whole) and is_digits(fraction) and whole.size > 0
 
+pub fn Figure.of(whole: Str, fraction: Str, power: u8) -> Figure? {
+  if whole.is_empty() or not is_digits(whole) or not is_digits(fraction) { return none }
+  Figure { whole, fraction, power }
+}
+
 fn is_digits(text: Str) -> Bool { text.bytes.all(byte => byte.is_digit()) }
 
 pub type Inexact = too_precise | too_large

@@ -1,0 +1,199 @@
+// Reads an amount as a slip writes it, such as "USD 5,000,000", "£2.5m" or "10 million euros".
+// Where a figure could be read in two ways, it's called malformed and isn't guessed at.
+
+import unicode
+import ./money { Currency, Figure }
+import ./words {
+  after_phrase, after_spaces, after_wrap, first_word, starts_with_digit, take_digits, take_letters,
+}
+
+pub data Written {
+  figure: Figure?,  // none if it's malformed
+  currency: Currency?,
+  is_plain: Bool,  // only digits and a point, so it may as well be a clause number or a day
+  size: Size,      // how many bytes it takes up
+}
+
+// Returns none if the text doesn't start with a number, or if that's a percentage, a date or a
+// time.
+pub fn read(text: Str) -> Written? {
+  var rest = text
+  var is_negative = take_minus(edit rest)
+  prefix = take_currency(edit rest)
+  rest = after_wrap(rest)
+  has_dollar_sign = rest.starts_with("$")
+  rest = after_wrap(rest.trim_prefix("$"))
+  if take_minus(edit rest) { is_negative = true }
+
+  numeral = take_numeral(edit rest)
+  if numeral.is_empty() or is_percentage(rest) { return none }
+
+  power = take_scale(edit rest)
+  is_doubtful = is_doubtful_scale(rest) or take_scale(edit rest) is not none
+  currency = prefix else take_trailing_currency(edit rest) else dollars_if(has_dollar_sign)
+  is_marked = currency is not none or power is not none
+  if not is_marked and (numeral.has('/') or numeral.has(':')) { return none }
+
+  tail = take_tail(edit rest)
+  is_malformed = is_negative or is_doubtful or not tail.is_empty()
+  Written {
+    figure: if is_malformed { none } else { figure_of(numeral, power else 0) },
+    currency,
+    is_plain: not is_marked and numeral.bytes.all(byte => byte.is_digit() or byte == '.'),
+    size: text.size - rest.size,
+  }
+}
+
+fn take_minus(edit rest: Str) -> Bool {
+  rest = rest.strip_prefix("-") else rest.strip_prefix("−") else return false
+  true
+}
+
+// Takes digits and whatever joins them, so that "5'000'000" or "5 000 000" isn't read as 5.
+fn take_numeral(edit rest: Str) -> Str {
+  start: Str = rest
+  if not starts_with_digit(rest.trim_prefix(".")) { return "" }
+
+  _ = take_digits(edit rest)
+  while (after_joined_group(rest) else after_spaced_group(rest)) is some(after) { rest = after }
+  start[..start.size - rest.size]
+}
+
+fn after_joined_group(text: Str) -> Str? {
+  var rest = text
+  joiner = try rest.next_char()
+  if joiner is not ',' | '.' | '\'' | '’' | '_' | '/' | ':' { return none }
+  if take_digits(edit rest).is_empty() { none } else { rest }
+}
+
+// Three digits after a space may be the next three of the same number.
+fn after_spaced_group(text: Str) -> Str? {
+  var rest = after_wrap(text.trim_prefix(","))
+  is_in_next_column = text.starts_with("  ") or text.starts_with("\t")
+  group = take_digits(edit rest)
+  if group.size != 3 or is_in_next_column or is_percentage(rest) { none } else { rest }
+}
+
+// The point is a full stop, and any commas have to mark thousands.
+fn figure_of(numeral: Str, power: u8) -> Figure? {
+  (whole, fraction) = numeral.cut('.')
+  groups = whole.split(',').list()
+  if groups.size > 1 and (groups[0].size > 3 or groups[0].starts_with("0")) { return none }
+  if groups[1..].any(group => group.size != 3) { return none }
+  Figure.of(groups.join(""), fraction else "", power)
+}
+
+fn is_percentage(after_number: Str) -> Bool {
+  after_spaces(after_number).starts_with("%")
+    or ["per cent", "percent", "pct"].any(word => after_phrase(after_number, word) is not none)
+}
+
+table power_of(word: Str) -> u8? {
+  "hundred"                         => 2
+  "k" or "thousand"                 => 3
+  "lakh" or "lakhs"                 => 5
+  "m" or "mm" or "mn" or "mln" or "mio" or "mil" or "mill" or "million" or "millions" => 6
+  "cr" or "crore" or "crores"       => 7
+  "b" or "bn" or "bln" or "billion" or "billions" => 9
+  "tn" or "trillion" or "trillions" => 12
+  else                              => none
+}
+
+fn take_scale(edit rest: Str) -> u8? {
+  if is_doubtful_scale(rest) { return none }
+
+  // A single letter on the next line is the label of a list's item.
+  var ahead = if first_word(after_wrap(rest)).size == 1 {
+    after_spaces(rest)
+  } else {
+    after_wrap(rest)
+  }
+
+  power = try power_of(take_letters(edit ahead).lower_ascii())
+  rest = ahead
+  power
+}
+
+// A letter that stands apart, as in "5,000 b) Aggregate" or "5,000 M&D", may not be a scale.
+fn is_doubtful_scale(rest: Str) -> Bool {
+  var ahead = after_spaces(rest)
+  is_apart = ahead.size < rest.size
+  word = take_letters(edit ahead)
+  is_apart
+    and word.size == 1
+    and power_of(word.lower_ascii()) is not none
+    and (ahead.starts_with(")") or ahead.starts_with("&"))
+}
+
+// Takes what's stuck to the end of an amount, as in "5x", "5m2" or the range "5m-10m".
+fn take_tail(edit rest: Str) -> Str {
+  var ahead: Str = rest
+  first = ahead.next_char() else return ""
+  is_range = first is '-' | '–' | '/'
+    and (starts_with_digit(ahead)
+      or take_currency(edit ahead) is not none
+      or ahead.starts_with("$"))
+  if not (is_range or first.is_digit() or unicode.is_letter(first)) { return "" }
+
+  (tail, after) = unicode.split_prefix_where(rest, char => not char.is_space())
+  rest = after
+  tail
+}
+
+// A bare "$" isn't here, since a code beside it says which dollar it is.
+const symbols: List<(Text, Text)> = [
+  ("US$", "USD"),
+  ("A$", "AUD"),
+  ("AU$", "AUD"),
+  ("C$", "CAD"),
+  ("CA$", "CAD"),
+  ("HK$", "HKD"),
+  ("NZ$", "NZD"),
+  ("S$", "SGD"),
+  ("R$", "BRL"),
+  ("£", "GBP"),
+  ("€", "EUR"),
+  ("¥", "JPY"),
+  ("₹", "INR"),
+]
+
+fn dollars_if(has_dollar_sign: Bool) -> Currency? {
+  if has_dollar_sign { Currency.of("USD") } else { none }
+}
+
+fn take_currency(edit rest: Str) -> Currency? {
+  for (symbol, code) in symbols {
+    rest = rest.strip_prefix(symbol) else continue
+    return Currency.of(code)
+  }
+
+  var ahead: Str = rest
+  word = take_letters(edit ahead).upper_ascii()
+
+  // These two are codes, but in "all risks" or "top layer" they're English.
+  if word is "ALL" | "TOP" and not first_word(after_spaces(ahead)).is_empty() { return none }
+
+  currency = try Currency.of(match word {
+    "DOLLARS" => "USD"
+    "EURO" | "EUROS" => "EUR"
+    "POUNDS" | "STERLING" => "GBP"
+    "YEN" => "JPY"
+    else => word[..]
+  })
+
+  rest = ahead
+  currency
+}
+
+fn take_trailing_currency(edit rest: Str) -> Currency? {
+  var ahead = after_wrap(rest)
+  is_on_next_line = ahead.size < after_spaces(rest).size
+  has_dollar_sign = ahead.starts_with("$")
+  ahead = ahead.trim_prefix("$")
+  currency = try (take_currency(edit ahead) else dollars_if(has_dollar_sign))
+
+  // The next line starts with an amount of its own.
+  if is_on_next_line and starts_with_digit(after_spaces(ahead)) { return none }
+  rest = ahead
+  currency
+}

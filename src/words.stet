@@ -1,0 +1,47 @@
+// Small steps through a slip's text. A function that edits `rest` moves it past what it read.
+
+import unicode
+
+pub fn take_letters(edit rest: Str) -> Str {
+  (letters, after) = unicode.split_prefix_where(rest, char => unicode.is_letter(char))
+  rest = after
+  letters
+}
+
+pub fn take_digits(edit rest: Str) -> Str {
+  (digits, after) = unicode.split_prefix_where(rest, char => char.is_digit())
+  rest = after
+  digits
+}
+
+pub fn first_word(text: Str) -> Str {
+  unicode.split_prefix_where(text, char => unicode.is_letter(char)).0
+}
+
+pub fn starts_with_digit(text: Str) -> Bool { text.get(0) is some(byte) and byte.is_digit() }
+
+// Skips whitespace, but stays on the line.
+pub fn after_spaces(text: Str) -> Str {
+  unicode.split_prefix_where(text, char => char.is_space() and char != '\n').1
+}
+
+// Skips whitespace with at most one line break, as there is where a sentence wraps.
+pub fn after_wrap(text: Str) -> Str {
+  rest = after_spaces(text)
+  after_spaces(rest.trim_prefix("\n"))
+}
+
+// Returns what follows `phrase`, if the text starts with those whole words, in any case.
+pub fn after_phrase(text: Str, phrase: Str) -> Str? {
+  from text
+
+  var rest = text
+  for word in phrase.split(' ') {
+    rest = after_wrap(rest)
+    if not rest.first_bytes(word.size).equals_no_case_ascii(word) { return none }
+    rest = rest[word.size..]
+    if not first_word(rest).is_empty() { return none }
+  }
+
+  rest
+}
