@@ -1,0 +1,98 @@
+// Reads the value that follows a term's phrase.
+
+import ./figures
+import ./money { Currency, Figure }
+import ./phrases { Term }
+import ./words { after_phrase, after_spaces, after_wrap, first_word }
+
+// `written` is the slip's own text.
+pub type Reading =
+  | absent
+  | malformed(written: Text)
+  | money(figure: Figure, currency: Currency?, written: Text)
+  | count(Int)
+  | unlimited
+
+// `text` runs from the end of the phrase to the next phrase. Only punctuation and linking words may
+// come before the value, so that a later figure, such as a premium, is never taken for it.
+pub fn read(term: Term, text: Str) -> Reading {
+  links = if term is :reinstatements { count_links[..] } else { money_links[..] }
+  rest = after_links(text, links)
+  is_on_later_line = text[..text.size - rest.size].has('\n')
+
+  word = first_word(rest).lower_ascii()
+  if word == "unlimited" and term is not :attachment { return :unlimited }
+  if term is :reinstatements { return read_count(rest, is_on_later_line) }
+  if word == "nil" { return :money(Figure { whole: "0" }, none, first_word(rest)) }
+  read_money(rest, is_on_later_line)
+}
+
+const count_links: List<Text> = ["of", "is", "are", "shall be", "limited to", "up to"]
+
+const money_links: List<Text> = count_links + [
+  "at", "for", "in", "the", "this", "layer", "100%", "amount", "each and every", "each", "any one",
+  "per", "ultimate net", "loss", "occurrence", "event", "risk", "claim", "annum", "year",
+]
+
+fn after_links(text: Str, links: [Text]) -> Str {
+  from text
+
+  var rest = text
+  loop {
+    rest = after_wrap(rest)
+    if rest.starts_with("\n") { return rest }  // A blank line ends the search.
+    rest = after_punctuation(rest) else after_link(rest, links) else return rest
+  }
+}
+
+fn after_link(text: Str, links: [Text]) -> Str? {
+  from text
+
+  for link in links { return after_phrase(text, link) else continue }
+  none
+}
+
+// A full stop or a comma isn't skipped, since what follows belongs to another clause. Nor is a
+// minus.
+fn after_punctuation(text: Str) -> Str? {
+  if text.starts_with("..") { return text[text.skip(0, ".")..] }
+  if text.starts_with("--") or text.starts_with(":-") { return text[text.skip(1, "-")..] }
+
+  var rest = text
+  match try rest.next_char() {
+    ':' | '=' | '(' | ')' | '|' | '*' | '_' | '…' | '—' => rest
+    '-' | '–' if after_wrap(rest).size < rest.size => rest
+    else => none
+  }
+}
+
+fn read_money(text: Str, is_on_later_line: Bool) -> Reading {
+  written = figures.read(text) else return :absent
+
+  // A plain number may number the next clause, or count something else, as in "72 hours".
+  if written.is_plain and (is_on_later_line or has_unit(text[written.size..])) { return :absent }
+
+  figure = written.figure else return :malformed(text[..written.size])
+  :money(figure, written.currency, text[..written.size])
+}
+
+fn has_unit(after_number: Str) -> Bool {
+  rest = after_spaces(after_number)
+  not first_word(rest).is_empty() and after_link(rest, money_links) is none
+}
+
+fn read_count(text: Str, is_on_later_line: Bool) -> Reading {
+  if count_of(first_word(text).lower_ascii()) is some(count) { return :count(count) }
+
+  written = figures.read(text) else return :absent
+  (number, rest) = (text[..written.size], text[written.size..])
+  is_clause_number =
+    is_on_later_line and (number.has('.') or rest.starts_with(".") or rest.starts_with(")"))
+  if written.currency is not none or is_clause_number { return :absent }
+  :count(number.parse_digits(10) else return :malformed(number))
+}
+
+fn count_of(word: Str) -> Int? {
+  if word is "nil" | "none" { return 0 }
+  words.number_named(word)
+}

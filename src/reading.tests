@@ -1,0 +1,64 @@
+test "punctuation and linking words may come before an amount" {
+  lead = each(
+    " ",
+    ": ",
+    ":\r\n    ",
+    " - ",
+    ":-",
+    " ........ ",
+    "----",
+    " | ",
+    " of ",
+    " shall\nbe ",
+    " (100%): ",
+    " each and every loss occurrence: ",
+    " ANY ONE RISK ",
+    " for this layer is ",
+  )
+  expect read(:limit, "{lead}USD 5m.")
+    is :money(Figure { whole: "5", power: 6, .. }, some(_), "USD 5m")
+}
+
+test "a figure that belongs to something else isn't read" {
+  expect read(
+    :limit,
+    each(
+      "",
+      ": to be agreed. Premium USD 5m",
+      ". USD 5m",
+      ", USD 5m",
+      " and USD 5m",
+      ":\n\nUSD 5m",
+      " as per clause 7",
+      "\n2. ",
+      "\n2.1 The reinsurer",
+      " 72 hours",
+      " at 1 January",
+      ": 50% of USD 5m",
+    ),
+  ) == :absent
+}
+
+test "a plain number on the phrase's line is an amount" {
+  expect read(:attachment, each(" 500", " 500 each loss", " 500. Then", " 500\nPremium"))
+    is :money(_, none, "500")
+}
+
+expect read(:limit, ": -5m") == :malformed("-5m")
+expect read(:limit, ": EUR 5.000.000 each") == :malformed("EUR 5.000.000")
+expect read(:attachment, ": Nil") == :money(Figure { whole: "0" }, none, "Nil")
+expect read(each(Term.limit, Term.aggregate, Term.reinstatements), ": Unlimited") == :unlimited
+expect read(:attachment, ": unlimited") == :absent
+
+test "reinstatements are counted" {
+  expect read(
+    :reinstatements,
+    each(": 2 at 100%", ": Two (2)", " limited to two", ":\n  2 free", ": 2."),
+  ) == :count(2)
+  expect read(:reinstatements, each(": nil", ": None", ": 0")) == :count(0)
+  expect read(:reinstatements, each(" at 100%", ": 100% premium", " of USD 5m", "\n5. Premium"))
+    == :absent
+  expect read(:reinstatements, ": 1.5") == :malformed("1.5")
+}
+
+test "no text makes it panic" (term: Term, text: Text) { _ = read(term, text) }
