@@ -1,0 +1,135 @@
+// Turns a slip into the headings and the statements of terms that it holds.
+
+import unicode
+import ./headings
+import ./money { Amount, Currency }
+import ./phrases { Phrase, Term }
+import ./reading { Reading }
+import ./search { Mention, Position }
+
+// A phrase as the slip spells it, and where it starts.
+pub data Citation { phrase: Text, position: Position }
+
+// Money is in the slip's currency.
+pub type Value = money(Amount) | count(Int) | unlimited
+
+pub type Refusal = malformed | too_precise | too_large | other_currency
+
+// What follows a term's phrase. `written` is the slip's own text.
+pub type Content = nothing | refused(written: Text, why: Refusal) | value(Value)
+
+// Two statements have the same `paragraph` if there's no blank line between them.
+pub data Statement { term: Term, content: Content, citation: Citation, paragraph: Int }
+
+pub type Item = heading(citation: Citation, is_named: Bool) | statement(Statement)
+
+pub data Slip { currency: Currency?, items: List<Item> }
+
+pub fn read_slip(text: Str, list: [Phrase]) -> Slip {
+  marks = find_marks(text, list)
+  readings = List.filled_by(
+    marks.size,
+    i => reading_after(text, marks[i], marks.get(i + 1)?.start else text.size),
+  )
+  currency = main_currency(readings)
+
+  var items = List<Item>(), paragraph = 0
+  for i, mark in marks {
+    if i > 0 and has_blank_line(text[marks[i - 1].start..mark.start]) { paragraph += 1 }
+
+    citation = Citation {
+      phrase: unicode.words(text[mark.start..mark.end]).join(" "),
+      position: mark.position,
+    }
+
+    match mark.role {
+      :heading(is_named) => items.push(:heading(citation, is_named))
+      :term(term) => {
+        content = content_of(readings[i], currency)
+        items.push(:statement(Statement { term, content, citation, paragraph }))
+      }
+      :ignored => {}
+    }
+  }
+
+  Slip { currency, items }
+}
+
+fn has_blank_line(text: Str) -> Bool {
+  lines = text.split('\n').list()
+  lines.size > 2 and lines[1..lines.size - 1].any(line => unicode.trim(line).is_empty())
+}
+
+// A stretch of the slip that has a meaning. The text after one mark is read only as far as the
+// next.
+data Mark { role: Role, start: Size, end: Size, position: Position }
+type Role = heading(is_named: Bool) | term(Term) | ignored
+
+// The marks don't overlap. If a heading would share a word with a phrase, the earlier one keeps it.
+fn find_marks(text: Str, list: [Phrase]) -> List<Mark> {
+  var marks = List<Mark>()
+  for mention in search.find_mentions(text, list) {
+    mark = mark_of(text, mention) else continue
+    if (marks.last()?.end else 0) <= mark.start { marks.push(mark) }
+  }
+
+  marks
+}
+
+fn mark_of(text: Str, mention: Mention) -> Mark? {
+  Mention { start, end, position, .. } = mention
+  match mention.meaning {
+    :term(term) => Mark { role: :term(term), start, end, position }
+    :ignore => Mark { role: :ignored, start, end, position }
+    :layer => {
+      heading = try headings.around(text, start, end)
+      column = position.column - text[heading.start..start].char_count()
+      Mark {
+        role: :heading(heading.is_named),
+        start: heading.start,
+        end: heading.end,
+        position: Position { ..position, column },
+      }
+    }
+  }
+}
+
+fn reading_after(text: Str, mark: Mark, next_start: Size) -> Reading {
+  :term(term) = mark.role else return :absent
+
+  reading.read(term, text[mark.end..next_start])
+}
+
+// The currency that's named most often, and in a tie, first.
+fn main_currency(readings: [Reading]) -> Currency? {
+  var counts = Map<Text, Int>()
+  for each in readings {
+    if each is :money(_, some(currency), _) { counts.increment(currency.code) }
+  }
+
+  entries = counts.entry_list()
+  Currency.of((try entries.min_by(entry => -entry.value)).key)
+}
+
+fn content_of(found: Reading, slip_currency: Currency?) -> Content {
+  // Only money that names the slip's currency, or names none, is ever used.
+  claim if found is :money(_, some(named), _) and result is :value(_) { slip_currency == named }
+
+  match found {
+    :absent => :nothing
+    :malformed(written) => :refused(written, :malformed)
+    :count(count) => :value(:count(count))
+    :unlimited => :value(:unlimited)
+    :money(_, some(named), written) if slip_currency != named => :refused(written, :other_currency)
+    :money(figure, _, written) => {
+      amount = figure.minor_units(slip_currency) catch inexact {
+        return :refused(written, match inexact {
+          :too_precise => :too_precise
+          :too_large => :too_large
+        })
+      }
+
+      :value(:money(amount))
+    }
+  }
+}
