@@ -1,0 +1,45 @@
+fn assembled(text: Str) -> Assembly {
+  assemble(statements.read_slip(text, phrases.parse(phrases.built_in_list)).items)
+}
+
+// Each layer's name, limit and attachment.
+fn outline(text: Str) -> List<Text> {
+  assembled(text).layers
+    .map(layer => "{layer.name}: {units(layer, :limit)} xs {units(layer, :attachment)}")
+}
+
+fn units(layer: Layer, term: Term) -> Text {
+  if layer.value_of(term) is some(:money(amount)) { "{amount / 100}" } else { "?" }
+}
+
+test "a layer runs from its heading to the next" {
+  expect outline("Layer 1\nlimit 5 xs 1\nLayer 2\nLayer:\nxs 6")
+    == ["Layer 1: 5 xs 1", "Layer 2: ? xs ?", "Layer at 4:1: ? xs 6"]
+}
+
+test "a heading that's repeated goes back to its layer" {
+  expect outline("Layer 1 limit 5\nLayer 2 limit 7\nLAYER 1 xs 1\nLayer 2 xs 6")
+    == ["Layer 1: 5 xs 1", "Layer 2: 7 xs 6"]
+}
+
+test "a term before the first heading is in no layer" {
+  expect assembled("Retention 1\nLayer 1 limit 5").strays.size == 1
+  expect outline("Retention 1\nLayer 1 limit 5") == ["Layer 1: 5 xs ?"]
+}
+
+test "a term may be repeated or mentioned, but not contradicted" {
+  expect outline("Layer 1 The limit applies. Limit 5k, limit 5,000 xs 1") == ["Layer 1: 5000 xs 1"]
+  expect outline("Layer 1 limit 5 xs 1 limit " + each("6", "5.001", "unlimited"))
+    == ["Layer 1: ? xs 1"]
+}
+
+test "with no headings, a layer begins where a term is given again" {
+  expect outline("limit 5 xs 1 limit 7 xs 6") == ["Layer at 1:1: 5 xs 1", "Layer at 1:14: 7 xs 6"]
+  expect outline("limit 5\n\nxs 1\n\nlimit 7") == ["Layer at 1:1: 5 xs 1", "Layer at 5:1: 7 xs ?"]
+}
+
+test "with no headings, a layer doesn't take a term from the next one's paragraph" {
+  expect outline("limit 5\n\nxs 6\nlimit 7") == ["Layer at 1:1: 5 xs ?", "Layer at 3:1: 7 xs 6"]
+}
+
+expect outline(each("", "There is no limit to the excess.")).is_empty()
