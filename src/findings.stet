@@ -1,0 +1,127 @@
+// Works out what's wrong with a slip's layers.
+
+import ./layers { Assembly, Layer }
+import ./money { Amount }
+import ./phrases { Term }
+import ./stacking { Cover, Limit, Tower }
+import ./statements { Statement, Value }
+
+// `layer`, `lower` and `upper` are indexes among the slip's layers.
+pub type Finding =
+  | no_layers
+  | stray(Statement)
+  | missing(layer: Size, term: Term)
+  | refused(layer: Size, statement: Statement)
+  | conflict(layer: Size, first: Statement, other: Statement)
+  | gap(lower: Size, upper: Size, size: Amount)
+  | overlap(lower: Size, upper: Size, size: Amount)
+  | above_unlimited(lower: Size, upper: Size)
+
+// Returns the findings about terms, in the order of the layers, and then those about the tower,
+// from the bottom up.
+pub fn find_all(assembly: Assembly) -> List<Finding> {
+  if assembly.layers.is_empty() { return [:no_layers] }
+
+  var found = List<Finding>()
+  for stray in assembly.strays {
+    if stray.content is not :nothing { found.push(:stray(stray)) }
+  }
+
+  for index, layer in assembly.layers {
+    for term in Term.all { found.append(term_findings(layer, index, term)) }
+  }
+
+  found + misfits(stacking.stack(covers(assembly.layers)))
+}
+
+fn term_findings(layer: Layer, index: Size, term: Term) -> List<Finding> {
+  claim result.has(:missing(index, term))
+    == every each in layer.statements { each.term != term or each.content is :nothing }
+
+  // A term that's left out of the stacking check is never left out silently.
+  claim if layer.value_of(term) is none { result.size > 0 }
+
+  given = layer.statements.filter(each => each.term == term and each.content is not :nothing)
+  if given.is_empty() { return [:missing(index, term)] }
+
+  first_usable = given.first_where(each => each.content is :value(_))
+  var found = List<Finding>()
+  for at, statement in given {
+    invariant found.size > 0 or every each in given[..at] {
+      first_usable is some(first) and each.content == first.content
+    }
+
+    if statement.content is :refused(_, _) {
+      found.push(:refused(index, statement))
+    } else if first_usable is some(first) and first.content != statement.content {
+      found.push(:conflict(index, first, statement))
+    }
+  }
+
+  prove if found.is_empty() {
+    every each in layer.statements {
+      each.term != term or each.content is :nothing or each.content == given[0].content
+    }
+  }
+
+  found
+}
+
+// A layer with no usable attachment has no place in the tower.
+fn covers(all: [Layer]) -> List<Cover> {
+  var placed = List<Cover>()
+  for index, layer in all {
+    value = layer.value_of(:attachment) else continue
+    :money(attachment) = value else panic("an attachment is only ever read as money")
+    placed.push(Cover { layer: index, attachment, limit: limit_of(layer.value_of(:limit)) })
+  }
+
+  placed
+}
+
+fn limit_of(value: Value?) -> Limit {
+  known = value else return :unknown
+  match known {
+    :money(amount) => :up_to(amount)
+    :unlimited => :unlimited
+    :count(_) => panic("only reinstatements are read as a count")
+  }
+}
+
+spec fn reports(finding: Finding, tower: Tower, i: Int) -> Bool {
+  0 <= i < tower.fits.size and i + 1 < tower.covers.size and {
+    (below, above) = (tower.covers[i].layer, tower.covers[i + 1].layer)
+    match finding {
+      :gap(lower, upper, size) => lower == below and upper == above and tower.fits[i] == :gap(size)
+      :overlap(lower, upper, size) =>
+        lower == below and upper == above and tower.fits[i] == :overlap(size)
+      :above_unlimited(lower, upper) =>
+        lower == below and upper == above and tower.fits[i] is :above_unlimited
+      else => false
+    }
+  }
+}
+
+fn misfits(tower: Tower) -> List<Finding> {
+  claim every i, fit in tower.fits {
+    fit is :clean | :unchecked or any finding in result { reports(finding, tower, i) }
+  }
+
+  claim every finding in result {
+    any i in 0..tower.fits.size { reports(finding, tower, i) }
+  }
+
+  var found = List<Finding>()
+  for i, fit in tower.fits {
+    (lower, upper) = (tower.covers[i].layer, tower.covers[i + 1].layer)
+    match fit {
+      :gap(size) => found.push(:gap(lower, upper, size))
+      :overlap(size) => found.push(:overlap(lower, upper, size))
+      :above_unlimited => found.push(:above_unlimited(lower, upper))
+      :clean => {}
+      :unchecked => {}  // The lower layer's limit has a finding of its own.
+    }
+  }
+
+  found
+}
