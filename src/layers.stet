@@ -17,10 +17,13 @@ pub fn Layer.value_of(self, term: Term) -> Value? {
       if each.term == term { each.content == :nothing or each.content == :value(value) }
     }
   }
+
   claim if result is none {
     every one in @statements {
       if one.term == term and one.content is :value(_) {
-        any other in @statements { other.term == term and other.content is not :nothing and other.content != one.content }
+        any other in @statements {
+          other.term == term and other.content is not :nothing and other.content != one.content
+        }
       }
     }
   }

@@ -47,7 +47,10 @@ pub fn after_phrase(text: Str, phrase: Str) -> Str? {
 }
 
 const number_names: List<Text> = [
-  "zero", "one", "two", "three", "four", "five", "six", "seven", "eight", "nine", "ten", "eleven", "twelve",
+  "zero", "one", "two", "three", "four", "five", "six", "seven", "eight", "nine", "ten", "eleven",
+  "twelve",
 ]
 
-pub fn number_named(word: Str) -> Int? { number_names.find_where(name => name.equals_no_case_ascii(word)) }
+pub fn number_named(word: Str) -> Int? {
+  number_names.find_where(name => name.equals_no_case_ascii(word))
+}

@@ -1,0 +1,124 @@
+// These tests run the real main on a simulated machine.
+import server/scenarios { CommandResult, run_command }
+
+const example: [u8] = embed "../examples/slip.txt"
+const example_report: Str = embed "../examples/slip.report.txt"
+
+fn with_tool(scene: fn()) {
+  files: [(Str, [u8])] = [("slip.txt", example), ("latin1.txt", [0xa3, '5'])]
+  scenarios.run(main, autostart: false, files: files, scene)
+}
+
+fn check(slip: Str) -> CommandResult { run_command("-", input: slip) }
+
+test "the example has a missing term and a gap" with scenarios {
+  with_tool(() => {
+    expect run_command("slip.txt") == CommandResult { exit_code: 1, stdout: example_report }
+  })
+}
+
+test "a clean tower exits with 0, even with a byte-order mark and CR LF" with scenarios {
+  with_tool(() => {
+    expect check("\u{feff}Layer\r\nLimit £5m xs nil\r\nAggregate unlimited, reinstatements 2\r\n")
+      == CommandResult {
+        stdout: """
+          Layer         Attachment          Limit  Aggregate  Reinstatements
+          Layer at 1:1       GBP 0  GBP 5,000,000  unlimited               2
+
+          The tower stacks cleanly, and no term is missing.
+
+          """,
+      }
+  })
+}
+
+const faulty_slip = """
+  Retention 4k
+  Layer 1 limit unlimited xs $1 aggregate 5k aggregate 6k reinstatements 1.5
+  Layer 2 limit $2 xs $5 aggregate €4
+  Layer 3 limit $2 xs $6 aggregate $1.005 reinstatements 1
+  Layer 4 limit $2 xs $9 aggregate $99,999 trillion reinstatements 1
+  Layer 5 limit $2 aggregate $2 reinstatements 1
+  """
+
+const faulty_report = """
+  Layer    Attachment      Limit  Aggregate  Reinstatements
+  Layer 1       USD 1  unlimited          ?               ?
+  Layer 2       USD 5      USD 2          ?               ?
+  Layer 3       USD 6      USD 2          ?               1
+  Layer 4       USD 9      USD 2          ?               1
+  Layer 5           ?      USD 2      USD 2               1
+
+  A term comes before the first layer's heading
+    line 1, column 1: "Retention" gives attachment USD 4,000
+
+  Layer 1 gives two values for its aggregate
+    line 2, column 31: "aggregate" gives aggregate USD 5,000
+    line 2, column 44: "aggregate" gives aggregate USD 6,000
+
+  Layer 1's reinstatements can't be used
+    line 2, column 57: "reinstatements" is followed by "1.5", which isn't one clear number
+
+  Layer 2's aggregate can't be used
+    line 3, column 24: "aggregate" is followed by "€4", which isn't in the slip's main currency
+
+  Layer 2 is missing its reinstatements
+    line 3, column 1: "Layer 2" begins the layer
+
+  Layer 3's aggregate can't be used
+    line 4, column 24: "aggregate" is followed by "$1.005", which has more decimal places than the currency
+
+  Layer 4's aggregate can't be used
+    line 5, column 24: "aggregate" is followed by "$99,999 trillion", which is too large to hold exactly
+
+  Layer 5 is missing its attachment
+    line 6, column 1: "Layer 5" begins the layer
+
+  Unlimited overlap between Layer 1 and Layer 2
+    line 2, column 25: "xs" gives attachment USD 1 for Layer 1
+    line 2, column 9: "limit" gives limit unlimited for Layer 1
+    line 3, column 18: "xs" gives attachment USD 5 for Layer 2
+
+  Overlap of USD 1 between Layer 2 and Layer 3
+    line 3, column 18: "xs" gives attachment USD 5 for Layer 2
+    line 3, column 9: "limit" gives limit USD 2 for Layer 2
+    line 4, column 18: "xs" gives attachment USD 6 for Layer 3
+
+  Gap of USD 1 between Layer 3 and Layer 4
+    line 4, column 18: "xs" gives attachment USD 6 for Layer 3
+    line 4, column 9: "limit" gives limit USD 2 for Layer 3
+    line 5, column 18: "xs" gives attachment USD 9 for Layer 4
+    A layer whose attachment isn't known may belong here.
+
+  11 findings.
+
+  """
+
+test "each kind of finding gives its phrase and its position" with scenarios {
+  with_tool(() => {
+    expect check(faulty_slip) == CommandResult { exit_code: 1, stdout: faulty_report }
+  })
+}
+
+test "a slip with no layers isn't called clean" with scenarios {
+  with_tool(() => {
+    expect check("")
+      == CommandResult { exit_code: 1, stdout: "No layers were found\n\n1 finding.\n" }
+  })
+}
+
+test "a slip can't send control codes to the terminal" with scenarios {
+  with_tool(() => {
+    expect check("limit $5x\u{1b}[2J").stdout.contains("\"$5x\u{fffd}[2J\"")
+  })
+}
+
+test "a slip that can't be read exits with 2" with scenarios {
+  with_tool(() => {
+    expect run_command("none")
+      == CommandResult { exit_code: 2, stderr: "slipcheck: none: no such file or folder\n" }
+    expect run_command("latin1.txt")
+      == CommandResult { exit_code: 2, stderr: "slipcheck: latin1.txt: it isn't UTF-8 text\n" }
+    expect run_command("").exit_code == 2
+  })
+}
