@@ -4,7 +4,7 @@ import cli
 import io
 import ./findings
 import ./layers
-import ./phrases
+import ./phrases { Phrase }
 import ./report
 import ./statements
 
@@ -12,10 +12,12 @@ import ./statements
 // Exits with 0 if there are no findings, 1 if there are some, and 2 if the slip couldn't be
 // checked.
 data Options {
-  slip: cli.FileOrDash,  // the slip, as UTF-8 text, or - for standard input
-}
+  slip: cli.FileOrDash?,  // the slip, as UTF-8 text, or - for standard input
+  phrases: cli.File?,     // use this list of phrases in place of the built-in one
+  show_phrases: Bool,     // print the built-in list, to start your own from
+} where (slip is none) == show_phrases, "give either a SLIP or --show-phrases"
 
-Options is cli.Cli { slip as "SLIP" }
+Options is cli.Cli { slip as "SLIP", phrases as "--phrases FILE" }
 
 const has_findings: u8 = 1
 const not_checked: u8 = 2
@@ -35,9 +37,25 @@ fn print(text: Str) {
   io.write_stdout(text) catch e { fail NotChecked { why: "the output was lost: {e}" } }
 }
 
+fn read_phrases(file: cli.File?) -> List<Phrase> {
+  own = file else return phrases.parse(phrases.built_in_list) catch _ {
+    panic("the built-in list is tested")
+  }
+
+  list = read_text(own.path(), "{own}")
+  phrases.parse(list) catch bad {
+    fail NotChecked { why: "{own}: line {bad.line}: {bad.problem.message}" }
+  }
+}
+
 fn run(options: Options) -> u8 {
-  list = phrases.parse(phrases.built_in_list) catch _ { panic("the built-in list is tested") }
-  text = read_text(options.slip.path(), "{options.slip}")
+  source = options.slip else {
+    print(phrases.built_in_list)
+    return 0
+  }
+
+  list = read_phrases(options.phrases)
+  text = read_text(source.path(), "{source}")
   slip = statements.read_slip(text, list) catch _ {
     fail NotChecked { why: "the phrase list is too large" }
   }

@@ -1,5 +1,5 @@
 // These tests run the real main on a simulated machine.
-import server/scenarios { CommandResult, run_command }
+import server/scenarios { CommandResult, run_command, write_file }
 
 const example: [u8] = embed "../examples/slip.txt"
 const example_report: Str = embed "../examples/slip.report.txt"
@@ -120,5 +120,40 @@ test "a slip that can't be read exits with 2" with scenarios {
     expect run_command("latin1.txt")
       == CommandResult { exit_code: 2, stderr: "slipcheck: latin1.txt: it isn't UTF-8 text\n" }
     expect run_command("").exit_code == 2
+  })
+}
+
+test "a list of your own replaces the built-in one" with scenarios {
+  with_tool(() => {
+    write_file(
+      "fr",
+      "layer: tranche\nlimit: portée\naggregate: portée annuelle\nattachment: priorité\nreinstatements: reconstitutions\n",
+    )
+    slip = "Tranche 1\nPORTÉE ANNUELLE €9\nPortée €3\nPriorité €2\nReconstitutions 2\nlimit €7"
+    expect run_command("--phrases fr -", input: slip) == CommandResult {
+      stdout: """
+        Layer      Attachment  Limit  Aggregate  Reinstatements
+        Tranche 1       EUR 2  EUR 3      EUR 9               2
+
+        The tower stacks cleanly, and no term is missing.
+
+        """,
+    }
+  })
+}
+
+test "the built-in list can be printed and given back" with scenarios {
+  with_tool(() => {
+    write_file("mine", run_command("--show-phrases").stdout)
+    expect run_command("slip.txt --phrases mine").stdout == example_report
+    expect run_command("slip.txt --show-phrases").exit_code == 2
+  })
+}
+
+test "a mistake in the list is reported with its line" with scenarios {
+  with_tool(() => {
+    write_file("bad", "# mine\nlimit\n")
+    expect run_command("slip.txt --phrases bad")
+      == CommandResult { exit_code: 2, stderr: "slipcheck: bad: line 2: expected KIND: PHRASE\n" }
   })
 }
