@@ -1,0 +1,132 @@
+// Writes slips from generated towers, and checks the report against SPEC.md's own words.
+import ./findings
+import ./phrases
+
+fn report_on(text: Str) -> Text {
+  slip = statements.read_slip(text, phrases.parse(phrases.built_in_list))
+  assembly = layers.assemble(slip.items)
+  write(assembly.layers, slip.currency, findings.find_all(assembly))
+}
+
+// Amounts are a few millions and a few cents, so that layers often meet or just miss.
+type Few = Int where 0 <= it <= 3
+data Sum { millions: Few, cents: Few }
+type Wording = form | prose | terse
+
+data Drawn {
+  attachment: Sum,
+  limit: Sum,
+  has_aggregate: Bool,
+  has_reinstatements: Bool,
+  wording: Wording,
+}
+
+fn Sum.total(self) -> Int { @millions * 100_000_000 + @cents }
+
+fn dollars(cents: Int) -> Text {
+  whole = "USD {(cents / 100).with_commas()}"
+  if cents % 100 == 0 { whole } else { "{whole}.{(cents % 100).zero_pad(2)}" }
+}
+
+fn Drawn.text(self) -> Text {
+  (attachment, limit) = (dollars(@attachment.total()), dollars(@limit.total()))
+  (cover, aggregate, reinstatements) = match @wording {
+    :form => (
+      "Attachment point: {attachment}\nLimit: {limit}\n",
+      "Annual Aggregate Limit: USD 77m\n",
+      "Reinstatements: 2\n",
+    )
+    :prose => (
+      "has a limit of {limit} in excess\nof {attachment}. ",
+      "The aggregate\nlimit is $77m. ",
+      "Reinstatements are unlimited.",
+    )
+    :terse => (
+      "LIMIT {@limit.millions}.0000000{@limit.cents}m XS {attachment} ",
+      "AAL 77m ",
+      "REINSTATEMENT nil",
+    )
+  }
+
+  "{cover}{if @has_aggregate { aggregate } else { "" }}{if @has_reinstatements { reinstatements } else { "" }}"
+}
+
+fn expected_findings(tower: [Drawn]) -> List<Text> {
+  var lines = List<Text>()
+  for i, layer in tower {
+    if not layer.has_aggregate { lines.push("Layer {i} is missing its aggregate") }
+    if not layer.has_reinstatements { lines.push("Layer {i} is missing its reinstatements") }
+  }
+
+  order = List.filled_by(tower.size, i => (tower[i].attachment.total(), i)).sorted()
+  for step in 1..order.size {
+    ((bottom, lower), (next, upper)) = (order[step - 1], order[step])
+    difference = next - (bottom + tower[lower].limit.total())
+    kind = if difference > 0 { "Gap" } else { "Overlap" }
+    if difference != 0 {
+      lines.push("{kind} of {dollars(difference.abs())} between Layer {lower} and Layer {upper}")
+    }
+  }
+
+  lines
+}
+
+type Slip = List<Drawn> where it.size > 0
+
+test "the report has just the gaps, overlaps and missing terms of the tower" (tower: Slip) {
+  var text = "Excess of loss treaty\n"
+  for i, layer in tower { text.add("Layer {i}\n{layer.text()}\n") }
+
+  blocks = report_on(text).split_text("\n\n").list()
+  expect blocks[1..blocks.size - 1].map(block => "{block.cut('\n').0}") == expected_findings(tower)
+}
+
+const scraps: List<Text> = [
+  "Layer",
+  "layer 1",
+  "2nd ",
+  "top ",
+  "No.",
+  "limit",
+  "xs",
+  "annual aggregate",
+  "reinstatements",
+  "sub-",
+  "USD",
+  "€",
+  "$",
+  "5",
+  "000",
+  "9999999999999999999",
+  ",",
+  ".",
+  ":",
+  "-",
+  "–",
+  "%",
+  ")",
+  "m",
+  "é",
+  "İ",
+  " ",
+  " ",
+  "\u{a0}",
+  "\n",
+  "nil",
+  "unlimited",
+  "of",
+]
+
+test "in any jumble of a slip's words, a cited phrase is where it's said to be" (picks: List<u8>) {
+  text = picks.map(pick => scraps[pick % scraps.size]).join("")
+  lines = text.split('\n').list()
+  for cited in report_on(text).lines() {
+    ["line", line, "column", column, phrase, ..] =
+      cited.split_in(ascii_set(" ,:\"")).filter(part => not part.is_empty()) else continue
+    row = lines[(line.to_int() else panic("a line is a number")) - 1].char_list()
+    from = (column.to_int() else panic("a column is a number")) - 1
+    expect row[from..].starts_with(phrase.char_list())
+  }
+}
+
+test "no text makes it panic" (text: Text) { _ = report_on(text) }
