@@ -30,16 +30,20 @@ pub fn read(text: Str) -> Written? {
 
   power = take_scale(edit rest)
   is_doubtful = is_doubtful_scale(rest) or take_scale(edit rest) is not none
-  currency = prefix else take_trailing_currency(edit rest) else dollars_if(has_dollar_sign)
+  trailing = if prefix is none { take_trailing_currency(edit rest) } else { none }
+  currency = prefix else trailing else dollars_if(has_dollar_sign)
   is_marked = currency is not none or power is not none
   if not is_marked and (numeral.has('/') or numeral.has(':')) { return none }
 
   tail = take_tail(edit rest)
-  is_malformed = is_negative or is_doubtful or not tail.is_empty()
+  has_unknown_currency = prefix is none and trailing is none and take_unknown_currency(edit rest)
+  is_malformed = is_negative or is_doubtful or has_unknown_currency or not tail.is_empty()
   Written {
     figure: if is_malformed { none } else { figure_of(numeral, power else 0) },
     currency,
-    is_plain: not is_marked and numeral.bytes.all(byte => byte.is_digit() or byte == '.'),
+    is_plain: not is_marked
+      and not has_unknown_currency
+      and numeral.bytes.all(byte => byte.is_digit() or byte == '.'),
     size: text.size - rest.size,
   }
 }
@@ -162,6 +166,11 @@ fn dollars_if(has_dollar_sign: Bool) -> Currency? {
 }
 
 fn take_currency(edit rest: Str) -> Currency? {
+  if after_phrase(rest, "us dollars") is some(after) {
+    rest = after
+    return Currency.of("USD")
+  }
+
   for (symbol, code) in symbols {
     rest = rest.strip_prefix(symbol) else continue
     return Currency.of(code)
@@ -188,6 +197,13 @@ fn take_currency(edit rest: Str) -> Currency? {
 fn take_trailing_currency(edit rest: Str) -> Currency? {
   var ahead = after_wrap(rest)
   is_on_next_line = ahead.size < after_spaces(rest).size
+  if ahead.strip_prefix("(") is some(inside) {
+    ahead = inside
+    bracketed = try take_currency(edit ahead)
+    rest = try ahead.strip_prefix(")")  // Otherwise it's a conversion, as in "5m (EUR 4.6m)".
+    return bracketed
+  }
+
   has_dollar_sign = ahead.starts_with("$")
   ahead = ahead.trim_prefix("$")
   currency = try (take_currency(edit ahead) else dollars_if(has_dollar_sign))
@@ -196,4 +212,30 @@ fn take_trailing_currency(edit rest: Str) -> Currency? {
   if is_on_next_line and starts_with_digit(after_spaces(ahead)) { return none }
   rest = ahead
   currency
+}
+
+const money_words: List<Text> = [
+  "dinars", "dirhams", "dollars", "francs", "krona", "krone", "kroner", "kronor", "lira", "pesos",
+  "pounds", "rand", "reais", "renminbi", "riyals", "rmb", "rupees", "shillings", "yuan", "zloty",
+]
+
+// Takes a currency that has no code here, as in "5m Hong Kong dollars" or "5m ₩", so that the
+// amount doesn't pass for one in the slip's currency.
+fn take_unknown_currency(edit rest: Str) -> Bool {
+  var ahead = after_spaces(rest)
+  if ahead.next_char() is some(sign) and unicode.category(sign).label == "Sc" {
+    rest = ahead
+    return true
+  }
+
+  ahead = rest
+  for _ in 0..3 {
+    ahead = after_wrap(ahead)
+    if money_words.has(take_letters(edit ahead).lower_ascii()) {
+      rest = ahead
+      return true
+    }
+  }
+
+  false
 }

@@ -31,6 +31,13 @@ test "other currencies" {
   expect amount(each("ALL 500", "500 ALL")) == "ALL 500"
 }
 
+test "a currency after the amount isn't overlooked" {
+  expect amount(each("5m (USD)", "5m US dollars")) == "USD 5,000,000"
+  expect amount("5m (EUR 4.6m)") == "5,000,000"
+  expect amount(each("5m Canadian dollars", "$5m Hong Kong\nDollars", "5 francs", "5m ₩"))
+    == "malformed"
+}
+
 test "what follows an amount is left alone" {
   expect amount(
     each(

@@ -57,7 +57,7 @@ const faulty_report = """
     line 2, column 44: "aggregate" gives aggregate USD 6,000
 
   Layer 1's reinstatements can't be used
-    line 2, column 57: "reinstatements" is followed by "1.5", which isn't one clear number
+    line 2, column 57: "reinstatements" is followed by "1.5", which isn't one clear amount
 
   Layer 2's aggregate can't be used
     line 3, column 24: "aggregate" is followed by "€4", which isn't in the slip's main currency

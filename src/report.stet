@@ -105,7 +105,7 @@ fn Report.cite(self, statement: Statement) -> Text {
 }
 
 table reason(why: Refusal) -> Str {
-  :malformed      => "isn't one clear number"
+  :malformed      => "isn't one clear amount"
   :too_precise    => "has more decimal places than the currency"
   :too_large      => "is too large to hold exactly"
   :other_currency => "isn't in the slip's main currency"
