@@ -1,0 +1,24 @@
+#!/bin/sh
+# Runs the built program on slips far larger than real ones, where quadratic work would never end.
+set -eu
+
+# 100,000 layers from the top down, with one cent missing in the middle.
+awk 'BEGIN {
+  for (n = 100000; n > 0; n--) {
+    print "Layer", n
+    print "Limit:", (n == 50000 ? "USD 999,999.99" : "USD 1m"), "xs USD", n "m"
+    print "Annual aggregate limit: 2m. Reinstatements: 1"
+  }
+}' > tall
+code=0
+"$PROGRAM" tall > out || code=$?
+[ "$code" = 1 ]
+grep -qx 'Gap of USD 0.01 between Layer 50000 and Layer 50001' out
+[ "$(tail -n 1 out)" = '1 finding.' ]
+
+# One line, on which one layer gives 100,000 different limits.
+awk 'BEGIN { printf "Layer 1"; for (n = 0; n < 100000; n++) printf " limit %dk", n }' > wide
+code=0
+"$PROGRAM" wide > out || code=$?
+[ "$code" = 1 ]
+[ "$(grep -c 'gives two values' out)" = 99999 ]
