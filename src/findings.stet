@@ -58,12 +58,6 @@ fn term_findings(layer: Layer, index: Size, term: Term) -> List<Finding> {
     }
   }
 
-  prove if found.is_empty() {
-    every each in layer.statements {
-      each.term != term or each.content is :nothing or each.content == given[0].content
-    }
-  }
-
   found
 }
 

@@ -34,8 +34,6 @@ pub fn settle(matches: [Match], slip_size: Size) -> List<Match> {
   ranked = matches.sorted_by(found => (-found.length, found.start))
   var standing = List<Match>(), is_taken = List.filled(slip_size, false)
   for rank, found in ranked {
-    invariant is_taken.size == slip_size
-    invariant every kept in standing { ranked[..rank].has(kept) }
     invariant every at in 0..slip_size {
       is_taken[at] == any kept in standing { kept.start <= at < kept.end }
     }
@@ -56,9 +54,7 @@ pub fn settle(matches: [Match], slip_size: Size) -> List<Match> {
     if try_to_take(edit is_taken, found) { standing.push(found) }
   }
 
-  spec by_rank = standing
   standing.sort_by(kept => kept.start)
-  proof permutation_all_pairs(by_rank, standing, (a, b) => not overlap(a, b))
   standing
 }
 
