@@ -115,6 +115,10 @@ fn content_of(found: Reading, slip_currency: Currency?) -> Content {
   // Only money that names the slip's currency, or names none, is ever used.
   claim if found is :money(_, some(named), _) and result is :value(_) { slip_currency == named }
 
+  // Nothing else is refused for its currency.
+  claim (result is :refused(_, :other_currency))
+    == (found is :money(_, some(named), _) and slip_currency != named)
+
   match found {
     :absent => :nothing
     :malformed(written) => :refused(written, :malformed)
