@@ -8,7 +8,12 @@ SPEC.md doesn't settle these. Each says what the program does for now.
   So the overlap can be larger than the inner layer, and a gap can be reported above the inner layer
   although the outer one covers it. Such a tower always has a finding.
 - **Where does a layer begin?** At a heading such as "Layer 2". In a slip with no headings, a layer
-  begins where a term is given again.
+  begins where a term is given again, or at the start of that paragraph if it's a new one.
+- **What about a layer with no usable attachment or limit?** It gets a finding. With no attachment it
+  has no place in the tower, so its neighbors are adjacent, and each gap says that it may belong
+  there. With no limit, it's checked against the layer below but not the one above.
+- **Can a term be given once for all layers?** No. An amount before the first heading is a finding,
+  and one after the last heading belongs to the last layer. A slip holds one tower.
 
 ## Rules that must always hold
 1. A gap or an overlap is reported exactly when a layer's attachment differs from the attachment
@@ -20,3 +25,45 @@ SPEC.md doesn't settle these. Each says what the program does for now.
 5. Amounts in different currencies are never added or compared.
 6. A layer that lacks a term is always flagged.
 7. Each finding gives the phrase and where it is in my slip.
+
+## Other rules
+Phrases
+- Only whole words match. Case, runs of spaces and hyphens between words don't matter.
+- A phrase may wrap onto the next line, but not over a blank one. So "Aggregate" at the end of one
+  line and "Limit" at the start of the next are one phrase.
+- A phrase's length is its count of characters. Of two that overlap and are as long, the earlier
+  wins. A match that lost doesn't displace a third.
+- A list is refused if it gives a phrase two kinds, or has a phrase with no letter.
+- Lines and columns count from 1, and a column counts characters.
+
+Headings
+- A heading is a `layer` phrase with an ordinal ("First", "2nd", "Top") or a label ("2", "No. 2",
+  "B", "IV"). It starts a line or a sentence, or has a colon after it.
+- With neither, the phrase has to start a line or a sentence, and end the line or have a colon. That
+  layer is named by its position, as are those of a slip with no headings.
+- A heading that's repeated goes back to the same layer.
+- A slip with no layers is a finding.
+
+Amounts
+- Only punctuation and linking words, such as "of" or "each and every loss", may come between a
+  phrase and its amount. A full stop, a comma, a blank line or another phrase ends the search.
+  Linking words, ordinals and scales are English, and aren't configurable.
+- A phrase with no amount is taken as prose, and is cited only if the layer lacks that term.
+- Commas mark thousands, and a full stop is the decimal point. Other groupings, ranges and negative
+  amounts are refused. Scales such as k, m, mio and bn are read, but amounts in words aren't.
+- More decimal places than the currency has are refused even if they're zeros, as in "EUR 5.000".
+- The largest amount is 2^63 - 1 minor units.
+- A percentage, or a date or a time with `/` or `:`, isn't an amount. Nor is a number with no
+  currency, scale or comma that's on a later line than its phrase, or has a word after it ("72
+  hours") other than a linking word.
+- "Nil" is zero. Any term but the attachment may be "unlimited". A layer above one whose limit is
+  unlimited is reported as an unlimited overlap.
+- Reinstatements are the first count after the phrase, in digits or in words up to twelve, or "none".
+  They aren't checked against the aggregate.
+
+Currencies
+- The slip's currency is the one that its terms name most often, and in a tie, first. An amount that
+  names none is in that currency. If none is named, amounts are held in hundredths.
+- "$" and "dollars" mean USD unless a code is beside the "$", and "¥" means JPY.
+- An amount that's followed by another currency's sign or common name ("5m Swiss francs") is refused.
+  Any other word after it is taken as prose.
