@@ -157,3 +157,63 @@ test "a mistake in the list is reported with its line" with scenarios {
       == CommandResult { exit_code: 2, stderr: "slipcheck: bad: line 2: expected KIND: PHRASE\n" }
   })
 }
+
+test "a year before a value is passed over" with scenarios {
+  slip = """
+    Layer 1
+    Limit (2027): EUR 5m
+    Priority 2027: EUR 3m
+    Aggregate for the year 2027 EUR 15m
+    Reinstatements (2027): 2
+
+    """
+  stdout = """
+    Layer       Attachment          Limit       Aggregate  Reinstatements
+    Layer 1  EUR 3,000,000  EUR 5,000,000  EUR 15,000,000               2
+
+    The tower stacks cleanly, and no term is missing.
+
+    """
+  with_tool(() => { expect check(slip) == CommandResult { stdout } })
+}
+
+test "a year with no value after it isn't an amount" with scenarios {
+  slip = """
+    Layer 1
+    Limit: USD 5m
+    Retention: USD 5m
+    Aggregate for 2027: to be agreed
+    Reinstatements: 1
+
+    """
+  stdout = """
+    Layer       Attachment          Limit  Aggregate  Reinstatements
+    Layer 1  USD 5,000,000  USD 5,000,000          ?               1
+
+    Layer 1 is missing its aggregate
+      line 4, column 1: "Aggregate" has no amount after it
+
+    1 finding.
+
+    """
+  with_tool(() => { expect check(slip) == CommandResult { exit_code: 1, stdout } })
+}
+
+test "an amount may look like a year or a layer's number" with scenarios {
+  slip = """
+    Layer 1
+    Limit for this layer 5 million
+    Retention: 2000
+    Aggregate for 2000 million
+    Reinstatements: 1
+
+    """
+  stdout = """
+    Layer    Attachment      Limit      Aggregate  Reinstatements
+    Layer 1       2,000  5,000,000  2,000,000,000               1
+
+    The tower stacks cleanly, and no term is missing.
+
+    """
+  with_tool(() => { expect check(slip) == CommandResult { stdout } })
+}
