@@ -62,3 +62,45 @@ test "reinstatements are counted" {
 }
 
 test "no text makes it panic" (term: Term, text: Text) { _ = read(term, text) }
+
+// Values as a slip writes them. Some look like a year, or like more digits of one.
+const values: List<Text> = [
+  "USD 5m", "$5m", "A$5m", "5 million", "500,000", "500k", "5m EUR", "2000", "USD 2000", "7", "two",
+  "nil", "unlimited", "1.5", "5.000.000", "to be agreed", "",
+]
+
+type Year = Int where 1900 <= it <= 2099
+
+// # stands for the year.
+const year_forms: List<Text> = [
+  " for #",
+  " IN #",
+  " year #",
+  " for the year #",
+  " in the Year\u{a0}#",
+  " (#)",
+  "( # )",
+  " #:",
+  " # :",
+  " for (#)",
+  " for the #:",
+  " (for #)",
+  ": in #",
+]
+
+test "a year before a value changes nothing that's read" (term: Term, year: Year, again: Bool) {
+  dated = each(year_forms).replace("#", "{year}").repeat(if again { 2 } else { 1 })
+  for lead in [" ", " = ", " is ", " - ", " shall be ", "\r\n  ", "\n\n", ". "] {
+    for value in values {
+      expect read(term, dated + lead + value) == read(term, lead + value)
+    }
+  }
+}
+
+test "a year on a later line isn't a value, and ends the search" (term: Term, year: Year) {
+  dated = each(year_forms).replace("#", "{year}")
+  for value in values {
+    expect read(term, "\n{dated} {value}") == :absent
+    expect read(term, " for\n{year} {value}") == :absent
+  }
+}
