@@ -25,6 +25,8 @@ SPEC.md doesn't settle these. Each says what the program does for now.
 5. Amounts in different currencies are never added or compared.
 6. A layer that lacks a term is always flagged.
 7. Each finding gives the phrase and where it is in my slip.
+8. A year is never taken for an amount or a count.
+9. Adding a year to a term, on its phrase's line, changes none of the values that are read.
 
 ## Other rules
 Phrases
@@ -45,9 +47,14 @@ Headings
 - A slip with no layers is a finding.
 
 Amounts
-- Only punctuation and linking words, such as "of" or "each and every loss", may come between a
-  phrase and its amount. A full stop, a comma, a blank line or another phrase ends the search.
+- Only punctuation, linking words, such as "of" or "each and every loss", and years may come between
+  a phrase and its amount. A full stop, a comma, a blank line or another phrase ends the search.
   Linking words, ordinals and scales are English, and aren't configurable.
+- A year is four bare digits from 1900 to 2099 that come straight after "for", "in" or "year", are
+  alone in round brackets, or have a colon after them. On the phrase's line it's passed over, with
+  any "for", "in", "the" or "year" before it, for reinstatements too. On a later line it ends the
+  search.
+- A number with a scale or a thousands comma isn't a year.
 - A phrase with no amount is taken as prose, and is cited only if the layer lacks that term.
 - Commas mark thousands, and a full stop is the decimal point. Other groupings, ranges and negative
   amounts are refused. Scales such as k, m, mio and bn are read, but amounts in words aren't.

@@ -48,6 +48,19 @@ pub fn read(text: Str) -> Written? {
   }
 }
 
+// Whether what follows some digits makes them part of a longer figure, as it does in "5 million",
+// "5,000", "5 000", "5-10m" or "5%". A colon doesn't, and nor does the amount in "Layer 1 500,000".
+pub fn goes_on(after_digits: Str) -> Bool {
+  if after_digits.starts_with(":") { return false }
+
+  var rest = after_digits
+  after_joined_group(rest) is not none
+    or (after_spaced_group(rest) is not none and after_spaces(rest).starts_with("0"))
+    or is_percentage(rest)
+    or take_scale(edit rest) is not none
+    or not take_tail(edit rest).is_empty()
+}
+
 fn take_minus(edit rest: Str) -> Bool {
   rest = rest.strip_prefix("-") else rest.strip_prefix("−") else return false
   true

@@ -3,7 +3,9 @@
 import ./figures
 import ./money { Currency, Figure }
 import ./phrases { Term }
-import ./words { after_phrase, after_spaces, after_wrap, first_word }
+import ./words {
+  after_phrase, after_spaces, after_wrap, before_whitespace, first_word, last_word, take_digits,
+}
 
 // `written` is the slip's own text.
 pub type Reading =
@@ -13,12 +15,12 @@ pub type Reading =
   | count(Int)
   | unlimited
 
-// `text` runs from the end of the phrase to the next phrase. Only punctuation and linking words may
-// come before the value, so that a later figure, such as a premium, is never taken for it.
-pub fn read(term: Term, text: Str) -> Reading {
-  links = if term is :reinstatements { count_links[..] } else { money_links[..] }
-  rest = after_links(text, links)
-  is_on_later_line = text[..text.size - rest.size].has('\n')
+// The phrase ends at `start`, and `text` ends at the next phrase. Only punctuation, linking words
+// and years may come before the value, so that a later figure, such as a premium, is never taken
+// for it.
+pub fn read(term: Term, text: Str, start: Size = 0) -> Reading {
+  rest = after_links_and_years(term, text, start) else return :absent
+  is_on_later_line = text[start..text.size - rest.size].has('\n')
 
   word = first_word(rest).lower_ascii()
   if word == "unlimited" and term is not :attachment { return :unlimited }
@@ -33,6 +35,41 @@ const money_links: List<Text> = count_links + [
   "at", "for", "in", "the", "this", "layer", "100%", "amount", "each and every", "each", "any one",
   "per", "ultimate net", "loss", "occurrence", "event", "risk", "claim", "annum", "year",
 ]
+
+// These are passed over before a year, even where they aren't linking words.
+const lead_words: List<Text> = ["for", "in", "the", "year"]
+
+// Returns none at a year on a later line than the phrase, which isn't a value but may begin
+// something else.
+fn after_links_and_years(term: Term, text: Str, start: Size) -> Str? {
+  from text
+
+  links = if term is :reinstatements { count_links[..] } else { money_links[..] }
+  var from = start
+  loop {
+    rest = after_links(text[from..], links)
+    at = text.size - after_links(rest, lead_words).size
+    if not is_year(text, at) { return rest }
+    if text[from..at].has('\n') { return none }
+    from = at + year_digits
+  }
+}
+
+const year_digits = 4
+
+// Four bare digits are an amount, as in "Retention: 2000", unless what's around them says not.
+fn is_year(text: Str, at: Size) -> Bool {
+  var after = text[at..]
+  digits = take_digits(edit after)
+  if digits.size != year_digits or digits < "1900" or digits > "2099" or figures.goes_on(after) {
+    return false
+  }
+
+  (before, next) = (before_whitespace(text[..at]), after_spaces(after))
+  last_word(before).lower_ascii() is "for" | "in" | "year"
+    or (before.ends_with("(") and next.starts_with(")"))
+    or next.starts_with(":")
+}
 
 fn after_links(text: Str, links: [Text]) -> Str {
   from text

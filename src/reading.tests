@@ -104,3 +104,40 @@ test "a year on a later line isn't a value, and ends the search" (term: Term, ye
     expect read(term, " for\n{year} {value}") == :absent
   }
 }
+
+test "a number that isn't a year is read as any other is" {
+  number = each(
+    "1899",
+    "2100",
+    "200",
+    "20000",
+    "02027",
+    "2,000",
+    "2000m",
+    "2000 million",
+    "2000.50",
+    "USD 2000",
+    "2027/28",
+    "2000 000",
+  )
+  expect read(:limit, each(" for {number}", " ({number})", " {number}:")) == read(:limit, number)
+}
+
+// A refusal quotes a range as far as the next space.
+expect read(:limit, " for 2027-28") == :malformed("2027-28")
+expect read(:limit, " (2027-28)") == :malformed("2027-28)")
+expect read(:limit, " 2027-28:") == :malformed("2027-28:")
+expect read(:limit, " for 2027-28 USD 5m") == :absent
+
+test "four digits are an amount unless they're marked as a year" {
+  expect read(:limit, each(": 2000", " of 2000", " per year: 2000", " (2000 each)", " (is 2000)"))
+    is :money(_, none, "2000")
+}
+
+test "the words that lead to a year don't lead to a count" {
+  expect read(:reinstatements, each(" for 2", " in the 2", " for the year: 2", " (2027) for 2"))
+    == :absent
+}
+
+// The phrase's own last word may mark the year.
+expect read(:limit, "Limit for 2027 USD 5m", "Limit for".size) is :money(_, _, "USD 5m")

@@ -97,7 +97,7 @@ fn mark_of(text: Str, mention: Mention) -> Mark? {
 fn reading_after(text: Str, mark: Mark, next_start: Size) -> Reading {
   :term(term) = mark.role else return :absent
 
-  reading.read(term, text[mark.end..next_start])
+  reading.read(term, text[..next_start], mark.end)
 }
 
 // The currency that's named most often, and in a tie, first.

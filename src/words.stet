@@ -18,6 +18,15 @@ pub fn first_word(text: Str) -> Str {
   unicode.split_prefix_where(text, char => unicode.is_letter(char)).0
 }
 
+// The word that the text ends with, apart from any whitespace.
+pub fn last_word(text: Str) -> Str {
+  unicode.split_suffix_where(before_whitespace(text), char => unicode.is_letter(char)).1
+}
+
+pub fn before_whitespace(text: Str) -> Str {
+  unicode.split_suffix_where(text, char => char.is_space()).0
+}
+
 pub fn starts_with_digit(text: Str) -> Bool { text.get(0) is some(byte) and byte.is_digit() }
 
 // Skips whitespace, but stays on the line.
