@@ -217,3 +217,101 @@ test "an amount may look like a year or a layer's number" with scenarios {
     """
   with_tool(() => { expect check(slip) == CommandResult { stdout } })
 }
+
+test "a gap is found although the terms name their layers" with scenarios {
+  slip = """
+    Layer 1
+    Limit for Layer 1 is USD 5m
+    Retention for Layer 1 is USD 5m
+    Aggregate for 2027: USD 15m
+    Reinstatements: 2
+
+    Layer 2
+    Limit for Layer 2 is USD 5m
+    Retention for Layer 2 is USD 12m
+    Aggregate for 2027: USD 10m
+    Reinstatements: 1
+
+    """
+  stdout = """
+    Layer        Attachment          Limit       Aggregate  Reinstatements
+    Layer 1   USD 5,000,000  USD 5,000,000  USD 15,000,000               2
+    Layer 2  USD 12,000,000  USD 5,000,000  USD 10,000,000               1
+
+    Gap of USD 2,000,000 between Layer 1 and Layer 2
+      line 3, column 1: "Retention" gives attachment USD 5,000,000 for Layer 1
+      line 2, column 1: "Limit" gives limit USD 5,000,000 for Layer 1
+      line 9, column 1: "Retention" gives attachment USD 12,000,000 for Layer 2
+
+    1 finding.
+
+    """
+  with_tool(() => { expect check(slip) == CommandResult { exit_code: 1, stdout } })
+}
+
+test "a layer's own name is passed over, with brackets or a colon" with scenarios {
+  slip = """
+    LAYER 1
+    Limit (Layer 1): USD 5m
+    Retention for layer 1 USD 2,500,000
+    Annual aggregate limit for Layer 1: USD 15m
+    Reinstatements for Layer 1: 2
+
+    LAYER 2
+    Limit Layer 2: USD 10m
+    Retention (Layer 2) USD 7.5m
+    Aggregate for Layer 2 for 2027: USD 20m
+    Reinstatements (Layer 2): one
+
+    """
+  stdout = """
+    Layer       Attachment           Limit       Aggregate  Reinstatements
+    LAYER 1  USD 2,500,000   USD 5,000,000  USD 15,000,000               2
+    LAYER 2  USD 7,500,000  USD 10,000,000  USD 20,000,000               1
+
+    The tower stacks cleanly, and no term is missing.
+
+    """
+  with_tool(() => { expect check(slip) == CommandResult { stdout } })
+}
+
+test "a layer's own name may have an ordinal" with scenarios {
+  slip = """
+    FIRST LAYER
+    Limit for the First Layer: GBP 2m
+    Deductible for the first layer is GBP 1m
+    Aggregate: GBP 4m
+    Reinstatements for the First Layer: 1
+
+    """
+  stdout = """
+    Layer           Attachment          Limit      Aggregate  Reinstatements
+    FIRST LAYER  GBP 1,000,000  GBP 2,000,000  GBP 4,000,000               1
+
+    The tower stacks cleanly, and no term is missing.
+
+    """
+  with_tool(() => { expect check(slip) == CommandResult { stdout } })
+}
+
+test "another layer's name ends the search" with scenarios {
+  slip = """
+    Layer 2
+    Limit: USD 5m
+    Retention: USD 10m
+    Aggregate (Layer 1): USD 15m
+    Reinstatements: 1
+
+    """
+  stdout = """
+    Layer        Attachment          Limit  Aggregate  Reinstatements
+    Layer 2  USD 10,000,000  USD 5,000,000          ?               1
+
+    Layer 2 is missing its aggregate
+      line 4, column 1: "Aggregate" has no amount after it
+
+    1 finding.
+
+    """
+  with_tool(() => { expect check(slip) == CommandResult { exit_code: 1, stdout } })
+}
