@@ -11,7 +11,7 @@ fn report_on(text: Str) -> Text {
 // Amounts are a few millions and a few cents, so that layers often meet or just miss.
 type Few = Int where 0 <= it <= 3
 data Sum { millions: Few, cents: Few }
-type Wording = form | prose | terse
+type Wording = form | prose | terse | named
 
 data Drawn {
   attachment: Sum,
@@ -28,7 +28,7 @@ fn dollars(cents: Int) -> Text {
   if cents % 100 == 0 { whole } else { "{whole}.{(cents % 100).zero_pad(2)}" }
 }
 
-fn Drawn.text(self) -> Text {
+fn Drawn.text(self, name: Str) -> Text {
   (attachment, limit) = (dollars(@attachment.total()), dollars(@limit.total()))
   (cover, aggregate, reinstatements) = match @wording {
     :form => (
@@ -45,6 +45,11 @@ fn Drawn.text(self) -> Text {
       "LIMIT {@limit.millions}.0000000{@limit.cents}m XS {attachment} ",
       "AAL 77m ",
       "REINSTATEMENT nil",
+    )
+    :named => (
+      "Limit for {name} is {limit}\nRetention ({name}) {attachment}\n",
+      "Aggregate for {name} for 2027: USD 77m\n",
+      "Reinstatements in {name}: 2\n",
     )
   }
 
@@ -75,7 +80,7 @@ type Slip = List<Drawn> where it.size > 0
 
 test "the report has just the gaps, overlaps and missing terms of the tower" (tower: Slip) {
   var text = "Excess of loss treaty\n"
-  for i, layer in tower { text.add("Layer {i}\n{layer.text()}\n") }
+  for i, layer in tower { text.add("Layer {i}\n{layer.text("Layer {i}")}\n") }
 
   blocks = report_on(text).split_text("\n\n").list()
   expect blocks[1..blocks.size - 1].map(block => "{block.cut('\n').0}") == expected_findings(tower)
@@ -115,6 +120,9 @@ const scraps: List<Text> = [
   "nil",
   "unlimited",
   "of",
+  "for",
+  "2027",
+  "(",
 ]
 
 test "in any jumble of a slip's words, a cited phrase is where it's said to be" (picks: List<u8>) {

@@ -54,3 +54,88 @@ test "a word that's part of a phrase isn't also a heading's ordinal" {
   list = phrases.parse("limit: top\nlimit: nd\nlayer: layer")
   expect read_slip(each("Top layer: 5", "12nd layer"), list).items is [:statement(_)]
 }
+
+// # stands for a number.
+const name_forms: List<Text> = [
+  "Layer #",
+  "Layer#",
+  "Layer No. #",
+  "Layer #a",
+  "Layer #b",
+  "Layer #.1",
+  "#th Layer",
+  "Excess Layer #",
+  "First Layer",
+  "Top excess of loss layer",
+  "Layer B",
+  "Layer IV",
+  "Layer Two",
+  "Étage #",
+]
+
+// @ stands for a name.
+const naming_forms: List<Text> = [
+  " @",
+  " @:",
+  " (@)",
+  " (@):",
+  ": @",
+  " for @",
+  " for @:",
+  " for the @ is",
+  " in @ -",
+  " (for @)",
+  " for @ for 2027:",
+  " (2027) @",
+  " for the year 2027 in the @ (@)",
+]
+
+const term_phrases: List<Text> = ["Retention", "Limit", "Annual\naggregate", "Reinstatements"]
+
+// Some look like a year, or like more of a name.
+const values: List<Text> = [
+  "USD 5m", "$5m", "A$5m", "5 million", "500,000", "500", "5m EUR", "2000", "1", "two", "nil",
+  "unlimited", "1.5", "5.000.000", "\n  USD 5m", "\n  7", "to be agreed", "",
+]
+
+const with_french: List<Phrase> = phrases.parse(phrases.built_in_list + "\nlayer: étage")
+
+fn pick(choices: [Text], number: u8) -> Str { choices[number % choices.size] }
+
+data DrawnName { form: u8, number: u16 }
+
+fn DrawnName.text(self) -> Text { pick(name_forms, @form).replace("#", "{@number}") }
+
+// What each term gives, and the heading that it's under.
+fn terms_by_heading(text: Str) -> List<(Text, Content)> {
+  var heading = "", terms = List<(Text, Content)>()
+  for item in read_slip(text, with_french).items {
+    match item {
+      :heading(citation, _) => heading = citation.phrase
+      :statement(statement) => terms.push((heading, statement.content))
+    }
+  }
+
+  terms
+}
+
+test "a layer's own name changes nothing that's read" (own: DrawnName, phrase: u8, value: u8) {
+  name = own.text()
+  naming = each(naming_forms).replace("@", each(name, unicode.upper(name), unicode.lower(name)))
+  (before, after) = ("{name}\n{pick(term_phrases, phrase)}", " {pick(values, value)}\nxs 9k")
+  expect terms_by_heading(before + naming + after) == terms_by_heading(before + after)
+}
+
+test "a term that names another layer has no value" (other: DrawnName, phrase: u8, value: u8) {
+  heading = each("", "Layer\n", "Layer 1c\n", "Second Layer\n")
+  naming = each(naming_forms).replace("@", other.text())
+  slip = "{heading}{pick(term_phrases, phrase)}{naming} {pick(values, value)}"
+  expect terms_by_heading(slip).map(((_, content)) => content) == [:nothing]
+}
+
+test "a name that runs onto a later line isn't a value" (number: u16, phrase: u8, value: u8) {
+  naming = each("\nLayer #", " for\nLayer #", "\n(Layer #)", " for Layer\n# USD 5m")
+    .replace("#", "{number}")
+  slip = "Layer {number}\n{pick(term_phrases, phrase)}{naming} {pick(values, value)}"
+  expect terms_by_heading(slip).map(((_, content)) => content) == [:nothing]
+}
