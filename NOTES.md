@@ -14,6 +14,12 @@ SPEC.md doesn't settle these. Each says what the program does for now.
   there. With no limit, it's checked against the layer below but not the one above.
 - **Can a term be given once for all layers?** No. An amount before the first heading is a finding,
   and one after the last heading belongs to the last layer. A slip holds one tower.
+- **Is "2b" a label or two billion?** In a term, "Layer 2b" is a name. "This layer 2b" is an amount,
+  unless the heading is "Layer 2b".
+- **Is a year that's written some other way an amount?** Yes, where any plain number would be. So
+  "Aggregate for the 2027 year: USD 15m" is read as 2,027.
+- **Is "Excess Layer 1: USD 5m" an attachment with its layer's name?** No. The longest phrase decides,
+  so it's a heading. "Excess for Layer 1: USD 5m" is an attachment.
 
 ## Rules that must always hold
 1. A gap or an overlap is reported exactly when a layer's attachment differs from the attachment
@@ -25,8 +31,9 @@ SPEC.md doesn't settle these. Each says what the program does for now.
 5. Amounts in different currencies are never added or compared.
 6. A layer that lacks a term is always flagged.
 7. Each finding gives the phrase and where it is in my slip.
-8. A year is never taken for an amount or a count.
-9. Adding a year to a term, on its phrase's line, changes none of the values that are read.
+8. The number in a layer's name, or a year, is never taken for an amount or a count.
+9. Adding my layer's own name or a year to a term, between its phrase and its value and on the
+   phrase's line, changes none of the values that are read.
 
 ## Other rules
 Phrases
@@ -47,14 +54,18 @@ Headings
 - A slip with no layers is a finding.
 
 Amounts
-- Only punctuation, linking words, such as "of" or "each and every loss", and years may come between
-  a phrase and its amount. A full stop, a comma, a blank line or another phrase ends the search.
-  Linking words, ordinals and scales are English, and aren't configurable.
+- Only punctuation, linking words, such as "of" or "each and every loss", the layer's own name and
+  years may come between a phrase and its amount. A full stop, a comma, a blank line, another phrase
+  or another layer's name ends the search. Linking words, ordinals and scales are English, and
+  aren't configurable.
+- A layer's own name is its heading's words, in any case, so "Layer 1" isn't "First Layer". In a slip
+  with no headings, every name is another layer's. Another layer's name may still be a heading.
+  Under "Working Layer 1", which has both an ordinal and a label, a term may give the label or not.
 - A year is four bare digits from 1900 to 2099 that come straight after "for", "in" or "year", are
-  alone in round brackets, or have a colon after them. On the phrase's line it's passed over, with
-  any "for", "in", "the" or "year" before it, for reinstatements too. On a later line it ends the
-  search.
-- A number with a scale or a thousands comma isn't a year.
+  alone in round brackets, or have a colon after them.
+- On the phrase's line, the layer's own name or a year is passed over, with any "for", "in", "the" or
+  "year" before it, for reinstatements too. On a later line it ends the search.
+- A number with a scale or a thousands comma, or a percentage, is neither a layer's number nor a year.
 - A phrase with no amount is taken as prose, and is cited only if the layer lacks that term.
 - Commas mark thousands, and a full stop is the decimal point. Other groupings, ranges and negative
   amounts are refused. Scales such as k, m, mio and bn are read, but amounts in words aren't.

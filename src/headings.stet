@@ -1,7 +1,11 @@
-// Tells a layer's heading, such as "2nd Layer", from the same word in a sentence.
+// Tells a layer's heading, such as "2nd Layer", from the same word in a sentence, and finds a
+// layer's name where a term gives one.
 
 import unicode
-import ./words { after_phrase, after_spaces, starts_with_digit, take_digits, take_letters }
+import ./figures
+import ./words {
+  after_phrase, after_spaces, after_wrap, last_word, starts_with_digit, take_digits, take_letters,
+}
 
 // Byte offsets, which take in the ordinal or the label. `is_named` says whether it has either.
 pub data Heading { start: Size, end: Size, is_named: Bool }
@@ -26,6 +30,63 @@ fn named(slip: Str, start: Size, end: Size) -> Heading? {
   }
 }
 
+// A layer's name inside a term. `is_own` says whether it names the layer that the term is under.
+pub data Name { start: Size, end: Size, is_own: Bool }
+
+// The name of the layer that a term is under. A heading with an ordinal doesn't take in a label
+// too, as in "Working Layer 1", but a term may repeat that label. Both fields are normalized.
+pub type OwnName { heading: Text, label: Text }
+
+pub fn own_name(slip: Str, start: Size, end: Size) -> OwnName {
+  OwnName { heading: normalize(slip[start..end]), label: normalize(label_in_term(slip[end..])) }
+}
+
+fn normalize(name: Str) -> Text { unicode.lower(unicode.words(name).join(" ")) }
+
+// `start..end` is where a layer phrase was found.
+pub fn name_around(slip: Str, start: Size, end: Size, own: OwnName?) -> Name? {
+  label = label_in_term(slip[end..])
+  if before_ordinal(slip[..start]) is some(lead) {
+    has_label = not label.is_empty() and own is some(name) and not name.label.is_empty()
+    is_own = own?.heading == normalize(slip[lead.size..end])
+      and (not has_label or own?.label == normalize(label))
+    return Name { start: lead.size, end: if has_label { end + label.size } else { end }, is_own }
+  }
+
+  name = Name {
+    start,
+    end: end + label.size,
+    is_own: own?.heading == normalize(slip[start..end + label.size]),
+  }
+
+  // The phrase alone may be all of the heading's words. But as a heading it begins a new layer.
+  if label.is_empty() {
+    return if name.is_own and around(slip, start, end) is none { name } else { none }
+  }
+
+  // "Layer 2b" is a name, but in "this layer 2b" the letter is a scale.
+  is_billions =
+    label.lower_ascii().ends_with("b") and last_word(slip[..start]).equals_no_case_ascii("this")
+  if is_billions and not name.is_own { none } else { name }
+}
+
+// The label that the text starts with, and the space before it, or else "". Here a label may be in
+// any case, but the start of a figure, such as "5 million" or "A$5m", isn't one.
+fn label_in_term(text: Str) -> Str {
+  label = after_wrap(text)
+  rest = after_label(label, in_any_case: true) else return ""
+  if figures.goes_on(rest) or starts_with_currency(label) { return "" }
+
+  // On the next line, a number is a label only if the amount follows it there.
+  has_wrapped = after_spaces(text).starts_with("\n")
+  if has_wrapped and not starts_with_currency(after_spaces(rest).cut('\n').0) { return "" }
+  text[..text.size - rest.size]
+}
+
+fn starts_with_currency(text: Str) -> Bool {
+  not starts_with_digit(text) and figures.read(text)?.currency is not none
+}
+
 const ordinals: List<Text> = [
   "first", "second", "third", "fourth", "fifth", "sixth", "seventh", "eighth", "ninth", "tenth",
   "eleventh", "twelfth", "primary", "working", "bottom", "lower", "middle", "upper", "top",
@@ -44,11 +105,13 @@ fn before_ordinal(text: Str) -> Str? {
 }
 
 // A label is like "2", "No. 2", "2a", "2.1", "B", "IV" or "Two".
-fn after_label(text: Str) -> Str? {
+fn after_label(text: Str, in_any_case: Bool = false) -> Str? {
   var rest = after_spaces(text)
   rest = after_spaces(after_phrase(rest, "no")?.trim_prefix(".") else rest.trim_prefix("#"))
   if take_digits(edit rest).is_empty() {
-    return if is_label_word(take_letters(edit rest)) { rest } else { none }
+    word = take_letters(edit rest)
+    is_label = is_label_word(word) or (in_any_case and is_label_word(word.upper_ascii()))
+    return if is_label { rest } else { none }
   }
 
   if rest.strip_prefix(".") is some(part) and starts_with_digit(part) {
@@ -78,6 +141,5 @@ fn ends_clause(text: Str) -> Bool {
   if prose.is_empty() or marks.count("\n") > 1 { return true }
   if unicode.trim(marks).bytes.last() is some('.' | ';' | ':' | ')' | '|') { return true }
 
-  (_, last_word) = unicode.split_suffix_where(prose, char => unicode.is_letter(char))
-  marks.has('\n') and not (marks.is_blank() and run_on_words.has(last_word.lower_ascii()))
+  marks.has('\n') and not (marks.is_blank() and run_on_words.has(last_word(prose).lower_ascii()))
 }

@@ -15,7 +15,7 @@ pub type Reading =
   | count(Int)
   | unlimited
 
-// The phrase ends at `start`, and `text` ends at the next phrase. Only punctuation, linking words
+// The search begins at `start`, and `text` ends at the next phrase. Only punctuation, linking words
 // and years may come before the value, so that a later figure, such as a premium, is never taken
 // for it.
 pub fn read(term: Term, text: Str, start: Size = 0) -> Reading {
@@ -29,6 +29,12 @@ pub fn read(term: Term, text: Str, start: Size = 0) -> Reading {
   read_money(rest, is_on_later_line)
 }
 
+// Whether the search for a value goes on from `start` to a layer's name at the end of `text`.
+pub fn reaches_name(term: Term, text: Str, start: Size) -> Bool {
+  rest = after_links_and_years(term, text, start) else return false
+  after_links(rest, lead_words).is_empty()
+}
+
 const count_links: List<Text> = ["of", "is", "are", "shall be", "limited to", "up to"]
 
 const money_links: List<Text> = count_links + [
@@ -36,7 +42,7 @@ const money_links: List<Text> = count_links + [
   "per", "ultimate net", "loss", "occurrence", "event", "risk", "claim", "annum", "year",
 ]
 
-// These are passed over before a year, even where they aren't linking words.
+// These are passed over before a year or a layer's name, even where they aren't linking words.
 const lead_words: List<Text> = ["for", "in", "the", "year"]
 
 // Returns none at a year on a later line than the phrase, which isn't a value but may begin

@@ -1,7 +1,7 @@
 // Turns a slip into the headings and the statements of terms that it holds.
 
 import unicode
-import ./headings
+import ./headings { OwnName }
 import ./money { Amount, Currency }
 import ./phrases { Phrase, Term }
 import ./reading { Reading }
@@ -27,10 +27,7 @@ pub data Slip { currency: Currency?, items: List<Item> }
 
 pub fn read_slip(text: Str, list: [Phrase]) -> Slip {
   marks = find_marks(text, list)
-  readings = List.filled_by(
-    marks.size,
-    i => reading_after(text, marks[i], marks.get(i + 1)?.start else text.size),
-  )
+  readings = List.filled_by(marks.size, i => reading_after(text, marks[i..]))
   currency = main_currency(readings)
 
   var items = List<Item>(), paragraph = 0
@@ -48,7 +45,7 @@ pub fn read_slip(text: Str, list: [Phrase]) -> Slip {
         content = content_of(readings[i], currency)
         items.push(:statement(Statement { term, content, citation, paragraph }))
       }
-      :ignored => {}
+      :own_name | :ignored => {}
     }
   }
 
@@ -61,16 +58,43 @@ fn has_blank_line(text: Str) -> Bool {
 }
 
 // A stretch of the slip that has a meaning. The text after one mark is read only as far as the
-// next.
+// next, unless that's the layer's own name between a term's phrase and its value.
 data Mark { role: Role, start: Size, end: Size, position: Position }
-type Role = heading(is_named: Bool) | term(Term) | ignored
+type Role = heading(is_named: Bool) | term(Term) | own_name | ignored
 
 // The marks don't overlap. If a heading would share a word with a phrase, the earlier one keeps it.
 fn find_marks(text: Str, list: [Phrase]) -> List<Mark> {
-  var marks = List<Mark>()
+  var marks = List<Mark>(), own: OwnName? = none
+  var searching: Term? = none  // The term whose value may still be ahead.
   for mention in search.find_mentions(text, list) {
-    mark = mark_of(text, mention) else continue
-    if (marks.last()?.end else 0) <= mark.start { marks.push(mark) }
+    from = marks.last()?.end else 0
+    var found = mark_of(text, mention)
+    if mention.meaning is :layer
+        and searching is some(term)
+        and headings.name_around(text, mention.start, mention.end, own) is some(name)
+        and from <= name.start {
+      if not reading.reaches_name(term, text[..name.start], from) {
+        searching = none
+      } else if name.is_own and not text[from..name.end].has('\n') {
+        found = layer_mark(text, mention, :own_name, name.start, name.end)
+      } else if found is none {
+        found = layer_mark(text, mention, :ignored, name.start, mention.end)  // It ends the search.
+      }
+    }
+
+    mark = found else continue
+    if mark.start < from { continue }
+
+    marks.push(mark)
+    match mark.role {
+      :heading(_) => {
+        own = headings.own_name(text, mark.start, mark.end)
+        searching = none
+      }
+      :term(term) => searching = term
+      :own_name => {}
+      :ignored => searching = none
+    }
   }
 
   marks
@@ -83,21 +107,24 @@ fn mark_of(text: Str, mention: Mention) -> Mark? {
     :ignore => Mark { role: :ignored, start, end, position }
     :layer => {
       heading = try headings.around(text, start, end)
-      column = position.column - text[heading.start..start].char_count()
-      Mark {
-        role: :heading(heading.is_named),
-        start: heading.start,
-        end: heading.end,
-        position: Position { ..position, column },
-      }
+      layer_mark(text, mention, :heading(heading.is_named), heading.start, heading.end)
     }
   }
 }
 
-fn reading_after(text: Str, mark: Mark, next_start: Size) -> Reading {
-  :term(term) = mark.role else return :absent
+// The mark may start at an ordinal, before the phrase that was found.
+fn layer_mark(text: Str, mention: Mention, role: Role, start: Size, end: Size) -> Mark {
+  column = mention.position.column - text[start..mention.start].char_count()
+  Mark { role, start, end, position: Position { ..mention.position, column } }
+}
 
-  reading.read(term, text[..next_start], mark.end)
+// Reads the value for the first of `marks`.
+fn reading_after(text: Str, marks: [Mark]) -> Reading {
+  :term(term) = marks[0].role else return :absent
+
+  var next = 1
+  while marks.get(next)?.role == :own_name { next += 1 }
+  reading.read(term, text[..marks.get(next)?.start else text.size], marks[next - 1].end)
 }
 
 // The currency that's named most often, and in a tie, first.

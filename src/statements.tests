@@ -139,3 +139,54 @@ test "a name that runs onto a later line isn't a value" (number: u16, phrase: u8
   slip = "Layer {number}\n{pick(term_phrases, phrase)}{naming} {pick(values, value)}"
   expect terms_by_heading(slip).map(((_, content)) => content) == [:nothing]
 }
+
+// What a limit gives, under the heading.
+fn limit_under(heading: Str, wording: Str) -> Content { contents("{heading}\nLimit {wording}")[0] }
+
+test "a figure after the word isn't a layer's label" {
+  heading = each("Layer 1", "Layer 5", "Layer A", "Layer")
+  figure = each(
+    "5 million",
+    "5m",
+    "5b",
+    "1.5 bn",
+    "5,000",
+    "5 000",
+    "5'000",
+    "5-10m",
+    "A$5m",
+    "100% USD 5m",
+    "\n5 USD",
+    "\n5 USD\n2. Premium",
+  )
+  expect limit_under(heading, "for this layer {figure}") == limit_under(heading, figure)
+  expect limit_under(heading, figure) != :nothing
+}
+
+test "a name is all of its heading's words" {
+  expect limit_under(
+    "Layer 1",
+    "for " + each("First Layer", "Layer 10", "Layer 1a", "Layer 1.1", "Excess Layer 1") + " is 5k",
+  ) == :nothing
+  expect limit_under("Layer 2b", "for this  layer\u{a0}2B is 5k") == :value(:money(500_000))
+  expect limit_under("Excess Layer", "for the excess layer: 5k") == :value(:money(500_000))
+}
+
+test "a label that follows an ordinal in the heading isn't a value" {
+  expect limit_under("Working Layer 1", each("for Working Layer 1 is 5k", "for Working Layer: 5k"))
+    == :value(:money(500_000))
+  expect limit_under("Working Layer 1", "for Working Layer 2 is 5k") == :nothing
+  expect limit_under("Working Layer", "for Working Layer 2") == :value(:money(200))
+}
+
+test "a name after the value changes nothing" {
+  expect limit_under("Layer 1", each("5 for Layer 2", "5 Layer 1: 7", "5 for Layer 1 is 7"))
+    == :value(:money(500))
+  expect limit_under("Layer 1", each("applies to Layer 1: 5k", "\n\nfor Layer 1: 5k")) == :nothing
+}
+
+test "another layer's name that's a heading stays one" {
+  expect terms_by_heading("Layer 1\nLimit for Layer 2: 5k xs 1\nAggregate for Layer 2: 2")
+    == [("Layer 1", :nothing), ("Layer 2", :value(:money(100))), ("Layer 2", :value(:money(200)))]
+  expect slip_of("Layer: limit: Layer: 5k").items is [_, _, :heading(_, false)]
+}

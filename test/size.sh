@@ -22,3 +22,17 @@ code=0
 "$PROGRAM" wide > out || code=$?
 [ "$code" = 1 ]
 [ "$(grep -c 'gives two values' out)" = 99999 ]
+
+# One line, on which a limit has 100,000 names and years before its amount, and a retention has
+# 100,000 linking words, and then as many names that its search doesn't reach.
+awk 'BEGIN {
+  printf "Layer 1 limit"
+  for (n = 0; n < 100000; n++) printf " for Layer 1 in 2027 (2028)"
+  printf " USD 5m retention"
+  for (n = 0; n < 100000; n++) printf " of"
+  for (n = 0; n < 100000; n++) printf " as Layer 1"
+}' > named
+code=0
+"$PROGRAM" named > out || code=$?
+[ "$code" = 1 ]
+grep -qx 'Layer 1  *?  *USD 5,000,000  *?  *?' out
