@@ -63,6 +63,8 @@ fn term_findings(layer: Layer, index: Size, term: Term) -> List<Finding> {
 
 // A layer with no usable attachment has no place in the tower.
 fn covers(all: [Layer]) -> List<Cover> {
+  claim stacking.is_in_slip_order(result)
+
   var placed = List<Cover>()
   for index, layer in all {
     value = layer.value_of(:attachment) else continue

@@ -18,8 +18,22 @@ pub type Fit =
 // The covers from the bottom up. `fits[i]` is how `covers[i + 1]` sits on `covers[i]`.
 pub type Tower { pub readonly covers: List<Cover>, pub readonly fits: List<Fit> }
   claim @fits.size == max(@covers.size - 1, 0)
-  claim every i in 0..@fits.size { @covers[i].attachment <= @covers[i + 1].attachment }
+  claim every j in 0..@covers.size {
+    every i in 0..j { is_below(@covers[i], @covers[j]) }
+  }
   claim every i in 0..@fits.size { is_exact(@fits[i], @covers[i], @covers[i + 1]) }
+
+// Layers that attach at the same amount keep the slip's order.
+pub spec fn is_below(lower: Cover, upper: Cover) -> Bool {
+  lower.attachment < upper.attachment
+    or (lower.attachment == upper.attachment and lower.layer < upper.layer)
+}
+
+pub spec fn is_in_slip_order(covers: [Cover]) -> Bool {
+  every j in 0..covers.size {
+    every i in 0..j { covers[i].layer < covers[j].layer }
+  }
+}
 
 // SPEC.md's rule. A claim's arithmetic is exact, so the sum can't overflow here.
 spec fn is_exact(fit: Fit, lower: Cover, upper: Cover) -> Bool {
@@ -56,8 +70,8 @@ fn fit(lower: Cover, upper: Cover) -> Fit {
   }
 }
 
-// Covers that attach at the same amount keep their order.
 pub fn stack(covers: [Cover]) -> Tower {
+  proved require is_in_slip_order(covers)
   claim is_permutation(result.covers, covers)
 
   ordered = covers.sorted_by(cover => cover.attachment)
