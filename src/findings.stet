@@ -84,28 +84,22 @@ fn limit_of(value: Value?) -> Limit {
   }
 }
 
-spec fn reports(finding: Finding, tower: Tower, i: Int) -> Bool {
-  0 <= i < tower.fits.size and i + 1 < tower.covers.size and {
-    (below, above) = (tower.covers[i].layer, tower.covers[i + 1].layer)
-    match finding {
-      :gap(lower, upper, size) => lower == below and upper == above and tower.fits[i] == :gap(size)
-      :overlap(lower, upper, size) =>
-        lower == below and upper == above and tower.fits[i] == :overlap(size)
-      :above_unlimited(lower, upper) =>
-        lower == below and upper == above and tower.fits[i] is :above_unlimited
-      else => false
-    }
+// What's to be said of how `tower.covers[i + 1]` sits on `tower.covers[i]`.
+spec fn misfit_at(tower: Tower, i: Int) -> Finding? {
+  if not (0 <= i < tower.fits.size and i + 1 < tower.covers.size) { return none }
+
+  (lower, upper) = (tower.covers[i].layer, tower.covers[i + 1].layer)
+  match tower.fits[i] {
+    :gap(size) => :gap(lower, upper, size)
+    :overlap(size) => :overlap(lower, upper, size)
+    :above_unlimited => :above_unlimited(lower, upper)
+    :clean | :unchecked => none
   }
 }
 
 fn misfits(tower: Tower) -> List<Finding> {
-  claim every i, fit in tower.fits {
-    fit is :clean | :unchecked or any finding in result { reports(finding, tower, i) }
-  }
-
-  claim every finding in result {
-    any i in 0..tower.fits.size { reports(finding, tower, i) }
-  }
+  // Each misfit is reported once, from the bottom up, and nothing else is.
+  claim result == range_list(0, tower.fits.size).filter_map(i => misfit_at(tower, i))
 
   var found = List<Finding>()
   for i, fit in tower.fits {
