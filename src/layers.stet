@@ -12,25 +12,19 @@ pub data Assembly { layers: List<Layer>, strays: List<Statement> = [] }
 // The value that the layer gives for a term. If its statements of the term disagree, or one was
 // refused, there's none, since choosing among them could hide a gap.
 pub fn Layer.value_of(self, term: Term) -> Value? {
-  claim if result is some(value) {
-    every each in @statements {
-      if each.term == term { each.content == :nothing or each.content == :value(value) }
-    }
-  }
-
-  claim if result is none {
-    every one in @statements {
-      if one.term == term and one.content is :value(_) {
-        any other in @statements {
-          other.term == term and other.content is not :nothing and other.content != one.content
-        }
-      }
-    }
-  }
+  claim every value: Value { (result == value) == @states(term, value) }
 
   :value(value) = (try @first_giving(term)).content else return none
   agree = @statements.all(each => not gives(each, term) or each.content == :value(value))
   if agree { value } else { none }
+}
+
+// Some statement of the term has this value, and every other has the same or no amount at all.
+pub spec fn Layer.states(self, term: Term, value: Value) -> Bool {
+  (any each in @statements { each.term == term and each.content == :value(value) })
+    and every each in @statements {
+      if each.term == term { each.content == :nothing or each.content == :value(value) }
+    }
 }
 
 pub fn Layer.first_giving(self, term: Term) -> read Statement? {
