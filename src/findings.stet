@@ -1,5 +1,7 @@
 // Works out what's wrong with a slip's layers.
 
+part proofs/findings
+
 import ./layers { Assembly, Layer }
 import ./money { Amount }
 import ./phrases { Term }
@@ -20,18 +22,84 @@ pub type Finding =
 // Returns the findings about terms, in the order of the layers, and then those about the tower,
 // from the bottom up.
 pub fn find_all(assembly: Assembly) -> List<Finding> {
+  // A gap or an overlap is reported once if the layers have it, and otherwise not at all.
+  claim every finding: Finding {
+    if is_misfit(finding) {
+      result.count_of(finding) == if has_misfit(assembly.layers, finding) { 1 } else { 0 }
+    }
+  }
+
   if assembly.layers.is_empty() { return [:no_layers] }
 
+  stray_findings(assembly.strays)
+    + layer_findings(assembly.layers)
+    + tower_findings(assembly.layers)
+}
+
+spec fn is_misfit(finding: Finding) -> Bool {
+  finding is :gap(_, _, _) | :overlap(_, _, _) | :above_unlimited(_, _)
+}
+
+// SPEC.md's rule, in terms of what the layers give.
+spec fn has_misfit(all: [Layer], finding: Finding) -> Bool {
+  match finding {
+    :gap(lower, upper, size) =>
+      are_adjacent(all, lower, upper) and size > 0 and difference(all, lower, upper) == size
+    :overlap(lower, upper, size) =>
+      are_adjacent(all, lower, upper) and size > 0 and difference(all, lower, upper) == -size
+    :above_unlimited(lower, upper) =>
+      are_adjacent(all, lower, upper) and value(all, lower, :limit) == :unlimited
+    else => false
+  }
+}
+
+// The upper layer's attachment, less the lower layer's attachment plus its limit.
+spec fn difference(all: [Layer], lower: Int, upper: Int) -> Int? {
+  (try amount(all, upper, :attachment))
+    - ((try amount(all, lower, :attachment)) + (try amount(all, lower, :limit)))
+}
+
+spec fn are_adjacent(all: [Layer], lower: Int, upper: Int) -> Bool {
+  lies_below(all, lower, upper) and every other in 0..all.size {
+    not (lies_below(all, lower, other) and lies_below(all, other, upper))
+  }
+}
+
+// Layers go in order of attachment, and then in the slip's order.
+spec fn lies_below(all: [Layer], lower: Int, upper: Int) -> Bool {
+  amount(all, lower, :attachment) is some(low)
+    and amount(all, upper, :attachment) is some(high)
+    and (low < high or (low == high and lower < upper))
+}
+
+spec fn amount(all: [Layer], layer: Int, term: Term) -> Int? {
+  if value(all, layer, term) is some(:money(units)) { units } else { none }
+}
+
+spec fn value(all: [Layer], layer: Int, term: Term) -> Value? {
+  if 0 <= layer < all.size { all[layer].value_of(term) } else { none }
+}
+
+fn stray_findings(strays: [Statement]) -> List<Finding> {
+  claim every finding in result { finding is :stray(_) }
+
   var found = List<Finding>()
-  for stray in assembly.strays {
+  for stray in strays {
     if stray.content is not :nothing { found.push(:stray(stray)) }
   }
 
-  for index, layer in assembly.layers {
+  found
+}
+
+fn layer_findings(all: [Layer]) -> List<Finding> {
+  claim every finding in result { not is_misfit(finding) }
+
+  var found = List<Finding>()
+  for index, layer in all {
     for term in Term.all { found.append(term_findings(layer, index, term)) }
   }
 
-  found + misfits(stacking.stack(covers(assembly.layers)))
+  found
 }
 
 fn term_findings(layer: Layer, index: Size, term: Term) -> List<Finding> {
@@ -40,6 +108,8 @@ fn term_findings(layer: Layer, index: Size, term: Term) -> List<Finding> {
 
   // A term that's left out of the stacking check is never left out silently.
   claim if layer.value_of(term) is none { result.size > 0 }
+
+  claim every finding in result { not is_misfit(finding) }
 
   given = layer.statements.filter(each => each.term == term and each.content is not :nothing)
   if given.is_empty() { return [:missing(index, term)] }
@@ -61,22 +131,39 @@ fn term_findings(layer: Layer, index: Size, term: Term) -> List<Finding> {
   found
 }
 
+fn tower_findings(all: [Layer]) -> List<Finding> {
+  claim every finding: Finding {
+    result.count_of(finding) == if has_misfit(all, finding) { 1 } else { 0 }
+  }
+
+  tower = stacking.stack(covers(all))
+  found = misfits(tower)
+  prove every finding: Finding {
+    found.count_of(finding) == if has_misfit(all, finding) { 1 } else { 0 }
+  } by {
+    reported_once(all, tower, finding)
+  }
+
+  found
+}
+
 // A layer with no usable attachment has no place in the tower.
 fn covers(all: [Layer]) -> List<Cover> {
   claim stacking.is_in_slip_order(result)
+  claim are_covers_of(result, all)
 
   var placed = List<Cover>()
   for index, layer in all {
-    value = layer.value_of(:attachment) else continue
-    :money(attachment) = value else panic("an attachment is only ever read as money")
+    given = layer.value_of(:attachment) else continue
+    :money(attachment) = given else panic("an attachment is only ever read as money")
     placed.push(Cover { layer: index, attachment, limit: limit_of(layer.value_of(:limit)) })
   }
 
   placed
 }
 
-fn limit_of(value: Value?) -> Limit {
-  known = value else return :unknown
+fn limit_of(given: Value?) -> Limit {
+  known = given else return :unknown
   match known {
     :money(amount) => :up_to(amount)
     :unlimited => :unlimited

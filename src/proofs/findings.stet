@@ -1,0 +1,86 @@
+// Joins what's proved of a tower to the layers that it was made from.
+
+part of findings
+
+// Each cover has its layer's amounts, and each layer that has an attachment has a cover.
+spec fn are_covers_of(placed: [Cover], all: [Layer]) -> Bool {
+  (every cover in placed { is_cover_of(cover, all) }) and every layer in 0..all.size {
+    if value(all, layer, :attachment) is not none {
+      any cover in placed { cover.layer == layer }
+    }
+  }
+}
+
+spec fn is_cover_of(cover: Cover, all: [Layer]) -> Bool {
+  amount(all, cover.layer, :attachment) == cover.attachment and match cover.limit {
+    :up_to(limit) => amount(all, cover.layer, :limit) == limit
+    :unlimited => value(all, cover.layer, :limit) == :unlimited
+    :unknown => value(all, cover.layer, :limit) is none
+  }
+}
+
+proof fn neighbors_are_adjacent(all: [Layer], tower: Tower, i: Int, j: Int) {
+  require are_covers_of(tower.covers, all)
+  require 0 <= i < tower.covers.size and 0 <= j < tower.covers.size
+  claim are_adjacent(all, tower.covers[i].layer, tower.covers[j].layer) == (j == i + 1)
+}
+
+proof fn reported_misfit_is_real(all: [Layer], tower: Tower, finding: Finding, i: Int) {
+  require are_covers_of(tower.covers, all)
+  require misfit_at(tower, i) == finding
+  claim has_misfit(all, finding)
+
+  neighbors_are_adjacent(all, tower, i, i + 1)
+  prove is_cover_of(tower.covers[i], all) and is_cover_of(tower.covers[i + 1], all)
+}
+
+proof fn real_misfit_is_reported(all: [Layer], tower: Tower, finding: Finding) {
+  require are_covers_of(tower.covers, all)
+  require has_misfit(all, finding)
+  claim any i in 0..tower.fits.size { misfit_at(tower, i) == finding }
+
+  if finding is :gap(lower, upper, _) | :overlap(lower, upper, _) | :above_unlimited(lower, upper) {
+    prove are_adjacent(all, lower, upper)
+    prove value(all, lower, :attachment) is not none and value(all, upper, :attachment) is not none
+    prove any cover in tower.covers { cover.layer == lower }
+    prove any cover in tower.covers { cover.layer == upper }
+    if tower.covers.find_where(cover => cover.layer == lower) is some(i)
+        and tower.covers.find_where(cover => cover.layer == upper) is some(j) {
+      neighbors_are_adjacent(all, tower, i, j)
+      prove j == i + 1
+      prove is_cover_of(tower.covers[i], all) and is_cover_of(tower.covers[i + 1], all)
+      prove misfit_at(tower, i) == finding
+    }
+  }
+}
+
+proof fn no_misfit_repeats(all: [Layer], tower: Tower, finding: Finding, fits: Int) {
+  require are_covers_of(tower.covers, all)
+  require 0 <= fits <= tower.fits.size
+  claim range_list(0, fits).filter_map(i => misfit_at(tower, i)).count_of(finding)
+    == if (any i in 0..fits { misfit_at(tower, i) == finding }) { 1 } else { 0 }
+
+  if fits > 0 {
+    no_misfit_repeats(all, tower, finding, fits - 1)
+    prove every i in 0..fits - 1 { tower.covers[i].layer != tower.covers[fits - 1].layer }
+    prove if misfit_at(tower, fits - 1) == finding {
+      every i in 0..fits - 1 { misfit_at(tower, i) != finding }
+    }
+
+    prove range_list(0, fits) == range_list(0, fits - 1) + [fits - 1]
+  }
+}
+
+proof fn reported_once(all: [Layer], tower: Tower, finding: Finding) {
+  require are_covers_of(tower.covers, all)
+  claim range_list(0, tower.fits.size).filter_map(i => misfit_at(tower, i)).count_of(finding)
+    == if has_misfit(all, finding) { 1 } else { 0 }
+
+  no_misfit_repeats(all, tower, finding, tower.fits.size)
+  if has_misfit(all, finding) { real_misfit_is_reported(all, tower, finding) }
+  prove every i in 0..tower.fits.size {
+    if misfit_at(tower, i) == finding { has_misfit(all, finding) }
+  } by {
+    reported_misfit_is_real(all, tower, finding, i)
+  }
+}
