@@ -1,6 +1,6 @@
 // Works out what's wrong with a slip's layers.
 
-part proofs/findings
+part faults, proofs/findings
 
 import ./layers { Assembly, Layer }
 import ./money { Amount }
@@ -22,11 +22,12 @@ pub type Finding =
 // Returns the findings about terms, in the order of the layers, and then those about the tower,
 // from the bottom up.
 pub fn find_all(assembly: Assembly) -> List<Finding> {
-  // A gap or an overlap is reported once if the layers have it, and otherwise not at all.
+  // Every fault is reported, and nothing else is.
+  claim every finding: Finding { result.has(finding) == has_fault(assembly, finding) }
+
+  // No gap or overlap is reported twice.
   claim every finding: Finding {
-    if is_misfit(finding) {
-      result.count_of(finding) == if has_misfit(assembly.layers, finding) { 1 } else { 0 }
-    }
+    if is_misfit(finding) { result.count_of(finding) <= 1 }
   }
 
   if assembly.layers.is_empty() { return [:no_layers] }
@@ -36,52 +37,11 @@ pub fn find_all(assembly: Assembly) -> List<Finding> {
     + tower_findings(assembly.layers)
 }
 
-spec fn is_misfit(finding: Finding) -> Bool {
-  finding is :gap(_, _, _) | :overlap(_, _, _) | :above_unlimited(_, _)
-}
-
-// SPEC.md's rule, in terms of what the layers give.
-spec fn has_misfit(all: [Layer], finding: Finding) -> Bool {
-  match finding {
-    :gap(lower, upper, size) =>
-      are_adjacent(all, lower, upper) and size > 0 and difference(all, lower, upper) == size
-    :overlap(lower, upper, size) =>
-      are_adjacent(all, lower, upper) and size > 0 and difference(all, lower, upper) == -size
-    :above_unlimited(lower, upper) =>
-      are_adjacent(all, lower, upper) and value(all, lower, :limit) == :unlimited
-    else => false
-  }
-}
-
-// The upper layer's attachment, less the lower layer's attachment plus its limit.
-spec fn difference(all: [Layer], lower: Int, upper: Int) -> Int? {
-  (try amount(all, upper, :attachment))
-    - ((try amount(all, lower, :attachment)) + (try amount(all, lower, :limit)))
-}
-
-spec fn are_adjacent(all: [Layer], lower: Int, upper: Int) -> Bool {
-  lies_below(all, lower, upper) and every other in 0..all.size {
-    not (lies_below(all, lower, other) and lies_below(all, other, upper))
-  }
-}
-
-// Layers go in order of attachment, and then in the slip's order.
-spec fn lies_below(all: [Layer], lower: Int, upper: Int) -> Bool {
-  amount(all, lower, :attachment) is some(low)
-    and amount(all, upper, :attachment) is some(high)
-    and (low < high or (low == high and lower < upper))
-}
-
-spec fn amount(all: [Layer], layer: Int, term: Term) -> Int? {
-  if value(all, layer, term) is some(:money(units)) { units } else { none }
-}
-
-spec fn value(all: [Layer], layer: Int, term: Term) -> Value? {
-  if 0 <= layer < all.size { all[layer].value_of(term) } else { none }
-}
-
 fn stray_findings(strays: [Statement]) -> List<Finding> {
-  claim every finding in result { finding is :stray(_) }
+  claim every finding: Finding {
+    result.has(finding)
+      == (finding is :stray(stray) and strays.has(stray) and stray.content is not :nothing)
+  }
 
   var found = List<Finding>()
   for stray in strays {
@@ -92,33 +52,46 @@ fn stray_findings(strays: [Statement]) -> List<Finding> {
 }
 
 fn layer_findings(all: [Layer]) -> List<Finding> {
-  claim every finding in result { not is_misfit(finding) }
+  claim every finding: Finding { result.has(finding) == is_fault_in(all, all.size, finding) }
 
   var found = List<Finding>()
   for index, layer in all {
-    for term in Term.all { found.append(term_findings(layer, index, term)) }
+    invariant every finding: Finding { found.has(finding) == is_fault_in(all, index, finding) }
+
+    for done, term in Term.all {
+      invariant every finding: Finding {
+        found.has(finding)
+          == (is_fault_in(all, index, finding)
+            or (has_term_fault(layer, finding)
+              and any each in Term.all[..done] { is_about(finding, index, each) }))
+      }
+
+      found.append(term_findings(layer, index, term))
+    }
   }
 
   found
 }
 
 fn term_findings(layer: Layer, index: Size, term: Term) -> List<Finding> {
-  claim result.has(:missing(index, term))
-    == every each in layer.statements { each.term != term or each.content is :nothing }
-
-  // A term that's left out of the stacking check is never left out silently.
-  claim if layer.value_of(term) is none { result.size > 0 }
-
-  claim every finding in result { not is_misfit(finding) }
+  claim every finding: Finding {
+    result.has(finding) == (is_about(finding, index, term) and has_term_fault(layer, finding))
+  }
 
   given = layer.statements.filter(each => each.term == term and each.content is not :nothing)
   if given.is_empty() { return [:missing(index, term)] }
 
   first_usable = given.first_where(each => each.content is :value(_))
+  prove first_usable
+    == layer.statements.first_where(each => each.term == term and each.content is :value(_))
   var found = List<Finding>()
   for at, statement in given {
-    invariant found.size > 0 or every each in given[..at] {
-      first_usable is some(first) and each.content == first.content
+    invariant every finding: Finding {
+      found.has(finding)
+        == (is_about(finding, index, term)
+          and has_term_fault(layer, finding)
+          and finding is :refused(_, cited) | :conflict(_, _, cited)
+          and given[..at].has(cited))
     }
 
     if statement.content is :refused(_, _) {

@@ -84,3 +84,34 @@ proof fn reported_once(all: [Layer], tower: Tower, finding: Finding) {
     reported_misfit_is_real(all, tower, finding, i)
   }
 }
+
+// Whether the finding is a fault in a term of one of the first `count` layers.
+spec fn is_fault_in(all: [Layer], count: Int, finding: Finding) -> Bool {
+  finding is :missing(layer, _) | :refused(layer, _) | :conflict(layer, _, _)
+    and layer < min(count, all.size)
+    and has_term_fault(all[layer], finding)
+}
+
+// One finding that's due to a term which has no value.
+spec fn fault_of(layer: Layer, index: Size, term: Term) -> Finding {
+  if layer.statements.first_where(each => each.term == term and each.content is :refused(_, _))
+      is some(refused) {
+    return :refused(index, refused)
+  }
+
+  first = layer.statements.first_where(each => each.term == term and each.content is :value(_))
+    else return :missing(index, term)
+  other = layer.statements.first_where(
+    each => each.term == term and each.content is :value(_) and each.content != first.content
+  )
+  :conflict(index, first, other else first)
+}
+
+proof fn no_value_is_a_fault(layer: Layer, index: Size) {
+  claim every term: Term {
+    if layer.value_of(term) is none {
+      is_about(fault_of(layer, index, term), index, term)
+        and has_term_fault(layer, fault_of(layer, index, term))
+    }
+  }
+}
