@@ -86,6 +86,36 @@ spec fn value(all: [Layer], layer: Int, term: Term) -> Value? {
   if 0 <= layer < all.size { all[layer].value_of(term) } else { none }
 }
 
+// A `level` stands for the minor unit of a loss that lies just above that amount.
+spec fn pays_each_part_once(all: [Layer]) -> Bool {
+  every level: Int {
+    if is_in_tower(all, level) { is_paid_once(all, level) }
+  }
+}
+
+spec fn is_in_tower(all: [Layer], level: Int) -> Bool {
+  (any layer in 0..all.size { attaches_by(all, layer, level) })
+    and any layer in 0..all.size { reaches_past(all, layer, level) }
+}
+
+spec fn is_paid_once(all: [Layer], level: Int) -> Bool {
+  any payer in 0..all.size {
+    every layer in 0..all.size {
+      (attaches_by(all, layer, level) and reaches_past(all, layer, level)) == (layer == payer)
+    }
+  }
+}
+
+spec fn attaches_by(all: [Layer], layer: Int, level: Int) -> Bool {
+  amount(all, layer, :attachment) is some(attachment) and attachment <= level
+}
+
+spec fn reaches_past(all: [Layer], layer: Int, level: Int) -> Bool {
+  attachment = amount(all, layer, :attachment) else return false
+  value(all, layer, :limit) == :unlimited
+    or (amount(all, layer, :limit) is some(limit) and level < attachment + limit)
+}
+
 // A term that's left out of the stacking check is never left out silently.
 pub proof fn a_term_with_no_value_is_flagged(assembly: Assembly, index: Size, term: Term) {
   require index < assembly.layers.size

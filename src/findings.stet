@@ -30,11 +30,20 @@ pub fn find_all(assembly: Assembly) -> List<Finding> {
     if is_misfit(finding) { result.count_of(finding) <= 1 }
   }
 
+  // If there are no findings, every part of a loss within the tower falls in exactly one layer.
+  claim if result.is_empty() { pays_each_part_once(assembly.layers) }
+
   if assembly.layers.is_empty() { return [:no_layers] }
 
-  stray_findings(assembly.strays)
-    + layer_findings(assembly.layers)
-    + tower_findings(assembly.layers)
+  in_layers = layer_findings(assembly.layers)
+  prove if in_layers.is_empty() { gives_every_limit(assembly.layers) } by {
+    prove every index, layer in assembly.layers { layer.value_of(:limit) is not none } by {
+      no_value_is_a_fault(layer, index)
+      prove not in_layers.has(fault_of(layer, index, :limit))
+    }
+  }
+
+  stray_findings(assembly.strays) + in_layers + tower_findings(assembly.layers)
 }
 
 fn stray_findings(strays: [Statement]) -> List<Finding> {
@@ -109,12 +118,27 @@ fn tower_findings(all: [Layer]) -> List<Finding> {
     result.count_of(finding) == if has_misfit(all, finding) { 1 } else { 0 }
   }
 
+  claim if result.is_empty() and gives_every_limit(all) { pays_each_part_once(all) }
+
   tower = stacking.stack(covers(all))
   found = misfits(tower)
   prove every finding: Finding {
     found.count_of(finding) == if has_misfit(all, finding) { 1 } else { 0 }
   } by {
     reported_once(all, tower, finding)
+  }
+
+  prove if found.is_empty() and gives_every_limit(all) { pays_each_part_once(all) } by {
+    prove every i in 0..tower.fits.size { misfit_at(tower, i) is none }
+    prove every i in 0..tower.fits.size { tower.fits[i] is :clean } by {
+      prove is_cover_of(tower.covers[i], all)
+    }
+
+    prove every level: Int {
+      if is_in_tower(all, level) { is_paid_once(all, level) }
+    } by {
+      clean_tower_pays_once(all, tower, level)
+    }
   }
 
   found

@@ -81,7 +81,7 @@ pub fn stack(covers: [Cover]) -> Tower {
 }
 
 // Whether the layer pays the minor unit of a loss that lies just above `level`.
-spec fn pays(cover: Cover, level: Int) -> Bool {
+pub spec fn pays(cover: Cover, level: Int) -> Bool {
   cover.attachment <= level and match cover.limit {
     :up_to(limit) => level < cover.attachment + limit
     :unlimited => true

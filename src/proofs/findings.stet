@@ -115,3 +115,61 @@ proof fn no_value_is_a_fault(layer: Layer, index: Size) {
     }
   }
 }
+
+spec fn gives_every_limit(all: [Layer]) -> Bool {
+  every layer in 0..all.size { value(all, layer, :limit) is not none }
+}
+
+proof fn clean_tower_has_a_payer(all: [Layer], tower: Tower, level: Int) {
+  require are_covers_of(tower.covers, all)
+  require every fit in tower.fits { fit is :clean }
+  require is_in_tower(all, level)
+  claim any cover in tower.covers { stacking.pays(cover, level) }
+
+  prove any cover in tower.covers { attaches_by(all, cover.layer, level) }
+  prove tower.covers[0].attachment <= level
+  prove any cover in tower.covers { reaches_past(all, cover.layer, level) }
+
+  if tower.covers.find_where(cover => reaches_past(all, cover.layer, level)) is some(upper) {
+    prove is_cover_of(tower.covers[upper], all)
+    if level < tower.covers[upper].attachment {
+      stacking.nothing_is_left_unpaid(tower, level, upper)
+    } else {
+      prove stacking.pays(tower.covers[upper], level)
+    }
+  }
+}
+
+proof fn clean_tower_pays_once(all: [Layer], tower: Tower, level: Int) {
+  require are_covers_of(tower.covers, all)
+  require every fit in tower.fits { fit is :clean }
+  require is_in_tower(all, level)
+  claim is_paid_once(all, level)
+
+  clean_tower_has_a_payer(all, tower, level)
+  prove every cover in tower.covers {
+    stacking.pays(cover, level)
+      == (attaches_by(all, cover.layer, level) and reaches_past(all, cover.layer, level))
+  } by {
+    prove is_cover_of(cover, all)
+  }
+
+  if tower.covers.find_where(cover => stacking.pays(cover, level)) is some(first) {
+    prove every upper in first + 1..tower.covers.size {
+      not stacking.pays(tower.covers[upper], level)
+    } by {
+      stacking.nothing_is_paid_twice(tower, level, first, upper)
+    }
+
+    payer = tower.covers[first].layer
+    prove every cover in tower.covers { stacking.pays(cover, level) == (cover.layer == payer) }
+    prove 0 <= payer < all.size
+    prove every layer in 0..all.size {
+      (attaches_by(all, layer, level) and reaches_past(all, layer, level)) == (layer == payer)
+    } by {
+      prove if attaches_by(all, layer, level) {
+        any cover in tower.covers { cover.layer == layer }
+      }
+    }
+  }
+}
