@@ -1,5 +1,7 @@
 // Amounts of money, and their currencies.
 
+part proofs/money
+
 import messages
 
 // A whole number of a currency's minor units, such as cents.
@@ -25,7 +27,7 @@ pub fn Currency.of(code: Str) -> Currency? {
 }
 
 // How many decimal places the minor unit is. A slip that names no currency is read in hundredths.
-fn decimal_places(currency: Currency?) -> Size {
+pub fn decimal_places(currency: Currency?) -> Size {
   known = currency else return 2
   (_, fraction) = messages.Money.minor(1, known.code).amount.cut('.')
   fraction?.size else 0
@@ -44,16 +46,53 @@ fn is_digits(text: Str) -> Bool { text.bytes.all(byte => byte.is_digit()) }
 
 pub type Inexact = too_precise | too_large
 
+// How a figure compares with a number of minor units, with no division: it's 0 if they're equal,
+// and positive if the figure is more.
+pub spec fn Figure.excess_over(self, units: Int, places: Int) -> Int {
+  value_of_digits(@whole + @fraction, 10) * Int(10).power(places + @power)
+    - units * Int(10).power(@fraction.size)
+}
+
+// It has a digit beyond the minor unit. A zero counts too, unless the figure has a scale.
+pub spec fn Figure.is_too_precise(self, places: Int) -> Bool {
+  any at in max(places + @power, 0)..@fraction.size { @power == 0 or @fraction[at] != '0' }
+}
+
 // Works on the digits, so that nothing can be rounded.
 pub fn Figure.minor_units(self, currency: Currency?) -> Amount {
+  spec minor = decimal_places(currency)
+
+  // Nothing is rounded.
+  claim if succeeds { @excess_over(result, minor) == 0 }
+
+  // A figure is refused just when it's too precise, or else too large.
+  claim (fails :too_precise) == @is_too_precise(minor)
+  claim (fails :too_large)
+    == (not @is_too_precise(minor) and @excess_over(Int.max_value(), minor) > 0)
+
   places = decimal_places(currency) + @power
 
   // Spare zeros only go from a scaled figure, since "EUR 5.000" may well mean five thousand.
   var fraction = @fraction[..]
-  while @power > 0 and fraction.ends_with("0") { fraction = fraction[..fraction.size - 1] }
+  while @power > 0 and fraction.ends_with("0") {
+    invariant fraction.size <= @fraction.size and fraction.bytes == @fraction.bytes[..fraction.size]
+    invariant every at in fraction.size..@fraction.size { @fraction[at] == '0' }
+    invariant @power > 0 or fraction.size == @fraction.size
+
+    fraction = fraction[..fraction.size - 1]
+  }
+
   if fraction.size > places { fail Inexact.too_precise }
 
-  (@whole + fraction.pad_end(places, '0')).parse_digits(10) else fail Inexact.too_large
+  digits = @whole + fraction.pad_end(places, '0')
+  proof each_digit_is_a_char(fraction)
+  prove digits.bytes == @whole.bytes + fraction.bytes + repeated_byte('0', places - fraction.size)
+  prove @whole.bytes + @fraction.bytes
+    == @whole.bytes + fraction.bytes + repeated_byte('0', @fraction.size - fraction.size)
+  proof moving_the_point(@whole.bytes + fraction.bytes, fraction.size, @fraction.size, places)
+  prove @excess_over(value_of_digits(digits, 10), minor) == 0
+  prove every digit in digits.bytes { digit_of(digit) < 10 }
+  digits.parse_digits(10) else fail Inexact.too_large
 }
 
 // As in "USD 5,000,000" or "USD 0.01".

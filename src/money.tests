@@ -9,6 +9,20 @@ test "each currency has its own minor unit" {
   expect units("", "5", "5") == 550
 }
 
+// The claims take these places as given, and they come from a library.
+test "every currency has the decimal places that ISO 4217 gives it" {
+  no_places = "BIF CLP DJF GNF ISK JPY KMF KRW PYG RWF UGX VND VUV XAF XOF XPF"
+  three_places = "BHD IQD JOD KWD LYD OMR TND"
+  for code in codes.words() {
+    expect decimal_places(Currency.of(code)) == match code {
+      _ if no_places.contains(code) => 0
+      _ if three_places.contains(code) => 3
+      "CLF" => 4
+      else => 2
+    }
+  }
+}
+
 test "a scale moves the point" {
   expect units("USD", "2", "5", 6) == 250_000_000
   expect units("USD", "1", "23456789", 6) == 123_456_789

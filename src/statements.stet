@@ -146,6 +146,22 @@ fn content_of(found: Reading, slip_currency: Currency?) -> Content {
   claim (result is :refused(_, :other_currency))
     == (found is :money(_, some(named), _) and slip_currency != named)
 
+  // Money that's used is exactly the figure that was read, in the slip's minor units.
+  spec places = money.decimal_places(slip_currency)
+  claim if result is :value(:money(amount)) {
+    found is :money(figure, _, _) and figure.excess_over(amount, places) == 0
+  }
+
+  // A figure in the slip's currency is used, unless it can't be held exactly.
+  claim if found is :money(figure, named, _) and (named is none or named == slip_currency) {
+    (result is :value(:money(_)))
+      == (not figure.is_too_precise(places) and figure.excess_over(Int.max_value(), places) <= 0)
+  }
+
+  // Whatever was read and isn't used is refused, and never passes for prose.
+  claim (result is :nothing) == (found is :absent)
+  claim if found is :malformed(written) { result == :refused(written, :malformed) }
+
   match found {
     :absent => :nothing
     :malformed(written) => :refused(written, :malformed)
