@@ -36,7 +36,34 @@ fn gives(statement: Statement, term: Term) -> Bool {
   statement.term == term and statement.content is not :nothing
 }
 
+spec fn times_in(layers: [Layer], statement: Statement) -> Int {
+  layers.sum(layer => layer.statements.count_of(statement))
+}
+
+// Each statement that has an amount is in one layer, or else is a stray.
+spec fn keeps_amounts(assembly: Assembly, items: [Item]) -> Bool {
+  every statement: Statement {
+    statement.content is :nothing
+      or times_in(assembly.layers, statement) + assembly.strays.count_of(statement)
+        == items.count_of(:statement(statement))
+  }
+}
+
+// Each heading has a layer, even if nothing is under it.
+spec fn keeps_headings(layers: [Layer], items: [Item]) -> Bool {
+  every item in items {
+    if item is :heading(citation, is_named) {
+      any layer in layers {
+        layer.name.lower_ascii() == name_of(citation, is_named).lower_ascii()
+      }
+    }
+  }
+}
+
 pub fn assemble(items: [Item]) -> Assembly {
+  claim keeps_amounts(result, items)
+  claim keeps_headings(result.layers, items)
+
   if items.any(item => item is :heading(_, _)) { return by_headings(items) }
   all = items.filter_map(item => if item is :statement(statement) { statement } else { none })
   Assembly { layers: by_repeated_terms(all) }
@@ -44,12 +71,26 @@ pub fn assemble(items: [Item]) -> Assembly {
 
 // A heading that has the name of an earlier one goes back to that layer.
 fn by_headings(items: [Item]) -> Assembly {
+  claim keeps_amounts(result, items)
+  claim keeps_headings(result.layers, items)
+
   var layers = List<Layer>(), strays = List<Statement>()
   var index_by_name = Map<Text, Size>(), current: Size? = none
-  for item in items {
+  for at, item in items {
+    invariant every key, index in index_by_name {
+      index < layers.size and layers[index].name.lower_ascii() == key
+    }
+
+    invariant every statement: Statement {
+      times_in(layers, statement) + strays.count_of(statement)
+        == items[..at].count_of(:statement(statement))
+    }
+
+    invariant keeps_headings(layers, items[..at])
+
     match item {
       :heading(citation, is_named) => {
-        name = if is_named { citation.phrase } else { name_by_place(citation) }
+        name = name_of(citation, is_named)
         index = index_by_name.get_or_insert(name.lower_ascii(), layers.size)
         if index == layers.size { layers.push(Layer { name, citation }) }
         current = index
@@ -70,10 +111,28 @@ fn by_headings(items: [Item]) -> Assembly {
 // A layer begins where a term is given again. If that's in a new paragraph, the whole paragraph
 // goes to the new layer, so that a layer which lacks a term doesn't take the next layer's.
 fn by_repeated_terms(all: [Statement]) -> List<Layer> {
+  claim every each: Statement {
+    each.content is :nothing or times_in(result, each) == all.count_of(each)
+  }
+
   var layers = List<Layer>(), open = List<Statement>(), given = List<Term>()
-  for paragraph in all.chunks_by(statement => statement.paragraph) {
+  paragraphs = all.chunks_by(statement => statement.paragraph)
+  for at, paragraph in paragraphs {
+    invariant every each: Statement {
+      each.content is :nothing
+        or times_in(layers, each) + open.count_of(each)
+          == paragraphs[..at].flat_map(part => part).count_of(each)
+    }
+
     repeats_a_term = given.any(term => paragraph.any(statement => gives(statement, term)))
     for i, statement in paragraph {
+      invariant every each: Statement {
+        each.content is :nothing
+          or times_in(layers, each) + open.count_of(each)
+            == paragraphs[..at].flat_map(part => part).count_of(each)
+              + paragraph[..i].count_of(each)
+      }
+
       if (i == 0 and repeats_a_term) or given.any(term => gives(statement, term)) {
         close_layer(edit layers, replace(edit open, []))
         given.clear()
@@ -89,8 +148,17 @@ fn by_repeated_terms(all: [Statement]) -> List<Layer> {
 }
 
 fn close_layer(edit layers: List<Layer>, take statements: List<Statement>) {
+  claim every each: Statement {
+    each.content is :nothing
+      or times_in(layers, each) == times_in(old layers, each) + (old statements).count_of(each)
+  }
+
   first = statements.first_where(statement => statement.content is not :nothing) else return
   layers.push(Layer { name: name_by_place(first.citation), citation: first.citation, statements })
+}
+
+fn name_of(heading: Citation, is_named: Bool) -> Text {
+  if is_named { heading.phrase } else { name_by_place(heading) }
 }
 
 fn name_by_place(citation: Citation) -> Text {
