@@ -1,0 +1,207 @@
+// Rules 4 and 5, on drawn amounts of which most have to be refused. Each is read from a whole slip,
+// and the right answer is worked out here by arithmetic.
+import ./phrases { Phrase }
+import ./statements { Content }
+
+const list: List<Phrase> = phrases.parse(phrases.built_in_list)
+
+// What the last term gives, in a slip whose currency is `code`.
+fn read_in(code: Str, wording: Str) -> Content {
+  slip = statements.read_slip("Layer 1 xs {code} 1 aggregate {code} 2\nLimit: {wording}", list)
+  some(:statement(last)) = slip.items.last() else panic("the slip ends with a term")
+  last.content
+}
+
+fn pick(choices: [Text], number: u8) -> Str { choices[number % choices.size] }
+
+table Unit | code: Str | sign: Str | places: Int {
+  dollar   | "USD"     | "$"       | 2
+  euro     | "EUR"     | "€"       | 2
+  pound    | "GBP"     | "£"       | 2
+  canadian | "CAD"     | "C$"      | 2
+  yen      | "JPY"     | "¥"       | 0
+  dinar    | "KWD"     | "KWD"     | 3
+}
+
+table Scale | word: Str   | power: Int {
+  ones      | ""          | 0
+  hundreds  | " hundred"  | 2
+  k         | "k"         | 3
+  thousands | " thousand" | 3
+  lakhs     | " lakhs"    | 5
+  m         | "m"         | 6
+  mio       | " Mio"      | 6
+  millions  | " million"  | 6
+  crores    | " crore"    | 7
+  bn        | "bn"        | 9
+  trillions | " trillion" | 12
+}
+
+type Whole = Int where it >= 0
+type Digit = Int where 0 <= it <= 9
+type Fraction = List<Digit> where it.size <= 12
+data Number { whole: Whole, has_commas: Bool, fraction: Fraction, scale: Scale }
+
+fn Number.text(self) -> Text {
+  whole = if @has_commas { @whole.with_commas() } else { "{@whole}" }
+  point = if @fraction.is_empty() { "" } else { "." }
+  "{whole}{point}{@fraction.map(digit => "{digit}").join("")}{@scale.word}"
+}
+
+// What has to come of a number that's in the slip's currency.
+fn Number.content(self, unit: Unit, written: Str) -> Content {
+  var minor_units = i128(@whole) * Int(10).pow(unit.places + @scale.power)
+  for at, digit in @fraction {
+    power = unit.places + @scale.power - (at + 1)
+    if power >= 0 {
+      minor_units += digit * Int(10).pow(power)
+    } else if digit != 0 or @scale is :ones {
+      return :refused(written, :too_precise)
+    }
+  }
+
+  if minor_units > Int.max_value() { return :refused(written, :too_large) }
+  :value(:money(Int(minor_units)))
+}
+
+// # stands for the number, @ for the currency's code and ~ for its sign.
+const currency_forms: List<Text> = [
+  "@ #",
+  "@#",
+  "@\n#",
+  "~#",
+  "~ #",
+  "# @",
+  "#\u{a0}@",
+  "#\n@",
+  "# ~",
+  "# (@)",
+]
+
+fn spelled(form: Str, number: Str, unit: Unit) -> Text {
+  form.replace("#", number).replace("@", unit.code).replace("~", unit.sign)
+}
+
+test "an amount is held exactly, or else refused" (number: Number, unit: Unit) {
+  for form in currency_forms + ["#"] {
+    written = spelled(form, number.text(), unit)
+    expect read_in(unit.code, written) == number.content(unit, written)
+  }
+}
+
+test "an amount in another currency is refused" (number: Number, own: Unit) {
+  for other in Unit.all.filter(unit => unit != own) {
+    for form in currency_forms {
+      written = spelled(form, number.text(), other)
+      expect read_in(own.code, written) == :refused(written, :other_currency)
+    }
+  }
+}
+
+type Group = Int where 0 <= it <= 999
+data Millions { first: Group, second: Group, third: Group }
+
+// As in "1,002,003", but with these separators.
+fn Millions.text(self, one: Str, other: Str) -> Text {
+  "{max(@first, 1)}{one}{@second.zero_pad(3)}{other}{@third.zero_pad(3)}"
+}
+
+const separators: List<Text> = [
+  " ",
+  "\u{a0}",
+  "\u{202f}",
+  "\n",
+  ", ",
+  ",\n",
+  "'",
+  "’",
+  "_",
+  "/",
+  ":",
+]
+
+test "digits that aren't grouped by commas are refused" (number: Millions, unit: Unit, form: u8) {
+  for odd in separators {
+    for (one, other) in [
+      (odd[..], odd[..]),
+      (",", odd),
+      (odd, ","),
+      (".", odd),
+      (".", "."),
+      (".", ","),
+    ] {
+      written = spelled(pick(currency_forms, form), number.text(one, other), unit)
+      expect read_in(unit.code, written) is :refused(_, :malformed)
+    }
+  }
+}
+
+test "a comma is refused unless it marks thousands" (whole: Whole, unit: Unit, form: u8) {
+  digits = "{whole}"
+  for at in 1..digits.size {
+    number = "{digits[..at]},{digits[at..]}"
+    written = spelled(pick(currency_forms, form), number, unit)
+    is_refused = read_in(unit.code, written) == :refused(written, :malformed)
+    expect is_refused == (number != whole.with_commas())
+  }
+}
+
+test "a negative amount is refused" (number: Number, unit: Unit) {
+  for form in ["-#", "-@ #", "@ -#", "~-#", "−~#", "−# @"] {
+    written = spelled(form, number.text(), unit)
+    expect read_in(unit.code, written) == :refused(written, :malformed)
+  }
+}
+
+test "a range is refused" (low: Number, high: Number, unit: Unit) {
+  for dash in ["-", "–", "/"] {
+    for top in ["#", "~#", "@ #"] {
+      written = "{unit.code} {low.text()}{dash}{spelled(top, high.text(), unit)}"
+      expect read_in(unit.code, written) is :refused(_, :malformed)
+    }
+  }
+}
+
+// Prose that mentions a number or a currency, and is no part of the amount before it.
+const asides: List<Text> = [
+  ".",
+  ", and",
+  " each and every loss",
+  " all risks",
+  " ALL RISKS",
+  " in all",
+  " in all.",
+  " - 2 ",
+  " - 100% placed",
+  " to 31 December",
+  " to 31.12.2027",
+  " 01/01/2027",
+  ";2",
+  "|2",
+  "(1)",
+  " (b) ",
+  " (five million dollars)",
+  " (CHF 4.6m)",
+  " or CHF 4.6m",
+  " Canadian business",
+  "\n- USD 7m",
+  "\nCHF 7m",
+]
+
+test "what follows an amount changes nothing" (number: Number, unit: Unit) {
+  for form in ["@ #", "~#", "# @"] {
+    written = spelled(form, number.text(), unit)
+    for aside in asides {
+      expect read_in(unit.code, written + aside) == number.content(unit, written)
+    }
+  }
+}
+
+test "only the commonest currency is used, and in a tie, the first" (units: List<Unit>) {
+  slip = statements.read_slip(units.map(unit => "limit {unit.sign}1").join("\n"), list)
+  most = Unit.all.map(unit => units.count(each => each == unit)).max()
+  main = units.first_where(unit => units.count(each => each == unit) == most)
+  expect slip.currency?.code == main.map(unit => "{unit.code}")
+  expect slip.items.map(item => item is :statement(found) and found.content is :value(_))
+    == units.map(unit => unit == main)
+}
