@@ -2,6 +2,7 @@
 // Where a figure could be read in two ways, it's called malformed and isn't guessed at.
 
 import unicode
+import ./currencies
 import ./money { Currency, Figure }
 import ./words {
   after_phrase, after_spaces, after_wrap, first_word, starts_with_digit, take_digits, take_letters,
@@ -19,7 +20,7 @@ pub data Written {
 pub fn read(text: Str) -> Written? {
   var rest = text
   var is_negative = take_minus(edit rest)
-  prefix = take_currency(edit rest)
+  prefix = currencies.take_currency(edit rest)
   rest = after_wrap(rest)
   has_dollar_sign = rest.starts_with("$")
   rest = after_wrap(rest.trim_prefix("$"))
@@ -30,13 +31,14 @@ pub fn read(text: Str) -> Written? {
 
   power = take_scale(edit rest)
   is_doubtful = is_doubtful_scale(rest) or take_scale(edit rest) is not none
-  trailing = if prefix is none { take_trailing_currency(edit rest) } else { none }
-  currency = prefix else trailing else dollars_if(has_dollar_sign)
+  trailing = if prefix is none { currencies.take_trailing_currency(edit rest) } else { none }
+  currency = prefix else trailing else currencies.dollars_if(has_dollar_sign)
   is_marked = currency is not none or power is not none
   if not is_marked and (numeral.has('/') or numeral.has(':')) { return none }
 
   tail = take_tail(edit rest)
-  has_unknown_currency = prefix is none and trailing is none and take_unknown_currency(edit rest)
+  has_unknown_currency =
+    prefix is none and trailing is none and currencies.take_unknown_currency(edit rest)
   is_malformed = is_negative or is_doubtful or has_unknown_currency or not tail.is_empty()
   Written {
     figure: if is_malformed { none } else { figure_of(numeral, power else 0) },
@@ -148,107 +150,11 @@ fn take_tail(edit rest: Str) -> Str {
   first = ahead.next_char() else return ""
   is_range = first is '-' | '–' | '/'
     and (starts_with_digit(ahead)
-      or take_currency(edit ahead) is not none
+      or currencies.take_currency(edit ahead) is not none
       or ahead.starts_with("$"))
   if not (is_range or first.is_digit() or unicode.is_letter(first)) { return "" }
 
   (tail, after) = unicode.split_prefix_where(rest, char => not char.is_space())
   rest = after
   tail
-}
-
-// A bare "$" isn't here, since a code beside it says which dollar it is.
-const symbols: List<(Text, Text)> = [
-  ("US$", "USD"),
-  ("A$", "AUD"),
-  ("AU$", "AUD"),
-  ("C$", "CAD"),
-  ("CA$", "CAD"),
-  ("HK$", "HKD"),
-  ("NZ$", "NZD"),
-  ("S$", "SGD"),
-  ("R$", "BRL"),
-  ("£", "GBP"),
-  ("€", "EUR"),
-  ("¥", "JPY"),
-  ("₹", "INR"),
-]
-
-fn dollars_if(has_dollar_sign: Bool) -> Currency? {
-  if has_dollar_sign { Currency.of("USD") } else { none }
-}
-
-fn take_currency(edit rest: Str) -> Currency? {
-  if after_phrase(rest, "us dollars") is some(after) {
-    rest = after
-    return Currency.of("USD")
-  }
-
-  for (symbol, code) in symbols {
-    rest = rest.strip_prefix(symbol) else continue
-    return Currency.of(code)
-  }
-
-  var ahead: Str = rest
-  word = take_letters(edit ahead).upper_ascii()
-
-  // These two are codes, but in "all risks" or "top layer" they're English.
-  if word is "ALL" | "TOP" and not first_word(after_spaces(ahead)).is_empty() { return none }
-
-  currency = try Currency.of(match word {
-    "DOLLARS" => "USD"
-    "EURO" | "EUROS" => "EUR"
-    "POUNDS" | "STERLING" => "GBP"
-    "YEN" => "JPY"
-    else => word[..]
-  })
-
-  rest = ahead
-  currency
-}
-
-fn take_trailing_currency(edit rest: Str) -> Currency? {
-  var ahead = after_wrap(rest)
-  is_on_next_line = ahead.size < after_spaces(rest).size
-  if ahead.strip_prefix("(") is some(inside) {
-    ahead = inside
-    bracketed = try take_currency(edit ahead)
-    rest = try ahead.strip_prefix(")")  // Otherwise it's a conversion, as in "5m (EUR 4.6m)".
-    return bracketed
-  }
-
-  has_dollar_sign = ahead.starts_with("$")
-  ahead = ahead.trim_prefix("$")
-  currency = try (take_currency(edit ahead) else dollars_if(has_dollar_sign))
-
-  // The next line starts with an amount of its own.
-  if is_on_next_line and starts_with_digit(after_spaces(ahead)) { return none }
-  rest = ahead
-  currency
-}
-
-const money_words: List<Text> = [
-  "dinars", "dirhams", "dollars", "francs", "krona", "krone", "kroner", "kronor", "lira", "pesos",
-  "pounds", "rand", "reais", "renminbi", "riyals", "rmb", "rupees", "shillings", "yuan", "zloty",
-]
-
-// Takes a currency that has no code here, as in "5m Hong Kong dollars" or "5m ₩", so that the
-// amount doesn't pass for one in the slip's currency.
-fn take_unknown_currency(edit rest: Str) -> Bool {
-  var ahead = after_spaces(rest)
-  if ahead.next_char() is some(sign) and unicode.category(sign).label == "Sc" {
-    rest = ahead
-    return true
-  }
-
-  ahead = rest
-  for _ in 0..3 {
-    ahead = after_wrap(ahead)
-    if money_words.has(take_letters(edit ahead).lower_ascii()) {
-      rest = ahead
-      return true
-    }
-  }
-
-  false
 }
