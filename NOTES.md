@@ -69,6 +69,11 @@ Amounts
 - A phrase with no amount is taken as prose, and is cited only if the layer lacks that term.
 - Commas mark thousands, and a full stop is the decimal point. Other groupings, ranges and negative
   amounts are refused. Scales such as k, m, mio and bn are read, but amounts in words aren't.
+- A range may be written with a dash or "to". With a space in it, its second number needs a currency,
+  a scale, a comma or five digits, so "USD 5m - 2 reinstatements" isn't one.
+- A number is refused if a fraction ("2½m", "2 1/2m", "2 and a half million"), more digits after a
+  sign that isn't ASCII ("2·5m"), a scale that's cut off ("5-million") or a smaller part ("5 million
+  500 thousand") follows it.
 - More decimal places than the currency has are refused even if they're zeros, as in "EUR 5.000".
 - The largest amount is 2^63 - 1 minor units.
 - A percentage, or a date or a time with `/` or `:`, isn't an amount. Nor is a number with no

@@ -118,6 +118,13 @@ const separators: List<Text> = [
   "_",
   "/",
   ":",
+  "‘",
+  "`",
+  "´",
+  "·",
+  "，",
+  "\u{200b}",
+  "\u{ad}",
 ]
 
 test "digits that aren't grouped by commas are refused" (number: Millions, unit: Unit, form: u8) {
@@ -153,6 +160,8 @@ test "a negative amount is refused" (number: Number, unit: Unit) {
   }
 }
 
+type Scaled = Number where it.scale is not :ones
+
 test "a range is refused" (low: Number, high: Number, unit: Unit) {
   for dash in ["-", "–", "/"] {
     for top in ["#", "~#", "@ #"] {
@@ -161,6 +170,48 @@ test "a range is refused" (low: Number, high: Number, unit: Unit) {
     }
   }
 }
+
+test "a range is refused however it's spaced" (low: Number, high: Scaled, unit: Unit) {
+  for dash in [" to ", " TO\n", " - ", " -", "- ", " – ", "—", " — ", "‐", "−"] {
+    for top in ["#", "~#", "@ #", "# @"] {
+      written = "{unit.code} {low.text()}{dash}{spelled(top, high.text(), unit)}"
+      expect read_in(unit.code, written) is :refused(_, :malformed)
+    }
+  }
+}
+
+test "the first part of a number is never taken for all of it" (whole: Whole, unit: Unit) {
+  rest = each(
+    "½m",
+    " ½ million",
+    " 1/2m",
+    " 3/4 million",
+    " and a half million",
+    " million and a quarter",
+    "·5m",
+    "^6",
+    "⁶",
+    "×10",
+    "٠٠٠",
+    "０",
+    "-million",
+    ".m",
+    "\u{200b}m",
+    " (million)",
+    " million 500 thousand",
+    "bn 250m",
+    " to 10,000,000",
+    " to 10000000",
+  )
+  for form in ["@ #", "~#"] {
+    written = spelled(form, "{whole}{rest}", unit)
+    expect read_in(unit.code, written) == :refused(written, :malformed)
+  }
+}
+
+// These were once read as their first number.
+expect read_in("USD", each("USD 2½m", "USD 2 1/2m", "USD 2·5m", "USD 5 to 10m", "5m - 10m"))
+  is :refused(_, :malformed)
 
 // Prose that mentions a number or a currency, and is no part of the amount before it.
 const asides: List<Text> = [

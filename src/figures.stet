@@ -5,7 +5,8 @@ import unicode
 import ./currencies
 import ./money { Currency, Figure }
 import ./words {
-  after_phrase, after_spaces, after_wrap, first_word, starts_with_digit, take_digits, take_letters,
+  after_any_phrase, after_phrase, after_spaces, after_wrap, first_word, starts_with_digit,
+  take_digits, take_letters,
 }
 
 pub data Written {
@@ -18,6 +19,21 @@ pub data Written {
 // Returns none if the text doesn't start with a number, or if that's a percentage, a date or a
 // time.
 pub fn read(text: Str) -> Written? {
+  written = try read_start(text)
+  figure = written.figure else return written
+
+  // To use just the start of "2½m" or "5 to 10m" would be to round it.
+  after = text[written.size..]
+  rest = after_odd_digits(after)
+    else after_fraction(after, figure)
+    else after_stray_scale(after, figure)
+    else after_smaller_part(after, figure)
+    else after_top_of_range(after, written)
+    else return written
+  Written { ..written, figure: none, is_plain: false, size: text.size - rest.size }
+}
+
+fn read_start(text: Str) -> Written? {
   var rest = text
   var is_negative = take_minus(edit rest)
   prefix = currencies.take_currency(edit rest)
@@ -157,4 +173,88 @@ fn take_tail(edit rest: Str) -> Str {
   (tail, after) = unicode.split_prefix_where(rest, char => not char.is_space())
   rest = after
   tail
+}
+
+fn after_token(text: Str) -> Str {
+  unicode.split_prefix_where(text, char => not char.is_space()).1
+}
+
+// A numeral that isn't ASCII, as in "5½", or more digits after an unusual sign, as in "5·5".
+fn after_odd_digits(text: Str) -> Str? {
+  var rest = text
+  first = try rest.next_char()
+  is_numeral = unicode.category(first) is :decimal_number | :other_number
+  is_odd = first is '`' | '^' | '\u{80}'..='\u{10ffff}' and not first.is_space()
+  joins_digits = is_odd and not take_numeral(edit rest).is_empty() and not is_percentage(rest)
+  if is_numeral or joins_digits { after_token(text) } else { none }
+}
+
+const fractions_in_words: List<Text> = [
+  "and a half", "and one half", "and a quarter", "and three quarters",
+]
+
+// As in "2 ½m", "2 1/2m" or "2 and a half million".
+fn after_fraction(text: Str, figure: Figure) -> Str? {
+  var rest =
+    try (after_any_phrase(text, fractions_in_words) else after_fraction_in_digits(text, figure))
+  _ = take_scale(edit rest)
+  rest
+}
+
+fn after_fraction_in_digits(text: Str, figure: Figure) -> Str? {
+  var rest = after_spaces(text)
+  if rest.chars.next() is some('¼'..='¾' | '⅐'..='⅞') { return after_token(rest) }
+
+  // After a scale, "1/4" is more likely a date.
+  numeral = take_numeral(edit rest)
+  if figure.power == 0 and numeral.count("/") == 1 and numeral.size <= "10/12".size {
+    rest
+  } else {
+    none
+  }
+}
+
+// A scale that's cut off from its number, as in "5-million", "5.m" or "5 (million)".
+fn after_stray_scale(text: Str, figure: Figure) -> Str? {
+  if figure.power > 0 { return none }
+
+  if after_spaces(text).strip_prefix("(") is some(inside) {
+    word = first_word(inside)
+    is_scale = word.size > 1 and power_of(word.lower_ascii()) is not none  // "(b)" is a label.
+    return if is_scale { inside[word.size..].strip_prefix(")") } else { none }
+  }
+
+  var rest = text
+  first = try rest.next_char()
+  is_joiner = first is '-' | '.' | ',' or unicode.category(first) is :format
+  if is_joiner and power_of(take_letters(edit rest).lower_ascii()) is not none {
+    rest
+  } else {
+    none
+  }
+}
+
+// As in "5 million 500 thousand".
+fn after_smaller_part(text: Str, figure: Figure) -> Str? {
+  var rest = try text.strip_prefix(" ")
+  if take_numeral(edit rest).is_empty() { return none }
+  if (try take_scale(edit rest)) < figure.power { rest } else { none }
+}
+
+// As in "5 to 10m" or "USD 5m - USD 10m". A dash at either end of a line isn't a range's.
+fn after_top_of_range(text: Str, bottom: Written) -> Str? {
+  rest = after_phrase(text, "to").map(after => after_wrap(after))
+    else after_spaces(try after_dash(after_spaces(text)))
+  top = try read_start(rest)
+
+  // Neither "5m - 2 reinstatements" nor the count in "2 - USD 1m each" starts a range.
+  is_amount = not top.is_plain or (top.figure is some(figure) and figure.whole.size > "2027".size)
+  is_price = bottom.is_plain and not starts_with_digit(rest)
+  if is_amount and not is_price { rest[top.size..] } else { none }
+}
+
+fn after_dash(text: Str) -> Str? {
+  var rest = text
+  first = try rest.next_char()
+  if first == '−' or unicode.category(first) is :dash_punctuation { rest } else { none }
 }

@@ -4,7 +4,7 @@ import ./figures
 import ./money { Currency, Figure }
 import ./phrases { Term }
 import ./words {
-  after_phrase, after_spaces, after_wrap, before_whitespace, first_word, last_word, take_digits,
+  after_any_phrase, after_spaces, after_wrap, before_whitespace, first_word, last_word, take_digits,
 }
 
 // `written` is the slip's own text.
@@ -84,15 +84,8 @@ fn after_links(text: Str, links: [Text]) -> Str {
   loop {
     rest = after_wrap(rest)
     if rest.starts_with("\n") { return rest }  // A blank line ends the search.
-    rest = after_punctuation(rest) else after_link(rest, links) else return rest
+    rest = after_punctuation(rest) else after_any_phrase(rest, links) else return rest
   }
-}
-
-fn after_link(text: Str, links: [Text]) -> Str? {
-  from text
-
-  for link in links { return after_phrase(text, link) else continue }
-  none
 }
 
 // A full stop or a comma isn't skipped, since what follows belongs to another clause. Nor is a
@@ -121,7 +114,7 @@ fn read_money(text: Str, is_on_later_line: Bool) -> Reading {
 
 fn has_unit(after_number: Str) -> Bool {
   rest = after_spaces(after_number)
-  not first_word(rest).is_empty() and after_link(rest, money_links) is none
+  not first_word(rest).is_empty() and after_any_phrase(rest, money_links) is none
 }
 
 fn read_count(text: Str, is_on_later_line: Bool) -> Reading {

@@ -61,6 +61,13 @@ test "reinstatements are counted" {
   expect read(:reinstatements, ": 1.5") == :malformed("1.5")
 }
 
+test "a count's premium isn't more of the count" {
+  expect read(
+    :reinstatements,
+    each(": 2@100%", ": 2×100%", ": 2 - 100%", ": 2 - 1st free", ": 2 - USD 500k each"),
+  ) == :count(2)
+}
+
 test "no text makes it panic" (term: Term, text: Text) { _ = read(term, text) }
 
 // Values as a slip writes them. Some look like a year, or like more digits of one.

@@ -55,6 +55,13 @@ pub fn after_phrase(text: Str, phrase: Str) -> Str? {
   rest
 }
 
+pub fn after_any_phrase(text: Str, choices: [Text]) -> Str? {
+  from text
+
+  for phrase in choices { return after_phrase(text, phrase) else continue }
+  none
+}
+
 const number_names: List<Text> = [
   "zero", "one", "two", "three", "four", "five", "six", "seven", "eight", "nine", "ten", "eleven",
   "twelve",
