@@ -14,6 +14,8 @@ SPEC.md doesn't settle these. Each says what the program does for now.
   there. With no limit, it's checked against the layer below but not the one above.
 - **Can a term be given once for all layers?** No. An amount before the first heading is a finding,
   and one after the last heading belongs to the last layer. A slip holds one tower.
+- **Does a currency in a heading or a sentence count?** No, only one that's beside an amount. So under
+  "Layer 2 (EUR)", a bare "5m" is in the slip's currency.
 - **Is "2b" a label or two billion?** In a term, "Layer 2b" is a name. "This layer 2b" is an amount,
   unless the heading is "Layer 2b".
 - **Is a year that's written some other way an amount?** Yes, where any plain number would be. So
@@ -88,5 +90,8 @@ Currencies
 - The slip's currency is the one that its terms name most often, and in a tie, first. An amount that
   names none is in that currency. If none is named, amounts are held in hundredths.
 - "$" and "dollars" mean USD unless a code is beside the "$", and "¥" means JPY.
+- A currency may follow its amount, on the same line or the next. On the same line it may also be in
+  brackets, or come after "in", ".-" or "/-".
 - An amount that's followed by another currency's sign or common name ("5m Swiss francs") is refused.
-  Any other word after it is taken as prose.
+  So is one with two currencies that can't be the same ("USD 5m EUR", "$5m euros"), unless the second
+  starts an amount of its own ("USD 5m (EUR 4.6m)"). Any other word after it is taken as prose.

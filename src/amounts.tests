@@ -76,6 +76,11 @@ const currency_forms: List<Text> = [
   "#\n@",
   "# ~",
   "# (@)",
+  "# ( ~ )",
+  "# [@]",
+  "# in @",
+  "# (in @)",
+  "#/- @",
 ]
 
 fn spelled(form: Str, number: Str, unit: Unit) -> Text {
@@ -97,6 +102,62 @@ test "an amount in another currency is refused" (number: Number, own: Unit) {
     }
   }
 }
+
+test "an amount with two currencies is refused in either" (number: Number, one: Unit, other: Unit) {
+  written = spelled(each("@ #", "# @"), number.text(), one)
+  for form in [" @", " ~", " (@)", " in @"] {
+    both = written + spelled(form, "", other)
+    agree = one == other or (one is :canadian and spelled(form, "", other) == " $")
+    if agree {
+      expect read_in(one.code, both) == number.content(one, written)
+    } else {
+      for own in [one, other] { expect read_in(own.code, both) == :refused(both, :malformed) }
+    }
+  }
+}
+
+// Currencies that no Unit has.
+const other_names: List<Text> = [
+  "Swiss francs", "Swiss Franc", "Hong Kong dollars", "Australian dollar", "Egyptian pounds",
+  "NORWEGIAN KRONER", "yuan", "Korean won", "baht", "₩", "MX$",
+]
+
+test "another currency's name is never overlooked" (number: Number, own: Unit) {
+  written = spelled(each("#", "@ #", "~#"), number.text(), own)
+  for name in other_names {
+    for form in [" #", " (#)", " in #"] {
+      expect read_in(own.code, written + form.replace("#", name)) is :refused(_, :malformed)
+    }
+  }
+}
+
+test "a currency's own name may follow its code" {
+  (code, name) = each([
+    ("CHF", "Swiss francs"),
+    ("CAD", "dollars"),
+    ("CAD", "(Canadian Dollars)"),
+    ("USD", "United States dollars"),
+    ("USD", "$"),
+    ("GBP", "pounds sterling"),
+    ("EGP", "pounds"),
+    ("JPY", "Japanese yen"),
+  ])
+  expect read_in(code, "{code} 5m {name}") == read_in(code, "5m")
+}
+
+// These were once read as five million US dollars.
+expect read_in("USD", each("5m Japanese yen", "5m in EUR", "5 Mio. EUR", "5,000,000.- EUR"))
+  is :refused(_, :other_currency)
+
+expect read_in("USD", each("5m dollars (CAD)", "$5m (Canadian dollars)", "5m (Swiss francs)"))
+  is :refused(_, :malformed)
+
+// A currency on the next line counts only for an amount that has no code of its own.
+expect read_in("USD", "USD 5m\nEuro losses are converted") == :value(:money(500_000_000))
+expect read_in("USD", each("5m\nEuro", "$5m\nEuro")) is :refused(_, _)
+
+// These were once read as five million euros.
+expect read_in("EUR", each("$5m euros", "EUR $5m", "EUR 5m $")) is :refused(_, :malformed)
 
 type Group = Int where 0 <= it <= 999
 data Millions { first: Group, second: Group, third: Group }
@@ -235,6 +296,11 @@ const asides: List<Text> = [
   " (CHF 4.6m)",
   " or CHF 4.6m",
   " Canadian business",
+  " (Five Million Dollars)",
+  " or Euro equivalent",
+  " OR STERLING EQUIVALENT",
+  " (CHF equivalent)",
+  ". Euro losses are converted",
   "\n- USD 7m",
   "\nCHF 7m",
 ]

@@ -28,9 +28,9 @@ pub fn dollars_if(has_dollar_sign: Bool) -> Currency? {
 }
 
 pub fn take_currency(edit rest: Str) -> Currency? {
-  if after_phrase(rest, "us dollars") is some(after) {
-    rest = after
-    return Currency.of("USD")
+  for (name, code) in [("us dollars", "USD"), ("japanese yen", "JPY")] {
+    rest = after_phrase(rest, name) else continue
+    return Currency.of(code)
   }
 
   for (symbol, code) in symbols {
@@ -57,6 +57,10 @@ pub fn take_currency(edit rest: Str) -> Currency? {
 }
 
 pub fn take_trailing_currency(edit rest: Str) -> Currency? {
+  take_next_currency(edit rest) else take_currency_in_aside(edit rest)
+}
+
+fn take_next_currency(edit rest: Str) -> Currency? {
   var ahead = after_wrap(rest)
   is_on_next_line = ahead.size < after_spaces(rest).size
   if ahead.strip_prefix("(") is some(inside) {
@@ -76,10 +80,94 @@ pub fn take_trailing_currency(edit rest: Str) -> Currency? {
   currency
 }
 
-const money_words: List<Text> = [
-  "dinars", "dirhams", "dollars", "francs", "krona", "krone", "kroner", "kronor", "lira", "pesos",
-  "pounds", "rand", "reais", "renminbi", "riyals", "rmb", "rupees", "shillings", "yuan", "zloty",
+// Where a currency may be named on an amount's line, as in "5m in EUR", "5m [EUR]" or "5/- INR".
+type Aside { text: Str, is_bracketed: Bool }
+
+fn Aside.after_amount(rest: Str) -> Aside {
+  start = after_spaces(rest.strip_prefix(".-") else rest.strip_prefix("/-") else rest)
+  inside = start.strip_prefix("(") else start.strip_prefix("[")
+  text = after_spaces(inside else start)
+  Aside {
+    text: if first_word(text).equals_no_case_ascii("in") {
+      after_spaces(text["in".size..])
+    } else {
+      text
+    },
+    is_bracketed: inside is not none,
+  }
+}
+
+// What's left once the aside is closed. It's none if the currency is about something else, as in
+// "USD 5m (EUR equivalent)" or "USD 5m EUR 4.6m".
+fn Aside.close(self, after_currency: Str) -> Str? {
+  from after_currency
+
+  next = after_spaces(after_currency)
+  if @is_bracketed { return next.strip_prefix(")") else next.strip_prefix("]") }
+  if starts_with_digit(next.trim_prefix("$")) { none } else { after_currency }
+}
+
+fn take_currency_in_aside(edit rest: Str) -> Currency? {
+  aside = Aside.after_amount(rest)
+  var ahead = aside.text.trim_prefix("$")
+  currency = try (take_clear_currency(edit ahead) else dollars_if(aside.text.starts_with("$")))
+  rest = try aside.close(ahead)
+  currency
+}
+
+// Passes over a code that may be an English word, as in "in all" or "USD 5m try".
+fn take_clear_currency(edit rest: Str) -> Currency? {
+  word = first_word(rest)
+  is_code = Currency.of(word.upper_ascii()) is not none
+  if is_code and (word != word.upper_ascii() or word is "ALL" | "TOP") { return none }
+  take_currency(edit rest)
+}
+
+const dollar_codes =
+  "AUD BBD BMD BND BSD BZD CAD FJD GYD HKD JMD KYD LRD NAD NZD SBD SGD SRD TTD TWD USD XCD"
+
+const peso_codes = "ARS CLP COP CUP DOP MXN PHP UYU"
+
+// Each common name, with the codes that it can stand for.
+const names: List<(Text, Text)> = [
+  ("australian dollars", "AUD"),
+  ("canadian dollars", "CAD"),
+  ("hong kong dollars", "HKD"),
+  ("new zealand dollars", "NZD"),
+  ("singapore dollars", "SGD"),
+  ("us dollars", "USD"),
+  ("egyptian pounds", "EGP"),
+  ("korean won", "KPW KRW"),
+  ("baht", "THB"),
+  ("dinars", "BHD DZD IQD JOD KWD LYD RSD TND"),
+  ("dirhams", "AED MAD"),
+  ("dollars", dollar_codes),
+  ("euros", "EUR"),
+  ("francs", "BIF CDF CHF DJF GNF KMF RWF XAF XOF XPF"),
+  ("krona", "ISK SEK"),
+  ("krone", "DKK NOK"),
+  ("kroner", "DKK NOK"),
+  ("kronor", "SEK"),
+  ("lira", "TRY"),
+  ("pesos", peso_codes),
+  ("pounds", "EGP FKP GBP GIP LBP SDG SHP SSP SYP"),
+  ("rand", "ZAR"),
+  ("reais", "BRL"),
+  ("renminbi", "CNY"),
+  ("riyals", "QAR SAR"),
+  ("rmb", "CNY"),
+  ("rupees", "INR LKR MUR NPR PKR SCR"),
+  ("shillings", "KES SOS TZS UGX"),
+  ("yen", "JPY"),
+  ("yuan", "CNY"),
+  ("zloty", "PLN"),
 ]
+
+pub fn is_written_with_dollar_sign(currency: Currency) -> Bool {
+  dollar_codes.contains(currency.code)
+    or peso_codes.contains(currency.code)
+    or currency.code == "BRL"
+}
 
 // Takes a currency that has no code here, as in "5m Hong Kong dollars" or "5m ₩", so that the
 // amount doesn't pass for one in the slip's currency.
@@ -93,11 +181,53 @@ pub fn take_unknown_currency(edit rest: Str) -> Bool {
   ahead = rest
   for _ in 0..3 {
     ahead = after_wrap(ahead)
-    if money_words.has(take_letters(edit ahead).lower_ascii()) {
+    word = take_letters(edit ahead)
+    if names.any(((name, _)) => name.equals_no_case_ascii(word)) {
       rest = ahead
       return true
     }
   }
 
   false
+}
+
+// Takes a currency after an amount that can't be the amount's `own`, as in "US$5m CAD" or
+// "5m (Swiss francs)".
+pub fn take_other_currency(edit rest: Str, own: Currency?) -> Bool {
+  aside = Aside.after_amount(rest)
+  var ahead = aside.text
+  codes = take_possible_codes(edit ahead) else return false
+  if own is some(currency) and codes.contains(currency.code) { return false }
+  rest = aside.close(ahead) else return false
+  true
+}
+
+// The codes that a name, a code or a sign can stand for. An unknown sign has none.
+fn take_possible_codes(edit rest: Str) -> Text? {
+  if take_name(edit rest) is some(codes) { return codes }
+  if take_clear_currency(edit rest) is some(currency) { return currency.code }
+
+  initials = take_letters(edit rest)
+  sign = try rest.next_char()
+  if unicode.category(sign) is not :currency_symbol { return none }
+  if sign == '$' and initials.is_empty() { "{dollar_codes} {peso_codes}" } else { "" }
+}
+
+// A name may be singular, and have up to two capitalized words before it, as in "Swiss franc".
+fn take_name(edit rest: Str) -> Text? {
+  var ahead: Str = rest
+  for _ in 0..3 {
+    if first_word(ahead).is_empty() { return none }
+
+    for (name, codes) in names {
+      rest = after_phrase(ahead, name) else after_phrase(ahead, name.trim_suffix("s")) else continue
+      return codes
+    }
+
+    word = take_letters(edit ahead)
+    if word[0] is not 'A'..='Z' or word.lower_ascii() is "or" | "and" | "million" { return none }
+    ahead = after_spaces(ahead)
+  }
+
+  none
 }

@@ -5,8 +5,8 @@ import unicode
 import ./currencies
 import ./money { Currency, Figure }
 import ./words {
-  after_any_phrase, after_phrase, after_spaces, after_wrap, first_word, starts_with_digit,
-  take_digits, take_letters,
+  after_any_phrase, after_phrase, after_spaces, after_wrap, first_word, last_word,
+  starts_with_digit, take_digits, take_letters,
 }
 
 pub data Written {
@@ -47,20 +47,30 @@ fn read_start(text: Str) -> Written? {
 
   power = take_scale(edit rest)
   is_doubtful = is_doubtful_scale(rest) or take_scale(edit rest) is not none
+
+  // The full stop in "5 Mio. EUR" doesn't end a sentence.
+  is_abbreviated = last_word(text[..text.size - rest.size]).equals_no_case_ascii("mio")
+  if is_abbreviated and prefix is none and not has_dollar_sign { rest = rest.trim_prefix(".") }
+
   trailing = if prefix is none { currencies.take_trailing_currency(edit rest) } else { none }
   currency = prefix else trailing else currencies.dollars_if(has_dollar_sign)
   is_marked = currency is not none or power is not none
   if not is_marked and (numeral.has('/') or numeral.has(':')) { return none }
 
   tail = take_tail(edit rest)
-  has_unknown_currency =
-    prefix is none and trailing is none and currencies.take_unknown_currency(edit rest)
-  is_malformed = is_negative or is_doubtful or has_unknown_currency or not tail.is_empty()
+  has_unclear_currency = (prefix is none
+      and trailing is none
+      and currencies.take_unknown_currency(edit rest))
+    or currencies.take_other_currency(edit rest, currency)
+    or (has_dollar_sign
+      and currency is some(named)
+      and not currencies.is_written_with_dollar_sign(named))
+  is_malformed = is_negative or is_doubtful or has_unclear_currency or not tail.is_empty()
   Written {
     figure: if is_malformed { none } else { figure_of(numeral, power else 0) },
     currency,
     is_plain: not is_marked
-      and not has_unknown_currency
+      and not has_unclear_currency
       and numeral.bytes.all(byte => byte.is_digit() or byte == '.'),
     size: text.size - rest.size,
   }
