@@ -40,8 +40,9 @@ SPEC.md doesn't settle these. Each says what the program does for now.
 ## Other rules
 Phrases
 - Only whole words match. Case, runs of spaces and hyphens between words don't matter.
-- A phrase may wrap onto the next line, but not over a blank one. So "Aggregate" at the end of one
-  line and "Limit" at the start of the next are one phrase.
+- A phrase may wrap onto the next line, even after a hyphen, but not over a blank one. So "Aggregate"
+  at the end of one line and "Limit" at the start of the next are one phrase. Any other hyphen with a
+  space beside it is a dash or a bullet, and divides two phrases.
 - A phrase's length is its count of characters. Of two that overlap and are as long, the earlier
   wins. A match that lost doesn't displace a third.
 - A list is refused if it gives a phrase two kinds, or has a phrase with no letter.

@@ -1,6 +1,7 @@
 // The form in which phrases and slips are compared, so that case and spacing don't matter.
 
 import unicode
+import ./words { after_spaces }
 
 // `offsets[i]` is where the character at `text[i]` starts in the original. There's one more offset
 // for the end.
@@ -12,6 +13,7 @@ pub fn fold(original: Str) -> Folded {
   var text = "", offsets = List<Size>(), rest = original
   loop {
     offset = original.size - rest.size
+    if not text.ends_with(" ") { rest = after_wrapping_hyphen(rest) else rest }
     (space, after) = unicode.split_prefix_where(rest, char => char.is_space())
     if space.is_empty() {
       text.push_char(fold_char(rest.next_char() else break))
@@ -27,9 +29,17 @@ pub fn fold(original: Str) -> Folded {
   Folded { text, offsets }
 }
 
+// Where a line ends in the middle of "sub-limit", the hyphen and the line break are one space.
+fn after_wrapping_hyphen(text: Str) -> Str? {
+  var rest = text
+  if is_hyphen(try rest.next_char()) and after_spaces(rest).starts_with("\n") { rest } else { none }
+}
+
+fn is_hyphen(char: Char) -> Bool { char is '-' | '\u{2010}' | '\u{2011}' }
+
 fn fold_char(char: Char) -> Char {
   match char {
-    '-' | '\u{2010}' | '\u{2011}' => ' '
+    _ if is_hyphen(char) => ' '
     '’' => '\''
     else => unicode.fold_char(char)
   }

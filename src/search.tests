@@ -25,6 +25,42 @@ test "a phrase doesn't run over a blank line or into a bullet" {
   expect found("- aggregate\n- limit") == ["1:3 aggregate = aggregate", "2:3 limit = limit"]
 }
 
+test "a phrase may wrap after a hyphen" {
+  expect found("sub-\nlimit") == ["1:1 sub-\nlimit = ignore"]
+  expect found("sub-\n\nlimit") == ["3:1 limit = limit"]
+  expect found("aggregate -\nlimit") == ["1:1 aggregate = aggregate", "2:1 limit = limit"]
+}
+
+const word_breaks: List<Text> = [
+  " ",
+  "   ",
+  "\t",
+  "\u{a0}",
+  "-",
+  "\u{2011}",
+  "\n",
+  " \r\n  ",
+  "-\n",
+  "- \r\n  ",
+]
+
+type Layout = List<(u8, Bool)> where it.size >= 4
+
+test "no built-in phrase is taken for a shorter one, however it's laid out" (layout: Layout) {
+  list = phrases.parse(phrases.built_in_list)
+  for phrase in list {
+    var slip = ""
+    for at, word in phrase.text.split(' ') {
+      (spacing, is_upper) = layout[at % layout.size]
+      if at > 0 { slip.add(word_breaks[spacing % word_breaks.size]) }
+      slip.add(if is_upper { word.upper_ascii() } else { "{word}" })
+    }
+
+    expect find_mentions(slip, list).map(mention => (mention.meaning, mention.start, mention.end))
+      == [(phrase.meaning, 0, slip.size)]
+  }
+}
+
 test "only whole words match" {
   expect found("unlimited, delimit, limité, players").is_empty()
   expect found("5m xs5m") == ["1:4 xs = attachment"]
