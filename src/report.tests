@@ -138,3 +138,107 @@ test "in any jumble of a slip's words, a cited phrase is where it's said to be" 
 }
 
 test "no text makes it panic" (text: Text) { _ = report_on(text) }
+
+// Rule 7 and the verdict, on towers in which any term may be missing, refused or given twice.
+type Given = absent | no_amount | refused | value(Few) | twice(Few, Few)
+data Faulty { attachment: Given, limit: Given, aggregate: Given, indent: Few }
+type FaultySlip = List<Faulty> where 1 <= it.size <= 6
+
+// Writes a slip a line at a time, along with the findings that it has to get.
+type Page { text: Text = "", lines: Int = 0, indent: Few = 0, findings: List<Text> = [] }
+
+// Returns how the phrase has to be cited.
+fn Page.add(edit self, phrase: Str, rest: Str) -> Text {
+  @text.add("{"• ".repeat(@indent)}{phrase} {rest}\n")
+  @lines += 1
+  "  line {@lines}, column {2 * @indent + 1}: \"{phrase}\""
+}
+
+data Heading { name: Text, place: Text }
+
+// A term's value, and the line that cites it in a gap or an overlap.
+data Cited { value: Few, line: Text }
+
+fn Page.add_term(edit self, layer: Heading, term: Str, phrase: Str, given: Given) -> Cited? {
+  missing = "{layer.name} is missing its {term}"
+  match given {
+    :absent => @findings.push("{missing}\n{layer.place} begins the layer")
+    :no_amount => {
+      place = @add(phrase, "to be agreed")
+      @findings.push("{missing}\n{place} has no amount after it")
+    }
+    :refused => {
+      place = @add(phrase, "1.005")
+      why = "is followed by \"1.005\", which has more decimal places than the currency"
+      @findings.push("{layer.name}'s {term} can't be used\n{place} {why}")
+    }
+    :value(value) => return Cited {
+      value,
+      line: "{@add_value(term, phrase, value)} for {layer.name}",
+    }
+    :twice(value, other) => {
+      first = @add_value(term, phrase, value)
+      second = @add_value(term, phrase, other)
+      if value == other { return Cited { value, line: "{first} for {layer.name}" } }
+      @findings.push("{layer.name} gives two values for its {term}\n{first}\n{second}")
+    }
+  }
+
+  none
+}
+
+fn Page.add_value(edit self, term: Str, phrase: Str, value: Few) -> Text {
+  place = @add(phrase, "{value}")
+  "{place} gives {term} {value}"
+}
+
+data Placed { name: Text, attachment: Cited, limit: Cited? }
+
+fn Page.of(tower: [Faulty]) -> Page {
+  var page = Page {}, placed = List<Placed>()
+  for i, layer in tower {
+    page.indent = layer.indent
+    name = if i % 2 == 0 { "Layer {i}" } else { "{i}th Excess Layer" }
+    heading = Heading { name, place: page.add(name, "") }
+    attachment = page.add_term(heading, "attachment", "In Excess Of", layer.attachment)
+    limit = page.add_term(heading, "limit", "limit of liability", layer.limit)
+    _ = page.add_term(heading, "aggregate", "Annual aggregate limit", layer.aggregate)
+    _ = page.add("Reinstatements", "1")
+    if attachment is some(known) { placed.push(Placed { name, attachment: known, limit }) }
+  }
+
+  placed.sort_by(layer => layer.attachment.value)
+  for i in 1..placed.size {
+    (lower, upper) = (placed[i - 1], placed[i])
+    limit = lower.limit else continue
+    difference = upper.attachment.value - (lower.attachment.value + limit.value)
+    if difference == 0 { continue }
+
+    kind = if difference > 0 { "Gap" } else { "Overlap" }
+    var lines: List<Text> = [
+      "{kind} of {difference.abs()} between {lower.name} and {upper.name}",
+      lower.attachment.line,
+      limit.line,
+      upper.attachment.line,
+    ]
+    if difference > 0 and placed.size < tower.size {
+      lines.push("  A layer whose attachment isn't known may belong here.")
+    }
+
+    page.findings.push(lines.join("\n"))
+  }
+
+  page
+}
+
+test "each finding cites just its own phrases, and the verdict counts them" (tower: FaultySlip) {
+  page = Page.of(tower)
+  verdict: Text = match page.findings.size {
+    0 => "The tower stacks cleanly, and no term is missing.\n"
+    1 => "1 finding.\n"
+    else => "{page.findings.size} findings.\n"
+  }
+
+  blocks = report_on(page.text).split_text("\n\n").map(block => "{block}")
+  expect blocks[1..] == page.findings + [verdict]
+}
