@@ -49,6 +49,13 @@ fn read_phrases(file: cli.File?) -> List<Phrase> {
 }
 
 fn run(options: Options) -> u8 {
+  // A slip's exit code is 0 exactly when all that was read from it has no findings.
+  claim if succeeds and options.slip is not none {
+    any statements.read_slip(_, _) returned read {
+      (result == 0) == findings.find_all(layers.assemble(read.items)).is_empty()
+    }
+  }
+
   source = options.slip else {
     print(phrases.built_in_list)
     return 0
