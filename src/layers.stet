@@ -1,5 +1,6 @@
 // Assembles a slip's statements into layers.
 
+import unicode
 import ./phrases { Term }
 import ./statements { Citation, Item, Statement, Value }
 
@@ -54,7 +55,7 @@ spec fn keeps_headings(layers: [Layer], items: [Item]) -> Bool {
   every item in items {
     if item is :heading(citation, is_named) {
       any layer in layers {
-        layer.name.lower_ascii() == name_of(citation, is_named).lower_ascii()
+        unicode.lower(layer.name) == unicode.lower(name_of(citation, is_named))
       }
     }
   }
@@ -78,7 +79,7 @@ fn by_headings(items: [Item]) -> Assembly {
   var index_by_name = Map<Text, Size>(), current: Size? = none
   for at, item in items {
     invariant every key, index in index_by_name {
-      index < layers.size and layers[index].name.lower_ascii() == key
+      index < layers.size and unicode.lower(layers[index].name) == key
     }
 
     invariant every statement: Statement {
@@ -91,7 +92,7 @@ fn by_headings(items: [Item]) -> Assembly {
     match item {
       :heading(citation, is_named) => {
         name = name_of(citation, is_named)
-        index = index_by_name.get_or_insert(name.lower_ascii(), layers.size)
+        index = index_by_name.get_or_insert(unicode.lower(name), layers.size)
         if index == layers.size { layers.push(Layer { name, citation }) }
         current = index
       }

@@ -22,6 +22,11 @@ test "a heading that's repeated goes back to its layer" {
     == ["Layer 1: 5 xs 1", "Layer 2: 7 xs 6"]
 }
 
+test "a repeated heading may be in another case, in any alphabet" {
+  slip = statements.read_slip("ÉTAGE 1\nétage 1", phrases.parse("layer: étage"))
+  expect assemble(slip.items).layers.size == 1
+}
+
 test "a term before the first heading is in no layer" {
   expect assembled("Retention 1\nLayer 1 limit 5").strays.size == 1
   expect outline("Retention 1\nLayer 1 limit 5") == ["Layer 1: 5 xs ?"]
