@@ -125,5 +125,4 @@ pub proof fn a_term_with_no_value_is_flagged(assembly: Assembly, index: Size, te
   }
 
   no_value_is_a_fault(assembly.layers[index], index)
-  prove has_fault(assembly, fault_of(assembly.layers[index], index, term))
 }

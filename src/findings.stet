@@ -39,7 +39,6 @@ pub fn find_all(assembly: Assembly) -> List<Finding> {
   prove if in_layers.is_empty() { gives_every_limit(assembly.layers) } by {
     prove every index, layer in assembly.layers { layer.value_of(:limit) is not none } by {
       no_value_is_a_fault(layer, index)
-      prove not in_layers.has(fault_of(layer, index, :limit))
     }
   }
 
@@ -65,8 +64,6 @@ fn layer_findings(all: [Layer]) -> List<Finding> {
 
   var found = List<Finding>()
   for index, layer in all {
-    invariant every finding: Finding { found.has(finding) == is_fault_in(all, index, finding) }
-
     for done, term in Term.all {
       invariant every finding: Finding {
         found.has(finding)
@@ -91,8 +88,6 @@ fn term_findings(layer: Layer, index: Size, term: Term) -> List<Finding> {
   if given.is_empty() { return [:missing(index, term)] }
 
   first_usable = given.first_where(each => each.content is :value(_))
-  prove first_usable
-    == layer.statements.first_where(each => each.term == term and each.content is :value(_))
   var found = List<Finding>()
   for at, statement in given {
     invariant every finding: Finding {

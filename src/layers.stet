@@ -87,8 +87,6 @@ fn by_headings(items: [Item]) -> Assembly {
         == items[..at].count_of(:statement(statement))
     }
 
-    invariant keeps_headings(layers, items[..at])
-
     match item {
       :heading(citation, is_named) => {
         name = name_of(citation, is_named)

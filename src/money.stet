@@ -86,12 +86,8 @@ pub fn Figure.minor_units(self, currency: Currency?) -> Amount {
 
   digits = @whole + fraction.pad_end(places, '0')
   proof each_digit_is_a_char(fraction)
-  prove digits.bytes == @whole.bytes + fraction.bytes + repeated_byte('0', places - fraction.size)
-  prove @whole.bytes + @fraction.bytes
-    == @whole.bytes + fraction.bytes + repeated_byte('0', @fraction.size - fraction.size)
   proof moving_the_point(@whole.bytes + fraction.bytes, fraction.size, @fraction.size, places)
   prove @excess_over(value_of_digits(digits, 10), minor) == 0
-  prove every digit in digits.bytes { digit_of(digit) < 10 }
   digits.parse_digits(10) else fail Inexact.too_large
 }
 

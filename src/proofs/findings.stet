@@ -31,7 +31,6 @@ proof fn reported_misfit_is_real(all: [Layer], tower: Tower, finding: Finding, i
   claim has_misfit(all, finding)
 
   neighbors_are_adjacent(all, tower, i, i + 1)
-  prove is_cover_of(tower.covers[i], all) and is_cover_of(tower.covers[i + 1], all)
 }
 
 proof fn real_misfit_is_reported(all: [Layer], tower: Tower, finding: Finding) {
@@ -40,16 +39,10 @@ proof fn real_misfit_is_reported(all: [Layer], tower: Tower, finding: Finding) {
   claim any i in 0..tower.fits.size { misfit_at(tower, i) == finding }
 
   if finding is :gap(lower, upper, _) | :overlap(lower, upper, _) | :above_unlimited(lower, upper) {
-    prove are_adjacent(all, lower, upper)
-    prove value(all, lower, :attachment) is not none and value(all, upper, :attachment) is not none
-    prove any cover in tower.covers { cover.layer == lower }
-    prove any cover in tower.covers { cover.layer == upper }
     if tower.covers.find_where(cover => cover.layer == lower) is some(i)
         and tower.covers.find_where(cover => cover.layer == upper) is some(j) {
       neighbors_are_adjacent(all, tower, i, j)
-      prove j == i + 1
       prove is_cover_of(tower.covers[i], all) and is_cover_of(tower.covers[i + 1], all)
-      prove misfit_at(tower, i) == finding
     }
   }
 }
@@ -63,11 +56,6 @@ proof fn no_misfit_repeats(all: [Layer], tower: Tower, finding: Finding, fits: I
   if fits > 0 {
     no_misfit_repeats(all, tower, finding, fits - 1)
     prove every i in 0..fits - 1 { tower.covers[i].layer != tower.covers[fits - 1].layer }
-    prove if misfit_at(tower, fits - 1) == finding {
-      every i in 0..fits - 1 { misfit_at(tower, i) != finding }
-    }
-
-    prove range_list(0, fits) == range_list(0, fits - 1) + [fits - 1]
   }
 }
 
@@ -127,15 +115,10 @@ proof fn clean_tower_has_a_payer(all: [Layer], tower: Tower, level: Int) {
   claim any cover in tower.covers { stacking.pays(cover, level) }
 
   prove any cover in tower.covers { attaches_by(all, cover.layer, level) }
-  prove tower.covers[0].attachment <= level
-  prove any cover in tower.covers { reaches_past(all, cover.layer, level) }
 
   if tower.covers.find_where(cover => reaches_past(all, cover.layer, level)) is some(upper) {
-    prove is_cover_of(tower.covers[upper], all)
     if level < tower.covers[upper].attachment {
       stacking.nothing_is_left_unpaid(tower, level, upper)
-    } else {
-      prove stacking.pays(tower.covers[upper], level)
     }
   }
 }
@@ -150,8 +133,6 @@ proof fn clean_tower_pays_once(all: [Layer], tower: Tower, level: Int) {
   prove every cover in tower.covers {
     stacking.pays(cover, level)
       == (attaches_by(all, cover.layer, level) and reaches_past(all, cover.layer, level))
-  } by {
-    prove is_cover_of(cover, all)
   }
 
   if tower.covers.find_where(cover => stacking.pays(cover, level)) is some(first) {
@@ -162,14 +143,6 @@ proof fn clean_tower_pays_once(all: [Layer], tower: Tower, level: Int) {
     }
 
     payer = tower.covers[first].layer
-    prove every cover in tower.covers { stacking.pays(cover, level) == (cover.layer == payer) }
     prove 0 <= payer < all.size
-    prove every layer in 0..all.size {
-      (attaches_by(all, layer, level) and reaches_past(all, layer, level)) == (layer == payer)
-    } by {
-      prove if attaches_by(all, layer, level) {
-        any cover in tower.covers { cover.layer == layer }
-      }
-    }
   }
 }

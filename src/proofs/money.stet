@@ -7,10 +7,7 @@ proof fn each_zero_is_times_ten(digits: [u8], zeros: Int) {
   claim value_of_digits(digits + repeated_byte('0', zeros), 10)
     == value_of_digits(digits, 10) * Int(10).power(zeros)
 
-  if zeros > 0 {
-    each_zero_is_times_ten(digits, zeros - 1)
-    prove digits + repeated_byte('0', zeros) == digits + repeated_byte('0', zeros - 1) + ['0']
-  }
+  if zeros > 0 { each_zero_is_times_ten(digits, zeros - 1) }
 }
 
 // `digits` has `places` decimal places. It's the same number when it's padded to `one` or `other`.
@@ -19,6 +16,7 @@ proof fn moving_the_point(digits: [u8], places: Int, one: Int, other: Int) {
   claim value_of_digits(digits + repeated_byte('0', one - places), 10) * Int(10).power(other)
     == value_of_digits(digits + repeated_byte('0', other - places), 10) * Int(10).power(one)
 
+  // Each side is the value of `digits` times ten to the power `one + other - places`.
   each_zero_is_times_ten(digits, one - places)
   each_zero_is_times_ten(digits, other - places)
   power_of_sum(10, one - places, other)
