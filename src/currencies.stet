@@ -220,6 +220,8 @@ fn take_name(edit rest: Str) -> Text? {
     if first_word(ahead).is_empty() { return none }
 
     for (name, codes) in names {
+      if name[0] != ahead[0].lower_ascii() { continue }  // This is only for speed.
+
       rest = after_phrase(ahead, name) else after_phrase(ahead, name.trim_suffix("s")) else continue
       return codes
     }

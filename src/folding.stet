@@ -13,7 +13,7 @@ pub fn fold(original: Str) -> Folded {
   var text = "", offsets = List<Size>(), rest = original
   loop {
     offset = original.size - rest.size
-    if not text.ends_with(" ") { rest = after_wrapping_hyphen(rest) else rest }
+    if after_wrapping_hyphen(rest) is some(wrap) and not text.ends_with(" ") { rest = wrap }
     (space, after) = unicode.split_prefix_where(rest, char => char.is_space())
     if space.is_empty() {
       text.push_char(fold_char(rest.next_char() else break))

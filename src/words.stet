@@ -55,10 +55,16 @@ pub fn after_phrase(text: Str, phrase: Str) -> Str? {
   rest
 }
 
+// The choices have to be in lower case.
 pub fn after_any_phrase(text: Str, choices: [Text]) -> Str? {
   from text
 
-  for phrase in choices { return after_phrase(text, phrase) else continue }
+  rest = after_wrap(text)
+  initial = (try rest.get(0)).lower_ascii()
+  for phrase in choices {
+    if phrase[0] == initial { return after_phrase(rest, phrase) else continue }
+  }
+
   none
 }
 
