@@ -315,3 +315,18 @@ test "another layer's name ends the search" with scenarios {
     """
   with_tool(() => { expect check(slip) == CommandResult { exit_code: 1, stdout } })
 }
+
+test "layers that are side by side aren't called clean" with scenarios {
+  slip = """
+                    Layer 1   Layer 2
+    Limit:          USD 5m    USD 10m
+    Retention:      USD 5m    USD 12m
+    Aggregate:      USD 10m   USD 20m
+    Reinstatements: 1         1
+    """
+  with_tool(() => {
+    ran = check(slip)
+    expect ran.exit_code == 1
+    expect ran.stdout.contains("\"Limit\" is followed by \"USD 5m USD 10m\", which isn't one")
+  })
+}
