@@ -241,6 +241,19 @@ test "a range is refused however it's spaced" (low: Number, high: Scaled, unit: 
   }
 }
 
+test "one of several amounts is never taken for the only one" (
+  first: Number,
+  second: Scaled,
+  unit: Unit,
+) {
+  for between in [" ", "     ", "\t", " | ", "|", " / ", " + ", " or ", " plus "] {
+    for (one, other) in [("@ #", "@ #"), ("~#", "~#"), ("# @", "# @"), ("@ #", "#")] {
+      row = spelled(one, first.text(), unit) + between + spelled(other, second.text(), unit)
+      expect read_in(unit.code, row) is :refused(_, :malformed)
+    }
+  }
+}
+
 test "the first part of a number is never taken for all of it" (whole: Whole, unit: Unit) {
   rest = each(
     "½m",
