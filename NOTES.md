@@ -74,6 +74,9 @@ Amounts
   amounts are refused. Scales such as k, m, mio and bn are read, but amounts in words aren't.
 - A range may be written with a dash or "to". With a space in it, its second number needs a currency,
   a scale, a comma or five digits, so "USD 5m - 2 reinstatements" isn't one.
+- An amount is refused if a second one is next on its line, after spaces, "|", "/", "+", "plus" or
+  "or". So a table with a column for each layer is refused. A second amount that names another
+  currency is taken as a conversion, and is passed over.
 - A number is refused if a fraction ("2½m", "2 1/2m", "2 and a half million"), more digits after a
   sign that isn't ASCII ("2·5m"), a scale that's cut off ("5-million") or a smaller part ("5 million
   500 thousand") follows it.

@@ -16,6 +16,11 @@ pub data Written {
   size: Size,      // how many bytes it takes up
 }
 
+// It's marked as money, or is too long for a count, a clause number or a year.
+pub fn Written.is_surely_money(self) -> Bool {
+  not @is_plain or (@figure is some(figure) and figure.whole.size > "2027".size)
+}
+
 // Returns none if the text doesn't start with a number, or if that's a percentage, a date or a
 // time.
 pub fn read(text: Str) -> Written? {
@@ -258,9 +263,8 @@ fn after_top_of_range(text: Str, bottom: Written) -> Str? {
   top = try read_start(rest)
 
   // Neither "5m - 2 reinstatements" nor the count in "2 - USD 1m each" starts a range.
-  is_amount = not top.is_plain or (top.figure is some(figure) and figure.whole.size > "2027".size)
   is_price = bottom.is_plain and not starts_with_digit(rest)
-  if is_amount and not is_price { rest[top.size..] } else { none }
+  if top.is_surely_money() and not is_price { rest[top.size..] } else { none }
 }
 
 fn after_dash(text: Str) -> Str? {

@@ -1,6 +1,6 @@
 // Reads the value that follows a term's phrase.
 
-import ./figures
+import ./figures { Written }
 import ./money { Currency, Figure }
 import ./phrases { Term }
 import ./words {
@@ -109,7 +109,27 @@ fn read_money(text: Str, is_on_later_line: Bool) -> Reading {
   if written.is_plain and (is_on_later_line or has_unit(text[written.size..])) { return :absent }
 
   figure = written.figure else return :malformed(text[..written.size])
+  if after_second_amount(text[written.size..], written) is some(rest) {
+    return :malformed(text[..text.size - rest.size])
+  }
+
   :money(figure, written.currency, text[..written.size])
+}
+
+// The next amount of a table's row, a sum or a choice. One in another currency is a conversion.
+fn after_second_amount(text: Str, first: Written) -> Str? {
+  var rest = after_spaces(text)
+  word = first_word(rest)
+  if word.lower_ascii() is "or" | "plus" {
+    rest = after_wrap(rest[word.size..])
+  } else if rest.get(0) is some('|' | '/' | '+') {
+    rest = after_spaces(rest[1..])
+  }
+
+  if rest.starts_with("\n") { return none }
+  second = try figures.read(rest)
+  is_conversion = first.currency is some(one) and second.currency is some(other) and one != other
+  if second.is_surely_money() and not is_conversion { rest[second.size..] } else { none }
 }
 
 fn has_unit(after_number: Str) -> Bool {
