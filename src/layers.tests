@@ -48,3 +48,10 @@ test "with no headings, a layer doesn't take a term from the next one's paragrap
 }
 
 expect outline(each("", "There is no limit to the excess.")).is_empty()
+
+test "layers whose names begin alike aren't merged" {
+  expect outline("Working Layer 1\nlimit 5 xs 5\nWorking Layer 2\nto be agreed")
+    == ["Working Layer 1: 5 xs 5", "Working Layer 2: ? xs ?"]
+  expect outline("Layer 1(a)\nlimit 5 xs 5\nLayer 1(b)\nlimit 5 xs 12")
+    == ["Layer 1(a): 5 xs 5", "Layer 1(b): 5 xs 12"]
+}
