@@ -55,3 +55,22 @@ test "layers whose names begin alike aren't merged" {
   expect outline("Layer 1(a)\nlimit 5 xs 5\nLayer 1(b)\nlimit 5 xs 12")
     == ["Layer 1(a): 5 xs 5", "Layer 1(b): 5 xs 12"]
 }
+
+const ordinals: List<Text> = ["", "First ", "2nd ", "Working ", "Upper Middle ", "Lower Middle "]
+const labels: List<Text> = ["1", "2", "12", "No. 1", "1a", "1.1", "A", "A1", "A2", "IV", "Two"]
+const parts: List<Text> = ["", ".2", ".2.1", "-A", "-2", "/B", "(a)", "(ii)", "(2)", " (b)", " A"]
+
+fn pick(choices: [Text], number: u8) -> Str { choices[number % choices.size] }
+
+data DrawnName { ordinal: u8, label: u8, part: u8 }
+
+fn DrawnName.text(self) -> Text {
+  "{pick(ordinals, @ordinal)}Layer {pick(labels, @label)}{pick(parts, @part)}"
+}
+
+test "each name has a layer of its own, which its terms may name" (drawn: List<DrawnName>) {
+  names = Set.of(drawn.map(name => name.text())).keys()
+  ending = each("\n", ": ")
+  slip = names.map(name => "{name}{ending}limit for {name}: 5k xs 1\n").join("")
+  expect outline(slip) == names.map(name => "{name}: 5000 xs 1")
+}
