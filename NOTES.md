@@ -51,7 +51,10 @@ Phrases
 Headings
 - A heading is a `layer` phrase with an ordinal ("First", "2nd", "Top") or a label ("2", "No. 2",
   "B", "IV"). It starts a line or a sentence, or has a colon after it.
-- With neither, the phrase has to start a line or a sentence, and end the line or have a colon. That
+- A layer's name is all of its ordinals and its label, as in "Upper Middle Layer", "Working Layer 2",
+  "Layer 2.1.3" or "Layer 2(a)". A letter after a space, as in "Layer 2 (a)", is part of it only at
+  the end of the line or before a colon.
+- With no ordinal or label, the phrase has to start a line or a sentence, and end the line or have a colon. That
   layer is named by its position, as are those of a slip with no headings.
 - A heading that's repeated goes back to the same layer.
 - A slip with no layers is a finding.

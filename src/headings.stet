@@ -4,22 +4,30 @@
 import unicode
 import ./figures
 import ./words {
-  after_phrase, after_spaces, after_wrap, last_word, starts_with_digit, take_digits, take_letters,
+  after_phrase, after_spaces, after_wrap, first_word, last_word, starts_with_digit, take_digits,
+  take_letters,
 }
 
-// Byte offsets, which take in the ordinal or the label. `is_named` says whether it has either.
+// Byte offsets, which take in the ordinals and the label. `is_named` says whether it has either.
 pub data Heading { start: Size, end: Size, is_named: Bool }
 
 // `start..end` is where a layer phrase was found.
 pub fn around(slip: Str, start: Size, end: Size) -> Heading? {
   (before, after) = (slip[..start], slip[end..])
-  if before_ordinal(before) is some(lead) { return named(slip, lead.size, end) }
+  if before_ordinals(before) is some(lead) {
+    // "First Layer" is a whole name, so the "5" in "First Layer 5 million" needn't be a label.
+    label = label_in_term(after)
+    has_label = not label.has('\n') and after_label(after) is not none
+    return named(slip, lead.size, if has_label { end + label.size } else { end })
+  }
+
   if after_label(after) is some(rest) { return named(slip, start, slip.size - rest.size) }
 
-  rest = after_spaces(after)
-  stands_alone = rest.is_empty() or rest[0] is ':' | '\n'
-  if stands_alone and ends_clause(before) { Heading { start, end, is_named: false } } else { none }
+  stands_alone = ends_heading(after) and ends_clause(before)
+  if stands_alone { Heading { start, end, is_named: false } } else { none }
 }
+
+fn ends_heading(after: Str) -> Bool { after_spaces(after).get(0) is none | some(':' | '\n') }
 
 fn named(slip: Str, start: Size, end: Size) -> Heading? {
   has_colon = after_spaces(slip[end..]).starts_with(":")
@@ -33,10 +41,12 @@ fn named(slip: Str, start: Size, end: Size) -> Heading? {
 // A layer's name inside a term. `is_own` says whether it names the layer that the term is under.
 pub data Name { start: Size, end: Size, is_own: Bool }
 
-// The name of the layer that a term is under. A heading with an ordinal doesn't take in a label
-// too, as in "Working Layer 1", but a term may repeat that label. Both fields are normalized.
+// The name of the layer that a term is under. Where a heading has both an ordinal and a label, as
+// in "Working Layer 1", the label is kept apart, since a term may leave it out. Both fields are
+// normalized.
 pub type OwnName { heading: Text, label: Text }
 
+// `start..end` is the heading, less any label that follows an ordinal.
 pub fn own_name(slip: Str, start: Size, end: Size) -> OwnName {
   OwnName { heading: normalize(slip[start..end]), label: normalize(label_in_term(slip[end..])) }
 }
@@ -46,7 +56,7 @@ fn normalize(name: Str) -> Text { unicode.lower(unicode.words(name).join(" ")) }
 // `start..end` is where a layer phrase was found.
 pub fn name_around(slip: Str, start: Size, end: Size, own: OwnName?) -> Name? {
   label = label_in_term(slip[end..])
-  if before_ordinal(slip[..start]) is some(lead) {
+  if before_ordinals(slip[..start]) is some(lead) {
     has_label = not label.is_empty() and own is some(name) and not name.label.is_empty()
     is_own = own?.heading == normalize(slip[lead.size..end])
       and (not has_label or own?.label == normalize(label))
@@ -92,6 +102,13 @@ const ordinals: List<Text> = [
   "eleventh", "twelfth", "primary", "working", "bottom", "lower", "middle", "upper", "top",
 ]
 
+// There may be several, as in "Upper Middle Layer".
+fn before_ordinals(text: Str) -> Str? {
+  var lead = try before_ordinal(text)
+  while before_ordinal(lead) is some(earlier) { lead = earlier }
+  lead
+}
+
 fn before_ordinal(text: Str) -> Str? {
   (trimmed, _) = unicode.split_suffix_where(text, char => char.is_space() and char != '\n')
   (lead, word) = unicode.split_suffix_where(trimmed, char => unicode.is_letter(char))
@@ -104,8 +121,43 @@ fn before_ordinal(text: Str) -> Str? {
   if lower is "st" | "nd" | "rd" | "th" { before_digits } else { none }
 }
 
-// A label is like "2", "No. 2", "2a", "2.1", "B", "IV" or "Two".
 fn after_label(text: Str, in_any_case: Bool = false) -> Str? {
+  var rest = try after_first_part(text, in_any_case)
+  while (after_joined_part(rest) else after_spaced_part(rest)) is some(after) { rest = after }
+  rest
+}
+
+// The end of "A1", "2.1.3", "2-B" or "2(a)".
+fn after_joined_part(text: Str) -> Str? {
+  if text.strip_prefix("(") is some(inside) { return (try after_part(inside)).strip_prefix(")") }
+  after_part(if text.get(0) is some('.' | '-' | '/') { text[1..] } else { text })
+}
+
+// The end of "2 B" or "2 (a)". Unless it ends the heading, it may begin a sentence or a list.
+fn after_spaced_part(text: Str) -> Str? {
+  part = try text.strip_prefix(" ")
+  letters = first_word(part.trim_prefix("("))
+  if letters.is_empty() or words.number_named(letters) is not none { return none }
+
+  rest = try after_joined_part(part)
+  if ends_heading(rest) { rest } else { none }
+}
+
+fn after_part(text: Str) -> Str? {
+  var rest = text
+  digits = take_digits(edit rest)
+  letters = take_letters(edit rest)
+  is_part = if digits.is_empty() {
+    is_label_word(letters.upper_ascii()) and not rest.starts_with("$")
+  } else {
+    digits.size <= 2 and letters.is_empty() and not starts_with_digit(rest.trim_prefix(","))
+  }
+
+  if is_part { rest } else { none }
+}
+
+// A label begins like "2", "No. 2", "2a", "2.1", "B", "IV" or "Two".
+fn after_first_part(text: Str, in_any_case: Bool) -> Str? {
   var rest = after_spaces(text)
   rest = after_spaces(after_phrase(rest, "no")?.trim_prefix(".") else rest.trim_prefix("#"))
   if take_digits(edit rest).is_empty() {

@@ -88,7 +88,8 @@ fn find_marks(text: Str, list: [Phrase]) -> List<Mark> {
     marks.push(mark)
     match mark.role {
       :heading(_) => {
-        own = headings.own_name(text, mark.start, mark.end)
+        has_ordinal = mark.start < mention.start
+        own = headings.own_name(text, mark.start, if has_ordinal { mention.end } else { mark.end })
         searching = none
       }
       :term(term) => searching = term
