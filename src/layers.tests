@@ -74,3 +74,8 @@ test "each name has a layer of its own, which its terms may name" (drawn: List<D
   slip = names.map(name => "{name}{ending}limit for {name}: 5k xs 1\n").join("")
   expect outline(slip) == names.map(name => "{name}: 5000 xs 1")
 }
+
+test "a title that ends with \"Excess of Loss\" doesn't hide the heading under it" {
+  expect outline("Layer 1\nlimit 5 xs 5\n\nProperty Excess of Loss\nLayer 2\nto be agreed")
+    == ["Layer 1: 5 xs 5", "Layer 2: ? xs ?"]
+}
