@@ -1,3 +1,5 @@
+import ./search { Position }
+
 fn assembled(text: Str) -> Assembly {
   assemble(statements.read_slip(text, phrases.parse(phrases.built_in_list)).items)
 }
@@ -78,4 +80,19 @@ test "each name has a layer of its own, which its terms may name" (drawn: List<D
 test "a title that ends with \"Excess of Loss\" doesn't hide the heading under it" {
   expect outline("Layer 1\nlimit 5 xs 5\n\nProperty Excess of Loss\nLayer 2\nto be agreed")
     == ["Layer 1: 5 xs 5", "Layer 2: ? xs ?"]
+}
+
+// The lines are made of the starts of the built-in phrases, since those are what can run on.
+test "no line hides the heading that starts the next" (name: DrawnName) {
+  for phrase in phrases.parse(phrases.built_in_list) {
+    words = phrase.text.split(' ').list()
+    for count in 1..words.size {
+      if words[count - 1] is "in" | "of" | "to" { continue }  // The sentence itself runs on.
+
+      line = "Class: property {words[..count].join(" ")}"
+      layers = assembled("{line}\r\n  {name.text()}\nlimit 5").layers
+      expect layers.map(layer => layer.citation)
+        == [Citation { phrase: name.text(), position: Position { line: 2, column: 3 } }]
+    }
+  }
 }
