@@ -56,6 +56,7 @@ Headings
   the end of the line or before a colon.
 - With no ordinal or label, the phrase has to start a line or a sentence, and end the line or have a colon. That
   layer is named by its position, as are those of a slip with no headings.
+- "Layer 2" at the start of a line is a heading even if the line before ends with "Excess of Loss".
 - A heading that's repeated goes back to the same layer.
 - A slip with no layers is a finding.
 

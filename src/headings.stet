@@ -13,6 +13,18 @@ pub data Heading { start: Size, end: Size, is_named: Bool }
 
 // `start..end` is where a layer phrase was found.
 pub fn around(slip: Str, start: Size, end: Size) -> Heading? {
+  whole = around_words(slip, start, end)
+
+  // A title that ends with "Excess of Loss" makes one phrase with the "Layer" of a heading under
+  // it.
+  (_, some(last_line)) = slip[start..end].cut_last('\n') else return whole
+  word = after_spaces(last_line)
+  if word != first_word(word) { return whole }
+  under_title = around_words(slip, end - word.size, end) else return whole
+  if under_title.is_named or whole is none { under_title } else { whole }
+}
+
+fn around_words(slip: Str, start: Size, end: Size) -> Heading? {
   (before, after) = (slip[..start], slip[end..])
   if before_ordinals(before) is some(lead) {
     // "First Layer" is a whole name, so the "5" in "First Layer 5 million" needn't be a label.

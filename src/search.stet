@@ -57,7 +57,7 @@ fn is_inside_word(slip: Str, at: Size) -> Bool {
     or (before.is_digit() and after.is_digit())
 }
 
-fn Position.advance(edit self, text: Str) {
+pub fn Position.advance(edit self, text: Str) {
   for char in text.chars {
     if char == '\n' {
       @line += 1

@@ -113,10 +113,16 @@ fn mark_of(text: Str, mention: Mention) -> Mark? {
   }
 }
 
-// The mark may start at an ordinal, before the phrase that was found.
+// The mark may start at an ordinal, before the phrase that was found, or on the phrase's last line.
 fn layer_mark(text: Str, mention: Mention, role: Role, start: Size, end: Size) -> Mark {
-  column = mention.position.column - text[start..mention.start].char_count()
-  Mark { role, start, end, position: Position { ..mention.position, column } }
+  var position = mention.position
+  if start < mention.start {
+    position.column -= text[start..mention.start].char_count()
+  } else {
+    position.advance(text[mention.start..start])
+  }
+
+  Mark { role, start, end, position }
 }
 
 // Reads the value for the first of `marks`.
