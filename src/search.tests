@@ -112,3 +112,8 @@ test "the search agrees with a plain one" (words: Prose, listed: List<Wording>) 
   expect find_mentions(slip, list).map(mention => (mention.start, mention.end))
     == model(slip, wordings)
 }
+
+test "aggregate limits and a sub-limit of liability aren't the limit" {
+  expect found("Annual aggregate limits") == ["1:1 Annual aggregate limits = aggregate"]
+  expect found("Sub-limit of liability") == ["1:1 Sub-limit of liability = ignore"]
+}
