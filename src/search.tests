@@ -117,3 +117,19 @@ test "aggregate limits and a sub-limit of liability aren't the limit" {
   expect found("Annual aggregate limits") == ["1:1 Annual aggregate limits = aggregate"]
   expect found("Sub-limit of liability") == ["1:1 Sub-limit of liability = ignore"]
 }
+
+test "no wording of the limit is still the limit once it's qualified" {
+  list = phrases.parse(phrases.built_in_list)
+  (qualifier, meaning) = each([
+    ("aggregate ", "aggregate"),
+    ("annual ", "aggregate"),
+    ("annual aggregate ", "aggregate"),
+    ("sub-", "ignore"),
+  ])
+  for phrase in list {
+    if phrase.meaning != :term(:limit) or not phrase.text.starts_with("limit") { continue }
+
+    last = find_mentions(qualifier + phrase.text, list).last() else panic("it holds a phrase")
+    expect kind(last.meaning) == meaning
+  }
+}
