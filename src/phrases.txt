@@ -27,11 +27,14 @@ limit: to pay up to
 
 aggregate: aggregate
 aggregate: aggregate limit
+aggregate: aggregate limits
 aggregate: aggregate limit of liability
 aggregate: aggregate limit of indemnity
 aggregate: annual aggregate
 aggregate: annual aggregate limit
+aggregate: annual aggregate limits
 aggregate: annual limit
+aggregate: annual limits
 aggregate: annual limit of liability
 aggregate: annual limit of indemnity
 aggregate: aal
@@ -52,4 +55,6 @@ ignore: excess of loss
 ignore: reinstatement premium
 ignore: sub-limit
 ignore: sub-limits
+ignore: sub-limit of liability
+ignore: sub-limit of indemnity
 ignore: time limit
