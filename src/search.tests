@@ -133,3 +133,8 @@ test "no wording of the limit is still the limit once it's qualified" {
     expect kind(last.meaning) == meaning
   }
 }
+
+test "a soft hyphen or an en dash doesn't turn a longer phrase into a limit" {
+  expect found("Aggre\u{ad}gate limit") == ["1:1 Aggre\u{ad}gate limit = aggregate"]
+  expect found("Sub–limit") == ["1:1 Sub–limit = ignore"]
+}
