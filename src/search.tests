@@ -38,6 +38,8 @@ const word_breaks: List<Text> = [
   "\u{a0}",
   "-",
   "\u{2011}",
+  "\u{2012}",
+  "–",
   "\n",
   " \r\n  ",
   "-\n",
@@ -137,4 +139,14 @@ test "no wording of the limit is still the limit once it's qualified" {
 test "a soft hyphen or an en dash doesn't turn a longer phrase into a limit" {
   expect found("Aggre\u{ad}gate limit") == ["1:1 Aggre\u{ad}gate limit = aggregate"]
   expect found("Sub–limit") == ["1:1 Sub–limit = ignore"]
+}
+
+test "a character that can't be seen changes nothing that's found" (at: u8) {
+  list = phrases.parse(phrases.built_in_list)
+  unseen = each("\u{ad}", "\u{200b}", "\u{200e}", "\u{2060}", "\u{feff}")
+  for slip in list.map(phrase => phrase.text) + ["unlimited", "sub- \r\n limit", "annual  limit"] {
+    cut = at % (slip.size + 1)
+    expect find_mentions(slip[..cut] + unseen + slip[cut..], list).map(mention => mention.meaning)
+      == find_mentions(slip, list).map(mention => mention.meaning)
+  }
 }
