@@ -39,7 +39,8 @@ SPEC.md doesn't settle these. Each says what the program does for now.
 
 ## Other rules
 Phrases
-- Only whole words match. Case, runs of spaces and hyphens between words don't matter.
+- Only whole words match. Case, runs of spaces, hyphens or en dashes between words, and characters
+  that can't be seen don't matter.
 - A phrase may wrap onto the next line, even after a hyphen, but not over a blank one. So "Aggregate"
   at the end of one line and "Limit" at the start of the next are one phrase. Any other hyphen with a
   space beside it is a dash or a bullet, and divides two phrases.

@@ -39,9 +39,10 @@ fn find_matches(slip: Str, list: [Phrase]) -> List<Match> {
 
   var matches = List<Match>()
   searcher.each_end(folded.text, (folded_end, phrase) => {
-    start = folded.offsets[folded_end - needles[phrase].size]
-    end = folded.offsets[folded_end]
-    if not is_inside_word(slip, start) and not is_inside_word(slip, end) {
+    folded_start = folded_end - needles[phrase].size
+    if not is_inside_word(folded.text, folded_start)
+        and not is_inside_word(folded.text, folded_end) {
+      (start, end) = (folded.offsets[folded_start], folded.offsets[folded_end])
       matches.push(Match { start, end, phrase, length: lengths[phrase] })
     }
   })
@@ -50,9 +51,9 @@ fn find_matches(slip: Str, list: [Phrase]) -> List<Match> {
 }
 
 // A letter beside a digit counts as two words, so that "xs5m" and "Layer2" are found.
-fn is_inside_word(slip: Str, at: Size) -> Bool {
-  before = slip[..at].chars.next_back() else return false
-  after = slip[at..].chars.next() else return false
+fn is_inside_word(text: Str, at: Size) -> Bool {
+  before = text[..at].chars.next_back() else return false
+  after = text[at..].chars.next() else return false
   (unicode.is_letter(before) and unicode.is_letter(after))
     or (before.is_digit() and after.is_digit())
 }
