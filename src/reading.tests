@@ -148,3 +148,11 @@ test "the words that lead to a year don't lead to a count" {
 
 // The phrase's own last word may mark the year.
 expect read(:limit, "Limit for 2027 USD 5m", "Limit for".size) is :money(_, _, "USD 5m")
+
+test "a year or a footnote before the amount isn't the amount" {
+  expect read(:aggregate, each(" for the 2027 year: USD 15m", " 2027 - USD 15m"))
+    is :money(_, _, "USD 15m")
+  expect read(:aggregate, " 2027 - to be agreed") == :absent
+  expect read(:limit, " (1): USD 5m") == :malformed("1): USD 5m")
+  expect read(:limit, " 2027 USD 5m") == :malformed("2027 USD 5m")
+}
