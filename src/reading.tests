@@ -93,6 +93,10 @@ const year_forms: List<Text> = [
   " for the #:",
   " (for #)",
   ": in #",
+  " for the # year",
+  " (# Year)",
+  " # =",
+  " # is",
 ]
 
 test "a year before a value changes nothing that's read" (term: Term, year: Year, again: Bool) {
@@ -155,4 +159,17 @@ test "a year or a footnote before the amount isn't the amount" {
   expect read(:aggregate, " 2027 - to be agreed") == :absent
   expect read(:limit, " (1): USD 5m") == :malformed("1): USD 5m")
   expect read(:limit, " 2027 USD 5m") == :malformed("2027 USD 5m")
+}
+
+type Short = Int where 0 <= it <= 9999
+
+test "a short number before an amount is never the value" (number: Short) {
+  for form in [" #", " (#)", " #:", " #.", " #)", " # ×", " # *", " for # year", " Layer (#)"] {
+    for lead in [" ", ": ", " - ", " = ", " | ", " is ", " each loss ", ":\n"] {
+      for amount in ["USD 5m", "$5m", "5 million", "500,000", "5000000", "unlimited"] {
+        found = read(:limit, form.replace("#", "{number}") + lead + amount)
+        expect found is :absent | :malformed(_) or found == read(:limit, amount)
+      }
+    }
+  }
 }
