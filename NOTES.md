@@ -18,8 +18,6 @@ SPEC.md doesn't settle these. Each says what the program does for now.
   "Layer 2 (EUR)", a bare "5m" is in the slip's currency.
 - **Is "2b" a label or two billion?** In a term, "Layer 2b" is a name. "This layer 2b" is an amount,
   unless the heading is "Layer 2b".
-- **Is a year that's written some other way an amount?** Yes, where any plain number would be. So
-  "Aggregate for the 2027 year: USD 15m" is read as 2,027.
 - **Is "Excess Layer 1: USD 5m" an attachment with its layer's name?** No. The longest phrase decides,
   so it's a heading. "Excess for Layer 1: USD 5m" is an attachment.
 
@@ -70,7 +68,10 @@ Amounts
   with no headings, every name is another layer's. Another layer's name may still be a heading.
   Under "Working Layer 1", which has both an ordinal and a label, a term may give the label or not.
 - A year is four bare digits from 1900 to 2099 that come straight after "for", "in" or "year", are
-  alone in round brackets, or have a colon after them.
+  alone in round brackets, or have a colon or "year" after them. Straight after the phrase, they may
+  also have "is", "=" or a dash after them.
+- Any other number of up to four bare digits that leads on to an amount is refused, as in
+  "Limit (1): USD 5m" or "Limit 2027 USD 5m".
 - On the phrase's line, the layer's own name or a year is passed over, with any "for", "in", "the" or
   "year" before it, for reinstatements too. On a later line it ends the search.
 - A number with a scale or a thousands comma, or a percentage, is neither a layer's number nor a year.

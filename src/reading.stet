@@ -51,30 +51,44 @@ fn after_links_and_years(term: Term, text: Str, start: Size) -> Str? {
   from text
 
   links = if term is :reinstatements { count_links[..] } else { money_links[..] }
-  var from = start
+  var left = text, from = start  // One year's words are dropped, so that they don't mark the next.
   loop {
-    rest = after_links(text[from..], links)
-    at = text.size - after_links(rest, lead_words).size
-    if not is_year(text, at) { return rest }
-    if text[from..at].has('\n') { return none }
-    from = at + year_digits
+    rest = after_links(left[from..], links)
+    at = left.size - after_links(rest, lead_words).size
+    after = after_year(left, from, at) else return rest
+    if left[from..at].has('\n') { return none }
+    left = after
+    from = 0
   }
 }
 
 const year_digits = 4
 
 // Four bare digits are an amount, as in "Retention: 2000", unless what's around them says not.
-fn is_year(text: Str, at: Size) -> Bool {
+// The search for a value has come from `start` to the digits, which are at `at`.
+fn after_year(text: Str, start: Size, at: Size) -> Str? {
+  from text
+
   var after = text[at..]
   digits = take_digits(edit after)
   if digits.size != year_digits or digits < "1900" or digits > "2099" or figures.goes_on(after) {
-    return false
+    return none
   }
 
   (before, next) = (before_whitespace(text[..at]), after_spaces(after))
-  last_word(before).lower_ascii() is "for" | "in" | "year"
+  (lead, word) = (last_word(before).lower_ascii(), first_word(next))
+  if word.equals_no_case_ascii("year") and lead != "year" { return next[word.size..] }
+
+  // As in "Limit 2027 - USD 5m", but not the range in "Limit 2000 - 5,000".
+  if before.size <= start and figures.read(text[at..])?.is_plain == true {
+    if word.equals_no_case_ascii("is") { return next[word.size..] }
+    if next.chars.next() is some('=' | '-' | '–' | '—') { return next.trim_prefix("=") }
+  }
+
+  is_year = lead is "for" | "in" | "year"
     or (before.ends_with("(") and next.starts_with(")"))
     or next.starts_with(":")
+  if is_year { after } else { none }
 }
 
 fn after_links(text: Str, links: [Text]) -> Str {
@@ -109,11 +123,32 @@ fn read_money(text: Str, is_on_later_line: Bool) -> Reading {
   if written.is_plain and (is_on_later_line or has_unit(text[written.size..])) { return :absent }
 
   figure = written.figure else return :malformed(text[..written.size])
-  if after_second_amount(text[written.size..], written) is some(rest) {
+  if (after_later_value(text) else after_second_amount(text[written.size..], written))
+      is some(rest) {
     return :malformed(text[..text.size - rest.size])
   }
 
   :money(figure, written.currency, text[..written.size])
+}
+
+// A short number that leads on to a value is a footnote, a year or a multiplier, as in "(1): USD
+// 5m".
+fn after_later_value(text: Str) -> Str? {
+  var lead = text
+  digits = take_digits(edit lead)
+  if digits.is_empty() or digits.size > year_digits or figures.goes_on(lead) { return none }
+
+  rest = after_links(after_spaces(lead.trim_prefix(".")).trim_prefix("×"), money_links)
+  between = lead[..lead.size - rest.size]
+  if between.has('\n') and not between.has(':') { return none }
+
+  word = first_word(rest)
+  if word.lower_ascii() is "unlimited" | "nil" { return rest[word.size..] }
+
+  // In "500 USD 01/01/2027", the currency is the short number's own.
+  later = try figures.read(rest)
+  is_value = later.is_surely_money() and (later.figure is not none or not between.is_blank())
+  if is_value { rest[later.size..] } else { none }
 }
 
 // The next amount of a table's row, a sum or a choice. One in another currency is a conversion.
