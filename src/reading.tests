@@ -173,3 +173,13 @@ test "a short number before an amount is never the value" (number: Short) {
     }
   }
 }
+
+test "a period, a premium or a clause's number isn't a count of reinstatements" {
+  expect read(
+    :reinstatements,
+    each(": 12 months", ": one hundred percent additional premium", ":\n1 Each loss reduces"),
+  ) == :absent
+  expect read(:reinstatements, ": 1 to 3") == :malformed("1 to 3")
+}
+
+expect read(:reinstatements, ": 2\nEuro losses are converted") == :count(2)
