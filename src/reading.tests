@@ -183,3 +183,33 @@ test "a period, a premium or a clause's number isn't a count of reinstatements" 
 }
 
 expect read(:reinstatements, ": 2\nEuro losses are converted") == :count(2)
+
+const counts_in_words: List<Text> = ["zero", "one", "Two", "THREE"]
+
+type Count = Int where 0 <= it <= 3
+
+test "a number that measures something else is never a count" (count: Count) {
+  number: Text = each("{count}", counts_in_words[count])
+  for unit in ["hours", "Days", "month", "years", "January", "per cent", "hundred", "million"] {
+    expect read(:reinstatements, ": {number} {unit}") is not :count(_)
+  }
+
+  for more in [" to 5", " or 5", " to five", " or five", "-5", "-half", " and a half"] {
+    expect read(:reinstatements, ": {number}{more}") is :malformed(_)
+  }
+
+  for sentence in ["Each loss reduces", "Premium", "of the parties"] {
+    expect read(:reinstatements, ":\n{number} {sentence}") == :absent
+  }
+}
+
+test "a year is never a count" (year: Year) {
+  expect read(:reinstatements, each(" {year}", ": {year}", " {year} 2")) is not :count(_)
+}
+
+test "nothing on the next line changes a count" (count: Count, line: Text) {
+  given = each(": ", ":\n  ") + each("{count}", counts_in_words[count]) + each("", " free")
+  for next in values + ["Euro losses", "Currency US dollars", "100 Main Street", "Mill", line] {
+    expect read(:reinstatements, "{given}\n{next}") == :count(count)
+  }
+}
