@@ -95,6 +95,9 @@ Amounts
   unlimited is reported as an unlimited overlap.
 - Reinstatements are the first count after the phrase, in digits or in words up to twelve, or "none".
   They aren't checked against the aggregate.
+- A period, a date or a rate ("12 months", "one hundred percent") isn't a count. Nor is a number on a
+  later line that has a word after it, other than one like "at", "free" or "full". A range ("1 to 3"),
+  a half and a count of four digits or more are refused.
 
 Currencies
 - The slip's currency is the one that its terms name most often, and in a tie, first. An amount that

@@ -120,11 +120,13 @@ fn read_money(text: Str, is_on_later_line: Bool) -> Reading {
   written = figures.read(text) else return :absent
 
   // A plain number may number the next clause, or count something else, as in "72 hours".
-  if written.is_plain and (is_on_later_line or has_unit(text[written.size..])) { return :absent }
+  after = text[written.size..]
+  if written.is_plain and (is_on_later_line or has_word_outside(after, money_links)) {
+    return :absent
+  }
 
   figure = written.figure else return :malformed(text[..written.size])
-  if (after_later_value(text) else after_second_amount(text[written.size..], written))
-      is some(rest) {
+  if (after_later_value(text) else after_second_amount(after, written)) is some(rest) {
     return :malformed(text[..text.size - rest.size])
   }
 
@@ -167,20 +169,57 @@ fn after_second_amount(text: Str, first: Written) -> Str? {
   if second.is_surely_money() and not is_conversion { rest[second.size..] } else { none }
 }
 
-fn has_unit(after_number: Str) -> Bool {
+// Whether a word follows on the number's line, and isn't one of those `allowed`.
+fn has_word_outside(after_number: Str, allowed: [Text]) -> Bool {
   rest = after_spaces(after_number)
-  not first_word(rest).is_empty() and after_any_phrase(rest, money_links) is none
+  not first_word(rest).is_empty() and after_any_phrase(rest, allowed) is none
 }
 
-fn read_count(text: Str, is_on_later_line: Bool) -> Reading {
-  if count_of(first_word(text).lower_ascii()) is some(count) { return :count(count) }
+// A number before one of these is a period, a date or a rate.
+const measures: List<Text> = [
+  "hour", "hours", "day", "days", "week", "weeks", "month", "months", "year", "years", "january",
+  "february", "march", "april", "june", "july", "august", "september", "october", "november",
+  "december", "per cent", "percent", "hundred", "thousand", "million",
+]
 
-  written = figures.read(text) else return :absent
-  (number, rest) = (text[..written.size], text[written.size..])
+// On a later line than its phrase, a number before any other word begins a clause or a sentence.
+const count_qualifiers: List<Text> = [
+  "at", "free", "full", "paid", "prepaid", "automatic", "additional", "only",
+]
+
+fn read_count(text: Str, is_on_later_line: Bool) -> Reading {
+  line = text.cut('\n').0
+  word = first_word(line)
+  in_words = count_of(word.lower_ascii())
+  var size = word.size
+  if in_words is none {
+    written = figures.read(line) else return :absent
+    if written.currency is not none { return :absent }
+    size = written.size
+  }
+
+  (number, rest) = (line[..size], line[size..])
+  if after_any_phrase(rest, measures) is not none { return :absent }
+  if after_more_of_count(rest) is some(after) { return :malformed(line[..line.size - after.size]) }
+
   is_clause_number =
-    is_on_later_line and (number.has('.') or rest.starts_with(".") or rest.starts_with(")"))
-  if written.currency is not none or is_clause_number { return :absent }
-  :count(number.parse_digits(10) else return :malformed(number))
+    in_words is none and (number.has('.') or rest.starts_with(".") or rest.starts_with(")"))
+  if is_on_later_line and (is_clause_number or has_word_outside(rest, count_qualifiers)) {
+    return :absent
+  }
+
+  count = in_words else number.parse_digits(10) else return :malformed(number)
+  if number.size >= year_digits and in_words is none { :malformed(number) } else { :count(count) }
+}
+
+// As in "1 to 3", "one or two" or "one-half".
+fn after_more_of_count(text: Str) -> Str? {
+  if after_any_phrase(text, ["-half", "and a half"]) is some(rest) { return rest }
+
+  var rest = after_spaces(after_any_phrase(text, ["to", "or"]) else try text.strip_prefix("-"))
+  word = first_word(rest)
+  if words.number_named(word) is not none { return rest[word.size..] }
+  if take_digits(edit rest).is_empty() or figures.goes_on(rest) { none } else { rest }
 }
 
 fn count_of(word: Str) -> Int? {
