@@ -287,6 +287,10 @@ test "the first part of a number is never taken for all of it" (whole: Whole, un
 expect read_in("USD", each("USD 2½m", "USD 2 1/2m", "USD 2·5m", "USD 5 to 10m", "5m - 10m"))
   is :refused(_, :malformed)
 
+// These were once read as a few dollars, or a few thousand.
+expect read_in("USD", each("USD 50 00 000", "USD 5 ,000,000", "USD 5 Mrd", "USD 5,000 ('000)"))
+  is :refused(_, :malformed)
+
 // Prose that mentions a number or a currency, and is no part of the amount before it.
 const asides: List<Text> = [
   ".",
