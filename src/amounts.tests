@@ -287,6 +287,28 @@ test "the first part of a number is never taken for all of it" (whole: Whole, un
 expect read_in("USD", each("USD 2½m", "USD 2 1/2m", "USD 2·5m", "USD 5 to 10m", "5m - 10m"))
   is :refused(_, :malformed)
 
+type Letter = u8 where 'a' <= it <= 'z'
+
+// No treaty has a term of a few dollars, so what follows one may well be the rest of it.
+test "a small amount is never used if it may go on" (small: Group, more: u16, end: List<Letter>) {
+  word =
+    each("mi", "Mr", "bi", "la", "Ts", "万") + end.map(letter => "{Char(letter)}").join("") + "zz"
+  for form in ["@ #", "~#"] {
+    amount = spelled(form, "{small}", :dollar)
+    expect read_in("USD", "{amount} {word}") is :refused(_, :malformed)
+    expect read_in("USD", "{amount}\nm") is :refused(_, :malformed)
+    for between in [" ", "   ", "\u{a0}", " ,", ", ", " .", ". "] {
+      expect read_in("USD", "{amount}{between}{more}") is :refused(_, :malformed)
+    }
+  }
+}
+
+test "more zeros, or a scale in an aside, are never overlooked" (whole: Whole, form: u8) {
+  rest = each(" 00", " 0000", " ,500", " (000s)", " ('000)", " (in thousands)", " in millions")
+  written = spelled(pick(["@ #", "~#", "# @"], form), whole.with_commas(), :dollar)
+  expect read_in("USD", written + rest) is :refused(_, :malformed)
+}
+
 // These were once read as a few dollars, or a few thousand.
 expect read_in("USD", each("USD 50 00 000", "USD 5 ,000,000", "USD 5 Mrd", "USD 5,000 ('000)"))
   is :refused(_, :malformed)
