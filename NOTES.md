@@ -86,6 +86,10 @@ Amounts
 - A number is refused if a fraction ("2½m", "2 1/2m", "2 and a half million"), more digits after a
   sign that isn't ASCII ("2·5m"), a scale that's cut off ("5-million") or a smaller part ("5 million
   500 thousand") follows it.
+- So is one with more zeros after a space ("50 00"), or with its scale in an aside ("5,000 ('000)").
+- An amount under 1,000 that has a currency and no scale is refused if more digits follow it, or a
+  word that may be a scale ("EUR 5 Mrd"). That's any word but a linking word, a currency, "all", "and",
+  "or" or "to".
 - More decimal places than the currency has are refused even if they're zeros, as in "EUR 5.000".
 - The largest amount is 2^63 - 1 minor units.
 - A percentage, or a date or a time with `/` or `:`, isn't an amount. Nor is a number with no

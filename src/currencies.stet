@@ -163,6 +163,11 @@ const names: List<(Text, Text)> = [
   ("zloty", "PLN"),
 ]
 
+// A code, or any word of a currency's name.
+pub fn is_currency_word(word: Str) -> Bool {
+  Currency.of(word) is not none or names.any(((name, _)) => name.words().has(word.lower_ascii()))
+}
+
 pub fn is_written_with_dollar_sign(currency: Currency) -> Bool {
   dollar_codes.contains(currency.code)
     or peso_codes.contains(currency.code)

@@ -21,6 +21,12 @@ pub fn Written.is_surely_money(self) -> Bool {
   not @is_plain or (@figure is some(figure) and figure.whole.size > "2027".size)
 }
 
+// It has a currency, but is under a thousand. That's more likely the start of an amount than all of
+// one.
+pub fn Written.is_small(self) -> Bool {
+  @currency is not none and @figure is some(figure) and figure.power == 0 and figure.whole.size <= 3
+}
+
 // Returns none if the text doesn't start with a number, or if that's a percentage, a date or a
 // time.
 pub fn read(text: Str) -> Written? {
@@ -31,7 +37,9 @@ pub fn read(text: Str) -> Written? {
   after = text[written.size..]
   rest = after_odd_digits(after)
     else after_fraction(after, figure)
-    else after_stray_scale(after, figure)
+    else after_stray_digits(after, written)
+    else after_scale_in_aside(after, figure)
+    else after_stray_scale(after, written)
     else after_smaller_part(after, figure)
     else after_top_of_range(after, written)
     else return written
@@ -140,7 +148,7 @@ fn is_percentage(after_number: Str) -> Bool {
 
 table power_of(word: Str) -> u8? {
   "hundred"                         => 2
-  "k" or "thousand"                 => 3
+  "k" or "thousand" or "thousands"  => 3
   "lakh" or "lakhs"                 => 5
   "m" or "mm" or "mn" or "mln" or "mio" or "mil" or "mill" or "million" or "millions" => 6
   "cr" or "crore" or "crores"       => 7
@@ -229,14 +237,40 @@ fn after_fraction_in_digits(text: Str, figure: Figure) -> Str? {
   }
 }
 
-// A scale that's cut off from its number, as in "5-million", "5.m" or "5 (million)".
-fn after_stray_scale(text: Str, figure: Figure) -> Str? {
+// Digits that are cut off from their number, as in "50 00", "5,250 ,500" or "USD 5. 5m".
+fn after_stray_digits(text: Str, written: Written) -> Str? {
+  if (try written.figure).power > 0 { return none }
+
+  spaced = after_spaces(text)
+  rest = after_spaces(if spaced.get(0) is some(',' | '.') { spaced[1..] } else { spaced })
+  if not starts_with_digit(rest) { return none }
+
+  more = try read_start(rest)
+  gap = text[..text.size - rest.size]
+  is_cut_off = written.is_small() or gap == " ," or (gap.is_blank() and rest.starts_with("00"))
+  if is_cut_off { rest[more.size..] } else { none }
+}
+
+// As in "5 (million)", "5,000 ('000)" or "5 in millions".
+fn after_scale_in_aside(text: Str, figure: Figure) -> Str? {
   if figure.power > 0 { return none }
 
-  if after_spaces(text).strip_prefix("(") is some(inside) {
-    word = first_word(inside)
-    is_scale = word.size > 1 and power_of(word.lower_ascii()) is not none  // "(b)" is a label.
-    return if is_scale { inside[word.size..].strip_prefix(")") } else { none }
+  inside = after_spaces(text).strip_prefix("(")
+    else return after_any_phrase(text, ["in thousands", "in millions", "in billions"])
+  (aside, some(rest)) = inside.cut(')') else return none
+  scale = after_spaces(after_phrase(aside, "in") else aside)
+  is_scale = scale.size > 1 and power_of(scale.lower_ascii()) is not none  // "(b)" is a label.
+  is_zeros = scale.trim_prefix("'").trim_prefix("’").starts_with("000")
+  if is_scale or is_zeros { rest } else { none }
+}
+
+// A scale that's cut off from its number, as in "5-million", "5.m" or an "m" on the next line.
+fn after_stray_scale(text: Str, written: Written) -> Str? {
+  if (try written.figure).power > 0 { return none }
+
+  var wrapped = after_wrap(text)
+  if written.is_small() and power_of(take_letters(edit wrapped).lower_ascii()) is not none {
+    return wrapped
   }
 
   var rest = text

@@ -1,10 +1,12 @@
 // Reads the value that follows a term's phrase.
 
+import ./currencies
 import ./figures { Written }
 import ./money { Currency, Figure }
 import ./phrases { Term }
 import ./words {
   after_any_phrase, after_spaces, after_wrap, before_whitespace, first_word, last_word, take_digits,
+  take_letters,
 }
 
 // `written` is the slip's own text.
@@ -126,11 +128,21 @@ fn read_money(text: Str, is_on_later_line: Bool) -> Reading {
   }
 
   figure = written.figure else return :malformed(text[..written.size])
-  if (after_later_value(text) else after_second_amount(after, written)) is some(rest) {
-    return :malformed(text[..text.size - rest.size])
-  }
+  rest = after_later_value(text)
+    else after_second_amount(after, written)
+    else after_unknown_scale(after, written)
+    else return :money(figure, written.currency, text[..written.size])
+  :malformed(text[..text.size - rest.size])
+}
 
-  :money(figure, written.currency, text[..written.size])
+const words_after_money: List<Text> = money_links + ["all", "and", "or", "to"]
+
+// Any other word after a small amount may be its scale, as in "EUR 5 Mrd" or "USD 5 milion".
+fn after_unknown_scale(text: Str, written: Written) -> Str? {
+  if not written.is_small() or not has_word_outside(text, words_after_money) { return none }
+
+  var rest = after_spaces(text)
+  if currencies.is_currency_word(take_letters(edit rest)) { none } else { rest }
 }
 
 // A short number that leads on to a value is a footnote, a year or a multiplier, as in "(1): USD
