@@ -313,6 +313,10 @@ test "more zeros, or a scale in an aside, are never overlooked" (whole: Whole, f
 expect read_in("USD", each("USD 50 00 000", "USD 5 ,000,000", "USD 5 Mrd", "USD 5,000 ('000)"))
   is :refused(_, :malformed)
 
+// These were once read as five trillion dollars.
+expect read_in("USD", each("USD 5,000,000 M & D premium", "USD 5,000,000\nMN and WI excluded"))
+  is :refused(_, :malformed)
+
 // Prose that mentions a number or a currency, and is no part of the amount before it.
 const asides: List<Text> = [
   ".",
