@@ -313,6 +313,25 @@ test "more zeros, or a scale in an aside, are never overlooked" (whole: Whole, f
 expect read_in("USD", each("USD 50 00 000", "USD 5 ,000,000", "USD 5 Mrd", "USD 5,000 ('000)"))
   is :refused(_, :malformed)
 
+type InFull = Int where it >= 10_000
+
+test "prose never multiplies an amount that's written in full" (whole: InFull, unit: Unit) {
+  written = spelled(each("@ #", "~#", "#"), whole.with_commas(), unit)
+  var prose: List<Text> = [" M & D", " M and D", " B. Premium", " b/f", " K-factor", "  B  Section"]
+  for start in ["MN", "TN", "Mill", "CR", "MM", "Million Air", "Thousand Oaks", "Bn", "B", "M&D"] {
+    prose.push("\n{start} risks")
+  }
+
+  for after in prose {
+    found = read_in(unit.code, written + after)
+    expect found is :refused(_, :malformed) or found == read_in(unit.code, written)
+  }
+}
+
+// A scale may still stand apart.
+expect read_in("USD", each("USD 1,500 M", "USD 1,500\nmillion", "USD 1.5\nBillion"))
+  == :value(:money(150_000_000_000))
+
 // These were once read as five trillion dollars.
 expect read_in("USD", each("USD 5,000,000 M & D premium", "USD 5,000,000\nMN and WI excluded"))
   is :refused(_, :malformed)
