@@ -90,6 +90,8 @@ Amounts
 - An amount under 1,000 that has a currency and no scale is refused if more digits follow it, or a
   word that may be a scale ("EUR 5 Mrd"). That's any word but a linking word, a currency, "all", "and",
   "or" or "to".
+- A number of five digits or more is refused if its scale may be prose: a letter that stands apart
+  ("500,000 M & D"), or a word with a capital on the next line ("MN and WI").
 - More decimal places than the currency has are refused even if they're zeros, as in "EUR 5.000".
 - The largest amount is 2^63 - 1 minor units.
 - A percentage, or a date or a time with `/` or `:`, isn't an amount. Nor is a number with no

@@ -58,8 +58,11 @@ fn read_start(text: Str) -> Written? {
   numeral = take_numeral(edit rest)
   if numeral.is_empty() or is_percentage(rest) { return none }
 
+  after_numeral: Str = rest
   power = take_scale(edit rest)
-  is_doubtful = is_doubtful_scale(rest) or take_scale(edit rest) is not none
+  is_doubtful = may_be_prose(after_numeral[..after_numeral.size - rest.size], numeral)
+    or is_doubtful_scale(rest)
+    or take_scale(edit rest) is not none
 
   // The full stop in "5 Mio. EUR" doesn't end a sentence.
   is_abbreviated = last_word(text[..text.size - rest.size]).equals_no_case_ascii("mio")
@@ -181,6 +184,15 @@ fn is_doubtful_scale(rest: Str) -> Bool {
     and word.size == 1
     and power_of(word.lower_ascii()) is not none
     and (ahead.starts_with(")") or ahead.starts_with("&"))
+}
+
+// A number of five digits or more is likely complete, so a lone letter after it ("500,000 M & D")
+// or a capital on the next line ("MN and WI") may be no scale. `scale` has the space before it.
+fn may_be_prose(scale: Str, numeral: Str) -> Bool {
+  word = last_word(scale)
+  is_apart = word.size < scale.size
+  begins_line = scale.has('\n') and word != word.lower_ascii()
+  is_apart and (word.size == 1 or begins_line) and numeral.cut('.').0.replace(",", "").size >= 5
 }
 
 // Takes what's stuck to the end of an amount, as in "5x", "5m2" or the range "5m-10m".
