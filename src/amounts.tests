@@ -152,6 +152,8 @@ expect read_in("USD", each("5m Japanese yen", "5m in EUR", "5 Mio. EUR", "5,000,
 expect read_in("USD", each("5m dollars (CAD)", "$5m (Canadian dollars)", "5m (Swiss francs)"))
   is :refused(_, :malformed)
 
+expect read_in("USD", each("$5m Canadian", "5m DEM", "5m, EUR", "5m | EUR |")) is :refused(_, _)
+
 // A currency on the next line counts only for an amount that has no code of its own.
 expect read_in("USD", "USD 5m\nEuro losses are converted") == :value(:money(500_000_000))
 expect read_in("USD", each("5m\nEuro", "$5m\nEuro")) is :refused(_, _)
