@@ -81,6 +81,12 @@ const currency_forms: List<Text> = [
   "# in @",
   "# (in @)",
   "#/- @",
+  "#, @",
+  "# - @",
+  "# – ~",
+  "# | @",
+  "#: @",
+  "#, in @",
 ]
 
 fn spelled(form: Str, number: Str, unit: Unit) -> Text {
@@ -119,13 +125,14 @@ test "an amount with two currencies is refused in either" (number: Number, one: 
 // Currencies that no Unit has.
 const other_names: List<Text> = [
   "Swiss francs", "Swiss Franc", "Hong Kong dollars", "Australian dollar", "Egyptian pounds",
-  "NORWEGIAN KRONER", "yuan", "Korean won", "baht", "₩", "MX$",
+  "NORWEGIAN KRONER", "yuan", "Korean won", "baht", "₩", "MX$", "Australian", "Aus", "HK", "Swiss",
+  "DEM", "FRF", "SFr", "kr", "Rs", "NIS",
 ]
 
 test "another currency's name is never overlooked" (number: Number, own: Unit) {
   written = spelled(each("#", "@ #", "~#"), number.text(), own)
   for name in other_names {
-    for form in [" #", " (#)", " in #"] {
+    for form in [" #", " (#)", " in #", ", #", " - #.", " # each and every loss"] {
       expect read_in(own.code, written + form.replace("#", name)) is :refused(_, :malformed)
     }
   }
@@ -137,6 +144,8 @@ test "a currency's own name may follow its code" {
     ("CAD", "dollars"),
     ("CAD", "(Canadian Dollars)"),
     ("USD", "United States dollars"),
+    ("CAD", "Canadian"),
+    ("GBP", "Stg"),
     ("USD", "$"),
     ("GBP", "pounds sterling"),
     ("EGP", "pounds"),
@@ -360,6 +369,9 @@ const asides: List<Text> = [
   " (CHF 4.6m)",
   " or CHF 4.6m",
   " Canadian business",
+  ", Euro losses being converted",
+  " - Swiss risks only",
+  " | CHF 4.6m",
   " (Five Million Dollars)",
   " or Euro equivalent",
   " OR STERLING EQUIVALENT",
