@@ -110,7 +110,10 @@ Currencies
   names none is in that currency. If none is named, amounts are held in hundredths.
 - "$" and "dollars" mean USD unless a code is beside the "$", and "¥" means JPY.
 - A currency may follow its amount, on the same line or the next. On the same line it may also be in
-  brackets, or come after "in", ".-" or "/-".
+  brackets, or come after "in", ".-", "/-", a comma, a colon, a dash or "|". After those last four, it's
+  prose if any word but a linking word follows ("5m, Euro losses").
+- Some short forms and withdrawn codes count as names ("$5m Canadian", "5m kr", "5m DEM"), unless any
+  word but a linking word follows ("Canadian business").
 - An amount that's followed by another currency's sign or common name ("5m Swiss francs") is refused.
   So is one with two currencies that can't be the same ("USD 5m EUR", "$5m euros"), unless the second
   starts an amount of its own ("USD 5m (EUR 4.6m)"). Any other word after it is taken as prose.

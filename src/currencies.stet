@@ -3,7 +3,8 @@
 import unicode
 import ./money { Currency }
 import ./words {
-  after_phrase, after_spaces, after_wrap, first_word, starts_with_digit, take_letters,
+  after_phrase, after_spaces, after_wrap, first_word, has_word_outside, money_links,
+  starts_with_digit, take_letters,
 }
 
 // A bare "$" isn't here, since a code beside it says which dollar it is.
@@ -80,11 +81,14 @@ fn take_next_currency(edit rest: Str) -> Currency? {
   currency
 }
 
-// Where a currency may be named on an amount's line, as in "5m in EUR", "5m [EUR]" or "5/- INR".
-type Aside { text: Str, is_bracketed: Bool }
+// Where a currency may be named on an amount's line, as in "5m in EUR", "5m [EUR]" or "5m, EUR".
+type Aside { text: Str, is_bracketed: Bool, follows_punctuation: Bool }
 
 fn Aside.after_amount(rest: Str) -> Aside {
-  start = after_spaces(rest.strip_prefix(".-") else rest.strip_prefix("/-") else rest)
+  next = after_spaces(rest.strip_prefix(".-") else rest.strip_prefix("/-") else rest)
+  var past = next
+  follows_punctuation = past.next_char() is some(',' | ':' | '|' | '-' | '–' | '—')
+  start = if follows_punctuation { after_spaces(past) } else { next }
   inside = start.strip_prefix("(") else start.strip_prefix("[")
   text = after_spaces(inside else start)
   Aside {
@@ -94,16 +98,18 @@ fn Aside.after_amount(rest: Str) -> Aside {
       text
     },
     is_bracketed: inside is not none,
+    follows_punctuation,
   }
 }
 
 // What's left once the aside is closed. It's none if the currency is about something else, as in
-// "USD 5m (EUR equivalent)" or "USD 5m EUR 4.6m".
+// "USD 5m (EUR equivalent)", "USD 5m, Euro losses" or "USD 5m EUR 4.6m".
 fn Aside.close(self, after_currency: Str) -> Str? {
   from after_currency
 
   next = after_spaces(after_currency)
   if @is_bracketed { return next.strip_prefix(")") else next.strip_prefix("]") }
+  if @follows_punctuation and has_word_outside(next, money_links) { return none }
   if starts_with_digit(next.trim_prefix("$")) { none } else { after_currency }
 }
 
@@ -163,6 +169,24 @@ const names: List<(Text, Text)> = [
   ("zloty", "PLN"),
 ]
 
+// Short forms and withdrawn codes. They may be prose too, as in "Canadian business".
+table short_name(word: Str) -> Str? {
+  "australian" or "aus" => "AUD"
+  "canadian" or "cdn"   => "CAD"
+  "hk"                  => "HKD"
+  "nz"                  => "NZD"
+  "swiss" or "sfr"      => "CHF"
+  "stg"                 => "GBP"
+  "kr"                  => "DKK ISK NOK SEK"
+  "rs"                  => "INR LKR MUR NPR PKR SCR"
+  "rm"                  => "MYR"
+  "nis"                 => "ILS"
+  "ntd"                 => "TWD"
+  "cnh"                 => "CNY"
+  "ats" or "bef" or "dem" or "dm" or "esp" or "fim" or "frf" or "hrk" or "itl" or "nlg" => ""
+  else                  => none
+}
+
 // A code, or any word of a currency's name.
 pub fn is_currency_word(word: Str) -> Bool {
   Currency.of(word) is not none or names.any(((name, _)) => name.words().has(word.lower_ascii()))
@@ -213,6 +237,10 @@ fn take_possible_codes(edit rest: Str) -> Text? {
   if take_clear_currency(edit rest) is some(currency) { return currency.code }
 
   initials = take_letters(edit rest)
+  if short_name(initials.lower_ascii()) is some(codes) and not rest.starts_with("$") {
+    return if has_word_outside(rest, money_links) { none } else { codes }
+  }
+
   sign = try rest.next_char()
   if unicode.category(sign) is not :currency_symbol { return none }
   if sign == '$' and initials.is_empty() { "{dollar_codes} {peso_codes}" } else { "" }

@@ -5,8 +5,8 @@ import ./figures { Written }
 import ./money { Currency, Figure }
 import ./phrases { Term }
 import ./words {
-  after_any_phrase, after_spaces, after_wrap, before_whitespace, first_word, last_word, take_digits,
-  take_letters,
+  after_any_phrase, after_spaces, after_wrap, before_whitespace, count_links, first_word,
+  has_word_outside, money_links, last_word, take_digits, take_letters,
 }
 
 // `written` is the slip's own text.
@@ -36,13 +36,6 @@ pub fn reaches_name(term: Term, text: Str, start: Size) -> Bool {
   rest = after_links_and_years(term, text, start) else return false
   after_links(rest, lead_words).is_empty()
 }
-
-const count_links: List<Text> = ["of", "is", "are", "shall be", "limited to", "up to"]
-
-const money_links: List<Text> = count_links + [
-  "at", "for", "in", "the", "this", "layer", "100%", "amount", "each and every", "each", "any one",
-  "per", "ultimate net", "loss", "occurrence", "event", "risk", "claim", "annum", "year",
-]
 
 // These are passed over before a year or a layer's name, even where they aren't linking words.
 const lead_words: List<Text> = ["for", "in", "the", "year"]
@@ -179,12 +172,6 @@ fn after_second_amount(text: Str, first: Written) -> Str? {
   second = try figures.read(rest)
   is_conversion = first.currency is some(one) and second.currency is some(other) and one != other
   if second.is_surely_money() and not is_conversion { rest[second.size..] } else { none }
-}
-
-// Whether a word follows on the number's line, and isn't one of those `allowed`.
-fn has_word_outside(after_number: Str, allowed: [Text]) -> Bool {
-  rest = after_spaces(after_number)
-  not first_word(rest).is_empty() and after_any_phrase(rest, allowed) is none
 }
 
 // A number before one of these is a period, a date or a rate.

@@ -68,6 +68,20 @@ pub fn after_any_phrase(text: Str, choices: [Text]) -> Str? {
   none
 }
 
+// Linking words, which may come between a phrase and its value, or after the value.
+pub const count_links: List<Text> = ["of", "is", "are", "shall be", "limited to", "up to"]
+
+pub const money_links: List<Text> = count_links + [
+  "at", "for", "in", "the", "this", "layer", "100%", "amount", "each and every", "each", "any one",
+  "per", "ultimate net", "loss", "occurrence", "event", "risk", "claim", "annum", "year",
+]
+
+// Whether a word follows on the same line, and isn't one of those `allowed`.
+pub fn has_word_outside(text: Str, allowed: [Text]) -> Bool {
+  rest = after_spaces(text)
+  not first_word(rest).is_empty() and after_any_phrase(rest, allowed) is none
+}
+
 const number_names: List<Text> = [
   "zero", "one", "two", "three", "four", "five", "six", "seven", "eight", "nine", "ten", "eleven",
   "twelve",
