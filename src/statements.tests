@@ -190,3 +190,8 @@ test "another layer's name that's a heading stays one" {
     == [("Layer 1", :nothing), ("Layer 2", :value(:money(100))), ("Layer 2", :value(:money(200)))]
   expect slip_of("Layer: limit: Layer: 5k").items is [_, _, :heading(_, false)]
 }
+
+test "a layer in euros isn't stacked on one in dollars" {
+  expect contents("Layer 1\nlimit USD 5 xs USD 5\nLayer 2 (EUR)\nxs 10")
+    == [:value(:money(500)), :value(:money(500)), :refused("10", :other_currency)]
+}
