@@ -195,3 +195,41 @@ test "a layer in euros isn't stacked on one in dollars" {
   expect contents("Layer 1\nlimit USD 5 xs USD 5\nLayer 2 (EUR)\nxs 10")
     == [:value(:money(500)), :value(:money(500)), :refused("10", :other_currency)]
 }
+
+type Code = usd | cad | eur | jpy
+type Few = Int where 1 <= it <= 3
+
+// `heading` and `own` are the currencies that the layer's heading and its amount name.
+data Priced { layer: Few, heading: Code?, own: Code? }
+
+fn Code.text(self) -> Text { @name.upper_ascii() }
+
+test "a heading's currency is as good as one beside each amount" (sections: List<Priced>) {
+  form = each(" (#)", " [#]", " - #", ": #", " in #", " #")
+  var by_heading = "", by_amount = "", named = Map<Int, Code>()
+  for section in sections {
+    by_heading.add("Layer {section.layer}")
+    if section.heading is some(code) {
+      by_heading.add(form.replace("#", code.text()))
+      named[section.layer] = code
+    }
+
+    by_heading.add("\nlimit {section.own?.text() else ""} 5k\n")
+    currency = section.own else named.get(section.layer)
+    by_amount.add("Layer {section.layer}\nlimit {currency?.text() else ""} 5k\n")
+  }
+
+  expect slip_of(by_heading).currency == slip_of(by_amount).currency
+  expect contents(by_heading).map(content => content is :value(_))
+    == contents(by_amount).map(content => content is :value(_))
+}
+
+test "a heading says which dollar a bare sign is" {
+  expect slip_of("Layer 1 (CAD)\nlimit " + each("$5m", "5m dollars")).currency?.code == "CAD"
+  expect slip_of(each("Layer 1 (CAD)\nlimit US$5m", "Layer 1 (EUR)\nlimit $5m")).currency?.code
+    == "USD"
+}
+
+expect slip_of(
+  each("Layer 1 Sterling Mutual", "Layer (EUR)\nLayer:", "Layer: EUR\nLayer:") + "\nlimit 5"
+).currency is none
