@@ -14,8 +14,8 @@ SPEC.md doesn't settle these. Each says what the program does for now.
   there. With no limit, it's checked against the layer below but not the one above.
 - **Can a term be given once for all layers?** No. An amount before the first heading is a finding,
   and one after the last heading belongs to the last layer. A slip holds one tower.
-- **Does a currency in a heading or a sentence count?** No, only one that's beside an amount. So under
-  "Layer 2 (EUR)", a bare "5m" is in the slip's currency.
+- **Does a currency in a sentence count?** No, only one that's beside an amount or a layer's name. So
+  after "Currency: EUR", a bare "5m" is in the slip's currency.
 - **Is "2b" a label or two billion?** In a term, "Layer 2b" is a name. "This layer 2b" is an amount,
   unless the heading is "Layer 2b".
 - **Is "Excess Layer 1: USD 5m" an attachment with its layer's name?** No. The longest phrase decides,
@@ -108,7 +108,10 @@ Amounts
 Currencies
 - The slip's currency is the one that its terms name most often, and in a tie, first. An amount that
   names none is in that currency. If none is named, amounts are held in hundredths.
-- "$" and "dollars" mean USD unless a code is beside the "$", and "¥" means JPY.
+- A currency straight after a heading, as in "Layer 2 (EUR)", counts from there on as named by each
+  of that layer's amounts that names none.
+- "$" and "dollars" mean USD unless a code is beside the "$", or the heading names another dollar.
+  "¥" means JPY.
 - A currency may follow its amount, on the same line or the next. On the same line it may also be in
   brackets, or come after "in", ".-", "/-", a comma, a colon, a dash or "|". After those last four, it's
   prose if any word but a linking word follows ("5m, Euro losses").

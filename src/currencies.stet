@@ -61,6 +61,14 @@ pub fn take_trailing_currency(edit rest: Str) -> Currency? {
   take_next_currency(edit rest) else take_currency_in_aside(edit rest)
 }
 
+// As in "Layer 2 (EUR)" or "Layer 2 in euros", but not "Layer 2 Sterling Mutual".
+pub fn named_after_heading(text: Str) -> Currency? {
+  var rest = text
+  currency = try take_currency_in_aside(edit rest)
+  is_prose = not Aside.after_amount(text).is_bracketed and has_word_outside(rest, money_links)
+  if is_prose { none } else { currency }
+}
+
 fn take_next_currency(edit rest: Str) -> Currency? {
   var ahead = after_wrap(rest)
   is_on_next_line = ahead.size < after_spaces(rest).size

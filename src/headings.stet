@@ -63,7 +63,7 @@ pub fn own_name(slip: Str, start: Size, end: Size) -> OwnName {
   OwnName { heading: normalize(slip[start..end]), label: normalize(label_in_term(slip[end..])) }
 }
 
-fn normalize(name: Str) -> Text { unicode.lower(unicode.words(name).join(" ")) }
+pub fn normalize(name: Str) -> Text { unicode.lower(unicode.words(name).join(" ")) }
 
 // `start..end` is where a layer phrase was found.
 pub fn name_around(slip: Str, start: Size, end: Size, own: OwnName?) -> Name? {

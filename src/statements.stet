@@ -1,6 +1,7 @@
 // Turns a slip into the headings and the statements of terms that it holds.
 
 import unicode
+import ./currencies
 import ./headings { OwnName }
 import ./money { Amount, Currency }
 import ./phrases { Phrase, Term }
@@ -27,7 +28,7 @@ pub data Slip { currency: Currency?, items: List<Item> }
 
 pub fn read_slip(text: Str, list: [Phrase]) -> Slip {
   marks = find_marks(text, list)
-  readings = List.filled_by(marks.size, i => reading_after(text, marks[i..]))
+  readings = read_values(text, marks)
   currency = main_currency(readings)
 
   var items = List<Item>(), paragraph = 0
@@ -123,6 +124,33 @@ fn layer_mark(text: Str, mention: Mention, role: Role, start: Size, end: Size) -
   }
 
   Mark { role, start, end, position }
+}
+
+// Returns a reading for each mark. A heading's currency holds for its layer, even once the heading
+// is repeated without it.
+fn read_values(text: Str, marks: [Mark]) -> List<Reading> {
+  var readings = List<Reading>(), by_name = Map<Text, Currency>(), current: Currency? = none
+  for i, mark in marks {
+    if mark.role is :heading(is_named) {
+      name = headings.normalize(text[mark.start..mark.end])
+      after = text[mark.end..marks.get(i + 1)?.start else text.size]
+      current = currencies.named_after_heading(after) else by_name.get(name)
+      if is_named and current is some(currency) { by_name[name] = currency }
+    }
+
+    readings.push(with_currency(reading_after(text, marks[i..]), current))
+  }
+
+  readings
+}
+
+// The heading's currency goes to money that names none, or doesn't say which dollar it's in.
+fn with_currency(take found: Reading, heading: Currency?) -> Reading {
+  currency = heading else return found
+  :money(figure, named, written) = found else return found
+  is_some_dollar = named?.code == "USD" and not written.upper_ascii().contains("US")
+  is_open = named is none or (is_some_dollar and currencies.is_written_with_dollar_sign(currency))
+  if is_open { :money(figure, currency, written) } else { found }
 }
 
 // Reads the value for the first of `marks`.
