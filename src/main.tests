@@ -330,3 +330,10 @@ test "layers that are side by side aren't called clean" with scenarios {
     expect ran.stdout.contains("\"Limit\" is followed by \"USD 5m USD 10m\", which isn't one")
   })
 }
+
+test "a slip whose lines end with CR alone has the same report" with scenarios {
+  with_tool(() => {
+    write_file("mac.txt", example.replace("\n", "\r"))
+    expect run_command("mac.txt").stdout == example_report
+  })
+}
