@@ -337,3 +337,12 @@ test "a slip whose lines end with CR alone has the same report" with scenarios {
     expect run_command("mac.txt").stdout == example_report
   })
 }
+
+test "how the lines of a slip or a list end changes nothing" with scenarios {
+  ending = each("\r\n", "\r", "\r\r\n", "\u{b}", "\u{85}", "\u{2028}", "\u{2029}")
+  with_tool(() => {
+    write_file("list", phrases.built_in_list.replace("\n", ending))
+    expect run_command("--phrases list -", input: faulty_slip.replace("\n", ending)).stdout
+      == faulty_report
+  })
+}
