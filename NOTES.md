@@ -45,7 +45,8 @@ Phrases
 - A phrase's length is its count of characters. Of two that overlap and are as long, the earlier
   wins. A match that lost doesn't displace a third.
 - A list is refused if it gives a phrase two kinds, or has a phrase with no letter.
-- Lines and columns count from 1, and a column counts characters.
+- Lines and columns count from 1, and a column counts characters. A line ends at LF, CR LF, CR, a
+  vertical tab, or Unicode's next line, line separator or paragraph separator.
 
 Headings
 - A heading is a `layer` phrase with an ordinal ("First", "2nd", "Top") or a label ("2", "No. 2",

@@ -30,7 +30,17 @@ fn read_text(path: Path?, name: LogLine) -> Text {
   }
 
   text = bytes.utf8() else fail NotChecked { why: "{name}: it isn't UTF-8 text" }
-  text.trim_prefix("\u{feff}")
+  with_line_feeds(text.trim_prefix("\u{feff}"))
+}
+
+// The rest of the program only takes LF for the end of a line.
+fn with_line_feeds(text: Str) -> Text {
+  var plain = text.split('\n').map(line => line.trim_end()).join("\n")
+  for ending in ["\r", "\u{b}", "\u{85}", "\u{2028}", "\u{2029}"] {
+    plain = plain.replace(ending, "\n")
+  }
+
+  plain
 }
 
 fn print(text: Str) {
