@@ -183,7 +183,8 @@ const measures: List<Text> = [
 
 // On a later line than its phrase, a number before any other word begins a clause or a sentence.
 const count_qualifiers: List<Text> = [
-  "at", "free", "full", "paid", "prepaid", "automatic", "additional", "only",
+  "at", "free", "full", "paid", "prepaid", "automatic", "additional", "only", "per", "pro", "with",
+  "x",
 ]
 
 fn read_count(text: Str, is_on_later_line: Bool) -> Reading {

@@ -203,6 +203,11 @@ test "a number that measures something else is never a count" (count: Count) {
   }
 }
 
+test "a count on the next line may say how it's paid" {
+  terms = each("at 100%", "free", "Full", "x 100%", "per year", "pro rata", "with no premium")
+  expect read(:reinstatements, ":\n  2 {terms}") == :count(2)
+}
+
 test "a year is never a count" (year: Year) {
   expect read(:reinstatements, each(" {year}", ": {year}", " {year} 2")) is not :count(_)
 }
