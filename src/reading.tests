@@ -218,3 +218,5 @@ test "nothing on the next line changes a count" (count: Count, line: Text) {
     expect read(:reinstatements, "{given}\n{next}") == :count(count)
   }
 }
+
+expect read(:attachment, each(": 2‰ of the sum insured", ": 2 per mille")) == :absent
