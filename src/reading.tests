@@ -220,3 +220,9 @@ test "nothing on the next line changes a count" (count: Count, line: Text) {
 }
 
 expect read(:attachment, each(": 2‰ of the sum insured", ": 2 per mille")) == :absent
+
+test "a rate is never a value" (term: Term, number: Short) {
+  for rate in ["%", " %", "％", "‰", " ‰", " per cent", " Percent", " pct", " per mille"] {
+    expect read(term, ": {number}{rate} of the sum insured") == :absent
+  }
+}
