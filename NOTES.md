@@ -95,7 +95,7 @@ Amounts
   ("500,000 M & D"), or a word with a capital on the next line ("MN and WI").
 - More decimal places than the currency has are refused even if they're zeros, as in "EUR 5.000".
 - The largest amount is 2^63 - 1 minor units.
-- A percentage, or a date or a time with `/` or `:`, isn't an amount. Nor is a number with no
+- A percentage, a rate per mille, or a date or a time with `/` or `:`, isn't an amount. Nor is a number with no
   currency, scale or comma that's on a later line than its phrase, or has a word after it ("72
   hours") other than a linking word.
 - "Nil" is zero. Any term but the attachment may be "unlimited". A layer above one whose limit is

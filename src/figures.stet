@@ -144,9 +144,11 @@ fn figure_of(numeral: Str, power: u8) -> Figure? {
   Figure.of(groups.join(""), fraction else "", power)
 }
 
+const rate_words: List<Text> = ["per cent", "percent", "pct", "per mille"]
+
 fn is_percentage(after_number: Str) -> Bool {
-  after_spaces(after_number).starts_with("%")
-    or ["per cent", "percent", "pct"].any(word => after_phrase(after_number, word) is not none)
+  after_spaces(after_number).chars.next() is some('%' | '％' | '‰')
+    or after_any_phrase(after_number, rate_words) is not none
 }
 
 table power_of(word: Str) -> u8? {
