@@ -199,7 +199,7 @@ fn read_count(text: Str, is_on_later_line: Bool) -> Reading {
   }
 
   (number, rest) = (line[..size], line[size..])
-  if after_any_phrase(rest, measures) is not none { return :absent }
+  if starts_with_measure(text[size..]) { return :absent }
   if after_more_of_count(rest) is some(after) { return :malformed(line[..line.size - after.size]) }
 
   is_clause_number =
@@ -210,6 +210,13 @@ fn read_count(text: Str, is_on_later_line: Bool) -> Reading {
 
   count = in_words else number.parse_digits(10) else return :malformed(number)
   if number.size >= year_digits and in_words is none { :malformed(number) } else { :count(count) }
+}
+
+// On the next line, a capital begins something new, as in "Hours clause".
+fn starts_with_measure(text: Str) -> Bool {
+  word = first_word(after_wrap(text))
+  is_new = after_spaces(text).starts_with("\n") and word != word.lower_ascii()
+  not is_new and after_any_phrase(text, measures) is not none
 }
 
 // As in "1 to 3", "one or two" or "one-half".

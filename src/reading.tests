@@ -192,6 +192,7 @@ test "a number that measures something else is never a count" (count: Count) {
   number: Text = each("{count}", counts_in_words[count])
   for unit in ["hours", "Days", "month", "years", "January", "per cent", "hundred", "million"] {
     expect read(:reinstatements, ": {number} {unit}") is not :count(_)
+    expect read(:reinstatements, ": {number}\n{unit.lower_ascii()}") is not :count(_)
   }
 
   for more in [" to 5", " or 5", " to five", " or five", "-5", "-half", " and a half"] {
@@ -212,9 +213,10 @@ test "a year is never a count" (year: Year) {
   expect read(:reinstatements, each(" {year}", ": {year}", " {year} 2")) is not :count(_)
 }
 
-test "nothing on the next line changes a count" (count: Count, line: Text) {
+test "nothing that begins on the next line changes a count" (count: Count, more: Text) {
   given = each(": ", ":\n  ") + each("{count}", counts_in_words[count]) + each("", " free")
-  for next in values + ["Euro losses", "Currency US dollars", "100 Main Street", "Mill", line] {
+  lines: List<Text> = ["Euro losses", "Currency US dollars", "100 Main Street", "Mill", "Hours"]
+  for next in values + lines + ["Clause {more}"] {
     expect read(:reinstatements, "{given}\n{next}") == :count(count)
   }
 }
