@@ -15,8 +15,7 @@ pub data Heading { start: Size, end: Size, is_named: Bool }
 pub fn around(slip: Str, start: Size, end: Size) -> Heading? {
   whole = around_words(slip, start, end)
 
-  // A title that ends with "Excess of Loss" makes one phrase with the "Layer" of a heading under
-  // it.
+  // A title that ends with "Excess of Loss" makes one phrase with a "Layer" on the next line.
   (_, some(last_line)) = slip[start..end].cut_last('\n') else return whole
   word = after_spaces(last_line)
   if word != first_word(word) { return whole }

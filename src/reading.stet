@@ -6,7 +6,7 @@ import ./money { Currency, Figure }
 import ./phrases { Term }
 import ./words {
   after_any_phrase, after_spaces, after_wrap, before_whitespace, count_links, first_word,
-  has_word_outside, money_links, last_word, take_digits, take_letters,
+  has_word_outside, last_word, money_links, take_digits, take_letters,
 }
 
 // `written` is the slip's own text.
@@ -138,8 +138,7 @@ fn after_unknown_scale(text: Str, written: Written) -> Str? {
   if currencies.is_currency_word(take_letters(edit rest)) { none } else { rest }
 }
 
-// A short number that leads on to a value is a footnote, a year or a multiplier, as in "(1): USD
-// 5m".
+// A short number that leads on to a value may be a footnote, a year or a multiplier.
 fn after_later_value(text: Str) -> Str? {
   var lead = text
   digits = take_digits(edit lead)
