@@ -7,6 +7,20 @@ SPEC.md doesn't settle these. Each says what the program does for now.
 - **What if one layer lies wholly inside another?** SPEC.md's difference is reported as it stands.
   So the overlap can be larger than the inner layer, and a gap can be reported above the inner layer
   although the outer one covers it. Such a tower always has a finding.
+- **Should a table with a column for each layer be read?** It isn't. Each row of amounts is refused.
+- **Is "The Second Layer", "Cat Layer 2" or "Layer (2)" a heading?** No, though the first two are with a
+  colon. Its terms go to the layer before, which then gives two values. If it has no terms yet, it
+  goes unnoticed, and the tower may be called clean.
+- **Should a phrase wrap into the next line's label?** It does, since the longest decides. So under a
+  line that ends with "Standard Time", "Limit:" is a time limit, and under one that ends with "in the
+  aggregate", "Retention:" is an aggregate retention. The term is then reported missing.
+- **Which amount counts in "USD 5m part of USD 10m" or "USD 5m per risk, USD 10m per event"?** The first,
+  with no warning. So does the first count in "1 at 100%, 1 at 50%".
+- **Does a phrase count in any sentence?** Yes. "Losses in excess of USD 250,000 are to be notified"
+  gives an attachment. An amount before its phrase isn't read, so "USD 5m limit USD 10m retention"
+  gives a limit of USD 10m, and no attachment.
+- **Should words that aren't listed together qualify a limit?** They don't. "Aggregate loss limit",
+  "Aggregate (limit)" and "aggre-" with "gate limit" on the next line all give the limit.
 - **Where does a layer begin?** At a heading such as "Layer 2". In a slip with no headings, a layer
   begins where a term is given again, or at the start of that paragraph if it's a new one.
 - **What about a layer with no usable attachment or limit?** It gets a finding. With no attachment it
@@ -14,8 +28,8 @@ SPEC.md doesn't settle these. Each says what the program does for now.
   there. With no limit, it's checked against the layer below but not the one above.
 - **Can a term be given once for all layers?** No. An amount before the first heading is a finding,
   and one after the last heading belongs to the last layer. A slip holds one tower.
-- **Does a currency in a sentence count?** No, only one that's beside an amount or a layer's name. So
-  after "Currency: EUR", a bare "5m" is in the slip's currency.
+- **Does a currency or a scale in a sentence count?** No. After "Currency: EUR", a bare "5m" is in the
+  slip's currency, and "All amounts in thousands" changes nothing.
 - **Is "2b" a label or two billion?** In a term, "Layer 2b" is a name. "This layer 2b" is an amount,
   unless the heading is "Layer 2b".
 - **Is "Excess Layer 1: USD 5m" an attachment with its layer's name?** No. The longest phrase decides,
@@ -49,8 +63,8 @@ Phrases
   vertical tab, or Unicode's next line, line separator or paragraph separator.
 
 Headings
-- A heading is a `layer` phrase with an ordinal ("First", "2nd", "Top") or a label ("2", "No. 2",
-  "B", "IV"). It starts a line or a sentence, or has a colon after it.
+- A heading is a `layer` phrase with an ordinal ("First", "2nd", "Top"), a label ("2", "No. 2", "B",
+  "IV") or both. It starts a line or a sentence, or has a colon after it.
 - A layer's name is all of its ordinals and its label, as in "Upper Middle Layer", "Working Layer 2",
   "Layer 2.1.3" or "Layer 2(a)". A letter after a space, as in "Layer 2 (a)", is part of it only at
   the end of the line or before a colon.
