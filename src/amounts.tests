@@ -314,6 +314,8 @@ test "a small amount is never used if it may go on" (small: Group, more: u16, en
   }
 }
 
+expect read_in("CAD", "CAD 5 C$") == :value(:money(500))
+
 test "more zeros, or a scale in an aside, are never overlooked" (whole: Whole, form: u8) {
   rest = each(" 00", " 0000", " ,500", " (000s)", " ('000)", " (in thousands)", " in millions")
   written = spelled(pick(["@ #", "~#", "# @"], form), whole.with_commas(), :dollar)

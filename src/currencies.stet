@@ -195,9 +195,11 @@ table short_name(word: Str) -> Str? {
   else                  => none
 }
 
-// A code, or any word of a currency's name.
-pub fn is_currency_word(word: Str) -> Bool {
-  Currency.of(word) is not none or names.any(((name, _)) => name.words().has(word.lower_ascii()))
+// Whether the text starts with a code, a sign or any word of a currency's name.
+pub fn starts_with_mention(text: Str) -> Bool {
+  var rest = text
+  word = first_word(text).lower_ascii()
+  take_currency(edit rest) is not none or names.any(((name, _)) => name.words().has(word))
 }
 
 pub fn is_written_with_dollar_sign(currency: Currency) -> Bool {

@@ -135,7 +135,9 @@ fn after_unknown_scale(text: Str, written: Written) -> Str? {
   if not written.is_small() or not has_word_outside(text, words_after_money) { return none }
 
   var rest = after_spaces(text)
-  if currencies.is_currency_word(take_letters(edit rest)) { none } else { rest }
+  if currencies.starts_with_mention(rest) { return none }
+  _ = take_letters(edit rest)
+  rest
 }
 
 // A short number that leads on to a value may be a footnote, a year or a multiplier.
