@@ -144,9 +144,12 @@ test "a soft hyphen or an en dash doesn't turn a longer phrase into a limit" {
 test "a character that can't be seen changes nothing that's found" (at: u8) {
   list = phrases.parse(phrases.built_in_list)
   unseen = each("\u{ad}", "\u{200b}", "\u{200e}", "\u{2060}", "\u{feff}")
-  for slip in list.map(phrase => phrase.text) + ["unlimited", "sub- \r\n limit", "annual  limit"] {
-    cut = at % (slip.size + 1)
-    expect find_mentions(slip[..cut] + unseen + slip[cut..], list).map(mention => mention.meaning)
-      == find_mentions(slip, list).map(mention => mention.meaning)
-  }
+  plain = list.map(phrase => phrase.text) + ["unlimited", "sub- \r\n limit", "annual  limit"]
+  marked = plain.map(text => {
+    cut = at % (text.size + 1)
+    text[..cut] + unseen + text[cut..]
+  })
+
+  expect find_mentions(marked.join("\n\n"), list).map(mention => mention.meaning)
+    == find_mentions(plain.join("\n\n"), list).map(mention => mention.meaning)
 }
