@@ -346,3 +346,34 @@ test "how the lines of a slip or a list end changes nothing" with scenarios {
       == faulty_report
   })
 }
+
+test "a share doesn't hide an overlap" with scenarios {
+  slip = """
+    Layer 1
+    Limit: USD 5m part of USD 10m
+    Retention: USD 5m
+    Aggregate: USD 15m (being part of USD 30m)
+    Reinstatements: 2
+
+    Layer 2
+    Limit: USD 2,500,000 each and every loss, p/o 10m
+    Retention: USD 10m
+    Aggregate: USD 20m
+    Reinstatements: 1
+
+    """
+  stdout = """
+    Layer        Attachment           Limit       Aggregate  Reinstatements
+    Layer 1   USD 5,000,000  USD 10,000,000  USD 30,000,000               2
+    Layer 2  USD 10,000,000  USD 10,000,000  USD 20,000,000               1
+
+    Overlap of USD 5,000,000 between Layer 1 and Layer 2
+      line 3, column 1: "Retention" gives attachment USD 5,000,000 for Layer 1
+      line 2, column 1: "Limit" gives limit USD 10,000,000 for Layer 1
+      line 9, column 1: "Retention" gives attachment USD 10,000,000 for Layer 2
+
+    1 finding.
+
+    """
+  with_tool(() => { expect check(slip) == CommandResult { exit_code: 1, stdout } })
+}
