@@ -14,7 +14,9 @@ SPEC.md doesn't settle these. Each says what the program does for now.
 - **Should a phrase wrap into the next line's label?** It does, since the longest decides. So under a
   line that ends with "Standard Time", "Limit:" is a time limit, and under one that ends with "in the
   aggregate", "Retention:" is an aggregate retention. The term is then reported missing.
-- **Which amount counts in "USD 5m part of USD 10m" or "USD 5m per risk, USD 10m per event"?** The first,
+- **Which dollar is the whole of "C$5m part of $10m" in?** The same as with no share before it: USD,
+  unless its layer is given another dollar. A "$" counts as naming a currency.
+- **Which amount counts in "USD 5m per risk, USD 10m per event"?** The first,
   with no warning. So does the first count in "1 at 100%, 1 at 50%".
 - **Does a phrase count in any sentence?** Yes. "Losses in excess of USD 250,000 are to be notified"
   gives an attachment. An amount before its phrase isn't read, so "USD 5m limit USD 10m retention"
@@ -48,6 +50,8 @@ SPEC.md doesn't settle these. Each says what the program does for now.
 8. The number in a layer's name, or a year, is never taken for an amount or a count.
 9. Adding my layer's own name or a year to a term, between its phrase and its value and on the
    phrase's line, changes none of the values that are read.
+10. Writing a share before an amount ("USD 2m part of") changes none of the values that are read,
+    except that an amount that names no currency has its share's.
 
 ## Other rules
 Phrases
@@ -119,6 +123,14 @@ Amounts
 - A period, a date or a rate ("12 months", "one hundred percent") isn't a count. Nor is a number on a
   later line that has a word after it, other than one like "at", "free" or "full". A range ("1 to 3"),
   a half and a count of four digits or more are refused.
+
+Shares
+- An amount is a share if "part of" or "p/o" follows it, after only spaces, a comma, an opening
+  bracket, "being", linking words, the layer's own name or a year. The value is the amount after that.
+- If no amount comes next, apart from the layer's own name or a year, the term is refused. So is one
+  whose share isn't one clear amount.
+- A share may wrap, but not over a blank line. With no amount after it, "part of" on a new line that
+  starts with a capital is prose ("Part of the premium").
 
 Currencies
 - The slip's currency is the one that its terms name most often, and in a tie, first. An amount that

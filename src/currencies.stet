@@ -3,8 +3,8 @@
 import unicode
 import ./money { Currency }
 import ./words {
-  after_phrase, after_spaces, after_wrap, first_word, has_word_outside, money_links,
-  starts_with_digit, take_letters,
+  after_any_phrase, after_phrase, after_spaces, after_wrap, first_word, has_word_outside,
+  money_links, share_links, starts_with_digit, take_letters, trailing_links,
 }
 
 // A bare "$" isn't here, since a code beside it says which dollar it is.
@@ -117,7 +117,7 @@ fn Aside.close(self, after_currency: Str) -> Str? {
 
   next = after_spaces(after_currency)
   if @is_bracketed { return next.strip_prefix(")") else next.strip_prefix("]") }
-  if @follows_punctuation and has_word_outside(next, money_links) { return none }
+  if @follows_punctuation and has_word_outside(next, trailing_links) { return none }
   if starts_with_digit(next.trim_prefix("$")) { none } else { after_currency }
 }
 
@@ -219,6 +219,8 @@ pub fn take_unknown_currency(edit rest: Str) -> Bool {
 
   ahead = rest
   for _ in 0..3 {
+    if after_any_phrase(ahead, share_links) is not none { return false }
+
     ahead = after_wrap(ahead)
     word = take_letters(edit ahead)
     if names.any(((name, _)) => name.equals_no_case_ascii(word)) {
@@ -241,6 +243,13 @@ pub fn take_other_currency(edit rest: Str, own: Currency?) -> Bool {
   true
 }
 
+// Passes over a currency that's named again after an amount, as in "GBP 5m pounds sterling".
+pub fn after_repeated_name(text: Str) -> Str {
+  aside = Aside.after_amount(text)
+  var rest = aside.text
+  if take_possible_codes(edit rest) is none { text } else { aside.close(rest) else text }
+}
+
 // The codes that a name, a code or a sign can stand for. An unknown sign has none.
 fn take_possible_codes(edit rest: Str) -> Text? {
   if take_name(edit rest) is some(codes) { return codes }
@@ -248,7 +257,7 @@ fn take_possible_codes(edit rest: Str) -> Text? {
 
   initials = take_letters(edit rest)
   if short_name(initials.lower_ascii()) is some(codes) and not rest.starts_with("$") {
-    return if has_word_outside(rest, money_links) { none } else { codes }
+    return if has_word_outside(rest, trailing_links) { none } else { codes }
   }
 
   sign = try rest.next_char()

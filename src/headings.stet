@@ -62,6 +62,22 @@ pub fn own_name(slip: Str, start: Size, end: Size) -> OwnName {
   OwnName { heading: normalize(slip[start..end]), label: normalize(label_in_term(slip[end..])) }
 }
 
+// Returns what follows the name, if the text starts with it.
+pub fn after_own_name(text: Str, own: OwnName) -> Str? {
+  from text
+
+  var rest = text
+  for word in own.heading.words() {
+    rest = after_spaces(rest)
+    if unicode.lower(rest.first_bytes(word.size)) != word { return none }
+    rest = rest[rest.first_bytes(word.size).size..]
+  }
+
+  label = label_in_term(rest)
+  is_own = label.is_empty() or normalize(label) == own.label
+  if is_own and not figures.goes_on(rest) { rest[label.size..] } else { none }
+}
+
 pub fn normalize(name: Str) -> Text { unicode.lower(unicode.words(name).join(" ")) }
 
 // `start..end` is where a layer phrase was found.

@@ -2,11 +2,13 @@
 
 import ./currencies
 import ./figures { Written }
+import ./headings { OwnName }
 import ./money { Currency, Figure }
 import ./phrases { Term }
 import ./words {
-  after_any_phrase, after_spaces, after_wrap, before_whitespace, count_links, first_word,
-  has_word_outside, last_word, money_links, take_digits, take_letters,
+  after_any_phrase, after_phrase, after_spaces, after_wrap, before_whitespace, count_links,
+  first_word, has_word_outside, last_word, money_links, share_links, take_digits, take_letters,
+  trailing_links,
 }
 
 // `written` is the slip's own text.
@@ -19,16 +21,99 @@ pub type Reading =
 
 // The search begins at `start`, and `text` ends at the next phrase. Only punctuation, linking words
 // and years may come before the value, so that a later figure, such as a premium, is never taken
-// for it.
-pub fn read(term: Term, text: Str, start: Size = 0) -> Reading {
+// for it. `own` names the layer that the term is under.
+pub fn read(term: Term, text: Str, start: Size = 0, own: OwnName? = none) -> Reading {
   rest = after_links_and_years(term, text, start) else return :absent
   is_on_later_line = text[start..text.size - rest.size].has('\n')
+  read_whole(term, rest, is_on_later_line, own)
+}
 
-  word = first_word(rest).lower_ascii()
+// Reads the value that the text starts with.
+fn read_one(term: Term, text: Str, is_on_later_line: Bool) -> Reading {
+  word = first_word(text).lower_ascii()
   if word == "unlimited" and term is not :attachment { return :unlimited }
-  if term is :reinstatements { return read_count(rest, is_on_later_line) }
-  if word == "nil" { return :money(Figure { whole: "0" }, none, first_word(rest)) }
-  read_money(rest, is_on_later_line)
+  if term is :reinstatements { return read_count(text, is_on_later_line) }
+  if word == "nil" { return :money(Figure { whole: "0" }, none, first_word(text)) }
+  read_money(text, is_on_later_line)
+}
+
+// Passes over any shares, as in "USD 5m part of USD 10m", and reads the whole that they lead to.
+fn read_whole(term: Term, text: Str, is_on_later_line: Bool, own: OwnName?) -> Reading {
+  var found = read_one(term, text, is_on_later_line), rest = text
+  var currency: Currency? = none, named_at = text  // The latest amount to name one gives it.
+  loop {
+    :money(figure, named, written) = found else return found
+    if named is not none {
+      currency = named
+      named_at = rest
+    }
+
+    after = rest[written.size..]
+    if after_share_link(currencies.after_repeated_name(after), own) is some(link) {
+      rest = after_wrap(after_names_and_years(link, own))
+      has_wrapped = link[..link.size - rest.size].has('\n')
+      whole = if rest.starts_with("\n") {
+        Reading.absent
+      } else {
+        read_one(term, rest, has_wrapped)
+      }
+
+      if whole is not :absent {
+        found = whole
+        continue
+      }
+
+      // As in "Part of the premium is deferred".
+      is_prose = begins_something_new(after[..after.size - link.size])
+      if not is_prose { return :malformed(text[..text.size - link.size]) }
+    }
+
+    return :money(figure, currency, named_at[..named_at.size - after.size])
+  }
+}
+
+// Returns what follows "part of", if that's next after an amount.
+fn after_share_link(text: Str, own: OwnName?) -> Str? {
+  from text
+
+  var rest = text
+  loop {
+    rest = after_wrap(rest)
+    if rest.is_empty() or rest.starts_with("\n") { return none }
+    if after_any_phrase(rest, share_links) is some(link) { return link }
+
+    rest = if rest[0] is ',' | '(' | '[' {
+      rest[1..]
+    } else {
+      after_name_or_year(text, text.size - rest.size, own)
+        else after_any_phrase(rest, money_links)
+        else try after_phrase(rest, "being")
+    }
+  }
+}
+
+fn after_names_and_years(text: Str, own: OwnName?) -> Str {
+  from text
+
+  var rest = text
+  loop {
+    at = rest.size - after_links(rest, lead_words).size
+    rest = after_name_or_year(rest, at, own) else return rest
+  }
+}
+
+// Passes over the layer's own name or a year at `at`, and any bracket or colon that closes it.
+fn after_name_or_year(text: Str, at: Size, own: OwnName?) -> Str? {
+  from text
+
+  after_name = if own is some(name) { headings.after_own_name(text[at..], name) } else { none }
+  after_spaces(after_name else try after_year(text, 0, at)).trim_prefix(")").trim_prefix(":")
+}
+
+// Whether the text's second line starts with a capital.
+fn begins_something_new(text: Str) -> Bool {
+  (_, some(line)) = text.cut('\n') else return false
+  after_spaces(line).get(0) is some('A'..='Z')
 }
 
 // Whether the search for a value goes on from `start` to a layer's name at the end of `text`.
@@ -116,7 +201,7 @@ fn read_money(text: Str, is_on_later_line: Bool) -> Reading {
 
   // A plain number may number the next clause, or count something else, as in "72 hours".
   after = text[written.size..]
-  if written.is_plain and (is_on_later_line or has_word_outside(after, money_links)) {
+  if written.is_plain and (is_on_later_line or has_word_outside(after, trailing_links)) {
     return :absent
   }
 
@@ -128,7 +213,7 @@ fn read_money(text: Str, is_on_later_line: Bool) -> Reading {
   :malformed(text[..text.size - rest.size])
 }
 
-const words_after_money: List<Text> = money_links + ["all", "and", "or", "to"]
+const words_after_money: List<Text> = trailing_links + ["all", "and", "or", "to"]
 
 // Any other word after a small amount may be its scale, as in "EUR 5 Mrd" or "USD 5 milion".
 fn after_unknown_scale(text: Str, written: Written) -> Str? {

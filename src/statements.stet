@@ -41,7 +41,7 @@ pub fn read_slip(text: Str, list: [Phrase]) -> Slip {
     }
 
     match mark.role {
-      :heading(is_named) => items.push(:heading(citation, is_named))
+      :heading(is_named, _) => items.push(:heading(citation, is_named))
       :term(term) => {
         content = content_of(readings[i], currency)
         items.push(:statement(Statement { term, content, citation, paragraph }))
@@ -61,7 +61,7 @@ fn has_blank_line(text: Str) -> Bool {
 // A stretch of the slip that has a meaning. The text after one mark is read only as far as the
 // next, unless that's the layer's own name between a term's phrase and its value.
 data Mark { role: Role, start: Size, end: Size, position: Position }
-type Role = heading(is_named: Bool) | term(Term) | own_name | ignored
+type Role = heading(is_named: Bool, own: OwnName) | term(Term) | own_name | ignored
 
 // The marks don't overlap. If a heading would share a word with a phrase, the earlier one keeps it.
 fn find_marks(text: Str, list: [Phrase]) -> List<Mark> {
@@ -88,9 +88,8 @@ fn find_marks(text: Str, list: [Phrase]) -> List<Mark> {
 
     marks.push(mark)
     match mark.role {
-      :heading(_) => {
-        has_ordinal = mark.start < mention.start
-        own = headings.own_name(text, mark.start, if has_ordinal { mention.end } else { mark.end })
+      :heading(_, name) => {
+        own = name
         searching = none
       }
       :term(term) => searching = term
@@ -109,7 +108,9 @@ fn mark_of(text: Str, mention: Mention) -> Mark? {
     :ignore => Mark { role: :ignored, start, end, position }
     :layer => {
       heading = try headings.around(text, start, end)
-      layer_mark(text, mention, :heading(heading.is_named), heading.start, heading.end)
+      has_ordinal = heading.start < start
+      own = headings.own_name(text, heading.start, if has_ordinal { end } else { heading.end })
+      layer_mark(text, mention, :heading(heading.is_named, own), heading.start, heading.end)
     }
   }
 }
@@ -130,15 +131,17 @@ fn layer_mark(text: Str, mention: Mention, role: Role, start: Size, end: Size) -
 // is repeated without it.
 fn read_values(text: Str, marks: [Mark]) -> List<Reading> {
   var readings = List<Reading>(), by_name = Map<Text, Currency>(), current: Currency? = none
+  var own: OwnName? = none
   for i, mark in marks {
-    if mark.role is :heading(is_named) {
+    if mark.role is :heading(is_named, own_name) {
+      own = own_name
       name = headings.normalize(text[mark.start..mark.end])
       after = text[mark.end..marks.get(i + 1)?.start else text.size]
       current = currencies.named_after_heading(after) else by_name.get(name)
       if is_named and current is some(currency) { by_name[name] = currency }
     }
 
-    readings.push(with_currency(reading_after(text, marks[i..]), current))
+    readings.push(with_currency(reading_after(text, marks[i..], own), current))
   }
 
   readings
@@ -154,12 +157,12 @@ fn with_currency(take found: Reading, heading: Currency?) -> Reading {
 }
 
 // Reads the value for the first of `marks`.
-fn reading_after(text: Str, marks: [Mark]) -> Reading {
+fn reading_after(text: Str, marks: [Mark], own: OwnName?) -> Reading {
   :term(term) = marks[0].role else return :absent
 
   var next = 1
   while marks.get(next)?.role == :own_name { next += 1 }
-  reading.read(term, text[..marks.get(next)?.start else text.size], marks[next - 1].end)
+  reading.read(term, text[..marks.get(next)?.start else text.size], marks[next - 1].end, own)
 }
 
 // The currency that's named most often, and in a tie, first.

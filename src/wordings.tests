@@ -101,6 +101,12 @@ test "a layer's own name or a year on either side of \"part of\" changes no valu
   }
 }
 
+test "another layer's number isn't the whole" {
+  heading = each("Layer", "Layer 1", "Working Layer 1")
+  name = each("Layer 2", "Layer 12", "Working Layer 2")
+  expect contents("{heading}\nLimit: USD 2m part of {name}") is [:refused(_, :malformed)]
+}
+
 test "\"part of\" in another clause isn't a share" {
   after = each(
     ". Part of USD 10m",

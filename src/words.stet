@@ -76,6 +76,12 @@ pub const money_links: List<Text> = count_links + [
   "per", "ultimate net", "loss", "occurrence", "event", "risk", "claim", "annum", "year",
 ]
 
+// These lead from a share to the whole, as in "USD 5m part of USD 10m".
+pub const share_links: List<Text> = ["part of", "p/o"]
+
+// A word that's one of these doesn't make prose of the number or the currency before it.
+pub const trailing_links: List<Text> = money_links + share_links + ["being part of", "being p/o"]
+
 // Whether a word follows on the same line, and isn't one of those `allowed`.
 pub fn has_word_outside(text: Str, allowed: [Text]) -> Bool {
   rest = after_spaces(text)
