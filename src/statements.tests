@@ -233,3 +233,8 @@ test "a heading says which dollar a bare sign is" {
 expect slip_of(
   each("Layer 1 Sterling Mutual", "Layer (EUR)\nLayer:", "Layer: EUR\nLayer:") + "\nlimit 5"
 ).currency is none
+
+test "Canadian dollars in thousands aren't stacked on US dollars" {
+  expect contents("Layer 1\nlimit USD 5\nLayer 2 (CAD)\nxs $1 thousand")
+    == [:value(:money(500)), :refused("$1 thousand", :other_currency)]
+}
