@@ -400,3 +400,18 @@ test "only the commonest currency is used, and in a tie, the first" (units: List
   expect slip.items.map(item => item is :statement(found) and found.content is :value(_))
     == units.map(unit => unit == main)
 }
+
+test "a heading's dollar is any amount's, unless that says US" (number: Number) {
+  for (form, code) in [
+    ("$#", "CAD"),
+    ("# $", "CAD"),
+    ("# dollars", "CAD"),
+    ("US$#", "USD"),
+    ("usd #", "USD"),
+    ("$# USD", "USD"),
+    ("# US dollars", "USD"),
+  ] {
+    slip = statements.read_slip("Layer 1 (CAD)\nLimit: " + form.replace("#", number.text()), list)
+    expect slip.currency?.code == code
+  }
+}
