@@ -28,6 +28,13 @@ pub fn dollars_if(has_dollar_sign: Bool) -> Currency? {
   if has_dollar_sign { Currency.of("USD") } else { none }
 }
 
+// Whether an amount in dollars says that they're US dollars.
+pub fn says_us(written: Str) -> Bool {
+  unicode
+    .split_where(written, char => not unicode.is_letter(char))
+    .any(word => word.upper_ascii() is "US" | "USD")
+}
+
 pub fn take_currency(edit rest: Str) -> Currency? {
   for (name, code) in [("us dollars", "USD"), ("japanese yen", "JPY")] {
     rest = after_phrase(rest, name) else continue

@@ -151,7 +151,7 @@ fn read_values(text: Str, marks: [Mark]) -> List<Reading> {
 fn with_currency(take found: Reading, heading: Currency?) -> Reading {
   currency = heading else return found
   :money(figure, named, written) = found else return found
-  is_some_dollar = named?.code == "USD" and not written.upper_ascii().contains("US")
+  is_some_dollar = named?.code == "USD" and not currencies.says_us(written)
   is_open = named is none or (is_some_dollar and currencies.is_written_with_dollar_sign(currency))
   if is_open { :money(figure, currency, written) } else { found }
 }
