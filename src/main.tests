@@ -377,3 +377,72 @@ test "a share doesn't hide an overlap" with scenarios {
     """
   with_tool(() => { expect check(slip) == CommandResult { exit_code: 1, stdout } })
 }
+
+test "a currency line at the top isn't overlooked" with scenarios {
+  slip = """
+    Currency: EUR
+
+    Layer 1
+    Limit: 5m
+    Retention: 5m
+    Aggregate: 15m
+    Reinstatements: 2
+
+    Layer 2
+    Limit: USD 10m
+    Retention: USD 10m
+    Aggregate: unlimited
+    Reinstatements: 1
+
+    """
+  stdout = """
+    Layer       Attachment          Limit       Aggregate  Reinstatements
+    Layer 1  EUR 5,000,000  EUR 5,000,000  EUR 15,000,000               2
+    Layer 2              ?              ?       unlimited               1
+
+    Layer 2's attachment can't be used
+      line 11, column 1: "Retention" is followed by "USD 10m", which isn't in the slip's main currency
+
+    Layer 2's limit can't be used
+      line 10, column 1: "Limit" is followed by "USD 10m", which isn't in the slip's main currency
+
+    2 findings.
+
+    """
+  with_tool(() => { expect check(slip) == CommandResult { exit_code: 1, stdout } })
+}
+
+test "a layer's currency line counts wherever it stands" with scenarios {
+  slip = """
+    Currency: GBP
+
+    Layer 1
+    Limit: 2m
+    Retention: 1m
+    Aggregate: 4m
+    Reinstatements: 1
+
+    Layer 2
+    Limit: 5m
+    Retention: 3m
+    Aggregate: unlimited
+    Reinstatements: unlimited
+    Currency: Euros
+
+    """
+  stdout = """
+    Layer       Attachment          Limit      Aggregate  Reinstatements
+    Layer 1  GBP 1,000,000  GBP 2,000,000  GBP 4,000,000               1
+    Layer 2              ?              ?      unlimited       unlimited
+
+    Layer 2's attachment can't be used
+      line 11, column 1: "Retention" is followed by "3m", which isn't in the slip's main currency
+
+    Layer 2's limit can't be used
+      line 10, column 1: "Limit" is followed by "5m", which isn't in the slip's main currency
+
+    2 findings.
+
+    """
+  with_tool(() => { expect check(slip) == CommandResult { exit_code: 1, stdout } })
+}
