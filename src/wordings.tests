@@ -130,3 +130,132 @@ test "the whole may be on the next line, unless it may be a clause's number" {
 }
 
 expect values("Limit: USD 2m part of unlimited").1 == [:value(:unlimited)]
+
+table Code | spellings: List<Text> {
+  usd      | ["USD", "US$", "$", "US Dollars", "U.S. Dollars", "United States Dollars (USD)"]
+  cad      | ["CAD", "C$", "cad", "Canadian dollars", "CAD ($)"]
+  eur      | ["EUR", "€", "Euros", "euro", "Euro (EUR)", "EUR."]
+  gbp      | ["GBP", "£", "Sterling", "Pounds Sterling"]
+  chf      | ["CHF", "Swiss francs"]
+}
+
+fn Code.text(self) -> Text { @name.upper_ascii() }
+
+data Line { code: Code, spelling: u8, form: u8 }
+
+fn Line.text(self) -> Text {
+  form = pick(["Currency: #\n", "CURRENCY:#\n", "  currency :\t# \r\n", "\nCurrency: #\n\n"], @form)
+  form.replace("#", pick(@code.spellings, @spelling))
+}
+
+type Entry = line(Line) | bare | dollar_sign | named(Code)
+type Entries = List<Entry> where it.size <= 4
+type LayerNumber = Int where 0 <= it <= 3
+
+// Layer 0 has a heading with no name, so it's a new layer each time.
+data Section { layer: LayerNumber, heading: Code?, entries: Entries }
+
+fn codes_of_lines(entries: [Entry]) -> List<Code> {
+  entries.filter_map(entry => if entry is :line(line) { line.code } else { none })
+}
+
+// The currencies that count in `sections[at]`, in the ticket's words.
+fn codes_given(top: [Entry], sections: [Section], at: Int) -> List<Code> {
+  var by_lines = List<Code>(), by_headings = List<Code>(), latest: Code? = none
+  for i, other in sections {
+    if i != at and (other.layer == 0 or other.layer != sections[at].layer) { continue }
+
+    by_lines += codes_of_lines(other.entries)
+    if other.heading is some(code) {
+      by_headings.push(code)
+      if i <= at { latest = code }
+    }
+  }
+
+  if not by_lines.is_empty() { return by_lines + by_headings }
+  if latest is some(code) { [code] } else { codes_of_lines(top) }
+}
+
+fn with_lines(entries: [Entry]) -> Text {
+  entries
+    .map(entry => match entry {
+      :line(line) => line.text()
+      :bare => "limit 5k\n"
+      :dollar_sign => "limit $5k\n"
+      :named(code) => "limit {code.text()} 5k\n"
+    })
+    .join("")
+}
+
+// Each amount has its currency beside it, and is written unclearly if it could have two.
+fn spelled_out(entries: [Entry], given: [Code]) -> Text {
+  entries
+    .map(entry => {
+      codes: List<Code> = match entry {
+        :line(_) => return ""
+        :bare => copy given
+        :dollar_sign if given.is_empty() => [:usd]
+        :dollar_sign => given.map(code => if code is :cad { Code.cad } else { Code.usd })
+        :named(code) => [code]
+      }
+
+      if codes.any(code => code != codes[0]) { return "limit 5.000.000\n" }
+      "limit {codes.first()?.text() else ""} 5k\n"
+    })
+    .join("")
+}
+
+test "a currency line is as good as a currency beside each amount" (
+  top: Entries,
+  sections: List<Section>,
+) {
+  var lined = with_lines(top), plain = spelled_out(top, codes_of_lines(top))
+  for at, section in sections {
+    name = if section.layer == 0 { "Layer:" } else { "Layer {section.layer}" }
+    currency = section.heading.map(code => " ({code.text()})") else ""
+    lined.add("{name}{currency}\n{with_lines(section.entries)}")
+    plain.add("{name}\n{spelled_out(section.entries, codes_given(top, sections, at))}")
+  }
+
+  expect values(lined) == values(plain)
+}
+
+test "an amount under a currency line is never used beside one in another currency" (
+  line: Line,
+  other: Code,
+) {
+  if other == line.code { return }
+
+  for form in [
+    "#Layer 1\nxs 5k\nLayer 2\nxs @ 7k",
+    "Layer 1\nxs 5k\n#Layer 2\nxs @ 7k",
+    "Layer 1\nxs 5k\nLayer 2 (@)\nxs 7k\nLayer 1\n#",
+    "Layer 1 (@)\nxs @ 7k\nlimit 5k\n#",
+    "xs @ 7k\n\nxs 5k\n#",
+  ] {
+    slip = form.replace("@", other.text()).replace("#", line.text())
+    expect contents(slip).count(content => content is :value(_)) == 1
+  }
+}
+
+test "a line that doesn't settle on one currency settles nothing" {
+  name = each("Norwegian Kroner", "francs", "Jamaican dollars", "DEM", "EUR (USD)")
+  expect values("Currency: {name}\nlimit 5k xs $5k aggregate EUR 5k").1
+    == [:refused("", :malformed), :refused("", :malformed), :value(:money(500_000))]
+}
+
+test "a line that holds anything else isn't a currency line" {
+  line = each(
+    "Currency:",
+    "Currency EUR",
+    "Currency: to be agreed",
+    "Currency: EUR for premiums",
+    "Currency: EUR or USD",
+    "Currency: EUR 5m",
+    "Currency: all",
+    "Premium currency: EUR",
+    "Currency clause: EUR",
+    "Currency: EUR Layer 2:",
+  )
+  expect slip_of("Layer 1\nlimit 5k.\n{line}").currency is none
+}
