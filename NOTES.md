@@ -16,6 +16,8 @@ SPEC.md doesn't settle these. Each says what the program does for now.
   aggregate", "Retention:" is an aggregate retention. The term is then reported missing.
 - **Which dollar is the whole of "C$5m part of $10m" in?** The same as with no share before it: USD,
   unless its layer is given another dollar. A "$" counts as naming a currency.
+- **Do two headings of one layer clash if they give two currencies?** Only if the layer has a currency
+  line too. Otherwise each counts from there on.
 - **Which amount counts in "USD 5m per risk, USD 10m per event"?** The first,
   with no warning. So does the first count in "1 at 100%, 1 at 50%".
 - **Does a phrase count in any sentence?** Yes. "Losses in excess of USD 250,000 are to be notified"
@@ -30,8 +32,7 @@ SPEC.md doesn't settle these. Each says what the program does for now.
   there. With no limit, it's checked against the layer below but not the one above.
 - **Can a term be given once for all layers?** No. An amount before the first heading is a finding,
   and one after the last heading belongs to the last layer. A slip holds one tower.
-- **Does a currency or a scale in a sentence count?** No. After "Currency: EUR", a bare "5m" is in the
-  slip's currency, and "All amounts in thousands" changes nothing.
+- **Does a currency or a scale in a sentence count?** No. "All amounts in thousands" changes nothing.
 - **Is "2b" a label or two billion?** In a term, "Layer 2b" is a name. "This layer 2b" is an amount,
   unless the heading is "Layer 2b".
 - **Is "Excess Layer 1: USD 5m" an attachment with its layer's name?** No. The longest phrase decides,
@@ -52,6 +53,7 @@ SPEC.md doesn't settle these. Each says what the program does for now.
    phrase's line, changes none of the values that are read.
 10. Writing a share before an amount ("USD 2m part of") changes none of the values that are read,
     except that an amount that names no currency has its share's.
+11. An amount under my currency line is never stacked on one in another currency.
 
 ## Other rules
 Phrases
@@ -137,7 +139,15 @@ Currencies
   names none is in that currency. If none is named, amounts are held in hundredths.
 - A currency straight after a heading, as in "Layer 2 (EUR)", counts from there on as named by each
   of that layer's amounts that names none.
-- "$" and "dollars" mean USD unless a code is beside the "$", or the heading names another dollar.
+- A currency line holds only "Currency", a colon and a currency's code, sign or name, which may have
+  brackets or full stops ("Euro (EUR)", "U.S. Dollars"). It counts as a heading's currency does, but
+  for all of its layer, wherever in the layer it stands.
+- A currency line before the first heading, or in a slip with none, counts wherever a layer has no
+  currency of its own, and for any amount before the first heading.
+- If a layer's currency lines and headings, or the lines at the slip's top, give two currencies, the
+  amounts that depend on which is meant are refused. So are those under a line whose currency is
+  unclear ("francs", "DEM").
+- "$" and "dollars" mean USD unless a code is beside the "$", or the layer is given another dollar.
   "¥" means JPY.
 - A currency may follow its amount, on the same line or the next. On the same line it may also be in
   brackets, or come after "in", ".-", "/-", a comma, a colon, a dash or "|". After those last four, it's

@@ -76,6 +76,31 @@ pub fn named_after_heading(text: Str) -> Currency? {
   if is_prose { none } else { currency }
 }
 
+// It's `unclear` if it could be one of several, as "francs" could, or has no code here.
+pub type Given = known(Currency) | unclear
+
+// As in "Currency: EUR", with nothing else on the line.
+pub fn given_by_line(line: Str) -> Given? {
+  after_colon = try after_spaces(try after_phrase(line, "currency")).strip_prefix(":")
+  name = after_colon.replace(".", "").replace("(", " ").replace(")", " ")
+  var rest = unicode.trim(name)
+  if rest is "all" | "All" { return none }
+
+  var ahead: Str = rest
+  if rest == "$" { return :known(try dollars_if(true)) }
+  if take_currency(edit ahead) is some(currency) and ahead.is_empty() { return :known(currency) }
+
+  // One name may narrow down another, as in "Norwegian Kroner (NOK)".
+  var codes = (try take_possible_codes(edit rest)).words().map(code => "{code}")
+  while not rest.is_empty() {
+    rest = after_spaces(rest)
+    others = try take_possible_codes(edit rest)
+    codes.retain(code => others.contains(code))
+  }
+
+  if codes is [code] and Currency.of(code) is some(currency) { :known(currency) } else { :unclear }
+}
+
 fn take_next_currency(edit rest: Str) -> Currency? {
   var ahead = after_wrap(rest)
   is_on_next_line = ahead.size < after_spaces(rest).size
@@ -157,6 +182,8 @@ const names: List<(Text, Text)> = [
   ("new zealand dollars", "NZD"),
   ("singapore dollars", "SGD"),
   ("us dollars", "USD"),
+  ("united states dollars", "USD"),
+  ("swiss francs", "CHF"),
   ("egyptian pounds", "EGP"),
   ("korean won", "KPW KRW"),
   ("baht", "THB"),

@@ -1,7 +1,8 @@
 // Turns a slip into the headings and the statements of terms that it holds.
 
 import unicode
-import ./currencies
+import ./currencies { Given }
+import ./denomination
 import ./headings { OwnName }
 import ./money { Amount, Currency }
 import ./phrases { Phrase, Term }
@@ -127,33 +128,53 @@ fn layer_mark(text: Str, mention: Mention, role: Role, start: Size, end: Size) -
   Mark { role, start, end, position }
 }
 
-// Returns a reading for each mark. A heading's currency holds for its layer, even once the heading
-// is repeated without it.
+// Returns a reading for each mark.
 fn read_values(text: Str, marks: [Mark]) -> List<Reading> {
-  var readings = List<Reading>(), by_name = Map<Text, Currency>(), current: Currency? = none
-  var own: OwnName? = none
+  given = denomination.by_section(text, headings_among(text, marks))
+  var readings = List<Reading>(), section = 0, own: OwnName? = none
   for i, mark in marks {
-    if mark.role is :heading(is_named, own_name) {
-      own = own_name
-      name = headings.normalize(text[mark.start..mark.end])
-      after = text[mark.end..marks.get(i + 1)?.start else text.size]
-      current = currencies.named_after_heading(after) else by_name.get(name)
-      if is_named and current is some(currency) { by_name[name] = currency }
+    if mark.role is :heading(_, name) {
+      section += 1
+      own = name
     }
 
-    readings.push(with_currency(reading_after(text, marks[i..], own), current))
+    readings.push(with_currency(reading_after(text, marks[i..], own), given[section]))
   }
 
   readings
 }
 
-// The heading's currency goes to money that names none, or doesn't say which dollar it's in.
-fn with_currency(take found: Reading, heading: Currency?) -> Reading {
-  currency = heading else return found
+fn headings_among(text: Str, marks: [Mark]) -> List<denomination.Heading> {
+  var found = List<denomination.Heading>()
+  for i, mark in marks {
+    :heading(is_named, _) = mark.role else continue
+    after = text[mark.end..marks.get(i + 1)?.start else text.size]
+    found.push(denomination.Heading {
+      name: if is_named { headings.normalize(text[mark.start..mark.end]) } else { none },
+      start: mark.start,
+      currency: currencies.named_after_heading(after),
+    })
+  }
+
+  found
+}
+
+// The layer's currency goes to money that names none, or doesn't say which dollar it's in. If the
+// layer is given several, money is refused where it matters which.
+fn with_currency(take found: Reading, given: [Given]) -> Reading {
+  first = given.first() else return found
   :money(figure, named, written) = found else return found
-  is_some_dollar = named?.code == "USD" and not currencies.says_us(written)
-  is_open = named is none or (is_some_dollar and currencies.is_written_with_dollar_sign(currency))
-  if is_open { :money(figure, currency, written) } else { found }
+  if named is some(own) and (own.code != "USD" or currencies.says_us(written)) { return found }
+
+  currency = currency_under(first, named)
+  is_clear = currency is not none and given.all(each => currency_under(each, named) == currency)
+  if is_clear { :money(figure, currency, written) } else { :malformed(written) }
+}
+
+// `dollars` is USD for an amount that only says it's in dollars. Returns none if it's unclear.
+fn currency_under(given: Given, dollars: Currency?) -> Currency? {
+  :known(currency) = given else return none
+  if currencies.is_written_with_dollar_sign(currency) { currency } else { dollars else currency }
 }
 
 // Reads the value for the first of `marks`.

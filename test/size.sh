@@ -48,3 +48,15 @@ code=0
 "$PROGRAM" shared > out || code=$?
 [ "$code" = 1 ]
 grep -qx 'Layer 1  *?  *USD 5,000,000  *?  *?' out
+
+# 100,000 layers that each have a currency line, under as many lines at the top.
+awk 'BEGIN {
+  for (n = 0; n < 100000; n++) print "Currency:", (n % 2 ? "USD" : "GBP")
+  for (n = 1; n <= 100000; n++) {
+    print "Layer", n
+    print "Limit 1m xs", n "m, aggregate 2m, reinstatements 1"
+    print "Currency: EUR"
+  }
+}' > lined
+"$PROGRAM" lined > out
+grep -q '^Layer 100000  *EUR 100,000,000,000 ' out
