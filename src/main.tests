@@ -446,3 +446,38 @@ test "a layer's currency line counts wherever it stands" with scenarios {
     """
   with_tool(() => { expect check(slip) == CommandResult { exit_code: 1, stdout } })
 }
+
+test "a layer with no terms yet is noticed after \"The\"" with scenarios {
+  slip = """
+    The First Layer
+    Limit: USD 5m
+    Retention: USD 5m
+    Aggregate: USD 15m
+    Reinstatements: 2
+
+    The Second Layer
+    Terms to be agreed
+
+    """
+  stdout = """
+    Layer            Attachment          Limit       Aggregate  Reinstatements
+    First Layer   USD 5,000,000  USD 5,000,000  USD 15,000,000               2
+    Second Layer              ?              ?               ?               ?
+
+    Second Layer is missing its attachment
+      line 7, column 5: "Second Layer" begins the layer
+
+    Second Layer is missing its limit
+      line 7, column 5: "Second Layer" begins the layer
+
+    Second Layer is missing its aggregate
+      line 7, column 5: "Second Layer" begins the layer
+
+    Second Layer is missing its reinstatements
+      line 7, column 5: "Second Layer" begins the layer
+
+    4 findings.
+
+    """
+  with_tool(() => { expect check(slip) == CommandResult { exit_code: 1, stdout } })
+}
