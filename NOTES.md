@@ -8,8 +8,7 @@ SPEC.md doesn't settle these. Each says what the program does for now.
   So the overlap can be larger than the inner layer, and a gap can be reported above the inner layer
   although the outer one covers it. Such a tower always has a finding.
 - **Should a table with a column for each layer be read?** It isn't. Each row of amounts is refused.
-- **Is "The Second Layer", "Cat Layer 2" or "Layer (2)" a heading?** No, though the first two are with a
-  colon. Its terms go to the layer before, which then gives two values. If it has no terms yet, it
+- **Is "Layer (2)" a heading?** No. Its terms go to the layer before, which then gives two values. If it has no terms yet, it
   goes unnoticed, and the tower may be called clean.
 - **Should a phrase wrap into the next line's label?** It does, since the longest decides. So under a
   line that ends with "Standard Time", "Limit:" is a time limit, and under one that ends with "in the
@@ -71,6 +70,9 @@ Phrases
 Headings
 - A heading is a `layer` phrase with an ordinal ("First", "2nd", "Top"), a label ("2", "No. 2", "B",
   "IV") or both. It starts a line or a sentence, or has a colon after it.
+- It may also end a line that holds only one or two words with capitals before it ("The Second Layer"),
+  if that line starts the slip or follows a blank one. Those words aren't part of its name. A word is
+  whatever lies between spaces, as "Non-Marine" does.
 - A layer's name is all of its ordinals and its label, as in "Upper Middle Layer", "Working Layer 2",
   "Layer 2.1.3" or "Layer 2(a)". A letter after a space, as in "Layer 2 (a)", is part of it only at
   the end of the line or before a colon.

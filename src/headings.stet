@@ -42,11 +42,29 @@ fn ends_heading(after: Str) -> Bool { after_spaces(after).get(0) is none | some(
 
 fn named(slip: Str, start: Size, end: Size) -> Heading? {
   has_colon = after_spaces(slip[end..]).starts_with(":")
-  if has_colon or ends_clause(slip[..start]) {
+  if has_colon or ends_clause(slip[..start]) or is_title(slip, start, end) {
     Heading { start, end, is_named: true }
   } else {
     none
   }
+}
+
+// As in "Property Cat Layer 2", on a line of its own that begins a paragraph.
+fn is_title(slip: Str, start: Size, end: Size) -> Bool {
+  if not ends_heading(slip[end..]) or slip[start..end].has('\n') { return false }
+
+  (earlier, lead) = split_last_line(slip[..start])
+  lead_words = unicode.words(lead)
+  unicode.trim(split_last_line(earlier).1).is_empty()
+    and lead.chars.next_back() is some(gap)
+    and gap.is_space()
+    and lead_words.size <= 2
+    and lead_words.all(word => word.chars.next() is some(initial) and unicode.is_upper(initial))
+}
+
+fn split_last_line(text: Str) -> (Str, Str) {
+  at = text.find_last('\n') else return (text[..0], text)
+  (text[..at], text[at + 1..])
 }
 
 // A layer's name inside a term. `is_own` says whether it names the layer that the term is under.
