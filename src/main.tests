@@ -481,3 +481,42 @@ test "a layer with no terms yet is noticed after \"The\"" with scenarios {
     """
   with_tool(() => { expect check(slip) == CommandResult { exit_code: 1, stdout } })
 }
+
+test "reinstatements at different rates are added up" with scenarios {
+  slip = """
+    Cat Layer 1
+    Limit: USD 5m
+    Retention: USD 5m
+    Aggregate: USD 15m
+    Reinstatements: 1 at 100%, 1 at 50%
+
+    Property Cat Layer 2
+    Limit: USD 10m
+    Retention: USD 10m
+    Aggregate: USD 50m
+    Reinstatements: one free, two at 50% additional premium and
+    one @ 100% additional premium
+
+    Cat Layer 3
+    Limit: USD 20m
+    Retention: USD 21m
+    Aggregate: USD 60m
+    Reinstatements: two, one free and one at 100%
+
+    """
+  stdout = """
+    Layer        Attachment           Limit       Aggregate  Reinstatements
+    Layer 1   USD 5,000,000   USD 5,000,000  USD 15,000,000               2
+    Layer 2  USD 10,000,000  USD 10,000,000  USD 50,000,000               4
+    Layer 3  USD 21,000,000  USD 20,000,000  USD 60,000,000               2
+
+    Gap of USD 1,000,000 between Layer 2 and Layer 3
+      line 9, column 1: "Retention" gives attachment USD 10,000,000 for Layer 2
+      line 8, column 1: "Limit" gives limit USD 10,000,000 for Layer 2
+      line 16, column 1: "Retention" gives attachment USD 21,000,000 for Layer 3
+
+    1 finding.
+
+    """
+  with_tool(() => { expect check(slip) == CommandResult { exit_code: 1, stdout } })
+}
