@@ -315,3 +315,62 @@ test "any other line with words before a layer's name isn't a heading" (number: 
 }
 
 expect contents("Layer 1\n\nLimit Layer 1\nUSD 5m") == [:value(:money(500_000_000))]
+
+const count_words: List<Text> = ["nil", "one", "Two", "THREE"]
+
+const prices: List<Text> = [
+  " free",
+  " FREE",
+  " at 100%",
+  " AT 12.5 %",
+  " @ 50%",
+  " @50%",
+  " at 33 1/3%",
+  " at 75 per cent",
+  " at\n100%",
+  " at 100% additional premium",
+  " @ 50% Additional\nPremium",
+]
+
+const joiners: List<Text> = [
+  ", ", ",", " and ", " AND ", ", and ", " plus ", " + ", "+", ",\n  ", " and\n", "\nplus ",
+  ",\n+ ",
+]
+
+type Count = Int where 0 <= it <= 3
+data Priced { count: Count, is_in_words: Bool, price: u8, joiner: u8 }
+
+fn Priced.text(self) -> Text {
+  number: Text = if @is_in_words { count_words[@count] } else { "{@count}" }
+  number + pick(prices, @price)
+}
+
+fn joined(counts: [Priced]) -> Text {
+  counts.map(each => pick(joiners, each.joiner) + each.text()).join("")
+}
+
+test "priced counts are added up, and nothing after them is" (first: Priced, more: List<Priced>) {
+  total = first.count + more.sum(each => each.count)
+  start = "Reinstatements:" + each(" ", "\n  ") + first.text() + joined(more)
+  for end in [
+    "", ". 1 free", "; 1 free", "\n1 free", ",\n\n1 free", " or 1 free", ", 2", ", 2, 1 free",
+    " and 12 months", ", 1 at Lloyd's", ", 1 at USD 5m", ", 1 freely", ", 100% as to time",
+  ] {
+    expect contents(start + end) == [:value(:count(total))]
+  }
+}
+
+test "a first count that isn't priced is the total" (count: Count, parts: List<Priced>) {
+  number: Text = each("{count}", count_words[count])
+  expect contents("Reinstatements: {number} in all{joined(parts)}") == [:value(:count(count))]
+  expect contents("Reinstatements: {number}, one free{joined(parts)}") == [:value(:count(count))]
+}
+
+test "a priced count that's unclear is never left out of the total" (first: Priced) {
+  start = "Reinstatements: {first.text()} and "
+  for number in ["1.5", "1 to 3", "one or two", "one and a half", "2027"] {
+    expect contents("{start}{number} at 50%") is [:refused(_, :malformed)]
+  }
+
+  expect contents("{start}unlimited at 50%") == [:value(:unlimited)]
+}
