@@ -18,7 +18,7 @@ SPEC.md doesn't settle these. Each says what the program does for now.
 - **Do two headings of one layer clash if they give two currencies?** Only if the layer has a currency
   line too. Otherwise each counts from there on.
 - **Which amount counts in "USD 5m per risk, USD 10m per event"?** The first,
-  with no warning. So does the first count in "1 at 100%, 1 at 50%".
+  with no warning.
 - **Does a phrase count in any sentence?** Yes. "Losses in excess of USD 250,000 are to be notified"
   gives an attachment. An amount before its phrase isn't read, so "USD 5m limit USD 10m retention"
   gives a limit of USD 10m, and no attachment.
@@ -124,6 +124,12 @@ Amounts
   unlimited is reported as an unlimited overlap.
 - Reinstatements are the first count after the phrase, in digits or in words up to twelve, or "none".
   They aren't checked against the aggregate.
+- A count is priced if "free" follows it, or "at" or "@" and a percentage in digits, with or without
+  "additional premium". If the first count is priced, each priced count that's joined on by a comma,
+  "and", "plus" or "+" is added, across a line's end but not a blank line. Any other words end the
+  list. A first count that isn't priced is the total.
+- A priced count that's joined on and is unclear ("1.5 at 50%") has the term refused. If it's
+  "unlimited", so is the total.
 - A period, a date or a rate ("12 months", "one hundred percent") isn't a count. Nor is a number on a
   later line that has a word after it, other than one like "at", "free" or "full". A range ("1 to 3"),
   a half and a count of four digits or more are refused.

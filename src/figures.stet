@@ -111,7 +111,7 @@ fn take_minus(edit rest: Str) -> Bool {
 }
 
 // Takes digits and whatever joins them, so that "5'000'000" or "5 000 000" isn't read as 5.
-fn take_numeral(edit rest: Str) -> Str {
+pub fn take_numeral(edit rest: Str) -> Str {
   start: Str = rest
   if not starts_with_digit(rest.trim_prefix(".")) { return "" }
 
@@ -146,9 +146,21 @@ fn figure_of(numeral: Str, power: u8) -> Figure? {
 
 const rate_words: List<Text> = ["per cent", "percent", "pct", "per mille"]
 
-fn is_percentage(after_number: Str) -> Bool {
-  after_spaces(after_number).chars.next() is some('%' | '％' | '‰')
-    or after_any_phrase(after_number, rate_words) is not none
+fn is_percentage(after_number: Str) -> Bool { after_percent_sign(after_number) is not none }
+
+fn after_percent_sign(text: Str) -> Str? {
+  var rest = after_spaces(text)
+  if rest.next_char() is some('%' | '％' | '‰') { rest } else { after_any_phrase(text, rate_words) }
+}
+
+// Returns what follows a percentage such as "100%" or "33 1/3 per cent".
+pub fn after_percentage(text: Str) -> Str? {
+  var rest = text
+  if take_numeral(edit rest).is_empty() { return none }
+
+  rest = after_spaces(rest)
+  _ = take_numeral(edit rest)
+  after_percent_sign(rest)
 }
 
 table power_of(word: Str) -> u8? {

@@ -7,8 +7,8 @@ import ./money { Currency, Figure }
 import ./phrases { Term }
 import ./words {
   after_any_phrase, after_phrase, after_spaces, after_wrap, before_whitespace, count_links,
-  first_word, has_word_outside, last_word, money_links, share_links, take_digits, take_letters,
-  trailing_links,
+  first_word, has_word_outside, last_word, money_links, share_links, starts_with_digit, take_digits,
+  take_letters, trailing_links,
 }
 
 // `written` is the slip's own text.
@@ -294,8 +294,48 @@ fn read_count(text: Str, is_on_later_line: Bool) -> Reading {
     return :absent
   }
 
-  count = in_words else number.parse_digits(10) else return :malformed(number)
-  if number.size >= year_digits and in_words is none { :malformed(number) } else { :count(count) }
+  add_priced_counts(count_of_number(number) else return :malformed(number), text, size)
+}
+
+// As in "1 at 100%, 1 at 50%". The `first` count takes up `size` bytes at the start of the text,
+// and is the total if it has no price.
+fn add_priced_counts(first: Int, text: Str, size: Size) -> Reading {
+  var total = first, rest = after_price(text[size..]) else return :count(first)
+  while after_joiner(rest) is some(next) {
+    var after = next
+    _ = figures.take_numeral(edit after)
+    if after.size == next.size { _ = take_letters(edit after) }
+
+    word = first_word(next).lower_ascii()
+    if not starts_with_digit(next) and count_of(word) is none and word != "unlimited" { break }
+
+    after = after_more_of_count(after) else after
+    rest = after_price(after) else break
+    if word == "unlimited" { return :unlimited }
+
+    number = next[..next.size - after.size]
+    total += count_of_number(number) else return :malformed(text[..text.size - after.size])
+  }
+
+  :count(total)
+}
+
+fn after_price(text: Str) -> Str? {
+  rest = try (after_phrase(text, "free") else after_rate(text))
+  after_phrase(rest, "additional premium") else rest
+}
+
+fn after_rate(text: Str) -> Str? {
+  rest = after_phrase(text, "at") else try after_wrap(text).strip_prefix("@")
+  figures.after_percentage(after_wrap(rest))
+}
+
+// A comma, a joining word or both.
+fn after_joiner(text: Str) -> Str? {
+  after_comma = after_wrap(text).strip_prefix(",")
+  rest = after_comma else text
+  after_word = after_any_phrase(rest, ["and", "plus"]) else after_wrap(rest).strip_prefix("+")
+  after_wrap(after_word else try after_comma)
 }
 
 // On the next line, a capital begins something new, as in "Hours clause".
@@ -313,6 +353,12 @@ fn after_more_of_count(text: Str) -> Str? {
   word = first_word(rest)
   if words.number_named(word) is not none { return rest[word.size..] }
   if take_digits(edit rest).is_empty() or figures.goes_on(rest) { none } else { rest }
+}
+
+// Four digits may be a year.
+fn count_of_number(number: Str) -> Int? {
+  if not starts_with_digit(number) { return count_of(number.lower_ascii()) }
+  if number.size < year_digits { number.parse_digits(10) } else { none }
 }
 
 fn count_of(word: Str) -> Int? {

@@ -60,3 +60,13 @@ awk 'BEGIN {
 }' > lined
 "$PROGRAM" lined > out
 grep -q '^Layer 100000  *EUR 100,000,000,000 ' out
+
+# One line of 100,001 priced reinstatements.
+awk 'BEGIN {
+  printf "Layer 1 reinstatements one free"
+  for (n = 0; n < 100000; n++) printf ", 1 at 50%%"
+}' > priced
+code=0
+"$PROGRAM" priced > out || code=$?
+[ "$code" = 1 ]
+grep -qx 'Layer 1  *?  *?  *?  *100001' out
