@@ -19,8 +19,7 @@ SPEC.md doesn't settle these. Each says what the program does for now.
   line too. Otherwise each counts from there on.
 - **Which amount counts in "USD 5m per risk, USD 10m per event"?** The first,
   with no warning.
-- **Does a phrase count in any sentence?** Yes. "Losses in excess of USD 250,000 are to be notified"
-  gives an attachment. An amount before its phrase isn't read, so "USD 5m limit USD 10m retention"
+- **Does a phrase count in any sentence?** Yes, but for a notice clause. An amount before its phrase isn't read, so "USD 5m limit USD 10m retention"
   gives a limit of USD 10m, and no attachment.
 - **Should words that aren't listed together qualify a limit?** They don't. "Aggregate loss limit",
   "Aggregate (limit)" and "aggre-" with "gate limit" on the next line all give the limit.
@@ -53,6 +52,7 @@ SPEC.md doesn't settle these. Each says what the program does for now.
 10. Writing a share before an amount ("USD 2m part of") changes none of the values that are read,
     except that an amount that names no currency has its share's.
 11. An amount under my currency line is never stacked on one in another currency.
+12. Adding a notice clause changes none of the values that are read.
 
 ## Other rules
 Phrases
@@ -98,6 +98,9 @@ Amounts
 - On the phrase's line, the layer's own name or a year is passed over, with any "for", "in", "the" or
   "year" before it, for reinstatements too. On a later line it ends the search.
 - A number with a scale or a thousands comma, or a percentage, is neither a layer's number nor a year.
+- In a notice clause, an attachment's phrase has no amount. That's where the amount, clear or not, is
+  followed by "be notified", "be advised" or "be reported", with only "is", "are", "to", "shall", "must"
+  or "will" between. The clause may wrap, but not over a blank line.
 - A phrase with no amount is taken as prose, and is cited only if the layer lacks that term.
 - Commas mark thousands, and a full stop is the decimal point. Other groupings, ranges and negative
   amounts are refused. Scales such as k, m, mio and bn are read, but amounts in words aren't.

@@ -281,7 +281,12 @@ pub fn take_other_currency(edit rest: Str, own: Currency?) -> Bool {
 pub fn after_repeated_name(text: Str) -> Str {
   aside = Aside.after_amount(text)
   var rest = aside.text
-  if take_possible_codes(edit rest) is none { text } else { aside.close(rest) else text }
+  if take_possible_codes(edit rest) is none {
+    rest = aside.text
+    if short_name(take_letters(edit rest).lower_ascii()) is none { return text }
+  }
+
+  aside.close(rest) else text
 }
 
 // The codes that a name, a code or a sign can stand for. An unknown sign has none.

@@ -42,6 +42,8 @@ fn read_whole(term: Term, text: Str, is_on_later_line: Bool, own: OwnName?) -> R
   var found = read_one(term, text, is_on_later_line), rest = text
   var currency: Currency? = none, named_at = text  // The latest amount to name one gives it.
   loop {
+    if is_notice_threshold(term, rest, found) { return :absent }
+
     :money(figure, named, written) = found else return found
     if named is not none {
       currency = named
@@ -58,7 +60,7 @@ fn read_whole(term: Term, text: Str, is_on_later_line: Bool, own: OwnName?) -> R
         read_one(term, rest, has_wrapped)
       }
 
-      if whole is not :absent {
+      if whole is not :absent or is_notice_threshold(term, rest, whole) {
         found = whole
         continue
       }
@@ -70,6 +72,25 @@ fn read_whole(term: Term, text: Str, is_on_later_line: Bool, own: OwnName?) -> R
 
     return :money(figure, currency, named_at[..named_at.size - after.size])
   }
+}
+
+// As in "in excess of USD 250,000 are to be notified". `found` was read at the start of the text.
+fn is_notice_threshold(term: Term, text: Str, found: Reading) -> Bool {
+  if term is not :attachment { return false }
+  if found is :money(_, _, written) { return starts_notice(text[written.size..]) }
+  if found is :malformed(written) and starts_notice(text[written.size..]) { return true }
+
+  // The clause's own words may be why the figure wasn't read, as in "USD 250 be notified".
+  figures.read(text) is some(figure) and starts_notice(text[figure.size..])
+}
+
+const notice_links: List<Text> = ["is", "are", "to", "shall", "must", "will"]
+const notice_verbs: List<Text> = ["be notified", "be advised", "be reported"]
+
+fn starts_notice(after_amount: Str) -> Bool {
+  var rest = currencies.after_repeated_name(after_amount)
+  while after_any_phrase(rest, notice_links) is some(after) { rest = after }
+  after_any_phrase(rest, notice_verbs) is not none
 }
 
 // Returns what follows "part of", if that's next after an amount.
