@@ -126,6 +126,8 @@ test "no wording of the limit is still the limit once it's qualified" {
     ("aggregate ", "aggregate"),
     ("annual ", "aggregate"),
     ("annual aggregate ", "aggregate"),
+    ("aggregate loss ", "aggregate"),
+    ("annual aggregate loss ", "aggregate"),
     ("sub-", "ignore"),
   ])
   for phrase in list {

@@ -451,3 +451,35 @@ test "an amount that's followed by anything else is still an attachment" {
 }
 
 expect values("Limit: USD 5m to be advised") == values("Limit: USD 5m")
+
+const time_zones: List<Text> = [
+  "Standard Time",
+  "Local Standard Time",
+  "EASTERN STANDARD TIME",
+  "local time",
+  "Greenwich Mean Time",
+]
+
+test "a time zone at the end of a line changes nothing on the next" (zone: u8) {
+  ending = each("\n", " \r\n\t")
+  for phrase in list {
+    for wording in [": USD 5m", " 5,000,000 per year", " of 5m", ":\n$5m", " for Layer 1: 2", ":"] {
+      for spelling in [phrase.text[..], phrase.text.upper_ascii()] {
+        slip = "Layer 1\nPeriod: from noon #{ending}{spelling}{wording}"
+        expect slip_of(slip.replace("#", pick(time_zones, zone)))
+          == slip_of(slip.replace("#", "GMT"))
+      }
+    }
+  }
+}
+
+test "a real time limit is ignored, whatever is before it and wherever it wraps" {
+  lead = each("a", "the standard", "any local", "THE STANDARD")
+  period =
+    each("of 1,095 days", "of 1,095 calendar days", "of 1,095\ndays", "is 1 year", ": 36 months")
+  for (one, other) in [(" ", " "), (" ", "-"), ("\n", " "), (" ", "\n"), (" ", "-\n")] {
+    for limit in ["limit", "LIMIT"] {
+      expect contents("Suits are subject to {lead}{one}time{other}{limit} {period}").is_empty()
+    }
+  }
+}
