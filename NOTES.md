@@ -11,7 +11,7 @@ SPEC.md doesn't settle these. Each says what the program does for now.
 - **Is "Layer (2)" a heading?** No. Its terms go to the layer before, which then gives two values. If it has no terms yet, it
   goes unnoticed, and the tower may be called clean.
 - **Should a phrase wrap into the next line's label?** It does, since the longest decides. So under a
-  line that ends with "Standard Time", "Limit:" is a time limit, and under one that ends with "in the
+  line that ends with "in the
   aggregate", "Retention:" is an aggregate retention. The term is then reported missing.
 - **Which dollar is the whole of "C$5m part of $10m" in?** The same as with no share before it: USD,
   unless its layer is given another dollar. A "$" counts as naming a currency.
@@ -21,8 +21,8 @@ SPEC.md doesn't settle these. Each says what the program does for now.
   with no warning.
 - **Does a phrase count in any sentence?** Yes, but for a notice clause. An amount before its phrase isn't read, so "USD 5m limit USD 10m retention"
   gives a limit of USD 10m, and no attachment.
-- **Should words that aren't listed together qualify a limit?** They don't. "Aggregate loss limit",
-  "Aggregate (limit)" and "aggre-" with "gate limit" on the next line all give the limit.
+- **Should words that aren't listed together qualify a limit?** They don't.
+  "Aggregate (limit)" and "aggre-" with "gate limit" on the next line both give the limit.
 - **Where does a layer begin?** At a heading such as "Layer 2". In a slip with no headings, a layer
   begins where a term is given again, or at the start of that paragraph if it's a new one.
 - **What about a layer with no usable attachment or limit?** It gets a finding. With no attachment it
@@ -63,6 +63,10 @@ Phrases
   space beside it is a dash or a bullet, and divides two phrases.
 - A phrase's length is its count of characters. Of two that overlap and are as long, the earlier
   wins. A match that lost doesn't displace a third.
+- "Limit" at the start of a line is read, although the line before ends with "Standard Time", "local
+  time" or "Greenwich Mean Time". It's still a time limit if a period follows it ("1,095 days"), or if
+  it's on the zone's own line ("the standard time limit"). The same goes for any two `ignore` phrases
+  where the last word of one begins the other.
 - A list is refused if it gives a phrase two kinds, or has a phrase with no letter.
 - Lines and columns count from 1, and a column counts characters. A line ends at LF, CR LF, CR, a
   vertical tab, or Unicode's next line, line separator or paragraph separator.

@@ -30,6 +30,10 @@ aggregate: aggregate limit
 aggregate: aggregate limits
 aggregate: aggregate limit of liability
 aggregate: aggregate limit of indemnity
+aggregate: aggregate loss limit
+aggregate: aggregate loss limits
+aggregate: aggregate loss limit of liability
+aggregate: aggregate loss limit of indemnity
 aggregate: annual aggregate
 aggregate: annual aggregate limit
 aggregate: annual aggregate limits
@@ -58,3 +62,8 @@ ignore: sub-limits
 ignore: sub-limit of liability
 ignore: sub-limit of indemnity
 ignore: time limit
+
+# These keep the "Limit" on the next line from being taken for a time limit.
+ignore: standard time
+ignore: local time
+ignore: greenwich mean time

@@ -143,6 +143,18 @@ pub fn reaches_name(term: Term, text: Str, start: Size) -> Bool {
   after_links(rest, lead_words).is_empty()
 }
 
+// Whether what follows a phrase is a period, such as "1,095 days" or "1,095 calendar days".
+pub fn gives_period(text: Str) -> Bool {
+  rest = after_links_and_years(:limit, text, 0) else return false
+  written = figures.read(rest) else return false
+  if written.currency is not none or written.figure?.power != 0 { return false }
+
+  after = rest[written.size..]
+  next = after_spaces(after)
+  starts_with_measure(after)
+    or (has_word_outside(next, money_links) and starts_with_measure(next[first_word(next).size..]))
+}
+
 // These are passed over before a year or a layer's name, even where they aren't linking words.
 const lead_words: List<Text> = ["for", "in", "the", "year"]
 

@@ -3,11 +3,13 @@
 import unicode
 import ./currencies { Given }
 import ./denomination
+import ./folding
 import ./headings { OwnName }
 import ./money { Amount, Currency }
 import ./phrases { Phrase, Term }
 import ./reading { Reading }
 import ./search { Mention, Position }
+import ./words
 
 // A phrase as the slip spells it, and where it starts.
 pub data Citation { phrase: Text, position: Position }
@@ -68,9 +70,14 @@ type Role = heading(is_named: Bool, own: OwnName) | term(Term) | own_name | igno
 fn find_marks(text: Str, list: [Phrase]) -> List<Mark> {
   var marks = List<Mark>(), own: OwnName? = none
   var searching: Term? = none  // The term whose value may still be ahead.
-  for mention in search.find_mentions(text, list) {
+  mentions = search.find_mentions(text, list)
+  for i, mention in mentions {
     from = marks.last()?.end else 0
     var found = mark_of(text, mention)
+    if ends_ignored_phrase(text, mentions, i, list) {
+      found = mark_of(text, Mention { ..mention, meaning: :ignore })
+    }
+
     if mention.meaning is :layer
         and searching is some(term)
         and headings.name_around(text, mention.start, mention.end, own) is some(name)
@@ -100,6 +107,20 @@ fn find_marks(text: Str, list: [Phrase]) -> List<Mark> {
   }
 
   marks
+}
+
+// In "the standard time limit", "standard time" is the longest phrase, but what it leaves is still
+// the end of a time limit. On a new line, that's only so if a period follows.
+fn ends_ignored_phrase(text: Str, mentions: [Mention], at: Size, list: [Phrase]) -> Bool {
+  before = mentions.get(at - 1) else return false
+  mention = mentions[at]
+  if before.meaning is not :ignore or mention.meaning is not :term(_) { return false }
+
+  start = before.end - words.last_word(text[before.start..before.end]).size
+  joined = Phrase { text: folding.fold(text[start..mention.end]).text, meaning: :ignore }
+  after = text[mention.end..mentions.get(at + 1)?.start else text.size]
+  list.has(joined)
+    and (not text[before.end..mention.start].has('\n') or reading.gives_period(after))
 }
 
 fn mark_of(text: Str, mention: Mention) -> Mark? {
