@@ -2,39 +2,14 @@
 
 ## Open questions
 SPEC.md doesn't settle these. Each says what the program does for now.
-- **Which layers are adjacent?** Those next to each other in order of attachment, so a slip may list
-  its tower from the top down. Layers that attach at the same amount keep the slip's order.
-- **What if one layer lies wholly inside another?** SPEC.md's difference is reported as it stands.
-  So the overlap can be larger than the inner layer, and a gap can be reported above the inner layer
-  although the outer one covers it. Such a tower always has a finding.
-- **Should a table with a column for each layer be read?** It isn't. Each row of amounts is refused.
-- **Is "Layer (2)" a heading?** No. Its terms go to the layer before, which then gives two values. If it has no terms yet, it
-  goes unnoticed, and the tower may be called clean.
-- **Should a phrase wrap into the next line's label?** It does, since the longest decides. So under a
-  line that ends with "in the
-  aggregate", "Retention:" is an aggregate retention. The term is then reported missing.
+- **Should an amount before its phrase be read?** It isn't, so "USD 5m limit USD 10m retention" gives a
+  limit of USD 10m, and no attachment.
+- **Can a term be given once for all layers?** No. An amount before the first heading is a finding,
+  and one after the last heading belongs to the last layer.
 - **Which dollar is the whole of "C$5m part of $10m" in?** The same as with no share before it: USD,
   unless its layer is given another dollar. A "$" counts as naming a currency.
 - **Do two headings of one layer clash if they give two currencies?** Only if the layer has a currency
   line too. Otherwise each counts from there on.
-- **Which amount counts in "USD 5m per risk, USD 10m per event"?** The first,
-  with no warning.
-- **Does a phrase count in any sentence?** Yes, but for a notice clause. An amount before its phrase isn't read, so "USD 5m limit USD 10m retention"
-  gives a limit of USD 10m, and no attachment.
-- **Should words that aren't listed together qualify a limit?** They don't.
-  "Aggregate (limit)" and "aggre-" with "gate limit" on the next line both give the limit.
-- **Where does a layer begin?** At a heading such as "Layer 2". In a slip with no headings, a layer
-  begins where a term is given again, or at the start of that paragraph if it's a new one.
-- **What about a layer with no usable attachment or limit?** It gets a finding. With no attachment it
-  has no place in the tower, so its neighbors are adjacent, and each gap says that it may belong
-  there. With no limit, it's checked against the layer below but not the one above.
-- **Can a term be given once for all layers?** No. An amount before the first heading is a finding,
-  and one after the last heading belongs to the last layer. A slip holds one tower.
-- **Does a currency or a scale in a sentence count?** No. "All amounts in thousands" changes nothing.
-- **Is "2b" a label or two billion?** In a term, "Layer 2b" is a name. "This layer 2b" is an amount,
-  unless the heading is "Layer 2b".
-- **Is "Excess Layer 1: USD 5m" an attachment with its layer's name?** No. The longest phrase decides,
-  so it's a heading. "Excess for Layer 1: USD 5m" is an attachment.
 
 ## Rules that must always hold
 1. A gap or an overlap is reported exactly when a layer's attachment differs from the attachment
@@ -55,12 +30,27 @@ SPEC.md doesn't settle these. Each says what the program does for now.
 12. Adding a notice clause changes none of the values that are read.
 
 ## Other rules
+The tower
+- A slip holds one tower. Layers are adjacent in order of attachment, so it may be listed from the top
+  down. Layers that attach at the same amount keep the slip's order.
+- If one layer lies wholly inside another, SPEC.md's difference is reported as it stands. So the
+  overlap can be larger than the inner layer, and a gap can be reported above the inner layer although
+  the outer one covers it.
+- A layer with no usable attachment has no place in the tower, so its neighbors are adjacent, and each
+  gap says that it may belong there. One with no usable limit is checked against the layer below but
+  not the one above.
+
 Phrases
+- A phrase counts in any sentence but a notice clause.
 - Only whole words match. Case, runs of spaces, hyphens or en dashes between words, and characters
   that can't be seen don't matter.
 - A phrase may wrap onto the next line, even after a hyphen, but not over a blank one. So "Aggregate"
   at the end of one line and "Limit" at the start of the next are one phrase. Any other hyphen with a
   space beside it is a dash or a bullet, and divides two phrases.
+- A phrase may wrap into the next line's label. Under a line that ends with "in the aggregate",
+  "Retention:" is an aggregate retention, and the attachment is reported missing.
+- Only words that are listed together qualify a limit. "Aggregate (limit)", and "aggre-" with "gate
+  limit" on the next line, give the limit.
 - A phrase's length is its count of characters. Of two that overlap and are as long, the earlier
   wins. A match that lost doesn't displace a third.
 - "Limit" at the start of a line is read, although the line before ends with "Standard Time", "local
@@ -72,6 +62,8 @@ Phrases
   vertical tab, or Unicode's next line, line separator or paragraph separator.
 
 Headings
+- A layer begins at its heading. In a slip with none, it begins where a term is given again, or at the
+  start of that paragraph if it's a new one.
 - A heading is a `layer` phrase with an ordinal ("First", "2nd", "Top"), a label ("2", "No. 2", "B",
   "IV") or both. It starts a line or a sentence, or has a colon after it.
 - It may also end a line that holds only one or two words with capitals before it ("The Second Layer"),
@@ -83,6 +75,9 @@ Headings
 - With no ordinal or label, the phrase has to start a line or a sentence, and end the line or have a colon. That
   layer is named by its position, as are those of a slip with no headings.
 - "Layer 2" at the start of a line is a heading even if the line before ends with "Excess of Loss".
+- "Layer (2)" isn't a heading. Its terms go to the layer before, and if it has none it goes unnoticed.
+- "Excess Layer 1: USD 5m" is a heading, since the longest phrase decides. "Excess for Layer 1: USD 5m"
+  is an attachment.
 - A heading that's repeated goes back to the same layer.
 - A slip with no layers is a finding.
 
@@ -94,6 +89,7 @@ Amounts
 - A layer's own name is its heading's words, in any case, so "Layer 1" isn't "First Layer". In a slip
   with no headings, every name is another layer's. Another layer's name may still be a heading.
   Under "Working Layer 1", which has both an ordinal and a label, a term may give the label or not.
+- In a term, "Layer 2b" is a name. "This layer 2b" is two billion, unless the heading is "Layer 2b".
 - A year is four bare digits from 1900 to 2099 that come straight after "for", "in" or "year", are
   alone in round brackets, or have a colon or "year" after them. Straight after the phrase, they may
   also have "is", "=" or a dash after them.
@@ -113,6 +109,9 @@ Amounts
 - An amount is refused if a second one is next on its line, after spaces, "|", "/", "+", "plus" or
   "or". So a table with a column for each layer is refused. A second amount that names another
   currency is taken as a conversion, and is passed over.
+- Where other words come between two amounts, the first counts, as in "USD 5m per risk, USD 10m per
+  event".
+- A currency or a scale in a sentence doesn't count, so "All amounts in thousands" changes nothing.
 - A number is refused if a fraction ("2½m", "2 1/2m", "2 and a half million"), more digits after a
   sign that isn't ASCII ("2·5m"), a scale that's cut off ("5-million") or a smaller part ("5 million
   500 thousand") follows it.
