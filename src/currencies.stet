@@ -253,10 +253,11 @@ pub fn take_unknown_currency(edit rest: Str) -> Bool {
 
   ahead = rest
   for _ in 0..3 {
+    ahead = after_wrap(ahead)
     if after_any_phrase(ahead, share_links) is not none { return false }
 
-    ahead = after_wrap(ahead)
     word = take_letters(edit ahead)
+    if word.is_empty() and not ahead.starts_with("\n") { return false }  // This is only for speed.
     if names.any(((name, _)) => name.equals_no_case_ascii(word)) {
       rest = ahead
       return true
@@ -279,6 +280,8 @@ pub fn take_other_currency(edit rest: Str, own: Currency?) -> Bool {
 
 // Passes over a currency that's named again after an amount, as in "GBP 5m pounds sterling".
 pub fn after_repeated_name(text: Str) -> Str {
+  if after_spaces(text).get(0) is none | some('\n') { return text }  // This is only for speed.
+
   aside = Aside.after_amount(text)
   var rest = aside.text
   if take_possible_codes(edit rest) is none {

@@ -15,6 +15,11 @@ type Section { layer: Size, by_heading: Currency? }
 // Returns the currencies that count before the first heading, and then those that count under
 // each heading.
 pub fn by_section(text: Str, headings: [Heading]) -> List<List<Given>> {
+  lines = currency_lines(text)
+  if lines.is_empty() and headings.all(heading => heading.currency is none) {
+    return List.filled(headings.size + 1, List<Given>())  // This is only for speed.
+  }
+
   var layers: List<Layer> = [Layer {}], index_by_name = Map<Text, Size>()
   var sections: List<Section> = [Section { layer: 0, by_heading: none }]
   for heading in headings {
@@ -31,17 +36,23 @@ pub fn by_section(text: Str, headings: [Heading]) -> List<List<Given>> {
     sections.push(Section { layer: index, by_heading: layer.latest })
   }
 
-  var offset = 0
-  for line in text.split('\n') {
-    if currencies.given_by_line(line) is some(given) {
-      section = sections[headings.partition_point(heading => heading.start <= offset)]
-      layers[section.layer].by_lines.push_unique(given)
-    }
-
-    offset += line.size + 1
+  for (start, given) in lines {
+    section = sections[headings.partition_point(heading => heading.start <= start)]
+    layers[section.layer].by_lines.push_unique(given)
   }
 
   sections.map(section => counted(layers[section.layer], section.by_heading, layers[0]))
+}
+
+// Where each currency line starts, and what it gives.
+fn currency_lines(text: Str) -> List<(Int, Given)> {
+  var found = List<(Int, Given)>(), start = 0
+  for line in text.split('\n') {
+    if currencies.given_by_line(line) is some(given) { found.push((start, given)) }
+    start += line.size + 1
+  }
+
+  found
 }
 
 // A line counts for all of its layer, but a heading alone counts only from there on.

@@ -283,11 +283,13 @@ fn after_scale_in_aside(text: Str, figure: Figure) -> Str? {
 
   inside = after_spaces(text).strip_prefix("(")
     else return after_any_phrase(text, ["in thousands", "in millions", "in billions"])
-  (aside, some(rest)) = inside.cut(')') else return none
-  scale = after_spaces(after_phrase(aside, "in") else aside)
-  is_scale = scale.size > 1 and power_of(scale.lower_ascii()) is not none  // "(b)" is a label.
+  scale = after_spaces(after_phrase(inside, "in") else inside)
+  word = first_word(scale)
+  is_scale = word.size > 1  // "(b)" is a label.
+    and power_of(word.lower_ascii()) is not none
+    and scale[word.size..].starts_with(")")
   is_zeros = scale.trim_prefix("'").trim_prefix("’").starts_with("000")
-  if is_scale or is_zeros { rest } else { none }
+  if is_scale or is_zeros { inside.cut(')').1 } else { none }
 }
 
 // A scale that's cut off from its number, as in "5-million", "5.m" or an "m" on the next line.

@@ -40,7 +40,7 @@ grep -qx 'Layer 1  *?  *USD 5,000,000  *?  *?' out
 # One line, on which a limit has 100,000 shares, and then as many linking words before its whole.
 awk 'BEGIN {
   printf "Layer 1 limit USD 1m"
-  for (n = 0; n < 100000; n++) printf " part of 2m"
+  for (n = 0; n < 100000; n++) printf " (part of 2,000"
   for (n = 0; n < 100000; n++) printf " in the"
   printf " p/o 5m"
 }' > shared
