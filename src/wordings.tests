@@ -460,14 +460,14 @@ const time_zones: List<Text> = [
   "Greenwich Mean Time",
 ]
 
-test "a time zone at the end of a line changes nothing on the next" (zone: u8) {
+test "a time zone at the end of a line changes nothing on the next" {
+  zone = each(time_zones)
   ending = each("\n", " \r\n\t")
   for phrase in list {
     for wording in [": USD 5m", " 5,000,000 per year", " of 5m", ":\n$5m", " for Layer 1: 2", ":"] {
       for spelling in [phrase.text[..], phrase.text.upper_ascii()] {
         slip = "Layer 1\nPeriod: from noon #{ending}{spelling}{wording}"
-        expect slip_of(slip.replace("#", pick(time_zones, zone)))
-          == slip_of(slip.replace("#", "GMT"))
+        expect slip_of(slip.replace("#", zone)) == slip_of(slip.replace("#", "GMT"))
       }
     }
   }
