@@ -10,6 +10,9 @@ SPEC.md doesn't settle these. Each says what the program does for now.
   unless its layer is given another dollar. A "$" counts as naming a currency.
 - **Do two headings of one layer clash if they give two currencies?** Only if the layer has a currency
   line too. Otherwise each counts from there on.
+- **May a notice clause's other words affect the lines beside it?** They do, as any line's would, in
+  spite of rule 12. Straight above "The Second Layer", it leaves no blank line, so that isn't a heading.
+  One that starts "Euro losses" gives its currency to a bare amount at the end of the line before.
 
 ## Rules that must always hold
 1. A gap or an overlap is reported exactly when a layer's attachment differs from the attachment
