@@ -2,17 +2,14 @@
 
 ## Open questions
 SPEC.md doesn't settle these. Each says what the program does for now.
-- **Should an amount before its phrase be read?** It isn't, so "USD 5m limit USD 10m retention" gives a
-  limit of USD 10m, and no attachment.
-- **Can a term be given once for all layers?** No. An amount before the first heading is a finding,
-  and one after the last heading belongs to the last layer.
-- **Which dollar is the whole of "C$5m part of $10m" in?** The same as with no share before it: USD,
-  unless its layer is given another dollar. A "$" counts as naming a currency.
-- **Do two headings of one layer clash if they give two currencies?** Only if the layer has a currency
-  line too. Otherwise each counts from there on.
-- **May a notice clause's other words affect the lines beside it?** They do, as any line's would, in
-  spite of rule 12. Straight above "The Second Layer", it leaves no blank line, so that isn't a heading.
-  One that starts "Euro losses" gives its currency to a bare amount at the end of the line before.
+- **Do "unlimited" and "nil" count before a phrase,** although they have no currency, scale or comma?
+  They do, so "Unlimited xs USD 10m" has a limit, and "Nil retention" an attachment.
+- **Does a value start its line if a bullet or a clause's number is before it?** No, so "- 2
+  reinstatements" isn't read, and the layer takes any shared count.
+- **Should "$15m aggregate" at a line's end still join "Limit" on the next?** It does. Only "in the
+  aggregate" and "in the annual aggregate" are kept apart from it.
+- **Which currency is "Limit for all layers: 5m" in, under one layer's currency line?** Each layer's
+  own, as if it stood there. For rule 11 it's under the line of the layer that takes it.
 
 ## Rules that must always hold
 1. A gap or an overlap is reported exactly when a layer's attachment differs from the attachment
@@ -30,7 +27,11 @@ SPEC.md doesn't settle these. Each says what the program does for now.
 10. Writing a share before an amount ("USD 2m part of") changes none of the values that are read,
     except that an amount that names no currency has its share's.
 11. An amount under my currency line is never stacked on one in another currency.
-12. Adding a notice clause changes none of the values that are read.
+12. Adding a notice clause changes none of the values that are read, except as any other line would.
+13. An amount gets the same value, or is refused for the same reason, before its phrase as after it,
+    with any share, range or currency.
+14. No amount gives two different terms, except by "and in the aggregate".
+15. A shared term never replaces a layer's own value, or hides a refusal of it.
 
 ## Other rules
 The tower
@@ -50,8 +51,9 @@ Phrases
 - A phrase may wrap onto the next line, even after a hyphen, but not over a blank one. So "Aggregate"
   at the end of one line and "Limit" at the start of the next are one phrase. Any other hyphen with a
   space beside it is a dash or a bullet, and divides two phrases.
-- A phrase may wrap into the next line's label. Under a line that ends with "in the aggregate",
-  "Retention:" is an aggregate retention, and the attachment is reported missing.
+- A phrase may wrap into the next line's label, unless the line ends with an amount and "in the
+  aggregate" or "in the annual aggregate". Under any other line that ends with "aggregate", "Retention:"
+  is an aggregate retention, and the attachment is reported missing.
 - Only words that are listed together qualify a limit. "Aggregate (limit)", and "aggre-" with "gate
   limit" on the next line, give the limit.
 - A phrase's length is its count of characters. Of two that overlap and are as long, the earlier
@@ -66,7 +68,7 @@ Phrases
 
 Headings
 - A layer begins at its heading. In a slip with none, it begins where a term is given again, or at the
-  start of that paragraph if it's a new one.
+  start of that paragraph if it's a new one. The terms that one "xs" or one amount gives stay together.
 - A heading is a `layer` phrase with an ordinal ("First", "2nd", "Top"), a label ("2", "No. 2", "B",
   "IV") or both. It starts a line or a sentence, or has a colon after it.
 - It may also end a line that holds only one or two words with capitals before it ("The Second Layer"),
@@ -77,7 +79,8 @@ Headings
   the end of the line or before a colon.
 - With no ordinal or label, the phrase has to start a line or a sentence, and end the line or have a colon. That
   layer is named by its position, as are those of a slip with no headings.
-- "Layer 2" at the start of a line is a heading even if the line before ends with "Excess of Loss".
+- "Layer 2" at the start of a line is a heading even if the line before ends with "Excess of Loss" or
+  "each".
 - "Layer (2)" isn't a heading. Its terms go to the layer before, and if it has none it goes unnoticed.
 - "Excess Layer 1: USD 5m" is a heading, since the longest phrase decides. "Excess for Layer 1: USD 5m"
   is an attachment.
@@ -104,6 +107,9 @@ Amounts
 - In a notice clause, an attachment's phrase has no amount. That's where the amount, clear or not, is
   followed by "be notified", "be advised" or "be reported", with only "is", "are", "to", "shall", "must"
   or "will" between. The clause may wrap, but not over a blank line.
+- A notice clause's other words affect the lines beside it as any line's would. Straight above "The
+  Second Layer", it leaves no blank line, so that isn't a heading. One that starts "Euro losses" gives
+  its currency to a bare amount at the end of the line before.
 - A phrase with no amount is taken as prose, and is cited only if the layer lacks that term.
 - Commas mark thousands, and a full stop is the decimal point. Other groupings, ranges and negative
   amounts are refused. Scales such as k, m, mio and bn are read, but amounts in words aren't.
@@ -143,6 +149,49 @@ Amounts
   later line that has a word after it, other than one like "at", "free" or "full". A range ("1 to 3"),
   a half and a count of four digits or more are refused.
 
+Amounts first
+- An amount before its phrase needs a currency, a scale or a thousands comma.
+- A phrase with a colon after it is a label, and never looks back. The layer's own name or a year may
+  come before the colon. Nor does a phrase look back if another layer's name follows it on its line.
+- An amount that's already an earlier phrase's stays so, even an `ignore` phrase's. That has the amount
+  that a limit's phrase would have in its place, before it or after it. But a time zone or "Excess of
+  Loss" that ends a line has none on the next.
+- An amount before "xs", "excess of", "in excess of", or "excess" and an amount, is the limit, except in
+  a notice clause. Only spaces, commas and linking words may come between. If the amount starts its line
+  or follows a heading, so may line ends, but no blank line.
+- An amount that's joined in the same way to "in the aggregate" or "in the annual aggregate" is the
+  aggregate. It's taken from a limit's phrase, but from no other. After "and", these words leave the
+  limit too, even one from a later "xs".
+- Any other term's phrase takes the value straight before it on its line, if that starts the line, or
+  follows a heading, a comma, a semicolon, "and", "with", "subject to" or another such pair. Punctuation
+  such as a dash may come after the heading or the pair.
+- A phrase that looks back takes nothing after it, unless it's one like "xs". But if it, or the last
+  phrase of a run of pairs, has a value after it on its line, none of them looks back.
+- "Excess" at a line's end leaves the next line's amount to a phrase that looks back to it. So does "in
+  the aggregate" after an amount that's another phrase's.
+- A conversion, a share's closing bracket, the layer's own name or a year may always come between an
+  amount and the phrase after it.
+- A number before an amount is passed over if it's plainly a clause's or a name's, as in "1. 5m xs" or
+  "Section 1 USD 5m xs". Otherwise the two are refused, as in "2 × USD 5m xs" or "1 - USD 5m xs".
+- An amount with a currency before it that isn't read after a phrase ("MX$5m", "SFr 5m") isn't read
+  before one.
+- A count before its phrase may be "no" or "unlimited", and have "full" or "free" after it. "7.1
+  Reinstatements", with a point and a capital, is a clause's title.
+- Priced counts are added up with or without the phrase repeated.
+
+Terms for all layers
+- An `all` phrase at a line's start, with a colon or nothing after it, is no layer, but counts as a
+  heading for an amount that follows it. Terms after it are shared, up to the next layer's heading or,
+  in a slip with none, the next blank line. A currency line among them counts as one at the slip's top.
+- Where a term could give its own layer's name, an `all` phrase shares that term alone. After both the
+  phrase and the value, as in "Reinstatements: 1 for all layers", it changes nothing.
+- A layer takes a shared term unless it has its own value for it, used or refused, or a label for it.
+  Here linking words may come before a label's colon too, as in "Limit each loss: to be agreed".
+- It gets the value and the findings that it would if the term stood under its first heading, cited
+  where the term does stand. So a shared amount that names no currency has the layer's.
+- A shared amount counts towards the slip's currency once for each layer that takes it. One that no
+  layer takes is passed over.
+
 Shares
 - An amount is a share if "part of" or "p/o" follows it, after only spaces, a comma, an opening
   bracket, "being", linking words, the layer's own name or a year. The value is the amount after that.
@@ -150,12 +199,15 @@ Shares
   whose share isn't one clear amount.
 - A share may wrap, but not over a blank line. With no amount after it, "part of" on a new line that
   starts with a capital is prose ("Part of the premium").
+- A "$" counts as naming a currency, so the whole of "C$5m part of $10m" is in USD, unless its layer is
+  given another dollar.
 
 Currencies
 - The slip's currency is the one that its terms name most often, and in a tie, first. An amount that
   names none is in that currency. If none is named, amounts are held in hundredths.
 - A currency straight after a heading, as in "Layer 2 (EUR)", counts from there on as named by each
-  of that layer's amounts that names none.
+  of that layer's amounts that names none. Two headings of one layer that give two currencies clash
+  only if the layer has a currency line too.
 - A currency line holds only "Currency", a colon and a currency's code, sign or name, which may have
   brackets or full stops ("Euro (EUR)", "U.S. Dollars"). It counts as a heading's currency does, but
   for all of its layer, wherever in the layer it stands.
