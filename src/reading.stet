@@ -10,6 +10,7 @@ import ./words {
   first_word, has_word_outside, last_word, money_links, share_links, starts_with_digit, take_digits,
   take_letters, trailing_links,
 }
+import ./counts
 
 // `written` is the slip's own text.
 pub type Reading =
@@ -32,7 +33,7 @@ pub fn read(term: Term, text: Str, start: Size = 0, own: OwnName? = none) -> Rea
 fn read_one(term: Term, text: Str, is_on_later_line: Bool) -> Reading {
   word = first_word(text).lower_ascii()
   if word == "unlimited" and term is not :attachment { return :unlimited }
-  if term is :reinstatements { return read_count(text, is_on_later_line) }
+  if term is :reinstatements { return counts.read_count(text, is_on_later_line) }
   if word == "nil" { return :money(Figure { whole: "0" }, none, first_word(text)) }
   read_money(text, is_on_later_line)
 }
@@ -151,8 +152,9 @@ pub fn gives_period(text: Str) -> Bool {
 
   after = rest[written.size..]
   next = after_spaces(after)
-  starts_with_measure(after)
-    or (has_word_outside(next, money_links) and starts_with_measure(next[first_word(next).size..]))
+  counts.starts_with_measure(after)
+    or (has_word_outside(next, money_links)
+      and counts.starts_with_measure(next[first_word(next).size..]))
 }
 
 // These are passed over before a year or a layer's name, even where they aren't linking words.
@@ -175,7 +177,7 @@ fn after_links_and_years(term: Term, text: Str, start: Size) -> Str? {
   }
 }
 
-const year_digits = 4
+pub const year_digits = 4
 
 // Four bare digits are an amount, as in "Retention: 2000", unless what's around them says not.
 // The search for a value has come from `start` to the digits, which are at `at`.
@@ -291,110 +293,4 @@ fn after_second_amount(text: Str, first: Written) -> Str? {
   second = try figures.read(rest)
   is_conversion = first.currency is some(one) and second.currency is some(other) and one != other
   if second.is_surely_money() and not is_conversion { rest[second.size..] } else { none }
-}
-
-// A number before one of these is a period, a date or a rate.
-const measures: List<Text> = [
-  "hour", "hours", "day", "days", "week", "weeks", "month", "months", "year", "years", "january",
-  "february", "march", "april", "june", "july", "august", "september", "october", "november",
-  "december", "per cent", "percent", "hundred", "thousand", "million",
-]
-
-// On a later line than its phrase, a number before any other word begins a clause or a sentence.
-const count_qualifiers: List<Text> = [
-  "at", "free", "full", "paid", "prepaid", "automatic", "additional", "only", "per", "pro", "with",
-  "x",
-]
-
-fn read_count(text: Str, is_on_later_line: Bool) -> Reading {
-  line = text.cut('\n').0
-  word = first_word(line)
-  in_words = count_of(word.lower_ascii())
-  var size = word.size
-  if in_words is none {
-    written = figures.read(line) else return :absent
-    if written.currency is not none { return :absent }
-    size = written.size
-  }
-
-  (number, rest) = (line[..size], line[size..])
-  if starts_with_measure(text[size..]) { return :absent }
-  if after_more_of_count(rest) is some(after) { return :malformed(line[..line.size - after.size]) }
-
-  is_clause_number =
-    in_words is none and (number.has('.') or rest.starts_with(".") or rest.starts_with(")"))
-  if is_on_later_line and (is_clause_number or has_word_outside(rest, count_qualifiers)) {
-    return :absent
-  }
-
-  add_priced_counts(count_of_number(number) else return :malformed(number), text, size)
-}
-
-// As in "1 at 100%, 1 at 50%". The `first` count takes up `size` bytes at the start of the text,
-// and is the total if it has no price.
-fn add_priced_counts(first: Int, text: Str, size: Size) -> Reading {
-  var total = first, rest = after_price(text[size..]) else return :count(first)
-  while after_joiner(rest) is some(next) {
-    var after = next
-    _ = figures.take_numeral(edit after)
-    if after.size == next.size { _ = take_letters(edit after) }
-
-    word = first_word(next).lower_ascii()
-    if not starts_with_digit(next) and count_of(word) is none and word != "unlimited" { break }
-
-    after = after_more_of_count(after) else after
-    rest = after_price(after) else break
-    if word == "unlimited" { return :unlimited }
-
-    number = next[..next.size - after.size]
-    total += count_of_number(number) else return :malformed(text[..text.size - after.size])
-  }
-
-  :count(total)
-}
-
-fn after_price(text: Str) -> Str? {
-  rest = try (after_phrase(text, "free") else after_rate(text))
-  after_phrase(rest, "additional premium") else rest
-}
-
-fn after_rate(text: Str) -> Str? {
-  rest = after_phrase(text, "at") else try after_wrap(text).strip_prefix("@")
-  figures.after_percentage(after_wrap(rest))
-}
-
-// A comma, a joining word or both.
-fn after_joiner(text: Str) -> Str? {
-  after_comma = after_wrap(text).strip_prefix(",")
-  rest = after_comma else text
-  after_word = after_any_phrase(rest, ["and", "plus"]) else after_wrap(rest).strip_prefix("+")
-  after_wrap(after_word else try after_comma)
-}
-
-// On the next line, a capital begins something new, as in "Hours clause".
-fn starts_with_measure(text: Str) -> Bool {
-  word = first_word(after_wrap(text))
-  is_new = after_spaces(text).starts_with("\n") and word != word.lower_ascii()
-  not is_new and after_any_phrase(text, measures) is not none
-}
-
-// As in "1 to 3", "one or two" or "one-half".
-fn after_more_of_count(text: Str) -> Str? {
-  if after_any_phrase(text, ["-half", "and a half"]) is some(rest) { return rest }
-
-  var rest = after_spaces(after_any_phrase(text, ["to", "or"]) else try text.strip_prefix("-"))
-  word = first_word(rest)
-  if words.number_named(word) is not none { return rest[word.size..] }
-  if take_digits(edit rest).is_empty() or figures.goes_on(rest) { none } else { rest }
-}
-
-// Four digits may be a year.
-fn count_of_number(number: Str) -> Int? {
-  if not starts_with_digit(number) { return count_of(number.lower_ascii()) }
-  if number.size < year_digits { number.parse_digits(10) } else { none }
-}
-
-fn count_of(word: Str) -> Int? {
-  if word is "nil" | "none" { return 0 }
-  words.number_named(word)
 }

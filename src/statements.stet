@@ -3,13 +3,12 @@
 import unicode
 import ./currencies { Given }
 import ./denomination
-import ./folding
 import ./headings { OwnName }
 import ./money { Amount, Currency }
 import ./phrases { Phrase, Term }
 import ./reading { Reading }
 import ./search { Mention, Position }
-import ./words
+import ./marking { Mark }
 
 // A phrase as the slip spells it, and where it starts.
 pub data Citation { phrase: Text, position: Position }
@@ -30,7 +29,7 @@ pub type Item = heading(citation: Citation, is_named: Bool) | statement(Statemen
 pub data Slip { currency: Currency?, items: List<Item> }
 
 pub fn read_slip(text: Str, list: [Phrase]) -> Slip {
-  marks = find_marks(text, list)
+  marks = marking.find_marks(text, list)
   readings = read_values(text, marks)
   currency = main_currency(readings)
 
@@ -59,94 +58,6 @@ pub fn read_slip(text: Str, list: [Phrase]) -> Slip {
 fn has_blank_line(text: Str) -> Bool {
   lines = text.split('\n').list()
   lines.size > 2 and lines[1..lines.size - 1].any(line => unicode.trim(line).is_empty())
-}
-
-// A stretch of the slip that has a meaning. The text after one mark is read only as far as the
-// next, unless that's the layer's own name between a term's phrase and its value.
-data Mark { role: Role, start: Size, end: Size, position: Position }
-type Role = heading(is_named: Bool, own: OwnName) | term(Term) | own_name | ignored
-
-// The marks don't overlap. If a heading would share a word with a phrase, the earlier one keeps it.
-fn find_marks(text: Str, list: [Phrase]) -> List<Mark> {
-  var marks = List<Mark>(), own: OwnName? = none
-  var searching: Term? = none  // The term whose value may still be ahead.
-  mentions = search.find_mentions(text, list)
-  for i, mention in mentions {
-    from = marks.last()?.end else 0
-    var found = mark_of(text, mention)
-    if ends_ignored_phrase(text, mentions, i, list) {
-      found = mark_of(text, Mention { ..mention, meaning: :ignore })
-    }
-
-    if mention.meaning is :layer
-        and searching is some(term)
-        and headings.name_around(text, mention.start, mention.end, own) is some(name)
-        and from <= name.start {
-      if not reading.reaches_name(term, text[..name.start], from) {
-        searching = none
-      } else if name.is_own and not text[from..name.end].has('\n') {
-        found = layer_mark(text, mention, :own_name, name.start, name.end)
-      } else if found is none {
-        found = layer_mark(text, mention, :ignored, name.start, mention.end)  // It ends the search.
-      }
-    }
-
-    mark = found else continue
-    if mark.start < from { continue }
-
-    marks.push(mark)
-    match mark.role {
-      :heading(_, name) => {
-        own = name
-        searching = none
-      }
-      :term(term) => searching = term
-      :own_name => {}
-      :ignored => searching = none
-    }
-  }
-
-  marks
-}
-
-// In "the standard time limit", "standard time" is the longest phrase, but what it leaves is still
-// the end of a time limit. On a new line, that's only so if a period follows.
-fn ends_ignored_phrase(text: Str, mentions: [Mention], at: Size, list: [Phrase]) -> Bool {
-  before = mentions.get(at - 1) else return false
-  mention = mentions[at]
-  if before.meaning is not :ignore or mention.meaning is not :term(_) { return false }
-
-  start = before.end - words.last_word(text[before.start..before.end]).size
-  joined = Phrase { text: folding.fold(text[start..mention.end]).text, meaning: :ignore }
-  after = text[mention.end..mentions.get(at + 1)?.start else text.size]
-  list.has(joined)
-    and (not text[before.end..mention.start].has('\n') or reading.gives_period(after))
-}
-
-fn mark_of(text: Str, mention: Mention) -> Mark? {
-  Mention { start, end, position, .. } = mention
-  match mention.meaning {
-    :term(term) => Mark { role: :term(term), start, end, position }
-    :ignore => Mark { role: :ignored, start, end, position }
-    :layer => {
-      heading = try headings.around(text, start, end)
-      has_ordinal = heading.start < start
-      own = headings.own_name(text, heading.start, if has_ordinal { end } else { heading.end })
-      layer_mark(text, mention, :heading(heading.is_named, own), heading.start, heading.end)
-    }
-  }
-}
-
-// The mark may start at an ordinal, before the phrase that was found, or on the phrase's last line.
-fn layer_mark(text: Str, mention: Mention, role: Role, start: Size, end: Size) -> Mark {
-  var position = mention.position
-  if start < mention.start {
-    position.column -= text[start..mention.start].char_count()
-  } else {
-    position.advance(text[mention.start..start])
-  }
-
-  Mark { role, start, end, position }
 }
 
 // Returns a reading for each mark.
