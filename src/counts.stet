@@ -1,7 +1,7 @@
 // Reads a count of reinstatements, and adds up those at different rates.
 
 import ./figures
-import ./reading { Reading, year_digits }
+import ./reading { Found, Reading, year_digits }
 import ./words {
   after_any_phrase, after_phrase, after_spaces, after_wrap, first_word, has_word_outside,
   starts_with_digit, take_digits, take_letters,
@@ -20,34 +20,42 @@ const count_qualifiers: List<Text> = [
   "x",
 ]
 
-pub fn read_count(text: Str, is_on_later_line: Bool) -> Reading {
-  line = text.cut('\n').0
-  word = first_word(line)
-  in_words = count_of(word.lower_ascii())
+// Reads the count at `start`, without any that are added to it.
+pub fn read_first(text: Str, start: Size, is_on_later_line: Bool) -> Found? {
+  line = text[start..].cut('\n').0
+  word = first_word(line).lower_ascii()
+  if word == "unlimited" {
+    return Found { reading: :unlimited, start, end: start + word.size }
+  }
+
+  in_words = count_of(word)
   var size = word.size
   if in_words is none {
-    written = figures.read(line) else return :absent
-    if written.currency is not none { return :absent }
+    written = try figures.read(line)
+    if written.currency is not none { return none }
     size = written.size
   }
 
   (number, rest) = (line[..size], line[size..])
-  if starts_with_measure(text[size..]) { return :absent }
-  if after_more_of_count(rest) is some(after) { return :malformed(line[..line.size - after.size]) }
+  if starts_with_measure(text[start + size..]) { return none }
+  if after_more_of_count(rest) is some(after) {
+    written = line[..line.size - after.size]
+    return Found { reading: :malformed(written), start, end: start + written.size }
+  }
 
   is_clause_number =
     in_words is none and (number.has('.') or rest.starts_with(".") or rest.starts_with(")"))
   if is_on_later_line and (is_clause_number or has_word_outside(rest, count_qualifiers)) {
-    return :absent
+    return none
   }
 
-  add_priced_counts(count_of_number(number) else return :malformed(number), text, size)
+  count = count_of_number(number).map(count => Reading.count(count))
+  Found { reading: count else :malformed(number), start, end: start + size }
 }
 
-// As in "1 at 100%, 1 at 50%". The `first` count takes up `size` bytes at the start of the text,
-// and is the total if it has no price.
-fn add_priced_counts(first: Int, text: Str, size: Size) -> Reading {
-  var total = first, rest = after_price(text[size..]) else return :count(first)
+// As in "1 at 100%, 1 at 50%". The `first` count is the total if it has no price.
+pub fn add_priced(text: Str, take first: Found) -> Found {
+  var total = first.reading, rest = after_price(text[first.end..]) else return first
   while after_joiner(rest) is some(next) {
     var after = next
     _ = figures.take_numeral(edit after)
@@ -58,13 +66,17 @@ fn add_priced_counts(first: Int, text: Str, size: Size) -> Reading {
 
     after = after_more_of_count(after) else after
     rest = after_price(after) else break
-    if word == "unlimited" { return :unlimited }
-
-    number = next[..next.size - after.size]
-    total += count_of_number(number) else return :malformed(text[..text.size - after.size])
+    :count(so_far) = total else continue
+    total = if word == "unlimited" {
+      :unlimited
+    } else if count_of_number(next[..next.size - after.size]) is some(count) {
+      :count(so_far + count)
+    } else {
+      :malformed(text[first.start..text.size - after.size])
+    }
   }
 
-  :count(total)
+  Found { reading: total, start: first.start, end: text.size - rest.size }
 }
 
 fn after_price(text: Str) -> Str? {

@@ -20,39 +20,49 @@ pub type Reading =
   | count(Int)
   | unlimited
 
+// A value, and the bytes of the slip that give it. In a notice clause, the reading is `:absent`.
+pub data Found { reading: Reading, start: Size, end: Size }
+
 // The search begins at `start`, and `text` ends at the next phrase. Only punctuation, linking words
 // and years may come before the value, so that a later figure, such as a premium, is never taken
-// for it. `own` names the layer that the term is under.
-pub fn read(term: Term, text: Str, start: Size = 0, own: OwnName? = none) -> Reading {
-  rest = after_links_and_years(term, text, start) else return :absent
-  is_on_later_line = text[start..text.size - rest.size].has('\n')
-  read_whole(term, rest, is_on_later_line, own)
+// for it. `own` names the layer that the term is under. Of several counts, this finds the first.
+pub fn find(term: Term, text: Str, start: Size, own: OwnName?) -> Found? {
+  at = text.size - (try after_links_and_years(term, text, start)).size
+  is_on_later_line = text[start..at].has('\n')
+  if term is :reinstatements { return counts.read_first(text, at, is_on_later_line) }
+  read_whole(term, text, at, is_on_later_line, own)
 }
 
-// Reads the value that the text starts with.
+// Reads the amount that the text starts with.
 fn read_one(term: Term, text: Str, is_on_later_line: Bool) -> Reading {
   word = first_word(text).lower_ascii()
   if word == "unlimited" and term is not :attachment { return :unlimited }
-  if term is :reinstatements { return counts.read_count(text, is_on_later_line) }
   if word == "nil" { return :money(Figure { whole: "0" }, none, first_word(text)) }
   read_money(text, is_on_later_line)
 }
 
 // Passes over any shares, as in "USD 5m part of USD 10m", and reads the whole that they lead to.
-fn read_whole(term: Term, text: Str, is_on_later_line: Bool, own: OwnName?) -> Reading {
-  var found = read_one(term, text, is_on_later_line), rest = text
-  var currency: Currency? = none, named_at = text  // The latest amount to name one gives it.
+fn read_whole(term: Term, text: Str, start: Size, is_on_later_line: Bool, own: OwnName?) -> Found? {
+  var rest = text[start..]
+  var found = read_one(term, rest, is_on_later_line)
+  var currency: Currency? = none, named_at = start  // The latest amount to name one gives it.
   loop {
-    if is_notice_threshold(term, rest, found) { return :absent }
+    at = text.size - rest.size
+    if is_notice_threshold(term, rest, found) { return Found { reading: :absent, start, end: at } }
 
-    :money(figure, named, written) = found else return found
-    if named is not none {
-      currency = named
-      named_at = rest
+    :money(figure, named, written) = found else {
+      if found is :absent { return none }
+      size = if found is :malformed(quoted) { quoted.size } else { first_word(rest).size }
+      return Found { reading: found, start, end: at + size }
     }
 
-    after = rest[written.size..]
-    if after_share_link(currencies.after_repeated_name(after), own) is some(link) {
+    if named is not none {
+      currency = named
+      named_at = at
+    }
+
+    end = at + written.size
+    if after_share_link(currencies.after_repeated_name(text[end..]), own) is some(link) {
       rest = after_wrap(after_names_and_years(link, own))
       has_wrapped = link[..link.size - rest.size].has('\n')
       whole = if rest.starts_with("\n") {
@@ -67,11 +77,14 @@ fn read_whole(term: Term, text: Str, is_on_later_line: Bool, own: OwnName?) -> R
       }
 
       // As in "Part of the premium is deferred".
-      is_prose = begins_something_new(after[..after.size - link.size])
-      if not is_prose { return :malformed(text[..text.size - link.size]) }
+      link_end = text.size - link.size
+      is_prose = begins_something_new(text[end..link_end])
+      if not is_prose {
+        return Found { reading: :malformed(text[start..link_end]), start, end: link_end }
+      }
     }
 
-    return :money(figure, currency, named_at[..named_at.size - after.size])
+    return Found { reading: :money(figure, currency, text[named_at..end]), start, end }
   }
 }
 

@@ -1,3 +1,7 @@
+fn read(term: Term, text: Str, start: Size = 0) -> Reading {
+  find(term, text, start, none)?.reading else :absent
+}
+
 test "punctuation and linking words may come before an amount" {
   lead = each(
     " ",
@@ -66,6 +70,12 @@ test "a count's premium isn't more of the count" {
     :reinstatements,
     each(": 2@100%", ": 2×100%", ": 2 - 100%", ": 2 - 1st free", ": 2 - USD 500k each"),
   ) == :count(2)
+}
+
+test "a value's bytes take in its shares, and nothing around it" {
+  value = each("USD 5m", "nil", "unlimited", "5 to 10m", "2m (p/o EUR 5m", "2m part of 5.000.000")
+  found = try find(:limit, ": {value} each loss", 0, none)
+  expect (found.start, found.end) == (2, 2 + value.size)
 }
 
 test "no text makes it panic" (term: Term, text: Text) { _ = read(term, text) }

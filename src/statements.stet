@@ -3,12 +3,13 @@
 import unicode
 import ./currencies { Given }
 import ./denomination
-import ./headings { OwnName }
+import ./headings
+import ./marking { Mark }
 import ./money { Amount, Currency }
+import ./pairing { Pair }
 import ./phrases { Phrase, Term }
 import ./reading { Reading }
-import ./search { Mention, Position }
-import ./marking { Mark }
+import ./search { Position }
 
 // A phrase as the slip spells it, and where it starts.
 pub data Citation { phrase: Text, position: Position }
@@ -30,50 +31,64 @@ pub data Slip { currency: Currency?, items: List<Item> }
 
 pub fn read_slip(text: Str, list: [Phrase]) -> Slip {
   marks = marking.find_marks(text, list)
-  readings = read_values(text, marks)
-  currency = main_currency(readings)
+  places = places_of(text, marks)
+  given = denomination.by_section(text, headings_among(text, marks))
+  var pairs = pairing.pair_up(text, marks)
+  for edit pair in pairs {
+    give_currency(edit pair.reading, given[places[pair.mark].section])
+  }
 
-  var items = List<Item>(), paragraph = 0
+  source = Source { text, marks, places }
+  currency = main_currency(pairs)
+  Slip { currency, items: source.items(pairs, currency) }
+}
+
+// Where a mark stands. Each heading begins a `section`.
+type Place { section: Size = 0, paragraph: Int = 0 }
+
+fn places_of(text: Str, marks: [Mark]) -> List<Place> {
+  var places = List<Place>(), place = Place {}
   for i, mark in marks {
-    if i > 0 and has_blank_line(text[marks[i - 1].start..mark.start]) { paragraph += 1 }
+    if i > 0 and has_blank_line(text[marks[i - 1].start..mark.start]) { place.paragraph += 1 }
+    if mark.role is :heading(_, _) { place.section += 1 }
+    places.push(place)
+  }
 
-    citation = Citation {
-      phrase: unicode.words(text[mark.start..mark.end]).join(" "),
-      position: mark.position,
-    }
+  places
+}
 
-    match mark.role {
-      :heading(is_named, _) => items.push(:heading(citation, is_named))
-      :term(term) => {
-        content = content_of(readings[i], currency)
-        items.push(:statement(Statement { term, content, citation, paragraph }))
-      }
-      :own_name | :ignored => {}
+// A slip's text and its marks, with a place for each.
+type Source { text: Str, marks: [Mark], places: [Place] }
+
+fn Source.items(self, pairs: [Pair], currency: Currency?) -> List<Item> {
+  var items = List<Item>(), next = 0
+  for i, mark in @marks {
+    if mark.role is :heading(is_named, _) { items.push(:heading(@cite(mark), is_named)) }
+    while pairs.get(next) is some(pair) and pair.mark == i {
+      items.push(:statement(@statement(pair, currency)))
+      next += 1
     }
   }
 
-  Slip { currency, items }
+  items
+}
+
+fn Source.statement(self, pair: Pair, currency: Currency?) -> Statement {
+  Statement {
+    term: pair.term,
+    content: content_of(pair.reading, currency),
+    citation: @cite(@marks[pair.mark]),
+    paragraph: @places[pair.mark].paragraph,
+  }
+}
+
+fn Source.cite(self, mark: Mark) -> Citation {
+  Citation { phrase: unicode.words(@text[mark.start..mark.end]).join(" "), position: mark.position }
 }
 
 fn has_blank_line(text: Str) -> Bool {
   lines = text.split('\n').list()
   lines.size > 2 and lines[1..lines.size - 1].any(line => unicode.trim(line).is_empty())
-}
-
-// Returns a reading for each mark.
-fn read_values(text: Str, marks: [Mark]) -> List<Reading> {
-  given = denomination.by_section(text, headings_among(text, marks))
-  var readings = List<Reading>(), section = 0, own: OwnName? = none
-  for i, mark in marks {
-    if mark.role is :heading(_, name) {
-      section += 1
-      own = name
-    }
-
-    readings.push(with_currency(reading_after(text, marks[i..], own), given[section]))
-  }
-
-  readings
 }
 
 fn headings_among(text: Str, marks: [Mark]) -> List<denomination.Heading> {
@@ -93,14 +108,14 @@ fn headings_among(text: Str, marks: [Mark]) -> List<denomination.Heading> {
 
 // The layer's currency goes to money that names none, or doesn't say which dollar it's in. If the
 // layer is given several, money is refused where it matters which.
-fn with_currency(take found: Reading, given: [Given]) -> Reading {
-  first = given.first() else return found
-  :money(figure, named, written) = found else return found
-  if named is some(own) and (own.code != "USD" or currencies.says_us(written)) { return found }
+fn give_currency(edit found: Reading, given: [Given]) {
+  first = given.first() else return
+  :money(figure, named, written) = found else return
+  if named is some(own) and (own.code != "USD" or currencies.says_us(written)) { return }
 
   currency = currency_under(first, named)
   is_clear = currency is not none and given.all(each => currency_under(each, named) == currency)
-  if is_clear { :money(figure, currency, written) } else { :malformed(written) }
+  found = if is_clear { :money(figure, currency, written) } else { :malformed(written) }
 }
 
 // `dollars` is USD for an amount that only says it's in dollars. Returns none if it's unclear.
@@ -109,20 +124,11 @@ fn currency_under(given: Given, dollars: Currency?) -> Currency? {
   if currencies.is_written_with_dollar_sign(currency) { currency } else { dollars else currency }
 }
 
-// Reads the value for the first of `marks`.
-fn reading_after(text: Str, marks: [Mark], own: OwnName?) -> Reading {
-  :term(term) = marks[0].role else return :absent
-
-  var next = 1
-  while marks.get(next)?.role == :own_name { next += 1 }
-  reading.read(term, text[..marks.get(next)?.start else text.size], marks[next - 1].end, own)
-}
-
 // The currency that's named most often, and in a tie, first.
-fn main_currency(readings: [Reading]) -> Currency? {
+fn main_currency(pairs: [Pair]) -> Currency? {
   var counts = Map<Text, Int>()
-  for each in readings {
-    if each is :money(_, some(currency), _) { counts.increment(currency.code) }
+  for pair in pairs {
+    if pair.reading is :money(_, some(currency), _) { counts.increment(currency.code) }
   }
 
   entries = counts.entry_list()
