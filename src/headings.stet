@@ -131,6 +131,7 @@ fn label_in_term(text: Str) -> Str {
   label = after_wrap(text)
   rest = after_label(label, in_any_case: true) else return ""
   if figures.goes_on(rest) or starts_with_currency(label) { return "" }
+  if words.after_any_phrase(label, words.share_links) is not none { return "" }  // "p/o" isn't one.
 
   // On the next line, a number is a label only if the amount follows it there.
   has_wrapped = after_spaces(text).starts_with("\n")

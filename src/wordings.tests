@@ -96,7 +96,11 @@ test "a layer's own name or a year on either side of \"part of\" changes no valu
   name = each("Layer 1", "First Layer", "Working Layer 2")
   for form in [" for @", " (@)", " for the @ in 2027", " (2027)", " for the 2027 year"] {
     naming = form.replace("@", name)
-    for wording in ["EUR 2m{naming} part of 10m", "EUR 2m p/o{naming} 10m"] {
+    for wording in [
+      "EUR 2m{naming} part of 10m",
+      "EUR 2m{naming} p/o 10m",
+      "EUR 2m p/o{naming} 10m",
+    ] {
       expect values("{name}\nLimit: {wording}") == values("{name}\nLimit: EUR 10m")
     }
   }
