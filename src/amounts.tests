@@ -1,5 +1,5 @@
-// Rules 4 and 5, on drawn amounts of which most have to be refused. Each is read from a whole slip,
-// and the right answer is worked out here by arithmetic.
+// Rules 4, 5 and 13, on drawn amounts of which most have to be refused. Each is read from a whole
+// slip, and the right answer is worked out here by arithmetic.
 import ./phrases { Phrase }
 import ./statements { Content }
 
@@ -10,6 +10,23 @@ fn read_in(code: Str, wording: Str) -> Content {
   slip = statements.read_slip("Layer 1 xs {code} 1 aggregate {code} 2\nLimit: {wording}", list)
   some(:statement(last)) = slip.items.last() else panic("the slip ends with a term")
   last.content
+}
+
+const phrases_after: List<Text> = [" xs", " each loss, in excess of"]
+
+// What an amount gives after its phrase. Before one, it has to give the same, and nothing else.
+fn read_both_ways(code: Str, amount: Str) -> Content {
+  after = read_in(code, amount)
+  for phrase in phrases_after {
+    text = "Layer 1 xs {code} 1 aggregate {code} 2;\n{amount}{phrase}"
+    given = statements.read_slip(text, list).items[3..].filter_map(item => {
+      if item is :statement(found) and found.content is not :nothing { found.content } else { none }
+    })
+
+    expect (amount, given) == (amount, [after])
+  }
+
+  after
 }
 
 fn pick(choices: [Text], number: u8) -> Str { choices[number % choices.size] }
@@ -94,9 +111,10 @@ fn spelled(form: Str, number: Str, unit: Unit) -> Text {
 }
 
 test "an amount is held exactly, or else refused" (number: Number, unit: Unit) {
-  for form in currency_forms + ["#"] {
+  expect read_in(unit.code, number.text()) == number.content(unit, number.text())
+  for form in currency_forms {
     written = spelled(form, number.text(), unit)
-    expect read_in(unit.code, written) == number.content(unit, written)
+    expect read_both_ways(unit.code, written) == number.content(unit, written)
   }
 }
 
@@ -104,7 +122,7 @@ test "an amount in another currency is refused" (number: Number, own: Unit) {
   for other in Unit.all.filter(unit => unit != own) {
     for form in currency_forms {
       written = spelled(form, number.text(), other)
-      expect read_in(own.code, written) == :refused(written, :other_currency)
+      expect read_both_ways(own.code, written) == :refused(written, :other_currency)
     }
   }
 }
@@ -115,9 +133,11 @@ test "an amount with two currencies is refused in either" (number: Number, one: 
     both = written + spelled(form, "", other)
     agree = one == other or (one is :canadian and spelled(form, "", other) == " $")
     if agree {
-      expect read_in(one.code, both) == number.content(one, written)
+      expect read_both_ways(one.code, both) == number.content(one, written)
     } else {
-      for own in [one, other] { expect read_in(own.code, both) == :refused(both, :malformed) }
+      for own in [one, other] {
+        expect read_both_ways(own.code, both) == :refused(both, :malformed)
+      }
     }
   }
 }
@@ -151,7 +171,7 @@ test "a currency's own name may follow its code" {
     ("EGP", "pounds"),
     ("JPY", "Japanese yen"),
   ])
-  expect read_in(code, "{code} 5m {name}") == read_in(code, "5m")
+  expect read_both_ways(code, "{code} 5m {name}") == read_both_ways(code, "5m")
 }
 
 // These were once read as five million US dollars.
@@ -210,7 +230,7 @@ test "digits that aren't grouped by commas are refused" (number: Millions, unit:
       (".", ","),
     ] {
       written = spelled(pick(currency_forms, form), number.text(one, other), unit)
-      expect read_in(unit.code, written) is :refused(_, :malformed)
+      expect read_both_ways(unit.code, written) is :refused(_, :malformed)
     }
   }
 }
@@ -220,7 +240,7 @@ test "a comma is refused unless it marks thousands" (whole: Whole, unit: Unit, f
   for at in 1..digits.size {
     number = "{digits[..at]},{digits[at..]}"
     written = spelled(pick(currency_forms, form), number, unit)
-    is_refused = read_in(unit.code, written) == :refused(written, :malformed)
+    is_refused = read_both_ways(unit.code, written) == :refused(written, :malformed)
     expect is_refused == (number != whole.with_commas())
   }
 }
@@ -228,7 +248,7 @@ test "a comma is refused unless it marks thousands" (whole: Whole, unit: Unit, f
 test "a negative amount is refused" (number: Number, unit: Unit) {
   for form in ["-#", "-@ #", "@ -#", "~-#", "−~#", "−# @"] {
     written = spelled(form, number.text(), unit)
-    expect read_in(unit.code, written) == :refused(written, :malformed)
+    expect read_both_ways(unit.code, written) == :refused(written, :malformed)
   }
 }
 
@@ -238,7 +258,7 @@ test "a range is refused" (low: Number, high: Number, unit: Unit) {
   for dash in ["-", "–", "/"] {
     for top in ["#", "~#", "@ #"] {
       written = "{unit.code} {low.text()}{dash}{spelled(top, high.text(), unit)}"
-      expect read_in(unit.code, written) is :refused(_, :malformed)
+      expect read_both_ways(unit.code, written) is :refused(_, :malformed)
     }
   }
 }
@@ -247,7 +267,7 @@ test "a range is refused however it's spaced" (low: Number, high: Scaled, unit: 
   for dash in [" to ", " TO\n", " - ", " -", "- ", " – ", "—", " — ", "‐", "−"] {
     for top in ["#", "~#", "@ #", "# @"] {
       written = "{unit.code} {low.text()}{dash}{spelled(top, high.text(), unit)}"
-      expect read_in(unit.code, written) is :refused(_, :malformed)
+      expect read_both_ways(unit.code, written) is :refused(_, :malformed)
     }
   }
 }
@@ -260,7 +280,7 @@ test "one of several amounts is never taken for the only one" (
   for between in [" ", "     ", "\t", " | ", "|", " / ", " + ", " or ", " plus "] {
     for (one, other) in [("@ #", "@ #"), ("~#", "~#"), ("# @", "# @"), ("@ #", "#")] {
       row = spelled(one, first.text(), unit) + between + spelled(other, second.text(), unit)
-      expect read_in(unit.code, row) is :refused(_, :malformed)
+      expect read_both_ways(unit.code, row) is :refused(_, :malformed)
     }
   }
 }
@@ -290,7 +310,7 @@ test "the first part of a number is never taken for all of it" (whole: Whole, un
   )
   for form in ["@ #", "~#"] {
     written = spelled(form, "{whole}{rest}", unit)
-    expect read_in(unit.code, written) == :refused(written, :malformed)
+    expect read_both_ways(unit.code, written) == :refused(written, :malformed)
   }
 }
 
@@ -319,7 +339,7 @@ expect read_in("CAD", "CAD 5 C$") == :value(:money(500))
 test "more zeros, or a scale in an aside, are never overlooked" (whole: Whole, form: u8) {
   rest = each(" 00", " 0000", " ,500", " (000s)", " ('000)", " (in thousands)", " in millions")
   written = spelled(pick(["@ #", "~#", "# @"], form), whole.with_commas(), :dollar)
-  expect read_in("USD", written + rest) is :refused(_, :malformed)
+  expect read_both_ways("USD", written + rest) is :refused(_, :malformed)
 }
 
 // These were once read as a few dollars, or a few thousand.

@@ -69,11 +69,15 @@ pub fn take_trailing_currency(edit rest: Str) -> Currency? {
 }
 
 // As in "Layer 2 (EUR)" or "Layer 2 in euros", but not "Layer 2 Sterling Mutual".
-pub fn named_after_heading(text: Str) -> Currency? {
-  var rest = text
-  currency = try take_currency_in_aside(edit rest)
-  is_prose = not Aside.after_amount(text).is_bracketed and has_word_outside(rest, money_links)
-  if is_prose { none } else { currency }
+pub fn take_heading_currency(edit rest: Str) -> Currency? {
+  var ahead: Str = rest
+  currency = try take_currency_in_aside(edit ahead)
+  if not Aside.after_amount(rest).is_bracketed and has_word_outside(ahead, money_links) {
+    return none
+  }
+
+  rest = ahead
+  currency
 }
 
 // It's `unclear` if it could be one of several, as "francs" could, or has no code here.
@@ -290,6 +294,12 @@ pub fn after_repeated_name(text: Str) -> Str {
   }
 
   aside.close(rest) else text
+}
+
+// Passes over any currency's name, code or sign, even one that no amount is read in.
+pub fn after_name(text: Str) -> Str? {
+  var rest = text
+  if take_possible_codes(edit rest) is none { none } else { rest }
 }
 
 // The codes that a name, a code or a sign can stand for. An unknown sign has none.

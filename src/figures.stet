@@ -105,6 +105,17 @@ pub fn goes_on(after_digits: Str) -> Bool {
     or not take_tail(edit rest).is_empty()
 }
 
+// Whether a figure that's malformed has a currency, a scale or a comma anywhere in it.
+pub fn has_mark(written: Str) -> Bool {
+  written.trim_suffix(",").has(',')
+    or written.chars.any(char => unicode.category(char) is :currency_symbol)
+    or unicode.split_where(written, char => not unicode.is_letter(char)).any(word => {
+      power_of(word.lower_ascii()) is not none
+        or currencies.starts_with_mention(word)
+        or currencies.after_name(word) is not none
+    })
+}
+
 fn take_minus(edit rest: Str) -> Bool {
   rest = rest.strip_prefix("-") else rest.strip_prefix("−") else return false
   true
@@ -174,7 +185,7 @@ table power_of(word: Str) -> u8? {
   else                              => none
 }
 
-fn take_scale(edit rest: Str) -> u8? {
+pub fn take_scale(edit rest: Str) -> u8? {
   if is_doubtful_scale(rest) { return none }
 
   // A single letter on the next line is the label of a list's item.
@@ -318,15 +329,20 @@ fn after_smaller_part(text: Str, figure: Figure) -> Str? {
   if (try take_scale(edit rest)) < figure.power { rest } else { none }
 }
 
-// As in "5 to 10m" or "USD 5m - USD 10m". A dash at either end of a line isn't a range's.
+// As in "5 to 10m" or "USD 5m - USD 10m".
 fn after_top_of_range(text: Str, bottom: Written) -> Str? {
-  rest = after_phrase(text, "to").map(after => after_wrap(after))
-    else after_spaces(try after_dash(after_spaces(text)))
+  rest = try after_range_link(text)
   top = try read_start(rest)
 
   // Neither "5m - 2 reinstatements" nor the count in "2 - USD 1m each" starts a range.
   is_price = bottom.is_plain and not starts_with_digit(rest)
   if top.is_surely_money() and not is_price { rest[top.size..] } else { none }
+}
+
+// A dash at either end of a line isn't a range's.
+pub fn after_range_link(text: Str) -> Str? {
+  after_phrase(text, "to").map(after => after_wrap(after))
+    else after_spaces(try after_dash(after_spaces(text)))
 }
 
 fn after_dash(text: Str) -> Str? {

@@ -132,7 +132,7 @@ fn by_repeated_terms(all: [Statement]) -> List<Layer> {
               + paragraph[..i].count_of(each)
       }
 
-      if (i == 0 and repeats_a_term) or given.any(term => gives(statement, term)) {
+      if (i == 0 and repeats_a_term) or repeats_with_ties(paragraph[i..], given) {
         close_layer(edit layers, replace(edit open, []))
         given.clear()
       }
@@ -144,6 +144,17 @@ fn by_repeated_terms(all: [Statement]) -> List<Layer> {
 
   close_layer(edit layers, open)
   layers
+}
+
+// Whether the first statement, or one that's tied to it, gives one of the terms again. "5m xs 10m"
+// is never divided between two layers.
+fn repeats_with_ties(ahead: [Statement], given: [Term]) -> Bool {
+  for i, statement in ahead {
+    if i > 0 and not statement.is_tied { break }
+    if given.any(term => gives(statement, term)) { return true }
+  }
+
+  false
 }
 
 fn close_layer(edit layers: List<Layer>, take statements: List<Statement>) {

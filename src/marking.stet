@@ -12,7 +12,7 @@ import ./words
 // next, unless that's the layer's own name between a term's phrase and its value.
 pub data Mark { role: Role, start: Size, end: Size, position: Position }
 
-pub type Role = heading(is_named: Bool, own: OwnName) | term(Term) | own_name | ignored
+pub type Role = heading(is_named: Bool, own: OwnName) | term(Term) | own_name | other_name | ignored
 
 // The marks don't overlap. If a heading would share a word with a phrase, the earlier one keeps it.
 pub fn find_marks(text: Str, list: [Phrase]) -> List<Mark> {
@@ -35,7 +35,7 @@ pub fn find_marks(text: Str, list: [Phrase]) -> List<Mark> {
       } else if name.is_own and not text[from..name.end].has('\n') {
         found = layer_mark(text, mention, :own_name, name.start, name.end)
       } else if found is none {
-        found = layer_mark(text, mention, :ignored, name.start, mention.end)  // It ends the search.
+        found = layer_mark(text, mention, :other_name, name.start, mention.end)
       }
     }
 
@@ -50,7 +50,7 @@ pub fn find_marks(text: Str, list: [Phrase]) -> List<Mark> {
       }
       :term(term) => searching = term
       :own_name => {}
-      :ignored => searching = none
+      :other_name | :ignored => searching = none
     }
   }
 

@@ -42,7 +42,13 @@ fn read_one(term: Term, text: Str, is_on_later_line: Bool) -> Reading {
 }
 
 // Passes over any shares, as in "USD 5m part of USD 10m", and reads the whole that they lead to.
-fn read_whole(term: Term, text: Str, start: Size, is_on_later_line: Bool, own: OwnName?) -> Found? {
+pub fn read_whole(
+  term: Term,
+  text: Str,
+  start: Size,
+  is_on_later_line: Bool,
+  own: OwnName?,
+) -> Found? {
   var rest = text[start..]
   var found = read_one(term, rest, is_on_later_line)
   var currency: Currency? = none, named_at = start  // The latest amount to name one gives it.
@@ -108,7 +114,7 @@ fn starts_notice(after_amount: Str) -> Bool {
 }
 
 // Returns what follows "part of", if that's next after an amount.
-fn after_share_link(text: Str, own: OwnName?) -> Str? {
+pub fn after_share_link(text: Str, own: OwnName?) -> Str? {
   from text
 
   var rest = text
@@ -127,7 +133,7 @@ fn after_share_link(text: Str, own: OwnName?) -> Str? {
   }
 }
 
-fn after_names_and_years(text: Str, own: OwnName?) -> Str {
+pub fn after_names_and_years(text: Str, own: OwnName?) -> Str {
   from text
 
   var rest = text
@@ -138,7 +144,7 @@ fn after_names_and_years(text: Str, own: OwnName?) -> Str {
 }
 
 // Passes over the layer's own name or a year at `at`, and any bracket or colon that closes it.
-fn after_name_or_year(text: Str, at: Size, own: OwnName?) -> Str? {
+pub fn after_name_or_year(text: Str, at: Size, own: OwnName?) -> Str? {
   from text
 
   after_name = if own is some(name) { headings.after_own_name(text[at..], name) } else { none }
@@ -230,9 +236,14 @@ fn after_links(text: Str, links: [Text]) -> Str {
   }
 }
 
+// Whether the text is on one line, and has only what may divide a phrase from its value.
+pub fn is_only_punctuation(text: Str) -> Bool {
+  not text.has('\n') and after_links(text, []).is_empty()
+}
+
 // A full stop or a comma isn't skipped, since what follows belongs to another clause. Nor is a
 // minus.
-fn after_punctuation(text: Str) -> Str? {
+pub fn after_punctuation(text: Str) -> Str? {
   if text.starts_with("..") { return text[text.skip(0, ".")..] }
   if text.starts_with("--") or text.starts_with(":-") { return text[text.skip(1, "-")..] }
 
@@ -294,16 +305,17 @@ fn after_later_value(text: Str) -> Str? {
 
 // The next amount of a table's row, a sum or a choice. One in another currency is a conversion.
 fn after_second_amount(text: Str, first: Written) -> Str? {
-  var rest = after_spaces(text)
-  word = first_word(rest)
-  if word.lower_ascii() is "or" | "plus" {
-    rest = after_wrap(rest[word.size..])
-  } else if rest.get(0) is some('|' | '/' | '+') {
-    rest = after_spaces(rest[1..])
-  }
-
+  rest = after_row_link(text)
   if rest.starts_with("\n") { return none }
   second = try figures.read(rest)
   is_conversion = first.currency is some(one) and second.currency is some(other) and one != other
   if second.is_surely_money() and not is_conversion { rest[second.size..] } else { none }
+}
+
+// Passes over what may stand between the amounts of a row, a sum or a choice.
+pub fn after_row_link(text: Str) -> Str {
+  rest = after_spaces(text)
+  word = first_word(rest)
+  if word.lower_ascii() is "or" | "plus" { return after_wrap(rest[word.size..]) }
+  if rest.get(0) is some('|' | '/' | '+') { after_spaces(rest[1..]) } else { rest }
 }

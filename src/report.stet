@@ -99,7 +99,11 @@ fn cite_missing(layer: Layer, term: Term) -> Text {
 fn Report.cite(self, statement: Statement) -> Text {
   match statement.content {
     :value(value) => "{place(statement.citation)} gives {statement.term.name} {@show(value)}"
-    :refused(written, why) => "{place(statement.citation)} is followed by \"{unicode.words(written).join(" ")}\", which {reason(why)}"
+    :refused(written, why) => {
+      stands = if statement.is_value_first { "follows" } else { "is followed by" }
+      quoted = unicode.words(written).join(" ")
+      "{place(statement.citation)} {stands} \"{quoted}\", which {reason(why)}"
+    }
     :nothing => panic("only a missing term cites a phrase that has no amount")
   }
 }

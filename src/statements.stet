@@ -19,11 +19,18 @@ pub type Value = money(Amount) | count(Int) | unlimited
 
 pub type Refusal = malformed | too_precise | too_large | other_currency
 
-// What follows a term's phrase. `written` is the slip's own text.
+// What a term's phrase gives. `written` is the slip's own text.
 pub type Content = nothing | refused(written: Text, why: Refusal) | value(Value)
 
 // Two statements have the same `paragraph` if there's no blank line between them.
-pub data Statement { term: Term, content: Content, citation: Citation, paragraph: Int }
+pub data Statement {
+  term: Term,
+  content: Content,
+  citation: Citation,
+  paragraph: Int,
+  is_value_first: Bool = false,
+  is_tied: Bool = false,  // It has the phrase or the amount of the statement before it.
+}
 
 pub type Item = heading(citation: Citation, is_named: Bool) | statement(Statement)
 
@@ -79,6 +86,8 @@ fn Source.statement(self, pair: Pair, currency: Currency?) -> Statement {
     content: content_of(pair.reading, currency),
     citation: @cite(@marks[pair.mark]),
     paragraph: @places[pair.mark].paragraph,
+    is_value_first: pair.is_value_first,
+    is_tied: pair.is_tied,
   }
 }
 
@@ -95,11 +104,11 @@ fn headings_among(text: Str, marks: [Mark]) -> List<denomination.Heading> {
   var found = List<denomination.Heading>()
   for i, mark in marks {
     :heading(is_named, _) = mark.role else continue
-    after = text[mark.end..marks.get(i + 1)?.start else text.size]
+    var after = text[mark.end..marks.get(i + 1)?.start else text.size]
     found.push(denomination.Heading {
       name: if is_named { headings.normalize(text[mark.start..mark.end]) } else { none },
       start: mark.start,
-      currency: currencies.named_after_heading(after),
+      currency: currencies.take_heading_currency(edit after),
     })
   }
 

@@ -186,8 +186,12 @@ test "a name after the value changes nothing" {
 }
 
 test "another layer's name that's a heading stays one" {
-  expect terms_by_heading("Layer 1\nLimit for Layer 2: 5k xs 1\nAggregate for Layer 2: 2")
-    == [("Layer 1", :nothing), ("Layer 2", :value(:money(100))), ("Layer 2", :value(:money(200)))]
+  expect terms_by_heading("Layer 1\nLimit for Layer 2: 5k xs 1\nAggregate for Layer 2: 2") == [
+    ("Layer 1", :nothing),
+    ("Layer 2", :value(:money(500_000))),
+    ("Layer 2", :value(:money(100))),
+    ("Layer 2", :value(:money(200))),
+  ]
   expect slip_of("Layer: limit: Layer: 5k").items is [_, _, :heading(_, false)]
 }
 

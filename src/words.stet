@@ -27,6 +27,14 @@ pub fn before_whitespace(text: Str) -> Str {
   unicode.split_suffix_where(text, char => char.is_space()).0
 }
 
+// Drops whitespace from the end, but stays on the line.
+pub fn before_spaces(text: Str) -> Str {
+  unicode.split_suffix_where(text, char => char.is_space() and char != '\n').0
+}
+
+// Whether what comes next starts a line.
+pub fn ends_line(text: Str) -> Bool { before_spaces(text).bytes.last() is none | some('\n') }
+
 pub fn starts_with_digit(text: Str) -> Bool { text.get(0) is some(byte) and byte.is_digit() }
 
 // Skips whitespace, but stays on the line.

@@ -1,0 +1,147 @@
+import ./layers
+import ./phrases { Phrase }
+import ./statements
+
+const list: List<Phrase> = phrases.parse(phrases.built_in_list)
+
+fn pick(choices: [Text], number: u8) -> Str { choices[number % choices.size] }
+
+// Each term that has a value, with money in whole thousands, or else why it was refused.
+fn terms(text: Str) -> Text {
+  statements.read_slip(text, list).items
+    .filter_map(item => {
+      :statement(found) = item else return none
+      shown: Text = match found.content {
+        :nothing => return none
+        :refused(_, why) => why.name
+        :value(:money(amount)) => "{amount / 100_000}k"
+        :value(:count(count)) => "{count}"
+        :value(:unlimited) => "unlimited"
+      }
+
+      "{found.term.name} {shown}"
+    })
+    .join(", ")
+}
+
+const five_xs_seven = "limit 5k, attachment 7k"
+
+test "an amount before \"xs\" is the limit" {
+  phrase = each("xs", "XS", "excess of", "In Excess\nOf", "excess")
+  for amount in ["USD 5000", "5k", "5,000", "5000 USD", "$5 thousand"] {
+    for join in [" ", ", ", " each and every loss, ", " for 100% any one risk "] {
+      expect terms("To pay {amount}{join}{phrase} 7k") == five_xs_seven
+    }
+  }
+}
+
+test "a number with nothing to mark it as an amount isn't a limit" {
+  number = each("5000", "5", "5.000.000", "5 000", "2nd", "2k part of 5000", "Layer 2b", "MX$5k")
+  expect terms("As for {number} xs 7k") == "attachment 7k"
+}
+
+expect terms("Unlimited xs 7k") == "limit unlimited, attachment 7k"
+expect terms("5k xs the underlying") == "limit 5k"
+
+test "nothing else may come between a limit and \"xs\"" {
+  between = each(". ", "; ", " and ", " premium ", ": ", " - ", ") ", " (net) ", "\n\n", ",\n \n")
+  expect terms("5k{between}xs 7k") == "attachment 7k"
+}
+
+test "a line may end before \"xs\" only if the amount starts its line or follows a heading" {
+  join = each("\n", " each and\nevery loss ", " each loss,\n  ")
+  for lead in ["", "Terms\n  ", "Layer 1 ", "Layer 1: ", "Layer 1 (USD) - ", "Currency: USD\n"] {
+    expect terms("{lead}5k{join}xs\n7k") == five_xs_seven
+  }
+
+  for lead in ["Premium ", "Layer 1 premium ", "Premium, "] {
+    expect terms("{lead}5k{join}xs\n7k") == "attachment 7k"
+  }
+}
+
+test "a label doesn't look back, and nor does a phrase for another layer" {
+  expect terms("Layer 1\n5k xs" + each(":", " :", " (2027):", " for Layer 1:") + " 7k")
+    == "attachment 7k"
+  expect terms("Layer 1\n5k xs for Layer 2 is 7k") == ""
+}
+
+test "an amount that's an earlier phrase's stays so" {
+  amount = each("5k", "\n5k", "2k part of 5k", "USD 5k or EUR 4k", "USD 5k (EUR 4k)")
+  expect terms("Limit {amount} xs 7k") == five_xs_seven
+  expect terms("Aggregate {amount} xs 7k") == "aggregate 5k, attachment 7k"
+  expect terms("Flood sub-limit {amount} xs 7k") == "attachment 7k"
+}
+
+expect terms(each("Local Standard Time", "Property Excess of Loss") + "\n5k xs 7k") == five_xs_seven
+expect terms("Reinstatements: 2\n500,000 xs 7k") == "reinstatements 2, limit 500k, attachment 7k"
+expect terms(each("5k in excess of", "5k excess", "5k\nxs") + " 7k to be notified") == ""
+
+test "a clause's number isn't part of the amount after it" {
+  for lead in ["1. ", "2.1. ", "(1) ", "Section 1: ", "1 January 2027\n"] {
+    expect terms(lead + each("500k", "USD 500k") + " xs 7k") == "limit 500k, attachment 7k"
+  }
+
+  expect terms(each("Section 1 ", "1\t", "2.1 ") + "USD 5k xs 7k") == five_xs_seven
+  expect terms(each("2 × ", "1 - ") + "USD 5k xs 7k") == "limit malformed, attachment 7k"
+}
+
+test "an amount isn't parted from a currency that can't be read" {
+  amount = each("SFr 5k", "Rs. 5k", "₩5k", "Swiss francs 5k", "Canadian $5k", "DEM 2k p/o 5k")
+  expect terms("Limit {amount}") == ""
+  expect terms("{amount} xs 7k") == "attachment 7k"
+}
+
+// Some are refused, for one reason or another.
+const amounts: List<Text> = [
+  "USD 5k", "5k", "5,000", "$5k", "EUR 5k", "5k CAD", "USD 5.005", "USD 5.000.000", "USD 5 to 10k",
+  "5k - 10k - 20k", "5k  10k  20k", "USD 5k (EUR 4k)", "USD 5k / EUR 4k", "2½ million", "EUR 5 Mrd",
+  "5k Swiss francs", "$99,999 trillion", "5 to 10k EUR", "unlimited",
+]
+
+// # stands for the whole.
+const shares: List<Text> = [
+  "#",
+  "2k part of #",
+  "EUR 2k p/o #",
+  "USD 2k (being part of #)",
+  "250 each loss, [p/o #]",
+  "USD 2k\npart of #",
+  "USD 1k to 2k part of #",
+  "1k p/o 2k for Layer 1 p/o (2027) #",
+]
+
+const forms_after: List<Text> = [" xs"]
+
+test "an amount is read the same before its phrase as after it" {
+  share = each(shares)
+  for heading in ["Layer 1", "Layer 1 (CAD)", "Currency: EUR\nLayer 1"] {
+    for whole in amounts {
+      (start, amount) = ("{heading}\nxs USD 1k;\n", share.replace("#", whole))
+      for form in forms_after {
+        expect (amount, terms(start + amount + form)) == (amount, terms("{start}Limit {amount}"))
+      }
+    }
+  }
+}
+
+test "a layer's own name or a year before the phrase changes nothing" {
+  name = each("Layer 1", "First Layer", "Layer 2b")
+  for naming in [" for @", " (@)", " for the @ in 2027", " (2027)", " (for @)", " @"] {
+    for amount in ["USD 5k", "$5,000"] {
+      for form in forms_after {
+        expect terms("{name}\n{amount}{naming.replace("@", name)}{form}")
+          == terms("{name}\n{amount}{form}")
+      }
+    }
+  }
+}
+
+// How many statements with a value each layer has.
+fn layer_sizes(text: Str) -> List<Int> {
+  layers.assemble(statements.read_slip(text, list).items).layers
+    .map(layer => layer.statements.count(each => each.content is not :nothing))
+}
+
+test "with no headings, the terms of one phrase stay in one layer" {
+  expect layer_sizes(each("Retention 1k", "Limit 1k") + "\n5k xs 7k") == [1, 2]
+}

@@ -1,0 +1,224 @@
+// Finds the value that comes before a phrase. The text is read from left to right, by the reader
+// that's used after a phrase, so that an amount means the same on either side.
+
+import unicode
+import ./currencies
+import ./figures
+import ./headings { OwnName }
+import ./phrases { Term }
+import ./reading { Found }
+import ./words {
+  after_any_phrase, after_spaces, after_wrap, before_spaces, first_word, last_word, money_links,
+  starts_with_digit, take_letters,
+}
+
+// The text before a phrase, which ends where the phrase begins. What's before `start` belongs to
+// something else. `heading_end` is given if the mark before the phrase is a heading.
+pub data Gap { text: Str, start: Size, heading_end: Size?, own: read OwnName? }
+
+// The amount that's joined to the end of the gap, as in "USD 5m each loss, xs".
+pub fn Gap.joined_amount(self) -> Found? {
+  found = try @last_amount(:limit)
+  if @joins(found.start, found.end) { found } else { none }
+}
+
+// Whether only spaces, commas and linking words lead from `from` to the end of the gap. So may line
+// ends, for an amount at `amount_start` that starts its line or follows a heading.
+fn Gap.joins(self, amount_start: Size, from: Size) -> Bool {
+  between = @text[from..]
+  after_join(between, @own).is_empty() and (not between.has('\n') or @begins_line(amount_start))
+}
+
+// Whether `at` starts a line or follows a heading.
+fn Gap.begins_line(self, at: Size) -> Bool {
+  words.ends_line(@text[..at])
+    or (@heading_end is some(end)
+      and end <= at
+      and reading.is_only_punctuation(@text[end..at].trim_prefix(".")))
+}
+
+fn after_join(text: Str, own: OwnName?) -> Str {
+  from text
+
+  var rest = text
+  loop {
+    rest = after_wrap(rest)
+    if rest.is_empty() or rest.starts_with("\n") { return rest }
+
+    if rest.starts_with("(") {
+      after = reading.after_names_and_years(rest, own)
+      if after.size == rest.size { return rest }
+      rest = after
+    } else {
+      rest = rest.strip_prefix(",")
+        else reading.after_name_or_year(text, text.size - rest.size, own)
+        else after_any_phrase(rest, money_links)
+        else return rest
+    }
+  }
+}
+
+// The gap's last amount, unless that has nothing to mark it as one.
+fn Gap.last_amount(self, term: Term) -> Found? {
+  var last: Found? = none, at: Size = @start
+  while @next_value_start(at) is some(next) {
+    rest = @text[next..]
+    if @amount_at(term, next) is some(found) {
+      at = @text.size - after_join(@text[found.end..], @own).size
+      last = found
+    } else if currencies.after_name(rest) is some(after)
+        and @amount_at(term, @text.size - after_spaces(after.trim_prefix(".")).size)
+          is some(found) {
+      // As in "SFr 5m", which would otherwise pass for an amount in the slip's currency.
+      at = found.end
+      last = none
+    } else {
+      at = @text.size - after_token(rest).size
+    }
+  }
+
+  if is_marked(@text, try last) { last } else { none }
+}
+
+fn Gap.amount_at(self, term: Term, at: Size) -> Found? {
+  @with_rest(try reading.read_whole(term, @text, at, false, @own))
+}
+
+// Extends an amount over what was passed over or left unread in reading it, so that none of that is
+// taken for another amount.
+pub fn Gap.with_rest(self, take found: Found) -> Found {
+  if found.reading is :absent | :count(_) { return found }
+
+  written = @text[found.start..found.end]
+  if not written.bytes.any(byte => byte.is_digit()) { return found }  // As "nil" is.
+
+  var rest = @text[found.end..], open = open_brackets(written)
+  loop {
+    var after: Str = rest
+    if found.reading is :malformed(_) { _ = figures.take_scale(edit after) }
+    after = currencies.after_repeated_name(after)
+    if open > 0 and after_spaces(after).get(0) is some(')' | ']') {
+      after = after_spaces(after)[1..]
+    } else if @sequel_start(after, found) is some(next)
+        and reading.read_whole(:limit, @text, @text.size - next.size, false, @own) is some(more) {
+      after = @text[more.end..]
+    }
+
+    if after.size == rest.size { break }
+    open += open_brackets(rest[..rest.size - after.size])
+    rest = after
+  }
+
+  found.end = @text.size - rest.size
+  found
+}
+
+fn open_brackets(text: Str) -> Int {
+  text.bytes.count(byte => byte is '(' | '[') - text.bytes.count(byte => byte is ')' | ']')
+}
+
+// Where another amount starts that goes with `found`: its conversion or its whole, or more of a row
+// or a range that was refused.
+fn Gap.sequel_start(self, rest: Str, found: Found) -> Str? {
+  from rest
+
+  if reading.after_share_link(rest, @own) is some(link) {
+    return after_wrap(reading.after_names_and_years(link, @own))
+  }
+
+  own_currency = if found.reading is :money(_, named, _) { named } else { none }
+  if after_spaces(rest).strip_prefix("(") is some(inside) {
+    other = try (try figures.read(inside)).currency
+    return if own_currency == other { none } else { inside }
+  }
+
+  in_range = if found.reading is :malformed(_) { figures.after_range_link(rest) } else { none }
+  next = in_range else reading.after_row_link(rest)
+  if not next.starts_with("\n") and (try figures.read(next)).is_surely_money() {
+    next
+  } else {
+    none
+  }
+}
+
+// It has a currency, a scale or a thousands comma, or is a word such as "unlimited".
+fn is_marked(text: Str, found: Found) -> Bool {
+  match found.reading {
+    :money(figure, currency, written) => {
+      (_, digits) = unicode.split_suffix_where(written, char => not char.is_space())
+      currency is not none or figure.power > 0 or digits.has(',') or last_word(digits) != ""
+    }
+    :malformed(_) => figures.has_mark(text[found.start..found.end])
+    :unlimited => true
+    :absent | :count(_) => false
+  }
+}
+
+// Passes over punctuation, currency lines, and the numbers of layers and clauses.
+fn Gap.next_value_start(self, from: Size) -> Size? {
+  var rest = @text[from..]
+  loop {
+    rest = unicode.split_prefix_where(rest, char => char.is_space()).1
+    if rest.is_empty() { return none }
+
+    at = @text.size - rest.size
+    rest = reading.after_punctuation(rest)
+      else @after_currency_line(at)
+      else @after_layer_number(at)
+      else after_clause_number(rest)
+      else return at
+  }
+}
+
+// The currency at the end of "Currency: EUR" isn't the start of an amount on the next line.
+fn Gap.after_currency_line(self, at: Size) -> Str? {
+  rest = @text[at..]
+  if not first_word(rest).equals_no_case_ascii("currency") or not @begins_line(at) { return none }
+
+  line = rest.cut('\n').0
+  if currencies.given_by_line(line) is none { none } else { rest[line.size..] }
+}
+
+// As in "as for Layer 2b".
+fn Gap.after_layer_number(self, at: Size) -> Str? {
+  if not starts_with_digit(@text[at..]) { return none }
+
+  before = before_spaces(@text[..at])
+  word = last_word(before)
+  if not word.equals_no_case_ascii("layer") or not before.ends_with(word) { return none }
+  name = try headings.name_around(@text, before.size - word.size, before.size, @own)
+  if name.end > at { @text[name.end..] } else { none }
+}
+
+// As in "1. 5m", "Section 1 USD 5m" or a date that ends a line.
+fn after_clause_number(text: Str) -> Str? {
+  if not starts_with_digit(text) { return none }
+
+  (number, rest) = unicode.split_prefix_where(text, char => char.is_digit() or char == '.')
+  if number.split('.').any(part => part.size > reading.year_digits) { return none }
+
+  next = after_spaces(rest)
+  is_closed = if number.ends_with(".") {
+    next.size < rest.size
+  } else {
+    rest.get(0) is some(')' | ':') and not starts_with_digit(rest[1..])
+  }
+
+  if is_closed or (number.size == reading.year_digits and next.starts_with("\n")) { return rest }
+
+  // In "5 USD 10m USD", each currency follows its amount.
+  if next.size == rest.size or starts_with_digit(next) { return none }
+  amount = try figures.read(next)
+  after = next[amount.size..]
+  is_own = amount.currency is not none and currencies.after_repeated_name(after).size == after.size
+  if is_own and not next.starts_with("-") and not next.starts_with("\n") { rest } else { none }
+}
+
+// Passes over a word with any digits that are stuck to it, a number, or else one character.
+fn after_token(text: Str) -> Str {
+  var rest = text
+  _ = take_letters(edit rest)
+  _ = figures.take_numeral(edit rest)
+  if rest.size == text.size { _ = rest.next_char() }
+  rest
+}
