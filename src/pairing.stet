@@ -31,32 +31,72 @@ type Site {
 
 type Scene { text: Str, marks: [Mark], sites: List<Site> }
 
+// A value and the term that it's for, or none if that's ignored. An amount before "and in the
+// aggregate" may be `spare`, so that a later "xs" can have it too.
+type Held { term: Term?, found: Found, spare: Spare? = none }
+type Spare { phrase_end: Size, may_wrap: Bool }
+
 // Returns the pairs in the order of the slip.
 pub fn pair_up(text: Str, marks: [Mark]) -> List<Pair> {
   scene = Scene { text, marks, sites: sites_among(text, marks) }
-  var pairs = List<Pair>()
-  var held: Found? = none  // The value after the latest phrase, if that phrase keeps it.
-  for site in scene.sites {
-    after = scene.value_after(site)
-    limit = scene.limit_before(site, after, held)
-    if limit is some(found) {
-      pairs.push(Pair {
-        mark: site.mark,
-        term: :limit,
-        reading: found.reading,
-        is_value_first: true,
-      })
-    }
+  var pairing = Pairing {}
+  for at in 0..scene.sites.size { pairing.add_site(scene, at) }
+  take pairing.pairs
+}
 
-    if site.term is some(term) {
-      reading = after?.reading else :absent
-      pairs.push(Pair { mark: site.mark, term, reading, is_tied: limit is not none })
-    }
+// `held` is the latest phrase's value.
+type Pairing { pairs: List<Pair> = [], held: Held? = none }
 
-    held = after
+fn Pairing.add_site(edit self, scene: Scene, at: Size) {
+  site = scene.sites[at]
+  var after = scene.value_after(site)
+  if scene.is_excess(at, after) { return @add_excess(scene, site, after) }
+
+  if not scene.is_on_line(site, after) and scene.value_before(site, @held) is some(before) {
+    if not before.is_held or @held?.term == :limit { return @add_before(scene, site, before) }
+    if scene.is_wanted_next(at, after) { after = none }
   }
 
-  pairs
+  @add_after(site, after)
+}
+
+fn Pairing.add_after(edit self, site: Site, take after: Found?, is_tied: Bool = false) {
+  if site.term is some(term) {
+    @pairs.push(Pair { mark: site.mark, term, reading: after?.reading else :absent, is_tied })
+  }
+
+  @held = if take after is some(found) { Held { term: site.term, found } } else { none }
+}
+
+// As in "USD 5m xs USD 10m". `after` is the attachment.
+fn Pairing.add_excess(edit self, scene: Scene, site: Site, take after: Found?) {
+  (limit, is_tied) = scene.limit_before(site, after, @held) else return @add_after(site, after)
+  @pairs.push(Pair {
+    mark: site.mark,
+    term: :limit,
+    reading: limit.reading,
+    is_value_first: true,
+    is_tied,
+  })
+
+  @add_after(site, after, is_tied: true)
+}
+
+fn Pairing.add_before(edit self, scene: Scene, site: Site, take before: Before) {
+  if before.is_held and not before.has_and { @pairs[@pairs.size - 1].reading = :absent }
+  if site.term is some(term) {
+    @pairs.push(Pair {
+      mark: site.mark,
+      term,
+      reading: before.found.reading,
+      is_value_first: true,
+      is_tied: before.is_held,
+    })
+  }
+
+  spare = Spare { phrase_end: scene.marks[site.mark].end, may_wrap: before.begins_line }
+  is_spare = before.has_and and not before.is_held
+  @held = Held { term: site.term, found: before.found, spare: if is_spare { spare } else { none } }
 }
 
 fn sites_among(text: Str, marks: [Mark]) -> List<Site> {
@@ -104,15 +144,73 @@ fn ends_title(text: Str, end: Size) -> Bool {
     and last_word(text[..end]).lower_ascii() is "time" | "loss"
 }
 
-// The limit in "USD 5m xs USD 10m". `after` is the attachment.
-fn Scene.limit_before(self, site: Site, after: Found?, held: Found?) -> Found? {
-  if site.term != :attachment or after?.reading == :absent { return none }
+fn Scene.is_on_line(self, site: Site, after: Found?) -> Bool {
+  after is some(found) and not @text[@marks[site.mark].end..found.start].has('\n')
+}
 
-  found = try @gap(site, held).joined_amount()
+const excess_wordings: List<Text> = ["xs", "excess of", "in excess of"]
+const aggregate_wordings: List<Text> = ["aggregate", "annual aggregate"]
+
+// Whether the phrase has a limit before it and an attachment after it, if it has either.
+fn Scene.is_excess(self, at: Size, after: Found?) -> Bool {
+  site = @sites[at]
+  if site.term != :attachment { return false }
+
   wording = @wording(site)
-  is_excess =
-    wording is "xs" | "excess of" | "in excess of" or (wording == "excess" and after is not none)
-  if is_excess and @may_look_back(site) { found } else { none }
+  excess_wordings.has(wording)
+    or (wording == "excess" and after is not none and not @is_wanted_next(at, after))
+}
+
+// Returns the limit, and whether it's the aggregate too.
+fn Scene.limit_before(self, site: Site, after: Found?, held: Held?) -> (Found, Bool)? {
+  if after?.reading == :absent or not @may_look_back(site) { return none }
+
+  gap = @gap(site, held)
+  if held is some(earlier)
+      and earlier.spare is some(spare)
+      and gap.joins(spare.phrase_end, spare.may_wrap) {
+    return (earlier.found, true)
+  }
+
+  (try gap.joined_amount(), false)
+}
+
+// A value before its phrase. It `is_held` if an earlier phrase has it already.
+type Before { found: Found, begins_line: Bool, has_and: Bool = false, is_held: Bool = false }
+
+fn Scene.value_before(self, site: Site, held: Held?) -> Before? {
+  if site.term != :aggregate or not @may_look_back(site) { return none }
+
+  (gap, has_and) = try @gap(site, held).before_in_the()
+  if not aggregate_wordings.has(@wording(site)) { return none }
+  if gap.joined_amount() is some(found) {
+    return Before { found, begins_line: gap.begins_line(found.start), has_and }
+  }
+
+  // The gap starts at the end of the amount that's held.
+  found = (try held).found
+  begins_line = gap.begins_line(found.start)
+  is_joined = found.start >= site.gap_start and gap.joins(gap.start, begins_line)
+  if not is_joined or not preceding.is_marked(@text, found) { return none }
+  Before { found, begins_line, has_and, is_held: true }
+}
+
+// Whether the value after a phrase is on a later line, and the next phrase looks back to it.
+fn Scene.is_wanted_next(self, at: Size, after: Found?) -> Bool {
+  found = after else return false
+  next = @sites.get(at + 1) else return false
+  if @is_on_line(@sites[at], after) { return false }
+
+  next_after = @value_after(next)
+  wanted = if next.term == :attachment and excess_wordings.has(@wording(next)) {
+    @limit_before(next, next_after, none)?.0
+  } else if @is_on_line(next, next_after) {
+    none
+  } else {
+    @value_before(next, none)?.found
+  }
+
+  wanted?.start == found.start
 }
 
 fn Scene.wording(self, site: Site) -> Text {
@@ -121,7 +219,7 @@ fn Scene.wording(self, site: Site) -> Text {
 }
 
 // The text before the phrase, less the value that's `held` by the phrase before it.
-fn Scene.gap(self, site: Site, held: Found?) -> Gap {
+fn Scene.gap(self, site: Site, held: Held?) -> Gap {
   text = @text[..@marks[site.mark].start]
   var gap = Gap { text, start: site.gap_start, heading_end: none, own: site.own }
   if @marks.get(site.mark - 1) is some(before) and before.role is :heading(_, _) {
@@ -131,7 +229,7 @@ fn Scene.gap(self, site: Site, held: Found?) -> Gap {
     if gap.start == before.end { gap.start = text.size - rest.size }
   }
 
-  if held is some(found) and found.end > gap.start { gap.start = gap.with_rest(found).end }
+  if held?.found is some(found) and found.end > gap.start { gap.start = gap.with_rest(found).end }
   gap
 }
 

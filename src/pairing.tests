@@ -91,6 +91,57 @@ test "an amount isn't parted from a currency that can't be read" {
   expect terms("{amount} xs 7k") == "attachment 7k"
 }
 
+test "an amount \"in the aggregate\" is the aggregate" {
+  words =
+    each("in the aggregate", "IN THE ANNUAL AGGREGATE", "in the\naggregate", "and in the aggregate")
+  for lead in ["", "Not more than ", "Layer 1: "] {
+    for join in [" ", ", ", " each and every loss "] {
+      expect terms("{lead}5k{join}{words}") == "aggregate 5k"
+    }
+  }
+
+  expect terms("5k\n{words}") == "aggregate 5k"
+  expect terms(each("Premium 5k\n", "5k\n\n", "5k. ", "5000 ", "5k net ") + words) == ""
+}
+
+expect terms("5k " + each("in aggregate", "in the\n\naggregate", "in the aggregate:", "in the AAL"))
+  == ""
+
+test "the aggregate is taken from a limit's phrase, and from no other" {
+  amount = each("5k", "\n5k\n", "USD 2k (part of USD 5k)", "USD 5k (EUR 4k)")
+  expect terms("Limit: {amount} in the aggregate") == "aggregate 5k"
+  expect terms("Limit {amount} each loss and in the aggregate") == "limit 5k, aggregate 5k"
+  for words in [" in the aggregate", " and in the aggregate"] {
+    expect terms("1k xs {amount}{words}") == "limit 1k, attachment 5k"
+    expect terms("Aggregate limit {amount}{words}") == "aggregate 5k"
+    expect terms("Sub-limit: {amount}{words}") == ""
+  }
+}
+
+expect terms("Limit: 5k each loss, 9k in the aggregate") == "limit 5k, aggregate 9k"
+expect terms("Limit 5000 in the aggregate") == "limit 5k"
+expect terms("Limit 5k\nin the aggregate") == "limit 5k"
+
+test "only \"and in the aggregate\" leaves its amount to a later \"xs\"" {
+  expect terms("5k and in the aggregate" + each(" ", ", ", "\n") + "xs 7k")
+    == "aggregate 5k, {five_xs_seven}"
+  expect terms("Limit 5k and in the aggregate xs 7k") == "limit 5k, aggregate 5k, attachment 7k"
+  for slip in [
+    "5k in the aggregate ",
+    "Pay 5k and in the aggregate\n",
+    "5k and in the aggregate. ",
+  ] {
+    expect terms("{slip}xs 7k") == "aggregate 5k, attachment 7k"
+  }
+}
+
+test "\"in the aggregate\" takes a value after it only on its line" {
+  expect terms("Limit 5k, in the aggregate 9k") == "limit 5k, aggregate 9k"
+  expect terms("9k in the aggregate\n5k xs 7k") == "aggregate 9k, {five_xs_seven}"
+  expect terms("Sub-limit 1k in the aggregate\n5k xs 7k") == five_xs_seven
+  expect terms("Retention 1k, in the aggregate\n9k") == "attachment 1k, aggregate 9k"
+}
+
 // Some are refused, for one reason or another.
 const amounts: List<Text> = [
   "USD 5k", "5k", "5,000", "$5k", "EUR 5k", "5k CAD", "USD 5.005", "USD 5.000.000", "USD 5 to 10k",
@@ -110,15 +161,16 @@ const shares: List<Text> = [
   "1k p/o 2k for Layer 1 p/o (2027) #",
 ]
 
-const forms_after: List<Text> = [" xs"]
+// Each phrase as it's written after an amount, and before one.
+const wordings: List<(Text, Text)> = [(" xs", "Limit "), (" in the annual aggregate", "Aggregate ")]
 
 test "an amount is read the same before its phrase as after it" {
   share = each(shares)
   for heading in ["Layer 1", "Layer 1 (CAD)", "Currency: EUR\nLayer 1"] {
     for whole in amounts {
       (start, amount) = ("{heading}\nxs USD 1k;\n", share.replace("#", whole))
-      for form in forms_after {
-        expect (amount, terms(start + amount + form)) == (amount, terms("{start}Limit {amount}"))
+      for (after, before) in wordings {
+        expect (amount, terms(start + amount + after)) == (amount, terms(start + before + amount))
       }
     }
   }
@@ -128,7 +180,7 @@ test "a layer's own name or a year before the phrase changes nothing" {
   name = each("Layer 1", "First Layer", "Layer 2b")
   for naming in [" for @", " (@)", " for the @ in 2027", " (2027)", " (for @)", " @"] {
     for amount in ["USD 5k", "$5,000"] {
-      for form in forms_after {
+      for (form, _) in wordings {
         expect terms("{name}\n{amount}{naming.replace("@", name)}{form}")
           == terms("{name}\n{amount}{form}")
       }
@@ -142,6 +194,8 @@ fn layer_sizes(text: Str) -> List<Int> {
     .map(layer => layer.statements.count(each => each.content is not :nothing))
 }
 
-test "with no headings, the terms of one phrase stay in one layer" {
+test "with no headings, the terms of one phrase or one amount stay in one layer" {
   expect layer_sizes(each("Retention 1k", "Limit 1k") + "\n5k xs 7k") == [1, 2]
+  expect layer_sizes("1k xs 1k\n5k and in the aggregate xs 7k") == [2, 3]
+  expect layer_sizes("Aggregate 1k\nLimit 5k and in the aggregate") == [1, 2]
 }

@@ -8,8 +8,8 @@ import ./headings { OwnName }
 import ./phrases { Term }
 import ./reading { Found }
 import ./words {
-  after_any_phrase, after_spaces, after_wrap, before_spaces, first_word, last_word, money_links,
-  starts_with_digit, take_letters,
+  after_any_phrase, after_spaces, after_wrap, before_spaces, before_word, first_word, last_word,
+  money_links, starts_with_digit, take_letters,
 }
 
 // The text before a phrase, which ends where the phrase begins. What's before `start` belongs to
@@ -19,18 +19,25 @@ pub data Gap { text: Str, start: Size, heading_end: Size?, own: read OwnName? }
 // The amount that's joined to the end of the gap, as in "USD 5m each loss, xs".
 pub fn Gap.joined_amount(self) -> Found? {
   found = try @last_amount(:limit)
-  if @joins(found.start, found.end) { found } else { none }
+  if @joins(found.end, @begins_line(found.start)) { found } else { none }
 }
 
-// Whether only spaces, commas and linking words lead from `from` to the end of the gap. So may line
-// ends, for an amount at `amount_start` that starts its line or follows a heading.
-fn Gap.joins(self, amount_start: Size, from: Size) -> Bool {
+// Whether only spaces, commas and linking words lead from `from` to the end of the gap.
+pub fn Gap.joins(self, from: Size, may_wrap: Bool) -> Bool {
   between = @text[from..]
-  after_join(between, @own).is_empty() and (not between.has('\n') or @begins_line(amount_start))
+  after_join(between, @own).is_empty() and (may_wrap or not between.has('\n'))
+}
+
+// If the gap ends with "in the", returns the gap before that, and whether "and" was dropped too.
+pub fn Gap.before_in_the(self) -> (Gap, Bool)? {
+  text = try before_word(try before_word(@text, "the"), "in")
+  before_and = before_word(text, "and")
+  lead = before_and else text
+  if lead.size < @start { none } else { (Gap { ..self, text: lead }, before_and is not none) }
 }
 
 // Whether `at` starts a line or follows a heading.
-fn Gap.begins_line(self, at: Size) -> Bool {
+pub fn Gap.begins_line(self, at: Size) -> Bool {
   words.ends_line(@text[..at])
     or (@heading_end is some(end)
       and end <= at
@@ -142,7 +149,7 @@ fn Gap.sequel_start(self, rest: Str, found: Found) -> Str? {
 }
 
 // It has a currency, a scale or a thousands comma, or is a word such as "unlimited".
-fn is_marked(text: Str, found: Found) -> Bool {
+pub fn is_marked(text: Str, found: Found) -> Bool {
   match found.reading {
     :money(figure, currency, written) => {
       (_, digits) = unicode.split_suffix_where(written, char => not char.is_space())

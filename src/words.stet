@@ -63,6 +63,15 @@ pub fn after_phrase(text: Str, phrase: Str) -> Str? {
   rest
 }
 
+// Returns what comes before `word`, if the text ends with it, apart from spaces and one line break.
+pub fn before_word(text: Str, word: Str) -> Str? {
+  from text
+
+  trimmed = before_spaces(before_spaces(text).trim_suffix("\n"))
+  (lead, last) = unicode.split_suffix_where(trimmed, char => unicode.is_letter(char))
+  if last.equals_no_case_ascii(word) { lead } else { none }
+}
+
 // The choices have to be in lower case.
 pub fn after_any_phrase(text: Str, choices: [Text]) -> Str? {
   from text
