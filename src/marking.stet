@@ -15,10 +15,10 @@ pub data Mark { role: Role, start: Size, end: Size, position: Position }
 pub type Role = heading(is_named: Bool, own: OwnName) | term(Term) | own_name | other_name | ignored
 
 // The marks don't overlap. If a heading would share a word with a phrase, the earlier one keeps it.
-pub fn find_marks(text: Str, list: [Phrase]) -> List<Mark> {
+pub fn find_marks(text: Str, list: [Phrase], breaks: [Size] = []) -> List<Mark> {
   var marks = List<Mark>(), own: OwnName? = none
   var searching: Term? = none  // The term whose value may still be ahead.
-  mentions = search.find_mentions(text, list)
+  mentions = search.find_mentions(text, list, breaks)
   for i, mention in mentions {
     from = marks.last()?.end else 0
     var found = mark_of(text, mention)

@@ -99,6 +99,27 @@ fn Pairing.add_before(edit self, scene: Scene, site: Site, take before: Before) 
   @held = Held { term: site.term, found: before.found, spare: if is_spare { spare } else { none } }
 }
 
+// Where a line ends with an amount and "in the aggregate", but a phrase runs on into the next
+// line's "Limit" or "Retention". The marks have to be found again, with no phrase over these
+// offsets.
+pub fn breaks_in_phrases(text: Str, marks: [Mark]) -> List<Size> {
+  if not marks.any(mark => text[mark.start..mark.end].has('\n')) { return [] }  // For speed.
+
+  scene = Scene { text, marks, sites: sites_among(text, marks) }
+  scene.sites.filter_map(site => {
+    phrase = text[marks[site.mark].start..marks[site.mark].end]
+    rest = after_spaces(try words.after_any_phrase(phrase, aggregate_wordings))
+    if not rest.starts_with("\n") { return none }
+
+    // "Aggregate limit of liability" is the longest phrase, and leaves "annual" out.
+    var whole = scene.gap(site, none)
+    whole.text = words.before_word(whole.text, "annual") else whole.text
+    (gap, _) = try whole.before_in_the()
+    found = try gap.last_amount(:aggregate)
+    if gap.joins(found.end, true) { marks[site.mark].end - rest.size } else { none }
+  })
+}
+
 fn sites_among(text: Str, marks: [Mark]) -> List<Site> {
   var sites = List<Site>(), own: read OwnName? = none, gap_start: Size = 0
   for i, mark in marks {

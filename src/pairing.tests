@@ -142,6 +142,27 @@ test "\"in the aggregate\" takes a value after it only on its line" {
   expect terms("Retention 1k, in the aggregate\n9k") == "attachment 1k, aggregate 9k"
 }
 
+test "\"in the aggregate\" after an amount changes nothing on the next line" {
+  line = each(
+    "9k in the aggregate",
+    "Limit: 9k and IN THE ANNUAL AGGREGATE ",
+    "Sub-limit 9k for Layer 1, in the annual\naggregate",
+    "Limit 9k\nin the aggregate",
+  )
+  for phrase in list {
+    next = "{phrase.text}: 5k"
+    expect terms("Layer 1\n{line}\n  {next}") == terms("Layer 1\n{line}.\n  {next}")
+  }
+}
+
+test "any other line that ends with \"aggregate\" still runs on" {
+  line = each("9k is in the aggregate.\nSubject to the", "Included in the", "Clause 9 in the")
+  expect terms("{line} aggregate\nlimit: 5k").ends_with("aggregate 5k")
+  expect not terms("{line} aggregate\nretention: 5k").contains("attachment")
+}
+
+expect terms("9k in the aggregate" + each(" ", "-\n") + "limit 5k") == "aggregate 5k"
+
 // Some are refused, for one reason or another.
 const amounts: List<Text> = [
   "USD 5k", "5k", "5,000", "$5k", "EUR 5k", "5k CAD", "USD 5.005", "USD 5.000.000", "USD 5 to 10k",

@@ -66,7 +66,7 @@ fn after_join(text: Str, own: OwnName?) -> Str {
 }
 
 // The gap's last amount, unless that has nothing to mark it as one.
-fn Gap.last_amount(self, term: Term) -> Found? {
+pub fn Gap.last_amount(self, term: Term) -> Found? {
   var last: Found? = none, at: Size = @start
   while @next_value_start(at) is some(next) {
     rest = @text[next..]

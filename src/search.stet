@@ -14,10 +14,16 @@ pub data Mention { meaning: Meaning, start: Size, end: Size, position: Position 
 
 pub data ListTooLarge {}
 
-// Returns the mentions in the order of the slip.
-pub fn find_mentions(slip: Str, list: [Phrase]) -> List<Mention> {
+// Returns the mentions in the order of the slip. No phrase runs over any of the `breaks`, which are
+// byte offsets in order.
+pub fn find_mentions(slip: Str, list: [Phrase], breaks: [Size] = []) -> List<Mention> {
+  var matches = find_matches(slip, list)
+  matches.retain(each => {
+    (breaks.get(breaks.partition_point(at => at <= each.start)) else each.end) >= each.end
+  })
+
   var mentions = List<Mention>(), position = Position { line: 1, column: 1 }, counted_to = 0
-  for kept in longest.settle(find_matches(slip, list), slip.size) {
+  for kept in longest.settle(matches, slip.size) {
     position.advance(slip[counted_to..kept.start])
     counted_to = kept.start
     meaning = list[kept.phrase].meaning

@@ -37,7 +37,10 @@ pub type Item = heading(citation: Citation, is_named: Bool) | statement(Statemen
 pub data Slip { currency: Currency?, items: List<Item> }
 
 pub fn read_slip(text: Str, list: [Phrase]) -> Slip {
-  marks = marking.find_marks(text, list)
+  var marks = marking.find_marks(text, list)
+  breaks = pairing.breaks_in_phrases(text, marks)
+  if not breaks.is_empty() { marks = marking.find_marks(text, list, breaks) }
+
   places = places_of(text, marks)
   given = denomination.by_section(text, headings_among(text, marks))
   var pairs = pairing.pair_up(text, marks)
