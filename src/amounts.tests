@@ -12,7 +12,7 @@ fn read_in(code: Str, wording: Str) -> Content {
   last.content
 }
 
-const phrases_after: List<Text> = [" xs", " each loss, in the aggregate"]
+const phrases_after: List<Text> = [" xs", " each loss, in the aggregate", " limit"]
 
 // What an amount gives after its phrase. Before one, it has to give the same, and nothing else.
 fn read_both_ways(code: Str, amount: Str) -> Content {

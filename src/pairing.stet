@@ -40,24 +40,45 @@ type Spare { phrase_end: Size, may_wrap: Bool }
 pub fn pair_up(text: Str, marks: [Mark]) -> List<Pair> {
   scene = Scene { text, marks, sites: sites_among(text, marks) }
   var pairing = Pairing {}
-  for at in 0..scene.sites.size { pairing.add_site(scene, at) }
+  var at: Size = 0
+  while at < scene.sites.size { at += pairing.add_from(scene, at) }
   take pairing.pairs
 }
 
 // `held` is the latest phrase's value.
 type Pairing { pairs: List<Pair> = [], held: Held? = none }
 
-fn Pairing.add_site(edit self, scene: Scene, at: Size) {
+// Adds the pairs of one phrase, or of a run of them, and returns how many phrases that was.
+fn Pairing.add_from(edit self, scene: Scene, at: Size) -> Size {
   site = scene.sites[at]
   var after = scene.value_after(site)
-  if scene.is_excess(at, after) { return @add_excess(scene, site, after) }
+  if scene.is_excess(at, after) {
+    @add_excess(scene, site, after)
+    return 1
+  }
 
-  if not scene.is_on_line(site, after) and scene.value_before(site, @held) is some(before) {
-    if not before.is_held or @held?.term == :limit { return @add_before(scene, site, before) }
+  if scene.value_before(site, @held) is some(first) and first.begins_term {
+    if not first.is_held or @held?.term == :limit {
+      run = scene.run_from(at, first)
+      @add_run(scene, scene.sites[at..at + run.size], run)
+      return run.size
+    }
+
     if scene.is_wanted_next(at, after) { after = none }
   }
 
   @add_after(site, after)
+  1
+}
+
+// If the last phrase has a value after it on its line, none of them looks back.
+fn Pairing.add_run(edit self, scene: Scene, sites: [Site], run: [Before]) {
+  last = sites[sites.size - 1]
+  if scene.is_on_line(last, scene.value_after(last)) {
+    for each in sites { @add_after(each, scene.value_after(each)) }
+  } else {
+    for i, before in run { @add_before(scene, sites[i], before) }
+  }
 }
 
 fn Pairing.add_after(edit self, site: Site, take after: Found?, is_tied: Bool = false) {
@@ -196,14 +217,48 @@ fn Scene.limit_before(self, site: Site, after: Found?, held: Held?) -> (Found, B
   (try gap.joined_amount(), false)
 }
 
-// A value before its phrase. It `is_held` if an earlier phrase has it already.
-type Before { found: Found, begins_line: Bool, has_and: Bool = false, is_held: Bool = false }
+// A value before its phrase. It `is_held` if an earlier phrase has it already. Unless it
+// `begins_term`, it counts only straight after another pair.
+type Before {
+  found: Found,
+  begins_term: Bool = true,
+  begins_line: Bool = false,
+  has_and: Bool = false,
+  is_held: Bool = false,
+}
+
+// The values of a run such as "$5m limit $10m retention", whose `first` is for the site at `at`.
+fn Scene.run_from(self, at: Size, take first: Before) -> List<Before> {
+  var run: List<Before> = [first]
+  while @sites.get(at + run.size) is some(site) {
+    (previous, found) = (@sites[at + run.size - 1], run[run.size - 1].found)
+    end = max(@names_end(previous), found.end)
+    before = @value_before(site, Held { term: previous.term, found }) else break
+    is_next =
+      end <= before.found.start and reading.is_only_punctuation(@text[end..before.found.start])
+    if not is_next or @is_excess(at + run.size, @value_after(site)) { break }
+    run.push(before)
+  }
+
+  run
+}
 
 fn Scene.value_before(self, site: Site, held: Held?) -> Before? {
-  if site.term != :aggregate or not @may_look_back(site) { return none }
+  if site.term == :reinstatements or not @may_look_back(site) { return none }
 
-  (gap, has_and) = try @gap(site, held).before_in_the()
-  if not aggregate_wordings.has(@wording(site)) { return none }
+  gap = @gap(site, held)
+  if site.term == :aggregate
+      and gap.before_in_the() is some((lead, has_and))
+      and aggregate_wordings.has(@wording(site)) {
+    return @aggregate_before(site, lead, has_and, held)
+  }
+
+  found = try gap.straight_amount(site.term else :limit)
+  Before { found, begins_term: gap.begins_term(found.start) }
+}
+
+// `gap` ends before "in the aggregate", and before any "and".
+fn Scene.aggregate_before(self, site: Site, gap: Gap, has_and: Bool, held: Held?) -> Before? {
   if gap.joined_amount() is some(found) {
     return Before { found, begins_line: gap.begins_line(found.start), has_and }
   }
@@ -228,7 +283,8 @@ fn Scene.is_wanted_next(self, at: Size, after: Found?) -> Bool {
   } else if @is_on_line(next, next_after) {
     none
   } else {
-    @value_before(next, none)?.found
+    before = @value_before(next, none)
+    if before?.begins_term == true { before?.found } else { none }
   }
 
   wanted?.start == found.start

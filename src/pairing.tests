@@ -163,6 +163,70 @@ test "any other line that ends with \"aggregate\" still runs on" {
 
 expect terms("9k in the aggregate" + each(" ", "-\n") + "limit 5k") == "aggregate 5k"
 
+test "any other phrase takes the amount straight before it, if that begins a term" {
+  (phrase, term) = each([
+    ("limit", "limit"),
+    ("RETENTION", "attachment"),
+    ("excess", "attachment"),
+    ("annual aggregate limit", "aggregate"),
+  ])
+  for lead in [
+    "", "Terms\n ", "Layer 1 ", "Layer 1. ", "Layer 1 (USD): ", "a, ", "a;", "a and ", "WITH ",
+    "subject\nto ",
+  ] {
+    expect terms("{lead}5k {phrase}") == "{term} 5k"
+  }
+
+  for before in [
+    "Premium 5k ", "up to 5k ", "a. 5k ", "- 5k ", "5000 ", "5k\n", "5k, ", "5k each loss ",
+    "band 5k ",
+  ] {
+    expect terms(before + phrase) == ""
+  }
+
+  expect terms("5k {phrase}" + each(": to be agreed", " for Layer 2")) == ""
+}
+
+expect terms("unlimited aggregate, nil retention, unlimited retention")
+  == "aggregate unlimited, attachment 0k"
+
+test "a phrase that looks back takes nothing from the next line" {
+  expect terms("9k aggregate\n5k limit\n7k excess\n1k sub-limit\n2k premium")
+    == "aggregate 9k, {five_xs_seven}"
+  expect terms("1k aggregate deductible\n5k xs 7k") == five_xs_seven
+  expect terms("5k excess\n7k") == five_xs_seven
+}
+
+const money_phrases: List<(Text, Text)> = [
+  ("limit", "limit"),
+  ("retention", "attachment"),
+  ("aggregate", "aggregate"),
+  ("in the aggregate", "aggregate"),
+  ("sub-limit", ""),
+]
+
+type Run = List<u8> where 1 <= it.size <= 6
+
+test "a run of pairs looks back, unless a value ends it" (run: Run) {
+  between = each(" ", " - ", " (2027) ")
+  var slip = "", back = List<Text>(), forward = List<Text>()
+  for i, number in run {
+    (phrase, term) = money_phrases[number % money_phrases.size]
+    slip.add("{i + 1}k {phrase}{between}")
+    if term != "" {
+      back.push("{term} {i + 1}k")
+      forward.push("{term} {i + 2}k")
+    }
+  }
+
+  expect terms(slip) == back.join(", ")
+  expect terms("{slip}{run.size + 1}k") == forward.join(", ")
+}
+
+expect terms("5k limit, 9k attaching at 7k") == five_xs_seven
+expect terms("1k limit 5k retention: 7k") == five_xs_seven
+expect terms("1k limit 5k xs 7k") == five_xs_seven
+
 // Some are refused, for one reason or another.
 const amounts: List<Text> = [
   "USD 5k", "5k", "5,000", "$5k", "EUR 5k", "5k CAD", "USD 5.005", "USD 5.000.000", "USD 5 to 10k",
@@ -183,7 +247,11 @@ const shares: List<Text> = [
 ]
 
 // Each phrase as it's written after an amount, and before one.
-const wordings: List<(Text, Text)> = [(" xs", "Limit "), (" in the annual aggregate", "Aggregate ")]
+const wordings: List<(Text, Text)> = [
+  (" xs", "Limit "),
+  (" in the annual aggregate", "Aggregate "),
+  (" deductible", "Deductible "),
+]
 
 test "an amount is read the same before its phrase as after it" {
   share = each(shares)

@@ -28,6 +28,23 @@ pub fn Gap.joins(self, from: Size, may_wrap: Bool) -> Bool {
   after_join(between, @own).is_empty() and (may_wrap or not between.has('\n'))
 }
 
+// The amount that the gap ends with, apart from the layer's own name or a year.
+pub fn Gap.straight_amount(self, term: Term) -> Found? {
+  found = try @last_amount(term)
+  between = @text[found.end..]
+  rest = after_spaces(reading.after_names_and_years(between, @own))
+  if rest.is_empty() and not between.has('\n') { found } else { none }
+}
+
+// Whether a value at `at` begins a term, and isn't in the middle of a sentence.
+pub fn Gap.begins_term(self, at: Size) -> Bool {
+  before = before_spaces(@text[..at])
+  @begins_line(at)
+    or before.bytes.last() is some(',' | ';')
+    or (before_word(before, "and") else before_word(before, "with")) is not none
+    or (before_word(before, "to") is some(lead) and before_word(lead, "subject") is not none)
+}
+
 // If the gap ends with "in the", returns the gap before that, and whether "and" was dropped too.
 pub fn Gap.before_in_the(self) -> (Gap, Bool)? {
   text = try before_word(try before_word(@text, "the"), "in")

@@ -86,7 +86,10 @@ pub fn read_whole(
       link_end = text.size - link.size
       is_prose = begins_something_new(text[end..link_end])
       if not is_prose {
-        return Found { reading: :malformed(text[start..link_end]), start, end: link_end }
+        // No attachment can be "unlimited", but the word still goes with the share.
+        is_unlimited = first_word(rest).equals_no_case_ascii("unlimited")
+        last = if is_unlimited { text.size - rest.size + first_word(rest).size } else { link_end }
+        return Found { reading: :malformed(text[start..link_end]), start, end: last }
       }
     }
 
