@@ -1,6 +1,7 @@
 // Reads a count of reinstatements, and adds up those at different rates.
 
 import ./figures
+import ./headings { OwnName }
 import ./reading { Found, Reading, year_digits }
 import ./words {
   after_any_phrase, after_phrase, after_spaces, after_wrap, first_word, has_word_outside,
@@ -20,9 +21,8 @@ const count_qualifiers: List<Text> = [
   "x",
 ]
 
-// Reads the count at `start`, without any that are added to it.
-pub fn read_first(text: Str, start: Size, is_on_later_line: Bool) -> Found? {
-  line = text[start..].cut('\n').0
+// Reads the count at `start`, without any that are added to it. `line` is the rest of its line.
+pub fn read_first(text: Str, start: Size, line: Str, is_on_later_line: Bool) -> Found? {
   word = first_word(line).lower_ascii()
   if word == "unlimited" {
     return Found { reading: :unlimited, start, end: start + word.size }
@@ -53,31 +53,100 @@ pub fn read_first(text: Str, start: Size, is_on_later_line: Bool) -> Found? {
   Found { reading: count else :malformed(number), start, end: start + size }
 }
 
-// As in "1 at 100%, 1 at 50%". The `first` count is the total if it has no price.
-pub fn add_priced(text: Str, take first: Found) -> Found {
-  var total = first.reading, rest = after_price(text[first.end..]) else return first
-  while after_joiner(rest) is some(next) {
+// Reads a count that may be before its phrase, where "no" is one too.
+pub fn read_leading(text: Str, start: Size, line: Str) -> Found? {
+  word = first_word(line).lower_ascii()
+  if word == "no" {
+    return Found { reading: :count(0), start, end: start + word.size }
+  }
+
+  if may_be_count(line) { read_first(text, start, line, false) } else { none }
+}
+
+fn may_be_count(text: Str) -> Bool {
+  word = first_word(text).lower_ascii()
+  starts_with_digit(text) or count_of(word) is not none or word == "unlimited"
+}
+
+// A phrase for reinstatements that a count may come before. `end` takes in any names after it, and
+// `next_mark` is where the mark after those starts.
+pub data Phrase { start: Size, end: Size, next_mark: Size }
+
+// What a list of counts is read from. `phrases` are in order.
+pub data Lists { slip: Str, phrases: [Phrase], own: read OwnName? }
+
+// `rest` runs up to the next mark, which starts at `end`.
+type Cursor { rest: Str, end: Size, has_passed_phrase: Bool = false }
+
+fn Cursor.at(self) -> Size { @end - @rest.size }
+
+// As in "1 at 100%, 1 at 50%" or "one free reinstatement and one at 50%". The `first` count is the
+// total if it has no price. It `follows_phrase`, or else has to have a price or a phrase after it
+// to begin a list.
+pub fn Lists.add_up(self, take first: Found, next_mark: Size, follows_phrase: Bool) -> Found {
+  var cursor = Cursor { rest: @slip[first.end..next_mark], end: next_mark }
+  is_priced = @pass_price(edit cursor)
+  if not (is_priced or @pass_phrase(edit cursor) or follows_phrase) { return first }
+
+  var total = first.reading
+  while after_joiner(cursor.rest) is some(next) and may_be_count(next) {
     var after = next
     _ = figures.take_numeral(edit after)
     if after.size == next.size { _ = take_letters(edit after) }
 
-    word = first_word(next).lower_ascii()
-    if not starts_with_digit(next) and count_of(word) is none and word != "unlimited" { break }
+    var ahead = Cursor { ..cursor, rest: after_more_of_count(after) else after }
+    (number, number_end) = (next[..next.size - ahead.rest.size], ahead.at())
+    if not @pass_price(edit ahead) { break }
 
-    after = after_more_of_count(after) else after
-    rest = after_price(after) else break
-    :count(so_far) = total else continue
-    total = if word == "unlimited" {
-      :unlimited
-    } else if count_of_number(next[..next.size - after.size]) is some(count) {
-      :count(so_far + count)
-    } else {
-      :malformed(text[first.start..text.size - after.size])
+    cursor = ahead
+    if is_priced and total is :count(so_far) {
+      total = if first_word(number).equals_no_case_ascii("unlimited") {
+        :unlimited
+      } else if count_of_number(number) is some(count) {
+        :count(so_far + count)
+      } else {
+        :malformed(@slip[first.start..number_end])
+      }
     }
   }
 
-  Found { reading: total, start: first.start, end: text.size - rest.size }
+  Found { reading: total, start: first.start, end: cursor.at() }
 }
+
+// The phrase may come before a count's price, or after it.
+fn Lists.pass_price(self, edit cursor: Cursor) -> Bool {
+  from self
+
+  var ahead = copy cursor
+  if not @pass_phrase(edit ahead) and ahead.has_passed_phrase {
+    ahead.rest = after_full(ahead.rest)
+  }
+
+  rest = after_price(ahead.rest) else return false
+  cursor = Cursor { ..ahead, rest }
+  if not ahead.rest[..ahead.rest.size - rest.size].has('\n') { _ = @pass_phrase(edit cursor) }
+  true
+}
+
+// Passes over a phrase that's next on the line, and any "full", name or year before it.
+fn Lists.pass_phrase(self, edit cursor: Cursor) -> Bool {
+  from self
+
+  phrase = @phrases.get(@phrases.partition_point(each => each.start < cursor.end)) else return false
+  if phrase.start != cursor.end { return false }
+
+  rest = after_full(reading.after_names_and_years(cursor.rest, @own))
+  if not after_spaces(reading.after_names_and_years(rest, @own)).is_empty()
+      or cursor.rest.has('\n') {
+    return false
+  }
+
+  rest_of_list = @slip[phrase.end..phrase.next_mark]
+  cursor = Cursor { rest: rest_of_list, end: phrase.next_mark, has_passed_phrase: true }
+  true
+}
+
+fn after_full(text: Str) -> Str { after_phrase(text, "full") else text }
 
 fn after_price(text: Str) -> Str? {
   rest = try (after_phrase(text, "free") else after_rate(text))

@@ -29,7 +29,22 @@ type Site {
   next_mark: Size,  // the next mark that isn't the layer's own name
 }
 
-type Scene { text: Str, marks: [Mark], sites: List<Site> }
+type Scene { text: Str, marks: [Mark], sites: List<Site>, count_phrases: List<counts.Phrase> = [] }
+
+fn Scene.new(text: Str, marks: [Mark]) -> Scene {
+  var scene = Scene { text, marks, sites: sites_among(text, marks) }
+  scene.count_phrases = scene.sites.filter_map(site => {
+    if site.term != :reinstatements or not scene.may_look_back(site) { return none }
+    (start, end) = (marks[site.mark].start, scene.names_end(site))
+    counts.Phrase { start, end, next_mark: scene.stretch(site).size }
+  })
+
+  scene
+}
+
+fn Scene.lists(self, site: Site) -> counts.Lists {
+  counts.Lists { slip: @text, phrases: @count_phrases, own: site.own }
+}
 
 // A value and the term that it's for, or none if that's ignored. An amount before "and in the
 // aggregate" may be `spare`, so that a later "xs" can have it too.
@@ -38,7 +53,7 @@ type Spare { phrase_end: Size, may_wrap: Bool }
 
 // Returns the pairs in the order of the slip.
 pub fn pair_up(text: Str, marks: [Mark]) -> List<Pair> {
-  scene = Scene { text, marks, sites: sites_among(text, marks) }
+  scene = Scene(text, marks)
   var pairing = Pairing {}
   var at: Size = 0
   while at < scene.sites.size { at += pairing.add_from(scene, at) }
@@ -52,6 +67,11 @@ type Pairing { pairs: List<Pair> = [], held: Held? = none }
 fn Pairing.add_from(edit self, scene: Scene, at: Size) -> Size {
   site = scene.sites[at]
   var after = scene.value_after(site)
+  if scene.is_inside(site, @held?.found) {
+    if scene.is_on_line(site, after) { @add_after(site, after) }
+    return 1
+  }
+
   if scene.is_excess(at, after) {
     @add_excess(scene, site, after)
     return 1
@@ -72,12 +92,14 @@ fn Pairing.add_from(edit self, scene: Scene, at: Size) -> Size {
 }
 
 // If the last phrase has a value after it on its line, none of them looks back.
-fn Pairing.add_run(edit self, scene: Scene, sites: [Site], run: [Before]) {
+fn Pairing.add_run(edit self, scene: Scene, sites: [Site], run: [Before?]) {
   last = sites[sites.size - 1]
   if scene.is_on_line(last, scene.value_after(last)) {
     for each in sites { @add_after(each, scene.value_after(each)) }
   } else {
-    for i, before in run { @add_before(scene, sites[i], before) }
+    for i, each in run {
+      if each is some(before) { @add_before(scene, sites[i], before) }
+    }
   }
 }
 
@@ -177,7 +199,11 @@ fn Scene.value_after(self, site: Site) -> Found? {
   if site.term is none and ends_title(stretch, start) { return none }
 
   found = try reading.find(site.term else :limit, stretch, start, site.own)
-  if site.term == :reinstatements { counts.add_priced(stretch, found) } else { found }
+  if site.term == :reinstatements {
+    @lists(site).add_up(found, stretch.size, follows_phrase: true)
+  } else {
+    found
+  }
 }
 
 // "Local Standard Time" and "Excess of Loss" end lines that have nothing to do with the next.
@@ -228,23 +254,35 @@ type Before {
 }
 
 // The values of a run such as "$5m limit $10m retention", whose `first` is for the site at `at`.
-fn Scene.run_from(self, at: Size, take first: Before) -> List<Before> {
-  var run: List<Before> = [first]
+// There's one for each phrase, or none for a phrase that's repeated in a list of counts.
+fn Scene.run_from(self, at: Size, first: Before) -> List<Before?> {
+  var run: List<Before?> = [first], found = first.found
   while @sites.get(at + run.size) is some(site) {
-    (previous, found) = (@sites[at + run.size - 1], run[run.size - 1].found)
+    if @is_inside(site, found) {
+      run.push(none)
+      continue
+    }
+
+    previous = @sites[at + run.size - 1]
     end = max(@names_end(previous), found.end)
     before = @value_before(site, Held { term: previous.term, found }) else break
     is_next =
       end <= before.found.start and reading.is_only_punctuation(@text[end..before.found.start])
     if not is_next or @is_excess(at + run.size, @value_after(site)) { break }
+    found = before.found
     run.push(before)
   }
 
   run
 }
 
+// Whether an earlier phrase's list of counts runs over this phrase.
+fn Scene.is_inside(self, site: Site, earlier: Found?) -> Bool {
+  earlier is some(found) and @marks[site.mark].start < found.end
+}
+
 fn Scene.value_before(self, site: Site, held: Held?) -> Before? {
-  if site.term == :reinstatements or not @may_look_back(site) { return none }
+  if not @may_look_back(site) { return none }
 
   gap = @gap(site, held)
   if site.term == :aggregate
@@ -253,7 +291,12 @@ fn Scene.value_before(self, site: Site, held: Held?) -> Before? {
     return @aggregate_before(site, lead, has_and, held)
   }
 
-  found = try gap.straight_amount(site.term else :limit)
+  found = try if site.term == :reinstatements {
+    gap.straight_count(@lists(site))
+  } else {
+    gap.straight_amount(site.term else :limit)
+  }
+
   Before { found, begins_term: gap.begins_term(found.start) }
 }
 

@@ -227,6 +227,97 @@ expect terms("5k limit, 9k attaching at 7k") == five_xs_seven
 expect terms("1k limit 5k retention: 7k") == five_xs_seven
 expect terms("1k limit 5k xs 7k") == five_xs_seven
 
+test "a count may come before its phrase" {
+  (count, value) = each([
+    ("2", "2"),
+    ("Two", "2"),
+    ("No", "0"),
+    ("nil", "0"),
+    ("unlimited", "unlimited"),
+    ("1.5", "malformed"),
+    ("1 to 3", "malformed"),
+    ("one or two", "malformed"),
+    ("one and a half", "malformed"),
+  ])
+  for lead in [
+    "", "Layer 1: ", "Layer 1\n", "xs 7k, ", "xs 7k with ", "a; ", "a and ", "subject to ",
+    "5k limit ",
+  ] {
+    for kind in [" ", " full ", " FREE ", " (2027) "] {
+      for after in ["", " at 100%", "\n3 at 50%"] {
+        expect terms("{lead}{count}{kind}reinstatements{after}").split(',').last()?.trim()
+          == "reinstatements {value}"
+      }
+    }
+  }
+}
+
+test "a number that's something else's isn't a count" {
+  lead = each(
+    "Clause 7",
+    "7.",
+    "(7)",
+    "7.1",
+    "7\n",
+    "7\nfree",
+    "Layer 2",
+    "As for Layer 2",
+    "Layers 1, 2 and 3",
+    "twenty-two",
+    "USD 7",
+    "12 months",
+    "100%",
+    "7 paid",
+    "Premium for 7,",
+  )
+  expect terms("{lead} Reinstatements\nOne at 100%") == "reinstatements 1"
+}
+
+expect terms("Layer 1\n2 " + each("", "Layer 1 ") + "reinstatements 9k aggregate")
+  == "reinstatements 2, aggregate 9k"
+
+expect terms("2 reinstatements" + each(" 3", ": 3")) == "reinstatements 3"
+expect terms("Reinstatements 2 reinstatements 3") == "reinstatements 2, reinstatements 3"
+expect terms("Clause 7, one free reinstatement") == "reinstatements 1"
+expect terms(each("No reinstatement premium", "Reinstatements: no")) == ""
+
+type Few = Int where 1 <= it <= 3
+data Priced { count: Few, form: u8, joiner: u8 }
+
+const with_phrase: List<Text> = [
+  "# free reinstatement",
+  "# reinstatements at 100%",
+  "# full reinstatement @ 50% additional premium",
+  "# reinstatement for 2027 at 50%",
+  "# reinstatement free",
+]
+
+const with_or_without: List<Text> = with_phrase + ["# free", "# at 50%"]
+
+fn Priced.text(self, forms: [Text]) -> Text { pick(forms, @form).replace("#", "{@count}") }
+
+fn listed(counts: [Priced]) -> Text {
+  counts
+    .map(each => pick([", ", " and ", " plus ", ",\n"], each.joiner) + each.text(with_or_without))
+    .join("")
+}
+
+test "priced counts add up, with or without the phrase" (first: Priced, more: List<Priced>) {
+  total = first.count + more.sum(each => each.count)
+  list_of_counts = first.text(with_phrase) + listed(more)
+  expect terms("{list_of_counts}\n5k xs 7k") == "reinstatements {total}, {five_xs_seven}"
+  expect terms("Reinstatements: {list_of_counts}") == "reinstatements {total}"
+  expect terms("one free and {list_of_counts}") == "reinstatements {total + 1}"
+  for start in ["9 reinstatements, ", "Reinstatements: 9, "] {
+    expect terms(start + list_of_counts) == "reinstatements 9"
+  }
+
+  expect terms("{list_of_counts} and unlimited reinstatements at 50%") == "reinstatements unlimited"
+  expect terms("{list_of_counts} and 1.5 reinstatements at 50%") == "reinstatements malformed"
+}
+
+expect terms("one full reinstatement at 100% and one full at 50%") == "reinstatements 2"
+
 // Some are refused, for one reason or another.
 const amounts: List<Text> = [
   "USD 5k", "5k", "5,000", "$5k", "EUR 5k", "5k CAD", "USD 5.005", "USD 5.000.000", "USD 5 to 10k",

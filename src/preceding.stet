@@ -2,6 +2,7 @@
 // that's used after a phrase, so that an amount means the same on either side.
 
 import unicode
+import ./counts
 import ./currencies
 import ./figures
 import ./headings { OwnName }
@@ -34,6 +35,42 @@ pub fn Gap.straight_amount(self, term: Term) -> Found? {
   between = @text[found.end..]
   rest = after_spaces(reading.after_names_and_years(between, @own))
   if rest.is_empty() and not between.has('\n') { found } else { none }
+}
+
+// The count, or the list of priced counts, that runs into the phrase. It may go on after that.
+pub fn Gap.straight_count(self, lists: counts.Lists) -> Found? {
+  var at: Size = @start, line_end: Size = 0
+  while @next_value_start(at) is some(next) {
+    if line_end <= next { line_end = next + @text[next..].find_or_end('\n') }
+    first = counts.read_leading(@text, next, @text[next..line_end]) else {
+      at = @text.size - after_token(@text[next..]).size
+      continue
+    }
+
+    is_prose = @is_clause_title(lists.slip, first) or ends_with_layer_numbers(@text[..next])
+    found = lists.add_up(first, @text.size, follows_phrase: false)
+    if found.end > @text.size {
+      return if is_prose { none } else { found }
+    }
+
+    at = found.end
+  }
+
+  none
+}
+
+// As in "7.1 Reinstatements".
+fn Gap.is_clause_title(self, slip: Str, number: Found) -> Bool {
+  @text[number.start..number.end].has('.')
+    and after_spaces(@text[number.end..]).is_empty()
+    and slip[@text.size] is 'A'..='Z'
+}
+
+// As in "Layers 1, 2 and", so that the next number is a layer's too.
+fn ends_with_layer_numbers(text: Str) -> Bool {
+  lead = before_word(text, "and") else return false
+  (prose, numbers) = unicode.split_suffix_where(lead, char => char is '0'..='9' | ',' | ' ')
+  not numbers.is_blank() and last_word(prose).lower_ascii() is "layer" | "layers"
 }
 
 // Whether a value at `at` begins a term, and isn't in the middle of a sentence.

@@ -29,8 +29,8 @@ pub data Found { reading: Reading, start: Size, end: Size }
 pub fn find(term: Term, text: Str, start: Size, own: OwnName?) -> Found? {
   at = text.size - (try after_links_and_years(term, text, start)).size
   is_on_later_line = text[start..at].has('\n')
-  if term is :reinstatements { return counts.read_first(text, at, is_on_later_line) }
-  read_whole(term, text, at, is_on_later_line, own)
+  if term is not :reinstatements { return read_whole(term, text, at, is_on_later_line, own) }
+  counts.read_first(text, at, text[at..].cut('\n').0, is_on_later_line)
 }
 
 // Reads the amount that the text starts with.
