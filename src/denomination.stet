@@ -3,8 +3,14 @@
 import ./currencies { Given }
 import ./money { Currency }
 
-// `name` is normalized, and `start` is a byte offset.
-pub data Heading { name: Text?, start: Size, currency: Currency? }
+// `name` is normalized, and `start` is a byte offset. What's under a heading that `is_for_all`
+// layers counts as being at the top of the slip.
+pub data Heading {
+  name: Text? = none,
+  start: Size,
+  currency: Currency? = none,
+  is_for_all: Bool = false,
+}
 
 // What a layer, or the top of the slip, is given. `latest` is from the headings so far.
 type Layer { by_lines: List<Given> = [], by_headings: List<Given> = [], latest: Currency? = none }
@@ -23,7 +29,7 @@ pub fn by_section(text: Str, headings: [Heading]) -> List<List<Given>> {
   var layers: List<Layer> = [Layer {}], index_by_name = Map<Text, Size>()
   var sections: List<Section> = [Section { layer: 0, by_heading: none }]
   for heading in headings {
-    var index = layers.size
+    var index = if heading.is_for_all { 0 } else { layers.size }
     if heading.name is some(name) { index = index_by_name.get_or_insert(name, index) }
     if index == layers.size { layers.push(Layer {}) }
 

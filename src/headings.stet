@@ -38,7 +38,7 @@ fn around_words(slip: Str, start: Size, end: Size) -> Heading? {
   if stands_alone { Heading { start, end, is_named: false } } else { none }
 }
 
-fn ends_heading(after: Str) -> Bool { after_spaces(after).get(0) is none | some(':' | '\n') }
+pub fn ends_heading(after: Str) -> Bool { after_spaces(after).get(0) is none | some(':' | '\n') }
 
 fn named(slip: Str, start: Size, end: Size) -> Heading? {
   has_colon = after_spaces(slip[end..]).starts_with(":")

@@ -3,9 +3,9 @@ must be proved
 import cli
 import io
 import ./findings
-import ./layers
 import ./phrases { Phrase }
 import ./report
+import ./sharing
 import ./statements
 
 // Reads the layers of a treaty slip, and reports gaps, overlaps and missing terms.
@@ -62,7 +62,7 @@ fn run(options: Options) -> u8 {
   // A slip's exit code is 0 exactly when all that was read from it has no findings.
   claim if succeeds and options.slip is not none {
     any statements.read_slip(_, _) returned read {
-      (result == 0) == findings.find_all(layers.assemble(read.items)).is_empty()
+      (result == 0) == findings.find_all(sharing.layers_of(read)).is_empty()
     }
   }
 
@@ -77,7 +77,7 @@ fn run(options: Options) -> u8 {
     fail NotChecked { why: "the phrase list is too large" }
   }
 
-  assembly = layers.assemble(slip.items)
+  assembly = sharing.layers_of(slip)
   found = findings.find_all(assembly)
   print(report.write(assembly.layers, slip.currency, found))
   if found.is_empty() { 0 } else { has_findings }

@@ -12,7 +12,13 @@ import ./words
 // next, unless that's the layer's own name between a term's phrase and its value.
 pub data Mark { role: Role, start: Size, end: Size, position: Position }
 
-pub type Role = heading(is_named: Bool, own: OwnName) | term(Term) | own_name | other_name | ignored
+pub type Role =
+  | heading(is_named: Bool, own: OwnName)
+  | all_heading
+  | term(Term)
+  | own_name
+  | other_name
+  | ignored
 
 // The marks don't overlap. If a heading would share a word with a phrase, the earlier one keeps it.
 pub fn find_marks(text: Str, list: [Phrase], breaks: [Size] = []) -> List<Mark> {
@@ -25,6 +31,8 @@ pub fn find_marks(text: Str, list: [Phrase], breaks: [Size] = []) -> List<Mark> 
     if ends_ignored_phrase(text, mentions, i, list) {
       found = mark_of(text, Mention { ..mention, meaning: :ignore })
     }
+
+    if mention.meaning is :all { found = heading_on_last_line(text, mention, list) else found }
 
     if mention.meaning is :layer
         and searching is some(term)
@@ -46,6 +54,10 @@ pub fn find_marks(text: Str, list: [Phrase], breaks: [Size] = []) -> List<Mark> 
     match mark.role {
       :heading(_, name) => {
         own = name
+        searching = none
+      }
+      :all_heading => {
+        own = none
         searching = none
       }
       :term(term) => searching = term
@@ -71,11 +83,30 @@ fn ends_ignored_phrase(text: Str, mentions: [Mention], at: Size, list: [Phrase])
     and (not text[before.end..mention.start].has('\n') or reading.gives_period(after))
 }
 
+// A line that ends with "each" makes one phrase with the "Layer" of a heading on the next.
+fn heading_on_last_line(text: Str, mention: Mention, list: [Phrase]) -> Mark? {
+  (_, some(line)) = text[mention.start..mention.end].cut_last('\n') else return none
+  if not list.has(Phrase { text: folding.fold(line).text.trim(), meaning: :layer }) { return none }
+
+  var layer = Mention {
+    ..mention,
+    meaning: :layer,
+    start: mention.end - words.after_spaces(line).size,
+  }
+
+  layer.position.advance(text[mention.start..layer.start])
+  mark_of(text, layer)
+}
+
 fn mark_of(text: Str, mention: Mention) -> Mark? {
   Mention { start, end, position, .. } = mention
   match mention.meaning {
     :term(term) => Mark { role: :term(term), start, end, position }
     :ignore => Mark { role: :ignored, start, end, position }
+    :all => {
+      is_heading = words.ends_line(text[..start]) and headings.ends_heading(text[end..])
+      if is_heading { Mark { role: :all_heading, start, end, position } } else { none }
+    }
     :layer => {
       heading = try headings.around(text, start, end)
       has_ordinal = heading.start < start

@@ -11,13 +11,15 @@ import ./reading { Found, Reading }
 import ./words { after_spaces, last_word }
 
 // What a phrase gives for a term. `mark` is the phrase's index among the marks. A pair `is_tied` to
-// the one before it if the two have one phrase or one amount.
+// the one before it if the two have one phrase or one amount. It `is_label` if the phrase has a
+// colon but no value.
 pub data Pair {
   mark: Size,
   term: Term,
   reading: Reading,
   is_value_first: Bool = false,
   is_tied: Bool = false,
+  is_label: Bool = false,
 }
 
 // A phrase that can have a value. `term` is none if it's to be ignored.
@@ -68,7 +70,7 @@ fn Pairing.add_from(edit self, scene: Scene, at: Size) -> Size {
   site = scene.sites[at]
   var after = scene.value_after(site)
   if scene.is_inside(site, @held?.found) {
-    if scene.is_on_line(site, after) { @add_after(site, after) }
+    if scene.is_on_line(site, after) { @add_after(scene, site, after) }
     return 1
   }
 
@@ -87,7 +89,7 @@ fn Pairing.add_from(edit self, scene: Scene, at: Size) -> Size {
     if scene.is_wanted_next(at, after) { after = none }
   }
 
-  @add_after(site, after)
+  @add_after(scene, site, after)
   1
 }
 
@@ -95,7 +97,7 @@ fn Pairing.add_from(edit self, scene: Scene, at: Size) -> Size {
 fn Pairing.add_run(edit self, scene: Scene, sites: [Site], run: [Before?]) {
   last = sites[sites.size - 1]
   if scene.is_on_line(last, scene.value_after(last)) {
-    for each in sites { @add_after(each, scene.value_after(each)) }
+    for each in sites { @add_after(scene, each, scene.value_after(each)) }
   } else {
     for i, each in run {
       if each is some(before) { @add_before(scene, sites[i], before) }
@@ -103,9 +105,22 @@ fn Pairing.add_run(edit self, scene: Scene, sites: [Site], run: [Before?]) {
   }
 }
 
-fn Pairing.add_after(edit self, site: Site, take after: Found?, is_tied: Bool = false) {
+fn Pairing.add_after(
+  edit self,
+  scene: Scene,
+  site: Site,
+  take after: Found?,
+  is_tied: Bool = false,
+) {
   if site.term is some(term) {
-    @pairs.push(Pair { mark: site.mark, term, reading: after?.reading else :absent, is_tied })
+    is_label = after is none and scene.has_colon(site)
+    @pairs.push(Pair {
+      mark: site.mark,
+      term,
+      reading: after?.reading else :absent,
+      is_tied,
+      is_label,
+    })
   }
 
   @held = if take after is some(found) { Held { term: site.term, found } } else { none }
@@ -113,7 +128,8 @@ fn Pairing.add_after(edit self, site: Site, take after: Found?, is_tied: Bool = 
 
 // As in "USD 5m xs USD 10m". `after` is the attachment.
 fn Pairing.add_excess(edit self, scene: Scene, site: Site, take after: Found?) {
-  (limit, is_tied) = scene.limit_before(site, after, @held) else return @add_after(site, after)
+  (limit, is_tied) =
+    scene.limit_before(site, after, @held) else return @add_after(scene, site, after)
   @pairs.push(Pair {
     mark: site.mark,
     term: :limit,
@@ -122,11 +138,16 @@ fn Pairing.add_excess(edit self, scene: Scene, site: Site, take after: Found?) {
     is_tied,
   })
 
-  @add_after(site, after, is_tied: true)
+  @add_after(scene, site, after, is_tied: true)
 }
 
 fn Pairing.add_before(edit self, scene: Scene, site: Site, take before: Before) {
-  if before.is_held and not before.has_and { @pairs[@pairs.size - 1].reading = :absent }
+  if before.is_held and not before.has_and {
+    edit limit = @pairs[@pairs.size - 1]
+    limit.reading = :absent
+    limit.is_label = scene.text[scene.marks[limit.mark].end..before.found.start].has(':')
+  }
+
   if site.term is some(term) {
     @pairs.push(Pair {
       mark: site.mark,
@@ -173,6 +194,7 @@ fn sites_among(text: Str, marks: [Mark]) -> List<Site> {
       if is_inside_term { continue }
     }
 
+    if mark.role is :all_heading { own = none }
     if mark.role is :term(_) | :ignored | :other_name {
       var next_mark = i + 1
       while marks.get(next_mark)?.role == :own_name { next_mark += 1 }
@@ -349,6 +371,7 @@ fn Scene.gap(self, site: Site, held: Held?) -> Gap {
     if gap.start == before.end { gap.start = text.size - rest.size }
   }
 
+  if @marks.get(site.mark - 1)?.role == :all_heading { gap.heading_end = gap.start }
   if held?.found is some(found) and found.end > gap.start { gap.start = gap.with_rest(found).end }
   gap
 }
@@ -362,6 +385,13 @@ fn Scene.may_look_back(self, site: Site) -> Bool {
   names_end = @names_end(site)
   not stretch[@marks[site.mark].end..names_end].has(':')
     and not after_spaces(stretch[names_end..]).starts_with(":")
+}
+
+// As in "Limit: to be agreed" or "Limit for Layer 1 each loss: to be agreed".
+fn Scene.has_colon(self, site: Site) -> Bool {
+  names_end = @names_end(site)
+  @text[@marks[site.mark].end..names_end].has(':')
+    or reading.reaches_colon(@stretch(site)[names_end..].cut('\n').0)
 }
 
 // Where the phrase ends, with any of the layer's names and years that follow it on its line.

@@ -8,14 +8,14 @@ pub const built_in_list: Str = embed "phrases.txt"
 // The terms that every layer has to give.
 pub type Term = attachment | limit | aggregate | reinstatements
 
-pub type Meaning = term(Term) | layer | ignore
+pub type Meaning = term(Term) | layer | all | ignore
 
 // `text` is folded.
 pub data Phrase { text: Text, meaning: Meaning } where text.size > 0
 
 pub table Problem | message: LogLine {
   no_colon        | "expected KIND: PHRASE"
-  unknown_kind    | "the kind must be layer, attachment, limit, aggregate, reinstatements or ignore"
+  unknown_kind    | "the kind must be layer, all, attachment, limit, aggregate, reinstatements or ignore"
   no_letter       | "a phrase needs at least one letter"
   two_meanings    | "this phrase is already listed under another kind"
 }
@@ -49,6 +49,7 @@ fn parse_entry(entry: Str) -> Phrase {
 fn meaning_of(kind: Str) -> Meaning? {
   match kind {
     "layer" => :layer
+    "all" => :all
     "ignore" => :ignore
     else => :term(try Term.from_name(kind))
   }

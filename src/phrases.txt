@@ -6,6 +6,10 @@ layer: layer
 layer: excess layer
 layer: excess of loss layer
 
+# These share terms among the layers: "All layers:", "Reinstatements for each layer: 1".
+all: all layers
+all: each layer
+
 attachment: attachment
 attachment: attachment point
 attachment: attaches at

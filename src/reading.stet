@@ -166,6 +166,11 @@ pub fn reaches_name(term: Term, text: Str, start: Size) -> Bool {
   after_links(rest, lead_words).is_empty()
 }
 
+// Whether the search for a value passes a colon on this line.
+pub fn reaches_colon(line: Str) -> Bool {
+  after_links_and_years(:limit, line, 0) is some(rest) and line[..line.size - rest.size].has(':')
+}
+
 // Whether what follows a phrase is a period, such as "1,095 days" or "1,095 calendar days".
 pub fn gives_period(text: Str) -> Bool {
   rest = after_links_and_years(:limit, text, 0) else return false

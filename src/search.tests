@@ -9,6 +9,7 @@ fn kind(meaning: Meaning) -> Str {
   match meaning {
     :term(term) => term.name
     :layer => "layer"
+    :all => "all"
     :ignore => "ignore"
   }
 }

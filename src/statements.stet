@@ -4,12 +4,14 @@ import unicode
 import ./currencies { Given }
 import ./denomination
 import ./headings
+import ./layers
 import ./marking { Mark }
 import ./money { Amount, Currency }
 import ./pairing { Pair }
 import ./phrases { Phrase, Term }
 import ./reading { Reading }
 import ./search { Position }
+import ./sharing
 
 // A phrase as the slip spells it, and where it starts.
 pub data Citation { phrase: Text, position: Position }
@@ -29,12 +31,30 @@ pub data Statement {
   citation: Citation,
   paragraph: Int,
   is_value_first: Bool = false,
-  is_tied: Bool = false,  // It has the phrase or the amount of the statement before it.
+  is_tied: Bool = false,   // It has the phrase or the amount of the statement before it.
+  is_label: Bool = false,  // It has a colon, but no value.
 }
 
 pub type Item = heading(citation: Citation, is_named: Bool) | statement(Statement)
 
-pub data Slip { currency: Currency?, items: List<Item> }
+// `items` leaves out the terms that are shared.
+pub data Slip { currency: Currency?, items: List<Item>, shared: Shared }
+
+// What's shared of one term, as it reads in the layer that it's offered to.
+pub data Offer { term: Term, statements: List<Statement> }
+  where statements.all(each => each.term == term)
+
+// A shared amount that names no currency has that of the layer that takes it. So there's a version
+// of the offers for each currency that layers are given. A layer is known by where it's cited.
+pub type Shared { versions: List<List<Offer>>, version_by_layer: Map<Position, Size> }
+
+pub Shared is Equal
+
+pub fn Shared.offers_to(self, layer: Citation) -> [Offer] {
+  from self
+
+  if @version_by_layer.get(layer.position) is some(version) { @versions[version] } else { [] }
+}
 
 pub fn read_slip(text: Str, list: [Phrase]) -> Slip {
   var marks = marking.find_marks(text, list)
@@ -43,44 +63,121 @@ pub fn read_slip(text: Str, list: [Phrase]) -> Slip {
 
   places = places_of(text, marks)
   given = denomination.by_section(text, headings_among(text, marks))
+  source = Source { text, marks, places, given }
   var pairs = pairing.pair_up(text, marks)
   for edit pair in pairs {
-    give_currency(edit pair.reading, given[places[pair.mark].section])
+    if not source.is_shared(pair) { give_currency(edit pair.reading, source.given_at(pair.mark)) }
   }
 
-  source = Source { text, marks, places }
-  currency = main_currency(pairs)
-  Slip { currency, items: source.items(pairs, currency) }
+  groups = source.groups_of_layers(pairs)
+  currency = source.main_currency(pairs, groups)
+  Slip {
+    currency,
+    items: source.items(pairs, currency),
+    shared: source.shared(pairs, groups, currency),
+  }
 }
 
 // Where a mark stands. Each heading begins a `section`.
-type Place { section: Size = 0, paragraph: Int = 0 }
+type Place { section: Size = 0, paragraph: Int = 0, is_shared: Bool = false }
 
 fn places_of(text: Str, marks: [Mark]) -> List<Place> {
+  has_headings = marks.any(mark => mark.role is :heading(_, _))
   var places = List<Place>(), place = Place {}
   for i, mark in marks {
-    if i > 0 and has_blank_line(text[marks[i - 1].start..mark.start]) { place.paragraph += 1 }
-    if mark.role is :heading(_, _) { place.section += 1 }
+    if i > 0 and has_blank_line(text[marks[i - 1].start..mark.start]) {
+      place.paragraph += 1
+      if not has_headings { place.is_shared = false }
+    }
+
+    if mark.role is :heading(_, _) | :all_heading {
+      place.section += 1
+      place.is_shared = mark.role is :all_heading
+    }
+
     places.push(place)
   }
 
   places
 }
 
-// A slip's text and its marks, with a place for each.
-type Source { text: Str, marks: [Mark], places: [Place] }
+// A slip's text and its marks, with a place for each, and the currencies that each section is
+// given.
+type Source { text: Str, marks: [Mark], places: [Place], given: [List<Given>] }
+
+fn Source.given_at(self, mark: Size) -> [Given] { @given[@places[mark].section] }
+
+fn Source.is_shared(self, pair: Pair) -> Bool { @places[pair.mark].is_shared }
 
 fn Source.items(self, pairs: [Pair], currency: Currency?) -> List<Item> {
   var items = List<Item>(), next = 0
   for i, mark in @marks {
     if mark.role is :heading(is_named, _) { items.push(:heading(@cite(mark), is_named)) }
     while pairs.get(next) is some(pair) and pair.mark == i {
-      items.push(:statement(@statement(pair, currency)))
+      if not @is_shared(pair) { items.push(:statement(@statement(pair, currency))) }
       next += 1
     }
   }
 
   items
+}
+
+// Layers that are given the same currencies, and how many of them take each shared term.
+type Group { given: List<Given>, layers: List<Position> = [], takers: Map<Term, Int> = Map() }
+
+// The slip's currency depends on which layers take a shared term. That doesn't depend on the
+// currency, so here the layers are assembled without it.
+fn Source.groups_of_layers(self, pairs: [Pair]) -> List<Group> {
+  if not pairs.any(pair => @is_shared(pair)) { return [] }
+
+  var groups = Map<List<Given>, Group>()
+  for layer in layers.assemble(@items(pairs, none)).layers {
+    at = layer.citation.position
+    mark = @marks.partition_point(
+      mark => (mark.position.line, mark.position.column) < (at.line, at.column)
+    )
+    given = @given_at(mark)
+    edit group = groups.get_or_insert(given, Group { given: copy given })
+    group.layers.push(at)
+    for term in Term.all {
+      if sharing.takes(layer, term) { group.takers.increment(term) }
+    }
+  }
+
+  groups.values()
+}
+
+fn Source.shared(self, pairs: [Pair], groups: [Group], currency: Currency?) -> Shared {
+  var shared = Shared { versions: [], version_by_layer: Map() }
+  shared_pairs = pairs.filter(pair => @is_shared(pair))
+  for version, group in groups {
+    for layer in group.layers { shared.version_by_layer[layer] = version }
+    all = shared_pairs.map(pair => @statement(as_given(pair, group.given), currency))
+    shared.versions.push(Term.all.map(term => offer_of(term, all)))
+  }
+
+  shared
+}
+
+fn as_given(take pair: Pair, given: [Given]) -> Pair {
+  give_currency(edit pair.reading, given)
+  pair
+}
+
+// Leaves out the repeats that no finding would cite, which a slip may have in every layer.
+fn offer_of(term: Term, all: [Statement]) -> Offer {
+  var statements = List<Statement>(), first_value: Value? = none
+  for each in all {
+    if each.term != term or (each.content is :nothing and not statements.is_empty()) { continue }
+    if each.content is :value(value) {
+      if first_value == value { continue }
+      first_value = first_value else value
+    }
+
+    statements.push(each)
+  }
+
+  Offer { term, statements }
 }
 
 fn Source.statement(self, pair: Pair, currency: Currency?) -> Statement {
@@ -91,6 +188,7 @@ fn Source.statement(self, pair: Pair, currency: Currency?) -> Statement {
     paragraph: @places[pair.mark].paragraph,
     is_value_first: pair.is_value_first,
     is_tied: pair.is_tied,
+    is_label: pair.is_label,
   }
 }
 
@@ -106,6 +204,10 @@ fn has_blank_line(text: Str) -> Bool {
 fn headings_among(text: Str, marks: [Mark]) -> List<denomination.Heading> {
   var found = List<denomination.Heading>()
   for i, mark in marks {
+    if mark.role is :all_heading {
+      found.push(denomination.Heading { start: mark.start, is_for_all: true })
+    }
+
     :heading(is_named, _) = mark.role else continue
     var after = text[mark.end..marks.get(i + 1)?.start else text.size]
     found.push(denomination.Heading {
@@ -136,11 +238,20 @@ fn currency_under(given: Given, dollars: Currency?) -> Currency? {
   if currencies.is_written_with_dollar_sign(currency) { currency } else { dollars else currency }
 }
 
-// The currency that's named most often, and in a tie, first.
-fn main_currency(pairs: [Pair]) -> Currency? {
+// The currency that's named most often, and in a tie, first. A shared amount counts once for each
+// layer that takes it.
+fn Source.main_currency(self, pairs: [Pair], groups: [Group]) -> Currency? {
   var counts = Map<Text, Int>()
   for pair in pairs {
-    if pair.reading is :money(_, some(currency), _) { counts.increment(currency.code) }
+    if @is_shared(pair) {
+      for group in groups {
+        times = group.takers.get(pair.term) else continue
+        :money(_, some(currency), _) = as_given(pair, group.given).reading else continue
+        counts.get_or_insert(currency.code, 0) += times
+      }
+    } else if pair.reading is :money(_, some(currency), _) {
+      counts.increment(currency.code)
+    }
   }
 
   entries = counts.entry_list()

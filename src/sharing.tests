@@ -1,0 +1,153 @@
+import ./findings
+import ./phrases { Phrase }
+import ./report
+
+const list: List<Phrase> = phrases.parse(phrases.built_in_list)
+
+fn pick(choices: [Text], number: u8) -> Str { choices[number % choices.size] }
+
+fn report_on(text: Str) -> Text {
+  slip = statements.read_slip(text, list)
+  assembly = layers_of(slip)
+  report.write(assembly.layers, slip.currency, findings.find_all(assembly))
+}
+
+// The report, less the line that each phrase is cited on.
+fn unplaced_report(text: Str) -> List<Text> {
+  report_on(text).lines().map(line => "{line.cut_text(", column").1 else line}")
+}
+
+// Each layer's reinstatements.
+fn counts_in(text: Str) -> Text {
+  layers_of(statements.read_slip(text, list)).layers
+    .map(layer => if layer.value_of(:reinstatements) is some(:count(count)) {
+      "{count}"
+    } else {
+      "?"
+    })
+    .join(" ")
+}
+
+// What a layer says of its aggregate, and whether that keeps it from taking a shared one.
+table Own | text: Str                             | blocks: Bool {
+  silent  | ""                                    | false
+  prose   | "The aggregate applies.\n"            | false
+  ignored | "Aggregate deductible: 1k\n"          | false
+  after   | "Aggregate: 7k\n"                     | true
+  before  | "7k in the aggregate\n"               | true
+  refused | "7 to 9k aggregate\n"                 | true
+  foreign | "Aggregate JPY 7k\n"                  | true
+  label   | "Aggregate: to be agreed\n"           | true
+  dated   | "Aggregate for 2027 each loss: TBA\n" | true
+}
+
+const currencies: List<Text> = ["", "", " (EUR)", " (CAD)", "\nCurrency: GBP", "\nCurrency: francs"]
+
+const shared_terms: List<Text> = [
+  "Aggregate: 9k",
+  "9,000 in the aggregate",
+  "EUR 9k aggregate",
+  "$9k aggregate",
+  "Aggregate 8k",
+  "Aggregate unlimited",
+  "9.000.000 USD aggregate",
+  "Aggregate 9.005",
+  "Aggregate: to be agreed",
+]
+
+data Drawn { own: Own, currency: u8 }
+type Tower = List<Drawn> where 1 <= it.size <= 4
+type Terms = List<u8> where it.size <= 3
+
+test "a layer that takes a shared term reads as if the term stood in it" (
+  tower: Tower,
+  terms: Terms,
+  at: u8,
+) {
+  block = terms.map(term => "{pick(shared_terms, term)};\n").join("")
+  var shared = List<Text>(), copied = ""
+  for i, layer in tower {
+    text = "Layer {i}{pick(currencies, layer.currency)}\n1k xs {i + 1}k;\n{layer.own.text}"
+    shared.push(text)
+    copied.add(if layer.own.blocks { text } else { text + block })
+  }
+
+  shared.insert(at % (tower.size + 1), each("All layers:\n", "  EACH LAYER\n\n") + block)
+
+  // The stray terms settle the slip's currency, since in a tie it matters where a term stands.
+  top = "xs {each("USD", "EUR")} 1k;\n".repeat(21)
+  expect unplaced_report(top + shared.join("")) == unplaced_report(top + copied)
+}
+
+test "a shared amount counts towards the slip's currency once for each layer that takes it" {
+  tower = "Layer 1\nUSD 1k xs USD 1k\nLayer 2\nLayer 3\n"
+  expect statements.read_slip(tower + "All layers: EUR 9k aggregate", list).currency?.code == "EUR"
+  expect statements.read_slip(tower + "All layers: EUR 9k limit", list).currency?.code == "USD"
+}
+
+test "shared terms never change what a layer has of its own" (tower: Tower, terms: Terms) {
+  own = tower
+    .map(layer => "Layer:\nUSD 1k xs USD 1k; limit USD 1k; xs USD 1k;\n{layer.own.text}")
+    .join("")
+  block = terms.map(term => "{pick(shared_terms, term)};\n").join("")
+  alone = layers_of(statements.read_slip(own, list)).layers
+  for i, layer in layers_of(
+    statements.read_slip("{own}All layers: 2k xs 2k;\n{block}", list)
+  ).layers {
+    if tower[i].own.blocks { expect layer == alone[i] }
+  }
+}
+
+test "a shared term is cited where it stands" {
+  expect report_on("Layer 1\n\nAll layers: 1.5 reinstatements").contains(
+    "Layer 1's reinstatements can't be used\n  line 3, column 17: \"reinstatements\" follows"
+  )
+}
+
+test "terms are shared up to the next layer's heading" {
+  expect counts_in("All layers: 1 reinstatement\nLayer 1\nLayer 2\n2 reinstatements") == "1 2"
+  expect counts_in("Layer 1\nLayer 2\nAll layers\n\nTerms.\n\n1 reinstatement") == "1 1"
+  expect counts_in("Layer 1\nAll layers:\nLayer 2\n1 reinstatement") == "? 1"
+  expect counts_in("Layer 1\nLayer 2\nAll layers:\nReinstatements for Layer 2 are 1") == "? ?"
+}
+
+test "with no headings, terms are shared up to a blank line" {
+  expect counts_in("1k xs 1k\nAll layers: 1 reinstatement\n\n2k xs 2k, 2 reinstatements\n4k xs 4k")
+    == "1 2 1"
+  expect counts_in("1k xs 1k\n2k xs 2k\nAll layers:\n\n1 reinstatement") == "? 1"
+  expect counts_in("All layers: 1k xs 1k") == ""
+}
+
+test "the phrase is a heading only at a line's start, with a colon or nothing after it" {
+  line = each("For all layers:", "All layers are alike", "All layers.", "Terms. Each layer:")
+  expect counts_in("Layer 1\nLayer 2\n{line}\n1 reinstatement") == "? 1"
+}
+
+expect counts_in("Layer 1\n1 reinstatement at 100% each\nLayer 2\n2 reinstatements") == "1 2"
+
+test "a currency line among shared terms counts as one at the top" {
+  tower = "Layer 1\n1k xs 1k\nLayer 2 (GBP)\n2k xs 2k\nLayer 3\n4k xs 4k\n"
+  expect unplaced_report(tower + "All layers\nCurrency: EUR\n9k aggregate")
+    == unplaced_report("Currency: EUR\n{tower}All layers\n9k aggregate")
+}
+
+test "a shared term that no layer takes is passed over" {
+  layer = "Layer 1: USD 1k xs 1k, 2k aggregate, 1 reinstatement\n"
+  expect unplaced_report("All layers: EUR 5k xs EUR 5k, 1.5 reinstatements\n{layer}")
+    == unplaced_report(layer)
+}
+
+test "only a label keeps a layer from taking a term that it has no value for" {
+  shared = "All layers: 5k xs 7k\nLayer 1\n"
+  for own in [
+    "Limit 9k in the aggregate",
+    "Losses xs: 1k to be notified",
+    "Limit for Layer 2 is 1k",
+  ] {
+    expect report_on(shared + own).contains("Layer 1       7,000  5,000")
+  }
+
+  for own in ["Limit: 9k in the aggregate", "Limit (Layer 1): TBA", "Limit :\nTBA"] {
+    expect report_on(shared + own).contains("Layer 1 is missing its limit")
+  }
+}
