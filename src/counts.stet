@@ -1,7 +1,7 @@
 // Reads a count of reinstatements, and adds up those at different rates.
 
 import ./figures
-import ./headings { OwnName }
+import ./headings { Names }
 import ./reading { Found, Reading, year_digits }
 import ./words {
   after_any_phrase, after_phrase, after_spaces, after_wrap, first_word, has_word_outside,
@@ -73,7 +73,7 @@ fn may_be_count(text: Str) -> Bool {
 pub data Phrase { start: Size, end: Size, next_mark: Size }
 
 // What a list of counts is read from. `phrases` are in order.
-pub data Lists { slip: Str, phrases: [Phrase], own: read OwnName? }
+pub data Lists { slip: Str, phrases: [Phrase], names: Names }
 
 // `rest` runs up to the next mark, which starts at `end`.
 type Cursor { rest: Str, end: Size, has_passed_phrase: Bool = false }
@@ -135,8 +135,8 @@ fn Lists.pass_phrase(self, edit cursor: Cursor) -> Bool {
   phrase = @phrases.get(@phrases.partition_point(each => each.start < cursor.end)) else return false
   if phrase.start != cursor.end { return false }
 
-  rest = after_full(reading.after_names_and_years(cursor.rest, @own))
-  if not after_spaces(reading.after_names_and_years(rest, @own)).is_empty()
+  rest = after_full(reading.after_names_and_years(cursor.rest, @names))
+  if not after_spaces(reading.after_names_and_years(rest, @names)).is_empty()
       or cursor.rest.has('\n') {
     return false
   }

@@ -80,17 +80,37 @@ pub fn own_name(slip: Str, start: Size, end: Size) -> OwnName {
   OwnName { heading: normalize(slip[start..end]), label: normalize(label_in_term(slip[end..])) }
 }
 
-// Returns what follows the name, if the text starts with it.
-pub fn after_own_name(text: Str, own: OwnName) -> Str? {
+// The names that a term may give: its layer's own, and the folded phrases for all layers.
+pub data Names { own: read OwnName? = none, for_all: [Text] = [] }
+
+// Returns what follows one of the names, if the text starts with it.
+pub fn Names.after_any(self, text: Str) -> Str? {
+  from text
+
+  for phrase in @for_all {
+    if after_words(text, phrase) is some(rest) and first_word(rest).is_empty() { return rest }
+  }
+
+  after_own_name(text, try @own)
+}
+
+fn after_words(text: Str, lower_case: Str) -> Str? {
   from text
 
   var rest = text
-  for word in own.heading.words() {
+  for word in lower_case.words() {
     rest = after_spaces(rest)
     if unicode.lower(rest.first_bytes(word.size)) != word { return none }
     rest = rest[rest.first_bytes(word.size).size..]
   }
 
+  rest
+}
+
+fn after_own_name(text: Str, own: OwnName) -> Str? {
+  from text
+
+  rest = try after_words(text, own.heading)
   label = label_in_term(rest)
   is_own = label.is_empty() or normalize(label) == own.label
   if is_own and not figures.goes_on(rest) { rest[label.size..] } else { none }

@@ -9,7 +9,8 @@ import ./search { Mention, Position }
 import ./words
 
 // A stretch of the slip that has a meaning. The text after one mark is read only as far as the
-// next, unless that's the layer's own name between a term's phrase and its value.
+// next, unless that's the layer's own name, or a phrase for all layers, between a term's phrase and
+// its value. Both are an `own_name`.
 pub data Mark { role: Role, start: Size, end: Size, position: Position }
 
 pub type Role =
@@ -20,8 +21,12 @@ pub type Role =
   | other_name
   | ignored
 
+// A phrase for all layers may stand anywhere in a term, so not every one is a mark. `all_starts` is
+// where each starts, and `for_all` has their folded wordings.
+pub data Marking { marks: List<Mark>, all_starts: List<Size>, for_all: List<Text> }
+
 // The marks don't overlap. If a heading would share a word with a phrase, the earlier one keeps it.
-pub fn find_marks(text: Str, list: [Phrase], breaks: [Size] = []) -> List<Mark> {
+pub fn find_marks(text: Str, list: [Phrase], breaks: [Size] = []) -> Marking {
   var marks = List<Mark>(), own: OwnName? = none
   var searching: Term? = none  // The term whose value may still be ahead.
   mentions = search.find_mentions(text, list, breaks)
@@ -32,7 +37,17 @@ pub fn find_marks(text: Str, list: [Phrase], breaks: [Size] = []) -> List<Mark> 
       found = mark_of(text, Mention { ..mention, meaning: :ignore })
     }
 
-    if mention.meaning is :all { found = heading_on_last_line(text, mention, list) else found }
+    if mention.meaning is :all {
+      found = heading_on_last_line(text, mention, list) else found
+      if found is none and searching is some(term) {
+        if reading.reaches_name(term, text[..mention.start], from)
+            and not text[from..mention.end].has('\n') {
+          found = layer_mark(text, mention, :own_name, mention.start, mention.end)
+        } else {
+          searching = none
+        }
+      }
+    }
 
     if mention.meaning is :layer
         and searching is some(term)
@@ -62,11 +77,14 @@ pub fn find_marks(text: Str, list: [Phrase], breaks: [Size] = []) -> List<Mark> 
       }
       :term(term) => searching = term
       :own_name => {}
-      :other_name | :ignored => searching = none
+      :ignored => searching = :limit  // An ignored phrase has the amount that a limit's would.
+      :other_name => searching = none
     }
   }
 
-  marks
+  all_starts = mentions.filter_map(each => if each.meaning is :all { each.start } else { none })
+  for_all = list.filter(phrase => phrase.meaning is :all and not all_starts.is_empty())
+  Marking { marks, all_starts, for_all: for_all.map(phrase => phrase.text) }
 }
 
 // In "the standard time limit", "standard time" is the longest phrase, but what it leaves is still

@@ -3,8 +3,8 @@
 import ./counts
 import ./currencies
 import ./folding
-import ./headings { OwnName }
-import ./marking { Mark }
+import ./headings { Names, OwnName }
+import ./marking { Mark, Marking }
 import ./phrases { Term }
 import ./preceding { Gap }
 import ./reading { Found, Reading }
@@ -12,7 +12,7 @@ import ./words { after_spaces, last_word }
 
 // What a phrase gives for a term. `mark` is the phrase's index among the marks. A pair `is_tied` to
 // the one before it if the two have one phrase or one amount. It `is_label` if the phrase has a
-// colon but no value.
+// colon but no value, and `is_for_all` if it says that it's for all layers.
 pub data Pair {
   mark: Size,
   term: Term,
@@ -20,21 +20,35 @@ pub data Pair {
   is_value_first: Bool = false,
   is_tied: Bool = false,
   is_label: Bool = false,
+  is_for_all: Bool = false,
 }
 
 // A phrase that can have a value. `term` is none if it's to be ignored.
 type Site {
   mark: Size,
   term: Term?,
-  own: read OwnName?,
+  names: Names,
   gap_start: Size,  // the end of the mark before it
   next_mark: Size,  // the next mark that isn't the layer's own name
 }
 
-type Scene { text: Str, marks: [Mark], sites: List<Site>, count_phrases: List<counts.Phrase> = [] }
+type Scene {
+  text: Str,
+  marks: [Mark],
+  all_starts: [Size],
+  sites: List<Site>,
+  count_phrases: List<counts.Phrase> = [],
+}
 
-fn Scene.new(text: Str, marks: [Mark]) -> Scene {
-  var scene = Scene { text, marks, sites: sites_among(text, marks) }
+fn Scene.new(text: Str, marking: Marking) -> Scene {
+  marks = marking.marks[..]
+  var scene = Scene {
+    text,
+    marks,
+    all_starts: marking.all_starts,
+    sites: sites_among(text, marking),
+  }
+
   scene.count_phrases = scene.sites.filter_map(site => {
     if site.term != :reinstatements or not scene.may_look_back(site) { return none }
     (start, end) = (marks[site.mark].start, scene.names_end(site))
@@ -45,7 +59,7 @@ fn Scene.new(text: Str, marks: [Mark]) -> Scene {
 }
 
 fn Scene.lists(self, site: Site) -> counts.Lists {
-  counts.Lists { slip: @text, phrases: @count_phrases, own: site.own }
+  counts.Lists { slip: @text, phrases: @count_phrases, names: site.names }
 }
 
 // A value and the term that it's for, or none if that's ignored. An amount before "and in the
@@ -54,8 +68,8 @@ type Held { term: Term?, found: Found, spare: Spare? = none }
 type Spare { phrase_end: Size, may_wrap: Bool }
 
 // Returns the pairs in the order of the slip.
-pub fn pair_up(text: Str, marks: [Mark]) -> List<Pair> {
-  scene = Scene(text, marks)
+pub fn pair_up(text: Str, marking: Marking) -> List<Pair> {
+  scene = Scene(text, marking)
   var pairing = Pairing {}
   var at: Size = 0
   while at < scene.sites.size { at += pairing.add_from(scene, at) }
@@ -120,6 +134,7 @@ fn Pairing.add_after(
       reading: after?.reading else :absent,
       is_tied,
       is_label,
+      is_for_all: scene.says_all(site, after),
     })
   }
 
@@ -136,12 +151,14 @@ fn Pairing.add_excess(edit self, scene: Scene, site: Site, take after: Found?) {
     reading: limit.reading,
     is_value_first: true,
     is_tied,
+    is_for_all: scene.has_all_between(limit.start, scene.marks[site.mark].start),
   })
 
   @add_after(scene, site, after, is_tied: true)
 }
 
 fn Pairing.add_before(edit self, scene: Scene, site: Site, take before: Before) {
+  is_held_for_all = before.is_held and @pairs[@pairs.size - 1].is_for_all
   if before.is_held and not before.has_and {
     edit limit = @pairs[@pairs.size - 1]
     limit.reading = :absent
@@ -155,6 +172,7 @@ fn Pairing.add_before(edit self, scene: Scene, site: Site, take before: Before) 
       reading: before.found.reading,
       is_value_first: true,
       is_tied: before.is_held,
+      is_for_all: scene.says_all(site, before.found) or is_held_for_all,
     })
   }
 
@@ -166,10 +184,11 @@ fn Pairing.add_before(edit self, scene: Scene, site: Site, take before: Before) 
 // Where a line ends with an amount and "in the aggregate", but a phrase runs on into the next
 // line's "Limit" or "Retention". The marks have to be found again, with no phrase over these
 // offsets.
-pub fn breaks_in_phrases(text: Str, marks: [Mark]) -> List<Size> {
+pub fn breaks_in_phrases(text: Str, marking: Marking) -> List<Size> {
+  marks = marking.marks[..]
   if not marks.any(mark => text[mark.start..mark.end].has('\n')) { return [] }  // For speed.
 
-  scene = Scene { text, marks, sites: sites_among(text, marks) }
+  scene = Scene(text, marking)
   scene.sites.filter_map(site => {
     phrase = text[marks[site.mark].start..marks[site.mark].end]
     rest = after_spaces(try words.after_any_phrase(phrase, aggregate_wordings))
@@ -184,7 +203,8 @@ pub fn breaks_in_phrases(text: Str, marks: [Mark]) -> List<Size> {
   })
 }
 
-fn sites_among(text: Str, marks: [Mark]) -> List<Site> {
+fn sites_among(text: Str, marking: Marking) -> List<Site> {
+  marks = marking.marks[..]
   var sites = List<Site>(), own: read OwnName? = none, gap_start: Size = 0
   for i, mark in marks {
     if mark.role is :heading(is_named, name) {
@@ -199,7 +219,13 @@ fn sites_among(text: Str, marks: [Mark]) -> List<Site> {
       var next_mark = i + 1
       while marks.get(next_mark)?.role == :own_name { next_mark += 1 }
       term = if mark.role is :term(term) { term } else { none }
-      sites.push(Site { mark: i, term, own, gap_start, next_mark })
+      sites.push(Site {
+        mark: i,
+        term,
+        names: Names { own, for_all: marking.for_all },
+        gap_start,
+        next_mark,
+      })
     }
 
     gap_start = mark.end
@@ -220,7 +246,7 @@ fn Scene.value_after(self, site: Site) -> Found? {
   (stretch, start) = (@stretch(site), @marks[site.next_mark - 1].end)
   if site.term is none and ends_title(stretch, start) { return none }
 
-  found = try reading.find(site.term else :limit, stretch, start, site.own)
+  found = try reading.find(site.term else :limit, stretch, start, site.names)
   if site.term == :reinstatements {
     @lists(site).add_up(found, stretch.size, follows_phrase: true)
   } else {
@@ -355,6 +381,16 @@ fn Scene.is_wanted_next(self, at: Size, after: Found?) -> Bool {
   wanted?.start == found.start
 }
 
+// Whether a phrase for all layers is among the phrase's names, or between it and its value's end.
+fn Scene.says_all(self, site: Site, value: Found?) -> Bool {
+  (start, end) = (@marks[site.mark].start, @marks[site.next_mark - 1].end)
+  @has_all_between(min(start, value?.start else start), max(end, value?.end else end))
+}
+
+fn Scene.has_all_between(self, start: Size, end: Size) -> Bool {
+  @all_starts.get(@all_starts.partition_point(at => at < start)) is some(next) and next < end
+}
+
 fn Scene.wording(self, site: Site) -> Text {
   mark = @marks[site.mark]
   folding.fold(@text[mark.start..mark.end]).text
@@ -363,7 +399,7 @@ fn Scene.wording(self, site: Site) -> Text {
 // The text before the phrase, less the value that's `held` by the phrase before it.
 fn Scene.gap(self, site: Site, held: Held?) -> Gap {
   text = @text[..@marks[site.mark].start]
-  var gap = Gap { text, start: site.gap_start, heading_end: none, own: site.own }
+  var gap = Gap { text, start: site.gap_start, heading_end: none, names: site.names }
   if @marks.get(site.mark - 1) is some(before) and before.role is :heading(_, _) {
     var rest = text[before.end..]
     _ = currencies.take_heading_currency(edit rest)
@@ -399,5 +435,5 @@ fn Scene.names_end(self, site: Site) -> Size {
   last = @marks[site.next_mark - 1]
   line = @stretch(site)[last.end..].cut('\n').0
   rest = if last.role is :own_name { after_spaces(line).trim_prefix(")") } else { line }
-  last.end + line.size - reading.after_names_and_years(rest, site.own).size
+  last.end + line.size - reading.after_names_and_years(rest, site.names).size
 }

@@ -5,7 +5,7 @@ import unicode
 import ./counts
 import ./currencies
 import ./figures
-import ./headings { OwnName }
+import ./headings { Names }
 import ./phrases { Term }
 import ./reading { Found }
 import ./words {
@@ -15,7 +15,7 @@ import ./words {
 
 // The text before a phrase, which ends where the phrase begins. What's before `start` belongs to
 // something else. `heading_end` is given if the mark before the phrase is a heading.
-pub data Gap { text: Str, start: Size, heading_end: Size?, own: read OwnName? }
+pub data Gap { text: Str, start: Size, heading_end: Size?, names: Names }
 
 // The amount that's joined to the end of the gap, as in "USD 5m each loss, xs".
 pub fn Gap.joined_amount(self) -> Found? {
@@ -26,14 +26,14 @@ pub fn Gap.joined_amount(self) -> Found? {
 // Whether only spaces, commas and linking words lead from `from` to the end of the gap.
 pub fn Gap.joins(self, from: Size, may_wrap: Bool) -> Bool {
   between = @text[from..]
-  after_join(between, @own).is_empty() and (may_wrap or not between.has('\n'))
+  after_join(between, @names).is_empty() and (may_wrap or not between.has('\n'))
 }
 
 // The amount that the gap ends with, apart from the layer's own name or a year.
 pub fn Gap.straight_amount(self, term: Term) -> Found? {
   found = try @last_amount(term)
   between = @text[found.end..]
-  rest = after_spaces(reading.after_names_and_years(between, @own))
+  rest = after_spaces(reading.after_names_and_years(between, @names))
   if rest.is_empty() and not between.has('\n') { found } else { none }
 }
 
@@ -98,7 +98,7 @@ pub fn Gap.begins_line(self, at: Size) -> Bool {
       and reading.is_only_punctuation(@text[end..at].trim_prefix(".")))
 }
 
-fn after_join(text: Str, own: OwnName?) -> Str {
+fn after_join(text: Str, names: Names) -> Str {
   from text
 
   var rest = text
@@ -107,12 +107,12 @@ fn after_join(text: Str, own: OwnName?) -> Str {
     if rest.is_empty() or rest.starts_with("\n") { return rest }
 
     if rest.starts_with("(") {
-      after = reading.after_names_and_years(rest, own)
+      after = reading.after_names_and_years(rest, names)
       if after.size == rest.size { return rest }
       rest = after
     } else {
       rest = rest.strip_prefix(",")
-        else reading.after_name_or_year(text, text.size - rest.size, own)
+        else reading.after_name_or_year(text, text.size - rest.size, names)
         else after_any_phrase(rest, money_links)
         else return rest
     }
@@ -125,7 +125,7 @@ pub fn Gap.last_amount(self, term: Term) -> Found? {
   while @next_value_start(at) is some(next) {
     rest = @text[next..]
     if @amount_at(term, next) is some(found) {
-      at = @text.size - after_join(@text[found.end..], @own).size
+      at = @text.size - after_join(@text[found.end..], @names).size
       last = found
     } else if currencies.after_name(rest) is some(after)
         and @amount_at(term, @text.size - after_spaces(after.trim_prefix(".")).size)
@@ -142,7 +142,7 @@ pub fn Gap.last_amount(self, term: Term) -> Found? {
 }
 
 fn Gap.amount_at(self, term: Term, at: Size) -> Found? {
-  @with_rest(try reading.read_whole(term, @text, at, false, @own))
+  @with_rest(try reading.read_whole(term, @text, at, false, @names))
 }
 
 // Extends an amount over what was passed over or left unread in reading it, so that none of that is
@@ -161,7 +161,7 @@ pub fn Gap.with_rest(self, take found: Found) -> Found {
     if open > 0 and after_spaces(after).get(0) is some(')' | ']') {
       after = after_spaces(after)[1..]
     } else if @sequel_start(after, found) is some(next)
-        and reading.read_whole(:limit, @text, @text.size - next.size, false, @own) is some(more) {
+        and reading.read_whole(:limit, @text, @text.size - next.size, false, @names) is some(more) {
       after = @text[more.end..]
     }
 
@@ -183,8 +183,8 @@ fn open_brackets(text: Str) -> Int {
 fn Gap.sequel_start(self, rest: Str, found: Found) -> Str? {
   from rest
 
-  if reading.after_share_link(rest, @own) is some(link) {
-    return after_wrap(reading.after_names_and_years(link, @own))
+  if reading.after_share_link(rest, @names) is some(link) {
+    return after_wrap(reading.after_names_and_years(link, @names))
   }
 
   own_currency = if found.reading is :money(_, named, _) { named } else { none }
@@ -247,7 +247,7 @@ fn Gap.after_layer_number(self, at: Size) -> Str? {
   before = before_spaces(@text[..at])
   word = last_word(before)
   if not word.equals_no_case_ascii("layer") or not before.ends_with(word) { return none }
-  name = try headings.name_around(@text, before.size - word.size, before.size, @own)
+  name = try headings.name_around(@text, before.size - word.size, before.size, @names.own)
   if name.end > at { @text[name.end..] } else { none }
 }
 

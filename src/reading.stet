@@ -2,7 +2,7 @@
 
 import ./currencies
 import ./figures { Written }
-import ./headings { OwnName }
+import ./headings { Names }
 import ./money { Currency, Figure }
 import ./phrases { Term }
 import ./words {
@@ -25,11 +25,11 @@ pub data Found { reading: Reading, start: Size, end: Size }
 
 // The search begins at `start`, and `text` ends at the next phrase. Only punctuation, linking words
 // and years may come before the value, so that a later figure, such as a premium, is never taken
-// for it. `own` names the layer that the term is under. Of several counts, this finds the first.
-pub fn find(term: Term, text: Str, start: Size, own: OwnName?) -> Found? {
+// for it. Of several counts, this finds the first.
+pub fn find(term: Term, text: Str, start: Size, names: Names) -> Found? {
   at = text.size - (try after_links_and_years(term, text, start)).size
   is_on_later_line = text[start..at].has('\n')
-  if term is not :reinstatements { return read_whole(term, text, at, is_on_later_line, own) }
+  if term is not :reinstatements { return read_whole(term, text, at, is_on_later_line, names) }
   counts.read_first(text, at, text[at..].cut('\n').0, is_on_later_line)
 }
 
@@ -47,7 +47,7 @@ pub fn read_whole(
   text: Str,
   start: Size,
   is_on_later_line: Bool,
-  own: OwnName?,
+  names: Names,
 ) -> Found? {
   var rest = text[start..]
   var found = read_one(term, rest, is_on_later_line)
@@ -68,8 +68,8 @@ pub fn read_whole(
     }
 
     end = at + written.size
-    if after_share_link(currencies.after_repeated_name(text[end..]), own) is some(link) {
-      rest = after_wrap(after_names_and_years(link, own))
+    if after_share_link(currencies.after_repeated_name(text[end..]), names) is some(link) {
+      rest = after_wrap(after_names_and_years(link, names))
       has_wrapped = link[..link.size - rest.size].has('\n')
       whole = if rest.starts_with("\n") {
         Reading.absent
@@ -117,7 +117,7 @@ fn starts_notice(after_amount: Str) -> Bool {
 }
 
 // Returns what follows "part of", if that's next after an amount.
-pub fn after_share_link(text: Str, own: OwnName?) -> Str? {
+pub fn after_share_link(text: Str, names: Names) -> Str? {
   from text
 
   var rest = text
@@ -129,28 +129,28 @@ pub fn after_share_link(text: Str, own: OwnName?) -> Str? {
     rest = if rest[0] is ',' | '(' | '[' {
       rest[1..]
     } else {
-      after_name_or_year(text, text.size - rest.size, own)
+      after_name_or_year(text, text.size - rest.size, names)
         else after_any_phrase(rest, money_links)
         else try after_phrase(rest, "being")
     }
   }
 }
 
-pub fn after_names_and_years(text: Str, own: OwnName?) -> Str {
+pub fn after_names_and_years(text: Str, names: Names) -> Str {
   from text
 
   var rest = text
   loop {
     at = rest.size - after_links(rest, lead_words).size
-    rest = after_name_or_year(rest, at, own) else return rest
+    rest = after_name_or_year(rest, at, names) else return rest
   }
 }
 
-// Passes over the layer's own name or a year at `at`, and any bracket or colon that closes it.
-pub fn after_name_or_year(text: Str, at: Size, own: OwnName?) -> Str? {
+// Passes over one of the names or a year at `at`, and any bracket or colon that closes it.
+pub fn after_name_or_year(text: Str, at: Size, names: Names) -> Str? {
   from text
 
-  after_name = if own is some(name) { headings.after_own_name(text[at..], name) } else { none }
+  after_name = names.after_any(text[at..])
   after_spaces(after_name else try after_year(text, 0, at)).trim_prefix(")").trim_prefix(":")
 }
 

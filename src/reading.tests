@@ -1,5 +1,5 @@
 fn read(term: Term, text: Str, start: Size = 0) -> Reading {
-  find(term, text, start, none)?.reading else :absent
+  find(term, text, start, Names {})?.reading else :absent
 }
 
 test "punctuation and linking words may come before an amount" {
@@ -74,7 +74,7 @@ test "a count's premium isn't more of the count" {
 
 test "a value's bytes take in its shares, and nothing around it" {
   value = each("USD 5m", "nil", "unlimited", "5 to 10m", "2m (p/o EUR 5m", "2m part of 5.000.000")
-  found = try find(:limit, ": {value} each loss", 0, none)
+  found = try find(:limit, ": {value} each loss", 0, Names {})
   expect (found.start, found.end) == (2, 2 + value.size)
 }
 

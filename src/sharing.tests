@@ -151,3 +151,57 @@ test "only a label keeps a layer from taking a term that it has no value for" {
     expect report_on(shared + own).contains("Layer 1 is missing its limit")
   }
 }
+
+// @ stands for the name, in each place where a term may give its layer's own.
+const named_terms: List<Text> = [
+  "Aggregate for @: 9k",
+  "Aggregate (@) 9k",
+  "Aggregate for @ for 2027: to be agreed",
+  "Aggregate 2k for @ part of 9k",
+  "Aggregate 2k p/o @ 9k",
+  "9k for @ in the aggregate",
+  "9k in the aggregate for @",
+  "9k (@) aggregate",
+  "Limit for @: 9k in the aggregate",
+  "Limit for @: 9k and in the aggregate",
+  "Reinstatements in @: 1.5",
+  "2 reinstatements for @",
+  "one reinstatement (@) at 100% and one at 50%",
+]
+
+test "where a term could give its layer's name, the phrase shares it" {
+  (term, all) = (each(named_terms), each("all layers", "EACH  LAYER"))
+  row = "{term.replace("@", all)};\n"
+  (one, two) = (term.replace("@", "Layer 1"), term.replace("@", "Layer 2"))
+  expected = table_on("Layer 1\n{one};\nxs 1k\nLayer 2\n{two};\nxs 2k")
+  expect table_on("{row}Layer 1\nxs 1k\nLayer 2\nxs 2k") == expected
+  expect table_on("Layer 1\n{row}xs 1k\nLayer 2\nxs 2k") == expected
+  expect table_on("Layer 1\nxs 1k\nLayer 2\n{row}xs 2k") == expected
+}
+
+// The table of layers, and the first line of each finding.
+fn table_on(text: Str) -> List<Text> {
+  report_on(text).lines().filter(line => not line.starts_with("  ")).map(line => "{line}")
+}
+
+test "the phrase shares one term alone" {
+  expected = table_on("Layer 1\n5k xs 7k, 1 reinstatement\nLayer 2\nlimit 5k")
+  limit = each("Limit for all layers 5k", "5k for each layer")
+  expect table_on("Layer 1\n{limit} xs 7k, 1 reinstatement\nLayer 2") == expected
+}
+
+test "anywhere else, the phrase shares nothing" {
+  term = each(
+    "Reinstatements: 1 for all layers",
+    "1 reinstatement\nfor each layer",
+    "For all layers, 1 reinstatement",
+  )
+  expect counts_in("Layer 1\nLayer 2\n{term}") == "? 1"
+}
+
+test "an ignored phrase keeps its amount, whatever name it gives" {
+  name = each("all layers", "Layer 1")
+  expect table_on("Layer 1\nSub-limit for {name}: 1k in the aggregate") == table_on("Layer 1")
+}
+
+expect counts_in("1k xs 1k\nReinstatements for all layers: 1\n2k xs 2k, 2 reinstatements") == "1 2"

@@ -57,14 +57,15 @@ pub fn Shared.offers_to(self, layer: Citation) -> [Offer] {
 }
 
 pub fn read_slip(text: Str, list: [Phrase]) -> Slip {
-  var marks = marking.find_marks(text, list)
-  breaks = pairing.breaks_in_phrases(text, marks)
-  if not breaks.is_empty() { marks = marking.find_marks(text, list, breaks) }
+  var found = marking.find_marks(text, list)
+  breaks = pairing.breaks_in_phrases(text, found)
+  if not breaks.is_empty() { found = marking.find_marks(text, list, breaks) }
 
+  marks = found.marks[..]
   places = places_of(text, marks)
   given = denomination.by_section(text, headings_among(text, marks))
   source = Source { text, marks, places, given }
-  var pairs = pairing.pair_up(text, marks)
+  var pairs = pairing.pair_up(text, found)
   for edit pair in pairs {
     if not source.is_shared(pair) { give_currency(edit pair.reading, source.given_at(pair.mark)) }
   }
@@ -107,14 +108,19 @@ type Source { text: Str, marks: [Mark], places: [Place], given: [List<Given>] }
 
 fn Source.given_at(self, mark: Size) -> [Given] { @given[@places[mark].section] }
 
-fn Source.is_shared(self, pair: Pair) -> Bool { @places[pair.mark].is_shared }
+fn Source.is_shared(self, pair: Pair) -> Bool { pair.is_for_all or @places[pair.mark].is_shared }
 
 fn Source.items(self, pairs: [Pair], currency: Currency?) -> List<Item> {
   var items = List<Item>(), next = 0
   for i, mark in @marks {
     if mark.role is :heading(is_named, _) { items.push(:heading(@cite(mark), is_named)) }
     while pairs.get(next) is some(pair) and pair.mark == i {
-      if not @is_shared(pair) { items.push(:statement(@statement(pair, currency))) }
+      if not @is_shared(pair) {
+        var statement = @statement(pair, currency)
+        statement.is_tied = pair.is_tied and not @is_shared(pairs[next - 1])
+        items.push(:statement(statement))
+      }
+
       next += 1
     }
   }
@@ -187,7 +193,6 @@ fn Source.statement(self, pair: Pair, currency: Currency?) -> Statement {
     citation: @cite(@marks[pair.mark]),
     paragraph: @places[pair.mark].paragraph,
     is_value_first: pair.is_value_first,
-    is_tied: pair.is_tied,
     is_label: pair.is_label,
   }
 }
