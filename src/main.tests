@@ -591,3 +591,245 @@ test "a time zone doesn't hide a limit, and an aggregate loss limit isn't one" w
     """
   with_tool(() => { expect check(slip) == CommandResult { exit_code: 1, stdout } })
 }
+
+test "amounts come first, over several lines or on one" with scenarios {
+  slip = """
+    FIRST LAYER
+    USD 5,000,000 each and every loss,
+    in excess of
+    USD 5,000,000 each and every loss
+    USD 15,000,000 in the annual aggregate
+    Two full reinstatements at 100% additional premium
+    Premium: USD 750,000
+
+    SECOND LAYER
+    USD 15m xs USD 10m
+    USD 30m in the aggregate
+    1 reinstatement at 100%
+
+    THIRD LAYER
+    USD 2.5m part of 25m xs 25.5m, USD 75m in the aggregate
+    one reinstatement at 100% and one at 50%
+
+    """
+  stdout = """
+    Layer             Attachment           Limit       Aggregate  Reinstatements
+    FIRST LAYER    USD 5,000,000   USD 5,000,000  USD 15,000,000               2
+    SECOND LAYER  USD 10,000,000  USD 15,000,000  USD 30,000,000               1
+    THIRD LAYER   USD 25,500,000  USD 25,000,000  USD 75,000,000               2
+
+    Gap of USD 500,000 between SECOND LAYER and THIRD LAYER
+      line 10, column 9: "xs" gives attachment USD 10,000,000 for SECOND LAYER
+      line 10, column 9: "xs" gives limit USD 15,000,000 for SECOND LAYER
+      line 15, column 22: "xs" gives attachment USD 25,500,000 for THIRD LAYER
+
+    1 finding.
+
+    """
+  with_tool(() => { expect check(slip) == CommandResult { exit_code: 1, stdout } })
+}
+
+test "a layer takes the shared terms that it has no value or label for" with scenarios {
+  slip = """
+    Layer 1: GBP 2m xs GBP 1m, 3 reinstatements
+    Layer 2: GBP 7m xs GBP 3m, GBP 14m in the aggregate
+    Layer 3: GBP 10m xs GBP 9m
+    Aggregate: to be agreed
+
+    All layers:
+    Aggregate: unlimited
+    One reinstatement at 100% additional premium
+
+    """
+  stdout = """
+    Layer       Attachment           Limit       Aggregate  Reinstatements
+    Layer 1  GBP 1,000,000   GBP 2,000,000       unlimited               3
+    Layer 2  GBP 3,000,000   GBP 7,000,000  GBP 14,000,000               1
+    Layer 3  GBP 9,000,000  GBP 10,000,000               ?               1
+
+    Layer 3 is missing its aggregate
+      line 4, column 1: "Aggregate" has no amount after it
+
+    Overlap of GBP 1,000,000 between Layer 2 and Layer 3
+      line 2, column 17: "xs" gives attachment GBP 3,000,000 for Layer 2
+      line 2, column 17: "xs" gives limit GBP 7,000,000 for Layer 2
+      line 3, column 18: "xs" gives attachment GBP 9,000,000 for Layer 3
+
+    2 findings.
+
+    """
+  with_tool(() => { expect check(slip) == CommandResult { exit_code: 1, stdout } })
+}
+
+test "\"in the aggregate\" takes a limit's amount, or shares it after \"and\"" with scenarios {
+  slip = """
+    Layer 1
+    Limit: USD 5m each and every loss, USD 15m in the aggregate
+    Retention: USD 5m
+    Reinstatements: 2
+
+    Layer 2
+    USD 10m each and every claim and in the aggregate xs USD 10m
+    No reinstatement
+
+    Layer 3
+    Limit USD 15m in the aggregate
+    Retention: USD 20m
+    Sub-limit: USD 1m in the aggregate
+    Reinstatements: 1
+
+    """
+  stdout = """
+    Layer        Attachment           Limit       Aggregate  Reinstatements
+    Layer 1   USD 5,000,000   USD 5,000,000  USD 15,000,000               2
+    Layer 2  USD 10,000,000  USD 10,000,000  USD 10,000,000               0
+    Layer 3  USD 20,000,000               ?  USD 15,000,000               1
+
+    Layer 3 is missing its limit
+      line 11, column 1: "Limit" has no amount after it
+
+    1 finding.
+
+    """
+  with_tool(() => { expect check(slip) == CommandResult { exit_code: 1, stdout } })
+}
+
+test "pairs look back, unless their amounts are something else's" with scenarios {
+  slip = """
+    Layer 1: $5m limit $10m retention, subject to 2 reinstatements
+    $15m annual aggregate
+
+    Layer 2
+    Premium USD 500,000
+    Excess of USD 15m
+    Aggregate: USD 20m
+    Clause 7 Reinstatements
+    One at 100%
+
+    Layer 3: USD 10m attaching at USD 25m
+    Limit: USD 10m; unlimited aggregate; unlimited free reinstatements
+
+    """
+  stdout = """
+    Layer        Attachment           Limit       Aggregate  Reinstatements
+    Layer 1  USD 10,000,000   USD 5,000,000  USD 15,000,000               2
+    Layer 2  USD 15,000,000               ?  USD 20,000,000               1
+    Layer 3  USD 25,000,000  USD 10,000,000       unlimited       unlimited
+
+    Layer 2 is missing its limit
+      line 4, column 1: "Layer 2" begins the layer
+
+    1 finding.
+
+    """
+  with_tool(() => { expect check(slip) == CommandResult { exit_code: 1, stdout } })
+}
+
+test "an amount before its phrase is refused as it would be after it" with scenarios {
+  slip = """
+    Reinstatements for all layers: 1
+
+    Layer 1: USD 5 to 10m xs USD 5m, USD 20m in the aggregate
+    Layer 2: EUR 10m xs USD 15m, USD 20.000.000 in the aggregate
+    Layer 3: USD 25m xs USD 25m
+
+    Each layer: USD 50m in the aggregate
+
+    """
+  stdout = """
+    Layer        Attachment           Limit       Aggregate  Reinstatements
+    Layer 1   USD 5,000,000               ?  USD 20,000,000               1
+    Layer 2  USD 15,000,000               ?               ?               1
+    Layer 3  USD 25,000,000  USD 25,000,000  USD 50,000,000               1
+
+    Layer 1's limit can't be used
+      line 3, column 23: "xs" follows "USD 5 to 10m", which isn't one clear amount
+
+    Layer 2's limit can't be used
+      line 4, column 18: "xs" follows "EUR 10m", which isn't in the slip's main currency
+
+    Layer 2's aggregate can't be used
+      line 4, column 52: "aggregate" follows "USD 20.000.000", which isn't one clear amount
+
+    3 findings.
+
+    """
+  with_tool(() => { expect check(slip) == CommandResult { exit_code: 1, stdout } })
+}
+
+test "a slip with no headings may share terms, and a currency line among them" with scenarios {
+  slip = """
+    5m xs 5m
+    10m xs 10m
+    20m xs 25m
+
+    ALL LAYERS
+    Currency: EUR
+    40m in the aggregate
+    one free reinstatement, one reinstatement at 50%
+
+    """
+  stdout = """
+    Layer             Attachment           Limit       Aggregate  Reinstatements
+    Layer at 1:4   EUR 5,000,000   EUR 5,000,000  EUR 40,000,000               2
+    Layer at 2:5  EUR 10,000,000  EUR 10,000,000  EUR 40,000,000               2
+    Layer at 3:5  EUR 25,000,000  EUR 20,000,000  EUR 40,000,000               2
+
+    Gap of EUR 5,000,000 between Layer at 2:5 and Layer at 3:5
+      line 2, column 5: "xs" gives attachment EUR 10,000,000 for Layer at 2:5
+      line 2, column 5: "xs" gives limit EUR 10,000,000 for Layer at 2:5
+      line 3, column 5: "xs" gives attachment EUR 25,000,000 for Layer at 3:5
+
+    1 finding.
+
+    """
+  with_tool(() => { expect check(slip) == CommandResult { exit_code: 1, stdout } })
+}
+
+test "two shared values for one term conflict in a layer that takes them" with scenarios {
+  slip = """
+    All layers: 2 reinstatements
+
+    Layer 1: USD 5m xs USD 5m, USD 15m in the aggregate
+    Reinstatements (all layers): 1
+
+    Layer 2 reinstatements: 3
+    Limit: USD 10m xs USD 10m
+    Aggregate: USD 40m
+
+    """
+  stdout = """
+    Layer        Attachment           Limit       Aggregate  Reinstatements
+    Layer 1   USD 5,000,000   USD 5,000,000  USD 15,000,000               ?
+    Layer 2  USD 10,000,000  USD 10,000,000  USD 40,000,000               3
+
+    Layer 1 gives two values for its reinstatements
+      line 1, column 15: "reinstatements" gives reinstatements 2
+      line 4, column 1: "Reinstatements" gives reinstatements 1
+
+    1 finding.
+
+    """
+  with_tool(() => { expect check(slip) == CommandResult { exit_code: 1, stdout } })
+}
+
+test "a tower whose layers take shared terms is clean" with scenarios {
+  slip = """
+    First Layer: $4m excess $1m
+    Second Layer: $5m excess $5m, with 1 reinstatement
+    Third Layer: $15m excess $10m, no reinstatements
+
+    All layers: 2 reinstatements; $30m in the aggregate
+
+    """
+  stdout = """
+    Layer             Attachment           Limit       Aggregate  Reinstatements
+    First Layer    USD 1,000,000   USD 4,000,000  USD 30,000,000               2
+    Second Layer   USD 5,000,000   USD 5,000,000  USD 30,000,000               1
+    Third Layer   USD 10,000,000  USD 15,000,000  USD 30,000,000               0
+
+    The tower stacks cleanly, and no term is missing.
+
+    """
+  with_tool(() => { expect check(slip) == CommandResult { stdout } })
+}
