@@ -88,6 +88,11 @@ fn Pairing.add_from(edit self, scene: Scene, at: Size) -> Size {
     return 1
   }
 
+  if scene.is_plainly_alone(site, @held) {
+    @add_after(scene, site, after)  // This is only for speed.
+    return 1
+  }
+
   if scene.is_excess(at, after) {
     @add_excess(scene, site, after)
     return 1
@@ -412,8 +417,20 @@ fn Scene.gap(self, site: Site, held: Held?) -> Gap {
   gap
 }
 
+// The phrase is a label, or has no word or number between it and the value or the mark before it.
+fn Scene.is_plainly_alone(self, site: Site, held: Held?) -> Bool {
+  mark = @marks[site.mark]
+  if @text.get(mark.end) == ':' { return true }
+  if held?.spare is not none { return false }
+
+  start = max(site.gap_start, held?.found.end else 0)
+  @text[start..mark.start].bytes.all(byte => not (byte.is_letter() or byte.is_digit()))
+}
+
 // A label doesn't, and nor does a phrase that's said to be for another layer.
 fn Scene.may_look_back(self, site: Site) -> Bool {
+  if @text.get(@marks[site.mark].end) == ':' { return false }  // This is only for speed.
+
   stretch = @stretch(site)
   line = stretch[@marks[site.mark].end..]
   if @marks.get(site.next_mark)?.role == :other_name and not line.has('\n') { return false }

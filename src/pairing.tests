@@ -76,6 +76,9 @@ expect terms(each("Local Standard Time", "Property Excess of Loss") + "\n5k xs 7
 expect terms("Reinstatements: 2\n500,000 xs 7k") == "reinstatements 2, limit 500k, attachment 7k"
 expect terms(each("5k in excess of", "5k excess", "5k\nxs") + " 7k to be notified") == ""
 
+// This once never ended.
+expect terms("Sums over USD 250,000 are to be notified, 7k retention") == "attachment 7k"
+
 test "a clause's number isn't part of the amount after it" {
   for lead in ["1. ", "2.1. ", "(1) ", "Section 1: ", "1 January 2027\n"] {
     expect terms(lead + each("500k", "USD 500k") + " xs 7k") == "limit 500k, attachment 7k"

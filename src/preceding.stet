@@ -31,6 +31,8 @@ pub fn Gap.joins(self, from: Size, may_wrap: Bool) -> Bool {
 
 // The amount that the gap ends with, apart from the layer's own name or a year.
 pub fn Gap.straight_amount(self, term: Term) -> Found? {
+  if before_word(@text, "the") is not none { return none }  // This is only for speed.
+
   found = try @last_amount(term)
   between = @text[found.end..]
   rest = after_spaces(reading.after_names_and_years(between, @names))
@@ -47,10 +49,10 @@ pub fn Gap.straight_count(self, lists: counts.Lists) -> Found? {
       continue
     }
 
-    is_prose = @is_clause_title(lists.slip, first) or ends_with_layer_numbers(@text[..next])
+    is_other = @is_clause_title(lists.slip, first) or ends_with_layer_numbers(@text[..next])
     found = lists.add_up(first, @text.size, follows_phrase: false)
     if found.end > @text.size {
-      return if is_prose { none } else { found }
+      return if is_other { none } else { found }
     }
 
     at = found.end
@@ -124,7 +126,9 @@ pub fn Gap.last_amount(self, term: Term) -> Found? {
   var last: Found? = none, at: Size = @start
   while @next_value_start(at) is some(next) {
     rest = @text[next..]
-    if @amount_at(term, next) is some(found) {
+    if is_prose(rest) {
+      at = @text.size - after_token(rest).size  // This is only for speed.
+    } else if @amount_at(term, next) is some(found) {
       at = @text.size - after_join(@text[found.end..], @names).size
       last = found
     } else if currencies.after_name(rest) is some(after)
@@ -141,8 +145,33 @@ pub fn Gap.last_amount(self, term: Term) -> Found? {
   if is_marked(@text, try last) { last } else { none }
 }
 
+// The most words that a currency before an amount has, as in "Old Hong Kong dollars HKD".
+const currency_words = 5
+
+// Whether the text starts with a word that's too far from any digit or sign to begin an amount.
+fn is_prose(text: Str) -> Bool {
+  var at: Size = 0
+  for count in 0..=currency_words {
+    end = text.skip(at, ascii_letters)
+    if end == at { return text.get(at) is none | some(',') }
+    if count == 0
+        and (text[..end].equals_no_case_ascii("nil")
+          or text[..end].equals_no_case_ascii("unlimited")) {
+      return false
+    }
+
+    at = text.skip(end, ascii_spaces)
+  }
+
+  true
+}
+
+const ascii_letters = ascii_set_where(byte => byte.is_letter())
+const ascii_spaces = ascii_set(" \t\n")
+
 fn Gap.amount_at(self, term: Term, at: Size) -> Found? {
-  @with_rest(try reading.read_whole(term, @text, at, false, @names))
+  found = try reading.read_whole(term, @text, at, false, @names)
+  if found.reading is :absent { none } else { @with_rest(found) }  // It's in a notice clause.
 }
 
 // Extends an amount over what was passed over or left unread in reading it, so that none of that is
