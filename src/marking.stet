@@ -58,7 +58,7 @@ pub fn find_marks(text: Str, list: [Phrase], breaks: [Size] = []) -> Marking {
       } else if name.is_own and not text[from..name.end].has('\n') {
         found = layer_mark(text, mention, :own_name, name.start, name.end)
       } else if found is none {
-        found = layer_mark(text, mention, :other_name, name.start, mention.end)
+        found = layer_mark(text, mention, :other_name, name.start, name.end)
       }
     }
 

@@ -84,7 +84,7 @@ fn Pairing.add_from(edit self, scene: Scene, at: Size) -> Size {
   site = scene.sites[at]
   var after = scene.value_after(site)
   if scene.is_inside(site, @held?.found) {
-    if scene.is_on_line(site, after) { @add_after(scene, site, after) }
+    if after is not none and not scene.is_wanted_next(at, after) { @add_after(scene, site, after) }
     return 1
   }
 
@@ -249,7 +249,7 @@ fn Scene.stretch(self, site: Site) -> Str {
 // An ignored phrase has the amount that a limit's would.
 fn Scene.value_after(self, site: Site) -> Found? {
   (stretch, start) = (@stretch(site), @marks[site.next_mark - 1].end)
-  if site.term is none and ends_title(stretch, start) { return none }
+  if site.term is none and @ends_title(site) { return none }
 
   found = try reading.find(site.term else :limit, stretch, start, site.names)
   if site.term == :reinstatements {
@@ -259,10 +259,12 @@ fn Scene.value_after(self, site: Site) -> Found? {
   }
 }
 
-// "Local Standard Time" and "Excess of Loss" end lines that have nothing to do with the next.
-fn ends_title(text: Str, end: Size) -> Bool {
-  after_spaces(text[end..]).starts_with("\n")
-    and last_word(text[..end]).lower_ascii() is "time" | "loss"
+// "Local Standard Time", "Excess of Loss" and another layer's name end lines that have nothing to
+// do with the next.
+fn Scene.ends_title(self, site: Site) -> Bool {
+  mark = @marks[site.mark]
+  after_spaces(@text[mark.end..]).starts_with("\n")
+    and (mark.role is :other_name or last_word(@text[..mark.end]).lower_ascii() is "time" | "loss")
 }
 
 fn Scene.is_on_line(self, site: Site, after: Found?) -> Bool {

@@ -1,5 +1,6 @@
 import ./layers
 import ./phrases { Phrase }
+import ./sharing
 import ./statements
 
 const list: List<Phrase> = phrases.parse(phrases.built_in_list)
@@ -63,6 +64,8 @@ test "a label doesn't look back, and nor does a phrase for another layer" {
   expect terms("Layer 1\n5k xs" + each(":", " :", " (2027):", " for Layer 1:") + " 7k")
     == "attachment 7k"
   expect terms("Layer 1\n5k xs for Layer 2 is 7k") == ""
+  expect terms("Layer 1\nLimit for Layer 2 is\n5k xs 7k") == "attachment 7k"
+  expect terms("Layer 1\n2 reinstatements for Layer 2\n5k xs 7k") == five_xs_seven
 }
 
 test "an amount that's an earlier phrase's stays so" {
@@ -281,6 +284,8 @@ expect terms("Layer 1\n2 " + each("", "Layer 1 ") + "reinstatements 9k aggregate
 
 expect terms("2 reinstatements" + each(" 3", ": 3")) == "reinstatements 3"
 expect terms("Reinstatements 2 reinstatements 3") == "reinstatements 2, reinstatements 3"
+expect terms("Reinstatements 2 reinstatements\n3") == "reinstatements 2, reinstatements 3"
+expect terms("Reinstatements: 2 reinstatements\n5k xs 7k") == "reinstatements 2, {five_xs_seven}"
 expect terms("Clause 7, one free reinstatement") == "reinstatements 1"
 expect terms(each("No reinstatement premium", "Reinstatements: no")) == ""
 
@@ -381,4 +386,28 @@ test "with no headings, the terms of one phrase or one amount stay in one layer"
   expect layer_sizes(each("Retention 1k", "Limit 1k") + "\n5k xs 7k") == [1, 2]
   expect layer_sizes("1k xs 1k\n5k and in the aggregate xs 7k") == [2, 3]
   expect layer_sizes("Aggregate 1k\nLimit 5k and in the aggregate") == [1, 2]
+}
+
+// # stands for an amount.
+const scraps: List<Text> = [
+  "#", "#", "#", "USD #", "# part of", "# to", "xs", "excess", "limit", "retention", "aggregate",
+  "in the aggregate", "sub-limit", "reinstatements", "one", "free", "and", ",", ":", "\n", "\n",
+  "(", ")", "each loss", "for Layer 1", "Layer 2", "all layers", "2027", "to be notified",
+]
+
+test "in any jumble, no amount gives two terms but by \"and in the aggregate\"" (picks: List<u8>) {
+  var text = "Layer 1\n"
+  for i, number in picks {
+    text.add(pick(scraps, number).replace("#", "{i + 1}k") + " ")
+  }
+
+  var term_by_amount = Map<Int, Term>()
+  has_and = folding.fold(text).text.contains("and in the aggregate")
+  for layer in sharing.layers_of(statements.read_slip(text, list)).layers {
+    for each in layer.statements {
+      :value(:money(amount)) = each.content else continue
+      if has_and and each.term is :aggregate and each.is_value_first { continue }
+      expect term_by_amount.get_or_insert(amount, each.term) == each.term
+    }
+  }
 }
