@@ -2,22 +2,56 @@
 
 import ./layers { Assembly, Layer }
 import ./phrases { Term }
-import ./statements { Offer, Slip }
+import ./statements { Offer, Slip, Statement }
 
 // A slip's layers, each with its own statements and then the shared ones that it takes.
 pub fn layers_of(slip: Slip) -> Assembly {
-  var assembly = layers.assemble(slip.items)
-  for edit layer in assembly.layers {
-    add_shared(edit layer, slip.shared.offers_to(layer.citation))
+  spec own = layers.assemble(slip.items)
+  claim result.strays == own.strays and result.layers.size == own.layers.size
+  claim every i in 0..own.layers.size { keeps_own(own.layers[i], result.layers[i]) }
+
+  Assembly { layers: unshared, strays } = layers.assemble(slip.items)
+  var all = List<Layer>()
+  for layer in take unshared {
+    invariant all.size <= own.layers.size
+    invariant every i in 0..all.size { keeps_own(own.layers[i], all[i]) }
+
+    offers = slip.shared.offers_to(layer.citation)
+    all.push(with_shared(layer, offers))
   }
 
-  assembly
+  Assembly { layers: all, strays }
 }
 
-fn add_shared(edit layer: Layer, offers: [Offer]) {
-  for offer in offers {
-    if takes(layer, offer.term) { layer.statements.extend(offer.statements) }
+// Sharing loses none of a layer's own statements, so it hides no refusal. If any of them has an
+// amount for a term, the term has the value that it had, or still has none.
+spec fn keeps_own(own: Layer, layer: Layer) -> Bool {
+  layer.name == own.name and every each in own.statements {
+    layer.statements.has(each)
+      and (each.content is :nothing or layer.value_of(each.term) == own.value_of(each.term))
   }
+}
+
+fn with_shared(take layer: Layer, offers: [Offer]) -> Layer {
+  claim keeps_own(old layer, result)
+
+  taken = taken_by(layer, offers)
+  layer.statements.append(taken)
+  layer
+}
+
+fn taken_by(layer: Layer, offers: [Offer]) -> List<Statement> {
+  claim every each: Statement {
+    result.has(each)
+      == (takes(layer, each.term) and any offer in offers { offer.statements.has(each) })
+  }
+
+  var taken = List<Statement>()
+  for offer in offers {
+    if takes(layer, offer.term) { taken.extend(offer.statements) }
+  }
+
+  taken
 }
 
 // A layer takes a shared term unless it has its own value for it, used or refused, or a label.
