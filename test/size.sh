@@ -70,3 +70,29 @@ code=0
 "$PROGRAM" priced > out || code=$?
 [ "$code" = 1 ]
 grep -qx 'Layer 1  *?  *?  *?  *100001' out
+
+# 100,000 layers with their amounts first, which each share the same count, and each have a line that
+# would run on into the next.
+awk 'BEGIN {
+  for (n = 1; n <= 100000; n++) {
+    print "Layer", n ": USD 1m xs USD", n "m, USD 2m in the aggregate"
+    print "Limit: USD 1m"
+    print "Reinstatements for all layers: 1"
+  }
+}' > market
+"$PROGRAM" market > out
+grep -qx 'Layer 100000  *USD 100,000,000,000  *USD 1,000,000  *USD 2,000,000  *1' out
+
+# One line, with 100,000 numbers that aren't values, a run of as many pairs, and as many priced counts
+# that repeat their phrase.
+awk 'BEGIN {
+  printf "Layer 1"
+  for (n = 0; n < 100000; n++) printf " see 7 (2027) and one"
+  printf "; no reinstatement premium,"
+  for (n = 0; n < 100000; n++) printf " 5m limit"
+  for (n = 0; n < 100000; n++) printf ", one reinstatement at 50%%"
+}' > run
+code=0
+"$PROGRAM" run > out || code=$?
+[ "$code" = 1 ]
+grep -qx 'Layer 1  *?  *5,000,000  *?  *100000' out
