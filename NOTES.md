@@ -132,12 +132,12 @@ Amounts
   ("500,000 M & D"), or a word with a capital on the next line ("MN and WI").
 - More decimal places than the currency has are refused even if they're zeros, as in "EUR 5.000".
 - The largest amount is 2^63 - 1 minor units.
-- A percentage, a rate per mille, or a date or a time with `/` or `:`, isn't an amount. Nor is a number with no
-  currency, scale or comma that's on a later line than its phrase, or has a word after it ("72
+- A percentage, a rate per mille, or a date or a time with `/` or `:`, isn't an amount. Nor is a number
+  with no currency, scale or comma that's on a later line than its phrase, or has a word after it ("72
   hours") other than a linking word.
 - "Nil" is zero. Any term but the attachment may be "unlimited". A layer above one whose limit is
   unlimited is reported as an unlimited overlap.
-- Reinstatements are the first count after the phrase, in digits or in words up to twelve, or "none".
+- After their phrase, reinstatements are the first count, in digits or in words up to twelve, or "none".
   They aren't checked against the aggregate.
 - A count is priced if "free" follows it, or "at" or "@" and a percentage in digits, with or without
   "additional premium". If the first count is priced, each priced count that's joined on by a comma,
@@ -154,8 +154,8 @@ Amounts first
 - A phrase with a colon after it is a label, and never looks back. The layer's own name or a year may
   come before the colon. Nor does a phrase look back if another layer's name follows it on its line.
 - An amount that's already an earlier phrase's stays so, even an `ignore` phrase's. That has the amount
-  that a limit's phrase would have in its place, before it or after it. But a time zone or "Excess of
-  Loss" that ends a line has none on the next.
+  that a limit's phrase would have in its place, before it or after it. So has another layer's name
+  in a term. But such a name, a time zone or "Excess of Loss" that ends a line has none on the next.
 - An amount before "xs", "excess of", "in excess of", or "excess" and an amount, is the limit, except in
   a notice clause. Only spaces, commas and linking words may come between. If the amount starts its line
   or follows a heading, so may line ends, but no blank line.
@@ -176,7 +176,8 @@ Amounts first
 - An amount with a currency before it that isn't read after a phrase ("MX$5m", "SFr 5m") isn't read
   before one.
 - A count before its phrase may be "no" or "unlimited", and have "full" or "free" after it. "7.1
-  Reinstatements", with a point and a capital, is a clause's title.
+  Reinstatements", with a point and a capital, is a clause's title. The 2 in "Layers 1 and 2
+  reinstatements" is a layer's.
 - Priced counts are added up with or without the phrase repeated.
 
 Terms for all layers
@@ -186,11 +187,12 @@ Terms for all layers
 - Where a term could give its own layer's name, an `all` phrase shares that term alone. After both the
   phrase and the value, as in "Reinstatements: 1 for all layers", it changes nothing.
 - A layer takes a shared term unless it has its own value for it, used or refused, or a label for it.
-  Here linking words may come before a label's colon too, as in "Limit each loss: to be agreed".
+  Here linking words may come before a label's colon too, as in "Limit each loss: to be agreed". A
+  notice clause is never a label, so "Retention: USD 5m to be advised" doesn't keep a shared one out.
 - It gets the value and the findings that it would if the term stood under its first heading, cited
   where the term does stand. So a shared amount that names no currency has the layer's.
-- A shared amount counts towards the slip's currency once for each layer that takes it. One that no
-  layer takes is passed over.
+- A shared amount counts towards the slip's currency once for each layer that takes it. For a tie, it
+  counts where it stands. One that no layer takes is passed over.
 
 Shares
 - An amount is a share if "part of" or "p/o" follows it, after only spaces, a comma, an opening
