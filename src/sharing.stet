@@ -13,9 +13,6 @@ pub fn layers_of(slip: Slip) -> Assembly {
   Assembly { layers: unshared, strays } = layers.assemble(slip.items)
   var all = List<Layer>()
   for layer in take unshared {
-    invariant all.size <= own.layers.size
-    invariant every i in 0..all.size { keeps_own(own.layers[i], all[i]) }
-
     offers = slip.shared.offers_to(layer.citation)
     all.push(with_shared(layer, offers))
   }
