@@ -246,7 +246,9 @@ test "a comma is refused unless it marks thousands" (whole: Whole, unit: Unit, f
 }
 
 test "a negative amount is refused" (number: Number, unit: Unit) {
-  for form in ["-#", "-@ #", "@ -#", "~-#", "−~#", "−# @"] {
+  // With no currency, it may have nothing to mark it as an amount before a phrase.
+  expect read_in(unit.code, "-{number.text()}") == :refused("-{number.text()}", :malformed)
+  for form in ["-@ #", "@ -#", "~-#", "−~#", "−# @"] {
     written = spelled(form, number.text(), unit)
     expect read_both_ways(unit.code, written) == :refused(written, :malformed)
   }

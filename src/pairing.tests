@@ -330,7 +330,8 @@ expect terms("one full reinstatement at 100% and one full at 50%") == "reinstate
 const amounts: List<Text> = [
   "USD 5k", "5k", "5,000", "$5k", "EUR 5k", "5k CAD", "USD 5.005", "USD 5.000.000", "USD 5 to 10k",
   "5k - 10k - 20k", "5k  10k  20k", "USD 5k (EUR 4k)", "USD 5k / EUR 4k", "2½ million", "EUR 5 Mrd",
-  "5k Swiss francs", "$99,999 trillion", "5 to 10k EUR", "unlimited",
+  "5k Swiss francs", "$99,999 trillion", "5 to 10k EUR", "5000: EUR", "2000\nEUR", "1‘000‘000\nEUR",
+  "USD 5k-USD 900", "5 USD 00", "-5k", "unlimited",
 ]
 
 // # stands for the whole.
@@ -388,17 +389,17 @@ test "with no headings, the terms of one phrase or one amount stay in one layer"
   expect layer_sizes("Aggregate 1k\nLimit 5k and in the aggregate") == [1, 2]
 }
 
-// # stands for an amount.
+// # stands for an amount, and @ for a year. No two are the same.
 const scraps: List<Text> = [
   "#", "#", "#", "USD #", "# part of", "# to", "xs", "excess", "limit", "retention", "aggregate",
   "in the aggregate", "sub-limit", "reinstatements", "one", "free", "and", ",", ":", "\n", "\n",
-  "(", ")", "each loss", "for Layer 1", "Layer 2", "all layers", "2027", "to be notified",
+  "(", ")", "each loss", "for Layer 1", "Layer 2", "all layers", "@", "to be notified",
 ]
 
 test "in any jumble, no amount gives two terms but by \"and in the aggregate\"" (picks: List<u8>) {
   var text = "Layer 1\n"
   for i, number in picks {
-    text.add(pick(scraps, number).replace("#", "{i + 1}k") + " ")
+    text.add(pick(scraps, number).replace("#", "{i + 10}k").replace("@", "{2000 + i}") + " ")
   }
 
   var term_by_amount = Map<Int, Term>()

@@ -185,7 +185,11 @@ pub fn Gap.with_rest(self, take found: Found) -> Found {
   var rest = @text[found.end..], open = open_brackets(written)
   loop {
     var after: Str = rest
-    if found.reading is :malformed(_) { _ = figures.take_scale(edit after) }
+    if found.reading is :malformed(_) {
+      _ = figures.take_scale(edit after)
+      _ = currencies.take_trailing_currency(edit after)
+    }
+
     after = currencies.after_repeated_name(after)
     if open > 0 and after_spaces(after).get(0) is some(')' | ']') {
       after = after_spaces(after)[1..]
@@ -222,13 +226,11 @@ fn Gap.sequel_start(self, rest: Str, found: Found) -> Str? {
     return if own_currency == other { none } else { inside }
   }
 
-  in_range = if found.reading is :malformed(_) { figures.after_range_link(rest) } else { none }
+  is_refused = found.reading is :malformed(_)
+  in_range = if is_refused { figures.after_range_link(rest) } else { none }
   next = in_range else reading.after_row_link(rest)
-  if not next.starts_with("\n") and (try figures.read(next)).is_surely_money() {
-    next
-  } else {
-    none
-  }
+  if next.starts_with("\n") { return none }
+  if (try figures.read(next)).is_surely_money() or is_refused { next } else { none }
 }
 
 // It has a currency, a scale or a thousands comma, or is a word such as "unlimited".
@@ -294,14 +296,19 @@ fn after_clause_number(text: Str) -> Str? {
     rest.get(0) is some(')' | ':') and not starts_with_digit(rest[1..])
   }
 
-  if is_closed or (number.size == reading.year_digits and next.starts_with("\n")) { return rest }
+  if is_closed or (number.size == reading.year_digits and next.starts_with("\n")) {
+    return if figures.read(text)?.currency is none { rest } else { none }  // As in "5000: EUR".
+  }
 
-  // In "5 USD 10m USD", each currency follows its amount.
-  if next.size == rest.size or starts_with_digit(next) { return none }
+  // In "5 USD 10m USD" and "5 USD 000", the currency is the first number's.
+  if next.size == rest.size or starts_with_digit(next) or next.get(0) is some('-' | '\n') {
+    return none
+  }
+
   amount = try figures.read(next)
   after = next[amount.size..]
   is_own = amount.currency is not none and currencies.after_repeated_name(after).size == after.size
-  if is_own and not next.starts_with("-") and not next.starts_with("\n") { rest } else { none }
+  if is_own and amount.figure?.whole.starts_with("00") != true { rest } else { none }
 }
 
 // Passes over a word with any digits that are stuck to it, a number, or else one character.
