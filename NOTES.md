@@ -2,14 +2,10 @@
 
 ## Open questions
 SPEC.md doesn't settle these. Each says what the program does for now.
-- **Do "unlimited" and "nil" count before a phrase,** although they have no currency, scale or comma?
-  They do, so "Unlimited xs USD 10m" has a limit, and "Nil retention" an attachment.
 - **Does a value start its line if a bullet or a clause's number is before it?** No, so "- 2
   reinstatements" isn't read, and the layer takes any shared count.
 - **Should "$15m aggregate" at a line's end still join "Limit" on the next?** It does. Only "in the
   aggregate" and "in the annual aggregate" are kept apart from it.
-- **Which currency is "Limit for all layers: 5m" in, under one layer's currency line?** Each layer's
-  own, as if it stood there. For rule 11 it's under the line of the layer that takes it.
 
 ## Rules that must always hold
 1. A gap or an overlap is reported exactly when a layer's attachment differs from the attachment
@@ -150,7 +146,8 @@ Amounts
   a half and a count of four digits or more are refused.
 
 Amounts first
-- An amount before its phrase needs a currency, a scale or a thousands comma.
+- An amount before its phrase needs a currency, a scale or a thousands comma, unless it's "unlimited"
+  or "nil". So "Unlimited xs USD 10m" has a limit, and "Nil retention" an attachment.
 - A phrase with a colon after it is a label, and never looks back. The layer's own name or a year may
   come before the colon. Nor does a phrase look back if another layer's name follows it on its line.
 - An amount that's already an earlier phrase's stays so, even an `ignore` phrase's. That has the amount
@@ -190,7 +187,8 @@ Terms for all layers
   Here linking words may come before a label's colon too, as in "Limit each loss: to be agreed". A
   notice clause is never a label, so "Retention: USD 5m to be advised" doesn't keep a shared one out.
 - It gets the value and the findings that it would if the term stood under its first heading, cited
-  where the term does stand. So a shared amount that names no currency has the layer's.
+  where the term does stand. So a shared amount that names no currency has the layer's, even if it
+  stands under another layer's currency line. For rule 11 it's under the line of the layer that takes it.
 - A shared amount counts towards the slip's currency once for each layer that takes it. For a tie, it
   counts where it stands. One that no layer takes is passed over.
 
