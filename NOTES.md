@@ -2,8 +2,9 @@
 
 ## Open questions
 SPEC.md doesn't settle these. Each says what the program does for now.
-- **Does a value start its line if a bullet or a clause's number is before it?** No, so "- 2
-  reinstatements" isn't read, and the layer takes any shared count.
+- **Does a marker divide two numbers that a line's end alone doesn't?** It does, as it always has. So
+  under "Premium 50,000", "- 750,000 in the aggregate" is read, but with no marker the two are refused as
+  one number. For rule 16, that line doesn't start with a value, but with the rest of the number.
 - **Should "$15m aggregate" at a line's end still join "Limit" on the next?** It does. Only "in the
   aggregate" and "in the annual aggregate" are kept apart from it.
 
@@ -28,6 +29,8 @@ SPEC.md doesn't settle these. Each says what the program does for now.
     with any share, range or currency.
 14. No amount gives two different terms, except by "and in the aggregate".
 15. A shared term never replaces a layer's own value, or hides a refusal of it.
+16. Putting a marker before a line that starts with a value and its phrase changes none of the values
+    that are read.
 
 ## Other rules
 The tower
@@ -144,6 +147,11 @@ Amounts
 - A period, a date or a rate ("12 months", "one hundred percent") isn't a count. Nor is a number on a
   later line that has a word after it, other than one like "at", "free" or "full". A range ("1 to 3"),
   a half and a count of four digits or more are refused.
+
+Lists
+- A value after a marker starts its line for the line above too, so "Limit:" above "(a) USD 5m" is a
+  limit. A marker before anything else changes nothing.
+- A marker may be indented, and a line has only one. A Roman numeral is below 1,000, and in one case.
 
 Amounts first
 - An amount before its phrase needs a currency, a scale or a thousands comma, unless it's "unlimited"

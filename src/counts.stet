@@ -68,6 +68,8 @@ fn may_be_count(text: Str) -> Bool {
   starts_with_digit(text) or count_of(word) is not none or word == "unlimited"
 }
 
+pub fn is_count_word(word: Str) -> Bool { may_be_count(word) or word.equals_no_case_ascii("no") }
+
 // A phrase for reinstatements that a count may come before. `end` takes in any names after it, and
 // `next_mark` is where the mark after those starts.
 pub data Phrase { start: Size, end: Size, next_mark: Size }

@@ -3,6 +3,7 @@
 
 import unicode
 import ./currencies
+import ./markers
 import ./money { Currency, Figure }
 import ./words {
   after_any_phrase, after_phrase, after_spaces, after_wrap, first_word, last_word,
@@ -138,12 +139,14 @@ fn after_joined_group(text: Str) -> Str? {
   if take_digits(edit rest).is_empty() { none } else { rest }
 }
 
-// Three digits after a space may be the next three of the same number.
+// Three digits after a space may be the next three of the same number, unless they begin an item of
+// a list.
 fn after_spaced_group(text: Str) -> Str? {
   var rest = after_wrap(text.trim_prefix(","))
   is_in_next_column = text.starts_with("  ") or text.starts_with("\t")
-  group = take_digits(edit rest)
-  if group.size != 3 or is_in_next_column or is_percentage(rest) { none } else { rest }
+  space = text[..text.size - rest.size]
+  if take_digits(edit rest).size != 3 or is_in_next_column { return none }
+  if space.has(markers.blank) or is_percentage(rest) { none } else { rest }
 }
 
 // The point is a full stop, and any commas have to mark thousands.

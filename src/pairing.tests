@@ -184,7 +184,7 @@ test "any other phrase takes the amount straight before it, if that begins a ter
   }
 
   for before in [
-    "Premium 5k ", "up to 5k ", "a. 5k ", "- 5k ", "5000 ", "5k\n", "5k, ", "5k each loss ",
+    "Premium 5k ", "up to 5k ", "Net. 5k ", "Net - 5k ", "5000 ", "5k\n", "5k, ", "5k each loss ",
     "band 5k ",
   ] {
     expect terms(before + phrase) == ""

@@ -5,6 +5,7 @@ import ./currencies { Given }
 import ./denomination
 import ./headings
 import ./layers
+import ./markers
 import ./marking { Mark }
 import ./money { Amount, Currency }
 import ./pairing { Pair }
@@ -56,7 +57,8 @@ pub fn Shared.offers_to(self, layer: Citation) -> [Offer] {
   if @version_by_layer.get(layer.position) is some(version) { @versions[version] } else { [] }
 }
 
-pub fn read_slip(text: Str, list: [Phrase]) -> Slip {
+pub fn read_slip(slip: Str, list: [Phrase]) -> Slip {
+  text = markers.blank_out(slip)
   var found = marking.find_marks(text, list)
   breaks = pairing.breaks_in_phrases(text, found)
   if not breaks.is_empty() { found = marking.find_marks(text, list, breaks) }
