@@ -897,3 +897,26 @@ test "a list's numbers are passed over, and are never counts" with scenarios {
     """
   with_tool(() => { expect check(slip) == CommandResult { stdout } })
 }
+
+test "a count is read after another term and a full stop or a dash" with scenarios {
+  slip = """
+    Layer 1: USD 5m xs USD 5m each and every loss. Two reinstatements.
+    Layer 2: USD 10m xs USD 10m - 3 reinstatements
+    Layer 3: USD 20m xs USD 20m (USD 20m aggregate), no reinstatements
+    Layer 4: USD 20m xs USD 40m
+
+    All layers: one reinstatement, USD 40m in the aggregate
+
+    """
+  stdout = """
+    Layer        Attachment           Limit       Aggregate  Reinstatements
+    Layer 1   USD 5,000,000   USD 5,000,000  USD 40,000,000               2
+    Layer 2  USD 10,000,000  USD 10,000,000  USD 40,000,000               3
+    Layer 3  USD 20,000,000  USD 20,000,000  USD 20,000,000               0
+    Layer 4  USD 40,000,000  USD 20,000,000  USD 40,000,000               1
+
+    The tower stacks cleanly, and no term is missing.
+
+    """
+  with_tool(() => { expect check(slip) == CommandResult { stdout } })
+}
