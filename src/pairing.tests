@@ -488,3 +488,62 @@ test "nothing else is a marker" {
   lead = each("•", "a)", "+ ", "ab) ", "(a. ", "a ", "iiii. ", "Iv. ", "123. ", "1.2. ", "- a) ")
   expect terms("{lead}5k limit") == ""
 }
+
+// Whole terms, and what each gives.
+const first_terms: List<(Text, Text)> = [
+  ("USD 5k xs USD 7k", five_xs_seven),
+  ("5k xs 7k", five_xs_seven),
+  ("Limit:\nUSD 5k (EUR 4k)", "limit 5k"),
+  ("Limit 2k (part of 5k)", "limit 5k"),
+  ("Limit 5 Mio.", "limit 5000k"),
+  ("5k limit", "limit 5k"),
+  ("5k xs 7k (1k aggregate)", "{five_xs_seven}, aggregate 1k"),
+  ("1k in the aggregate", "aggregate 1k"),
+  ("Reinstatements: one", "reinstatements 1"),
+  ("1 reinstatement at 100%", "reinstatements 1"),
+]
+
+const second_terms: List<(Text, Text)> = [
+  ("2 reinstatements", "reinstatements 2"),
+  ("No reinstatement", "reinstatements 0"),
+  ("USD 9k aggregate", "aggregate 9k"),
+  ("unlimited aggregate", "aggregate unlimited"),
+  ("USD 9k retention 8k aggregate", "attachment 9k, aggregate 8k"),
+]
+
+test "a stop, a dash or a bracket between two terms loses neither" {
+  (first, given) = each(first_terms)
+  for links in ["", " each and every loss", " for Layer 1 in 2027"] {
+    for stop in [". ", " - ", " – ", " — ", " (", " [", ". ("] {
+      for (second, more) in second_terms {
+        slip = "Layer 1\n{first}{links}{stop}{second}"
+        if terms(slip).contains("malformed") and is_range(first + links, stop, second) { continue }
+        expect (slip, terms(slip)) == (slip, "{given}, {more}")
+      }
+    }
+  }
+}
+
+fn is_range(before: Str, stop: Str, after: Str) -> Bool {
+  before.ends_with("k") and stop is " - " | " – " | " — " and after.starts_with("USD")
+}
+
+expect terms("5k xs 7k - 9k aggregate") == "limit 5k, attachment malformed"
+
+test "after anything but a term and a stop, a value isn't read" {
+  before = each(
+    "Premium 1k. ",
+    "Sub-limit 1k. ",
+    "Limit to be agreed. ",
+    "Losses xs 1k to be notified. ",
+    "xs 7k net. ",
+    "xs 7k each loss ",
+    "xs 7k. Up to ",
+    "xs 7k\neach loss. ",
+    "xs 7k\nLayer 2 each loss. ",
+  )
+  expect not terms("{before}2 reinstatements").contains("reinstatements")
+}
+
+expect terms("5k xs 7k" + each(". ", " (") + "2027 reinstatements are as agreed") == five_xs_seven
+expect terms("5k limit. 9k attaching at 7k") == five_xs_seven
