@@ -7,6 +7,8 @@ SPEC.md doesn't settle these. Each says what the program does for now.
   one number. For rule 16, that line doesn't start with a value, but with the rest of the number.
 - **Should "$15m aggregate" at a line's end still join "Limit" on the next?** It does. Only "in the
   aggregate" and "in the annual aggregate" are kept apart from it.
+- **May linking words come after the full stop, dash or bracket that follows a term?** No, only before
+  it. So "xs USD 5m. Up to 3 reinstatements" isn't read, as "Up to 3 reinstatements" isn't anywhere else.
 
 ## Rules that must always hold
 1. A gap or an overlap is reported exactly when a layer's attachment differs from the attachment
@@ -170,6 +172,10 @@ Amounts first
 - Any other term's phrase takes the value straight before it on its line, if that starts the line, or
   follows a heading, a comma, a semicolon, "and", "with", "subject to" or another such pair. Punctuation
   such as a dash may come after the heading or the pair.
+- So it does after another term on its line and a full stop, a dash or an opening bracket. That term
+  has a value, used or refused, and may close a bracket of its own. An `ignore` phrase isn't a term.
+- A bracket after a term that's still open at the next phrase holds no conversion, so "5m xs 5m (USD
+  15m aggregate)" has an aggregate.
 - A phrase that looks back takes nothing after it, unless it's one like "xs". But if it, or the last
   phrase of a run of pairs, has a value after it on its line, none of them looks back.
 - "Excess" at a line's end leaves the next line's amount to a phrase that looks back to it. So does "in

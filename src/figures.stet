@@ -350,6 +350,7 @@ pub fn after_range_link(text: Str) -> Str? {
 
 fn after_dash(text: Str) -> Str? {
   var rest = text
-  first = try rest.next_char()
-  if first == '−' or unicode.category(first) is :dash_punctuation { rest } else { none }
+  if is_dash(try rest.next_char()) { rest } else { none }
 }
+
+pub fn is_dash(char: Char) -> Bool { char == '−' or unicode.category(char) is :dash_punctuation }

@@ -321,14 +321,21 @@ fn Scene.run_from(self, at: Size, first: Before) -> List<Before?> {
     previous = @sites[at + run.size - 1]
     end = max(@names_end(previous), found.end)
     before = @value_before(site, Held { term: previous.term, found }) else break
-    is_next =
-      end <= before.found.start and reading.is_only_punctuation(@text[end..before.found.start])
+    is_next = end <= before.found.start
+      and (reading.is_only_punctuation(@text[end..before.found.start])
+        or (before.begins_term and @would_take(previous, before.found)))
     if not is_next or @is_excess(at + run.size, @value_after(site)) { break }
     found = before.found
     run.push(before)
   }
 
   run
+}
+
+// Whether the search for a value after the phrase comes to this one on its line, as it does in "$5m
+// limit each loss - $10m retention".
+fn Scene.would_take(self, site: Site, found: Found) -> Bool {
+  @is_on_line(site, found) and @value_after(site)?.start == found.start
 }
 
 // Whether an earlier phrase's list of counts runs over this phrase.
@@ -352,7 +359,7 @@ fn Scene.value_before(self, site: Site, held: Held?) -> Before? {
     gap.straight_amount(site.term else :limit)
   }
 
-  Before { found, begins_term: gap.begins_term(found.start) }
+  Before { found, begins_term: gap.begins_term(found) }
 }
 
 // `gap` ends before "in the aggregate", and before any "and".
@@ -415,7 +422,7 @@ fn Scene.gap(self, site: Site, held: Held?) -> Gap {
   }
 
   if @marks.get(site.mark - 1)?.role == :all_heading { gap.heading_end = gap.start }
-  if held?.found is some(found) and found.end > gap.start { gap.start = gap.with_rest(found).end }
+  if held is some(earlier) { gap.pass_value(earlier.found, earlier.term is not none) }
   gap
 }
 

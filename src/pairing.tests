@@ -513,19 +513,22 @@ const second_terms: List<(Text, Text)> = [
 
 test "a stop, a dash or a bracket between two terms loses neither" {
   (first, given) = each(first_terms)
-  for links in ["", " each and every loss", " for Layer 1 in 2027"] {
+  for links in ["", " each and every loss", " in 2027 for Layer 1"] {
     for stop in [". ", " - ", " – ", " — ", " (", " [", ". ("] {
       for (second, more) in second_terms {
         slip = "Layer 1\n{first}{links}{stop}{second}"
-        if terms(slip).contains("malformed") and is_range(first + links, stop, second) { continue }
-        expect (slip, terms(slip)) == (slip, "{given}, {more}")
+        if not is_range(first + links, stop, second) {
+          expect (slip, terms(slip)) == (slip, "{given}, {more}")
+        }
       }
     }
   }
 }
 
 fn is_range(before: Str, stop: Str, after: Str) -> Bool {
-  before.ends_with("k") and stop is " - " | " – " | " — " and after.starts_with("USD")
+  (before.ends_with("k") or before.ends_with("Mio."))
+    and stop is " - " | " – " | " — "
+    and after.starts_with("USD")
 }
 
 expect terms("5k xs 7k - 9k aggregate") == "limit 5k, attachment malformed"

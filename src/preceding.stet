@@ -14,8 +14,28 @@ import ./words {
 }
 
 // The text before a phrase, which ends where the phrase begins. What's before `start` belongs to
-// something else. `heading_end` is given if the mark before the phrase is a heading.
-pub data Gap { text: Str, start: Size, heading_end: Size?, names: Names }
+// something else, which is a term with its value if the gap `follows_term`. `heading_end` is given
+// if the mark before the phrase is a heading.
+pub data Gap {
+  text: Str,
+  start: Size,
+  heading_end: Size?,
+  names: Names,
+  follows_term: Bool = false,
+}
+
+// Starts the gap after the value that the phrase before it has.
+pub fn Gap.pass_value(edit self, found: Found, is_of_term: Bool) {
+  @follows_term = is_of_term and (found.end > @start or @heading_end != @start)
+  if found.end <= @start { return }
+
+  @start = @with_rest(found).end
+
+  // In "xs 5m (USD 15m aggregate)", the bracket holds a term, and not a conversion.
+  bracket = found.end + (@text[found.end..@start].find_last('(') else return)
+  is_open = open_brackets(@text[bracket..@start]) > 0 and @joins(@start, false)
+  if is_of_term and is_open { @start = bracket }
+}
 
 // The amount that's joined to the end of the gap, as in "USD 5m each loss, xs".
 pub fn Gap.joined_amount(self) -> Found? {
@@ -75,14 +95,29 @@ fn ends_with_layer_numbers(text: Str) -> Bool {
   not numbers.is_blank() and last_word(prose).lower_ascii() is "layer" | "layers"
 }
 
-// Whether a value at `at` begins a term, and isn't in the middle of a sentence.
-pub fn Gap.begins_term(self, at: Size) -> Bool {
-  before = before_spaces(@text[..at])
-  @begins_line(at)
+// Whether a value begins a term, and isn't in the middle of a sentence.
+pub fn Gap.begins_term(self, value: Found) -> Bool {
+  before = before_spaces(@text[..value.start])
+  is_year = value.reading is :malformed(written) and reading.may_be_year(written)
+  @begins_line(value.start)
     or before.bytes.last() is some(',' | ';')
     or (before_word(before, "and") else before_word(before, "with")) is not none
     or (before_word(before, "to") is some(lead) and before_word(lead, "subject") is not none)
+    or (@follows_stop(value.start) and not is_year)
 }
+
+// Whether `at` comes after a term on its line and a stop, as in "xs 5m each loss. ". The term may
+// close a bracket first.
+fn Gap.follows_stop(self, at: Size) -> Bool {
+  if not @follows_term or @text[@start..at].has('\n') { return false }
+
+  rest = after_join(after_spaces(@text[@start..at]).trim_prefix(")"), @names)
+  rest.trim_prefix(")").trim_prefix("]").chars.all(char => char.is_space() or is_stop(char))
+    and before_spaces(@text[..at]).chars.next_back() is some(last)
+    and is_stop(last)
+}
+
+fn is_stop(char: Char) -> Bool { char is '.' | '(' | '[' or figures.is_dash(char) }
 
 // If the gap ends with "in the", returns the gap before that, and whether "and" was dropped too.
 pub fn Gap.before_in_the(self) -> (Gap, Bool)? {
@@ -176,7 +211,7 @@ fn Gap.amount_at(self, term: Term, at: Size) -> Found? {
 
 // Extends an amount over what was passed over or left unread in reading it, so that none of that is
 // taken for another amount.
-pub fn Gap.with_rest(self, take found: Found) -> Found {
+fn Gap.with_rest(self, take found: Found) -> Found {
   if found.reading is :absent | :count(_) { return found }
 
   written = @text[found.start..found.end]

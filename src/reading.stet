@@ -206,16 +206,17 @@ fn after_links_and_years(term: Term, text: Str, start: Size) -> Str? {
 
 pub const year_digits = 4
 
+pub fn may_be_year(number: Str) -> Bool {
+  number.size == year_digits and number.parse_digits(10) is some(1900..=2099)
+}
+
 // Four bare digits are an amount, as in "Retention: 2000", unless what's around them says not.
 // The search for a value has come from `start` to the digits, which are at `at`.
 fn after_year(text: Str, start: Size, at: Size) -> Str? {
   from text
 
   var after = text[at..]
-  digits = take_digits(edit after)
-  if digits.size != year_digits or digits < "1900" or digits > "2099" or figures.goes_on(after) {
-    return none
-  }
+  if not may_be_year(take_digits(edit after)) or figures.goes_on(after) { return none }
 
   (before, next) = (before_whitespace(text[..at]), after_spaces(after))
   (lead, word) = (last_word(before).lower_ascii(), first_word(next))
