@@ -205,3 +205,5 @@ test "an ignored phrase keeps its amount, whatever name it gives" {
 }
 
 expect counts_in("1k xs 1k\nReinstatements for all layers: 1\n2k xs 2k, 2 reinstatements") == "1 2"
+
+expect counts_in("All layers: 1 reinstatement\nLayer 1\nTwo (2) reinstatements") == "2"
