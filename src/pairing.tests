@@ -550,3 +550,39 @@ test "after anything but a term and a stop, a value isn't read" {
 
 expect terms("5k xs 7k" + each(". ", " (") + "2027 reinstatements are as agreed") == five_xs_seven
 expect terms("5k limit. 9k attaching at 7k") == five_xs_seven
+
+// # stands for a count, in each place where one may stand.
+const count_places: List<Text> = [
+  "# reinstatements",
+  "a) # full reinstatements",
+  "5k xs 7k. # reinstatements (2027)",
+  "Reinstatements: #",
+  "Reinstatements:\n# at 100%",
+  "Reinstatements: # at 100% and one at 50%",
+  "Reinstatements: one free, # at 50%",
+  "one free and # reinstatements at 50%",
+  "# free, one reinstatement at 50%",
+]
+
+const count_words: List<Text> = ["nil", "One", "two", "THREE"]
+
+test "a count's digits in brackets change nothing, unless they differ" (count: Few, digits: u8) {
+  brackets = each(" (#)", "(#)", " ( # )", " [#]")
+  for place in count_places {
+    for (word, number) in [(count_words[0][..], 0), (count_words[count][..], count)] {
+      plain = place.replace("#", word)
+      expect terms(place.replace("#", word + brackets.replace("#", "{number}"))) == terms(plain)
+      for other in ["{number + 1 + digits}", "{number}.5"] {
+        given = terms(place.replace("#", word + brackets.replace("#", other)))
+        expect (plain, given.split(',').last()?.trim()) == (plain, "reinstatements malformed")
+      }
+    }
+  }
+}
+
+expect terms("No (0) reinstatements") == "reinstatements 0"
+expect terms("Reinstatements: two " + each("(2027)", "(100%)", "(1 free)")) == "reinstatements 2"
+expect terms("Reinstatements: twelve (12) months") == ""
+
+expect terms(each("One (1) or two (2)", "one and a half (1.5)") + " reinstatements")
+  == "reinstatements malformed"
