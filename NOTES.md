@@ -140,6 +140,8 @@ Amounts
   unlimited is reported as an unlimited overlap.
 - After their phrase, reinstatements are the first count, in digits or in words up to twelve, or "none".
   They aren't checked against the aggregate.
+- A count's digits in brackets are on its line, and the brackets may be round or square. A year or a
+  rate there, as in "two (100%)", isn't its digits.
 - A count is priced if "free" follows it, or "at" or "@" and a percentage in digits, with or without
   "additional premium". If the first count is priced, each priced count that's joined on by a comma,
   "and", "plus" or "+" is added, across a line's end but not a blank line. Any other words end the

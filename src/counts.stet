@@ -1,11 +1,12 @@
 // Reads a count of reinstatements, and adds up those at different rates.
 
+import unicode
 import ./figures
 import ./headings { Names }
 import ./reading { Found, Reading, year_digits }
 import ./words {
   after_any_phrase, after_phrase, after_spaces, after_wrap, first_word, has_word_outside,
-  starts_with_digit, take_digits, take_letters,
+  starts_with_digit, take_digits,
 }
 
 // A number before one of these is a period, a date or a rate.
@@ -29,7 +30,7 @@ pub fn read_first(text: Str, start: Size, line: Str, is_on_later_line: Bool) -> 
   }
 
   in_words = count_of(word)
-  var size = word.size
+  var size = line.size - after_own_digits(line[word.size..]).size
   if in_words is none {
     written = try figures.read(line)
     if written.currency is not none { return none }
@@ -49,15 +50,19 @@ pub fn read_first(text: Str, start: Size, line: Str, is_on_later_line: Bool) -> 
     return none
   }
 
+  found_at(start, number)
+}
+
+fn found_at(start: Size, number: Str) -> Found {
   count = count_of_number(number).map(count => Reading.count(count))
-  Found { reading: count else :malformed(number), start, end: start + size }
+  Found { reading: count else :malformed(number), start, end: start + number.size }
 }
 
 // Reads a count that may be before its phrase, where "no" is one too.
 pub fn read_leading(text: Str, start: Size, line: Str) -> Found? {
   word = first_word(line).lower_ascii()
   if word == "no" {
-    return Found { reading: :count(0), start, end: start + word.size }
+    return found_at(start, line[..line.size - after_own_digits(line[word.size..]).size])
   }
 
   if may_be_count(line) { read_first(text, start, line, false) } else { none }
@@ -94,7 +99,7 @@ pub fn Lists.add_up(self, take first: Found, next_mark: Size, follows_phrase: Bo
   while after_joiner(cursor.rest) is some(next) and may_be_count(next) {
     var after = next
     _ = figures.take_numeral(edit after)
-    if after.size == next.size { _ = take_letters(edit after) }
+    if after.size == next.size { after = after_own_digits(next[first_word(next).size..]) }
 
     var ahead = Cursor { ..cursor, rest: after_more_of_count(after) else after }
     (number, number_end) = (next[..next.size - ahead.rest.size], ahead.at())
@@ -177,19 +182,39 @@ pub fn starts_with_measure(text: Str) -> Bool {
 
 // As in "1 to 3", "one or two" or "one-half".
 fn after_more_of_count(text: Str) -> Str? {
-  if after_any_phrase(text, ["-half", "and a half"]) is some(rest) { return rest }
+  if after_any_phrase(text, ["-half", "and a half"]) is some(rest) { return after_own_digits(rest) }
 
   var rest = after_spaces(after_any_phrase(text, ["to", "or"]) else try text.strip_prefix("-"))
   word = first_word(rest)
-  if words.number_named(word) is not none { return rest[word.size..] }
+  if words.number_named(word) is not none { return after_own_digits(rest[word.size..]) }
   if take_digits(edit rest).is_empty() or figures.goes_on(rest) { none } else { rest }
 }
 
-// Four digits may be a year.
-fn count_of_number(number: Str) -> Int? {
-  if not starts_with_digit(number) { return count_of(number.lower_ascii()) }
-  if number.size < year_digits { number.parse_digits(10) } else { none }
+// Passes over any digits in brackets after a count in words, as in "Two (2)".
+fn after_own_digits(text: Str) -> Str {
+  opened = after_spaces(text)
+  if opened.get(0) is not some('(' | '[') { return text }
+
+  (digits, rest) =
+    unicode.split_prefix_where(after_spaces(opened[1..]), char => char.is_digit() or char == '.')
+  closing = after_spaces(rest)
+  is_own = starts_with_digit(digits) and not reading.may_be_year(digits)
+  if is_own and closing.get(0) is some(')' | ']') { closing[1..] } else { text }
 }
+
+// Four digits may be a year. A word's own digits have to agree with it.
+fn count_of_number(number: Str) -> Int? {
+  word = first_word(number)
+  if word.is_empty() {
+    return if number.size < year_digits { number.parse_digits(10) } else { none }
+  }
+
+  count = if word.equals_no_case_ascii("no") { 0 } else { try count_of(word.lower_ascii()) }
+  digits = unicode.trim(after_spaces(number[word.size..]).trim_chars(brackets))
+  if digits.is_empty() or digits.parse_digits(10) == count { count } else { none }
+}
+
+const brackets = ascii_set("()[]")
 
 fn count_of(word: Str) -> Int? {
   if word is "nil" | "none" { return 0 }
