@@ -920,3 +920,33 @@ test "a count is read after another term and a full stop or a dash" with scenari
     """
   with_tool(() => { expect check(slip) == CommandResult { stdout } })
 }
+
+test "a count that isn't read keeps the shared one out" with scenarios {
+  slip = """
+    All layers: 1 reinstatement, USD 40m in the aggregate
+
+    Layer 1: USD 5m xs USD 5m
+    Two (2) full reinstatements
+
+    Layer 2: USD 10m xs USD 10m
+    Up to 3 reinstatements
+
+    Layer 3: USD 20m xs USD 20m
+    Sub-limit: USD 1m in the aggregate
+    Brokerage is not paid on reinstatements.
+
+    """
+  stdout = """
+    Layer        Attachment           Limit       Aggregate  Reinstatements
+    Layer 1   USD 5,000,000   USD 5,000,000  USD 40,000,000               2
+    Layer 2  USD 10,000,000  USD 10,000,000  USD 40,000,000               ?
+    Layer 3  USD 20,000,000  USD 20,000,000  USD 40,000,000               1
+
+    Layer 2 is missing its reinstatements
+      line 7, column 9: "reinstatements" has no amount after it
+
+    1 finding.
+
+    """
+  with_tool(() => { expect check(slip) == CommandResult { exit_code: 1, stdout } })
+}
