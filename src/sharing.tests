@@ -207,3 +207,99 @@ test "an ignored phrase keeps its amount, whatever name it gives" {
 expect counts_in("1k xs 1k\nReinstatements for all layers: 1\n2k xs 2k, 2 reinstatements") == "1 2"
 
 expect counts_in("All layers: 1 reinstatement\nLayer 1\nTwo (2) reinstatements") == "2"
+
+// Values before their phrases. Some are read where a term may begin, and some never are.
+fn own_wordings(term: Term) -> List<Text> {
+  match term {
+    :attachment => ["USD 3k (EUR 2k) retention", "nil retention", "3k excess", "500 deductible"]
+    :limit => [
+      "USD 3k limit",
+      "3000 limit",
+      "SFr 3k limit",
+      "MX$3k limit",
+      "3k for Layer 1 limit",
+      "3k limit 4k in the aggregate",
+      "3000 xs 4k",
+      "3k\nin excess of 4k",
+    ]
+    :aggregate => [
+      "three million dollars aggregate",
+      "unlimited aggregate",
+      "3k aggregate\n4k xs 4k",
+      "30000 in the aggregate",
+      "3k each loss,\nin the aggregate",
+    ]
+    :reinstatements => [
+      "3 reinstatements",
+      "two (2) full reinstatements",
+      "no reinstatement",
+      "1 to 3 reinstatements",
+      "3 free reinstatements",
+      "3 (2027) reinstatements",
+      "3\nreinstatements",
+      "2 (two) reinstatements",
+      "thirteen (13) reinstatements",
+      "3 reinstatements USD 3k sub-limit USD 4k",
+    ]
+  }
+}
+
+const leads: List<Text> = [
+  "",
+  "- ",
+  "Up to ",
+  "There shall be ",
+  "Maximum: ",
+  "Terms. ",
+  "+ ",
+  "1.2.3. ",
+  "Premium 1k, ",
+  "Sub-limit 1k. ",
+  "Cover for this layer: ",
+  "As for Layer 2 but ",
+  "Terms (",
+]
+
+fn values_in(text: Str) -> List<statements.Value?> {
+  layer = layers_of(statements.read_slip(text, list)).layers[0]
+  Term.all.map(term => layer.value_of(term))
+}
+
+test "a layer never takes a shared term if its own value is before the phrase" {
+  term = each(Term.all)
+  for own in own_wordings(term) {
+    for lead in leads {
+      slip = "Layer 1\n{lead}{own}\n"
+      shared = values_in("{slip}All layers: 9k xs 9k, 9k aggregate, 9 reinstatements")
+      expect (slip, shared[Int(term)]) == (slip, values_in(slip)[Int(term)])
+    }
+  }
+}
+
+test "a number that isn't the layer's own value keeps no shared term out" {
+  line = each(
+    "Sub-limit: 1k in the aggregate",
+    "Sub-limit 1k retention",
+    "Sub-limit 1k xs",
+    "The 2027 reinstatements and the 2027-28 aggregate are as below",
+    "(3) Reinstatements\n4. Limit\n(i) Retention",
+    "7.1 Reinstatements\nClause 7 Aggregate",
+    "As for Layer 2 reinstatements and the Layer 2b aggregate",
+    "As for Layer Two reinstatements, or layer No. 3 reinstatements",
+    "As for Layers 1, 2 and 3 reinstatements, or Layers 1-3 reinstatements",
+    "Up to 3 reinstatements for Layer 2",
+    "Up to 3 for all layers reinstatements",
+    "Sums of 1k excess of 2k are to be notified",
+    "Sums over the 1k retention are to be notified",
+    "Premium 1k\nAggregate as below",
+    "Premium 1k\n\naggregate as below",
+    "At 100% reinstatement is automatic, and only one retention applies",
+  )
+  shared = "All layers: 9k xs 9k, 9k aggregate, 9 reinstatements\nLayer 1\n"
+  expect values_in(shared + line) == values_in(shared)
+}
+
+test "a term whose value isn't read is missing, and leaves the next line alone" {
+  expect table_on("Layer 1\nUp to 9k aggregate\n5k xs 7k") == table_on("Layer 1\n5k xs 7k")
+  expect report_on("Layer 1\n5000 xs 7k") == report_on("Layer 1\nxs 7k")
+}
