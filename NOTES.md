@@ -33,6 +33,8 @@ SPEC.md doesn't settle these. Each says what the program does for now.
 15. A shared term never replaces a layer's own value, or hides a refusal of it.
 16. Putting a marker before a line that starts with a value and its phrase changes none of the values
     that are read.
+17. A layer never takes a shared term when its own value stands straight before that term's phrase,
+    whether or not the value is read.
 
 ## Other rules
 The tower
@@ -202,6 +204,13 @@ Terms for all layers
 - A layer takes a shared term unless it has its own value for it, used or refused, or a label for it.
   Here linking words may come before a label's colon too, as in "Limit each loss: to be agreed". A
   notice clause is never a label, so "Retention: USD 5m to be advised" doesn't keep a shared one out.
+- A value that isn't read is straight before its phrase if only what could come between one that's read
+  does. So may a line's end, unless the next line starts with a capital. The amount before "xs" is the
+  limit's. The phrase leaves the next line's value to a phrase that looks back to it.
+- Such a value may be in words ("five million"), in brackets, in a currency that isn't read, or bare
+  ("5000000"). But bare digits from 1900 to 2099 are a year, and "7" or "7.1" before an amount's
+  phrase is a clause's number. Before "reinstatements", the 7 of "Clause 7" passes for a count.
+- "Losses over the USD 1m retention are to be notified" keeps no shared attachment out.
 - It gets the value and the findings that it would if the term stood under its first heading, cited
   where the term does stand. So a shared amount that names no currency has the layer's, even if it
   stands under another layer's currency line. For rule 11 it's under the line of the layer that takes it.

@@ -191,7 +191,7 @@ fn after_more_of_count(text: Str) -> Str? {
 }
 
 // Passes over any digits in brackets after a count in words, as in "Two (2)".
-fn after_own_digits(text: Str) -> Str {
+pub fn after_own_digits(text: Str) -> Str {
   opened = after_spaces(text)
   if opened.get(0) is not some('(' | '[') { return text }
 

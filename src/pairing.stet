@@ -12,7 +12,8 @@ import ./words { after_spaces, last_word }
 
 // What a phrase gives for a term. `mark` is the phrase's index among the marks. A pair `is_tied` to
 // the one before it if the two have one phrase or one amount. It `is_label` if the phrase has a
-// colon but no value, and `is_for_all` if it says that it's for all layers.
+// colon but no value, and `is_for_all` if it says that it's for all layers. It `has_unread` if a
+// value stands straight before the phrase, and isn't read.
 pub data Pair {
   mark: Size,
   term: Term,
@@ -21,6 +22,7 @@ pub data Pair {
   is_tied: Bool = false,
   is_label: Bool = false,
   is_for_all: Bool = false,
+  has_unread: Bool = false,
 }
 
 // A phrase that can have a value. `term` is none if it's to be ignored.
@@ -108,7 +110,9 @@ fn Pairing.add_from(edit self, scene: Scene, at: Size) -> Size {
     if scene.is_wanted_next(at, after) { after = none }
   }
 
-  @add_after(scene, site, after)
+  unread = scene.unread_before(site, @held)
+  if unread is not none and scene.is_wanted_next(at, after) { after = none }
+  @add_after(scene, site, after, unread: unread)
   1
 }
 
@@ -116,7 +120,9 @@ fn Pairing.add_from(edit self, scene: Scene, at: Size) -> Size {
 fn Pairing.add_run(edit self, scene: Scene, sites: [Site], run: [Before?]) {
   last = sites[sites.size - 1]
   if scene.is_on_line(last, scene.value_after(last)) {
-    for each in sites { @add_after(scene, each, scene.value_after(each)) }
+    for each in sites {
+      @add_after(scene, each, scene.value_after(each), unread: scene.unread_before(each, @held))
+    }
   } else {
     for i, each in run {
       if each is some(before) { @add_before(scene, sites[i], before) }
@@ -130,6 +136,7 @@ fn Pairing.add_after(
   site: Site,
   take after: Found?,
   is_tied: Bool = false,
+  unread: Found? = none,
 ) {
   if site.term is some(term) {
     is_label = after is none and scene.has_colon(site)
@@ -139,7 +146,8 @@ fn Pairing.add_after(
       reading: after?.reading else :absent,
       is_tied,
       is_label,
-      is_for_all: scene.says_all(site, after),
+      is_for_all: scene.says_all(site, after else unread),
+      has_unread: unread is not none,
     })
   }
 
@@ -148,8 +156,9 @@ fn Pairing.add_after(
 
 // As in "USD 5m xs USD 10m". `after` is the attachment.
 fn Pairing.add_excess(edit self, scene: Scene, site: Site, take after: Found?) {
-  (limit, is_tied) =
-    scene.limit_before(site, after, @held) else return @add_after(scene, site, after)
+  (limit, is_tied) = scene.limit_before(site, after, @held)
+    else scene.unread_limit(site, after, @held).map(unread => (unread, false))
+    else return @add_after(scene, site, after)
   @pairs.push(Pair {
     mark: site.mark,
     term: :limit,
@@ -157,6 +166,7 @@ fn Pairing.add_excess(edit self, scene: Scene, site: Site, take after: Found?) {
     is_value_first: true,
     is_tied,
     is_for_all: scene.has_all_between(limit.start, scene.marks[site.mark].start),
+    has_unread: limit.reading is :absent,
   })
 
   @add_after(scene, site, after, is_tied: true)
@@ -347,9 +357,7 @@ fn Scene.value_before(self, site: Site, held: Held?) -> Before? {
   if not @may_look_back(site) { return none }
 
   gap = @gap(site, held)
-  if site.term == :aggregate
-      and gap.before_in_the() is some((lead, has_and))
-      and aggregate_wordings.has(@wording(site)) {
+  if @before_in_the_aggregate(site, gap) is some((lead, has_and)) {
     return @aggregate_before(site, lead, has_and, held)
   }
 
@@ -360,6 +368,14 @@ fn Scene.value_before(self, site: Site, held: Held?) -> Before? {
   }
 
   Before { found, begins_term: gap.begins_term(found) }
+}
+
+fn Scene.before_in_the_aggregate(self, site: Site, gap: Gap) -> (Gap, Bool)? {
+  from gap
+
+  if site.term != :aggregate { return none }
+  lead = try gap.before_in_the()
+  if aggregate_wordings.has(@wording(site)) { lead } else { none }
 }
 
 // `gap` ends before "in the aggregate", and before any "and".
@@ -374,6 +390,32 @@ fn Scene.aggregate_before(self, site: Site, gap: Gap, has_and: Bool, held: Held?
   is_joined = found.start >= site.gap_start and gap.joins(gap.start, begins_line)
   if not is_joined or not preceding.is_marked(@text, found) { return none }
   Before { found, begins_line, has_and, is_held: true }
+}
+
+// The value that's straight before a phrase which doesn't look back to it.
+fn Scene.unread_before(self, site: Site, held: Held?) -> Found? {
+  term = try site.term
+  if @is_inside(site, held?.found) or not @may_look_back(site) { return none }
+  if term is :attachment and reading.starts_notice(@text[@names_end(site)..]) { return none }
+
+  gap = @gap(site, held)
+  lead = @before_in_the_aggregate(site, gap)?.0
+  found = try (lead else gap).value_at_end(term, may_join: lead is not none)
+  is_other = term is :reinstatements and gap.is_other_number(@text, found)
+  if is_other or @begins_anew(site, found) { none } else { found }
+}
+
+// The same for the limit before a phrase such as "xs".
+fn Scene.unread_limit(self, site: Site, after: Found?, held: Held?) -> Found? {
+  if after?.reading == :absent or not @may_look_back(site) { return none }
+
+  found = try @gap(site, held).value_at_end(:limit, may_join: true)
+  if @begins_anew(site, found) { none } else { found }
+}
+
+// Whether a line that starts with a capital comes between a value and the phrase after it.
+fn Scene.begins_anew(self, site: Site, value: Found) -> Bool {
+  reading.begins_something_new(@text[value.end..@marks[site.mark].end])
 }
 
 // Whether the value after a phrase is on a later line, and the next phrase looks back to it.

@@ -1,6 +1,8 @@
 // Finds the value that comes before a phrase. The text is read from left to right, by the reader
 // that's used after a phrase, so that an amount means the same on either side.
 
+part unread
+
 import unicode
 import ./counts
 import ./currencies

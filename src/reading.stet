@@ -110,7 +110,7 @@ fn is_notice_threshold(term: Term, text: Str, found: Reading) -> Bool {
 const notice_links: List<Text> = ["is", "are", "to", "shall", "must", "will"]
 const notice_verbs: List<Text> = ["be notified", "be advised", "be reported"]
 
-fn starts_notice(after_amount: Str) -> Bool {
+pub fn starts_notice(after_amount: Str) -> Bool {
   var rest = currencies.after_repeated_name(after_amount)
   while after_any_phrase(rest, notice_links) is some(after) { rest = after }
   after_any_phrase(rest, notice_verbs) is not none
@@ -155,7 +155,7 @@ pub fn after_name_or_year(text: Str, at: Size, names: Names) -> Str? {
 }
 
 // Whether the text's second line starts with a capital.
-fn begins_something_new(text: Str) -> Bool {
+pub fn begins_something_new(text: Str) -> Bool {
   (_, some(line)) = text.cut('\n') else return false
   after_spaces(line).get(0) is some('A'..='Z')
 }

@@ -89,7 +89,8 @@ fn Report.cite_term(self, layer: Layer, term: Term) -> Text {
 }
 
 fn cite_missing(layer: Layer, term: Term) -> Text {
-  if layer.statements.first_where(each => each.term == term) is some(mention) {
+  if layer.statements.first_where(each => each.term == term and not each.is_unread_limit())
+      is some(mention) {
     "{place(mention.citation)} has no amount after it"
   } else {
     "{place(layer.citation)} begins the layer"

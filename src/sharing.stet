@@ -21,11 +21,13 @@ pub fn layers_of(slip: Slip) -> Assembly {
 }
 
 // Sharing loses none of a layer's own statements, so it hides no refusal. If any of them has an
-// amount for a term, the term has the value that it had, or still has none.
+// amount for a term, even one that isn't read, the term has the value that it had, or still has
+// none.
 spec fn keeps_own(own: Layer, layer: Layer) -> Bool {
   layer.name == own.name and every each in own.statements {
     layer.statements.has(each)
-      and (each.content is :nothing or layer.value_of(each.term) == own.value_of(each.term))
+      and ((each.content is :nothing and not each.has_unread)
+        or layer.value_of(each.term) == own.value_of(each.term))
   }
 }
 
@@ -51,7 +53,10 @@ fn taken_by(layer: Layer, offers: [Offer]) -> List<Statement> {
   taken
 }
 
-// A layer takes a shared term unless it has its own value for it, used or refused, or a label.
+// A layer takes a shared term unless it has its own value for it, used, refused or unread, or a
+// label.
 pub fn takes(layer: Layer, term: Term) -> Bool {
-  layer.statements.all(own => own.term != term or (own.content is :nothing and not own.is_label))
+  layer.statements.all(
+    own => own.term != term or (own.content is :nothing and not own.is_label and not own.has_unread)
+  )
 }

@@ -32,9 +32,13 @@ pub data Statement {
   citation: Citation,
   paragraph: Int,
   is_value_first: Bool = false,
-  is_tied: Bool = false,   // It has the phrase or the amount of the statement before it.
-  is_label: Bool = false,  // It has a colon, but no value.
+  is_tied: Bool = false,     // It has the phrase or the amount of the statement before it.
+  is_label: Bool = false,    // It has a colon, but no value.
+  has_unread: Bool = false,  // A value stands straight before its phrase, and isn't read.
 }
+
+// As in "5000000 xs 5m". Its phrase is the attachment's, so no finding cites it.
+pub fn Statement.is_unread_limit(self) -> Bool { @has_unread and @is_value_first }
 
 pub type Item = heading(citation: Citation, is_named: Bool) | statement(Statement)
 
@@ -176,7 +180,8 @@ fn as_given(take pair: Pair, given: [Given]) -> Pair {
 fn offer_of(term: Term, all: [Statement]) -> Offer {
   var statements = List<Statement>(), first_value: Value? = none
   for each in all {
-    if each.term != term or (each.content is :nothing and not statements.is_empty()) { continue }
+    if each.term != term or each.is_unread_limit() { continue }
+    if each.content is :nothing and not statements.is_empty() { continue }
     if each.content is :value(value) {
       if first_value == value { continue }
       first_value = first_value else value
@@ -196,6 +201,7 @@ fn Source.statement(self, pair: Pair, currency: Currency?) -> Statement {
     paragraph: @places[pair.mark].paragraph,
     is_value_first: pair.is_value_first,
     is_label: pair.is_label,
+    has_unread: pair.has_unread,
   }
 }
 
