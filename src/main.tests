@@ -950,3 +950,44 @@ test "a count that isn't read keeps the shared one out" with scenarios {
     """
   with_tool(() => { expect check(slip) == CommandResult { exit_code: 1, stdout } })
 }
+
+test "a phrase that ends its line doesn't join the label below" with scenarios {
+  slip = """
+    Layer 1
+    Retention: USD 5m
+    USD 15m aggregate
+    Limit: USD 5m
+    2 reinstatements
+
+    Layer 2
+    Limit: USD 10m
+    USD 20m annual aggregate
+    Retention: USD 9m
+    1 reinstatement
+
+    Layer 3
+    USD 20m xs USD 19m
+    USD 2m annual aggregate
+    deductible applies
+    1 reinstatement
+
+    """
+  stdout = """
+    Layer        Attachment           Limit       Aggregate  Reinstatements
+    Layer 1   USD 5,000,000   USD 5,000,000  USD 15,000,000               2
+    Layer 2   USD 9,000,000  USD 10,000,000  USD 20,000,000               1
+    Layer 3  USD 19,000,000  USD 20,000,000               ?               1
+
+    Layer 3 is missing its aggregate
+      line 13, column 1: "Layer 3" begins the layer
+
+    Overlap of USD 1,000,000 between Layer 1 and Layer 2
+      line 2, column 1: "Retention" gives attachment USD 5,000,000 for Layer 1
+      line 4, column 1: "Limit" gives limit USD 5,000,000 for Layer 1
+      line 10, column 1: "Retention" gives attachment USD 9,000,000 for Layer 2
+
+    2 findings.
+
+    """
+  with_tool(() => { expect check(slip) == CommandResult { exit_code: 1, stdout } })
+}
