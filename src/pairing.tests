@@ -586,3 +586,35 @@ expect terms("Reinstatements: twelve (12) months") == ""
 
 expect terms(each("One (1) or two (2)", "one and a half (1.5)") + " reinstatements")
   == "reinstatements malformed"
+
+// Each term's phrase, with the words that would make a longer phrase of it, other than a heading.
+fn wrapped_phrases() -> List<(Phrase, Text)> {
+  list.flat_map(whole => {
+    list.filter_map(first => {
+      if first.meaning is not :term(_) or whole.meaning is :layer { return none }
+      (copy first, "{try whole.text.strip_prefix("{first.text} ")}")
+    })
+  })
+}
+
+test "a value and its phrase that end a line change nothing of a label on the next" {
+  (first, label) = each(wrapped_phrases())
+  value = if first.meaning == :term(:reinstatements) { "2" } else { "USD 9k" }
+  for lead in ["", "- ", "xs 1k, ", "xs 1k. ", "1k limit "] {
+    for end in [": 5k", " (2027) : 5k", " for Layer 1: 5k", " each loss:\n5k", ": to be agreed"] {
+      slip = "Layer 1\n{lead}{value} {first.text}#\n  {label}{end}"
+      expect (slip, terms(slip.replace("#", " "))) == (slip, terms(slip.replace("#", ".")))
+    }
+  }
+}
+
+expect terms("9k annual aggregate\nLimit of liability: 5k") == "aggregate 9k, limit 5k"
+expect terms("Layer 1: 7k excess\nLayer 2: 5k limit") == "attachment 7k, limit 5k"
+
+test "a phrase still runs on if no colon follows, or it wouldn't take a value" {
+  expect terms("2k annual aggregate\ndeductible applies") == ""
+  expect terms("9k aggregate\nlimit 5k") == "aggregate 5k"
+  lead = each("Up to 9k ", "9000 ", "Sub-limit 9k ", "9k\n", "Clause 9, ")
+  expect terms("{lead}aggregate\nlimit: 5k\n2 reinstatements\nPremium: 1k")
+    == "aggregate 5k, reinstatements 2"
+}
