@@ -5,8 +5,6 @@ SPEC.md doesn't settle these. Each says what the program does for now.
 - **Does a marker divide two numbers that a line's end alone doesn't?** It does, as it always has. So
   under "Premium 50,000", "- 750,000 in the aggregate" is read, but with no marker the two are refused as
   one number. For rule 16, that line doesn't start with a value, but with the rest of the number.
-- **Should "$15m aggregate" at a line's end still join "Limit" on the next?** It does. Only "in the
-  aggregate" and "in the annual aggregate" are kept apart from it.
 - **May linking words come after the full stop, dash or bracket that follows a term?** No, only before
   it. So "xs USD 5m. Up to 3 reinstatements" isn't read, as "Up to 3 reinstatements" isn't anywhere else.
 
@@ -54,9 +52,12 @@ Phrases
 - A phrase may wrap onto the next line, even after a hyphen, but not over a blank one. So "Aggregate"
   at the end of one line and "Limit" at the start of the next are one phrase. Any other hyphen with a
   space beside it is a dash or a bullet, and divides two phrases.
-- A phrase may wrap into the next line's label, unless the line ends with an amount and "in the
-  aggregate" or "in the annual aggregate". Under any other line that ends with "aggregate", "Retention:"
-  is an aggregate retention, and the attachment is reported missing.
+- A line that ends with an amount and "in the aggregate" or "in the annual aggregate" never wraps into
+  the next line's phrase. Any other phrase that would take the value before it doesn't wrap into a label.
+  Here that's any words that would finish a longer phrase, with a colon after them or after a name, a
+  year or linking words, as in "Premium:", "Layer 2:" or "Limit each loss:".
+- Under any other line that ends with "aggregate", "Retention:" is an aggregate retention, and the
+  attachment is reported missing. For rule 17, a value is before the longer phrase only.
 - Only words that are listed together qualify a limit. "Aggregate (limit)", and "aggre-" with "gate
   limit" on the next line, give the limit.
 - A phrase's length is its count of characters. Of two that overlap and are as long, the earlier

@@ -22,12 +22,18 @@ pub type Role =
   | ignored
 
 // A phrase for all layers may stand anywhere in a term, so not every one is a mark. `all_starts` is
-// where each starts, and `for_all` has their folded wordings.
-pub data Marking { marks: List<Mark>, all_starts: List<Size>, for_all: List<Text> }
+// where each starts, and `for_all` has their folded wordings. `wrapped` has the index of each mark
+// whose phrase runs over a line's end.
+pub data Marking {
+  marks: List<Mark>,
+  wrapped: List<Size>,
+  all_starts: List<Size>,
+  for_all: List<Text>,
+}
 
 // The marks don't overlap. If a heading would share a word with a phrase, the earlier one keeps it.
 pub fn find_marks(text: Str, list: [Phrase], breaks: [Size] = []) -> Marking {
-  var marks = List<Mark>(), own: OwnName? = none
+  var marks = List<Mark>(), wrapped = List<Size>(), own: OwnName? = none
   var searching: Term? = none  // The term whose value may still be ahead.
   mentions = search.find_mentions(text, list, breaks)
   for i, mention in mentions {
@@ -65,6 +71,7 @@ pub fn find_marks(text: Str, list: [Phrase], breaks: [Size] = []) -> Marking {
     mark = found else continue
     if mark.start < from { continue }
 
+    if text[mention.start..mention.end].has('\n') { wrapped.push(marks.size) }
     marks.push(mark)
     match mark.role {
       :heading(_, name) => {
@@ -84,7 +91,7 @@ pub fn find_marks(text: Str, list: [Phrase], breaks: [Size] = []) -> Marking {
 
   all_starts = mentions.filter_map(each => if each.meaning is :all { each.start } else { none })
   for_all = list.filter(phrase => phrase.meaning is :all and not all_starts.is_empty())
-  Marking { marks, all_starts, for_all: for_all.map(phrase => phrase.text) }
+  Marking { marks, wrapped, all_starts, for_all: for_all.map(phrase => phrase.text) }
 }
 
 // In "the standard time limit", "standard time" is the longest phrase, but what it leaves is still

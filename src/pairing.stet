@@ -1,11 +1,14 @@
 // Decides which value goes with which phrase: the one after it, or else the one before it.
 
+part wrapping
+
+import unicode
 import ./counts
 import ./currencies
 import ./folding
 import ./headings { Names, OwnName }
 import ./marking { Mark, Marking }
-import ./phrases { Term }
+import ./phrases { Phrase, Term }
 import ./preceding { Gap }
 import ./reading { Found, Reading }
 import ./words { after_spaces, last_word }
@@ -70,7 +73,7 @@ type Held { term: Term?, found: Found, spare: Spare? = none }
 type Spare { phrase_end: Size, may_wrap: Bool }
 
 // Returns the pairs in the order of the slip.
-pub fn pair_up(text: Str, marking: Marking) -> List<Pair> {
+fn pair_up(text: Str, marking: Marking) -> List<Pair> {
   scene = Scene(text, marking)
   var pairing = Pairing {}
   var at: Size = 0
@@ -194,28 +197,6 @@ fn Pairing.add_before(edit self, scene: Scene, site: Site, take before: Before) 
   spare = Spare { phrase_end: scene.marks[site.mark].end, may_wrap: before.begins_line }
   is_spare = before.has_and and not before.is_held
   @held = Held { term: site.term, found: before.found, spare: if is_spare { spare } else { none } }
-}
-
-// Where a line ends with an amount and "in the aggregate", but a phrase runs on into the next
-// line's "Limit" or "Retention". The marks have to be found again, with no phrase over these
-// offsets.
-pub fn breaks_in_phrases(text: Str, marking: Marking) -> List<Size> {
-  marks = marking.marks[..]
-  if not marks.any(mark => text[mark.start..mark.end].has('\n')) { return [] }  // For speed.
-
-  scene = Scene(text, marking)
-  scene.sites.filter_map(site => {
-    phrase = text[marks[site.mark].start..marks[site.mark].end]
-    rest = after_spaces(try words.after_any_phrase(phrase, aggregate_wordings))
-    if not rest.starts_with("\n") { return none }
-
-    // "Aggregate limit of liability" is the longest phrase, and leaves "annual" out.
-    var whole = scene.gap(site, none)
-    whole.text = words.before_word(whole.text, "annual") else whole.text
-    (gap, _) = try whole.before_in_the()
-    found = try gap.last_amount(:aggregate)
-    if gap.joins(found.end, true) { marks[site.mark].end - rest.size } else { none }
-  })
 }
 
 fn sites_among(text: Str, marking: Marking) -> List<Site> {

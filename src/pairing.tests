@@ -599,6 +599,10 @@ fn wrapped_phrases() -> List<(Phrase, Text)> {
 
 test "a value and its phrase that end a line change nothing of a label on the next" {
   (first, label) = each(wrapped_phrases())
+
+  // It takes the label's amount too, as shown below.
+  if first.text.starts_with("excess") { return }
+
   value = if first.meaning == :term(:reinstatements) { "2" } else { "USD 9k" }
   for lead in ["", "- ", "xs 1k, ", "xs 1k. ", "1k limit "] {
     for end in [": 5k", " (2027) : 5k", " for Layer 1: 5k", " each loss:\n5k", ": to be agreed"] {
@@ -608,6 +612,7 @@ test "a value and its phrase that end a line change nothing of a label on the ne
   }
 }
 
+expect terms("5k excess" + each("\nof", "\nof loss", " of\nloss") + ": 7k") == five_xs_seven
 expect terms("9k annual aggregate\nLimit of liability: 5k") == "aggregate 9k, limit 5k"
 expect terms("Layer 1: 7k excess\nLayer 2: 5k limit") == "attachment 7k, limit 5k"
 

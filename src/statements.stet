@@ -63,15 +63,11 @@ pub fn Shared.offers_to(self, layer: Citation) -> [Offer] {
 
 pub fn read_slip(slip: Str, list: [Phrase]) -> Slip {
   text = markers.blank_out(slip)
-  var found = marking.find_marks(text, list)
-  breaks = pairing.breaks_in_phrases(text, found)
-  if not breaks.is_empty() { found = marking.find_marks(text, list, breaks) }
-
+  var (found, pairs) = pairing.mark_and_pair(text, list)
   marks = found.marks[..]
   places = places_of(text, marks)
   given = denomination.by_section(text, headings_among(text, marks))
   source = Source { text, marks, places, given }
-  var pairs = pairing.pair_up(text, found)
   for edit pair in pairs {
     if not source.is_shared(pair) { give_currency(edit pair.reading, source.given_at(pair.mark)) }
   }
