@@ -991,3 +991,37 @@ test "a phrase that ends its line doesn't join the label below" with scenarios {
     """
   with_tool(() => { expect check(slip) == CommandResult { exit_code: 1, stdout } })
 }
+
+test "priced counts on lines of their own are added up" with scenarios {
+  slip = """
+    Layer 1: USD 5m xs USD 5m, USD 15m in the aggregate
+    One reinstatement at 100%
+    One reinstatement at 50%
+
+    Layer 2: USD 10m xs USD 10m, USD 40m in the aggregate
+    Reinstatements:
+    - 1 free
+    - 1 at 100% additional premium
+    - 1 at 50%
+
+    Layer 3: USD 20m xs USD 20m, USD 80m in the aggregate
+    a) Two (2) reinstatements at 100%
+    b) One (1) reinstatement at 50%
+
+    Layer 4: USD 20m xs USD 40m, USD 40m in the aggregate
+    Reinstatements: 1 at 100%
+    Reinstatements: 1 at 100%
+
+    """
+  stdout = """
+    Layer        Attachment           Limit       Aggregate  Reinstatements
+    Layer 1   USD 5,000,000   USD 5,000,000  USD 15,000,000               2
+    Layer 2  USD 10,000,000  USD 10,000,000  USD 40,000,000               3
+    Layer 3  USD 20,000,000  USD 20,000,000  USD 80,000,000               3
+    Layer 4  USD 40,000,000  USD 20,000,000  USD 40,000,000               1
+
+    The tower stacks cleanly, and no term is missing.
+
+    """
+  with_tool(() => { expect check(slip) == CommandResult { stdout } })
+}
