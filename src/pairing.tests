@@ -623,3 +623,36 @@ test "a phrase still runs on if no colon follows, or it wouldn't take a value" {
   expect terms("{lead}aggregate\nlimit: 5k\n2 reinstatements\nPremium: 1k")
     == "aggregate 5k, reinstatements 2"
 }
+
+test "a line's end joins priced counts as a comma does" (
+  first: Priced,
+  more: List<Priced>,
+  marker: u8,
+) {
+  joiner = each("\n", " \n  ", "\n#", ",\n#", "\n#and ").replace("#", pick(list_markers, marker))
+  total = first.count + more.sum(each => each.count)
+  rest = more.map(each => joiner + each.text(with_or_without)).join("")
+  for start in [
+    first.text(with_phrase),
+    "1k limit. {first.text(with_phrase)}",
+    "Reinstatements: {first.text(with_or_without)}",
+    "Reinstatements:\n{pick(list_markers, marker)}{first.text(with_or_without)}",
+  ] {
+    expect terms("{start}{rest}\n5k xs 7k").trim_prefix("limit 1k, ")
+      == "reinstatements {total}, {five_xs_seven}"
+  }
+
+  expect terms(each("9 reinstatements", "Reinstatements: 9") + rest) == "reinstatements 9"
+}
+
+test "a blank line or a repeated label ends a list of counts" {
+  between = each("\n\n", "\n \n- ", "\nReinstatements: ", "\nReinstatements:\n- ")
+  expect terms("1 reinstatement at 100%{between}1 reinstatement at 50%")
+    == "reinstatements 1, reinstatements 1"
+}
+
+expect terms("Instalments: 4 at 25%\n1 reinstatement at 100%") == "reinstatements 1"
+expect terms("one free\none reinstatement at 50%") == "reinstatements 2"
+
+expect terms("1 reinstatement at 100%\n" + each("2) Free cover", "(2) at 50%"))
+  == "reinstatements 1"

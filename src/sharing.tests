@@ -303,3 +303,21 @@ test "a term whose value isn't read is missing, and leaves the next line alone" 
   expect table_on("Layer 1\nUp to 9k aggregate\n5k xs 7k") == table_on("Layer 1\n5k xs 7k")
   expect report_on("Layer 1\n5000 xs 7k") == report_on("Layer 1\nxs 7k")
 }
+
+test "a line's end never joins a layer's own count to a shared one" {
+  own = each("2 reinstatements", "2 reinstatements at 50%", "Reinstatements: 2 free")
+  for shared in ["1 free reinstatement for all layers", "Reinstatements for all layers: 1"] {
+    expect counts_in("Layer 1\n{own}\n{shared}\nLayer 2") == "2 1"
+    expect counts_in("Layer 1\n{shared}\n{own}\nLayer 2") == "2 1"
+  }
+}
+
+test "shared counts on separate lines are added up" {
+  shared = each(
+    "All layers:\n1 free reinstatement\n1 free reinstatement",
+    "Reinstatements for all layers: 1 free\n1 at 50%",
+    "Reinstatements for all layers:\n- 1 free reinstatement\n- 1 reinstatement at 50%",
+    "1 free reinstatement for all layers\n1 reinstatement for all layers at 50%",
+  )
+  expect counts_in("Layer 1\nLayer 2\n{shared}") == "2 2"
+}
