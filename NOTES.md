@@ -7,6 +7,9 @@ SPEC.md doesn't settle these. Each says what the program does for now.
   one number. For rule 16, that line doesn't start with a value, but with the rest of the number.
 - **May linking words come after the full stop, dash or bracket that follows a term?** No, only before
   it. So "xs USD 5m. Up to 3 reinstatements" isn't read, as "Up to 3 reinstatements" isn't anywhere else.
+- **Should a line that ends with a full stop or a semicolon join priced counts?** It doesn't, as neither
+  does within a line. So "One reinstatement at 100%." above "One reinstatement at 50%." gives 1, with no
+  warning.
 
 ## Rules that must always hold
 1. A gap or an overlap is reported exactly when a layer's attachment differs from the attachment
@@ -147,8 +150,8 @@ Amounts
   rate there, as in "two (100%)", isn't its digits.
 - A count is priced if "free" follows it, or "at" or "@" and a percentage in digits, with or without
   "additional premium". If the first count is priced, each priced count that's joined on by a comma,
-  "and", "plus" or "+" is added, across a line's end but not a blank line. Any other words end the
-  list. A first count that isn't priced is the total.
+  "and", "plus", "+" or a line's end is added, but not across a blank line. Any other words end the
+  list, and so do a full stop and a semicolon. A first count that isn't priced is the total.
 - A priced count that's joined on and is unclear ("1.5 at 50%") has the term refused. If it's
   "unlimited", so is the total.
 - A period, a date or a rate ("12 months", "one hundred percent") isn't a count. Nor is a number on a
@@ -194,7 +197,9 @@ Amounts first
 - A count before its phrase may be "no" or "unlimited", and have "full" or "free" after it. "7.1
   Reinstatements", with a point and a capital, is a clause's title. The 2 in "Layers 1 and 2
   reinstatements" is a layer's.
-- Priced counts are added up with or without the phrase repeated.
+- Priced counts are added up with or without the phrase repeated. A line's end doesn't join on a count
+  with its phrase if only one of the two is for all layers (rule 15), unless the list starts below a
+  shared label. Nor does it join a count that isn't a term's, as in "Instalments: 4 at 25%".
 
 Terms for all layers
 - An `all` phrase at a line's start, with a colon or nothing after it, is no layer, but counts as a

@@ -3,6 +3,8 @@
 import unicode
 import ./figures
 import ./headings { Names }
+import ./markers
+import ./marking
 import ./reading { Found, Reading, year_digits }
 import ./words {
   after_any_phrase, after_phrase, after_spaces, after_wrap, first_word, has_word_outside,
@@ -79,8 +81,9 @@ pub fn is_count_word(word: Str) -> Bool { may_be_count(word) or word.equals_no_c
 // `next_mark` is where the mark after those starts.
 pub data Phrase { start: Size, end: Size, next_mark: Size }
 
-// What a list of counts is read from. `phrases` are in order.
-pub data Lists { slip: Str, phrases: [Phrase], names: Names }
+// What a list of counts is read from. `phrases` are in order, and so are the `all_starts` of the
+// phrases for all layers.
+pub data Lists { slip: Str, phrases: [Phrase], all_starts: [Size], names: Names }
 
 // `rest` runs up to the next mark, which starts at `end`.
 type Cursor { rest: Str, end: Size, has_passed_phrase: Bool = false }
@@ -88,15 +91,27 @@ type Cursor { rest: Str, end: Size, has_passed_phrase: Bool = false }
 fn Cursor.at(self) -> Size { @end - @rest.size }
 
 // As in "1 at 100%, 1 at 50%" or "one free reinstatement and one at 50%". The `first` count is the
-// total if it has no price. It `follows_phrase`, or else has to have a price or a phrase after it
-// to begin a list.
-pub fn Lists.add_up(self, take first: Found, next_mark: Size, follows_phrase: Bool) -> Found {
+// total if it has no price. It follows a phrase at `phrase_start`, or else has to have a price or a
+// phrase after it to begin a list. Unless the list `spans_lines`, a line's end alone joins nothing.
+pub fn Lists.add_up(
+  self,
+  take first: Found,
+  next_mark: Size,
+  phrase_start: Size? = none,
+  spans_lines: Bool = true,
+) -> Found {
   var cursor = Cursor { rest: @slip[first.end..next_mark], end: next_mark }
   is_priced = @pass_price(edit cursor)
-  if not (is_priced or @pass_phrase(edit cursor) or follows_phrase) { return first }
+  if not (is_priced or @pass_phrase(edit cursor) or phrase_start is not none) { return first }
 
+  start = phrase_start else first.start
+  is_shared = @says_all(start, cursor.at())
   var total = first.reading
-  while after_joiner(cursor.rest) is some(next) and may_be_count(next) {
+  loop {
+    joined = after_joiner(cursor.rest)
+    next = joined else after_line_end(cursor.rest) else break
+    if not may_be_count(next) or (joined is none and not spans_lines) { break }
+
     var after = next
     _ = figures.take_numeral(edit after)
     if after.size == next.size { after = after_own_digits(next[first_word(next).size..]) }
@@ -104,6 +119,14 @@ pub fn Lists.add_up(self, take first: Found, next_mark: Size, follows_phrase: Bo
     var ahead = Cursor { ..cursor, rest: after_more_of_count(after) else after }
     (number, number_end) = (next[..next.size - ahead.rest.size], ahead.at())
     if not @pass_price(edit ahead) { break }
+
+    // A line that repeats the phrase is a term of its own if just one of the two is for all layers.
+    if joined is none
+        and ahead.end > cursor.end
+        and @says_all(cursor.at(), ahead.at()) != is_shared {
+      is_under_label = @slip[start..first.start].has('\n')
+      if not is_shared or (@names.own is not none and not is_under_label) { break }
+    }
 
     cursor = ahead
     if is_priced and total is :count(so_far) {
@@ -118,6 +141,10 @@ pub fn Lists.add_up(self, take first: Found, next_mark: Size, follows_phrase: Bo
   }
 
   Found { reading: total, start: first.start, end: cursor.at() }
+}
+
+fn Lists.says_all(self, start: Size, end: Size) -> Bool {
+  marking.has_between(@all_starts, start, end)
 }
 
 // The phrase may come before a count's price, or after it.
@@ -171,6 +198,13 @@ fn after_joiner(text: Str) -> Str? {
   rest = after_comma else text
   after_word = after_any_phrase(rest, ["and", "plus"]) else after_wrap(rest).strip_prefix("+")
   after_wrap(after_word else try after_comma)
+}
+
+// A line's end, with any marker and joining word on the next line.
+fn after_line_end(text: Str) -> Str? {
+  line = after_spaces(try after_spaces(text).strip_prefix("\n"))
+  item = after_spaces(markers.after_marker(line) else return line)
+  if item.starts_with("\n") { none } else { after_joiner(item) }
 }
 
 // On the next line, a capital begins something new, as in "Hours clause".

@@ -31,6 +31,11 @@ pub data Marking {
   for_all: List<Text>,
 }
 
+// Whether any of the offsets, which are in order, is in `start..end`.
+pub fn has_between(offsets: [Size], start: Size, end: Size) -> Bool {
+  offsets.get(offsets.partition_point(at => at < start)) is some(next) and next < end
+}
+
 // The marks don't overlap. If a heading would share a word with a phrase, the earlier one keeps it.
 pub fn find_marks(text: Str, list: [Phrase], breaks: [Size] = []) -> Marking {
   var marks = List<Mark>(), wrapped = List<Size>(), own: OwnName? = none

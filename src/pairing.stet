@@ -64,7 +64,7 @@ fn Scene.new(text: Str, marking: Marking) -> Scene {
 }
 
 fn Scene.lists(self, site: Site) -> counts.Lists {
-  counts.Lists { slip: @text, phrases: @count_phrases, names: site.names }
+  counts.Lists { slip: @text, phrases: @count_phrases, all_starts: @all_starts, names: site.names }
 }
 
 // A value and the term that it's for, or none if that's ignored. An amount before "and in the
@@ -87,6 +87,8 @@ type Pairing { pairs: List<Pair> = [], held: Held? = none }
 // Adds the pairs of one phrase, or of a run of them, and returns how many phrases that was.
 fn Pairing.add_from(edit self, scene: Scene, at: Size) -> Size {
   site = scene.sites[at]
+  if scene.is_passed(site, @held) { return 1 }
+
   var after = scene.value_after(site)
   if scene.is_inside(site, @held?.found) {
     if after is not none and not scene.is_wanted_next(at, after) { @add_after(scene, site, after) }
@@ -124,6 +126,7 @@ fn Pairing.add_run(edit self, scene: Scene, sites: [Site], run: [Before?]) {
   last = sites[sites.size - 1]
   if scene.is_on_line(last, scene.value_after(last)) {
     for each in sites {
+      if scene.is_passed(each, @held) { continue }
       @add_after(scene, each, scene.value_after(each), unread: scene.unread_before(each, @held))
     }
   } else {
@@ -244,7 +247,7 @@ fn Scene.value_after(self, site: Site) -> Found? {
 
   found = try reading.find(site.term else :limit, stretch, start, site.names)
   if site.term == :reinstatements {
-    @lists(site).add_up(found, stretch.size, follows_phrase: true)
+    @lists(site).add_up(found, stretch.size, phrase_start: @marks[site.mark].start)
   } else {
     found
   }
@@ -332,6 +335,11 @@ fn Scene.would_take(self, site: Site, found: Found) -> Bool {
 // Whether an earlier phrase's list of counts runs over this phrase.
 fn Scene.is_inside(self, site: Site, earlier: Found?) -> Bool {
   earlier is some(found) and @marks[site.mark].start < found.end
+}
+
+// Whether such a list goes on after the phrase too, so that what follows is part of it.
+fn Scene.is_passed(self, site: Site, held: Held?) -> Bool {
+  held is some(earlier) and @is_inside(site, earlier.found) and @names_end(site) < earlier.found.end
 }
 
 fn Scene.value_before(self, site: Site, held: Held?) -> Before? {
@@ -425,7 +433,7 @@ fn Scene.says_all(self, site: Site, value: Found?) -> Bool {
 }
 
 fn Scene.has_all_between(self, start: Size, end: Size) -> Bool {
-  @all_starts.get(@all_starts.partition_point(at => at < start)) is some(next) and next < end
+  marking.has_between(@all_starts, start, end)
 }
 
 fn Scene.wording(self, site: Site) -> Text {

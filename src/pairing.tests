@@ -250,7 +250,7 @@ test "a count may come before its phrase" {
     "5k limit ",
   ] {
     for kind in [" ", " full ", " FREE ", " (2027) "] {
-      for after in ["", " at 100%", "\n3 at 50%"] {
+      for after in ["", " at 100%", "\n3 full"] {
         expect terms("{lead}{count}{kind}reinstatements{after}").split(',').last()?.trim()
           == "reinstatements {value}"
       }
@@ -651,6 +651,7 @@ test "a blank line or a repeated label ends a list of counts" {
     == "reinstatements 1, reinstatements 1"
 }
 
+expect terms("2 " + each("", "full ") + "reinstatements\n3 at 50%") == "reinstatements 2"
 expect terms("Instalments: 4 at 25%\n1 reinstatement at 100%") == "reinstatements 1"
 expect terms("one free\none reinstatement at 50%") == "reinstatements 2"
 

@@ -72,7 +72,13 @@ pub fn Gap.straight_count(self, lists: counts.Lists) -> Found? {
     }
 
     is_other = @is_clause_title(lists.slip, first) or ends_with_layer_numbers(@text[..next])
-    found = lists.add_up(first, @text.size, follows_phrase: false)
+    var found = lists.add_up(first, @text.size)
+    if found.end > line_end
+        and not (@begins_term(first) or reading.is_only_punctuation(@text[@start..next])) {
+      // "Instalments: 4 at 25%" doesn't run on into the next line's count.
+      found = lists.add_up(first, @text.size, spans_lines: false)
+    }
+
     if found.end > @text.size {
       return if is_other { none } else { found }
     }

@@ -339,7 +339,7 @@ const prices: List<Text> = [
 
 const joiners: List<Text> = [
   ", ", ",", " and ", " AND ", ", and ", " plus ", " + ", "+", ",\n  ", " and\n", "\nplus ",
-  ",\n+ ",
+  ",\n+ ", "\n", "\n- ", "\n(b) ",
 ]
 
 type Count = Int where 0 <= it <= 3
@@ -358,7 +358,7 @@ test "priced counts are added up, and nothing after them is" (first: Priced, mor
   total = first.count + more.sum(each => each.count)
   start = "Reinstatements:" + each(" ", "\n  ") + first.text() + joined(more)
   for end in [
-    "", ". 1 free", "; 1 free", "\n1 free", ",\n\n1 free", " or 1 free", ", 2", ", 2, 1 free",
+    "", ". 1 free", "; 1 free", "\n\n1 free", ",\n\n1 free", " or 1 free", ", 2", ", 2, 1 free",
     " and 12 months", ", 1 at Lloyd's", ", 1 at USD 5m", ", 1 freely", ", 100% as to time",
   ] {
     expect contents(start + end) == [:value(:count(total))]
