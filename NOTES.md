@@ -125,6 +125,8 @@ Amounts
 - An amount is refused if a second one is next on its line, after spaces, "|", "/", "+", "plus" or
   "or". So a table with a column for each layer is refused. A second amount that names another
   currency is taken as a conversion, and is passed over.
+- Where a line's end or a comma divides two amounts, either's phrase may be an `ignore` phrase. The
+  first has to be a clear amount, and the second's phrase has to take it. So three in a row are refused.
 - Where other words come between two amounts, the first counts, as in "USD 5m per risk, USD 10m per
   event".
 - A currency or a scale in a sentence doesn't count, so "All amounts in thousands" changes nothing.

@@ -149,6 +149,32 @@ fn after_spaced_group(text: Str) -> Str? {
   if space.has(markers.blank) or is_percentage(rest) { none } else { rest }
 }
 
+// The last place after `start` where a number's digits go on over a line's end, or a comma and a
+// space, into what could be an amount of its own. Returns where the one ends and the other starts.
+pub fn last_seam(text: Str, start: Size) -> (Size, Size)? {
+  for end in reverse start + 1..text.size {
+    if not text[end - 1].is_digit() or text[end].is_digit() or text[end].is_letter() { continue }
+
+    next = text.size - (after_spaced_group(text[end..]) else continue).size - 3
+    between = text[end..next]
+    if between != "," and between.starts_with(",") != between.has('\n') {
+      return if may_stand_alone(text[next..]) { (end, next) } else { none }
+    }
+  }
+
+  none
+}
+
+// The number has a thousands comma or a scale, and doesn't start with "00".
+fn may_stand_alone(text: Str) -> Bool {
+  var rest = text
+  numeral = take_numeral(edit rest)
+  has_thousands = numeral.cut('.').0.split(',').get(1)?.size == 3
+  (has_thousands or take_scale(edit rest) is not none)
+    and not numeral.starts_with("00")
+    and not numeral.chars.any(char => char.is_space())
+}
+
 // The point is a full stop, and any commas have to mark thousands.
 fn figure_of(numeral: Str, power: u8) -> Figure? {
   (whole, fraction) = numeral.cut('.')

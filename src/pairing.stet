@@ -1,10 +1,11 @@
 // Decides which value goes with which phrase: the one after it, or else the one before it.
 
-part wrapping
+part seams, wrapping
 
 import unicode
 import ./counts
 import ./currencies
+import ./figures
 import ./folding
 import ./headings { Names, OwnName }
 import ./marking { Mark, Marking }
@@ -35,6 +36,8 @@ type Site {
   names: Names,
   gap_start: Size,  // the end of the mark before it
   next_mark: Size,  // the next mark that isn't the layer's own name
+  seam: Frozen<Seam>? = none,
+  is_divided: Bool = false,  // Its value ends at the seam.
 }
 
 type Scene {
@@ -60,6 +63,7 @@ fn Scene.new(text: Str, marking: Marking) -> Scene {
     counts.Phrase { start, end, next_mark: scene.stretch(site).size }
   })
 
+  scene.divide_amounts()
   scene
 }
 
@@ -244,6 +248,7 @@ fn Scene.stretch(self, site: Site) -> Str {
 fn Scene.value_after(self, site: Site) -> Found? {
   (stretch, start) = (@stretch(site), @marks[site.next_mark - 1].end)
   if site.term is none and @ends_title(site) { return none }
+  if site.is_divided { return site.seam?.first.found }
 
   found = try reading.find(site.term else :limit, stretch, start, site.names)
   if site.term == :reinstatements {
@@ -313,6 +318,8 @@ fn Scene.run_from(self, at: Size, first: Before) -> List<Before?> {
     }
 
     previous = @sites[at + run.size - 1]
+    if previous.seam is not none { break }  // The next value starts with this phrase's.
+
     end = max(@names_end(previous), found.end)
     before = @value_before(site, Held { term: previous.term, found }) else break
     is_next = end <= before.found.start
@@ -411,7 +418,7 @@ fn Scene.begins_anew(self, site: Site, value: Found) -> Bool {
 fn Scene.is_wanted_next(self, at: Size, after: Found?) -> Bool {
   found = after else return false
   next = @sites.get(at + 1) else return false
-  if @is_on_line(@sites[at], after) { return false }
+  if @sites[at].is_divided or @is_on_line(@sites[at], after) { return false }
 
   next_after = @value_after(next)
   wanted = if next.term == :attachment and excess_wordings.has(@wording(next)) {
