@@ -3,6 +3,7 @@
 
 import unicode
 import ./counts
+import ./currencies
 import ./figures
 import ./words { after_spaces, last_word }
 
@@ -18,7 +19,7 @@ pub fn blank_out(slip: Str) -> Text {
     if after_marker(line) is some(rest) {
       (start, end) =
         (line_start + line.size - after_spaces(line).size, line_start + line.size - rest.size)
-      if not after_spaces(rest).is_empty() and starts_with_value(after_spaces(slip[end..])) {
+      if starts_with_value(after_spaces(rest)) {
         text.add(slip[copied..start])
         for _ in slip[start..end].chars { text.push(blank) }
         copied = end
@@ -76,8 +77,11 @@ fn is_roman(word: Str) -> Bool {
   rest.is_empty() and (word == lower or word == word.upper_ascii())
 }
 
-// The "2nd" of "2nd Layer" isn't one.
-fn starts_with_value(text: Str) -> Bool {
-  written = figures.read(text) else return counts.is_count_word(words.first_word(text))
-  last_word(text[..written.size]).lower_ascii() is not "st" | "nd" | "rd" | "th"
+// The "2nd" of "2nd Layer" isn't one. A currency with nothing after it is one that wraps.
+fn starts_with_value(item: Str) -> Bool {
+  written = figures.read(item)
+    else return counts.is_count_word(words.first_word(item))
+      or currencies.after_name(item)?.is_blank() == true
+
+  last_word(item[..written.size]).lower_ascii() is not "st" | "nd" | "rd" | "th"
 }
