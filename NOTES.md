@@ -157,7 +157,8 @@ Amounts
 - A priced count that's joined on and is unclear ("1.5 at 50%") has the term refused. If it's
   "unlimited", so is the total.
 - A period, a date or a rate ("12 months", "one hundred percent") isn't a count. Nor is a number on a
-  later line that has a word after it, other than one like "at", "free" or "full". A range ("1 to 3"),
+  later line that has a word after it, other than one like "at", "free" or "full", unless it's in both
+  words and digits. A range ("1 to 3"),
   a half and a count of four digits or more are refused.
 
 Lists

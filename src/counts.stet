@@ -48,9 +48,9 @@ pub fn read_first(text: Str, start: Size, line: Str, is_on_later_line: Bool) -> 
 
   is_clause_number =
     in_words is none and (number.has('.') or rest.starts_with(".") or rest.starts_with(")"))
-  if is_on_later_line and (is_clause_number or has_word_outside(rest, count_qualifiers)) {
-    return none
-  }
+  has_own_digits = in_words is not none and size > word.size
+  begins_sentence = not has_own_digits and has_word_outside(rest, count_qualifiers)
+  if is_on_later_line and (is_clause_number or begins_sentence) { return none }
 
   found_at(start, number)
 }

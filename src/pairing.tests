@@ -580,6 +580,7 @@ test "a count's digits in brackets change nothing, unless they differ" (count: F
   }
 }
 
+expect terms("Reinstatements:\nTwo (2) subject to premium") == "reinstatements 2"
 expect terms("No (0) reinstatements") == "reinstatements 0"
 expect terms("Reinstatements: two " + each("(2027)", "(100%)", "(1 free)")) == "reinstatements 2"
 expect terms("Reinstatements: twelve (12) months") == ""
