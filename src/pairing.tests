@@ -458,7 +458,7 @@ const value_first_lines: List<Text> = [
 const line_ends: List<Text> = [
   "", "\n", "Aggregate:", "Reinstatements:", "Limit 5", "Limit USD 5", "Limit 9k", "Limit 9k to",
   "Limit 9k or", "Limit 2k part of", "Limit USD", "9k excess", "Standard Time", "Layer",
-  "one free,", "Layers 1 and", "Limit for", "Currency: EUR",
+  "one free,", "Layers 1 and", "Limit\n(a) EUR", "Limit\n1. -", "Limit for", "Currency: EUR",
 ]
 
 test "a marker before a value and its phrase changes nothing" (picks: List<u8>, marker: u8) {
