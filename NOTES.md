@@ -188,7 +188,8 @@ Amounts first
 - A bracket after a term that's still open at the next phrase holds no conversion, so "5m xs 5m (USD
   15m aggregate)" has an aggregate.
 - A phrase that looks back takes nothing after it, unless it's one like "xs". But if it, or the last
-  phrase of a run of pairs, has a value after it on its line, none of them looks back.
+  phrase of a run of pairs, has a value after it on its line, none of them looks back. A
+  limit before "xs" isn't such a value if a dash or a bracket comes first, as in "$15m aggregate - $5m xs".
 - "Excess" at a line's end leaves the next line's amount to a phrase that looks back to it. So does "in
   the aggregate" after an amount that's another phrase's.
 - A conversion, a share's closing bracket, the layer's own name or a year may always come between an
@@ -216,9 +217,9 @@ Terms for all layers
 - A value that isn't read is straight before its phrase if only what could come between one that's read
   does. So may a line's end, unless the next line starts with a capital. The amount before "xs" is the
   limit's. The phrase leaves the next line's value to a phrase that looks back to it.
-- Such a value may be in words ("five million"), in brackets, in a currency that isn't read, or bare
-  ("5000000"). But bare digits from 1900 to 2099 are a year, and "7" or "7.1" before an amount's
-  phrase is a clause's number. Before "reinstatements", the 7 of "Clause 7" passes for a count.
+- Such a value may be in words ("five million", "2 (two)"), in a currency that isn't read, or bare
+  ("5000000"). But bare digits from 1900 to 2099 are a year. "(7)" is a clause's number, and so is "7"
+  or "7.1" before an amount's phrase. Before "reinstatements", the 7 of "Clause 7" passes for a count.
 - "Losses over the USD 1m retention are to be notified" keeps no shared attachment out.
 - It gets the value and the findings that it would if the term stood under its first heading, cited
   where the term does stand. So a shared amount that names no currency has the layer's, even if it

@@ -112,7 +112,7 @@ fn Pairing.add_from(edit self, scene: Scene, at: Size) -> Size {
   if scene.value_before(site, @held) is some(first) and first.begins_term {
     if not first.is_held or @held?.term == :limit {
       run = scene.run_from(at, first)
-      @add_run(scene, scene.sites[at..at + run.size], run)
+      @add_run(scene, at, run)
       return run.size
     }
 
@@ -125,10 +125,9 @@ fn Pairing.add_from(edit self, scene: Scene, at: Size) -> Size {
   1
 }
 
-// If the last phrase has a value after it on its line, none of them looks back.
-fn Pairing.add_run(edit self, scene: Scene, sites: [Site], run: [Before?]) {
-  last = sites[sites.size - 1]
-  if scene.is_on_line(last, scene.value_after(last)) {
+fn Pairing.add_run(edit self, scene: Scene, at: Size, run: [Before?]) {
+  sites = scene.sites[at..at + run.size]
+  if not scene.looks_back(at, run) {
     for each in sites {
       if scene.is_passed(each, @held) { continue }
       @add_after(scene, each, scene.value_after(each), unread: scene.unread_before(each, @held))
@@ -331,6 +330,22 @@ fn Scene.run_from(self, at: Size, first: Before) -> List<Before?> {
   }
 
   run
+}
+
+// If the last phrase of a run has a value after it on its line, none of them looks back. But in
+// "$15m aggregate - $5m xs $5m", that value is the next term's.
+fn Scene.looks_back(self, at: Size, run: [Before?]) -> Bool {
+  next_at = at + run.size
+  last = @sites[next_at - 1]
+  after = @value_after(last) else return true
+  if not @is_on_line(last, after) { return true }
+
+  next = @sites.get(next_at) else return false
+  held = Held { term: last.term, found: (run[run.size - 1] else return false).found }
+  next_after = @value_after(next)
+  @is_excess(next_at, next_after)
+    and @limit_before(next, next_after, held)?.0.start == after.start
+    and @gap(next, held).follows_stop(after.start)
 }
 
 // Whether the search for a value after the phrase comes to this one on its line, as it does in "$5m

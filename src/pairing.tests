@@ -508,6 +508,7 @@ const second_terms: List<(Text, Text)> = [
   ("No reinstatement", "reinstatements 0"),
   ("USD 9k aggregate", "aggregate 9k"),
   ("unlimited aggregate", "aggregate unlimited"),
+  ("USD 9k xs 8k", "limit 9k, attachment 8k"),
   ("USD 9k retention 8k aggregate", "attachment 9k, aggregate 8k"),
 ]
 

@@ -116,7 +116,7 @@ pub fn Gap.begins_term(self, value: Found) -> Bool {
 
 // Whether `at` comes after a term on its line and a stop, as in "xs 5m each loss. ". The term may
 // close a bracket first.
-fn Gap.follows_stop(self, at: Size) -> Bool {
+pub fn Gap.follows_stop(self, at: Size) -> Bool {
   if not @follows_term or @text[@start..at].has('\n') { return false }
 
   rest = after_join(after_spaces(@text[@start..at]).trim_prefix(")"), @names)

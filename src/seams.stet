@@ -29,6 +29,5 @@ fn Scene.start_of_value_before(self, at: Size, held: Held) -> Size? {
   if @is_excess(at, after) { return @limit_before(site, after, held)?.0.start }
 
   first = try @value_before(site, held)
-  last = @sites[at + @run_from(at, first).size - 1]
-  if @is_on_line(last, @value_after(last)) { none } else { first.found.start }
+  if @looks_back(at, @run_from(at, first)) { first.found.start } else { none }
 }
