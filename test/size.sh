@@ -96,3 +96,35 @@ code=0
 "$PROGRAM" run > out || code=$?
 [ "$code" = 1 ]
 grep -qx 'Layer 1  *?  *5,000,000  *?  *100000' out
+
+# 100,000 layers in lists, each with amounts that meet, a phrase above a label, and counts on two lines.
+awk 'BEGIN {
+  print "All layers: 9 reinstatements"
+  for (n = 1; n <= 100000; n++) {
+    print "Layer", n
+    print "(a) 100,000 xs", n "00000"
+    print "200,000 aggregate"
+    print "Limit: 100k. Two (2) reinstatements at 100%"
+    print "- 1 at 50%"
+  }
+}' > listed
+"$PROGRAM" listed > out
+grep -qx 'Layer 100000  *10,000,000,000  *100,000  *200,000  *3' out
+
+# A list of 100,000 lines of priced counts, a line with as many numbers before a count that isn't
+# read, and a run of as many amounts that meet.
+awk 'BEGIN {
+  print "All layers: 9 reinstatements\nLayer 1\nReinstatements:"
+  for (n = 0; n < 100000; n++) print "1 free reinstatement"
+  printf "Layer 2"
+  for (n = 0; n < 100000; n++) printf " see 7 (2027) or one"
+  printf " but up to 3 reinstatements\nLayer 3 limit"
+  for (n = 0; n < 100000; n++) printf " 250,000, 750,000 sub-limit"
+  print " 1m"
+}' > long
+code=0
+"$PROGRAM" long > out || code=$?
+[ "$code" = 1 ]
+grep -qx 'Layer 1  *?  *?  *?  *100000' out
+grep -qx 'Layer 2 is missing its reinstatements' out
+grep -qx "Layer 3's limit can't be used" out
