@@ -79,9 +79,10 @@ fn is_roman(word: Str) -> Bool {
 
 // The "2nd" of "2nd Layer" isn't one. A currency with nothing after it is one that wraps.
 fn starts_with_value(item: Str) -> Bool {
-  written = figures.read(item)
-    else return counts.is_count_word(words.first_word(item))
-      or currencies.after_name(item)?.is_blank() == true
+  word = words.first_word(item)
+  if counts.is_count_word(word) { return true }
+  if item.get(word.size) == ':' { return false }  // This is only for speed.
 
+  written = figures.read(item) else return currencies.after_name(item)?.is_blank() == true
   last_word(item[..written.size]).lower_ascii() is not "st" | "nd" | "rd" | "th"
 }

@@ -17,7 +17,7 @@ import ./words { after_spaces, last_word }
 // What a phrase gives for a term. `mark` is the phrase's index among the marks. A pair `is_tied` to
 // the one before it if the two have one phrase or one amount. It `is_label` if the phrase has a
 // colon but no value, and `is_for_all` if it says that it's for all layers. It `has_unread` if a
-// value stands straight before the phrase, and isn't read.
+// value stands straight before the phrase, and isn't read. That may go unsaid if nothing is shared.
 pub data Pair {
   mark: Size,
   term: Term,
@@ -119,7 +119,10 @@ fn Pairing.add_from(edit self, scene: Scene, at: Size) -> Size {
     if scene.is_wanted_next(at, after) { after = none }
   }
 
-  unread = scene.unread_before(site, @held)
+  // For speed, an unread value is looked for only where it can matter.
+  may_matter =
+    not scene.all_starts.is_empty() or (after is not none and not scene.is_on_line(site, after))
+  unread = if may_matter { scene.unread_before(site, @held) } else { none }
   if unread is not none and scene.is_wanted_next(at, after) { after = none }
   @add_after(scene, site, after, unread: unread)
   1
@@ -418,6 +421,7 @@ fn Scene.unread_before(self, site: Site, held: Held?) -> Found? {
 
 // The same for the limit before a phrase such as "xs".
 fn Scene.unread_limit(self, site: Site, after: Found?, held: Held?) -> Found? {
+  if @all_starts.is_empty() { return none }  // For speed, since nothing is shared.
   if after?.reading == :absent or not @may_look_back(site) { return none }
 
   found = try @gap(site, held).value_at_end(:limit, may_join: true)

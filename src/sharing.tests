@@ -301,7 +301,7 @@ test "a number that isn't the layer's own value keeps no shared term out" {
 
 test "a term whose value isn't read is missing, and leaves the next line alone" {
   expect table_on("Layer 1\nUp to 9k aggregate\n5k xs 7k") == table_on("Layer 1\n5k xs 7k")
-  expect report_on("Layer 1\n5000 xs 7k") == report_on("Layer 1\nxs 7k")
+  expect report_on("Layer 1\n5000 xs 7k\nAll layers: 9k limit") == report_on("Layer 1\nxs 7k")
 }
 
 test "a line's end never joins a layer's own count to a shared one" {
