@@ -127,6 +127,7 @@ Amounts
   currency is taken as a conversion, and is passed over.
 - Where a line's end or a comma divides two amounts, either's phrase may be an `ignore` phrase. The
   first has to be a clear amount, and the second's phrase has to take it. So three in a row are refused.
+  So is "250,000" above "Euros 750,000 aggregate", since a currency's name may follow its amount.
 - Where other words come between two amounts, the first counts, as in "USD 5m per risk, USD 10m per
   event".
 - A currency or a scale in a sentence doesn't count, so "All amounts in thousands" changes nothing.
@@ -158,8 +159,7 @@ Amounts
   "unlimited", so is the total.
 - A period, a date or a rate ("12 months", "one hundred percent") isn't a count. Nor is a number on a
   later line that has a word after it, other than one like "at", "free" or "full", unless it's in both
-  words and digits. A range ("1 to 3"),
-  a half and a count of four digits or more are refused.
+  words and digits. A range ("1 to 3"), a half and a count of four digits or more are refused.
 
 Lists
 - A value after a marker starts its line for the line above too, so "Limit:" above "(a) USD 5m" is a
@@ -188,8 +188,8 @@ Amounts first
 - A bracket after a term that's still open at the next phrase holds no conversion, so "5m xs 5m (USD
   15m aggregate)" has an aggregate.
 - A phrase that looks back takes nothing after it, unless it's one like "xs". But if it, or the last
-  phrase of a run of pairs, has a value after it on its line, none of them looks back. A
-  limit before "xs" isn't such a value if a dash or a bracket comes first, as in "$15m aggregate - $5m xs".
+  phrase of a run of pairs, has a value after it on its line, none of them looks back. A limit before
+  "xs" isn't such a value if a dash or a bracket comes first, as in "$15m aggregate - $5m xs".
 - "Excess" at a line's end leaves the next line's amount to a phrase that looks back to it. So does "in
   the aggregate" after an amount that's another phrase's.
 - A conversion, a share's closing bracket, the layer's own name or a year may always come between an
@@ -214,9 +214,9 @@ Terms for all layers
 - A layer takes a shared term unless it has its own value for it, used or refused, or a label for it.
   Here linking words may come before a label's colon too, as in "Limit each loss: to be agreed". A
   notice clause is never a label, so "Retention: USD 5m to be advised" doesn't keep a shared one out.
-- A value that isn't read is straight before its phrase if only what could come between one that's read
-  does. So may a line's end, unless the next line starts with a capital. The amount before "xs" is the
-  limit's. The phrase leaves the next line's value to a phrase that looks back to it.
+- Between a value that isn't read and its phrase may come whatever could if it were read. So may a
+  line's end, unless the next line starts with a capital. Such an amount before "xs" is the limit's.
+  Any other such phrase leaves the next line's value to a phrase that looks back to it.
 - Such a value may be in words ("five million", "2 (two)"), in a currency that isn't read, or bare
   ("5000000"). But bare digits from 1900 to 2099 are a year. "(7)" is a clause's number, and so is "7"
   or "7.1" before an amount's phrase. Before "reinstatements", the 7 of "Clause 7" passes for a count.

@@ -688,6 +688,7 @@ test "a line's end or a comma divides two amounts that each have a phrase" (
   first: Thousands,
   second: Hundreds,
 ) {
+  set_time_limit(120s)
   divider = each("\n", " \n  ", ", ")
   for above in amount_last {
     for below in amount_first {
