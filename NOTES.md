@@ -2,14 +2,9 @@
 
 ## Open questions
 SPEC.md doesn't settle these. Each says what the program does for now.
-- **Does a marker divide two numbers that a line's end alone doesn't?** It does, as it always has. So
-  under "Premium 50,000", "- 750,000 in the aggregate" is read, but with no marker the two are refused as
-  one number. For rule 16, that line doesn't start with a value, but with the rest of the number.
-- **May linking words come after the full stop, dash or bracket that follows a term?** No, only before
-  it. So "xs USD 5m. Up to 3 reinstatements" isn't read, as "Up to 3 reinstatements" isn't anywhere else.
-- **Should a line that ends with a full stop or a semicolon join priced counts?** It doesn't, as neither
-  does within a line. So "One reinstatement at 100%." above "One reinstatement at 50%." gives 1, with no
-  warning.
+- **How should `--short` show an amount that needs more than two decimal places?** In full, as it is
+  without the option, since rule 4 forbids rounding it. So USD 2,125,000 stays as it is, and isn't "USD
+  2.13m" or "USD 2,125k". One table may then have both forms.
 
 ## Rules that must always hold
 1. A gap or an overlap is reported exactly when a layer's attachment differs from the attachment
@@ -36,6 +31,9 @@ SPEC.md doesn't settle these. Each says what the program does for now.
     that are read.
 17. A layer never takes a shared term when its own value stands straight before that term's phrase,
     whether or not the value is read.
+18. `--short` changes only how amounts are shown. I get the same layers, the same findings in the same
+    order, the same positions and the same exit code.
+19. No short form has more than two decimal places.
 
 ## Other rules
 The tower
@@ -154,7 +152,9 @@ Amounts
 - A count is priced if "free" follows it, or "at" or "@" and a percentage in digits, with or without
   "additional premium". If the first count is priced, each priced count that's joined on by a comma,
   "and", "plus", "+" or a line's end is added, but not across a blank line. Any other words end the
-  list, and so do a full stop and a semicolon. A first count that isn't priced is the total.
+  list, and so do a full stop and a semicolon within a line. A first count that isn't priced is the total.
+- In a list of counts, a line that ends with a full stop, a semicolon or "; and" is as one that ends
+  bare. So "Two reinstatements." above "One reinstatement at 100%." is 2.
 - A priced count that's joined on and is unclear ("1.5 at 50%") has the term refused. If it's
   "unlimited", so is the total.
 - A period, a date or a rate ("12 months", "one hundred percent") isn't a count. Nor is a number on a
@@ -165,6 +165,9 @@ Lists
 - A value after a marker starts its line for the line above too, so "Limit:" above "(a) USD 5m" is a
   limit. A marker before anything else changes nothing.
 - A marker may be indented, and a line has only one. A Roman numeral is below 1,000, and in one case.
+- A marker divides two numbers that a line's end alone doesn't. So under "Premium 50,000", "- 750,000 in
+  the aggregate" is read, but with no marker the two are refused as one number. For rule 16, that line
+  doesn't start with a value, but with the rest of the number.
 
 Amounts first
 - An amount before its phrase needs a currency, a scale or a thousands comma, unless it's "unlimited"
@@ -185,6 +188,8 @@ Amounts first
   such as a dash may come after the heading or the pair.
 - So it does after another term on its line and a full stop, a dash or an opening bracket. That term
   has a value, used or refused, and may close a bracket of its own. An `ignore` phrase isn't a term.
+- Linking words may come before that full stop, dash or bracket, but not after it. So "xs USD 5m. Up to 3
+  reinstatements" isn't read.
 - A bracket after a term that's still open at the next phrase holds no conversion, so "5m xs 5m (USD
   15m aggregate)" has an aggregate.
 - A phrase that looks back takes nothing after it, unless it's one like "xs". But if it, or the last
@@ -261,3 +266,11 @@ Currencies
 - An amount that's followed by another currency's sign or common name ("5m Swiss francs") is refused.
   So is one with two currencies that can't be the same ("USD 5m EUR", "$5m euros"), unless the second
   starts an amount of its own ("USD 5m (EUR 4.6m)"). Any other word after it is taken as prose.
+
+Short forms
+- With `--short`, a million or more is in millions ("USD 2.25m", "JPY 12,500m"), and a thousand or more
+  in thousands ("GBP 12.5k"), with no spare zeros. A smaller amount has no short form.
+- That goes for the table, a gap's or an overlap's size and the amounts that a finding cites, but not for
+  text that's quoted from the slip.
+- An amount that's shown in full isn't a short form, so it keeps all its currency's decimal places, as in
+  "KWD 1,000.125".
