@@ -2,6 +2,9 @@
 
 ## Open questions
 SPEC.md doesn't settle these. Each says what the program does for now.
+- **In a slip with no headings, whose is "2 reinstatements at 50%" under "Reinstatements for all layers: 1
+  free"?** If the shared line ends with a full stop, a semicolon or "; and", it's the layer's own, by rule
+  15. If it ends bare, the two are added and shared, although under a heading they'd stay apart.
 - **How should `--short` show an amount that needs more than two decimal places?** In full, as it is
   without the option, since rule 4 forbids rounding it. So USD 2,125,000 stays as it is, and isn't "USD
   2.13m" or "USD 2,125k". One table may then have both forms.

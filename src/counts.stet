@@ -83,7 +83,13 @@ pub data Phrase { start: Size, end: Size, next_mark: Size }
 
 // What a list of counts is read from. `phrases` are in order, and so are the `all_starts` of the
 // phrases for all layers.
-pub data Lists { slip: Str, phrases: [Phrase], all_starts: [Size], names: Names }
+pub data Lists {
+  slip: Str,
+  phrases: [Phrase],
+  all_starts: [Size],
+  names: Names,
+  has_headings: Bool,
+}
 
 // `rest` runs up to the next mark, which starts at `end`.
 type Cursor { rest: Str, end: Size, has_passed_phrase: Bool = false }
@@ -92,7 +98,7 @@ fn Cursor.at(self) -> Size { @end - @rest.size }
 
 // As in "1 at 100%, 1 at 50%" or "one free reinstatement and one at 50%". The `first` count is the
 // total if it has no price. It follows a phrase at `phrase_start`, or else has to have a price or a
-// phrase after it to begin a list. Unless the list `spans_lines`, a line's end alone joins nothing.
+// phrase after it to begin a list. Unless the list `spans_lines`, a line's end is no joiner.
 pub fn Lists.add_up(
   self,
   take first: Found,
@@ -125,7 +131,9 @@ pub fn Lists.add_up(
         and ahead.end > cursor.end
         and @says_all(cursor.at(), ahead.at()) != is_shared {
       is_under_label = @slip[start..first.start].has('\n')
-      if not is_shared or (@names.own is not none and not is_under_label) { break }
+      is_in_layer =
+        @names.own is not none or (not @has_headings and after_stop(cursor.rest) is not none)
+      if not is_shared or (is_in_layer and not is_under_label) { break }
     }
 
     cursor = ahead
@@ -200,11 +208,21 @@ fn after_joiner(text: Str) -> Str? {
   after_wrap(after_word else try after_comma)
 }
 
-// A line's end, with any marker and joining word on the next line.
+// A line's end, with any stop before it, and any marker and joining word on the next line.
 fn after_line_end(text: Str) -> Str? {
-  line = after_spaces(try after_spaces(text).strip_prefix("\n"))
-  item = after_spaces(markers.after_marker(line) else return line)
-  if item.starts_with("\n") { none } else { after_joiner(item) }
+  line = after_spaces(try after_spaces(after_stop(text) else text).strip_prefix("\n"))
+  after_marker = markers.after_marker(line)
+  item = after_spaces(after_marker else line)
+  if item.starts_with("\n") { return none }
+  if after_marker is none { after_joiner(item) else item } else { after_joiner(item) }
+}
+
+// A full stop, a semicolon or "; and", on the same line.
+fn after_stop(text: Str) -> Str? {
+  stop = after_spaces(text)
+  rest = after_spaces(stop.strip_prefix(";") else return stop.strip_prefix("."))
+  word = first_word(rest)
+  if word.equals_no_case_ascii("and") { rest[word.size..] } else { rest }
 }
 
 // On the next line, a capital begins something new, as in "Hours clause".

@@ -1061,3 +1061,27 @@ test "two amounts that each have a phrase aren't taken for one" with scenarios {
     """
   with_tool(() => { expect check(slip) == CommandResult { exit_code: 1, stdout } })
 }
+
+test "priced counts on lines that end with a stop are added up" with scenarios {
+  slip = """
+    Layer 1: USD 5m xs USD 5m, USD 20m in the aggregate
+    Reinstatements:
+    (a) 1 at 100%;
+    (b) 1 at 75%; and
+    (c) 1 at 50%.
+
+    Layer 2: USD 10m xs USD 10m, USD 30m in the aggregate
+    One reinstatement at 100%.
+    One reinstatement at 50%.
+
+    """
+  stdout = """
+    Layer        Attachment           Limit       Aggregate  Reinstatements
+    Layer 1   USD 5,000,000   USD 5,000,000  USD 20,000,000               3
+    Layer 2  USD 10,000,000  USD 10,000,000  USD 30,000,000               2
+
+    The tower stacks cleanly, and no term is missing.
+
+    """
+  with_tool(() => { expect check(slip) == CommandResult { stdout } })
+}

@@ -44,6 +44,7 @@ type Scene {
   text: Str,
   marks: [Mark],
   all_starts: [Size],
+  has_headings: Bool,
   sites: List<Site>,
   count_phrases: List<counts.Phrase> = [],
 }
@@ -54,6 +55,7 @@ fn Scene.new(text: Str, marking: Marking) -> Scene {
     text,
     marks,
     all_starts: marking.all_starts,
+    has_headings: marks.any(mark => mark.role is :heading(_, _)),
     sites: sites_among(text, marking),
   }
 
@@ -68,7 +70,13 @@ fn Scene.new(text: Str, marking: Marking) -> Scene {
 }
 
 fn Scene.lists(self, site: Site) -> counts.Lists {
-  counts.Lists { slip: @text, phrases: @count_phrases, all_starts: @all_starts, names: site.names }
+  counts.Lists {
+    slip: @text,
+    phrases: @count_phrases,
+    all_starts: @all_starts,
+    names: site.names,
+    has_headings: @has_headings,
+  }
 }
 
 // A value and the term that it's for, or none if that's ignored. An amount before "and in the

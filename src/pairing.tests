@@ -631,7 +631,8 @@ test "a line's end joins priced counts as a comma does" (
   more: List<Priced>,
   marker: u8,
 ) {
-  joiner = each("\n", " \n  ", "\n#", ",\n#", "\n#and ").replace("#", pick(list_markers, marker))
+  joiner = each("\n", " \n  ", "\n#", ",\n#", "\n#and ", ".\n", ";\n#", "; and\n#")
+    .replace("#", pick(list_markers, marker))
   total = first.count + more.sum(each => each.count)
   rest = more.map(each => joiner + each.text(with_or_without)).join("")
   for start in [
@@ -651,6 +652,55 @@ test "a blank line or a repeated label ends a list of counts" {
   between = each("\n\n", "\n \n- ", "\nReinstatements: ", "\nReinstatements:\n- ")
   expect terms("1 reinstatement at 100%{between}1 reinstatement at 50%")
     == "reinstatements 1, reinstatements 1"
+}
+
+const stops: List<Text> = [".", ";", "; and", " .", " ;AND "]
+
+// Each is a line of a list, or one that may stand beside a list. # stands for a priced count.
+const list_lines: List<Text> = [
+  "#",
+  "#",
+  "(b) #",
+  "- #",
+  "and #",
+  "(c) and #",
+  "+ #",
+  "Reinstatements: #",
+  "Reinstatements:\n#",
+  "1k limit, #",
+  "Up to #",
+  "1.5 at 50%",
+  "unlimited free",
+  "2 reinstatements at 100 per cent",
+]
+
+data ListLine { line: u8, count: Priced, stop: u8 }
+
+test "a stop at the end of a priced count's line changes nothing" (lines: List<ListLine>) {
+  var bare = "Reinstatements: 1 free\n", stopped = "Reinstatements: 1 free{each(stops)}\n"
+  for each in lines.first_items(6) {
+    line = pick(list_lines, each.line).replace("#", each.count.text(with_or_without))
+    bare.add("{line}\n")
+    stopped.add("{line}{pick(stops, each.stop)}\n")
+  }
+
+  expect (stopped, terms(stopped)) == (stopped, terms(bare))
+}
+
+test "a stop joins priced counts only at a line's end, and not over a blank line" {
+  stop = each(stops)
+  expect terms("One reinstatement at 100%{stop}\nOne reinstatement at 50%.") == "reinstatements 2"
+  between = each(" ", "\n\n", "\n \nand ", "\n(b) \n", ".\n", " see below\n", "\nReinstatements: ")
+  expect terms("1 reinstatement at 100%{stop}{between}1 reinstatement at 50%")
+    == "reinstatements 1, reinstatements 1"
+}
+
+test "a stop joins nothing that a bare line's end doesn't" {
+  stop = each(stops)
+  expect terms("Instalments: 4 at 25%{stop}\n1 reinstatement at 100%") == "reinstatements 1"
+  expect terms("1 reinstatement at 100%{stop}\n" + each("2. Free cover", "(2) at 50%", "3 copies"))
+    == "reinstatements 1"
+  expect terms("Two reinstatements{stop}\nOne reinstatement at 100%") == "reinstatements 2"
 }
 
 expect terms("2 " + each("", "full ") + "reinstatements\n3 at 50%") == "reinstatements 2"

@@ -321,3 +321,24 @@ test "shared counts on separate lines are added up" {
   )
   expect counts_in("Layer 1\nLayer 2\n{shared}") == "2 2"
 }
+
+test "nor does a stop join a layer's own count to a shared one, with headings or without" {
+  (first, second) = each(("Layer 1", "Layer 2"), ("5k xs 5k", "\n10k xs 10k"))
+  stop = each(".\n", ";\n", "; and\n", ";\nand ")
+  own = "2 reinstatements at 50%"
+  for shared in ["1 free reinstatement for all layers", "Reinstatements for all layers: 1 free"] {
+    expect counts_in("{first}\n{own}{stop}{shared}\n{second}") == "2 1"
+    expect counts_in("{first}\n{shared}{stop}{own}\n{second}") == "2 1"
+  }
+}
+
+test "shared counts on lines that end with a stop are added up" {
+  shared = each(
+    "All layers:\n1 free reinstatement.\n1 free reinstatement.",
+    "Reinstatements for all layers: 1 free; and\n1 at 50%.",
+    "Reinstatements for all layers:\n(a) 1 free reinstatement;\n(b) 1 reinstatement at 50%.",
+  )
+  expect counts_in("{shared}\n" + each("Layer 1\nLayer 2", "\n5k xs 5k\n10k xs 10k")) == "2 2"
+}
+
+expect counts_in("Reinstatements for all layers: 1 free.\n1 reinstatement at 50%.\nLayer 1") == "2"

@@ -339,7 +339,7 @@ const prices: List<Text> = [
 
 const joiners: List<Text> = [
   ", ", ",", " and ", " AND ", ", and ", " plus ", " + ", "+", ",\n  ", " and\n", "\nplus ",
-  ",\n+ ", "\n", "\n- ", "\n(b) ",
+  ",\n+ ", "\n", "\n- ", "\n(b) ", ".\n", ";\n(b) ", "; and\n", ";\nand ",
 ]
 
 type Count = Int where 0 <= it <= 3
