@@ -97,5 +97,34 @@ pub fn show(amount: Amount, currency: Currency?) -> Text {
   unit = Int(10).pow(places)
   var number = (amount / unit).with_commas()
   if amount % unit != 0 { number.add(".{(amount % unit).zero_pad(places)}") }
+  with_code(number, currency)
+}
+
+// As in "USD 2.25m" or "GBP 250k". An amount that has no short form is shown in full.
+pub fn show_short(amount: Amount, currency: Currency?) -> Text {
+  Short { number, scale } = shorten(amount, currency) else return show(amount, currency)
+  with_code(number.text().without_trailing_zeros().with_commas() + scale.letter, currency)
+}
+
+fn with_code(take number: Text, currency: Currency?) -> Text {
   if currency is some(known) { "{known.code} {number}" } else { number }
+}
+
+table Scale | letter: Str | size: Int {
+  thousands | "k"         | 1000
+  millions  | "m"         | 1_000_000
+}
+
+type TwoPlaces = Decimal(2)
+data Short { number: TwoPlaces, scale: Scale }
+
+// Returns none if the amount is under a thousand, or if two decimal places can't hold it exactly.
+fn shorten(amount: Amount, currency: Currency?) -> Short? {
+  unit = Int(10).pow(decimal_places(currency))
+  if amount / unit < Scale.thousands.size { return none }
+
+  scale: Scale = if amount / unit < Scale.millions.size { :thousands } else { :millions }
+  hundredth = unit * (scale.size / 100)
+  if amount % hundredth != 0 { return none }
+  Short { number: TwoPlaces.units(amount / hundredth), scale }
 }

@@ -53,3 +53,52 @@ test "an amount that's shown reads back the same" (amount: Amount) {
   (whole, fraction) = number.cut('.')
   expect units(code, whole, fraction else "") == amount
 }
+
+fn short(code: Str, whole: Str, fraction: Str = "") -> Text {
+  show_short(units(code, whole, fraction), Currency.of(code))
+}
+
+test "a short form is in thousands or millions, with no spare zeros" {
+  expect short("", "1000") == "1k"
+  expect short("GBP", "12500") == "GBP 12.5k"
+  expect short("JPY", "999990") == "JPY 999.99k"
+  expect short("KWD", "1000000") == "KWD 1m"
+  expect short("USD", "1050000") == "USD 1.05m"
+  expect short("USD", "100000000") == "USD 100m"
+  expect short("JPY", "12500000000") == "JPY 12,500m"
+  expect short("JPY", "9223372036854770000") == "JPY 9,223,372,036,854.77m"
+}
+
+test "an amount that's under a thousand, or would have to be rounded, is shown in full" {
+  expect short("USD", "0") == "USD 0"
+  expect short("USD", "990") == "USD 990"
+  expect short("USD", "999", "9") == "USD 999.90"
+  expect short("USD", "1005") == "USD 1,005"
+  expect short("USD", "999999") == "USD 999,999"
+  expect short("USD", "2125000") == "USD 2,125,000"
+  expect short("USD", "5000000", "01") == "USD 5,000,000.01"
+  expect short("KWD", "1000", "125") == "KWD 1,000.125"
+  expect short("USD", "92233720368547758", "07") == "USD 92,233,720,368,547,758.07"
+}
+
+// The ticket's rules, worked on the digits of the full form.
+fn plain_short(full: Str) -> Text {
+  groups = full[4..].split(',').list()
+  if groups.size == 1 or full.has('.') { return full }
+
+  (point, letter) = if groups.size == 2 { (1, "k") } else { (groups.size - 2, "m") }
+  var fraction = groups[point..].join("")
+  while fraction.ends_with("0") { _ = fraction.pop() }
+  if fraction.size > 2 { return full }
+
+  dot = if fraction.is_empty() { "" } else { "." }
+  "{full[..4]}{groups[..point].join(",")}{dot}{fraction}{letter}"
+}
+
+test "a short form has the full one's digits, with the point moved" (digits: u16) {
+  code = each("USD", "JPY", "KWD", "CLF")
+  for zeros in 0..=14 {
+    amount = digits * Int(10).pow(zeros)
+    expect show_short(amount, Currency.of(code)) == plain_short(show(amount, Currency.of(code)))
+  }
+}
