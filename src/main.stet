@@ -14,6 +14,7 @@ import ./statements
 data Options {
   slip: cli.FileOrDash?,  // the slip, as UTF-8 text, or - for standard input
   phrases: cli.File?,     // use this list of phrases in place of the built-in one
+  short: Bool,            // show amounts as USD 7.5m or GBP 250k, where that's exact
   show_phrases: Bool,     // print the built-in list, to start your own from
 } where (slip is none) == show_phrases, "give either a SLIP or --show-phrases"
 
@@ -79,7 +80,7 @@ fn run(options: Options) -> u8 {
 
   assembly = sharing.layers_of(slip)
   found = findings.find_all(assembly)
-  print(report.write(assembly.layers, slip.currency, found))
+  print(report.write(assembly.layers, slip.currency, found, is_short: options.short))
   if found.is_empty() { 0 } else { has_findings }
 }
 

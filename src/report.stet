@@ -4,15 +4,15 @@ import printf
 import unicode
 import ./findings { Finding }
 import ./layers { Layer }
-import ./money { Currency }
+import ./money { Amount, Currency }
 import ./phrases { Term }
 import ./statements { Citation, Refusal, Statement, Value }
 
-type Report { layers: [Layer], currency: Currency?, has_unplaced_layer: Bool }
+type Report { layers: [Layer], currency: Currency?, is_short: Bool, has_unplaced_layer: Bool }
 
-pub fn write(all: [Layer], currency: Currency?, found: [Finding]) -> Text {
+pub fn write(all: [Layer], currency: Currency?, found: [Finding], is_short: Bool = false) -> Text {
   has_unplaced_layer = all.any(layer => layer.value_of(:attachment) is none)
-  report = Report { layers: all, currency, has_unplaced_layer }
+  report = Report { layers: all, currency, is_short, has_unplaced_layer }
 
   var text = if all.is_empty() { "" } else { report.layer_table() + "\n" }
   for finding in found {
@@ -59,15 +59,14 @@ fn Report.lines_for(self, finding: Finding) -> List<Text> {
       @cite(other),
     ]
     :gap(lower, upper, size) => {
-      var lines = @misfit("Gap of {money.show(size, @currency)}", lower, upper)
+      var lines = @misfit("Gap of {@show_amount(size)}", lower, upper)
       if @has_unplaced_layer {
         lines.push("  A layer whose attachment isn't known may belong here.")
       }
 
       lines
     }
-    :overlap(lower, upper, size) =>
-      @misfit("Overlap of {money.show(size, @currency)}", lower, upper)
+    :overlap(lower, upper, size) => @misfit("Overlap of {@show_amount(size)}", lower, upper)
     :above_unlimited(lower, upper) => @misfit("Unlimited overlap", lower, upper)
   }
 }
@@ -122,8 +121,12 @@ fn place(citation: Citation) -> Text {
 
 fn Report.show(self, value: Value) -> Text {
   match value {
-    :money(amount) => money.show(amount, @currency)
+    :money(amount) => @show_amount(amount)
     :count(count) => "{count}"
     :unlimited => "unlimited"
   }
+}
+
+fn Report.show_amount(self, amount: Amount) -> Text {
+  if @is_short { money.show_short(amount, @currency) } else { money.show(amount, @currency) }
 }
