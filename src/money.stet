@@ -120,6 +120,16 @@ data Short { number: TwoPlaces, scale: Scale }
 
 // Returns none if the amount is under a thousand, or if two decimal places can't hold it exactly.
 fn shorten(amount: Amount, currency: Currency?) -> Short? {
+  spec one = Int(10).power(decimal_places(currency))
+  spec size = if amount >= 1_000_000 * one { 1_000_000 } else { 1000 }
+
+  // Nothing is rounded.
+  claim if result is some(short) { short.number.units * short.scale.size * one == 100 * amount }
+
+  // It's in millions from a million up, and there's a short form whenever one would be exact.
+  claim if result is some(short) { short.scale.size == size }
+  claim (result is not none) == (amount >= 1000 * one and (100 * amount) % (size * one) == 0)
+
   unit = Int(10).pow(decimal_places(currency))
   if amount / unit < Scale.thousands.size { return none }
 
