@@ -16,6 +16,12 @@ code=0
 grep -qx 'Gap of USD 0.01 between Layer 50000 and Layer 50001' out
 [ "$(tail -n 1 out)" = '1 finding.' ]
 
+code=0
+"$PROGRAM" --short tall > out || code=$?
+[ "$code" = 1 ]
+grep -qx 'Layer 100000  *USD 100,000m  *USD 1m  *USD 2m  *1' out
+grep -qx 'Gap of USD 0.01 between Layer 50000 and Layer 50001' out
+
 # One line, on which one layer gives 100,000 different limits.
 awk 'BEGIN { printf "Layer 1"; for (n = 0; n < 100000; n++) printf " limit %dk", n }' > wide
 code=0
@@ -128,3 +134,15 @@ code=0
 grep -qx 'Layer 1  *?  *?  *?  *100000' out
 grep -qx 'Layer 2 is missing its reinstatements' out
 grep -qx "Layer 3's limit can't be used" out
+
+# Two lists of 100,000 priced counts, on lines that end with a stop.
+awk 'BEGIN {
+  print "Layer 1\nReinstatements:"
+  for (n = 0; n < 100000; n++) print "(a) 1 at 50%" (n % 2 ? ";" : "; and")
+  print "Layer 2"
+  for (n = 0; n < 100000; n++) print "One reinstatement at 100%."
+}' > stopped
+code=0
+"$PROGRAM" stopped > out || code=$?
+[ "$code" = 1 ]
+[ "$(grep -cx 'Layer [12]  *?  *?  *?  *100000' out)" = 2 ]
