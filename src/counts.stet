@@ -98,7 +98,7 @@ fn Cursor.at(self) -> Size { @end - @rest.size }
 
 // As in "1 at 100%, 1 at 50%" or "one free reinstatement and one at 50%". The `first` count is the
 // total if it has no price. It follows a phrase at `phrase_start`, or else has to have a price or a
-// phrase after it to begin a list. Unless the list `spans_lines`, a line's end is no joiner.
+// phrase after it to begin a list. Unless the list `spans_lines`, a line's end alone joins nothing.
 pub fn Lists.add_up(
   self,
   take first: Found,
@@ -116,7 +116,10 @@ pub fn Lists.add_up(
   loop {
     joined = after_joiner(cursor.rest)
     next = joined else after_line_end(cursor.rest) else break
-    if not may_be_count(next) or (joined is none and not spans_lines) { break }
+    if not may_be_count(next) { break }
+
+    stopped = after_stop(cursor.rest)
+    if not spans_lines and after_joiner(stopped else cursor.rest) is none { break }
 
     var after = next
     _ = figures.take_numeral(edit after)
@@ -131,8 +134,7 @@ pub fn Lists.add_up(
         and ahead.end > cursor.end
         and @says_all(cursor.at(), ahead.at()) != is_shared {
       is_under_label = @slip[start..first.start].has('\n')
-      is_in_layer =
-        @names.own is not none or (not @has_headings and after_stop(cursor.rest) is not none)
+      is_in_layer = @names.own is not none or (not @has_headings and stopped is not none)
       if not is_shared or (is_in_layer and not is_under_label) { break }
     }
 

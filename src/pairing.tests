@@ -678,14 +678,27 @@ data ListLine { line: u8, count: Priced, stop: u8 }
 
 test "a stop at the end of a priced count's line changes nothing" (lines: List<ListLine>) {
   var bare = "Reinstatements: 1 free\n", stopped = "Reinstatements: 1 free{each(stops)}\n"
-  for each in lines.first_items(6) {
-    line = pick(list_lines, each.line).replace("#", each.count.text(with_or_without))
-    bare.add("{line}\n")
-    stopped.add("{line}{pick(stops, each.stop)}\n")
+  for i, drawn in lines.first_items(6) {
+    line = pick(list_lines, drawn.line).replace("#", drawn.count.text(with_or_without))
+    stopped.add("{line}{pick(stops, drawn.stop)}\n")
+
+    // Outside a list, a phrase that ends a bare line takes the next line's value, as shown below.
+    has_left_list = lines.first_items(i + 2).any(other => pick(list_lines, other.line) == "Up to #")
+    bare.add(
+      if has_left_list and line.ends_with("reinstatement") { "{line}.\n" } else { "{line}\n" }
+    )
   }
 
   expect (stopped, terms(stopped)) == (stopped, terms(bare))
 }
+
+test "a stop still keeps a phrase from the value on the next line" {
+  slip = "Reinstatements: 1 free#\n1 free reinstatement#\nUp to 1 free reinstatement"
+  expect terms(slip.replace("#", "")) == "reinstatements 2, reinstatements 1"
+  expect terms(slip.replace("#", each(stops))) == "reinstatements 2"
+}
+
+expect terms("Up to 2 at 100%{each(stops + [""])}\nand 1 reinstatement at 50%") == ""
 
 test "a stop joins priced counts only at a line's end, and not over a blank line" {
   stop = each(stops)
