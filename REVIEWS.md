@@ -4,7 +4,7 @@
 
 I ran the built program on about 250 slips written by hand: headings, currencies, lists of counts, shared
 terms, prose that resembles a term, and the edges of `--short`. I also tried a slip given twice, cut short,
-linked, in UTF-16 and with each line ending, the report piped back in, and a full disk. 100,000 random
+linked, in UTF-16 and with CR or CR LF, the report piped back in, and a full disk. 100,000 random
 jumbles of a slip's words gave no crash or wrong position, and on a quarter of them I compared `--short`'s
 citations and exit code, which were the same. 22 shapes of large slip, up to 3 MB, each took under a second.
 
