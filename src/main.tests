@@ -1086,6 +1086,66 @@ test "priced counts on lines that end with a stop are added up" with scenarios {
   with_tool(() => { expect check(slip) == CommandResult { stdout } })
 }
 
+test "a title that ends with \"Excess\" hides no gap or overlap" with scenarios {
+  slip = """
+    Limit for all layers: USD 5m
+
+    Layer 1 - Property Excess
+    USD 10m xs USD 10m, USD 30m in the aggregate, 2 reinstatements
+
+    Layer 2: xs USD 15m, USD 10m in the aggregate, 1 reinstatement
+
+    Layer 3 - Catastrophe Excess
+    USD 20m xs USD 22m, USD 40m in the aggregate, 1 reinstatement
+
+    """
+  stdout = """
+    Layer        Attachment           Limit       Aggregate  Reinstatements
+    Layer 1  USD 10,000,000  USD 10,000,000  USD 30,000,000               2
+    Layer 2  USD 15,000,000   USD 5,000,000  USD 10,000,000               1
+    Layer 3  USD 22,000,000  USD 20,000,000  USD 40,000,000               1
+
+    Overlap of USD 5,000,000 between Layer 1 and Layer 2
+      line 4, column 9: "xs" gives attachment USD 10,000,000 for Layer 1
+      line 4, column 9: "xs" gives limit USD 10,000,000 for Layer 1
+      line 6, column 10: "xs" gives attachment USD 15,000,000 for Layer 2
+
+    Gap of USD 2,000,000 between Layer 2 and Layer 3
+      line 6, column 10: "xs" gives attachment USD 15,000,000 for Layer 2
+      line 1, column 1: "Limit" gives limit USD 5,000,000 for Layer 2
+      line 9, column 9: "xs" gives attachment USD 22,000,000 for Layer 3
+
+    2 findings.
+
+    """
+  with_tool(() => { expect check(slip) == CommandResult { exit_code: 1, stdout } })
+}
+
+test "with no headings, \"First Excess\" makes no layer of its own" with scenarios {
+  slip = """
+    First Excess
+    USD 5m xs USD 5m, USD 15m in the aggregate, 2 reinstatements
+
+    Second Excess
+    USD 10m xs USD 12m, USD 20m in the aggregate, 1 reinstatement
+
+    """
+  stdout = """
+    Layer             Attachment           Limit       Aggregate  Reinstatements
+    Layer at 2:8   USD 5,000,000   USD 5,000,000  USD 15,000,000               2
+    Layer at 5:9  USD 12,000,000  USD 10,000,000  USD 20,000,000               1
+
+    Gap of USD 2,000,000 between Layer at 2:8 and Layer at 5:9
+      line 2, column 8: "xs" gives attachment USD 5,000,000 for Layer at 2:8
+      line 2, column 8: "xs" gives limit USD 5,000,000 for Layer at 2:8
+      line 5, column 9: "xs" gives attachment USD 12,000,000 for Layer at 5:9
+
+    1 finding.
+
+    """
+  with_tool(() => { expect check(slip) == CommandResult { exit_code: 1, stdout } })
+}
+
 fn check_short(slip: Str) -> CommandResult { run_command("--short -", input: slip) }
 
 test "--short shows the table in millions" with scenarios {
