@@ -37,6 +37,7 @@ SPEC.md doesn't settle these. Each says what the program does for now.
 18. `--short` changes only how amounts are shown. I get the same layers, the same findings in the same
     order, the same positions and the same exit code.
 19. No short form has more than two decimal places.
+20. Ending a layer's title with "Excess" never changes the "xs" line under it.
 
 ## Other rules
 The tower
@@ -198,8 +199,10 @@ Amounts first
 - A phrase that looks back takes nothing after it, unless it's one like "xs". But if it, or the last
   phrase of a run of pairs, has a value after it on its line, none of them looks back. A limit before
   "xs" isn't such a value if a dash or a bracket comes first, as in "$15m aggregate - $5m xs".
-- "Excess" at a line's end leaves the next line's amount to a phrase that looks back to it. So does "in
-  the aggregate" after an amount that's another phrase's.
+- "Excess" at a line's end leaves the next line's amount to a phrase that looks back to it, unless it
+  has a colon or follows a term's value. So does "in the aggregate" after an amount that's another phrase's.
+- "Excess" ends a title if it has a capital, isn't first on its line, and has no amount joined before it.
+  Above a line with "xs" or the like, it then takes nothing, even if it has a colon or the limit isn't read.
 - A conversion, a share's closing bracket, the layer's own name or a year may always come between an
   amount and the phrase after it.
 - A number before an amount is passed over if it's plainly a clause's or a name's, as in "1. 5m xs" or

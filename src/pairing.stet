@@ -1,6 +1,6 @@
 // Decides which value goes with which phrase: the one after it, or else the one before it.
 
-part seams, wrapping
+part seams, titles, wrapping
 
 import unicode
 import ./counts
@@ -8,6 +8,7 @@ import ./currencies
 import ./figures
 import ./folding
 import ./headings { Names, OwnName }
+import ./markers
 import ./marking { Mark, Marking }
 import ./phrases { Phrase, Term }
 import ./preceding { Gap }
@@ -104,6 +105,11 @@ fn Pairing.add_from(edit self, scene: Scene, at: Size) -> Size {
   var after = scene.value_after(site)
   if scene.is_inside(site, @held?.found) {
     if after is not none and not scene.is_wanted_next(at, after) { @add_after(scene, site, after) }
+    return 1
+  }
+
+  if scene.is_title_excess(at, after, @held) {
+    @held = none
     return 1
   }
 

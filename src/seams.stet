@@ -23,7 +23,7 @@ fn Scene.seam_after(self, site: Site) -> Frozen<Seam>? {
 }
 
 // Where the value starts that a phrase would look back to.
-fn Scene.start_of_value_before(self, at: Size, held: Held) -> Size? {
+fn Scene.start_of_value_before(self, at: Size, held: Held?) -> Size? {
   site = @sites[at]
   after = @value_after(site)
   if @is_excess(at, after) { return @limit_before(site, after, held)?.0.start }

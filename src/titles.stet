@@ -1,0 +1,42 @@
+// Tells the "Excess" that ends a title, as in "Layer 1 - Property Excess", from one whose
+// attachment is on the next line.
+part of pairing
+
+// Whether the phrase is a title's last word, so that the amount `after` it isn't its own.
+fn Scene.is_title_excess(self, at: Size, after: Found?, held: Held?) -> Bool {
+  site = @sites[at]
+  found = after else return false
+  if site.term != :attachment or @is_on_line(site, after) or at + 1 == @sites.size { return false }
+  if @wording(site) != "excess" or @follows_amount(site, held) { return false }
+
+  (@has_title_words(site) and @has_xs_on_line(at, found))
+    or (not @has_colon(site) and @start_of_value_before(at + 1, none) == found.start)
+}
+
+// As in "USD 10m excess" or "Limit USD 10m excess".
+fn Scene.follows_amount(self, site: Site, held: Held?) -> Bool {
+  gap = @gap(site, held)
+  (gap.follows_term and gap.joins(gap.start, false)) or gap.joined_amount() is not none
+}
+
+// The phrase has a capital, and isn't the first thing on its line.
+fn Scene.has_title_words(self, site: Site) -> Bool {
+  start = @marks[site.mark].start
+  lead = @text[..start].cut_last('\n').1 else @text[..start]
+  @text[start] is 'A'..='Z' and not after_spaces(markers.after_marker(lead) else lead).is_empty()
+}
+
+// Whether a phrase such as "xs" follows the value on its line, in the same layer and outside a
+// notice clause.
+fn Scene.has_xs_on_line(self, at: Size, value: Found) -> Bool {
+  line_end = value.end + @text[value.end..].find_or_end('\n')
+  for next in at + 1..@sites.size {
+    site = @sites[next]
+    if site.mark != @sites[next - 1].next_mark or @marks[site.mark].start > line_end { break }
+
+    after = @value_after(site)
+    if @is_excess(next, after) and after?.reading != :absent { return true }
+  }
+
+  false
+}
