@@ -1146,6 +1146,43 @@ test "with no headings, \"First Excess\" makes no layer of its own" with scenari
   with_tool(() => { expect check(slip) == CommandResult { exit_code: 1, stdout } })
 }
 
+test "a shared term doesn't replace a layer's own that has more words" with scenarios {
+  slip = """
+    Limit for all layers: USD 5m
+    Reinstatements for all layers: 1
+
+    Layer 1: xs USD 5m, USD 10m in the aggregate
+    Reinstatement at 100% additional premium
+
+    Layer 2: xs USD 10m, USD 40m in the aggregate
+    Limit (USD): 10m
+    Reinstatement(s): 3
+
+    Layer 3: xs USD 20m, USD 20m in the aggregate
+    The limit will be USD 10m
+
+    """
+  stdout = """
+    Layer        Attachment          Limit       Aggregate  Reinstatements
+    Layer 1   USD 5,000,000  USD 5,000,000  USD 10,000,000               1
+    Layer 2  USD 10,000,000              ?  USD 40,000,000               ?
+    Layer 3  USD 20,000,000              ?  USD 20,000,000               1
+
+    Layer 2 is missing its limit
+      line 8, column 1: "Limit" has no amount after it
+
+    Layer 2 is missing its reinstatements
+      line 9, column 1: "Reinstatement" has no amount after it
+
+    Layer 3 is missing its limit
+      line 12, column 5: "limit" has no amount after it
+
+    3 findings.
+
+    """
+  with_tool(() => { expect check(slip) == CommandResult { exit_code: 1, stdout } })
+}
+
 fn check_short(slip: Str) -> CommandResult { run_command("--short -", input: slip) }
 
 test "--short shows the table in millions" with scenarios {
