@@ -21,12 +21,12 @@ pub fn layers_of(slip: Slip) -> Assembly {
 }
 
 // Sharing loses none of a layer's own statements, so it hides no refusal. If any of them has an
-// amount for a term, even one that isn't read, the term has the value that it had, or still has
-// none.
+// amount for a term, even one that isn't read, or is a label, the term has the value that it had,
+// or still has none.
 spec fn keeps_own(own: Layer, layer: Layer) -> Bool {
   layer.name == own.name and every each in own.statements {
     layer.statements.has(each)
-      and ((each.content is :nothing and not each.has_unread)
+      and ((each.content is :nothing and not each.has_unread and not each.is_label)
         or layer.value_of(each.term) == own.value_of(each.term))
   }
 }

@@ -342,3 +342,97 @@ test "shared counts on lines that end with a stop are added up" {
 }
 
 expect counts_in("Reinstatements for all layers: 1 free.\n1 reinstatement at 50%.\nLayer 1") == "2"
+
+const all_terms = "All layers: 9k xs 9k, 9k aggregate, 9 reinstatements\n"
+
+// Words that give no value, and don't end a sentence.
+const fillers: List<Text> = [
+  " will be",
+  " (USD)",
+  "(s)",
+  " of cover",
+  " each loss",
+  ",",
+  " at 100%",
+  " of 12.5 per cent",
+  " at 33 1/3%",
+  " in the year",
+  " during 2027",
+  " for 2027/28",
+  " under Layer 1",
+  " as in Layer No. 2b,",
+  " as in the 2nd Layer,",
+  " as for Layers 2, 3 and 4 but",
+  " as ......",
+]
+
+type Fillers = List<u8> where it.size <= 3
+
+const term_phrases: List<Text> = ["Retention", "The limit", "Annual\naggregate", "Reinstatement"]
+
+// A term's phrase in Layer 1, and some words after it that its search for a value can't pass.
+fn worded(term: Term, drawn: Fillers) -> Text {
+  words = drawn.map(each => pick(fillers, each)).join("")
+  "Layer 1\n{term_phrases[Int(term)]} hereunder{words}"
+}
+
+test "a colon or digits after a layer's own phrase keep the shared term out" (drawn: Fillers) {
+  term = each(Term.all)
+  for end in [
+    ": to be agreed",
+    " for Layer 1: TBA",
+    " is 3",
+    " is USD 3k",
+    " is SFr 2000",
+    " is 2000 euros",
+    " is 2000k",
+    " is $.5m",
+    " is 3 100%",
+    " is 3k. Premium",
+    " is 3k attaching at 4k",
+    " is 3k, 4k sub-limit",
+  ] {
+    slip = worded(term, drawn) + end
+    expect (slip, values_in(all_terms + slip)[Int(term)]) == (slip, values_in(slip)[Int(term)])
+  }
+}
+
+test "nothing else after a layer's phrase keeps the shared term out" (drawn: Fillers) {
+  term = each(Term.all)
+  shared = values_in(all_terms + "Layer 1")[Int(term)]
+  for end in [
+    "",
+    " applies. Premium: 3k",
+    " applies\nPremium: 3k",
+    " applies, sub-limit: 3k",
+    " applies, 3k sub-limit",
+    " has a USD 3k (EUR 2k) sub-limit",
+    " applies, Layer 2: TBA",
+    " applies, and losses xs 3k are to be notified",
+    " applies, and losses over USD 3k are to be notified",
+    " must be reported within 30 days",
+  ] {
+    slip = worded(term, drawn) + end
+    expect (slip, values_in(all_terms + slip)[Int(term)]) == (slip, shared)
+  }
+}
+
+test "another term's value keeps no shared term out, even if it isn't read" {
+  other =
+    each("3k in the aggregate", "2 reinstatements", "up to 3 reinstatements", "a 3k retention")
+  expect values_in("{all_terms}Layer 1\nLimit as below, {other}")[Int(Term.limit)] is not none
+  limit = each("3k", "3000")
+  expect values_in("{all_terms}Layer 1\nAggregate as below, {limit} xs 4k")[Int(Term.aggregate)]
+    is not none
+}
+
+test "an amount that may be the limit too keeps a shared limit out" {
+  aggregate = each(" and in the aggregate", "\nin the aggregate")
+  expect values_in("{all_terms}Layer 1\nThe limit will be 3k{aggregate}")[Int(Term.limit)] is none
+}
+
+test "a layer's number keeps nothing out, whatever the list calls a layer" {
+  own = phrases.parse("layer: tranche\nall: all\nlimit: limit")
+  slip = statements.read_slip("All: 9k limit\nTranche 1\nLimit as in tranche 2", own)
+  expect layers_of(slip).layers[0].value_of(:limit) is not none
+}
