@@ -222,9 +222,16 @@ Terms for all layers
   in a slip with none, the next blank line. A currency line among them counts as one at the slip's top.
 - Where a term could give its own layer's name, an `all` phrase shares that term alone. After both the
   phrase and the value, as in "Reinstatements: 1 for all layers", it changes nothing.
-- A layer takes a shared term unless it has its own value for it, used or refused, or a label for it.
-  Here linking words may come before a label's colon too, as in "Limit each loss: to be agreed". A
-  notice clause is never a label, so "Retention: USD 5m to be advised" doesn't keep a shared one out.
+- A layer takes a shared term unless it has its own value for it, used or refused, or that term's phrase
+  has a colon or digits after it on its line, before any full stop or other phrase. A percentage, a year,
+  a layer's number, another phrase's value and a notice clause don't count. So "Retention: USD 5m to be
+  advised" doesn't keep a shared one out.
+- There, a year may be "2027/28" but has no currency, and a layer's number may be one of "Layers 1, 2
+  and 3". A row of dots or a decimal point isn't a full stop, but the one in "approx." is. "Layer" and "all
+  layers" are other phrases only where they're headings or end the search for a value.
+- There too, another phrase's value may be unread ("up to 3 reinstatements"), if it's on that phrase's line
+  and the phrase has no value or digits after it. An amount before "and in the aggregate" is a limit's too.
+  After any phrase, "be notified", "be advised" or "be reported" makes a notice clause.
 - Between a value that isn't read and its phrase may come whatever could if it were read. So may a
   line's end, unless the next line starts with a capital. Such an amount before "xs" is the limit's.
   Any other such phrase leaves the next line's value to a phrase that looks back to it.

@@ -145,6 +145,22 @@ pub fn name_around(slip: Str, start: Size, end: Size, own: OwnName?) -> Name? {
   if is_billions and not name.is_own { none } else { name }
 }
 
+// `start..end` is where a layer phrase was found. Returns that with any ordinals and label.
+pub fn widest_name(slip: Str, start: Size, end: Size) -> (Size, Size) {
+  (before_ordinals(slip[..start])?.size else start, end + label_in_term(slip[end..]).size)
+}
+
+// Returns what follows a list of labels such as "Layers 1, 2 and 3", if the text starts with one.
+pub fn after_plural_name(text: Str) -> Str? {
+  var rest = try after_phrase(text, "layers")
+  loop {
+    next = words.after_any_phrase(rest, [",", "&", "-", "–", "and", "or", "to"]) else rest
+    label = label_in_term(next)
+    if label.is_empty() { return rest }
+    rest = next[label.size..]
+  }
+}
+
 // The label that the text starts with, and the space before it, or else "". Here a label may be in
 // any case, but the start of a figure, such as "5 million" or "A$5m", isn't one.
 fn label_in_term(text: Str) -> Str {

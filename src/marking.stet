@@ -23,12 +23,13 @@ pub type Role =
 
 // A phrase for all layers may stand anywhere in a term, so not every one is a mark. `all_starts` is
 // where each starts, and `for_all` has their folded wordings. `wrapped` has the index of each mark
-// whose phrase runs over a line's end.
+// whose phrase runs over a line's end. `layer_phrases` has the start and end of each, mark or not.
 pub data Marking {
   marks: List<Mark>,
   wrapped: List<Size>,
   all_starts: List<Size>,
   for_all: List<Text>,
+  layer_phrases: List<(Size, Size)>,
 }
 
 // Whether any of the offsets, which are in order, is in `start..end`.
@@ -96,7 +97,9 @@ pub fn find_marks(text: Str, list: [Phrase], breaks: [Size] = []) -> Marking {
 
   all_starts = mentions.filter_map(each => if each.meaning is :all { each.start } else { none })
   for_all = list.filter(phrase => phrase.meaning is :all and not all_starts.is_empty())
-  Marking { marks, wrapped, all_starts, for_all: for_all.map(phrase => phrase.text) }
+  layer_phrases =
+    mentions.filter_map(each => if each.meaning is :layer { (each.start, each.end) } else { none })
+  Marking { marks, wrapped, all_starts, for_all: for_all.map(phrase => phrase.text), layer_phrases }
 }
 
 // In "the standard time limit", "standard time" is the longest phrase, but what it leaves is still

@@ -1,6 +1,6 @@
 // Decides which value goes with which phrase: the one after it, or else the one before it.
 
-part seams, titles, wrapping
+part hints, seams, titles, wrapping
 
 import unicode
 import ./counts
@@ -18,7 +18,8 @@ import ./words { after_spaces, last_word }
 // What a phrase gives for a term. `mark` is the phrase's index among the marks. A pair `is_tied` to
 // the one before it if the two have one phrase or one amount. It `is_label` if the phrase has a
 // colon but no value, and `is_for_all` if it says that it's for all layers. It `has_unread` if a
-// value stands straight before the phrase, and isn't read. That may go unsaid if nothing is shared.
+// value that isn't read stands straight before the phrase, or is hinted at after it. That may go
+// unsaid if nothing is shared.
 pub data Pair {
   mark: Size,
   term: Term,
@@ -45,6 +46,7 @@ type Scene {
   text: Str,
   marks: [Mark],
   all_starts: [Size],
+  layer_phrases: [(Size, Size)],
   has_headings: Bool,
   sites: List<Site>,
   count_phrases: List<counts.Phrase> = [],
@@ -56,6 +58,7 @@ fn Scene.new(text: Str, marking: Marking) -> Scene {
     text,
     marks,
     all_starts: marking.all_starts,
+    layer_phrases: marking.layer_phrases,
     has_headings: marks.any(mark => mark.role is :heading(_, _)),
     sites: sites_among(text, marking),
   }
@@ -91,6 +94,7 @@ fn pair_up(text: Str, marking: Marking) -> List<Pair> {
   var pairing = Pairing {}
   var at: Size = 0
   while at < scene.sites.size { at += pairing.add_from(scene, at) }
+  if not scene.all_starts.is_empty() { scene.add_hints(edit pairing.pairs) }
   take pairing.pairs
 }
 

@@ -113,8 +113,10 @@ const notice_verbs: List<Text> = ["be notified", "be advised", "be reported"]
 pub fn starts_notice(after_amount: Str) -> Bool {
   var rest = currencies.after_repeated_name(after_amount)
   while after_any_phrase(rest, notice_links) is some(after) { rest = after }
-  after_any_phrase(rest, notice_verbs) is not none
+  starts_notice_verb(rest)
 }
+
+pub fn starts_notice_verb(text: Str) -> Bool { after_any_phrase(text, notice_verbs) is not none }
 
 // Returns what follows "part of", if that's next after an amount.
 pub fn after_share_link(text: Str, names: Names) -> Str? {

@@ -34,7 +34,7 @@ pub data Statement {
   is_value_first: Bool = false,
   is_tied: Bool = false,     // It has the phrase or the amount of the statement before it.
   is_label: Bool = false,    // It has a colon, but no value.
-  has_unread: Bool = false,  // A value stands straight before its phrase, and isn't read.
+  has_unread: Bool = false,  // A value stands beside its phrase, and isn't read.
 }
 
 // As in "5000000 xs 5m". Its phrase is the attachment's, so no finding cites it.

@@ -1,0 +1,124 @@
+// Finds a colon or digits after a phrase that has no value, as in "The limit will be USD 10m". No
+// value is read from them, but they show that the layer has a term of its own.
+part of pairing
+
+// Goes from the last pair to the first, since a phrase with a hint has no claim on the value before
+// it, as in "Limit (USD) 10m Retention (USD) 5m".
+fn Scene.add_hints(self, edit pairs: List<Pair>) {
+  var hinted: Size? = none
+  for edit pair in reverse pairs {
+    if pair.reading is not :absent or pair.is_label or pair.is_value_first { continue }
+
+    at = @sites.partition_point(site => site.mark < pair.mark)
+    site = @sites[at]
+    if @value_after(site)?.reading == :absent { continue }  // It's in a notice clause.
+
+    line_end = @end_of_own_line(site)
+    other = if hinted == at + 1 { none } else { @start_of_next_value(at, line_end) }
+    if @has_hint(@marks[site.mark].end, min(line_end, other else line_end)) {
+      pair.has_unread = true
+      hinted = at
+    }
+  }
+}
+
+// Where the phrase's line ends, or else where another phrase starts on it. In "Limit of cover for
+// Layer 1:", the layer's own name passes for a heading, but doesn't end the term.
+fn Scene.end_of_own_line(self, site: Site) -> Size {
+  next = @marks[site.next_mark..].first_where(
+    mark => not (mark.role is :heading(true, name) and site.names.own == name)
+  )
+  start = @marks[site.mark].end
+  start + @text[start..next?.start else @text.size].find_or_end('\n')
+}
+
+// Where the value starts that stands before the next phrase, and is that phrase's. One that isn't
+// read has to be on that phrase's line.
+fn Scene.start_of_next_value(self, at: Size, line_end: Size) -> Size? {
+  next = try @sites.get(at + 1)
+  is_limit_too = @before_in_the_aggregate(next, @gap(next, none))?.1 == true
+  if is_limit_too and @sites[at].term == :limit { return none }
+  if @start_of_value_before(at + 1, none) is some(start) { return start }
+  if @marks[next.mark].start > line_end { return none }
+
+  after = @value_after(next)
+  if @is_excess(at + 1, after) { return @unread_limit(next, after, none)?.start }
+  if @is_on_line(next, after) { return none }
+  @unread_before(Site { ..next, term: next.term else :limit }, none)?.start
+}
+
+// Whether `start..end` has a colon or digits before any full stop or notice clause.
+fn Scene.has_hint(self, start: Size, end: Size) -> Bool {
+  var at = start, follows_currency = false
+  while at < end {
+    rest = after_spaces(@text[at..end])
+    at = end - rest.size
+    if rest.starts_with(":") { return true }
+    if rest.is_empty() or is_full_stop(rest) or reading.starts_notice_verb(@text[at..]) {
+      return false
+    }
+
+    if @end_of_layer_numbers(at) is some(name_end) {
+      at = name_end
+    } else if words.starts_with_digit(rest) {
+      after = after_rate(rest) else if follows_currency { none } else { after_year(rest) }
+      at = end - (after else return not is_in_notice(@text[at..])).size
+    } else {
+      at = end - after_word(rest).size
+    }
+
+    follows_currency = currencies.after_name(rest)?.size == end - at
+  }
+
+  false
+}
+
+// Neither a decimal point nor a row of dots is one.
+fn is_full_stop(text: Str) -> Bool {
+  text.strip_prefix(".") is some(rest)
+    and not (rest.starts_with(".") or words.starts_with_digit(rest))
+}
+
+// Passes over a word, a row of dots, or else one character.
+fn after_word(text: Str) -> Str {
+  var rest = text[text.skip(0, ".")..]
+  if rest.size == text.size and words.take_letters(edit rest).is_empty() { _ = rest.next_char() }
+  rest
+}
+
+// In "3 100%", only the second number is a percentage.
+fn after_rate(text: Str) -> Str? {
+  var rest = text
+  _ = figures.take_numeral(edit rest)
+  rest = after_spaces(rest)
+  second = figures.take_numeral(edit rest)
+  if second.is_empty() or second.has('/') { figures.after_percentage(text) } else { none }
+}
+
+// As in "2027", "2027/28" or "2027-28".
+fn after_year(text: Str) -> Str? {
+  var rest = text
+  if not reading.may_be_year(words.take_digits(edit rest)) { return none }
+
+  var ahead: Str = rest
+  if ahead.next_char() is some('/' | '-' | '–') and not words.take_digits(edit ahead).is_empty() {
+    rest = ahead
+  }
+
+  is_amount = figures.goes_on(rest) or currencies.after_name(after_spaces(rest)) is not none
+  if is_amount { none } else { rest }
+}
+
+fn is_in_notice(amount: Str) -> Bool {
+  figures.read(amount) is some(written) and reading.starts_notice(amount[written.size..])
+}
+
+// Where a layer's name ends, if one starts at `at`, or else a list such as "Layers 1, 2 and 3".
+fn Scene.end_of_layer_numbers(self, at: Size) -> Size? {
+  if headings.after_plural_name(@text[at..]) is some(rest) { return @text.size - rest.size }
+
+  (start, end) = try @layer_phrases.get(@layer_phrases.partition_point(each => each.1 <= at))
+  if start > at and not words.starts_with_digit(@text[at..]) { return none }
+  name = headings.widest_name(@text, start, end)
+  if name.0 <= at { name.1 } else { none }
+}
