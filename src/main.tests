@@ -1183,6 +1183,93 @@ test "a shared term doesn't replace a layer's own that has more words" with scen
   with_tool(() => { expect check(slip) == CommandResult { exit_code: 1, stdout } })
 }
 
+test "a currency's name after a heading isn't stacked as US dollars" with scenarios {
+  slip = """
+    Layer 1: USD 5m xs USD 5m, USD 15m in the aggregate, 2 reinstatements
+
+    Layer 2 (Canadian Dollars)
+    $10m xs $10m, $20m in the aggregate, 1 reinstatement
+
+    Layer 3 (Swiss Francs)
+    20m xs 20m, unlimited aggregate, unlimited reinstatements
+
+    """
+  stdout = """
+    Layer       Attachment          Limit       Aggregate  Reinstatements
+    Layer 1  USD 5,000,000  USD 5,000,000  USD 15,000,000               2
+    Layer 2              ?              ?               ?               1
+    Layer 3              ?              ?       unlimited       unlimited
+
+    Layer 2's attachment can't be used
+      line 4, column 6: "xs" is followed by "$10m", which isn't in the slip's main currency
+
+    Layer 2's limit can't be used
+      line 4, column 6: "xs" follows "$10m", which isn't in the slip's main currency
+
+    Layer 2's aggregate can't be used
+      line 4, column 27: "aggregate" follows "$20m", which isn't in the slip's main currency
+
+    Layer 3's attachment can't be used
+      line 7, column 5: "xs" is followed by "20m", which isn't in the slip's main currency
+
+    Layer 3's limit can't be used
+      line 7, column 5: "xs" follows "20m", which isn't in the slip's main currency
+
+    5 findings.
+
+    """
+  with_tool(() => { expect check(slip) == CommandResult { exit_code: 1, stdout } })
+}
+
+test "a currency line with a name that isn't known isn't ignored" with scenarios {
+  slip = """
+    Layer 1: USD 5m xs USD 5m, USD 15m in the aggregate, 2 reinstatements
+
+    Layer 2
+    - Currency: Brazilian Real (BRL)
+    - Limit: 10m
+    - Retention: 10m
+    - Aggregate: unlimited
+    - Reinstatements: 1
+
+    Layer 3
+    Currency: Malaysian Ringgit
+    Limit: 20m
+    Retention: USD 20m
+    Aggregate: 40m
+    Reinstatements: 1
+
+    """
+  stdout = """
+    Layer        Attachment          Limit       Aggregate  Reinstatements
+    Layer 1   USD 5,000,000  USD 5,000,000  USD 15,000,000               2
+    Layer 2               ?              ?       unlimited               1
+    Layer 3  USD 20,000,000              ?               ?               1
+
+    Layer 2's attachment can't be used
+      line 6, column 3: "Retention" is followed by "10m", which isn't in the slip's main currency
+
+    Layer 2's limit can't be used
+      line 5, column 3: "Limit" is followed by "10m", which isn't in the slip's main currency
+
+    Layer 3's limit can't be used
+      line 12, column 1: "Limit" is followed by "20m", which isn't one clear amount
+
+    Layer 3's aggregate can't be used
+      line 14, column 1: "Aggregate" is followed by "40m", which isn't one clear amount
+
+    Gap of USD 10,000,000 between Layer 1 and Layer 3
+      line 1, column 17: "xs" gives attachment USD 5,000,000 for Layer 1
+      line 1, column 17: "xs" gives limit USD 5,000,000 for Layer 1
+      line 13, column 1: "Retention" gives attachment USD 20,000,000 for Layer 3
+      A layer whose attachment isn't known may belong here.
+
+    5 findings.
+
+    """
+  with_tool(() => { expect check(slip) == CommandResult { exit_code: 1, stdout } })
+}
+
 fn check_short(slip: Str) -> CommandResult { run_command("--short -", input: slip) }
 
 test "--short shows the table in millions" with scenarios {
