@@ -249,6 +249,69 @@ test "a line that doesn't settle on one currency settles nothing" {
     == [:refused("", :malformed), :refused("", :malformed), :value(:money(500_000))]
 }
 
+const full_names: List<Text> = [
+  "Canadian Dollars",
+  "swiss francs",
+  "Pounds Sterling",
+  "U.S. Dollars",
+  "Hong Kong dollar",
+  "Thai Baht",
+  "Dollars (CAD)",
+  "Norwegian Kroner (NOK)",
+  "Norwegian Kroner",
+  "francs",
+]
+
+const other_names: List<Text> = [
+  "Canadian",
+  "SFr",
+  "DEM",
+  "₩",
+  "MX$",
+  "Brazilian Real (BRL)",
+  "NGN (Naira)",
+  "EUR - Euro",
+  "Koruna, CZK",
+]
+
+// A layer in USD, and then one with amounts of each kind.
+fn under(heading: Str) -> Text {
+  "Layer 1: USD 5k xs USD 5k\n{heading}\n$10k xs 10k, aggregate 20k, limit US$10k"
+}
+
+test "a currency's name after a heading is the currency that it is on a currency line" {
+  name = each(Code.all.flat_map(code => code.spellings) + full_names + other_names)
+  expected = values(under("Layer 2\nCurrency: {name}"))
+  expect expected != values(under("Layer 2")) or name.starts_with("U") or name == "$"
+  for form in [" (#)", " ( # ):", " [#]", " (in #)", " - (#)", " (#) Property Excess"] {
+    expect (form, values(under("Layer 2" + form.replace("#", name)))) == (form, expected)
+  }
+}
+
+test "so is a full name that isn't in brackets" {
+  name = each(full_names)
+  expect values(under("Layer 2" + each(" - #", " in #:", ": #", " #").replace("#", name)))
+    == values(under("Layer 2\nCurrency: {name}"))
+}
+
+test "other words after a heading give no currency" {
+  words = each(
+    "(Top)",
+    "(ALL)",
+    "(ALL RISKS)",
+    "(Property)",
+    "(Canadian business)",
+    "(EUR equivalent)",
+    "(Non-EUR)",
+    "(EUR, GBP)",
+    "(premium, EUR 5k)",
+    "(Canadian\nDollars",
+    "- Canadian",
+    "- Swiss francs excluded",
+  )
+  expect values(under("Layer 2 {words}")) == values(under("Layer 2"))
+}
+
 test "a line that holds anything else isn't a currency line" {
   line = each(
     "Currency:",
