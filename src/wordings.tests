@@ -312,19 +312,75 @@ test "other words after a heading give no currency" {
   expect values(under("Layer 2 {words}")) == values(under("Layer 2"))
 }
 
-test "a line that holds anything else isn't a currency line" {
+const list_markers: List<Text> = ["", "- ", "  • ", "(a) ", "iv. ", "12) "]
+
+test "a marker before a currency line changes nothing" (line: Line) {
+  plain = "Currency: {pick(line.code.spellings, line.spelling)}"
+  expect values(under("Layer 2\n{each(list_markers)}{plain}")) == values(under("Layer 2\n{plain}"))
+}
+
+// None is a currency's code in capitals.
+const line_words: List<Text> = [
+  "Ringgit", "Real", "as agreed", "for premiums", "(net)", "-", "ALL AMOUNTS", "EURO zone",
+  "try it",
+]
+
+type LineWords = List<u8> where 1 <= it.size <= 3
+
+fn in_words(drawn: LineWords) -> Text { drawn.map(each => pick(line_words, each)).join(" ") }
+
+test "a currency line with just one code is in that currency" (drawn: LineWords, code: Code) {
+  marker = each(list_markers)
+  for form in ["# @", "@ #", "# (@)", "@, # @"] {
+    line = "{marker}Currency: " + form.replace("#", in_words(drawn)).replace("@", code.text())
+    expect (line, values(under("Layer 2\n{line}")))
+      == (line, values(under("Layer 2\nCurrency: {code.text()}")))
+  }
+}
+
+test "under any other currency line, just the amounts with no currency or sign are refused" (
+  drawn: LineWords,
+  marker: u8,
+) {
+  line = "{pick(list_markers, marker)}Currency: {in_words(drawn)}{each("", " EUR or GBP")}\n"
+  for layout in [
+    "#Layer 1\n@",
+    "Layer 1\n#@",
+    "Layer 1\n@#",
+    "#@",
+    "Layer 1 (CAD)\n#@",
+    "Currency: CAD\nLayer 1\n#@",
+    "Layer 1\nCurrency: CAD\n#@",
+    "Layer 1\n@All layers:\n#",
+  ] {
+    amounts = "~ xs $5k, limit 5k dollars, aggregate EUR 5k, aggregate ~\n"
+    slip = layout.replace("#", line).replace("@", amounts.replace("~", "5k"))
+    unclear = layout.replace("#", "").replace("@", amounts.replace("~", "5 to 9k"))
+    expect (slip, values(slip)) == (slip, values(unclear))
+  }
+}
+
+expect values("Currency: " + each("to be agreed", "EUR or USD", "all") + "\nlimit 5k").1
+  == [:refused("", :malformed)]
+
+expect slip_of(
+  "Layer 1\nlimit 5k.\nCurrency: " + each("EUR for premiums", "EUR 5m", "EUR Layer 2:")
+).currency?.code == "EUR"
+
+expect values(each("Layer 1 (EUR)", "Layer 1\nCurrency: EUR") + "\nlimit 5k")
+  == values("Currency: Ringgit\nLayer 1 (EUR)\nlimit 5k")
+
+expect values("Currency: EUR, 5k xs 7k") == values("EUR 5k xs EUR 7k")
+
+test "no other line is a currency line" {
   line = each(
     "Currency:",
+    "- Currency: ",
     "Currency EUR",
-    "Currency: to be agreed",
-    "Currency: EUR for premiums",
-    "Currency: EUR or USD",
-    "Currency: EUR 5m",
-    "Currency: all",
     "Premium currency: EUR",
     "Currency clause: EUR",
-    "Currency: EUR Layer 2:",
   )
+  expect contents("Layer 1\nlimit 5k.\n{line}") == [:value(:money(500_000))]
   expect slip_of("Layer 1\nlimit 5k.\n{line}").currency is none
 }
 
