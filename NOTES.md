@@ -38,6 +38,7 @@ SPEC.md doesn't settle these. Each says what the program does for now.
     order, the same positions and the same exit code.
 19. No short form has more than two decimal places.
 20. Ending a layer's title with "Excess" never changes the "xs" line under it.
+21. A currency's name after a heading is the currency that it is on a currency line.
 
 ## Other rules
 The tower
@@ -261,13 +262,19 @@ Currencies
 - A currency straight after a heading, as in "Layer 2 (EUR)", counts from there on as named by each
   of that layer's amounts that names none. Two headings of one layer that give two currencies clash
   only if the layer has a currency line too.
-- A currency line holds only "Currency", a colon and a currency's code, sign or name, which may have
-  brackets or full stops ("Euro (EUR)", "U.S. Dollars"). It counts as a heading's currency does, but
-  for all of its layer, wherever in the layer it stands.
+- A currency line starts "Currency:", after any list's marker, and has more on it. If that's only a
+  currency's code, sign or name, which may have brackets or full stops ("Euro (EUR)", "U.S. Dollars"), it
+  counts as a heading's currency does, but for all of its layer, wherever in the layer it stands.
+- So does any other that holds just one currency's code in capitals, even twice. "ALL" or "TOP" before a
+  word is English. Under the rest, an amount with no currency or sign of its own is refused, whatever else
+  its layer is given, and a "$" is what it would be without the line.
+- In brackets after a heading, any such code, sign or name counts, but "(Top)" and "(All)" are English. So
+  does a code that brackets, a comma or " - " set apart from words with no digits ("Real (BRL)"). With no
+  brackets, a full name counts at the line's end or before a colon, a comma or a semicolon.
 - A currency line before the first heading, or in a slip with none, counts wherever a layer has no
   currency of its own, and for any amount before the first heading.
 - If a layer's currency lines and headings, or the lines at the slip's top, give two currencies, the
-  amounts that depend on which is meant are refused. So are those under a line whose currency is
+  amounts that depend on which is meant are refused. So are those under a line or a heading whose currency is
   unclear ("francs", "DEM").
 - "$" and "dollars" mean USD unless a code is beside the "$", or the layer is given another dollar.
   "¥" means JPY.

@@ -1,6 +1,7 @@
 // Reads the currency before or after an amount, from its code, its sign or its name.
 
 import unicode
+import ./markers
 import ./money { Currency }
 import ./words {
   after_any_phrase, after_phrase, after_spaces, after_wrap, first_word, has_word_outside,
@@ -68,25 +69,90 @@ pub fn take_trailing_currency(edit rest: Str) -> Currency? {
   take_next_currency(edit rest) else take_currency_in_aside(edit rest)
 }
 
-// As in "Layer 2 (EUR)" or "Layer 2 in euros", but not "Layer 2 Sterling Mutual".
-pub fn take_heading_currency(edit rest: Str) -> Currency? {
-  var ahead: Str = rest
-  currency = try take_currency_in_aside(edit ahead)
-  if not Aside.after_amount(rest).is_bracketed and has_word_outside(ahead, money_links) {
-    return none
+// As in "Layer 2 (Swiss Francs)" or "Layer 2 in euros", but not "Layer 2 Sterling Mutual".
+pub fn take_heading_currency(edit rest: Str) -> Given? {
+  aside = Aside.after_amount(rest)
+  line = aside.text.cut('\n').0
+  named = if aside.is_bracketed { name_in_brackets(line) } else { full_name_at_start(line) }
+  if named is some((given, size)) {
+    rest = aside.text[size..]
+    return given
   }
 
+  var ahead: Str = rest
+  currency = try take_currency_in_aside(edit ahead)
+  if not aside.is_bracketed and has_word_outside(ahead, money_links) { return none }
+
   rest = ahead
-  currency
+  :known(currency)
 }
 
-// It's `unclear` if it could be one of several, as "francs" could, or has no code here.
-pub type Given = known(Currency) | unclear
+// `line` follows an opening bracket. Returns the currency, and the size up to and with the closing
+// one.
+fn name_in_brackets(line: Str) -> (Given, Size)? {
+  var depth = 1
+  for at, byte in line.bytes {
+    if byte is '(' | '[' { depth += 1 }
+    if byte is ')' | ']' { depth -= 1 }
+    if depth > 0 { continue }
 
-// As in "Currency: EUR", with nothing else on the line.
+    name = unicode.trim(line[..at])
+    if name.upper_ascii() is "ALL" | "TOP" { return none }  // As in "Layer 3 (Top)".
+    return (try (given_by_name(name) else given_by_code_apart(name)), at + 1)
+  }
+
+  none
+}
+
+// As in "Brazilian Real (BRL)" or "NGN - Naira", but not "EUR equivalent".
+fn given_by_code_apart(name: Str) -> Given? {
+  currency = try only_code_in(name)
+  is_apart = name.replace(" - ", ",")
+    .split_in(ascii_set("(),"))
+    .any(part => unicode.trim(part) == currency.code)
+  if is_apart and not name.bytes.any(byte => byte.is_digit()) { :known(currency) } else { none }
+}
+
+// With no brackets, a short form such as "Canadian" may as well be a territory.
+fn full_name_at_start(line: Str) -> (Given, Size)? {
+  name = line[..line.find_in(ascii_set(":,;")) else line.size]
+  undotted = name.replace(".", "")
+  var rest = undotted[..]
+  if take_name(edit rest) is none { none } else { (try given_by_name(name), name.size) }
+}
+
+// It's `unclear` if it could be one of several, as "francs" could, or has no code here. It's
+// `unread` if a currency line has words that aren't known at all.
+pub type Given = known(Currency) | unclear | unread
+
+// Any line that starts "Currency:", after any list's marker, and has more on it.
 pub fn given_by_line(line: Str) -> Given? {
-  after_colon = try after_spaces(try after_phrase(line, "currency")).strip_prefix(":")
-  name = after_colon.replace(".", "").replace("(", " ").replace(")", " ")
+  after_word = try after_phrase(markers.after_marker(line) else line, "currency")
+  name = unicode.trim(try after_spaces(after_word).strip_prefix(":"))
+  if name.is_empty() { return none }
+  given_by_name(name) else only_code_in(name).map(code => Given.known(code)) else :unread
+}
+
+// The currency whose code is in the text, in capitals, if there's just one.
+fn only_code_in(text: Str) -> Currency? {
+  var found: Currency? = none, rest = text
+  while not rest.is_empty() {
+    var ahead: Str = rest
+    word = take_letters(edit rest)
+    if word.is_empty() { _ = rest.next_char() }
+    if Currency.of(word) is none { continue }
+
+    currency = take_currency(edit ahead) else continue
+    if found is not none and found != currency { return none }
+    found = currency
+  }
+
+  found
+}
+
+// A currency's code, sign or name, with nothing else.
+fn given_by_name(written: Str) -> Given? {
+  name = written.replace(".", "").replace("(", " ").replace(")", " ")
   var rest = unicode.trim(name)
   if rest is "all" | "All" { return none }
 

@@ -1,22 +1,27 @@
 // Works out what currency a layer is given, by its headings and by lines such as "Currency: EUR".
 
 import ./currencies { Given }
-import ./money { Currency }
 
 // `name` is normalized, and `start` is a byte offset. What's under a heading that `is_for_all`
 // layers counts as being at the top of the slip.
 pub data Heading {
   name: Text? = none,
   start: Size,
-  currency: Currency? = none,
+  currency: Given? = none,
   is_for_all: Bool = false,
 }
 
-// What a layer, or the top of the slip, is given. `latest` is from the headings so far.
-type Layer { by_lines: List<Given> = [], by_headings: List<Given> = [], latest: Currency? = none }
+// What a layer, or the top of the slip, is given. `latest` is from the headings so far. A line
+// that's unread isn't among `by_lines`.
+type Layer {
+  by_lines: List<Given> = [],
+  has_unread_line: Bool = false,
+  by_headings: List<Given> = [],
+  latest: Given? = none,
+}
 
 // The text from one heading to the next. `layer` is an index.
-type Section { layer: Size, by_heading: Currency? }
+type Section { layer: Size, by_heading: Given? }
 
 // Returns the currencies that count before the first heading, and then those that count under
 // each heading.
@@ -35,7 +40,7 @@ pub fn by_section(text: Str, headings: [Heading]) -> List<List<Given>> {
 
     edit layer = layers[index]
     if heading.currency is some(currency) {
-      layer.by_headings.push_unique(:known(currency))
+      layer.by_headings.push_unique(currency)
       layer.latest = currency
     }
 
@@ -44,7 +49,8 @@ pub fn by_section(text: Str, headings: [Heading]) -> List<List<Given>> {
 
   for (start, given) in lines {
     section = sections[headings.partition_point(heading => heading.start <= start)]
-    layers[section.layer].by_lines.push_unique(given)
+    edit layer = layers[section.layer]
+    if given is :unread { layer.has_unread_line = true } else { layer.by_lines.push_unique(given) }
   }
 
   sections.map(section => counted(layers[section.layer], section.by_heading, layers[0]))
@@ -61,8 +67,17 @@ fn currency_lines(text: Str) -> List<(Int, Given)> {
   found
 }
 
-// A line counts for all of its layer, but a heading alone counts only from there on.
-fn counted(layer: Layer, by_heading: Currency?, top: Layer) -> List<Given> {
-  if not layer.by_lines.is_empty() { return layer.by_lines + layer.by_headings }
-  if by_heading is some(currency) { [:known(currency)] } else { top.by_lines }
+// A line counts for all of its layer, but a heading alone counts only from there on. A line that's
+// unread displaces nothing, since it doesn't say which dollar a "$" is.
+fn counted(layer: Layer, by_heading: Given?, top: Layer) -> List<Given> {
+  var (given, has_unread_line) = if not layer.by_lines.is_empty() {
+    (layer.by_lines + layer.by_headings, false)
+  } else if by_heading is some(currency) {
+    (List.filled(1, currency), false)
+  } else {
+    (copy top.by_lines, top.has_unread_line)
+  }
+
+  if has_unread_line or layer.has_unread_line { given.push(:unread) }
+  given
 }

@@ -297,20 +297,24 @@ fn Gap.next_value_start(self, from: Size) -> Size? {
     if rest.is_empty() { return none }
 
     at = @text.size - rest.size
-    rest = reading.after_punctuation(rest)
-      else @after_currency_line(at)
+    rest = @after_currency_line(at)
+      else reading.after_punctuation(rest)
       else @after_layer_number(at)
       else after_clause_number(rest)
       else return at
   }
 }
 
-// The currency at the end of "Currency: EUR" isn't the start of an amount on the next line.
+// The currency at the end of "Currency: EUR" isn't the start of an amount on the next line. But a
+// currency line may have terms on it too, as "Currency: EUR, 5m xs 5m" has.
 fn Gap.after_currency_line(self, at: Size) -> Str? {
   rest = @text[at..]
-  if not first_word(rest).equals_no_case_ascii("currency") or not @begins_line(at) { return none }
+  may_start = words.ends_line(@text[..at])
+    or (first_word(rest).equals_no_case_ascii("currency") and @begins_line(at))
+  if not may_start { return none }
 
-  line = rest.cut('\n').0
+  (line, some(_)) = rest.cut('\n') else return none
+  if line.cut(':').1?.bytes.any(byte => byte.is_digit()) != false { return none }
   if currencies.given_by_line(line) is none { none } else { rest[line.size..] }
 }
 

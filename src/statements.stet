@@ -230,14 +230,16 @@ fn headings_among(text: Str, marks: [Mark]) -> List<denomination.Heading> {
 }
 
 // The layer's currency goes to money that names none, or doesn't say which dollar it's in. If the
-// layer is given several, money is refused where it matters which.
+// layer is given several, money is refused where it matters which. A currency line that's unread
+// matters only to money that names none.
 fn give_currency(edit found: Reading, given: [Given]) {
-  first = given.first() else return
+  if given.is_empty() { return }
   :money(figure, named, written) = found else return
   if named is some(own) and (own.code != "USD" or currencies.says_us(written)) { return }
 
-  currency = currency_under(first, named)
-  is_clear = currency is not none and given.all(each => currency_under(each, named) == currency)
+  counted = given.filter(each => named is none or each is not :unread)
+  currency = currency_under(counted.first() else return, named)
+  is_clear = currency is not none and counted.all(each => currency_under(each, named) == currency)
   found = if is_clear { :money(figure, currency, written) } else { :malformed(written) }
 }
 

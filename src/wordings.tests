@@ -305,11 +305,13 @@ test "other words after a heading give no currency" {
     "(Non-EUR)",
     "(EUR, GBP)",
     "(premium, EUR 5k)",
-    "(Canadian\nDollars",
+    "(Canadian\nDollars)",
     "- Canadian",
     "- Swiss francs excluded",
   )
-  expect values(under("Layer 2 {words}")) == values(under("Layer 2"))
+
+  // The full stop keeps a last word such as "Canadian" from passing for the next amount's currency.
+  expect values(under("Layer 2 {words}\n.")) == values(under("Layer 2"))
 }
 
 const list_markers: List<Text> = ["", "- ", "  • ", "(a) ", "iv. ", "12) "]
