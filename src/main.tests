@@ -1270,6 +1270,43 @@ test "a currency line with a name that isn't known isn't ignored" with scenarios
   with_tool(() => { expect check(slip) == CommandResult { exit_code: 1, stdout } })
 }
 
+test "a multiple, a year or a period isn't read as a few dollars" with scenarios {
+  slip = """
+    Layer 1: USD 5m xs 0, 2 reinstatements
+    Annual aggregate: 3 limits
+    No event may last in excess of 72 hours.
+
+    Layer 2: xs USD 5m, USD 10m in the aggregate, 1 reinstatement
+    Limit 2027
+    USD 5m
+
+    Layer 3: Limit USD 10m, USD 20m in the aggregate, 1 reinstatement
+    Retention: to be agreed
+    No event may last in excess of 72
+    hours.
+
+    """
+  stdout = """
+    Layer       Attachment           Limit       Aggregate  Reinstatements
+    Layer 1          USD 0   USD 5,000,000               ?               2
+    Layer 2  USD 5,000,000               ?  USD 10,000,000               1
+    Layer 3              ?  USD 10,000,000  USD 20,000,000               1
+
+    Layer 1's aggregate can't be used
+      line 2, column 1: "Annual aggregate" is followed by "3", which isn't one clear amount
+
+    Layer 2's limit can't be used
+      line 6, column 1: "Limit" is followed by "2027", which isn't one clear amount
+
+    Layer 3's attachment can't be used
+      line 11, column 19: "in excess of" is followed by "72", which isn't one clear amount
+
+    3 findings.
+
+    """
+  with_tool(() => { expect check(slip) == CommandResult { exit_code: 1, stdout } })
+}
+
 fn check_short(slip: Str) -> CommandResult { run_command("--short -", input: slip) }
 
 test "--short shows the table in millions" with scenarios {
