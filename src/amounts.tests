@@ -437,3 +437,63 @@ test "a heading's dollar is any amount's, unless that says US" (number: Number) 
     expect slip.currency?.code == code
   }
 }
+
+type Small = Int where 0 <= it <= 20_000
+type Cents = Int where 0 <= it <= 99
+
+test "a bare number under 10,000 is refused where there's a currency, unless it's zero" (
+  drawn: Small,
+  cents: Cents,
+  unit: Unit,
+) {
+  after = each("", " limits", "\nhours", " each loss")
+  for whole in [drawn, 0, 1, 9999, 10_000] {
+    for fraction in [List<Digit>(), [0, 0], [cents / 10, cents % 10], [0, 0, 0, 5]] {
+      number = Number { whole, has_commas: false, fraction, scale: :ones }
+      is_small = whole < 10_000 and (whole > 0 or fraction.any(digit => digit > 0))
+      for written in [number.text(), "00000{number.text()}"] {
+        expected = if is_small {
+          :refused(written, :malformed)
+        } else {
+          number.content(unit, written)
+        }
+
+        expect read_in(unit.code, written + after) == expected
+      }
+    }
+  }
+}
+
+test "a currency, a scale or a comma of its own makes a small number an amount" (whole: Small) {
+  plain = Number { whole, has_commas: false, fraction: [], scale: :ones }
+  for form in ["@ #", "~#", "# @"] {
+    written = spelled(form, plain.text(), :dollar)
+    expect read_in("USD", written) == plain.content(:dollar, written)
+  }
+
+  for number in [
+    Number { ..plain, scale: :hundreds },
+    Number { ..plain, whole: 1000 + whole, has_commas: true },
+  ] {
+    expect read_in("USD", number.text()) == number.content(:dollar, number.text())
+  }
+}
+
+fn last_content(text: Str) -> Content? {
+  :statement(last) = try statements.read_slip(text, list).items.last() else return none
+  last.content
+}
+
+test "a currency from anywhere else doesn't" {
+  lead = each(
+    "Currency: EUR\nLimit ",
+    "Layer 1 (EUR)\nLimit ",
+    "Limit USD 2k part of ",
+    "USD 5k xs USD 5k\nLayer 2 (EUR)\nLimit ",
+  )
+  expect last_content("{lead}5000") is some(:refused(_, :malformed))
+}
+
+expect last_content("Limit 5k xs 72") == :value(:money(7200))
+expect read_in("USD", "72 hours") == :nothing
+expect read_in("USD", "nil") == :value(:money(0))
