@@ -148,6 +148,9 @@ Amounts
 - A percentage, a rate per mille, or a date or a time with `/` or `:`, isn't an amount. Nor is a number
   with no currency, scale or comma that's on a later line than its phrase, or has a word after it ("72
   hours") other than a linking word.
+- In a slip that has a currency, an amount under 10,000 that's written with no currency, scale or comma is
+  refused as not one clear amount, unless it's zero. A heading's, a line's or a share's currency isn't its
+  own, though it still counts towards the slip's. No other reason for refusing it is given.
 - "Nil" is zero. Any term but the attachment may be "unlimited". A layer above one whose limit is
   unlimited is reported as an unlimited overlap.
 - After their phrase, reinstatements are the first count, in digits or in words up to twelve, or "none".

@@ -458,7 +458,8 @@ test "a bare number under 10,000 is refused where there's a currency, unless it'
           number.content(unit, written)
         }
 
-        expect read_in(unit.code, written + after) == expected
+        slip = statements.read_slip("xs {unit.code} 1\nLimit: {written}{after}", list)
+        expect slip.items[1] is :statement(limit) and limit.content == expected
       }
     }
   }

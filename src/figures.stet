@@ -83,12 +83,13 @@ fn read_start(text: Str) -> Written? {
       and currency is some(named)
       and not currencies.is_written_with_dollar_sign(named))
   is_malformed = is_negative or is_doubtful or has_unclear_currency or not tail.is_empty()
+  is_plain = not is_marked
+    and not has_unclear_currency
+    and numeral.bytes.all(byte => byte.is_digit() or byte == '.')
   Written {
-    figure: if is_malformed { none } else { figure_of(numeral, power else 0) },
+    figure: if is_malformed { none } else { figure_of(numeral, power else 0, is_plain) },
     currency,
-    is_plain: not is_marked
-      and not has_unclear_currency
-      and numeral.bytes.all(byte => byte.is_digit() or byte == '.'),
+    is_plain,
     size: text.size - rest.size,
   }
 }
@@ -176,12 +177,12 @@ fn may_stand_alone(text: Str) -> Bool {
 }
 
 // The point is a full stop, and any commas have to mark thousands.
-fn figure_of(numeral: Str, power: u8) -> Figure? {
+fn figure_of(numeral: Str, power: u8, is_bare: Bool) -> Figure? {
   (whole, fraction) = numeral.cut('.')
   groups = whole.split(',').list()
   if groups.size > 1 and (groups[0].size > 3 or groups[0].starts_with("0")) { return none }
   if groups[1..].any(group => group.size != 3) { return none }
-  Figure.of(groups.join(""), fraction else "", power)
+  Figure.of(groups.join(""), fraction else "", power, is_bare)
 }
 
 const rate_words: List<Text> = ["per cent", "percent", "pct", "per mille"]

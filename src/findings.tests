@@ -2,7 +2,7 @@
 fn findings_of(lines: [Str]) -> List<Finding> {
   var text = ""
   for index, line in lines {
-    text.add("Layer {index + 1} aggregate 9 reinstatements 1; {line}\n")
+    text.add("Layer {index + 1} aggregate 9k reinstatements 1; {line}\n")
   }
 
   findings_in(text)

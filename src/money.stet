@@ -33,16 +33,27 @@ pub fn decimal_places(currency: Currency?) -> Size {
   fraction?.size else 0
 }
 
-// A number as it's written: "2.5m" has the digits "2" and "5", and a `power` of ten of 6.
-pub data Figure { whole: Text, fraction: Text = "", power: u8 = 0 }
+// A number as it's written: "2.5m" has the digits "2" and "5", and a `power` of ten of 6. It
+// `is_bare` if it has no currency, scale or comma of its own.
+pub data Figure { whole: Text, fraction: Text = "", power: u8 = 0, is_bare: Bool = false }
   where is_digits(whole) and is_digits(fraction) and whole.size > 0
 
-pub fn Figure.of(whole: Str, fraction: Str, power: u8) -> Figure? {
+pub fn Figure.of(whole: Str, fraction: Str, power: u8, is_bare: Bool = false) -> Figure? {
   if whole.is_empty() or not is_digits(whole) or not is_digits(fraction) { return none }
-  Figure { whole, fraction, power }
+  Figure { whole, fraction, power, is_bare }
 }
 
 fn is_digits(text: Str) -> Bool { text.bytes.all(byte => byte.is_digit()) }
+
+// It's bare, under 10,000 and not zero, so it may well be a multiple, a year or a period.
+pub fn Figure.is_small_and_bare(self) -> Bool {
+  claim result
+    == (@is_bare and @power == 0 and @excess_over(0, 0) > 0 and @excess_over(10_000, 0) < 0)
+
+  if not @is_bare or @power > 0 { return false }
+  whole = @whole.parse_digits(10) else return false
+  whole < 10_000 and (whole > 0 or @fraction.bytes.any(digit => digit != '0'))
+}
 
 pub type Inexact = too_precise | too_large
 

@@ -273,9 +273,14 @@ fn content_of(found: Reading, slip_currency: Currency?) -> Content {
   // Only money that names the slip's currency, or names none, is ever used.
   claim if found is :money(_, some(named), _) and result is :value(_) { slip_currency == named }
 
-  // Nothing else is refused for its currency.
+  // A small bare number isn't money in a slip that has a currency.
+  spec is_doubtful =
+    slip_currency is not none and found is :money(figure, _, _) and figure.is_small_and_bare()
+  claim if is_doubtful { result is :refused(_, :malformed) }
+
+  // Any other money in another currency is refused for that, and nothing else is.
   claim (result is :refused(_, :other_currency))
-    == (found is :money(_, some(named), _) and slip_currency != named)
+    == (found is :money(_, some(named), _) and slip_currency != named and not is_doubtful)
 
   // Money that's used is exactly the figure that was read, in the slip's minor units.
   spec places = money.decimal_places(slip_currency)
@@ -283,8 +288,10 @@ fn content_of(found: Reading, slip_currency: Currency?) -> Content {
     found is :money(figure, _, _) and figure.excess_over(amount, places) == 0
   }
 
-  // A figure in the slip's currency is used, unless it can't be held exactly.
-  claim if found is :money(figure, named, _) and (named is none or named == slip_currency) {
+  // Any other figure in the slip's currency is used, unless it can't be held exactly.
+  claim if found is :money(figure, named, _)
+      and (named is none or named == slip_currency)
+      and not is_doubtful {
     (result is :value(:money(_)))
       == (not figure.is_too_precise(places) and figure.excess_over(Int.max_value(), places) <= 0)
   }
@@ -298,6 +305,8 @@ fn content_of(found: Reading, slip_currency: Currency?) -> Content {
     :malformed(written) => :refused(written, :malformed)
     :count(count) => :value(:count(count))
     :unlimited => :value(:unlimited)
+    :money(figure, _, written) if slip_currency is not none and figure.is_small_and_bare() =>
+      :refused(written, :malformed)
     :money(_, some(named), written) if slip_currency != named => :refused(written, :other_currency)
     :money(figure, _, written) => {
       amount = figure.minor_units(slip_currency) catch inexact {

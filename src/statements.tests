@@ -196,8 +196,8 @@ test "another layer's name that's a heading stays one" {
 }
 
 test "a layer in euros isn't stacked on one in dollars" {
-  expect contents("Layer 1\nlimit USD 5 xs USD 5\nLayer 2 (EUR)\nxs 10")
-    == [:value(:money(500)), :value(:money(500)), :refused("10", :other_currency)]
+  expect contents("Layer 1\nlimit USD 5 xs USD 5\nLayer 2 (EUR)\nxs 10k")
+    == [:value(:money(500)), :value(:money(500)), :refused("10k", :other_currency)]
 }
 
 type Code = usd | cad | eur | jpy
