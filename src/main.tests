@@ -1307,6 +1307,43 @@ test "a multiple, a year or a period isn't read as a few dollars" with scenarios
   with_tool(() => { expect check(slip) == CommandResult { exit_code: 1, stdout } })
 }
 
+test "priced counts that come to more than the total are a second value" with scenarios {
+  slip = """
+    Layer 1: USD 5m xs USD 5m, USD 10m in the aggregate
+    No reinstatement.
+    1 reinstatement at 100%.
+
+    Layer 2: USD 10m xs USD 10m, USD 30m in the aggregate
+    Two reinstatements
+    Two reinstatements at 100%
+    One reinstatement at 50%
+
+    Layer 3: USD 20m xs USD 20m, USD 60m in the aggregate
+    Two reinstatements.
+    One reinstatement at 100%.
+    One reinstatement at 50%.
+
+    """
+  stdout = """
+    Layer        Attachment           Limit       Aggregate  Reinstatements
+    Layer 1   USD 5,000,000   USD 5,000,000  USD 10,000,000               ?
+    Layer 2  USD 10,000,000  USD 10,000,000  USD 30,000,000               ?
+    Layer 3  USD 20,000,000  USD 20,000,000  USD 60,000,000               2
+
+    Layer 1 gives two values for its reinstatements
+      line 2, column 4: "reinstatement" gives reinstatements 0
+      line 3, column 3: "reinstatement" gives reinstatements 1
+
+    Layer 2 gives two values for its reinstatements
+      line 6, column 5: "reinstatements" gives reinstatements 2
+      line 7, column 5: "reinstatements" gives reinstatements 3
+
+    2 findings.
+
+    """
+  with_tool(() => { expect check(slip) == CommandResult { exit_code: 1, stdout } })
+}
+
 fn check_short(slip: Str) -> CommandResult { run_command("--short -", input: slip) }
 
 test "--short shows the table in millions" with scenarios {
