@@ -316,8 +316,9 @@ test "priced counts add up, with or without the phrase" (first: Priced, more: Li
   expect terms("{list_of_counts}\n5k xs 7k") == "reinstatements {total}, {five_xs_seven}"
   expect terms("Reinstatements: {list_of_counts}") == "reinstatements {total}"
   expect terms("one free and {list_of_counts}") == "reinstatements {total + 1}"
+  second = if total > 9 { ", reinstatements {total}" } else { "" }
   for start in ["9 reinstatements, ", "Reinstatements: 9, "] {
-    expect terms(start + list_of_counts) == "reinstatements 9"
+    expect terms(start + list_of_counts) == "reinstatements 9{second}"
   }
 
   expect terms("{list_of_counts} and unlimited reinstatements at 50%") == "reinstatements unlimited"
@@ -645,7 +646,10 @@ test "a line's end joins priced counts as a comma does" (
       == "reinstatements {total}, {five_xs_seven}"
   }
 
-  expect terms(each("9 reinstatements", "Reinstatements: 9") + rest) == "reinstatements 9"
+  parts = total - first.count
+  has_phrase = more.first()?.text(with_or_without).contains("reinstatement") == true
+  second = if has_phrase and parts > 9 { ", reinstatements {parts}" } else { "" }
+  expect terms(each("9 reinstatements", "Reinstatements: 9") + rest) == "reinstatements 9{second}"
 }
 
 test "a blank line or a repeated label ends a list of counts" {
@@ -855,3 +859,48 @@ test "any other \"excess\" at a line's end keeps the amount below it" {
     == "attachment 7k, limit 5k, attachment 9k"
   expect terms("To pay losses excess\n7k, but for flood xs 9k") == "attachment 7k, attachment 9k"
 }
+
+type Total = Int where 0 <= it <= 9
+
+// # stands for a count that has no price.
+const totals: List<Text> = [
+  "# reinstatements",
+  "5k xs 7k. # full reinstatements",
+  "Reinstatements: #",
+  "Reinstatements: # reinstatements",
+  "Reinstatements for 2027:\n#",
+]
+
+test "a total is used just when the priced counts joined to it come to no more" (
+  total: Total,
+  first: Priced,
+  more: List<Priced>,
+) {
+  joiner = each("\n", ".\n", ";\n(b) ", "; and\n", "\n- ", ", ", " and ", " plus ", " + ")
+  rest = more.first_items(3)
+  parts = first.text(with_phrase) + rest.map(each => joiner + each.text(with_or_without)).join("")
+  sum = first.count + rest.sum(each => each.count)
+  second = if sum > total { ", reinstatements {sum}" } else { "" }
+  for form in totals {
+    for heading in ["", "Layer 1\n"] {
+      slip = heading + form.replace("#", "{total}") + joiner + parts
+      expect (slip, terms(slip).trim_prefix("{five_xs_seven}, "))
+        == (slip, "reinstatements {total}{second}")
+
+      assembly = sharing.layers_of(statements.read_slip(slip, list))
+      expect assembly.layers.map(layer => layer.value_of(:reinstatements))
+        == [if sum > total { none } else { statements.Value.count(total) }]
+    }
+  }
+}
+
+expect terms("2 reinstatements\nunlimited reinstatements at 50%")
+  == "reinstatements 2, reinstatements unlimited"
+
+expect terms("2 reinstatements\n1 free reinstatement\n1 to 3 at 50%")
+  == "reinstatements 2, reinstatements malformed"
+
+expect terms("Unlimited reinstatements\n3 reinstatements at 50%") == "reinstatements unlimited"
+
+// The first priced count has no phrase of its own.
+expect terms("2 reinstatements, 1 free, 3 reinstatements at 50%") == "reinstatements 2"

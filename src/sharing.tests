@@ -436,3 +436,14 @@ test "a layer's number keeps nothing out, whatever the list calls a layer" {
   slip = statements.read_slip("All: 9k limit\nTranche 1\nLimit as in tranche 2", own)
   expect layers_of(slip).layers[0].value_of(:limit) is not none
 }
+
+test "no layer takes a shared total that its priced counts exceed" {
+  shared = each(
+    "All layers:\nNo reinstatement.\n1 reinstatement at 100%.",
+    "Reinstatements for all layers: 1, 2 reinstatements at 50%",
+    "Reinstatements for all layers:\n1\n2 reinstatements at 50%",
+  )
+  expect counts_in("{shared}\nLayer 1\nLayer 2: 3 reinstatements") == "? 3"
+  expect counts_in("Layer 1\nLayer 2: 3 reinstatements\n\n{shared}") == "? 3"
+  expect counts_in("{shared}\n\n5k xs 5k\n10k xs 10k, 3 reinstatements") == "? 3"
+}
