@@ -39,6 +39,8 @@ SPEC.md doesn't settle these. Each says what the program does for now.
 19. No short form has more than two decimal places.
 20. Ending a layer's title with "Excess" never changes the "xs" line under it.
 21. A currency's name after a heading is the currency that it is on a currency line.
+22. A total of reinstatements is never used if the priced counts joined to it, with their own phrase, come
+    to more.
 
 ## Other rules
 The tower
@@ -161,6 +163,9 @@ Amounts
   "additional premium". If the first count is priced, each priced count that's joined on by a comma,
   "and", "plus", "+" or a line's end is added, but not across a blank line. Any other words end the
   list, and so do a full stop and a semicolon within a line. A first count that isn't priced is the total.
+- But if the first priced count that's joined on to it has its own phrase, those counts are added up. If
+  they come to more, the term has two values, and if their sum is unclear, it's refused. Both values are
+  the same layer's, even in a slip with no headings, or else both are shared.
 - In a list of counts, a line that ends with a full stop, a semicolon or "; and" is as one that ends
   bare. So "Two reinstatements." above "One reinstatement at 100%." is 2.
 - A priced count that's joined on and is unclear ("1.5 at 50%") has the term refused. If it's

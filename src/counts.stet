@@ -5,7 +5,7 @@ import ./figures
 import ./headings { Names }
 import ./markers
 import ./marking
-import ./reading { Found, Reading, year_digits }
+import ./reading { Found, Reading, Rival, year_digits }
 import ./words {
   after_any_phrase, after_phrase, after_spaces, after_wrap, first_word, has_word_outside,
   starts_with_digit, take_digits,
@@ -97,8 +97,9 @@ type Cursor { rest: Str, end: Size, has_passed_phrase: Bool = false }
 fn Cursor.at(self) -> Size { @end - @rest.size }
 
 // As in "1 at 100%, 1 at 50%" or "one free reinstatement and one at 50%". The `first` count is the
-// total if it has no price. It follows a phrase at `phrase_start`, or else has to have a price or a
-// phrase after it to begin a list. Unless the list `spans_lines`, a line's end alone joins nothing.
+// total if it has no price, though the rest may be its rival. It follows a phrase at
+// `phrase_start`, or else has to have a price or a phrase after it to begin a list. Unless the list
+// `spans_lines`, a line's end alone joins nothing.
 pub fn Lists.add_up(
   self,
   take first: Found,
@@ -112,7 +113,7 @@ pub fn Lists.add_up(
 
   start = phrase_start else first.start
   is_shared = @says_all(start, cursor.at())
-  var total = first.reading
+  var total = first.reading, parts: Parts? = none
   loop {
     joined = after_joiner(cursor.rest)
     next = joined else after_line_end(cursor.rest) else break
@@ -138,19 +139,39 @@ pub fn Lists.add_up(
       if not is_shared or (is_in_layer and not is_under_label) { break }
     }
 
-    cursor = ahead
-    if is_priced and total is :count(so_far) {
-      total = if first_word(number).equals_no_case_ascii("unlimited") {
-        :unlimited
-      } else if count_of_number(number) is some(count) {
-        :count(so_far + count)
-      } else {
-        :malformed(@slip[first.start..number_end])
+    if is_priced {
+      total = plus(total, number, @slip[first.start..number_end])
+    } else {
+      so_far = parts else Parts {
+        start: number_end - number.size,
+        phrase_start: if ahead.end > cursor.end { cursor.end } else { none },
       }
+
+      parts = Parts { ..so_far, sum: plus(so_far.sum, number, @slip[so_far.start..number_end]) }
     }
+
+    cursor = ahead
   }
 
-  Found { reading: total, start: first.start, end: cursor.at() }
+  Found { reading: total, start: first.start, end: cursor.at(), rival: parts?.rival_of(total) }
+}
+
+// `written` is the list as far as the number.
+fn plus(take sum: Reading, number: Str, written: Str) -> Reading {
+  :count(so_far) = sum else return sum
+  if first_word(number).equals_no_case_ascii("unlimited") { return :unlimited }
+  if count_of_number(number) is some(count) { :count(so_far + count) } else { :malformed(written) }
+}
+
+// The priced counts that are joined on to a total. `phrase_start` is given if the first of them has
+// its own phrase.
+type Parts { start: Size, phrase_start: Size?, sum: Reading = :count(0) }
+
+// A sum that's unclear may be more than the total too.
+fn Parts.rival_of(self, total: Reading) -> Frozen<Rival>? {
+  :count(most) = total else return none
+  if @sum is :count(sum) and sum <= most { return none }
+  Frozen.of(Rival { reading: @sum, phrase_start: try @phrase_start })
 }
 
 fn Lists.says_all(self, start: Size, end: Size) -> Bool {

@@ -132,7 +132,8 @@ fn by_repeated_terms(all: [Statement]) -> List<Layer> {
               + paragraph[..i].count_of(each)
       }
 
-      if (i == 0 and repeats_a_term) or repeats_with_ties(paragraph[i..], given) {
+      if (i == 0 and repeats_a_term)
+          or (not statement.is_tied and repeats_with_ties(paragraph[i..], given)) {
         close_layer(edit layers, replace(edit open, []))
         given.clear()
       }
@@ -147,7 +148,7 @@ fn by_repeated_terms(all: [Statement]) -> List<Layer> {
 }
 
 // Whether the first statement, or one that's tied to it, gives one of the terms again. "5m xs 10m"
-// is never divided between two layers.
+// is never divided between two layers, and nor is a list of counts.
 fn repeats_with_ties(ahead: [Statement], given: [Term]) -> Bool {
   for i, statement in ahead {
     if i > 0 and not statement.is_tied { break }

@@ -16,10 +16,10 @@ import ./reading { Found, Reading }
 import ./words { after_spaces, last_word }
 
 // What a phrase gives for a term. `mark` is the phrase's index among the marks. A pair `is_tied` to
-// the one before it if the two have one phrase or one amount. It `is_label` if the phrase has a
-// colon but no value, and `is_for_all` if it says that it's for all layers. It `has_unread` if a
-// value that isn't read stands straight before the phrase, or is hinted at after it. That may go
-// unsaid if nothing is shared.
+// the one before it if they have one phrase, one amount or one list. It `is_label` if the phrase
+// has a colon but no value, and `is_for_all` if it says that it's for all layers. It `has_unread`
+// if a value that isn't read stands straight before the phrase, or is hinted at after it. That may
+// go unsaid if nothing is shared.
 pub data Pair {
   mark: Size,
   term: Term,
@@ -179,6 +179,8 @@ fn Pairing.add_after(
       is_for_all: scene.says_all(site, after else unread),
       has_unread: unread is not none,
     })
+
+    if after is some(found) { @add_rival(scene, found) }
   }
 
   @held = if take after is some(found) { Held { term: site.term, found } } else { none }
@@ -219,11 +221,26 @@ fn Pairing.add_before(edit self, scene: Scene, site: Site, take before: Before) 
       is_tied: before.is_held,
       is_for_all: scene.says_all(site, before.found) or is_held_for_all,
     })
+
+    @add_rival(scene, before.found)
   }
 
   spare = Spare { phrase_end: scene.marks[site.mark].end, may_wrap: before.begins_line }
   is_spare = before.has_and and not before.is_held
   @held = Held { term: site.term, found: before.found, spare: if is_spare { spare } else { none } }
+}
+
+// The latest pair has the value `found`. Its rival is a second value for the same layers.
+fn Pairing.add_rival(edit self, scene: Scene, found: Found) {
+  rival = found.rival else return
+  @pairs.push(Pair {
+    mark: scene.marks.partition_point(mark => mark.start < rival.phrase_start),
+    term: :reinstatements,
+    reading: rival.reading,
+    is_value_first: true,
+    is_tied: true,
+    is_for_all: @pairs[@pairs.size - 1].is_for_all,
+  })
 }
 
 fn sites_among(text: Str, marking: Marking) -> List<Site> {

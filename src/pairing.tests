@@ -868,7 +868,7 @@ const totals: List<Text> = [
   "5k xs 7k. # full reinstatements",
   "Reinstatements: #",
   "Reinstatements: # reinstatements",
-  "Reinstatements for 2027:\n#",
+  "Reinstatements for 2027:\n# reinstatements",
 ]
 
 test "a total is used just when the priced counts joined to it come to no more" (

@@ -21,7 +21,10 @@ pub type Reading =
   | unlimited
 
 // A value, and the bytes of the slip that give it. In a notice clause, the reading is `:absent`.
-pub data Found { reading: Reading, start: Size, end: Size }
+pub data Found { reading: Reading, start: Size, end: Size, rival: Frozen<Rival>? = none }
+
+// The sum of the priced counts that contradict a total, and where the first one's phrase starts.
+pub data Rival { reading: Reading, phrase_start: Size }
 
 // The search begins at `start`, and `text` ends at the next phrase. Only punctuation, linking words
 // and years may come before the value, so that a later figure, such as a premium, is never taken

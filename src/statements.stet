@@ -32,7 +32,7 @@ pub data Statement {
   citation: Citation,
   paragraph: Int,
   is_value_first: Bool = false,
-  is_tied: Bool = false,     // It has the phrase or the amount of the statement before it.
+  is_tied: Bool = false,     // It has the phrase, amount or list of the statement before it.
   is_label: Bool = false,    // It has a colon, but no value.
   has_unread: Bool = false,  // A value stands beside its phrase, and isn't read.
 }
