@@ -1344,6 +1344,26 @@ test "priced counts that come to more than the total are a second value" with sc
   with_tool(() => { expect check(slip) == CommandResult { exit_code: 1, stdout } })
 }
 
+test "with no headings, a count under a shared one is the layer's own" with scenarios {
+  slip = """
+    Reinstatements for all layers: 1 free
+    2 reinstatements at 50%
+    USD 5m xs USD 5m, USD 15m in the aggregate
+
+    USD 10m xs USD 10m, USD 20m in the aggregate
+
+    """
+  stdout = """
+    Layer             Attachment           Limit       Aggregate  Reinstatements
+    Layer at 2:3   USD 5,000,000   USD 5,000,000  USD 15,000,000               2
+    Layer at 5:9  USD 10,000,000  USD 10,000,000  USD 20,000,000               1
+
+    The tower stacks cleanly, and no term is missing.
+
+    """
+  with_tool(() => { expect check(slip) == CommandResult { stdout } })
+}
+
 fn check_short(slip: Str) -> CommandResult { run_command("--short -", input: slip) }
 
 test "--short shows the table in millions" with scenarios {

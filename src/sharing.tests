@@ -322,11 +322,15 @@ test "shared counts on separate lines are added up" {
   expect counts_in("Layer 1\nLayer 2\n{shared}") == "2 2"
 }
 
-test "nor does a stop join a layer's own count to a shared one, with headings or without" {
+test "with headings or without, no line's end or stop joins an own count to a shared one" {
   (first, second) = each(("Layer 1", "Layer 2"), ("5k xs 5k", "\n10k xs 10k"))
-  stop = each(".\n", ";\n", "; and\n", ";\nand ")
+  stop = each("\n", "\n- ", ".\n", ";\n", "; and\n", ";\nand ")
   own = "2 reinstatements at 50%"
-  for shared in ["1 free reinstatement for all layers", "Reinstatements for all layers: 1 free"] {
+  for shared in [
+    "1 free reinstatement for all layers",
+    "Reinstatements for all layers: 1 free",
+    "Reinstatements for all layers: 1",
+  ] {
     expect counts_in("{first}\n{own}{stop}{shared}\n{second}") == "2 1"
     expect counts_in("{first}\n{shared}{stop}{own}\n{second}") == "2 1"
   }
