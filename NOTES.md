@@ -2,12 +2,12 @@
 
 ## Open questions
 SPEC.md doesn't settle these. Each says what the program does for now.
-- **In a slip with no headings, whose is "2 reinstatements at 50%" under "Reinstatements for all layers: 1
-  free"?** If the shared line ends with a full stop, a semicolon or "; and", it's the layer's own, by rule
-  15. If it ends bare, the two are added and shared, although under a heading they'd stay apart.
-- **How should `--short` show an amount that needs more than two decimal places?** In full, as it is
-  without the option, since rule 4 forbids rounding it. So USD 2,125,000 stays as it is, and isn't "USD
-  2.13m" or "USD 2,125k". One table may then have both forms.
+- **Should a currency line with one code, and another currency's name, be in the code's currency?** It is,
+  so "Currency: Canadian Dollars, payable in USD" is USD.
+- **Should a title that ends with "XS", or has its "xs" on the same line, be read as one with "Excess" is?**
+  It isn't. "Layer 1 - Cat XS" above "USD 10m xs USD 10m" has no limit of its own, and takes a shared one.
+- **Should priced counts contradict a total if the first of them has no phrase?** They don't, so "2
+  reinstatements, 1 free, 3 reinstatements at 50%" is 2. Rule 22 is taken to be about the first one's phrase.
 
 ## Rules that must always hold
 1. A gap or an overlap is reported exactly when a layer's attachment differs from the attachment
@@ -223,7 +223,8 @@ Amounts first
   reinstatements" is a layer's.
 - Priced counts are added up with or without the phrase repeated. A line's end doesn't join on a count
   with its phrase if only one of the two is for all layers (rule 15), unless the list starts below a
-  shared label. Nor does it join a count that isn't a term's, as in "Instalments: 4 at 25%".
+  shared label. So with no headings, "2 reinstatements at 50%" under "Reinstatements for all layers: 1 free"
+  is the layer's own. Nor does it join a count that isn't a term's, as in "Instalments: 4 at 25%".
 
 Terms for all layers
 - An `all` phrase at a line's start, with a colon or nothing after it, is no layer, but counts as a
@@ -300,5 +301,5 @@ Short forms
   in thousands ("GBP 12.5k"), with no spare zeros. A smaller amount has no short form.
 - That goes for the table, a gap's or an overlap's size and the amounts that a finding cites, but not for
   text that's quoted from the slip.
-- An amount that's shown in full isn't a short form, so it keeps all its currency's decimal places, as in
+- An amount with no exact short form stays in full, and keeps all its currency's decimal places, as in
   "KWD 1,000.125".

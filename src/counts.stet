@@ -119,8 +119,7 @@ pub fn Lists.add_up(
     next = joined else after_line_end(cursor.rest) else break
     if not may_be_count(next) { break }
 
-    stopped = after_stop(cursor.rest)
-    if not spans_lines and after_joiner(stopped else cursor.rest) is none { break }
+    if not spans_lines and after_joiner(after_stop(cursor.rest) else cursor.rest) is none { break }
 
     var after = next
     _ = figures.take_numeral(edit after)
@@ -135,7 +134,7 @@ pub fn Lists.add_up(
         and ahead.end > cursor.end
         and @says_all(cursor.at(), ahead.at()) != is_shared {
       is_under_label = @slip[start..first.start].has('\n')
-      is_in_layer = @names.own is not none or (not @has_headings and stopped is not none)
+      is_in_layer = @names.own is not none or not @has_headings
       if not is_shared or (is_in_layer and not is_under_label) { break }
     }
 
