@@ -51,6 +51,8 @@ pub fn Figure.is_small_and_bare(self) -> Bool {
     == (@is_bare and @power == 0 and @excess_over(0, 0) > 0 and @excess_over(10_000, 0) < 0)
 
   if not @is_bare or @power > 0 { return false }
+
+  proof a_fraction_is_under_one(@whole.bytes, @fraction.bytes)
   whole = @whole.parse_digits(10) else return false
   whole < 10_000 and (whole > 0 or @fraction.bytes.any(digit => digit != '0'))
 }

@@ -1,4 +1,4 @@
-// The arithmetic of adding zeros to a number's digits, or taking them off.
+// The arithmetic of a number's digits: adding zeros, taking them off, and what a fraction is worth.
 
 part of money
 
@@ -28,4 +28,20 @@ proof fn each_digit_is_a_char(digits: [u8]) {
   claim digits.char_count() == digits.size
 
   if digits.size > 0 { each_digit_is_a_char(digits[..digits.size - 1]) }
+}
+
+// The digits after the point are worth less than one, and nothing just if they're all zeros.
+proof fn a_fraction_is_under_one(whole: [u8], fraction: [u8]) {
+  require every digit in fraction { '0' <= digit <= '9' }
+
+  spec one = Int(10).power(fraction.size)
+  spec part = value_of_digits(whole + fraction, 10) - value_of_digits(whole, 10) * one
+  claim 0 <= part < one
+  claim (part > 0) == any digit in fraction { digit != '0' }
+
+  if fraction.size > 0 {
+    prove (whole + fraction)[..whole.size + fraction.size - 1]
+      == whole + fraction[..fraction.size - 1]
+    a_fraction_is_under_one(whole, fraction[..fraction.size - 1])
+  }
 }
