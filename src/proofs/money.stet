@@ -40,8 +40,6 @@ proof fn a_fraction_is_under_one(whole: [u8], fraction: [u8]) {
   claim (part > 0) == any digit in fraction { digit != '0' }
 
   if fraction.size > 0 {
-    prove (whole + fraction)[..whole.size + fraction.size - 1]
-      == whole + fraction[..fraction.size - 1]
     a_fraction_is_under_one(whole, fraction[..fraction.size - 1])
   }
 }
