@@ -49,6 +49,7 @@ fn Scene.start_of_next_value(self, at: Size, line_end: Size) -> Size? {
 
 // Whether `start..end` has a colon or digits before any full stop or notice clause.
 fn Scene.has_hint(self, start: Size, end: Size) -> Bool {
+  names = @names_between(start, end)
   var at = start, follows_currency = false
   while at < end {
     rest = after_spaces(@text[at..end])
@@ -58,8 +59,10 @@ fn Scene.has_hint(self, start: Size, end: Size) -> Bool {
       return false
     }
 
-    if @end_of_layer_numbers(at) is some(name_end) {
-      at = name_end
+    if names.get(names.partition_point(name => name.1 <= at)) is some(name) and name.0 <= at {
+      at = name.1
+    } else if headings.after_plural_name(rest) is some(after_name) {
+      at = end - after_name.size
     } else if words.starts_with_digit(rest) {
       after = after_rate(rest) else if follows_currency { none } else { after_year(rest) }
       at = end - (after else return not is_in_notice(@text[at..])).size
@@ -113,12 +116,9 @@ fn is_in_notice(amount: Str) -> Bool {
   figures.read(amount) is some(written) and reading.starts_notice(amount[written.size..])
 }
 
-// Where a layer's name ends, if one starts at `at`, or else a list such as "Layers 1, 2 and 3".
-fn Scene.end_of_layer_numbers(self, at: Size) -> Size? {
-  if headings.after_plural_name(@text[at..]) is some(rest) { return @text.size - rest.size }
-
-  (start, end) = try @layer_phrases.get(@layer_phrases.partition_point(each => each.1 <= at))
-  if start > at and not words.starts_with_digit(@text[at..]) { return none }
-  name = headings.widest_name(@text, start, end)
-  if name.0 <= at { name.1 } else { none }
+// The start and end of each layer's name whose phrase starts in `start..end`.
+fn Scene.names_between(self, start: Size, end: Size) -> List<(Size, Size)> {
+  first = @layer_phrases.partition_point(each => each.0 < start)
+  last = @layer_phrases.partition_point(each => each.0 < end)
+  @layer_phrases[first..last].map(each => headings.widest_name(@text, each.0, each.1))
 }
