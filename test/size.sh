@@ -146,3 +146,41 @@ code=0
 "$PROGRAM" stopped > out || code=$?
 [ "$code" = 1 ]
 [ "$(grep -cx 'Layer [12]  *?  *?  *?  *100000' out)" = 2 ]
+
+# 100,000 layers with a title that ends with "Excess", a currency's name, an aggregate that isn't
+# read and counts that contradict each other.
+awk 'BEGIN {
+  print "All layers: 9m in the aggregate"
+  for (n = 1; n <= 100000; n++) {
+    print "Layer", n, "(Canadian Dollars) - Property Excess"
+    print "$1m xs $" n "m"
+    print "- Currency: Loonies (CAD)"
+    print "The aggregate for 2027 at 100% will be $2m"
+    print "No reinstatement."
+    print "1 reinstatement at 100%."
+  }
+}' > titled
+code=0
+"$PROGRAM" titled > out || code=$?
+[ "$code" = 1 ]
+grep -qx 'Layer 100000  *CAD 100,000,000,000  *CAD 1,000,000  *?  *?' out
+[ "$(tail -n 1 out)" = '200,000 findings.' ]
+
+# A limit with 100,000 years, rates, names and linking words after it and no value, a currency line
+# with as many codes, and a total with as many parts.
+awk 'BEGIN {
+  printf "All layers: 9m limit\nLayer 1\nLimit hereunder"
+  for (n = 0; n < 100000; n++) printf " in 2027 at 100%% as in layer 2"
+  for (n = 0; n < 100000; n++) printf " to"
+  printf " Layers 1"
+  for (n = 0; n < 100000; n++) printf ", 2"
+  printf "\nCurrency:"
+  for (n = 0; n < 100000; n++) printf " net EUR"
+  print "\n2 reinstatements"
+  for (n = 0; n < 100000; n++) print "1 free reinstatement"
+}' > hinted
+code=0
+"$PROGRAM" hinted > out || code=$?
+[ "$code" = 1 ]
+grep -qx 'Layer 1  *?  *EUR 9,000,000  *?  *?' out
+grep -q 'gives reinstatements 100000$' out
