@@ -283,8 +283,8 @@ Currencies
 - A currency line before the first heading, or in a slip with none, counts wherever a layer has no
   currency of its own, and for any amount before the first heading.
 - If a layer's currency lines and headings, or the lines at the slip's top, give two currencies, the
-  amounts that depend on which is meant are refused. So are those under a line or a heading whose currency is
-  unclear ("francs", "DEM").
+  amounts that depend on which is meant are refused. So are those under a line or a heading whose
+  currency is unclear ("francs", "DEM").
 - "$" and "dollars" mean USD unless a code is beside the "$", or the layer is given another dollar.
   "¥" means JPY.
 - A currency may follow its amount, on the same line or the next. On the same line it may also be in
