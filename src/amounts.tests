@@ -81,6 +81,13 @@ fn Number.content(self, unit: Unit, written: Str) -> Content {
   :value(:money(Int(minor_units)))
 }
 
+// The same for one with no currency beside it.
+fn Number.content_alone(self, unit: Unit, written: Str) -> Content {
+  is_small = @whole < 10_000 and (@whole > 0 or @fraction.any(digit => digit > 0))
+  is_bare = @scale is :ones and not written.has(',')
+  if is_small and is_bare { :refused(written, :malformed) } else { @content(unit, written) }
+}
+
 // # stands for the number, @ for the currency's code and ~ for its sign.
 const currency_forms: List<Text> = [
   "@ #",
@@ -111,7 +118,7 @@ fn spelled(form: Str, number: Str, unit: Unit) -> Text {
 }
 
 test "an amount is held exactly, or else refused" (number: Number, unit: Unit) {
-  expect read_in(unit.code, number.text()) == number.content(unit, number.text())
+  expect read_in(unit.code, number.text()) == number.content_alone(unit, number.text())
   for form in currency_forms {
     written = spelled(form, number.text(), unit)
     expect read_both_ways(unit.code, written) == number.content(unit, written)
@@ -450,14 +457,8 @@ test "a bare number under 10,000 is refused where there's a currency, unless it'
   for whole in [drawn, 0, 1, 9999, 10_000] {
     for fraction in [List<Digit>(), [0, 0], [cents / 10, cents % 10], [0, 0, 0, 5]] {
       number = Number { whole, has_commas: false, fraction, scale: :ones }
-      is_small = whole < 10_000 and (whole > 0 or fraction.any(digit => digit > 0))
       for written in [number.text(), "00000{number.text()}"] {
-        expected = if is_small {
-          :refused(written, :malformed)
-        } else {
-          number.content(unit, written)
-        }
-
+        expected = number.content_alone(unit, written)
         slip = statements.read_slip("xs {unit.code} 1\nLimit: {written}{after}", list)
         expect slip.items[1] is :statement(limit) and limit.content == expected
       }
