@@ -1,46 +1,40 @@
 # Notes
 
-## Open questions
-SPEC.md doesn't settle these. Each says what the program does for now.
-- **Should a currency line with one code, and another currency's name, be in the code's currency?** It is,
-  so "Currency: Canadian Dollars, payable in USD" is USD.
-- **Should a title that ends with "XS", or has its "xs" on the same line, be read as one with "Excess" is?**
-  It isn't. "Layer 1 - Cat XS" above "USD 10m xs USD 10m" has no limit of its own, and takes a shared one.
-- **Should priced counts contradict a total if the first of them has no phrase?** They don't, so "2
-  reinstatements, 1 free, 3 reinstatements at 50%" is 2. Rule 22 is taken to be about the first one's phrase.
-
 ## Rules that must always hold
+These are about the slip as it's read. A layer is one whose start was found, and its terms are those that
+were read under it. README.md lists the wordings that are misread.
+
 1. A gap or an overlap is reported exactly when a layer's attachment differs from the attachment
    plus the limit of the layer below it, and its size is that exact difference.
 2. If my tower is said to stack cleanly, every part of a loss from its bottom to its top falls in
-   exactly one layer.
-3. Where phrases overlap, the longest decides: my annual aggregate limit is never taken for a limit.
-4. No amount is rounded. One that can't be held exactly is reported, and isn't used.
-5. Amounts in different currencies are never added or compared.
-6. A layer that lacks a term is always flagged.
+   exactly one of the layers in the table.
+3. Where phrases overlap, the longest decides: the phrase "annual aggregate limit" never gives a limit.
+4. No amount is rounded. One that's used is exactly the digits and scale that were read, and one that
+   can't be held exactly is reported, and isn't used.
+5. Amounts that are read as being in different currencies are never added or compared. That goes for
+   one that has its currency from my currency line too.
+6. A layer that has no value for a term is always flagged.
 7. Each finding gives the phrase and where it is in my slip.
-8. The number in a layer's name, or a year, is never taken for an amount or a count.
-9. Adding my layer's own name or a year to a term, between its phrase and its value and on the
-   phrase's line, changes none of the values that are read.
-10. Writing a share before an amount ("USD 2m part of") changes none of the values that are read,
-    except that an amount that names no currency has its share's.
-11. An amount under my currency line is never stacked on one in another currency.
-12. Adding a notice clause changes none of the values that are read, except as any other line would.
-13. An amount gets the same value, or is refused for the same reason, before its phrase as after it,
-    with any share, range or currency.
-14. No amount gives two different terms, except by "and in the aggregate".
-15. A shared term never replaces a layer's own value, or hides a refusal of it.
-16. Putting a marker before a line that starts with a value and its phrase changes none of the values
+8. The number in a layer's name, or a year (see Amounts), is never taken for an amount or a count. Adding
+   my layer's own name or a year to a term, between its phrase and its value and on the phrase's line,
+   changes none of the values that are read.
+9. Writing a share before an amount ("USD 2m part of") changes none of the values that are read,
+   except that an amount that names no currency has its share's.
+10. Adding a notice clause changes none of the values that are read, except as any other line would.
+11. An amount gets the same value, or is refused for the same reason, before its phrase as after it, with
+    any share, range or currency that's read. A word before it that isn't read, as in "2 x USD 5m" or
+    "NKr 10m", is no part of the amount.
+12. No amount gives two different terms, except by "and in the aggregate".
+13. A shared term never replaces a layer's own value, or hides a refusal of it. A value in the layer that
+    stands straight before the term's phrase is its own, whether or not it's read.
+14. Putting a marker before a line that starts with a value and its phrase changes none of the values
     that are read.
-17. A layer never takes a shared term when its own value stands straight before that term's phrase,
-    whether or not the value is read.
-18. `--short` changes only how amounts are shown. I get the same layers, the same findings in the same
-    order, the same positions and the same exit code.
-19. No short form has more than two decimal places.
-20. Ending a layer's title with "Excess" never changes the "xs" line under it.
-21. A currency's name after a heading is the currency that it is on a currency line.
-22. A total of reinstatements is never used if the priced counts joined to it, with their own phrase, come
-    to more.
+15. `--short` changes only how amounts are shown, and no short form has more than two decimal places. I
+    get the same layers, the same findings in the same order, the same positions and the same exit code.
+16. Ending a layer's title with "Excess" never changes the "xs" line under it.
+17. A currency's name that's read after a heading is the currency that it is on a currency line.
+18. A total of reinstatements is never used if the priced counts that are joined to it come to more, and
+    the first of those has its own phrase.
 
 ## Other rules
 The tower
@@ -65,7 +59,7 @@ Phrases
   Here that's any words that would finish a longer phrase, with a colon after them or after a name, a
   year or linking words, as in "Premium:", "Layer 2:" or "Limit each loss:".
 - Under any other line that ends with "aggregate", "Retention:" is an aggregate retention, and the
-  attachment is reported missing. For rule 17, a value is before the longer phrase only.
+  attachment is reported missing. For rule 13, a value is before the longer phrase only.
 - Only words that are listed together qualify a limit. "Aggregate (limit)", and "aggre-" with "gate
   limit" on the next line, give the limit.
 - A phrase's length is its count of characters. Of two that overlap and are as long, the earlier
@@ -82,7 +76,10 @@ Headings
 - A layer begins at its heading. In a slip with none, it begins where a term is given again, or at the
   start of that paragraph if it's a new one. The terms that one "xs" or one amount gives stay together.
 - A heading is a `layer` phrase with an ordinal ("First", "2nd", "Top"), a label ("2", "No. 2", "B",
-  "IV") or both. It starts a line or a sentence, or has a colon after it.
+  "IV") or both. It starts a line or a sentence, or has a colon after it. A colon, a semicolon, a closing
+  bracket or "|" before it is as good as a full stop.
+- With no colon after it, it isn't a heading straight under a line that ends with "and", "by", "for", "from",
+  "in", "of", "on", "or", "per", "the", "this", "to", "under" or "with", in any case.
 - It may also end a line that holds only one or two words with capitals before it ("The Second Layer"),
   if that line starts the slip or follows a blank one. Those words aren't part of its name. A word is
   whatever lies between spaces, as "Non-Marine" does.
@@ -179,7 +176,7 @@ Lists
   limit. A marker before anything else changes nothing.
 - A marker may be indented, and a line has only one. A Roman numeral is below 1,000, and in one case.
 - A marker divides two numbers that a line's end alone doesn't. So under "Premium 50,000", "- 750,000 in
-  the aggregate" is read, but with no marker the two are refused as one number. For rule 16, that line
+  the aggregate" is read, but with no marker the two are refused as one number. For rule 14, that line
   doesn't start with a value, but with the rest of the number.
 
 Amounts first
@@ -212,17 +209,19 @@ Amounts first
   has a colon or follows a term's value. So does "in the aggregate" after an amount that's another phrase's.
 - "Excess" ends a title if it has a capital, isn't first on its line, and has no amount joined before it.
   Above a line with "xs" or the like, it then takes nothing, even if it has a colon or the limit isn't read.
+- A title that ends with "XS" takes the amount below it, and "First Excess: USD 5m xs USD 5m" has no limit.
 - A conversion, a share's closing bracket, the layer's own name or a year may always come between an
   amount and the phrase after it.
 - A number before an amount is passed over if it's plainly a clause's or a name's, as in "1. 5m xs" or
-  "Section 1 USD 5m xs". Otherwise the two are refused, as in "2 × USD 5m xs" or "1 - USD 5m xs".
-- An amount with a currency before it that isn't read after a phrase ("MX$5m", "SFr 5m") isn't read
-  before one.
+  "Section 1 USD 5m xs". If only punctuation or "×" is between them, the two are otherwise refused, as in
+  "2 × USD 5m xs" or "1 - USD 5m xs".
+- An amount isn't read, before its phrase or after it, if it follows a currency's common name, short form or
+  sign that no amount is read in ("Swiss francs 5m", "SFr 5m", "MX$5m").
 - A count before its phrase may be "no" or "unlimited", and have "full" or "free" after it. "7.1
   Reinstatements", with a point and a capital, is a clause's title. The 2 in "Layers 1 and 2
   reinstatements" is a layer's.
 - Priced counts are added up with or without the phrase repeated. A line's end doesn't join on a count
-  with its phrase if only one of the two is for all layers (rule 15), unless the list starts below a
+  with its phrase if only one of the two is for all layers (rule 13), unless the list starts below a
   shared label. So with no headings, "2 reinstatements at 50%" under "Reinstatements for all layers: 1 free"
   is the layer's own. Nor does it join a count that isn't a term's, as in "Instalments: 4 at 25%".
 
@@ -251,7 +250,7 @@ Terms for all layers
 - "Losses over the USD 1m retention are to be notified" keeps no shared attachment out.
 - It gets the value and the findings that it would if the term stood under its first heading, cited
   where the term does stand. So a shared amount that names no currency has the layer's, even if it
-  stands under another layer's currency line. For rule 11 it's under the line of the layer that takes it.
+  stands under another layer's currency line. For rule 5 it's under the line of the layer that takes it.
 - A shared amount counts towards the slip's currency once for each layer that takes it. For a tie, it
   counts where it stands. One that no layer takes is passed over.
 
@@ -275,7 +274,8 @@ Currencies
   currency's code, sign or name, which may have brackets or full stops ("Euro (EUR)", "U.S. Dollars"), it
   counts as a heading's currency does, but for all of its layer, wherever in the layer it stands.
 - So does any other that holds just one currency's code in capitals, even twice. "ALL" or "TOP" before a
-  word is English. Under the rest, an amount with no currency or sign of its own is refused, whatever else
+  word is English, and "Currency: Canadian Dollars, payable in USD" is USD.
+  Under the rest, an amount with no currency or sign of its own is refused, whatever else
   its layer is given, and a "$" is what it would be without the line.
 - In brackets after a heading, any such code, sign or name counts, but "(Top)" and "(All)" are English. So
   does a code that brackets, a comma or " - " set apart from words with no digits ("Real (BRL)"). With no

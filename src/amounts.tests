@@ -1,4 +1,4 @@
-// Rules 4, 5 and 13, on drawn amounts of which most have to be refused. Each is read from a whole
+// Rules 4, 5 and 11, on drawn amounts of which most have to be refused. Each is read from a whole
 // slip, and the right answer is worked out here by arithmetic.
 import ./phrases { Phrase }
 import ./statements { Content }
