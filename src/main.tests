@@ -1364,6 +1364,234 @@ test "with no headings, a count under a shared one is the layer's own" with scen
   with_tool(() => { expect check(slip) == CommandResult { stdout } })
 }
 
+test "a tower from the top down may have a stray term and a layer above an unlimited one"
+    with scenarios {
+  slip = """
+    Retention: USD 1m
+
+    Layer 3: USD 20m xs USD 30m, USD 20m in the aggregate, no reinstatement
+    Layer 2: Unlimited xs USD 10m, unlimited aggregate
+    Layer 1: USD 5m xs USD 5m, USD 15m in the aggregate, 2 reinstatements
+
+    LAYER 2
+    Reinstatements: unlimited
+
+    """
+  stdout = """
+    Layer        Attachment           Limit       Aggregate  Reinstatements
+    Layer 3  USD 30,000,000  USD 20,000,000  USD 20,000,000               0
+    Layer 2  USD 10,000,000       unlimited       unlimited       unlimited
+    Layer 1   USD 5,000,000   USD 5,000,000  USD 15,000,000               2
+
+    A term comes before the first layer's heading
+      line 1, column 1: "Retention" gives attachment USD 1,000,000
+
+    Unlimited overlap between Layer 2 and Layer 3
+      line 4, column 20: "xs" gives attachment USD 10,000,000 for Layer 2
+      line 4, column 20: "xs" gives limit unlimited for Layer 2
+      line 3, column 18: "xs" gives attachment USD 30,000,000 for Layer 3
+
+    2 findings.
+
+    """
+  with_tool(() => { expect check(slip) == CommandResult { exit_code: 1, stdout } })
+}
+
+test "dinars are held to three places, and a finer or a larger amount is refused" with scenarios {
+  slip = """
+    Layer 1
+    Limit: KWD 1,000,000.125
+    Retention: KWD 500,000
+    Aggregate: KWD 2,000,000.1255
+    Reinstatements: 1
+
+    Layer 2
+    Limit: KWD 2m
+    Retention: KWD 1.5m
+    Aggregate: KWD 9,999 trillion
+    Reinstatements: 1
+
+    """
+  stdout = """
+    Layer       Attachment              Limit  Aggregate  Reinstatements
+    Layer 1    KWD 500,000  KWD 1,000,000.125          ?               1
+    Layer 2  KWD 1,500,000      KWD 2,000,000          ?               1
+
+    Layer 1's aggregate can't be used
+      line 4, column 1: "Aggregate" is followed by "KWD 2,000,000.1255", which has more decimal places than the currency
+
+    Layer 2's aggregate can't be used
+      line 10, column 1: "Aggregate" is followed by "KWD 9,999 trillion", which is too large to hold exactly
+
+    Overlap of KWD 0.125 between Layer 1 and Layer 2
+      line 3, column 1: "Retention" gives attachment KWD 500,000 for Layer 1
+      line 2, column 1: "Limit" gives limit KWD 1,000,000.125 for Layer 1
+      line 9, column 1: "Retention" gives attachment KWD 1,500,000 for Layer 2
+
+    3 findings.
+
+    """
+  with_tool(() => {
+    expect check(slip.replace("\n", "\r\n")) == CommandResult { exit_code: 1, stdout }
+  })
+}
+
+test "a limit, a label or a count that isn't read keeps its shared term out" with scenarios {
+  slip = """
+    All layers: USD 5m limit, USD 20m in the aggregate, 1 reinstatement
+
+    Layer 1: xs USD 5m
+    The limit applies to 2027 losses
+
+    Layer 2: 5000000 xs USD 10m
+
+    Layer 3: xs USD 15m
+    Aggregate for Layer 3 each loss: to be agreed
+    Up to thirteen reinstatements
+
+    """
+  stdout = """
+    Layer        Attachment          Limit       Aggregate  Reinstatements
+    Layer 1   USD 5,000,000  USD 5,000,000  USD 20,000,000               1
+    Layer 2  USD 10,000,000              ?  USD 20,000,000               1
+    Layer 3  USD 15,000,000  USD 5,000,000               ?               ?
+
+    Layer 2 is missing its limit
+      line 6, column 1: "Layer 2" begins the layer
+
+    Layer 3 is missing its aggregate
+      line 9, column 1: "Aggregate" has no amount after it
+
+    Layer 3 is missing its reinstatements
+      line 10, column 16: "reinstatements" has no amount after it
+
+    3 findings.
+
+    """
+  with_tool(() => { expect check(slip) == CommandResult { exit_code: 1, stdout } })
+}
+
+test "\"Excess\" at a line's end may lead to an attachment, or end a title" with scenarios {
+  slip = """
+    Layer 1
+    USD 5m excess
+    USD 5m
+    USD 15m in the aggregate, 2 reinstatements
+
+    Layer 2 - Per Risk Excess
+    USD 10m
+    Limit: USD 10m, USD 20m in the aggregate, 1 reinstatement
+
+    Layer 3 - Catastrophe Excess
+    USD 40m in the aggregate
+    USD 20m xs USD 21m, 1 reinstatement
+
+    """
+  stdout = """
+    Layer        Attachment           Limit       Aggregate  Reinstatements
+    Layer 1   USD 5,000,000   USD 5,000,000  USD 15,000,000               2
+    Layer 2  USD 10,000,000  USD 10,000,000  USD 20,000,000               1
+    Layer 3  USD 21,000,000  USD 20,000,000  USD 40,000,000               1
+
+    Gap of USD 1,000,000 between Layer 2 and Layer 3
+      line 6, column 20: "Excess" gives attachment USD 10,000,000 for Layer 2
+      line 8, column 1: "Limit" gives limit USD 10,000,000 for Layer 2
+      line 12, column 9: "xs" gives attachment USD 21,000,000 for Layer 3
+
+    1 finding.
+
+    """
+  with_tool(() => { expect check(slip) == CommandResult { exit_code: 1, stdout } })
+}
+
+test "a list of counts leaves instalments out, and may be unlimited or unclear" with scenarios {
+  slip = """
+    Layer 1: USD 5m xs USD 5m, USD 10m in the aggregate
+    Instalments: 4 at 25%
+    1 reinstatement at 100%
+
+    Layer 2: USD 10m xs USD 10m, USD 30m in the aggregate
+    2 reinstatements, 1 free, 3 reinstatements at 50%
+
+    Layer 3: USD 20m xs USD 20m, unlimited aggregate
+    Reinstatements: 1 free and unlimited at 100%
+
+    Layer 4: USD 20m xs USD 40m, USD 50m in the aggregate
+    Reinstatements: 1 free and 1.5 at 50%
+
+    """
+  stdout = """
+    Layer        Attachment           Limit       Aggregate  Reinstatements
+    Layer 1   USD 5,000,000   USD 5,000,000  USD 10,000,000               1
+    Layer 2  USD 10,000,000  USD 10,000,000  USD 30,000,000               2
+    Layer 3  USD 20,000,000  USD 20,000,000       unlimited       unlimited
+    Layer 4  USD 40,000,000  USD 20,000,000  USD 50,000,000               ?
+
+    Layer 4's reinstatements can't be used
+      line 12, column 1: "Reinstatements" is followed by "1 free and 1.5", which isn't one clear amount
+
+    1 finding.
+
+    """
+  with_tool(() => { expect check(slip) == CommandResult { exit_code: 1, stdout } })
+}
+
+test "\"ALL\" and \"Top\" are English, except as the code of an amount" with scenarios {
+  slip = """
+    Currency: ALL AMOUNTS IN EUR
+
+    Layer 1 (All)
+    Limit: 5m all risks
+    Retention: 5m
+    Aggregate: 15m in all
+    Reinstatements: 2
+
+    Layer 2 (Top)
+    Limit: 10m
+    Retention: 10m
+    Aggregate: ALL 2,000m
+    Reinstatements: 1
+
+    """
+  stdout = """
+    Layer        Attachment           Limit       Aggregate  Reinstatements
+    Layer 1   EUR 5,000,000   EUR 5,000,000  EUR 15,000,000               2
+    Layer 2  EUR 10,000,000  EUR 10,000,000               ?               1
+
+    Layer 2's aggregate can't be used
+      line 12, column 1: "Aggregate" is followed by "ALL 2,000m", which isn't in the slip's main currency
+
+    1 finding.
+
+    """
+  with_tool(() => { expect check(slip) == CommandResult { exit_code: 1, stdout } })
+}
+
+test "a letter that only mentions the terms has no layers" with scenarios {
+  slip = """
+    Dear Sirs,
+
+    The limit and the retention will follow under separate cover.
+
+    """
+  stdout = """
+    No layers were found
+
+    1 finding.
+
+    """
+  with_tool(() => { expect check(slip) == CommandResult { exit_code: 1, stdout } })
+}
+
+test "a list that gives a phrase two kinds is refused" with scenarios {
+  with_tool(() => {
+    write_file("mine", "# Mine\nlimit: cover\naggregate: COVER\n")
+    stderr = "slipcheck: mine: line 3: this phrase is already listed under another kind\n"
+    expect run_command("--phrases mine -", input: "Cover: USD 5m\n")
+      == CommandResult { exit_code: 2, stderr }
+  })
+}
+
 fn check_short(slip: Str) -> CommandResult { run_command("--short -", input: slip) }
 
 test "--short shows the table in millions" with scenarios {
