@@ -11,7 +11,7 @@ fn Scene.add_hints(self, edit pairs: List<Pair>) {
 
     at = @sites.partition_point(site => site.mark < pair.mark)
     site = @sites[at]
-    if @value_after(site)?.reading == :absent { continue }  // It's in a notice clause.
+    if @value_after(site)?.reading == :notice { continue }
 
     line_end = @end_of_own_line(site)
     other = if hinted == at + 1 { none } else { @start_of_next_value(at, line_end) }

@@ -12,7 +12,7 @@ import ./markers
 import ./marking { Mark, Marking }
 import ./phrases { Phrase, Term }
 import ./preceding { Gap }
-import ./reading { Found, Reading }
+import ./reading { Found, Reading, Span }
 import ./words { after_spaces, last_word }
 
 // What a phrase gives for a term. `mark` is the phrase's index among the marks. A pair `is_tied` to
@@ -166,7 +166,7 @@ fn Pairing.add_after(
   site: Site,
   take after: Found?,
   is_tied: Bool = false,
-  unread: Found? = none,
+  unread: Span? = none,
 ) {
   if site.term is some(term) {
     is_label = after is none and scene.has_colon(site)
@@ -176,7 +176,7 @@ fn Pairing.add_after(
       reading: after?.reading else :absent,
       is_tied,
       is_label,
-      is_for_all: scene.says_all(site, after else unread),
+      is_for_all: scene.says_all(site, after?.span() else unread),
       has_unread: unread is not none,
     })
 
@@ -188,19 +188,18 @@ fn Pairing.add_after(
 
 // As in "USD 5m xs USD 10m". `after` is the attachment.
 fn Pairing.add_excess(edit self, scene: Scene, site: Site, take after: Found?) {
-  (limit, is_tied) = scene.limit_before(site, after, @held)
-    else scene.unread_limit(site, after, @held).map(unread => (unread, false))
-    else return @add_after(scene, site, after)
-  @pairs.push(Pair {
-    mark: site.mark,
-    term: :limit,
-    reading: limit.reading,
-    is_value_first: true,
-    is_tied,
-    is_for_all: scene.has_all_between(limit.start, scene.marks[site.mark].start),
-    has_unread: limit.reading is :absent,
-  })
+  var pair = Pair { mark: site.mark, term: :limit, reading: :absent, is_value_first: true }
+  start = if take scene.limit_before(site, after, @held) is some((limit, is_aggregate_too)) {
+    pair.reading = limit.reading
+    pair.is_tied = is_aggregate_too
+    limit.start
+  } else {
+    pair.has_unread = true
+    scene.unread_limit(site, after, @held)?.start else return @add_after(scene, site, after)
+  }
 
+  pair.is_for_all = scene.has_all_between(start, scene.marks[site.mark].start)
+  @pairs.push(pair)
   @add_after(scene, site, after, is_tied: true)
 }
 
@@ -219,7 +218,7 @@ fn Pairing.add_before(edit self, scene: Scene, site: Site, take before: Before) 
       reading: before.found.reading,
       is_value_first: true,
       is_tied: before.is_held,
-      is_for_all: scene.says_all(site, before.found) or is_held_for_all,
+      is_for_all: scene.says_all(site, before.found.span()) or is_held_for_all,
     })
 
     @add_rival(scene, before.found)
@@ -322,7 +321,7 @@ fn Scene.is_excess(self, at: Size, after: Found?) -> Bool {
 
 // Returns the limit, and whether it's the aggregate too.
 fn Scene.limit_before(self, site: Site, after: Found?, held: Held?) -> (Found, Bool)? {
-  if after?.reading == :absent or not @may_look_back(site) { return none }
+  if after?.reading == :notice or not @may_look_back(site) { return none }
 
   gap = @gap(site, held)
   if held is some(earlier)
@@ -442,7 +441,7 @@ fn Scene.aggregate_before(self, site: Site, gap: Gap, has_and: Bool, held: Held?
 }
 
 // The value that's straight before a phrase which doesn't look back to it.
-fn Scene.unread_before(self, site: Site, held: Held?) -> Found? {
+fn Scene.unread_before(self, site: Site, held: Held?) -> Span? {
   term = try site.term
   if @is_inside(site, held?.found) or not @may_look_back(site) { return none }
   if term is :attachment and reading.starts_notice(@text[@names_end(site)..]) { return none }
@@ -455,16 +454,16 @@ fn Scene.unread_before(self, site: Site, held: Held?) -> Found? {
 }
 
 // The same for the limit before a phrase such as "xs".
-fn Scene.unread_limit(self, site: Site, after: Found?, held: Held?) -> Found? {
+fn Scene.unread_limit(self, site: Site, after: Found?, held: Held?) -> Span? {
   if @all_starts.is_empty() { return none }  // For speed, since nothing is shared.
-  if after?.reading == :absent or not @may_look_back(site) { return none }
+  if after?.reading == :notice or not @may_look_back(site) { return none }
 
   found = try @gap(site, held).value_at_end(:limit, may_join: true)
   if @begins_anew(site, found) { none } else { found }
 }
 
 // Whether a line that starts with a capital comes between a value and the phrase after it.
-fn Scene.begins_anew(self, site: Site, value: Found) -> Bool {
+fn Scene.begins_anew(self, site: Site, value: Span) -> Bool {
   reading.begins_something_new(@text[value.end..@marks[site.mark].end])
 }
 
@@ -488,7 +487,7 @@ fn Scene.is_wanted_next(self, at: Size, after: Found?) -> Bool {
 }
 
 // Whether a phrase for all layers is among the phrase's names, or between it and its value's end.
-fn Scene.says_all(self, site: Site, value: Found?) -> Bool {
+fn Scene.says_all(self, site: Site, value: Span?) -> Bool {
   (start, end) = (@marks[site.mark].start, @marks[site.next_mark - 1].end)
   @has_all_between(min(start, value?.start else start), max(end, value?.end else end))
 }

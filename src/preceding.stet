@@ -9,7 +9,7 @@ import ./currencies
 import ./figures
 import ./headings { Names }
 import ./phrases { Term }
-import ./reading { Found }
+import ./reading { Found, Span }
 import ./words {
   after_any_phrase, after_spaces, after_wrap, before_spaces, before_word, first_word, last_word,
   money_links, starts_with_digit, take_letters,
@@ -71,7 +71,7 @@ pub fn Gap.straight_count(self, lists: counts.Lists) -> Found? {
       continue
     }
 
-    is_other = @is_clause_title(lists.slip, first) or ends_with_layer_numbers(@text[..next])
+    is_other = @is_clause_title(lists.slip, first.span()) or ends_with_layer_numbers(@text[..next])
     var found = lists.add_up(first, @text.size)
     if found.end > line_end
         and not (@begins_term(first) or reading.is_only_punctuation(@text[@start..next])) {
@@ -90,7 +90,7 @@ pub fn Gap.straight_count(self, lists: counts.Lists) -> Found? {
 }
 
 // As in "7.1 Reinstatements".
-fn Gap.is_clause_title(self, slip: Str, number: Found) -> Bool {
+fn Gap.is_clause_title(self, slip: Str, number: Span) -> Bool {
   @text[number.start..number.end].has('.')
     and after_spaces(@text[number.end..]).is_empty()
     and slip[@text.size] is 'A'..='Z'
@@ -214,13 +214,13 @@ const ascii_spaces = ascii_set(" \t\n")
 
 fn Gap.amount_at(self, term: Term, at: Size) -> Found? {
   found = try reading.read_whole(term, @text, at, false, @names)
-  if found.reading is :absent { none } else { @with_rest(found) }  // It's in a notice clause.
+  if found.reading is :notice { none } else { @with_rest(found) }
 }
 
 // Extends an amount over what was passed over or left unread in reading it, so that none of that is
 // taken for another amount.
 fn Gap.with_rest(self, take found: Found) -> Found {
-  if found.reading is :absent | :count(_) { return found }
+  if found.reading is :notice | :count(_) { return found }
 
   written = @text[found.start..found.end]
   if not written.bytes.any(byte => byte.is_digit()) { return found }  // As "nil" is.
@@ -285,7 +285,7 @@ pub fn is_marked(text: Str, found: Found) -> Bool {
     }
     :malformed(_) => figures.has_mark(text[found.start..found.end])
     :unlimited => true
-    :absent | :count(_) => false
+    :absent | :notice | :count(_) => false
   }
 }
 

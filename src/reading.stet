@@ -12,16 +12,23 @@ import ./words {
 }
 import ./counts
 
-// `written` is the slip's own text.
+// `written` is the slip's own text. A `notice` is the amount of a notice clause, which gives no
+// term.
 pub type Reading =
   | absent
+  | notice
   | malformed(written: Text)
   | money(figure: Figure, currency: Currency?, written: Text)
   | count(Int)
   | unlimited
 
-// A value, and the bytes of the slip that give it. In a notice clause, the reading is `:absent`.
+// A value, and the bytes of the slip that give it. Its reading is never `:absent`.
 pub data Found { reading: Reading, start: Size, end: Size, rival: Frozen<Rival>? = none }
+
+// Some bytes of the slip.
+pub data Span { start: Size, end: Size }
+
+pub fn Found.span(self) -> Span { Span { start: @start, end: @end } }
 
 // The sum of the priced counts that contradict a total, and where the first one's phrase starts.
 pub data Rival { reading: Reading, phrase_start: Size }
@@ -57,7 +64,7 @@ pub fn read_whole(
   var currency: Currency? = none, named_at = start  // The latest amount to name one gives it.
   loop {
     at = text.size - rest.size
-    if is_notice_threshold(term, rest, found) { return Found { reading: :absent, start, end: at } }
+    if is_notice_threshold(term, rest, found) { return Found { reading: :notice, start, end: at } }
 
     :money(figure, named, written) = found else {
       if found is :absent { return none }

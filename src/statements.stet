@@ -296,12 +296,12 @@ fn content_of(found: Reading, slip_currency: Currency?) -> Content {
       == (not figure.is_too_precise(places) and figure.excess_over(Int.max_value(), places) <= 0)
   }
 
-  // Whatever was read and isn't used is refused, and never passes for prose.
-  claim (result is :nothing) == (found is :absent)
+  // Whatever was read and isn't used is refused, and only a notice clause passes for prose.
+  claim (result is :nothing) == (found is :absent | :notice)
   claim if found is :malformed(written) { result == :refused(written, :malformed) }
 
   match found {
-    :absent => :nothing
+    :absent | :notice => :nothing
     :malformed(written) => :refused(written, :malformed)
     :count(count) => :value(:count(count))
     :unlimited => :value(:unlimited)

@@ -35,7 +35,7 @@ fn Scene.has_xs_on_line(self, at: Size, value: Found) -> Bool {
     if site.mark != @sites[next - 1].next_mark or @marks[site.mark].start > line_end { break }
 
     after = @value_after(site)
-    if @is_excess(next, after) and after?.reading != :absent { return true }
+    if @is_excess(next, after) and after?.reading != :notice { return true }
   }
 
   false

@@ -3,8 +3,8 @@
 part of preceding
 
 // The value that the gap ends with, apart from the layer's own name or a year. If it `may_join`,
-// commas and linking words may follow it too. Only its place is given.
-pub fn Gap.value_at_end(self, term: Term, may_join: Bool) -> Found? {
+// commas and linking words may follow it too.
+pub fn Gap.value_at_end(self, term: Term, may_join: Bool) -> Span? {
   var at: Size = @start
   while @next_value_start(at) is some(start) {
     found = @any_value_at(term, start)
@@ -14,7 +14,7 @@ pub fn Gap.value_at_end(self, term: Term, may_join: Bool) -> Found? {
 
     after = @text[end..].trim_prefix(if @text[..start].ends_with("(") { ")" } else { "" })
     rest = if may_join { after_join(after, @names) } else { @after_fillers(term, after) }
-    if rest.is_empty() { return Found { reading: :absent, start, end } }
+    if rest.is_empty() { return Span { start, end } }
     at = @text.size - rest.size
   }
 
@@ -64,7 +64,7 @@ fn may_number_clause(number: Str) -> Bool {
 }
 
 // Whether a count is a clause's title or a layer's number, as in "Layer No. 2" or "Layers 1 or 2".
-pub fn Gap.is_other_number(self, slip: Str, count: Found) -> Bool {
+pub fn Gap.is_other_number(self, slip: Str, count: Span) -> Bool {
   if @is_clause_title(slip, count) { return true }
 
   lead = unicode.words(@text[@start..count.start].cut_last('\n').1 else @text[@start..count.start])
