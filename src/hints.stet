@@ -2,24 +2,17 @@
 // value is read from them, but they show that the layer has a term of its own.
 part of pairing
 
-// Goes from the last pair to the first, since a phrase with a hint has no claim on the value before
-// it, as in "Limit (USD) 10m Retention (USD) 5m".
-fn Scene.add_hints(self, edit pairs: List<Pair>) {
-  var hinted: Size? = none
-  for edit pair in reverse pairs {
-    if pair.reading is not :absent or pair.is_label or pair.is_value_first { continue }
+// What stands before the next phrase may be that phrase's value, unless it `is_next_hinted` itself,
+// as in "Limit (USD) 10m Retention (USD) 5m".
+fn Scene.is_hinted(self, at: Size, is_next_hinted: Bool) -> Bool {
+  if @all_starts.is_empty() { return false }  // For speed, since nothing is shared.
 
-    at = @sites.partition_point(site => site.mark < pair.mark)
-    site = @sites[at]
-    if @value_after(site)?.reading == :notice { continue }
+  site = @sites[at]
+  if @value_after(site)?.reading == :notice { return false }
 
-    line_end = @end_of_own_line(site)
-    other = if hinted == at + 1 { none } else { @start_of_next_value(at, line_end) }
-    if @has_hint(@marks[site.mark].end, min(line_end, other else line_end)) {
-      pair.has_unread = true
-      hinted = at
-    }
-  }
+  line_end = @end_of_own_line(site)
+  other = if is_next_hinted { none } else { @start_of_next_value(at, line_end) }
+  @has_hint(@marks[site.mark].end, min(line_end, other else line_end))
 }
 
 // Where the phrase's line ends, or else where another phrase starts on it. In "Limit of cover for

@@ -1,6 +1,6 @@
 // Decides which value goes with which phrase: the one after it, or else the one before it.
 
-part hints, seams, titles, wrapping
+part hints, seams, titles, unread, wrapping
 
 import unicode
 import ./counts
@@ -16,19 +16,16 @@ import ./reading { Found, Reading, Span }
 import ./words { after_spaces, last_word }
 
 // What a phrase gives for a term. `mark` is the phrase's index among the marks. A pair `is_tied` to
-// the one before it if they have one phrase, one amount or one list. It `is_label` if the phrase
-// has a colon but no value, and `is_for_all` if it says that it's for all layers. It `has_unread`
-// if a value that isn't read stands straight before the phrase, or is hinted at after it. That may
-// go unsaid if nothing is shared.
+// the one before it if they have one phrase, one amount or one list, and `is_for_all` if it says
+// that it's for all layers.
 pub data Pair {
   mark: Size,
   term: Term,
   reading: Reading,
   is_value_first: Bool = false,
   is_tied: Bool = false,
-  is_label: Bool = false,
   is_for_all: Bool = false,
-  has_unread: Bool = false,
+  unread: Unread? = none,
 }
 
 // A phrase that can have a value. `term` is none if it's to be ignored.
@@ -94,7 +91,7 @@ fn pair_up(text: Str, marking: Marking) -> List<Pair> {
   var pairing = Pairing {}
   var at: Size = 0
   while at < scene.sites.size { at += pairing.add_from(scene, at) }
-  if not scene.all_starts.is_empty() { scene.add_hints(edit pairing.pairs) }
+  scene.note_signs_after(edit pairing.pairs)
   take pairing.pairs
 }
 
@@ -169,15 +166,13 @@ fn Pairing.add_after(
   unread: Span? = none,
 ) {
   if site.term is some(term) {
-    is_label = after is none and scene.has_colon(site)
     @pairs.push(Pair {
       mark: site.mark,
       term,
       reading: after?.reading else :absent,
       is_tied,
-      is_label,
       is_for_all: scene.says_all(site, after?.span() else unread),
-      has_unread: unread is not none,
+      unread: if unread is none { none } else { :at_phrase },
     })
 
     if after is some(found) { @add_rival(scene, found) }
@@ -194,7 +189,7 @@ fn Pairing.add_excess(edit self, scene: Scene, site: Site, take after: Found?) {
     pair.is_tied = is_aggregate_too
     limit.start
   } else {
-    pair.has_unread = true
+    pair.unread = :before_xs
     scene.unread_limit(site, after, @held)?.start else return @add_after(scene, site, after)
   }
 
@@ -205,11 +200,7 @@ fn Pairing.add_excess(edit self, scene: Scene, site: Site, take after: Found?) {
 
 fn Pairing.add_before(edit self, scene: Scene, site: Site, take before: Before) {
   is_held_for_all = before.is_held and @pairs[@pairs.size - 1].is_for_all
-  if before.is_held and not before.has_and {
-    edit limit = @pairs[@pairs.size - 1]
-    limit.reading = :absent
-    limit.is_label = scene.text[scene.marks[limit.mark].end..before.found.start].has(':')
-  }
+  if before.is_held and not before.has_and { @pairs[@pairs.size - 1].reading = :absent }
 
   if site.term is some(term) {
     @pairs.push(Pair {
@@ -438,33 +429,6 @@ fn Scene.aggregate_before(self, site: Site, gap: Gap, has_and: Bool, held: Held?
   is_joined = found.start >= site.gap_start and gap.joins(gap.start, begins_line)
   if not is_joined or not preceding.is_marked(@text, found) { return none }
   Before { found, begins_line, has_and, is_held: true }
-}
-
-// The value that's straight before a phrase which doesn't look back to it.
-fn Scene.unread_before(self, site: Site, held: Held?) -> Span? {
-  term = try site.term
-  if @is_inside(site, held?.found) or not @may_look_back(site) { return none }
-  if term is :attachment and reading.starts_notice(@text[@names_end(site)..]) { return none }
-
-  gap = @gap(site, held)
-  lead = @before_in_the_aggregate(site, gap)?.0
-  found = try (lead else gap).value_at_end(term, may_join: lead is not none)
-  is_other = term is :reinstatements and gap.is_other_number(@text, found)
-  if is_other or @begins_anew(site, found) { none } else { found }
-}
-
-// The same for the limit before a phrase such as "xs".
-fn Scene.unread_limit(self, site: Site, after: Found?, held: Held?) -> Span? {
-  if @all_starts.is_empty() { return none }  // For speed, since nothing is shared.
-  if after?.reading == :notice or not @may_look_back(site) { return none }
-
-  found = try @gap(site, held).value_at_end(:limit, may_join: true)
-  if @begins_anew(site, found) { none } else { found }
-}
-
-// Whether a line that starts with a capital comes between a value and the phrase after it.
-fn Scene.begins_anew(self, site: Site, value: Span) -> Bool {
-  reading.begins_something_new(@text[value.end..@marks[site.mark].end])
 }
 
 // Whether the value after a phrase is on a later line, and the next phrase looks back to it.

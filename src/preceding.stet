@@ -1,7 +1,7 @@
 // Finds the value that comes before a phrase. The text is read from left to right, by the reader
 // that's used after a phrase, so that an amount means the same on either side.
 
-part unread
+part any_value
 
 import unicode
 import ./counts

@@ -87,8 +87,9 @@ fn Report.cite_term(self, layer: Layer, term: Term) -> Text {
   "{@cite(statement)} for {layer.name}"
 }
 
+// A limit before "xs" has no phrase of its own to cite.
 fn cite_missing(layer: Layer, term: Term) -> Text {
-  if layer.statements.first_where(each => each.term == term and not each.is_unread_limit())
+  if layer.statements.first_where(each => each.term == term and each.unread != :before_xs)
       is some(mention) {
     "{place(mention.citation)} has no amount after it"
   } else {

@@ -26,7 +26,7 @@ pub fn layers_of(slip: Slip) -> Assembly {
 spec fn keeps_own(own: Layer, layer: Layer) -> Bool {
   layer.name == own.name and every each in own.statements {
     layer.statements.has(each)
-      and ((each.content is :nothing and not each.has_unread and not each.is_label)
+      and ((each.content is :nothing and each.unread is none)
         or layer.value_of(each.term) == own.value_of(each.term))
   }
 }
@@ -53,10 +53,8 @@ fn taken_by(layer: Layer, offers: [Offer]) -> List<Statement> {
   taken
 }
 
-// A layer takes a shared term unless it has its own value for it, used, refused or unread, or a
-// label.
+// A layer takes a shared term unless it has its own value for it, used or refused, or its own
+// term that wasn't read.
 pub fn takes(layer: Layer, term: Term) -> Bool {
-  layer.statements.all(
-    own => own.term != term or (own.content is :nothing and not own.is_label and not own.has_unread)
-  )
+  layer.statements.all(own => own.term != term or (own.content is :nothing and own.unread is none))
 }

@@ -8,7 +8,7 @@ import ./layers
 import ./markers
 import ./marking { Mark }
 import ./money { Amount, Currency }
-import ./pairing { Pair }
+import ./pairing { Pair, Unread }
 import ./phrases { Phrase, Term }
 import ./reading { Reading }
 import ./search { Position }
@@ -32,13 +32,9 @@ pub data Statement {
   citation: Citation,
   paragraph: Int,
   is_value_first: Bool = false,
-  is_tied: Bool = false,     // It has the phrase, amount or list of the statement before it.
-  is_label: Bool = false,    // It has a colon, but no value.
-  has_unread: Bool = false,  // A value stands beside its phrase, and isn't read.
+  is_tied: Bool = false,   // It has the phrase, amount or list of the statement before it.
+  unread: Unread? = none,  // The layer has this term here, in words that aren't read.
 }
-
-// As in "5000000 xs 5m". Its phrase is the attachment's, so no finding cites it.
-pub fn Statement.is_unread_limit(self) -> Bool { @has_unread and @is_value_first }
 
 pub type Item = heading(citation: Citation, is_named: Bool) | statement(Statement)
 
@@ -176,7 +172,7 @@ fn as_given(take pair: Pair, given: [Given]) -> Pair {
 fn offer_of(term: Term, all: [Statement]) -> Offer {
   var statements = List<Statement>(), first_value: Value? = none
   for each in all {
-    if each.term != term or each.is_unread_limit() { continue }
+    if each.term != term or each.unread == :before_xs { continue }
     if each.content is :nothing and not statements.is_empty() { continue }
     if each.content is :value(value) {
       if first_value == value { continue }
@@ -196,8 +192,7 @@ fn Source.statement(self, pair: Pair, currency: Currency?) -> Statement {
     citation: @cite(@marks[pair.mark]),
     paragraph: @places[pair.mark].paragraph,
     is_value_first: pair.is_value_first,
-    is_label: pair.is_label,
-    has_unread: pair.has_unread,
+    unread: pair.unread,
   }
 }
 

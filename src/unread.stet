@@ -1,80 +1,66 @@
-// Finds a value that stands straight before its phrase, in any wording. It isn't used, since the
-// words around it may change what it means, but it shows that the layer has a term of its own.
-part of preceding
+// Decides where a layer has a term of its own that wasn't read, which keeps a shared term out. The
+// signs are a value straight before the phrase, or a label's colon or a hint after it. None matters
+// in a slip that shares nothing, so there only labels are sure to be noted.
+part of pairing
 
-// The value that the gap ends with, apart from the layer's own name or a year. If it `may_join`,
-// commas and linking words may follow it too.
-pub fn Gap.value_at_end(self, term: Term, may_join: Bool) -> Span? {
-  var at: Size = @start
-  while @next_value_start(at) is some(start) {
-    found = @any_value_at(term, start)
-    end = found?.end else @text.size - after_token(@text[start..]).size
-    at = end
-    if @is_no_value(term, found else continue) { continue }
+// Where the layer's own term stands.
+pub type Unread =
+  | at_phrase  // by its own phrase, as in "Up to 3 reinstatements" or "Limit: to be agreed"
+  | before_xs  // as the limit in "5000000 xs 5m", where the only phrase is the attachment's
 
-    after = @text[end..].trim_prefix(if @text[..start].ends_with("(") { ")" } else { "" })
-    rest = if may_join { after_join(after, @names) } else { @after_fillers(term, after) }
-    if rest.is_empty() { return Span { start, end } }
-    at = @text.size - rest.size
+// The value that's straight before a phrase which doesn't look back to it.
+fn Scene.unread_before(self, site: Site, held: Held?) -> Span? {
+  term = try site.term
+  if @is_inside(site, held?.found) or not @may_look_back(site) { return none }
+  if term is :attachment and reading.starts_notice(@text[@names_end(site)..]) { return none }
+
+  gap = @gap(site, held)
+  lead = @before_in_the_aggregate(site, gap)?.0
+  found = try (lead else gap).value_at_end(term, may_join: lead is not none)
+  is_other = term is :reinstatements and gap.is_other_number(@text, found)
+  if is_other or @begins_anew(site, found) { none } else { found }
+}
+
+// The same for the limit before a phrase such as "xs".
+fn Scene.unread_limit(self, site: Site, after: Found?, held: Held?) -> Span? {
+  if @all_starts.is_empty() { return none }  // For speed, since nothing is shared.
+  if after?.reading == :notice or not @may_look_back(site) { return none }
+
+  found = try @gap(site, held).value_at_end(:limit, may_join: true)
+  if @begins_anew(site, found) { none } else { found }
+}
+
+// Whether a line that starts with a capital comes between a value and the phrase after it.
+fn Scene.begins_anew(self, site: Site, value: Span) -> Bool {
+  reading.begins_something_new(@text[value.end..@marks[site.mark].end])
+}
+
+// Notes the signs after each phrase that was left with no value. It goes from the last to the
+// first, since a hint depends on whether the next phrase has one.
+fn Scene.note_signs_after(self, edit pairs: List<Pair>) {
+  var hinted: Size? = none
+  for i in reverse 0..pairs.size {
+    if pairs[i].reading is not :absent or pairs[i].is_value_first { continue }
+
+    // A pair is only tied to one with no value by taking its amount, as "in the aggregate" does.
+    has_lost_amount = pairs.get(i + 1)?.is_tied == true
+    at = @sites.partition_point(site => site.mark < pairs[i].mark)
+    if not @is_label(@sites[at], has_lost_amount) {
+      if not @is_hinted(at, hinted == at + 1) { continue }
+      hinted = at
+    }
+
+    pairs[i].unread = :at_phrase
   }
-
-  none
 }
 
-fn Gap.after_fillers(self, term: Term, text: Str) -> Str {
-  from text
+// In "Limit: USD 15m in the aggregate", the colon may be anywhere before the amount.
+fn Scene.is_label(self, site: Site, has_lost_amount: Bool) -> Bool {
+  if @text.get(@marks[site.mark].end) == ':' { return true }  // This is only for speed.
 
-  var rest = reading.after_names_and_years(text, @names)
-  while term is :reinstatements and after_any_phrase(rest, ["full", "free"]) is some(after) {
-    rest = reading.after_names_and_years(after, @names)
+  if has_lost_amount and @value_after(site) is some(amount) {
+    @text[@marks[site.mark].end..amount.start].has(':')
+  } else {
+    @has_colon(site)
   }
-
-  after_wrap(rest)
-}
-
-// No value is read from these.
-const large_numbers: List<Text> = [
-  "thirteen", "fourteen", "fifteen", "sixteen", "seventeen", "eighteen", "nineteen", "twenty",
-  "thirty", "forty", "fifty", "sixty", "seventy", "eighty", "ninety", "hundred", "thousand",
-  "million", "billion",
-]
-
-fn Gap.any_value_at(self, term: Term, start: Size) -> Found? {
-  rest = @text[start..]
-  if after_any_phrase(rest, large_numbers) is some(after) {
-    end = @text.size - currencies.after_repeated_name(counts.after_own_digits(after)).size
-    return Found { reading: :malformed(@text[start..end]), start, end }
-  }
-
-  if term is :reinstatements { return counts.read_leading(@text, start, rest) }
-  if is_prose(rest) { none } else { @amount_at(term, start) }
-}
-
-// A year, or before an amount's phrase, a clause's number.
-fn Gap.is_no_value(self, term: Term, found: Found) -> Bool {
-  written = @text[found.start..found.end]
-  is_year = reading.may_be_year(unicode.split_prefix_where(written, char => char.is_digit()).0)
-  (is_year or (term is not :reinstatements and may_number_clause(written)))
-    and not is_marked(@text, found)
-}
-
-// As "7" or "7.1" may.
-fn may_number_clause(number: Str) -> Bool {
-  number != "0" and number.split('.').all(part => part.size <= 2)
-}
-
-// Whether a count is a clause's title or a layer's number, as in "Layer No. 2" or "Layers 1 or 2".
-pub fn Gap.is_other_number(self, slip: Str, count: Span) -> Bool {
-  if @is_clause_title(slip, count) { return true }
-
-  lead = unicode.words(@text[@start..count.start].cut_last('\n').1 else @text[@start..count.start])
-  for i, each in reverse lead {
-    word = each.trim_suffix(",").lower_ascii()
-    is_number = starts_with_digit(word) or words.number_named(word) is not none
-    is_in_name =
-      word is "no" | "no." | "#" | "&" | "and" | "or" | "to" or (is_number and i + 1 < lead.size)
-    if not is_in_name { return each.lower_ascii() is "layer" | "layers" }
-  }
-
-  false
 }
