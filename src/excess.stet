@@ -1,6 +1,17 @@
-// Tells the "Excess" that ends a title, as in "Layer 1 - Property Excess", from one whose
-// attachment is on the next line.
+// Tells what "xs" and "Excess" mean where they stand.
 part of pairing
+
+const excess_wordings: List<Text> = ["xs", "excess of", "in excess of"]
+
+// Whether the phrase has a limit before it and an attachment after it, if it has either.
+fn Scene.is_excess(self, at: Size, after: Found?) -> Bool {
+  site = @sites[at]
+  if site.term != :attachment { return false }
+
+  wording = @wording(site)
+  excess_wordings.has(wording)
+    or (wording == "excess" and after is not none and not @is_wanted_next(at, after))
+}
 
 // Whether the phrase is a title's last word, so that the amount `after` it isn't its own.
 fn Scene.is_title_excess(self, at: Size, after: Found?, held: Held?) -> Bool {
