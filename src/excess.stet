@@ -3,6 +3,10 @@ part of pairing
 
 const excess_wordings: List<Text> = ["xs", "excess of", "in excess of"]
 
+fn Scene.is_worded_as_xs(self, site: Site) -> Bool {
+  site.term == :attachment and excess_wordings.has(@wording(site))
+}
+
 // Whether the phrase has a limit before it and an attachment after it, if it has either.
 fn Scene.is_excess(self, at: Size, after: Found?) -> Bool {
   site = @sites[at]
@@ -21,7 +25,7 @@ fn Scene.is_title_excess(self, at: Size, after: Found?, held: Held?) -> Bool {
   if @wording(site) != "excess" or @follows_amount(site, held) { return false }
 
   (@has_title_words(site) and @has_xs_on_line(at, found))
-    or (not @has_colon(site) and @start_of_value_before(at + 1, none) == found.start)
+    or (not @has_colon(site) and @start_of_wanted(at + 1, :read) == found.start)
 }
 
 // As in "USD 10m excess" or "Limit USD 10m excess".

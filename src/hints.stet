@@ -11,7 +11,7 @@ fn Scene.is_hinted(self, at: Size, is_next_hinted: Bool) -> Bool {
   if @value_after(site)?.reading == :notice { return false }
 
   line_end = @end_of_own_line(site)
-  other = if is_next_hinted { none } else { @start_of_next_value(at, line_end) }
+  other = if is_next_hinted { none } else { @start_of_other_value(at, line_end) }
   @has_hint(@marks[site.mark].end, min(line_end, other else line_end))
 }
 
@@ -25,19 +25,13 @@ fn Scene.end_of_own_line(self, site: Site) -> Size {
   start + @text[start..next?.start else @text.size].find_or_end('\n')
 }
 
-// Where the value starts that stands before the next phrase, and is that phrase's. One that isn't
-// read has to be on that phrase's line.
-fn Scene.start_of_next_value(self, at: Size, line_end: Size) -> Size? {
+// Where the next phrase's value starts, if it's that phrase's alone. One that isn't read counts
+// only if the phrase starts by `line_end`.
+fn Scene.start_of_other_value(self, at: Size, line_end: Size) -> Size? {
   next = try @sites.get(at + 1)
   is_limit_too = @before_in_the_aggregate(next, @gap(next, none))?.1 == true
   if is_limit_too and @sites[at].term == :limit { return none }
-  if @start_of_value_before(at + 1, none) is some(start) { return start }
-  if @marks[next.mark].start > line_end { return none }
-
-  after = @value_after(next)
-  if @is_excess(at + 1, after) { return @unread_limit(next, after, none)?.start }
-  if @is_on_line(next, after) { return none }
-  @unread_before(Site { ..next, term: next.term else :limit }, none)?.start
+  @start_of_wanted(at + 1, if @marks[next.mark].start > line_end { :read } else { :read_or_not })
 }
 
 // Whether `start..end` has a colon or digits before any full stop or notice clause.

@@ -127,21 +127,42 @@ fn Scene.aggregate_before(self, site: Site, gap: Gap, has_and: Bool, held: Held?
   Before { found, begins_line, has_and, is_held: true }
 }
 
+// Which of the values before a phrase count as wanted by it.
+type Wanted =
+  | outright     // one that the phrase takes by itself, whatever the phrases after it do
+  | read         // one that it takes with its run, even in the middle of a sentence
+  | read_or_not  // that, or else one that stands straight before it and isn't read
+
+// Where the value starts that the phrase at `at` would take from before it. The phrase before it
+// asks this, to know whether the value is free.
+fn Scene.start_of_wanted(self, at: Size, wanted: Wanted, held: Held? = none) -> Size? {
+  site = try @sites.get(at)
+  after = @value_after(site)
+
+  // Whether "excess" is like "xs" depends on the phrase after it.
+  is_xs = if wanted is :outright { @is_worded_as_xs(site) } else { @is_excess(at, after) }
+  if is_xs {
+    if @limit_before(site, after, held) is some((limit, _)) { return limit.start }
+    return if wanted is :read_or_not { @unread_limit(site, after, held)?.start } else { none }
+  }
+
+  if wanted is :outright {
+    if @is_on_line(site, after) { return none }
+    before = try @value_before(site, held)
+    return if before.begins_term { before.found.start } else { none }
+  }
+
+  if @value_before(site, held) is some(first) and @looks_back(at, @run_from(at, first)) {
+    return first.found.start
+  }
+
+  if wanted is :read or @is_on_line(site, after) { return none }
+  @unread_before(Site { ..site, term: site.term else :limit }, held)?.start
+}
+
 // Whether the value after a phrase is on a later line, and the next phrase looks back to it.
 fn Scene.is_wanted_next(self, at: Size, after: Found?) -> Bool {
   found = after else return false
-  next = @sites.get(at + 1) else return false
   if @sites[at].is_divided or @is_on_line(@sites[at], after) { return false }
-
-  next_after = @value_after(next)
-  wanted = if next.term == :attachment and excess_wordings.has(@wording(next)) {
-    @limit_before(next, next_after, none)?.0
-  } else if @is_on_line(next, next_after) {
-    none
-  } else {
-    before = @value_before(next, none)
-    if before?.begins_term == true { before?.found } else { none }
-  }
-
-  wanted?.start == found.start
+  @start_of_wanted(at + 1, :outright) == found.start
 }

@@ -6,7 +6,7 @@ fn Scene.divide_amounts(edit self) {
   for at in 1..@sites.size { @sites[at - 1].seam = @seam_after(@sites[at - 1]) }
   for at in reverse 1..@sites.size {
     seam = @sites[at - 1].seam else continue
-    @sites[at - 1].is_divided = @start_of_value_before(at, seam.first) == seam.next
+    @sites[at - 1].is_divided = @start_of_wanted(at, :read, seam.first) == seam.next
   }
 }
 
@@ -20,14 +20,4 @@ fn Scene.seam_after(self, site: Site) -> Frozen<Seam>? {
   :money(figure, _, _) = found.reading else return none
   if found.end != end or figure.whole.size <= 3 or figure.whole.starts_with("0") { return none }
   Frozen.of(Seam { first: Held { term: site.term, found }, next })
-}
-
-// Where the value starts that a phrase would look back to.
-fn Scene.start_of_value_before(self, at: Size, held: Held?) -> Size? {
-  site = @sites[at]
-  after = @value_after(site)
-  if @is_excess(at, after) { return @limit_before(site, after, held)?.0.start }
-
-  first = try @value_before(site, held)
-  if @looks_back(at, @run_from(at, first)) { first.found.start } else { none }
 }
