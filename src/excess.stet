@@ -1,4 +1,8 @@
-// Tells what "xs" and "Excess" mean where they stand.
+// Tells what "xs" and "Excess" mean where they stand. At a line's end above an amount, "Excess" is
+// the first of these that fits:
+// - a title's last word, which takes nothing, as "Property Excess" is above "10m xs 10m"
+// - like "xs", if no later phrase wants the amount, as "10m excess" is above "5m"
+// - like "retention", as "7m excess" is above "5m limit"
 part of pairing
 
 const excess_wordings: List<Text> = ["xs", "excess of", "in excess of"]
@@ -8,7 +12,7 @@ fn Scene.is_worded_as_xs(self, site: Site) -> Bool {
 }
 
 // Whether the phrase has a limit before it and an attachment after it, if it has either.
-fn Scene.is_excess(self, at: Size, after: Found?) -> Bool {
+fn Scene.is_like_xs(self, at: Size, after: Found?) -> Bool {
   site = @sites[at]
   if site.term != :attachment { return false }
 
@@ -50,7 +54,7 @@ fn Scene.has_xs_on_line(self, at: Size, value: Found) -> Bool {
     if site.mark != @sites[next - 1].next_mark or @marks[site.mark].start > line_end { break }
 
     after = @value_after(site)
-    if @is_excess(next, after) and after?.reading != :notice { return true }
+    if @is_like_xs(next, after) and after?.reading != :notice { return true }
   }
 
   false

@@ -58,7 +58,7 @@ fn Scene.run_from(self, at: Size, first: Before) -> List<Before?> {
     is_next = end <= before.found.start
       and (reading.is_only_punctuation(@text[end..before.found.start])
         or (before.begins_term and @would_take(previous, before.found)))
-    if not is_next or @is_excess(at + run.size, @value_after(site)) { break }
+    if not is_next or @is_like_xs(at + run.size, @value_after(site)) { break }
     found = before.found
     run.push(before)
   }
@@ -77,7 +77,7 @@ fn Scene.looks_back(self, at: Size, run: [Before?]) -> Bool {
   next = @sites.get(next_at) else return false
   held = Held { term: last.term, found: (run[run.size - 1] else return false).found }
   next_after = @value_after(next)
-  @is_excess(next_at, next_after)
+  @is_like_xs(next_at, next_after)
     and @limit_before(next, next_after, held)?.0.start == after.start
     and @gap(next, held).follows_stop(after.start)
 }
@@ -140,7 +140,7 @@ fn Scene.start_of_wanted(self, at: Size, wanted: Wanted, held: Held? = none) -> 
   after = @value_after(site)
 
   // Whether "excess" is like "xs" depends on the phrase after it.
-  is_xs = if wanted is :outright { @is_worded_as_xs(site) } else { @is_excess(at, after) }
+  is_xs = if wanted is :outright { @is_worded_as_xs(site) } else { @is_like_xs(at, after) }
   if is_xs {
     if @limit_before(site, after, held) is some((limit, _)) { return limit.start }
     return if wanted is :read_or_not { @unread_limit(site, after, held)?.start } else { none }

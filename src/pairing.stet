@@ -1,6 +1,6 @@
 // Decides which value goes with which phrase: the one after it, or else the one before it.
 
-part excess, hints, looking_back, scene, seams, unread, wrapping
+part excess, hints, looking_back, moves, scene, seams, unread, wrapping
 
 import unicode
 import ./counts
@@ -49,45 +49,18 @@ type Pairing { pairs: List<Pair> = [], held: Held? = none }
 // Adds the pairs of one phrase, or of a run of them, and returns how many phrases that was.
 fn Pairing.add_from(edit self, scene: Scene, at: Size) -> Size {
   site = scene.sites[at]
-  if scene.is_passed(site, @held) { return 1 }
-
-  var after = scene.value_after(site)
-  if scene.is_inside(site, @held?.found) {
-    if after is not none and not scene.is_wanted_next(at, after) { @add_after(scene, site, after) }
-    return 1
-  }
-
-  if scene.is_title_excess(at, after, @held) {
-    @held = none
-    return 1
-  }
-
-  if scene.is_plainly_alone(site, @held) {
-    @add_after(scene, site, after)  // This is only for speed.
-    return 1
-  }
-
-  if scene.is_excess(at, after) {
-    @add_excess(scene, site, after)
-    return 1
-  }
-
-  if scene.value_before(site, @held) is some(first) and first.begins_term {
-    if not first.is_held or @held?.term == :limit {
+  match take scene.move_at(at, @held) {
+    :stay_in_list => {}
+    :end_title => @held = none
+    :look_both_ways(after) => @add_both(scene, site, after)
+    :look_ahead(after, unread) => @add_after(scene, site, after, unread: unread)
+    :look_back(first) => {
       run = scene.run_from(at, first)
       @add_run(scene, at, run)
       return run.size
     }
-
-    if scene.is_wanted_next(at, after) { after = none }
   }
 
-  // For speed, an unread value is looked for only where it can matter.
-  may_matter =
-    not scene.all_starts.is_empty() or (after is not none and not scene.is_on_line(site, after))
-  unread = if may_matter { scene.unread_before(site, @held) } else { none }
-  if unread is not none and scene.is_wanted_next(at, after) { after = none }
-  @add_after(scene, site, after, unread: unread)
   1
 }
 
@@ -130,7 +103,7 @@ fn Pairing.add_after(
 }
 
 // As in "USD 5m xs USD 10m". `after` is the attachment.
-fn Pairing.add_excess(edit self, scene: Scene, site: Site, take after: Found?) {
+fn Pairing.add_both(edit self, scene: Scene, site: Site, take after: Found?) {
   var pair = Pair { mark: site.mark, term: :limit, reading: :absent, is_value_first: true }
   start = if take scene.limit_before(site, after, @held) is some((limit, is_aggregate_too)) {
     pair.reading = limit.reading
@@ -179,24 +152,4 @@ fn Pairing.add_rival(edit self, scene: Scene, found: Found) {
     is_tied: true,
     is_for_all: @pairs[@pairs.size - 1].is_for_all,
   })
-}
-
-// The phrase is a label, or has no word or number between it and the value or the mark before it.
-fn Scene.is_plainly_alone(self, site: Site, held: Held?) -> Bool {
-  mark = @marks[site.mark]
-  if @text.get(mark.end) == ':' { return true }
-  if held?.spare is not none { return false }
-
-  start = max(site.gap_start, held?.found.end else 0)
-  @text[start..mark.start].bytes.all(byte => not (byte.is_letter() or byte.is_digit()))
-}
-
-// Whether an earlier phrase's list of counts runs over this phrase.
-fn Scene.is_inside(self, site: Site, earlier: Found?) -> Bool {
-  earlier is some(found) and @marks[site.mark].start < found.end
-}
-
-// Whether such a list goes on after the phrase too, so that what follows is part of it.
-fn Scene.is_passed(self, site: Site, held: Held?) -> Bool {
-  held is some(earlier) and @is_inside(site, earlier.found) and @names_end(site) < earlier.found.end
 }
