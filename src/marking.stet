@@ -21,6 +21,13 @@ pub type Role =
   | other_name
   | ignored
 
+// Whether the mark ends its line, and has nothing to do with an amount on the next.
+pub fn Mark.closes_line(self, text: Str) -> Bool {
+  @role is :ignored | :other_name
+    and words.after_spaces(text[@end..]).starts_with("\n")
+    and (@role is :other_name or phrases.is_zone_or_class(words.last_word(text[..@end])))
+}
+
 // A phrase for all layers may stand anywhere in a term, so not every one is a mark. `all_starts` is
 // where each starts, and `for_all` has their folded wordings. `wrapped` has the index of each mark
 // whose phrase runs over a line's end. `layer_phrases` has the start and end of each, mark or not.

@@ -13,7 +13,7 @@ import ./marking { Mark, Marking }
 import ./phrases { Phrase, Term }
 import ./preceding { Gap }
 import ./reading { Found, Reading, Span }
-import ./words { after_spaces, last_word }
+import ./words { after_spaces }
 
 // What a phrase gives for a term. `mark` is the phrase's index among the marks. A pair `is_tied` to
 // the one before it if they have one phrase, one amount or one list, and `is_for_all` if it says

@@ -76,6 +76,13 @@ test "an amount that's an earlier phrase's stays so" {
 }
 
 expect terms(each("Local Standard Time", "Property Excess of Loss") + "\n5k xs 7k") == five_xs_seven
+
+test "in a list of your own, an ignored phrase's last word says if it has the next line's amount" {
+  own = phrases.parse("ignore: zulu time\nignore: stop loss\nignore: brokerage\nattachment: xs")
+  expect statements.read_slip(each("Zulu Time", "STOP LOSS") + "\n5k xs 7k", own).items.size == 2
+  expect statements.read_slip(each("Brokerage\n", "Stop loss ") + "5k xs 7k", own).items.size == 1
+}
+
 expect terms("Reinstatements: 2\n500,000 xs 7k") == "reinstatements 2, limit 500k, attachment 7k"
 expect terms(each("5k in excess of", "5k excess", "5k\nxs") + " 7k to be notified") == ""
 

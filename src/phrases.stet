@@ -13,6 +13,11 @@ pub type Meaning = term(Term) | layer | all | ignore
 // `text` is folded.
 pub data Phrase { text: Text, meaning: Meaning } where text.size > 0
 
+// Most `ignore` phrases have an amount, as "sub-limit" has. A time zone ("Standard Time") or a
+// class of business ("Excess of Loss") has none. A list has no kind for those, so the last word
+// tells, in a user's own list too.
+pub fn is_zone_or_class(last_word: Str) -> Bool { last_word.lower_ascii() is "time" | "loss" }
+
 pub table Problem | message: LogLine {
   no_colon        | "expected KIND: PHRASE"
   unknown_kind    | "the kind must be layer, all, attachment, limit, aggregate, reinstatements or ignore"

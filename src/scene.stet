@@ -94,7 +94,7 @@ fn Scene.stretch(self, site: Site) -> Str {
 // An ignored phrase has the amount that a limit's would.
 fn Scene.value_after(self, site: Site) -> Found? {
   (stretch, start) = (@stretch(site), @marks[site.next_mark - 1].end)
-  if site.term is none and @ends_title(site) { return none }
+  if @marks[site.mark].closes_line(@text) { return none }
   if site.is_divided { return site.seam?.first.found }
 
   found = try reading.find(site.term else :limit, stretch, start, site.names)
@@ -103,14 +103,6 @@ fn Scene.value_after(self, site: Site) -> Found? {
   } else {
     found
   }
-}
-
-// "Local Standard Time", "Excess of Loss" and another layer's name end lines that have nothing to
-// do with the next.
-fn Scene.ends_title(self, site: Site) -> Bool {
-  mark = @marks[site.mark]
-  after_spaces(@text[mark.end..]).starts_with("\n")
-    and (mark.role is :other_name or last_word(@text[..mark.end]).lower_ascii() is "time" | "loss")
 }
 
 fn Scene.is_on_line(self, site: Site, after: Found?) -> Bool {
