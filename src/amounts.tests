@@ -1,13 +1,11 @@
 // Rules 4, 5 and 11, on drawn amounts of which most have to be refused. Each is read from a whole
 // slip, and the right answer is worked out here by arithmetic.
-import ./phrases { Phrase }
+import ./helpers { pick, slip_of }
 import ./statements { Content }
-
-const list: List<Phrase> = phrases.parse(phrases.built_in_list)
 
 // What the last term gives, in a slip whose currency is `code`.
 fn read_in(code: Str, wording: Str) -> Content {
-  slip = statements.read_slip("Layer 1 xs {code} 1 aggregate {code} 2\nLimit: {wording}", list)
+  slip = slip_of("Layer 1 xs {code} 1 aggregate {code} 2\nLimit: {wording}")
   some(:statement(last)) = slip.items.last() else panic("the slip ends with a term")
   last.content
 }
@@ -19,7 +17,7 @@ fn read_both_ways(code: Str, amount: Str) -> Content {
   after = read_in(code, amount)
   for phrase in phrases_after {
     text = "Layer 1 xs {code} 1 aggregate {code} 2;\n{amount}{phrase}"
-    given = statements.read_slip(text, list).items[3..].filter_map(item => {
+    given = slip_of(text).items[3..].filter_map(item => {
       if item is :statement(found) and found.content is not :nothing { found.content } else { none }
     })
 
@@ -28,8 +26,6 @@ fn read_both_ways(code: Str, amount: Str) -> Content {
 
   after
 }
-
-fn pick(choices: [Text], number: u8) -> Str { choices[number % choices.size] }
 
 table Unit | code: Str | sign: Str | places: Int {
   dollar   | "USD"     | "$"       | 2
@@ -422,7 +418,7 @@ test "what follows an amount changes nothing" (number: Number, unit: Unit) {
 }
 
 test "only the commonest currency is used, and in a tie, the first" (units: List<Unit>) {
-  slip = statements.read_slip(units.map(unit => "limit {unit.sign}1").join("\n"), list)
+  slip = slip_of(units.map(unit => "limit {unit.sign}1").join("\n"))
   most = Unit.all.map(unit => units.count(each => each == unit)).max()
   main = units.first_where(unit => units.count(each => each == unit) == most)
   expect slip.currency?.code == main.map(unit => "{unit.code}")
@@ -440,7 +436,7 @@ test "a heading's dollar is any amount's, unless that says US" (number: Number) 
     ("$# USD", "USD"),
     ("# US dollars", "USD"),
   ] {
-    slip = statements.read_slip("Layer 1 (CAD)\nLimit: " + form.replace("#", number.text()), list)
+    slip = slip_of("Layer 1 (CAD)\nLimit: " + form.replace("#", number.text()))
     expect slip.currency?.code == code
   }
 }
@@ -459,7 +455,7 @@ test "a bare number under 10,000 is refused where there's a currency, unless it'
       number = Number { whole, has_commas: false, fraction, scale: :ones }
       for written in [number.text(), "00000{number.text()}"] {
         expected = number.content_alone(unit, written)
-        slip = statements.read_slip("xs {unit.code} 1\nLimit: {written}{after}", list)
+        slip = slip_of("xs {unit.code} 1\nLimit: {written}{after}")
         expect slip.items[1] is :statement(limit) and limit.content == expected
       }
     }
@@ -482,7 +478,7 @@ test "a currency, a scale or a comma of its own makes a small number an amount" 
 }
 
 fn last_content(text: Str) -> Content? {
-  :statement(last) = try statements.read_slip(text, list).items.last() else return none
+  :statement(last) = try slip_of(text).items.last() else return none
   last.content
 }
 

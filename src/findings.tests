@@ -1,3 +1,5 @@
+import ./helpers { slip_of }
+
 // Each line is a layer, which is given the terms that stacking doesn't need.
 fn findings_of(lines: [Str]) -> List<Finding> {
   var text = ""
@@ -8,9 +10,7 @@ fn findings_of(lines: [Str]) -> List<Finding> {
   findings_in(text)
 }
 
-fn findings_in(text: Str) -> List<Finding> {
-  find_all(layers.assemble(statements.read_slip(text, phrases.parse(phrases.built_in_list)).items))
-}
+fn findings_in(text: Str) -> List<Finding> { find_all(layers.assemble(slip_of(text).items)) }
 
 test "a tower that stacks has no findings, in either order" {
   expect findings_of(["limit 5 xs 5", "limit unlimited xs 10"]).is_empty()

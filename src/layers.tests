@@ -1,8 +1,7 @@
+import ./helpers { built_in, pick, slip_of }
 import ./search { Position }
 
-fn assembled(text: Str) -> Assembly {
-  assemble(statements.read_slip(text, phrases.parse(phrases.built_in_list)).items)
-}
+fn assembled(text: Str) -> Assembly { assemble(slip_of(text).items) }
 
 // Each layer's name, limit and attachment.
 fn outline(text: Str) -> List<Text> {
@@ -62,8 +61,6 @@ const ordinals: List<Text> = ["", "First ", "2nd ", "Working ", "Upper Middle ",
 const labels: List<Text> = ["1", "2", "12", "No. 1", "1a", "1.1", "A", "A1", "A2", "IV", "Two"]
 const parts: List<Text> = ["", ".2", ".2.1", "-A", "-2", "/B", "(a)", "(ii)", "(2)", " (b)", " A"]
 
-fn pick(choices: [Text], number: u8) -> Str { choices[number % choices.size] }
-
 data DrawnName { ordinal: u8, label: u8, part: u8 }
 
 fn DrawnName.text(self) -> Text {
@@ -84,7 +81,7 @@ test "a title that ends with \"Excess of Loss\" doesn't hide the heading under i
 
 // The lines are made of the starts of the built-in phrases, since those are what can run on.
 test "no line hides the heading that starts the next" (name: DrawnName) {
-  for phrase in phrases.parse(phrases.built_in_list) {
+  for phrase in built_in {
     words = phrase.text.split(' ').list()
     for count in 1..words.size {
       if words[count - 1] is "in" | "of" | "to" { continue }  // The sentence itself runs on.

@@ -81,7 +81,7 @@ test "an amount that's under a thousand, or would have to be rounded, is shown i
   expect short("USD", "92233720368547758", "07") == "USD 92,233,720,368,547,758.07"
 }
 
-// The ticket's rules, worked on the digits of the full form.
+// The rules for short forms, worked on the digits of the full form.
 fn plain_short(full: Str) -> Text {
   groups = full[4..].split(',').list()
   if groups.size == 1 or full.has('.') { return full }

@@ -1,15 +1,12 @@
+import ./helpers { built_in, pick, slip_of }
 import ./layers
 import ./phrases { Phrase }
 import ./sharing
 import ./statements
 
-const list: List<Phrase> = phrases.parse(phrases.built_in_list)
-
-fn pick(choices: [Text], number: u8) -> Str { choices[number % choices.size] }
-
 // Each term that has a value, with money in whole thousands, or else why it was refused.
 fn terms(text: Str) -> Text {
-  statements.read_slip(text, list).items
+  slip_of(text).items
     .filter_map(item => {
       :statement(found) = item else return none
       shown: Text = match found.content {
@@ -162,7 +159,7 @@ test "\"in the aggregate\" after an amount changes nothing on the next line" {
     "Sub-limit 9k for Layer 1, in the annual\naggregate",
     "Limit 9k\nin the aggregate",
   )
-  for phrase in list {
+  for phrase in built_in {
     next = "{phrase.text}: 5k"
     expect terms("Layer 1\n{line}\n  {next}") == terms("Layer 1\n{line}.\n  {next}")
   }
@@ -387,7 +384,7 @@ test "a layer's own name or a year before the phrase changes nothing" {
 
 // How many statements with a value each layer has.
 fn layer_sizes(text: Str) -> List<Int> {
-  layers.assemble(statements.read_slip(text, list).items).layers
+  layers.assemble(slip_of(text).items).layers
     .map(layer => layer.statements.count(each => each.content is not :nothing))
 }
 
@@ -417,7 +414,7 @@ test "in any jumble, no amount gives two terms but by \"and in the aggregate\"" 
   text = jumble(picks)
   var term_by_amount = Map<Int, Term>()
   has_and = folding.fold(text).text.contains("and in the aggregate")
-  for layer in sharing.layers_of(statements.read_slip(text, list)).layers {
+  for layer in sharing.layers_of(slip_of(text)).layers {
     for each in layer.statements {
       :value(:money(amount)) = each.content else continue
       if has_and and each.term is :aggregate and each.is_value_first { continue }
@@ -599,8 +596,8 @@ expect terms(each("One (1) or two (2)", "one and a half (1.5)") + " reinstatemen
 
 // Each term's phrase, with the words that would make a longer phrase of it, other than a heading.
 fn wrapped_phrases() -> List<(Phrase, Text)> {
-  list.flat_map(whole => {
-    list.filter_map(first => {
+  built_in.flat_map(whole => {
+    built_in.filter_map(first => {
       if first.meaning is not :term(_) or whole.meaning is :layer { return none }
       (copy first, "{try whole.text.strip_prefix("{first.text} ")}")
     })
@@ -894,7 +891,7 @@ test "a total is used just when the priced counts joined to it come to no more" 
       expect (slip, terms(slip).trim_prefix("{five_xs_seven}, "))
         == (slip, "reinstatements {total}{second}")
 
-      assembly = sharing.layers_of(statements.read_slip(slip, list))
+      assembly = sharing.layers_of(slip_of(slip))
       expect assembly.layers.map(layer => layer.value_of(:reinstatements))
         == [if sum > total { none } else { statements.Value.count(total) }]
     }

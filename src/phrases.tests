@@ -1,3 +1,5 @@
+import ./helpers { built_in }
+
 test "a list has comments, blank lines and phrases in any case" {
   expect parse("# French\r\n\n Limit : Portée  Annuelle \nlayer: tranche\nignore: sous-limite") == [
     Phrase { text: "portée annuelle", meaning: :term(:limit) },
@@ -17,5 +19,5 @@ expect parse(each("limit:", "limit: -", "limit: 12")) fails BadLine { line: 1, p
 
 test "the built-in list has every term" {
   term = each(Term.all)
-  expect parse(built_in_list).any(phrase => phrase.meaning == :term(term))
+  expect built_in.any(phrase => phrase.meaning == :term(term))
 }

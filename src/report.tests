@@ -1,12 +1,5 @@
 // Writes slips from generated towers, and checks the report against SPEC.md's own words.
-import ./findings
-import ./phrases
-
-fn report_on(text: Str) -> Text {
-  slip = statements.read_slip(text, phrases.parse(phrases.built_in_list))
-  assembly = layers.assemble(slip.items)
-  write(assembly.layers, slip.currency, findings.find_all(assembly))
-}
+import ./helpers { pick, report_on }
 
 // Amounts are a few millions and a few cents, so that layers often meet or just miss.
 type Few = Int where 0 <= it <= 3
@@ -126,7 +119,7 @@ const scraps: List<Text> = [
 ]
 
 test "in any jumble of a slip's words, a cited phrase is where it's said to be" (picks: List<u8>) {
-  text = picks.map(pick => scraps[pick % scraps.size]).join("")
+  text = picks.map(number => pick(scraps, number)).join("")
   lines = text.split('\n').list()
   for cited in report_on(text).lines() {
     ["line", line, "column", column, phrase, ..] =

@@ -1,8 +1,11 @@
-fn found(slip: Str, list: Str = phrases.built_in_list) -> List<Text> {
-  find_mentions(slip, phrases.parse(list)).map(mention => {
-    place = mention.position
-    "{place.line}:{place.column} {slip[mention.start..mention.end]} = {kind(mention.meaning)}"
-  })
+import ./helpers { built_in, pick }
+
+fn found(slip: Str, list: Str? = none) -> List<Text> {
+  find_mentions(slip, if list is some(own) { phrases.parse(own) } else { built_in })
+    .map(mention => {
+      place = mention.position
+      "{place.line}:{place.column} {slip[mention.start..mention.end]} = {kind(mention.meaning)}"
+    })
 }
 
 fn kind(meaning: Meaning) -> Str {
@@ -50,16 +53,16 @@ const word_breaks: List<Text> = [
 type Layout = List<(u8, Bool)> where it.size >= 4
 
 test "no built-in phrase is taken for a shorter one, however it's laid out" (layout: Layout) {
-  list = phrases.parse(phrases.built_in_list)
-  for phrase in list {
+  for phrase in built_in {
     var slip = ""
     for at, word in phrase.text.split(' ') {
       (spacing, is_upper) = layout[at % layout.size]
-      if at > 0 { slip.add(word_breaks[spacing % word_breaks.size]) }
+      if at > 0 { slip.add(pick(word_breaks, spacing)) }
       slip.add(if is_upper { word.upper_ascii() } else { "{word}" })
     }
 
-    expect find_mentions(slip, list).map(mention => (mention.meaning, mention.start, mention.end))
+    expect find_mentions(slip, built_in)
+        .map(mention => (mention.meaning, mention.start, mention.end))
       == [(phrase.meaning, 0, slip.size)]
   }
 }
@@ -122,7 +125,6 @@ test "aggregate limits and a sub-limit of liability aren't the limit" {
 }
 
 test "no wording of the limit is still the limit once it's qualified" {
-  list = phrases.parse(phrases.built_in_list)
   (qualifier, meaning) = each([
     ("aggregate ", "aggregate"),
     ("annual ", "aggregate"),
@@ -131,10 +133,10 @@ test "no wording of the limit is still the limit once it's qualified" {
     ("annual aggregate loss ", "aggregate"),
     ("sub-", "ignore"),
   ])
-  for phrase in list {
+  for phrase in built_in {
     if phrase.meaning != :term(:limit) or not phrase.text.starts_with("limit") { continue }
 
-    last = find_mentions(qualifier + phrase.text, list).last() else panic("it holds a phrase")
+    last = find_mentions(qualifier + phrase.text, built_in).last() else panic("it holds a phrase")
     expect kind(last.meaning) == meaning
   }
 }
@@ -145,14 +147,13 @@ test "a soft hyphen or an en dash doesn't turn a longer phrase into a limit" {
 }
 
 test "a character that can't be seen changes nothing that's found" (at: u8) {
-  list = phrases.parse(phrases.built_in_list)
   unseen = each("\u{ad}", "\u{200b}", "\u{200e}", "\u{2060}", "\u{feff}")
-  plain = list.map(phrase => phrase.text) + ["unlimited", "sub- \r\n limit", "annual  limit"]
+  plain = built_in.map(phrase => phrase.text) + ["unlimited", "sub- \r\n limit", "annual  limit"]
   marked = plain.map(text => {
     cut = at % (text.size + 1)
     text[..cut] + unseen + text[cut..]
   })
 
-  expect find_mentions(marked.join("\n\n"), list).map(mention => mention.meaning)
-    == find_mentions(plain.join("\n\n"), list).map(mention => mention.meaning)
+  expect find_mentions(marked.join("\n\n"), built_in).map(mention => mention.meaning)
+    == find_mentions(plain.join("\n\n"), built_in).map(mention => mention.meaning)
 }

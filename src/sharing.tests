@@ -1,16 +1,5 @@
-import ./findings
-import ./phrases { Phrase }
-import ./report
-
-const list: List<Phrase> = phrases.parse(phrases.built_in_list)
-
-fn pick(choices: [Text], number: u8) -> Str { choices[number % choices.size] }
-
-fn report_on(text: Str) -> Text {
-  slip = statements.read_slip(text, list)
-  assembly = layers_of(slip)
-  report.write(assembly.layers, slip.currency, findings.find_all(assembly))
-}
+import ./helpers { pick, report_on, slip_of }
+import ./phrases
 
 // The report, less the line that each phrase is cited on.
 fn unplaced_report(text: Str) -> List<Text> {
@@ -19,7 +8,7 @@ fn unplaced_report(text: Str) -> List<Text> {
 
 // Each layer's reinstatements.
 fn counts_in(text: Str) -> Text {
-  layers_of(statements.read_slip(text, list)).layers
+  layers_of(slip_of(text)).layers
     .map(layer => if layer.value_of(:reinstatements) is some(:count(count)) {
       "{count}"
     } else {
@@ -81,8 +70,8 @@ test "a layer that takes a shared term reads as if the term stood in it" (
 
 test "a shared amount counts towards the slip's currency once for each layer that takes it" {
   tower = "Layer 1\nUSD 1k xs USD 1k\nLayer 2\nLayer 3\n"
-  expect statements.read_slip(tower + "All layers: EUR 9k aggregate", list).currency?.code == "EUR"
-  expect statements.read_slip(tower + "All layers: EUR 9k limit", list).currency?.code == "USD"
+  expect slip_of(tower + "All layers: EUR 9k aggregate").currency?.code == "EUR"
+  expect slip_of(tower + "All layers: EUR 9k limit").currency?.code == "USD"
 }
 
 test "shared terms never change what a layer has of its own" (tower: Tower, terms: Terms) {
@@ -90,10 +79,8 @@ test "shared terms never change what a layer has of its own" (tower: Tower, term
     .map(layer => "Layer:\nUSD 1k xs USD 1k; limit USD 1k; xs USD 1k;\n{layer.own.text}")
     .join("")
   block = terms.map(term => "{pick(shared_terms, term)};\n").join("")
-  alone = layers_of(statements.read_slip(own, list)).layers
-  for i, layer in layers_of(
-    statements.read_slip("{own}All layers: 2k xs 2k;\n{block}", list)
-  ).layers {
+  alone = layers_of(slip_of(own)).layers
+  for i, layer in layers_of(slip_of("{own}All layers: 2k xs 2k;\n{block}")).layers {
     if tower[i].own.blocks { expect layer == alone[i] }
   }
 }
@@ -261,7 +248,7 @@ const leads: List<Text> = [
 ]
 
 fn values_in(text: Str) -> List<statements.Value?> {
-  layer = layers_of(statements.read_slip(text, list)).layers[0]
+  layer = layers_of(slip_of(text)).layers[0]
   Term.all.map(term => layer.value_of(term))
 }
 

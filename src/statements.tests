@@ -1,9 +1,4 @@
-fn slip_of(text: Str) -> Slip { read_slip(text, phrases.parse(phrases.built_in_list)) }
-
-fn contents(text: Str) -> List<Content> {
-  slip_of(text).items
-    .filter_map(item => if item is :statement(found) { found.content } else { none })
-}
+import ./helpers { contents, pick, slip_of }
 
 test "a heading and a statement cite the slip's own words" {
   heading = Citation { phrase: "2nd Layer", position: Position { line: 1, column: 3 } }
@@ -99,8 +94,6 @@ const values: List<Text> = [
 ]
 
 const with_french: List<Phrase> = phrases.parse(phrases.built_in_list + "\nlayer: étage")
-
-fn pick(choices: [Text], number: u8) -> Str { choices[number % choices.size] }
 
 data DrawnName { form: u8, number: u16 }
 

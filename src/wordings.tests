@@ -1,19 +1,9 @@
 // Everyday wordings, drawn in many forms and read from whole slips. Each is compared with a plainer
 // wording that means the same, or with an answer that's worked out here.
+import ./helpers { built_in, contents, pick, slip_of }
 import ./layers
-import ./phrases { Phrase, Term }
-import ./statements { Content, Slip, Value }
-
-const list: List<Phrase> = phrases.parse(phrases.built_in_list)
-
-fn pick(choices: [Text], number: u8) -> Str { choices[number % choices.size] }
-
-fn slip_of(text: Str) -> Slip { statements.read_slip(text, list) }
-
-fn contents(text: Str) -> List<Content> {
-  slip_of(text).items
-    .filter_map(item => if item is :statement(found) { found.content } else { none })
-}
+import ./phrases { Term }
+import ./statements { Content, Value }
 
 // The slip's currency, and what each term gives. A refusal's quotation is left out.
 fn values(text: Str) -> (Text?, List<Content>) {
@@ -164,7 +154,7 @@ fn codes_of_lines(entries: [Entry]) -> List<Code> {
   entries.filter_map(entry => if entry is :line(line) { line.code } else { none })
 }
 
-// The currencies that count in `sections[at]`, in the ticket's words.
+// The currencies that count in `sections[at]`, by the rules in NOTES.md.
 fn codes_given(top: [Entry], sections: [Section], at: Int) -> List<Code> {
   var by_lines = List<Code>(), by_headings = List<Code>(), latest: Code? = none
   for i, other in sections {
@@ -588,7 +578,7 @@ const time_zones: List<Text> = [
 test "a time zone at the end of a line changes nothing on the next" {
   zone = each(time_zones)
   ending = each("\n", " \r\n\t")
-  for phrase in list {
+  for phrase in built_in {
     for wording in [": USD 5m", " 5,000,000 per year", " of 5m", ":\n$5m", " for Layer 1: 2", ":"] {
       for spelling in [phrase.text[..], phrase.text.upper_ascii()] {
         slip = "Layer 1\nPeriod: from noon #{ending}{spelling}{wording}"
