@@ -1,28 +1,8 @@
-import ./helpers { built_in, pick, slip_of }
+import ./helpers { built_in, five_xs_seven, list_markers, pick, slip_of, terms }
 import ./layers
 import ./phrases { Phrase }
 import ./sharing
 import ./statements
-
-// Each term that has a value, with money in whole thousands, or else why it was refused.
-fn terms(text: Str) -> Text {
-  slip_of(text).items
-    .filter_map(item => {
-      :statement(found) = item else return none
-      shown: Text = match found.content {
-        :nothing => return none
-        :refused(_, why) => why.name
-        :value(:money(amount)) => "{amount / 100_000}k"
-        :value(:count(count)) => "{count}"
-        :value(:unlimited) => "unlimited"
-      }
-
-      "{found.term.name} {shown}"
-    })
-    .join(", ")
-}
-
-const five_xs_seven = "limit 5k, attachment 7k"
 
 test "an amount before \"xs\" is the limit" {
   phrase = each("xs", "XS", "excess of", "In Excess\nOf", "excess")
@@ -237,100 +217,6 @@ expect terms("5k limit, 9k attaching at 7k") == five_xs_seven
 expect terms("1k limit 5k retention: 7k") == five_xs_seven
 expect terms("1k limit 5k xs 7k") == five_xs_seven
 
-test "a count may come before its phrase" {
-  (count, value) = each([
-    ("2", "2"),
-    ("Two", "2"),
-    ("No", "0"),
-    ("nil", "0"),
-    ("unlimited", "unlimited"),
-    ("1.5", "malformed"),
-    ("1 to 3", "malformed"),
-    ("one or two", "malformed"),
-    ("one and a half", "malformed"),
-  ])
-  for lead in [
-    "", "Layer 1: ", "Layer 1\n", "xs 7k, ", "xs 7k with ", "a; ", "a and ", "subject to ",
-    "5k limit ",
-  ] {
-    for kind in [" ", " full ", " FREE ", " (2027) "] {
-      for after in ["", " at 100%", "\n3 full"] {
-        expect terms("{lead}{count}{kind}reinstatements{after}").split(',').last()?.trim()
-          == "reinstatements {value}"
-      }
-    }
-  }
-}
-
-test "a number that's something else's isn't a count" {
-  lead = each(
-    "Clause 7",
-    "7.",
-    "(7)",
-    "7.1",
-    "7\n",
-    "7\nfree",
-    "Layer 2",
-    "As for Layer 2",
-    "Layers 1, 2 and 3",
-    "twenty-two",
-    "USD 7",
-    "12 months",
-    "100%",
-    "7 paid",
-    "Premium for 7,",
-  )
-  expect terms("{lead} Reinstatements\nOne at 100%") == "reinstatements 1"
-}
-
-expect terms("Layer 1\n2 " + each("", "Layer 1 ") + "reinstatements 9k aggregate")
-  == "reinstatements 2, aggregate 9k"
-
-expect terms("2 reinstatements" + each(" 3", ": 3")) == "reinstatements 3"
-expect terms("Reinstatements 2 reinstatements 3") == "reinstatements 2, reinstatements 3"
-expect terms("Reinstatements 2 reinstatements\n3") == "reinstatements 2, reinstatements 3"
-expect terms("Reinstatements: 2 reinstatements\n5k xs 7k") == "reinstatements 2, {five_xs_seven}"
-expect terms("Clause 7, one free reinstatement") == "reinstatements 1"
-expect terms(each("No reinstatement premium", "Reinstatements: no")) == ""
-
-type Few = Int where 1 <= it <= 3
-data Priced { count: Few, form: u8, joiner: u8 }
-
-const with_phrase: List<Text> = [
-  "# free reinstatement",
-  "# reinstatements at 100%",
-  "# full reinstatement @ 50% additional premium",
-  "# reinstatement for 2027 at 50%",
-  "# reinstatement free",
-]
-
-const with_or_without: List<Text> = with_phrase + ["# free", "# at 50%"]
-
-fn Priced.text(self, forms: [Text]) -> Text { pick(forms, @form).replace("#", "{@count}") }
-
-fn listed(counts: [Priced]) -> Text {
-  counts
-    .map(each => pick([", ", " and ", " plus ", ",\n"], each.joiner) + each.text(with_or_without))
-    .join("")
-}
-
-test "priced counts add up, with or without the phrase" (first: Priced, more: List<Priced>) {
-  total = first.count + more.sum(each => each.count)
-  list_of_counts = first.text(with_phrase) + listed(more)
-  expect terms("{list_of_counts}\n5k xs 7k") == "reinstatements {total}, {five_xs_seven}"
-  expect terms("Reinstatements: {list_of_counts}") == "reinstatements {total}"
-  expect terms("one free and {list_of_counts}") == "reinstatements {total + 1}"
-  second = if total > 9 { ", reinstatements {total}" } else { "" }
-  for start in ["9 reinstatements, ", "Reinstatements: 9, "] {
-    expect terms(start + list_of_counts) == "reinstatements 9{second}"
-  }
-
-  expect terms("{list_of_counts} and unlimited reinstatements at 50%") == "reinstatements unlimited"
-  expect terms("{list_of_counts} and 1.5 reinstatements at 50%") == "reinstatements malformed"
-}
-
-expect terms("one full reinstatement at 100% and one full at 50%") == "reinstatements 2"
-
 // Some are refused, for one reason or another.
 const amounts: List<Text> = [
   "USD 5k", "5k", "5,000", "$5k", "EUR 5k", "5k CAD", "USD 5.005", "USD 5.000.000", "USD 5 to 10k",
@@ -422,24 +308,6 @@ test "in any jumble, no amount gives two terms but by \"and in the aggregate\"" 
     }
   }
 }
-
-const list_markers: List<Text> = [
-  "- ",
-  "– ",
-  "•\t",
-  "  * ",
-  "a) ",
-  "(b) ",
-  "m. ",
-  "K) ",
-  "é) ",
-  "iv. ",
-  "(XII) ",
-  "xlix) ",
-  "1. ",
-  "2)\u{a0}",
-  "(12)  ",
-]
 
 const value_first_lines: List<Text> = [
   "3 reinstatements",
@@ -557,43 +425,6 @@ test "after anything but a term and a stop, a value isn't read" {
 expect terms("5k xs 7k" + each(". ", " (") + "2027 reinstatements are as agreed") == five_xs_seven
 expect terms("5k limit. 9k attaching at 7k") == five_xs_seven
 
-// # stands for a count, in each place where one may stand.
-const count_places: List<Text> = [
-  "# reinstatements",
-  "a) # full reinstatements",
-  "5k xs 7k. # reinstatements (2027)",
-  "Reinstatements: #",
-  "Reinstatements:\n# at 100%",
-  "Reinstatements: # at 100% and one at 50%",
-  "Reinstatements: one free, # at 50%",
-  "one free and # reinstatements at 50%",
-  "# free, one reinstatement at 50%",
-]
-
-const count_words: List<Text> = ["nil", "One", "two", "THREE"]
-
-test "a count's digits in brackets change nothing, unless they differ" (count: Few, digits: u8) {
-  brackets = each(" (#)", "(#)", " ( # )", " [#]")
-  for place in count_places {
-    for (word, number) in [(count_words[0][..], 0), (count_words[count][..], count)] {
-      plain = place.replace("#", word)
-      expect terms(place.replace("#", word + brackets.replace("#", "{number}"))) == terms(plain)
-      for other in ["{number + 1 + digits}", "{number}.5"] {
-        given = terms(place.replace("#", word + brackets.replace("#", other)))
-        expect (plain, given.split(',').last()?.trim()) == (plain, "reinstatements malformed")
-      }
-    }
-  }
-}
-
-expect terms("Reinstatements:\nTwo (2) subject to premium") == "reinstatements 2"
-expect terms("No (0) reinstatements") == "reinstatements 0"
-expect terms("Reinstatements: two " + each("(2027)", "(100%)", "(1 free)")) == "reinstatements 2"
-expect terms("Reinstatements: twelve (12) months") == ""
-
-expect terms(each("One (1) or two (2)", "one and a half (1.5)") + " reinstatements")
-  == "reinstatements malformed"
-
 // Each term's phrase, with the words that would make a longer phrase of it, other than a heading.
 fn wrapped_phrases() -> List<(Phrase, Text)> {
   built_in.flat_map(whole => {
@@ -630,106 +461,6 @@ test "a phrase still runs on if no colon follows, or it wouldn't take a value" {
   expect terms("{lead}aggregate\nlimit: 5k\n2 reinstatements\nPremium: 1k")
     == "aggregate 5k, reinstatements 2"
 }
-
-test "a line's end joins priced counts as a comma does" (
-  first: Priced,
-  more: List<Priced>,
-  marker: u8,
-) {
-  joiner = each("\n", " \n  ", "\n#", ",\n#", "\n#and ", ".\n", ";\n#", "; and\n#")
-    .replace("#", pick(list_markers, marker))
-  total = first.count + more.sum(each => each.count)
-  rest = more.map(each => joiner + each.text(with_or_without)).join("")
-  for start in [
-    first.text(with_phrase),
-    "1k limit. {first.text(with_phrase)}",
-    "Reinstatements: {first.text(with_or_without)}",
-    "Reinstatements:\n{pick(list_markers, marker)}{first.text(with_or_without)}",
-  ] {
-    expect terms("{start}{rest}\n5k xs 7k").trim_prefix("limit 1k, ")
-      == "reinstatements {total}, {five_xs_seven}"
-  }
-
-  parts = total - first.count
-  has_phrase = more.first()?.text(with_or_without).contains("reinstatement") == true
-  second = if has_phrase and parts > 9 { ", reinstatements {parts}" } else { "" }
-  expect terms(each("9 reinstatements", "Reinstatements: 9") + rest) == "reinstatements 9{second}"
-}
-
-test "a blank line or a repeated label ends a list of counts" {
-  between = each("\n\n", "\n \n- ", "\nReinstatements: ", "\nReinstatements:\n- ")
-  expect terms("1 reinstatement at 100%{between}1 reinstatement at 50%")
-    == "reinstatements 1, reinstatements 1"
-}
-
-const stops: List<Text> = [".", ";", "; and", " .", " ;AND "]
-
-// Each is a line of a list, or one that may stand beside a list. # stands for a priced count.
-const list_lines: List<Text> = [
-  "#",
-  "#",
-  "(b) #",
-  "- #",
-  "and #",
-  "(c) and #",
-  "+ #",
-  "Reinstatements: #",
-  "Reinstatements:\n#",
-  "1k limit, #",
-  "Up to #",
-  "1.5 at 50%",
-  "unlimited free",
-  "2 reinstatements at 100 per cent",
-]
-
-data ListLine { line: u8, count: Priced, stop: u8 }
-
-test "a stop at the end of a priced count's line changes nothing" (lines: List<ListLine>) {
-  var bare = "Reinstatements: 1 free\n", stopped = "Reinstatements: 1 free{each(stops)}\n"
-  for i, drawn in lines.first_items(6) {
-    line = pick(list_lines, drawn.line).replace("#", drawn.count.text(with_or_without))
-    stopped.add("{line}{pick(stops, drawn.stop)}\n")
-
-    // Outside a list, a phrase that ends a bare line takes the next line's value, as shown below.
-    has_left_list = lines.first_items(i + 2).any(other => pick(list_lines, other.line) == "Up to #")
-    bare.add(
-      if has_left_list and line.ends_with("reinstatement") { "{line}.\n" } else { "{line}\n" }
-    )
-  }
-
-  expect (stopped, terms(stopped)) == (stopped, terms(bare))
-}
-
-test "a stop still keeps a phrase from the value on the next line" {
-  slip = "Reinstatements: 1 free#\n1 free reinstatement#\nUp to 1 free reinstatement"
-  expect terms(slip.replace("#", "")) == "reinstatements 2, reinstatements 1"
-  expect terms(slip.replace("#", each(stops))) == "reinstatements 2"
-}
-
-expect terms("Up to 2 at 100%{each(stops + [""])}\nand 1 reinstatement at 50%") == ""
-
-test "a stop joins priced counts only at a line's end, and not over a blank line" {
-  stop = each(stops)
-  expect terms("One reinstatement at 100%{stop}\nOne reinstatement at 50%.") == "reinstatements 2"
-  between = each(" ", "\n\n", "\n \nand ", "\n(b) \n", ".\n", " see below\n", "\nReinstatements: ")
-  expect terms("1 reinstatement at 100%{stop}{between}1 reinstatement at 50%")
-    == "reinstatements 1, reinstatements 1"
-}
-
-test "a stop joins nothing that a bare line's end doesn't" {
-  stop = each(stops)
-  expect terms("Instalments: 4 at 25%{stop}\n1 reinstatement at 100%") == "reinstatements 1"
-  expect terms("1 reinstatement at 100%{stop}\n" + each("2. Free cover", "(2) at 50%", "3 copies"))
-    == "reinstatements 1"
-  expect terms("Two reinstatements{stop}\nOne reinstatement at 100%") == "reinstatements 2"
-}
-
-expect terms("2 " + each("", "full ") + "reinstatements\n3 at 50%") == "reinstatements 2"
-expect terms("Instalments: 4 at 25%\n1 reinstatement at 100%") == "reinstatements 1"
-expect terms("one free\none reinstatement at 50%") == "reinstatements 2"
-
-expect terms("1 reinstatement at 100%\n" + each("2) Free cover", "(2) at 50%"))
-  == "reinstatements 1"
 
 type Thousands = Int where 1 <= it <= 999_999
 type Hundreds = Int where 100 <= it <= 999
@@ -863,48 +594,3 @@ test "any other \"excess\" at a line's end keeps the amount below it" {
     == "attachment 7k, limit 5k, attachment 9k"
   expect terms("To pay losses excess\n7k, but for flood xs 9k") == "attachment 7k, attachment 9k"
 }
-
-type Total = Int where 0 <= it <= 9
-
-// # stands for a count that has no price.
-const totals: List<Text> = [
-  "# reinstatements",
-  "5k xs 7k. # full reinstatements",
-  "Reinstatements: #",
-  "Reinstatements: # reinstatements",
-  "Reinstatements for 2027:\n# reinstatements",
-]
-
-test "a total is used just when the priced counts joined to it come to no more" (
-  total: Total,
-  first: Priced,
-  more: List<Priced>,
-) {
-  joiner = each("\n", ".\n", ";\n(b) ", "; and\n", "\n- ", ", ", " and ", " plus ", " + ")
-  rest = more.first_items(3)
-  parts = first.text(with_phrase) + rest.map(each => joiner + each.text(with_or_without)).join("")
-  sum = first.count + rest.sum(each => each.count)
-  second = if sum > total { ", reinstatements {sum}" } else { "" }
-  for form in totals {
-    for heading in ["", "Layer 1\n"] {
-      slip = heading + form.replace("#", "{total}") + joiner + parts
-      expect (slip, terms(slip).trim_prefix("{five_xs_seven}, "))
-        == (slip, "reinstatements {total}{second}")
-
-      assembly = sharing.layers_of(slip_of(slip))
-      expect assembly.layers.map(layer => layer.value_of(:reinstatements))
-        == [if sum > total { none } else { statements.Value.count(total) }]
-    }
-  }
-}
-
-expect terms("2 reinstatements\nunlimited reinstatements at 50%")
-  == "reinstatements 2, reinstatements unlimited"
-
-expect terms("2 reinstatements\n1 free reinstatement\n1 to 3 at 50%")
-  == "reinstatements 2, reinstatements malformed"
-
-expect terms("Unlimited reinstatements\n3 reinstatements at 50%") == "reinstatements unlimited"
-
-// The first priced count has no phrase of its own.
-expect terms("2 reinstatements, 1 free, 3 reinstatements at 50%") == "reinstatements 2"

@@ -1,6 +1,6 @@
 // Everyday wordings, drawn in many forms and read from whole slips. Each is compared with a plainer
 // wording that means the same, or with an answer that's worked out here.
-import ./helpers { built_in, contents, pick, slip_of }
+import ./helpers { built_in, contents, list_markers, pick, slip_of }
 import ./layers
 import ./phrases { Term }
 import ./statements { Content, Value }
@@ -304,11 +304,10 @@ test "other words after a heading give no currency" {
   expect values(under("Layer 2 {words}\n.")) == values(under("Layer 2"))
 }
 
-const list_markers: List<Text> = ["", "- ", "  • ", "(a) ", "iv. ", "12) "]
-
 test "a marker before a currency line changes nothing" (line: Line) {
   plain = "Currency: {pick(line.code.spellings, line.spelling)}"
-  expect values(under("Layer 2\n{each(list_markers)}{plain}")) == values(under("Layer 2\n{plain}"))
+  expect values(under("Layer 2\n{each(list_markers + [""])}{plain}"))
+    == values(under("Layer 2\n{plain}"))
 }
 
 // None is a currency's code in capitals.
@@ -322,7 +321,7 @@ type LineWords = List<u8> where 1 <= it.size <= 3
 fn in_words(drawn: LineWords) -> Text { drawn.map(each => pick(line_words, each)).join(" ") }
 
 test "a currency line with just one code is in that currency" (drawn: LineWords, code: Code) {
-  marker = each(list_markers)
+  marker = each(list_markers + [""])
   for form in ["# @", "@ #", "# (@)", "@, # @"] {
     line = "{marker}Currency: " + form.replace("#", in_words(drawn)).replace("@", code.text())
     expect (line, values(under("Layer 2\n{line}")))
@@ -334,7 +333,7 @@ test "under any other currency line, just the amounts with no currency or sign a
   drawn: LineWords,
   marker: u8,
 ) {
-  line = "{pick(list_markers, marker)}Currency: {in_words(drawn)}{each("", " EUR or GBP")}\n"
+  line = "{pick(list_markers + [""], marker)}Currency: {in_words(drawn)}{each("", " EUR or GBP")}\n"
   for layout in [
     "#Layer 1\n@",
     "Layer 1\n#@",
@@ -431,65 +430,6 @@ test "any other line with words before a layer's name isn't a heading" (number: 
 }
 
 expect contents("Layer 1\n\nLimit Layer 1\nUSD 5m") == [:value(:money(500_000_000))]
-
-const count_words: List<Text> = ["nil", "one", "Two", "THREE"]
-
-const prices: List<Text> = [
-  " free",
-  " FREE",
-  " at 100%",
-  " AT 12.5 %",
-  " @ 50%",
-  " @50%",
-  " at 33 1/3%",
-  " at 75 per cent",
-  " at\n100%",
-  " at 100% additional premium",
-  " @ 50% Additional\nPremium",
-]
-
-const joiners: List<Text> = [
-  ", ", ",", " and ", " AND ", ", and ", " plus ", " + ", "+", ",\n  ", " and\n", "\nplus ",
-  ",\n+ ", "\n", "\n- ", "\n(b) ", ".\n", ";\n(b) ", "; and\n", ";\nand ",
-]
-
-type Count = Int where 0 <= it <= 3
-data Priced { count: Count, is_in_words: Bool, price: u8, joiner: u8 }
-
-fn Priced.text(self) -> Text {
-  number: Text = if @is_in_words { count_words[@count] } else { "{@count}" }
-  number + pick(prices, @price)
-}
-
-fn joined(counts: [Priced]) -> Text {
-  counts.map(each => pick(joiners, each.joiner) + each.text()).join("")
-}
-
-test "priced counts are added up, and nothing after them is" (first: Priced, more: List<Priced>) {
-  total = first.count + more.sum(each => each.count)
-  start = "Reinstatements:" + each(" ", "\n  ") + first.text() + joined(more)
-  for end in [
-    "", ". 1 free", "; 1 free", "\n\n1 free", ",\n\n1 free", " or 1 free", ", 2", ", 2, 1 free",
-    " and 12 months", ", 1 at Lloyd's", ", 1 at USD 5m", ", 1 freely", ", 100% as to time",
-  ] {
-    expect contents(start + end) == [:value(:count(total))]
-  }
-}
-
-test "a first count that isn't priced is the total" (count: Count, parts: List<Priced>) {
-  number: Text = each("{count}", count_words[count])
-  expect contents("Reinstatements: {number} in all{joined(parts)}") == [:value(:count(count))]
-  expect contents("Reinstatements: {number}, one free{joined(parts)}") == [:value(:count(count))]
-}
-
-test "a priced count that's unclear is never left out of the total" (first: Priced) {
-  start = "Reinstatements: {first.text()} and "
-  for number in ["1.5", "1 to 3", "one or two", "one and a half", "2027"] {
-    expect contents("{start}{number} at 50%") is [:refused(_, :malformed)]
-  }
-
-  expect contents("{start}unlimited at 50%") == [:value(:unlimited)]
-}
 
 const notice_leads: List<Text> = [
   "Losses in excess of",
