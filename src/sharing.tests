@@ -363,7 +363,8 @@ const term_phrases: List<Text> = ["Retention", "The limit", "Annual\naggregate",
 
 // A term's phrase in Layer 1, and some words after it that its search for a value can't pass.
 fn worded(term: Term, drawn: Fillers) -> Text {
-  words = drawn.map(each => pick(fillers, each)).join("")
+  // "Layer 1(s)" would be another layer's name.
+  words = drawn.map(each => pick(fillers, each)).join("").replace("Layer 1(s)", "Layer 1 term(s)")
   "Layer 1\n{term_phrases[Int(term)]} hereunder{words}"
 }
 
@@ -387,6 +388,8 @@ test "a colon or digits after a layer's own phrase keep the shared term out" (dr
     expect (slip, values_in(all_terms + slip)[Int(term)]) == (slip, values_in(slip)[Int(term)])
   }
 }
+
+expect counts_in("{all_terms}Layer 1\nReinstatements hereunder under Layer 1(s): 3") == "9 9"
 
 test "nothing else after a layer's phrase keeps the shared term out" (drawn: Fillers) {
   term = each(Term.all)
