@@ -1,3 +1,5 @@
+import ./helpers { contents, pick, slip_of }
+
 fn heading(slip: Str) -> Text? {
   start = slip.lower_ascii().find_bytes("layer") else panic("each case has the word")
   found = try around(slip, start, start + "layer".size)
@@ -49,3 +51,59 @@ test "the word in a sentence isn't a heading" {
     )
   ) is none
 }
+
+const layer_names: List<Text> = [
+  "Layer 2",
+  "LAYER No. 3",
+  "Layer 2(a)",
+  "Layer 2 (a)",
+  "Layer B",
+  "Layer IV",
+  "Layer Two",
+  "Second Layer",
+  "2nd layer",
+  "Upper Middle Layer",
+  "Working Layer 2",
+  "Excess Layer 2",
+  "Second Excess of Loss Layer",
+]
+
+const capitalized: List<Text> = ["The", "Cat", "PROPERTY", "Non-Marine", "P&C", "U.S.", "Énergie"]
+
+data Title { first: u8?, second: u8, name: u8 }
+
+fn Title.text(self) -> Text {
+  first = @first.map(word => "{pick(capitalized, word)}  ") else ""
+  "{first}{pick(capitalized, @second)} {pick(layer_names, @name)}"
+}
+
+test "a title on a line of its own is the heading that it would be with a colon" (title: Title) {
+  before = each("", "\n", "  ", "Layer 1\nlimit 5k\n\n", "Layer 1\nlimit for\n \t\r\n  ")
+  for after in ["", "\n", " \r\nto be agreed", "\nLimit 7k", "\n\n5. Limit 7k"] {
+    slip = slip_of(before + title.text() + after)
+    expect slip == slip_of(before + title.text() + ":" + after)
+    expect slip.items
+        .filter_map(item => if item is :heading(at, _) { at.phrase } else { none })
+        .last()
+      == pick(layer_names, title.name)
+  }
+}
+
+test "any other line with words before a layer's name isn't a heading" (number: u8) {
+  form = each(
+    "Terms\nThe @",
+    "the @",
+    "Terms for @",
+    "as For @",
+    "Main Property Cat @",
+    "The @ pays first",
+    "The @.",
+    "Sub-@",
+    "The Layer",
+    "The Second Cat Layer",
+  )
+  slip = slip_of("Layer 1\n\n" + form.replace("@", pick(layer_names, number)))
+  expect slip.items.count(item => item is :heading(_, _)) == 1
+}
+
+expect contents("Layer 1\n\nLimit Layer 1\nUSD 5m") == [:value(:money(500_000_000))]

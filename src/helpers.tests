@@ -1,5 +1,6 @@
 // What the tests of several modules share.
 import ./findings
+import ./layers
 import ./phrases { Phrase }
 import ./report
 import ./sharing
@@ -64,3 +65,50 @@ pub const list_markers: List<Text> = [
   "12) ",
   "(12)  ",
 ]
+
+// The slip's currency, and what each term gives. A refusal's quotation is left out.
+pub fn values(text: Str) -> (Text?, List<Content>) {
+  unquoted = contents(text).map(content => {
+    if content is :refused(_, why) { Content.refused("", why) } else { content }
+  })
+
+  (slip_of(text).currency?.code, unquoted)
+}
+
+// How many statements with a value each layer has.
+pub fn layer_sizes(text: Str) -> List<Int> {
+  layers.assemble(slip_of(text).items).layers
+    .map(layer => layer.statements.count(each => each.content is not :nothing))
+}
+
+// Each layer's reinstatements.
+pub fn counts_in(text: Str) -> Text {
+  sharing.layers_of(slip_of(text)).layers
+    .map(layer => if layer.value_of(:reinstatements) is some(:count(count)) {
+      "{count}"
+    } else {
+      "?"
+    })
+    .join(" ")
+}
+
+// The table of layers, and the first line of each finding.
+pub fn table_on(text: Str) -> List<Text> {
+  report_on(text).lines().filter(line => not line.starts_with("  ")).map(line => "{line}")
+}
+
+// # stands for an amount, and @ for a year. No two are the same.
+const scraps: List<Text> = [
+  "#", "#", "#", "USD #", "# part of", "# to", "xs", "excess", "limit", "retention", "aggregate",
+  "in the aggregate", "sub-limit", "reinstatements", "one", "free", "and", ",", ":", "\n", "\n",
+  "(", ")", "each loss", "for Layer 1", "Layer 2", "all layers", "@", "to be notified",
+]
+
+pub fn jumble(picks: [u8]) -> Text {
+  var text = "Layer 1\n"
+  for i, number in picks {
+    text.add(pick(scraps, number).replace("#", "{i + 10}k").replace("@", "{2000 + i}") + " ")
+  }
+
+  text
+}

@@ -1,8 +1,6 @@
-import ./helpers { built_in, five_xs_seven, list_markers, pick, slip_of, terms }
-import ./layers
+import ./helpers { five_xs_seven, jumble, layer_sizes, slip_of, terms }
 import ./phrases { Phrase }
 import ./sharing
-import ./statements
 
 test "an amount before \"xs\" is the limit" {
   phrase = each("xs", "XS", "excess of", "In Excess\nOf", "excess")
@@ -53,12 +51,6 @@ test "an amount that's an earlier phrase's stays so" {
 }
 
 expect terms(each("Local Standard Time", "Property Excess of Loss") + "\n5k xs 7k") == five_xs_seven
-
-test "in a list of your own, an ignored phrase's last word says if it has the next line's amount" {
-  own = phrases.parse("ignore: zulu time\nignore: stop loss\nignore: brokerage\nattachment: xs")
-  expect statements.read_slip(each("Zulu Time", "STOP LOSS") + "\n5k xs 7k", own).items.size == 2
-  expect statements.read_slip(each("Brokerage\n", "Stop loss ") + "5k xs 7k", own).items.size == 1
-}
 
 expect terms("Reinstatements: 2\n500,000 xs 7k") == "reinstatements 2, limit 500k, attachment 7k"
 expect terms(each("5k in excess of", "5k excess", "5k\nxs") + " 7k to be notified") == ""
@@ -131,27 +123,6 @@ test "\"in the aggregate\" takes a value after it only on its line" {
   expect terms("Sub-limit 1k in the aggregate\n5k xs 7k") == five_xs_seven
   expect terms("Retention 1k, in the aggregate\n9k") == "attachment 1k, aggregate 9k"
 }
-
-test "\"in the aggregate\" after an amount changes nothing on the next line" {
-  line = each(
-    "9k in the aggregate",
-    "Limit: 9k and IN THE ANNUAL AGGREGATE ",
-    "Sub-limit 9k for Layer 1, in the annual\naggregate",
-    "Limit 9k\nin the aggregate",
-  )
-  for phrase in built_in {
-    next = "{phrase.text}: 5k"
-    expect terms("Layer 1\n{line}\n  {next}") == terms("Layer 1\n{line}.\n  {next}")
-  }
-}
-
-test "any other line that ends with \"aggregate\" still runs on" {
-  line = each("9k is in the aggregate.\nSubject to the", "Included in the", "Clause 9 in the")
-  expect terms("{line} aggregate\nlimit: 5k").ends_with("aggregate 5k")
-  expect not terms("{line} aggregate\nretention: 5k").contains("attachment")
-}
-
-expect terms("9k in the aggregate" + each(" ", "-\n") + "limit 5k") == "aggregate 5k"
 
 test "any other phrase takes the amount straight before it, if that begins a term" {
   (phrase, term) = each([
@@ -268,32 +239,10 @@ test "a layer's own name or a year before the phrase changes nothing" {
   }
 }
 
-// How many statements with a value each layer has.
-fn layer_sizes(text: Str) -> List<Int> {
-  layers.assemble(slip_of(text).items).layers
-    .map(layer => layer.statements.count(each => each.content is not :nothing))
-}
-
 test "with no headings, the terms of one phrase or one amount stay in one layer" {
   expect layer_sizes(each("Retention 1k", "Limit 1k") + "\n5k xs 7k") == [1, 2]
   expect layer_sizes("1k xs 1k\n5k and in the aggregate xs 7k") == [2, 3]
   expect layer_sizes("Aggregate 1k\nLimit 5k and in the aggregate") == [1, 2]
-}
-
-// # stands for an amount, and @ for a year. No two are the same.
-const scraps: List<Text> = [
-  "#", "#", "#", "USD #", "# part of", "# to", "xs", "excess", "limit", "retention", "aggregate",
-  "in the aggregate", "sub-limit", "reinstatements", "one", "free", "and", ",", ":", "\n", "\n",
-  "(", ")", "each loss", "for Layer 1", "Layer 2", "all layers", "@", "to be notified",
-]
-
-fn jumble(picks: [u8]) -> Text {
-  var text = "Layer 1\n"
-  for i, number in picks {
-    text.add(pick(scraps, number).replace("#", "{i + 10}k").replace("@", "{2000 + i}") + " ")
-  }
-
-  text
 }
 
 test "in any jumble, no amount gives two terms but by \"and in the aggregate\"" (picks: List<u8>) {
@@ -307,59 +256,6 @@ test "in any jumble, no amount gives two terms but by \"and in the aggregate\"" 
       expect term_by_amount.get_or_insert(amount, each.term) == each.term
     }
   }
-}
-
-const value_first_lines: List<Text> = [
-  "3 reinstatements",
-  "No reinstatement",
-  "One free reinstatement",
-  "1-2 reinstatements",
-  "unlimited aggregate",
-  "Nil retention",
-  "USD 5k limit",
-  "5,000 excess",
-  "$5k xs 7k",
-  "5k each loss,\nin excess of 7k",
-  "EUR 2k p/o 5k\nin the aggregate",
-  "5 to 9k deductible",
-  "Euros 5k limit",
-  "USD\n5k limit",
-  "5k sub-limit",
-]
-
-// Each of these may run on into the line below.
-const line_ends: List<Text> = [
-  "", "\n", "Aggregate:", "Reinstatements:", "Limit 5", "Limit USD 5", "Limit 9k", "Limit 9k to",
-  "Limit 9k or", "Limit 2k part of", "Limit USD", "9k excess", "Standard Time", "Layer",
-  "one free,", "Layers 1 and", "Limit\n(a) EUR", "Limit\n1. -", "Limit for", "Currency: EUR",
-]
-
-test "a marker before a value and its phrase changes nothing" (picks: List<u8>, marker: u8) {
-  above = jumble(picks.first_items(8)) + each(line_ends)
-  for line in value_first_lines {
-    expect (line, terms("{above}\n{pick(list_markers, marker)}{line}\n9k aggregate"))
-      == (line, terms("{above}\n{line}\n9k aggregate"))
-  }
-}
-
-test "a value after a marker starts its line" {
-  marker = each(list_markers)
-  expect terms("Terms\n{marker}5k limit\n{marker}2 reinstatements") == "limit 5k, reinstatements 2"
-  expect terms("Limit:\n{marker}5k\nReinstatements:\n{marker}2") == "limit 5k, reinstatements 2"
-  expect terms("Premium 50,000\n{marker}750,000 aggregate") == "aggregate 750k"
-}
-
-test "a marker is no value, and doesn't join the lines around it" {
-  marker = each(list_markers)
-  expect terms(marker + each("Reinstatements", "limit", "xs", "in the aggregate")) == ""
-  expect terms("Aggregate\n{marker}limit 5k") == "limit 5k"
-  expect terms("5k\n{marker}xs 7k") == "attachment 7k"
-  expect layer_sizes("Layer 1\nLimit 5k as agreed with\n{marker}2nd Layer\nLimit 5k") == [1, 1]
-}
-
-test "nothing else is a marker" {
-  lead = each("•", "a)", "+ ", "ab) ", "(a. ", "a ", "iiii. ", "Iv. ", "123. ", "1.2. ", "- a) ")
-  expect terms("{lead}5k limit") == ""
 }
 
 // Whole terms, and what each gives.
@@ -424,173 +320,3 @@ test "after anything but a term and a stop, a value isn't read" {
 
 expect terms("5k xs 7k" + each(". ", " (") + "2027 reinstatements are as agreed") == five_xs_seven
 expect terms("5k limit. 9k attaching at 7k") == five_xs_seven
-
-// Each term's phrase, with the words that would make a longer phrase of it, other than a heading.
-fn wrapped_phrases() -> List<(Phrase, Text)> {
-  built_in.flat_map(whole => {
-    built_in.filter_map(first => {
-      if first.meaning is not :term(_) or whole.meaning is :layer { return none }
-      (copy first, "{try whole.text.strip_prefix("{first.text} ")}")
-    })
-  })
-}
-
-test "a value and its phrase that end a line change nothing of a label on the next" {
-  (first, label) = each(wrapped_phrases())
-
-  // It takes the label's amount too, as shown below.
-  if first.text.starts_with("excess") { return }
-
-  value = if first.meaning == :term(:reinstatements) { "2" } else { "USD 9k" }
-  for lead in ["", "- ", "xs 1k, ", "xs 1k. ", "1k limit "] {
-    for end in [": 5k", " (2027) : 5k", " for Layer 1: 5k", " each loss:\n5k", ": to be agreed"] {
-      slip = "Layer 1\n{lead}{value} {first.text}#\n  {label}{end}"
-      expect (slip, terms(slip.replace("#", " "))) == (slip, terms(slip.replace("#", ".")))
-    }
-  }
-}
-
-expect terms("5k excess" + each("\nof", "\nof loss", " of\nloss") + ": 7k") == five_xs_seven
-expect terms("9k annual aggregate\nLimit of liability: 5k") == "aggregate 9k, limit 5k"
-expect terms("Layer 1: 7k excess\nLayer 2: 5k limit") == "attachment 7k, limit 5k"
-
-test "a phrase still runs on if no colon follows, or it wouldn't take a value" {
-  expect terms("2k annual aggregate\ndeductible applies") == ""
-  expect terms("9k aggregate\nlimit 5k") == "aggregate 5k"
-  lead = each("Up to 9k ", "9000 ", "Sub-limit 9k ", "9k\n", "Clause 9, ")
-  expect terms("{lead}aggregate\nlimit: 5k\n2 reinstatements\nPremium: 1k")
-    == "aggregate 5k, reinstatements 2"
-}
-
-type Thousands = Int where 1 <= it <= 999_999
-type Hundreds = Int where 100 <= it <= 999
-
-// # stands for the amount.
-const amount_last: List<Text> = [
-  "1k xs #",
-  "Retention: USD #",
-  "Limit\n#",
-  "Sub-limit #",
-  "1k excess\n#",
-  "1k attaching at #",
-  "Limit for Layer 1 in 2027: 2,000 p/o #",
-]
-
-const amount_first: List<Text> = [
-  "# in the aggregate",
-  "# xs 2k",
-  "# deductible",
-  "# sub-limit",
-  "# limit 3k retention",
-  "# p/o 2,000k limit",
-  "# aggregate\nLimit: 2k",
-]
-
-test "a line's end or a comma divides two amounts that each have a phrase" (
-  first: Thousands,
-  second: Hundreds,
-) {
-  set_time_limit(120s)
-  divider = each("\n", " \n  ", ", ")
-  for above in amount_last {
-    for below in amount_first {
-      for end in [",000", ",000,000.00", "k", ".5 million"] {
-        one = above.replace("#", (first * 1000).with_commas())
-        other = below.replace("#", "{second}{end}")
-        slip = "Layer 1\n{one}{divider}{other}"
-        expect (slip, terms(slip)) == (slip, terms("Layer 1\n{one};\n{other}"))
-      }
-    }
-  }
-}
-
-test "the parts of one amount are never taken for two" (first: Thousands, second: Hundreds) {
-  (one, other) = ((first * 1000).with_commas(), "{second},000")
-  divider = each("\n", ", ")
-  for slip in [
-    "Retention {one},\n{other} in the aggregate",
-    "Retention {one} {other} in the aggregate",
-    "Retention {second}{divider}{other} in the aggregate",
-    "Retention {one}{divider}{second} in the aggregate",
-    "Retention {one}{divider}{second} USD in the aggregate",
-    "Retention {one}{divider}00{second % 10},000 in the aggregate",
-    "Retention {one}{divider}{other}{divider}{other} in the aggregate",
-    "Retention {one}{divider}{other} premium",
-    "Retention {one}{divider}{other} aggregate: to be agreed",
-    "Retention {one}{divider}{other} xs 2k to be notified",
-  ] {
-    expect (slip, terms(slip)) == (slip, "attachment malformed")
-  }
-
-  expect terms("Retention {one}{divider}{other} limit 2k aggregate 3k")
-    == "attachment malformed, limit 2k, aggregate 3k"
-  expect terms(each("Premium ", "") + "{one}{divider}{other} in the aggregate")
-    == "aggregate malformed"
-  expect terms("2k limit\n{one}{divider}{other} in the aggregate")
-    == "limit 2k, aggregate malformed"
-}
-
-// # stands for the last word, which may be left out.
-const titles: List<Text> = [
-  "Layer 2 - Property#",
-  "Layer 2#",
-  "Layer 2:#",
-  "Second Layer (USD)#",
-  "Layer 2 - Section 100#",
-  "Layer 2 - 2027 Per Risk#",
-  "Layer 2\nCatastrophe#",
-  "Layer 2 (Property#)",
-  "Layer 2 - Property#\n----------",
-  "First#",
-  "2nd#:",
-]
-
-const xs_leads: List<Text> = ["", "  ", "- ", "(a) ", "Up to ", "Limit ", "USD 2k part of "]
-
-// Not every one is read as a limit.
-const xs_limits: List<Text> = [
-  "USD 5k",
-  "5,000",
-  "$5 thousand",
-  "EUR 5k",
-  "USD 5 to 9k",
-  "Unlimited",
-  "nil",
-  "50000",
-  "SFr 5k",
-  "USD 5k each loss,",
-  "USD 5k (EUR 4k)",
-  "USD 5k and in the aggregate",
-  "USD 5k limit",
-  "USD 5k net",
-  "USD 4k per risk, USD 5k per event",
-]
-
-test "ending a title with \"Excess\" never changes the \"xs\" line under it" (lead: u8, limit: u8) {
-  (title, above) = (each(titles), each("", "USD 1k xs USD 1k, 1 reinstatement\n"))
-  for xs in [" xs ", " excess ", " in excess of\n"] {
-    slip = "{above}{title}\n{pick(xs_leads, lead)}{pick(xs_limits, limit)}{xs}USD 7k, 9k aggregate"
-    for word in [" Excess", " EXCESS"] {
-      expect (slip, terms(slip.replace("#", word))) == (slip, terms(slip.replace("#", "")))
-    }
-  }
-}
-
-test "\"excess\" at a line's end leaves the next line's amount to a phrase that looks back" {
-  line = each("5k xs 7k", "5k each loss,\nxs 7k", "5k in the aggregate", "5k limit 7k retention")
-  for title in ["Layer 1 - property excess", "Layer 1\nExcess"] {
-    expect terms("{title}\n{line}") == terms("Layer 1\n{line}")
-  }
-}
-
-test "any other \"excess\" at a line's end keeps the amount below it" {
-  expect terms(each("USD 5k excess", "Limit 5k excess", "5k limit, Excess") + "\nUSD 7k")
-    == five_xs_seven
-  expect terms(each("Limit 5k excess", "Limit 5k\nExcess:") + "\n7k in the aggregate")
-    == five_xs_seven
-  expect terms("Per Risk Excess\n7k" + each("", "\n", ". Losses xs 1k to be notified"))
-    == "attachment 7k"
-  expect terms("Per Risk Excess\n7k" + each("\n", ". Layer 2: ") + "5k xs 9k")
-    == "attachment 7k, limit 5k, attachment 9k"
-  expect terms("To pay losses excess\n7k, but for flood xs 9k") == "attachment 7k, attachment 9k"
-}

@@ -1,0 +1,55 @@
+// Lists' markers before values (rule 14).
+import ./helpers { jumble, layer_sizes, list_markers, pick, terms }
+
+const value_first_lines: List<Text> = [
+  "3 reinstatements",
+  "No reinstatement",
+  "One free reinstatement",
+  "1-2 reinstatements",
+  "unlimited aggregate",
+  "Nil retention",
+  "USD 5k limit",
+  "5,000 excess",
+  "$5k xs 7k",
+  "5k each loss,\nin excess of 7k",
+  "EUR 2k p/o 5k\nin the aggregate",
+  "5 to 9k deductible",
+  "Euros 5k limit",
+  "USD\n5k limit",
+  "5k sub-limit",
+]
+
+// Each of these may run on into the line below.
+const line_ends: List<Text> = [
+  "", "\n", "Aggregate:", "Reinstatements:", "Limit 5", "Limit USD 5", "Limit 9k", "Limit 9k to",
+  "Limit 9k or", "Limit 2k part of", "Limit USD", "9k excess", "Standard Time", "Layer",
+  "one free,", "Layers 1 and", "Limit\n(a) EUR", "Limit\n1. -", "Limit for", "Currency: EUR",
+]
+
+test "a marker before a value and its phrase changes nothing" (picks: List<u8>, marker: u8) {
+  above = jumble(picks.first_items(8)) + each(line_ends)
+  for line in value_first_lines {
+    expect (line, terms("{above}\n{pick(list_markers, marker)}{line}\n9k aggregate"))
+      == (line, terms("{above}\n{line}\n9k aggregate"))
+  }
+}
+
+test "a value after a marker starts its line" {
+  marker = each(list_markers)
+  expect terms("Terms\n{marker}5k limit\n{marker}2 reinstatements") == "limit 5k, reinstatements 2"
+  expect terms("Limit:\n{marker}5k\nReinstatements:\n{marker}2") == "limit 5k, reinstatements 2"
+  expect terms("Premium 50,000\n{marker}750,000 aggregate") == "aggregate 750k"
+}
+
+test "a marker is no value, and doesn't join the lines around it" {
+  marker = each(list_markers)
+  expect terms(marker + each("Reinstatements", "limit", "xs", "in the aggregate")) == ""
+  expect terms("Aggregate\n{marker}limit 5k") == "limit 5k"
+  expect terms("5k\n{marker}xs 7k") == "attachment 7k"
+  expect layer_sizes("Layer 1\nLimit 5k as agreed with\n{marker}2nd Layer\nLimit 5k") == [1, 1]
+}
+
+test "nothing else is a marker" {
+  lead = each("•", "a)", "+ ", "ab) ", "(a. ", "a ", "iiii. ", "Iv. ", "123. ", "1.2. ", "- a) ")
+  expect terms("{lead}5k limit") == ""
+}
