@@ -1,6 +1,7 @@
 // Rules 4, 5 and 11, on drawn amounts of which most have to be refused. Each is read from a whole
 // slip, and the right answer is worked out here by arithmetic.
-import ./helpers { pick, slip_of }
+import server/scenarios { CommandResult }
+import ./helpers { check, pick, slip_of, with_tool }
 import ./statements { Content }
 
 // What the last term gives, in a slip whose currency is `code`.
@@ -495,3 +496,96 @@ test "a currency from anywhere else doesn't" {
 expect last_content("Limit 5k xs 72") == :value(:money(7200))
 expect read_in("USD", "72 hours") == :nothing
 expect read_in("USD", "nil") == :value(:money(0))
+
+// Whole slips, through main.
+
+test "layers that are side by side aren't called clean" with scenarios {
+  slip = """
+                    Layer 1   Layer 2
+    Limit:          USD 5m    USD 10m
+    Retention:      USD 5m    USD 12m
+    Aggregate:      USD 10m   USD 20m
+    Reinstatements: 1         1
+    """
+  with_tool(() => {
+    ran = check(slip)
+    expect ran.exit_code == 1
+    expect ran.stdout.contains("\"Limit\" is followed by \"USD 5m USD 10m\", which isn't one")
+  })
+}
+
+test "a multiple, a year or a period isn't read as a few dollars" with scenarios {
+  slip = """
+    Layer 1: USD 5m xs 0, 2 reinstatements
+    Annual aggregate: 3 limits
+    No event may last in excess of 72 hours.
+
+    Layer 2: xs USD 5m, USD 10m in the aggregate, 1 reinstatement
+    Limit 2027
+    USD 5m
+
+    Layer 3: Limit USD 10m, USD 20m in the aggregate, 1 reinstatement
+    Retention: to be agreed
+    No event may last in excess of 72
+    hours.
+
+    """
+  stdout = """
+    Layer       Attachment           Limit       Aggregate  Reinstatements
+    Layer 1          USD 0   USD 5,000,000               ?               2
+    Layer 2  USD 5,000,000               ?  USD 10,000,000               1
+    Layer 3              ?  USD 10,000,000  USD 20,000,000               1
+
+    Layer 1's aggregate can't be used
+      line 2, column 1: "Annual aggregate" is followed by "3", which isn't one clear amount
+
+    Layer 2's limit can't be used
+      line 6, column 1: "Limit" is followed by "2027", which isn't one clear amount
+
+    Layer 3's attachment can't be used
+      line 11, column 19: "in excess of" is followed by "72", which isn't one clear amount
+
+    3 findings.
+
+    """
+  with_tool(() => { expect check(slip) == CommandResult { exit_code: 1, stdout } })
+}
+
+test "dinars are held to three places, and a finer or a larger amount is refused" with scenarios {
+  slip = """
+    Layer 1
+    Limit: KWD 1,000,000.125
+    Retention: KWD 500,000
+    Aggregate: KWD 2,000,000.1255
+    Reinstatements: 1
+
+    Layer 2
+    Limit: KWD 2m
+    Retention: KWD 1.5m
+    Aggregate: KWD 9,999 trillion
+    Reinstatements: 1
+
+    """
+  stdout = """
+    Layer       Attachment              Limit  Aggregate  Reinstatements
+    Layer 1    KWD 500,000  KWD 1,000,000.125          ?               1
+    Layer 2  KWD 1,500,000      KWD 2,000,000          ?               1
+
+    Layer 1's aggregate can't be used
+      line 4, column 1: "Aggregate" is followed by "KWD 2,000,000.1255", which has more decimal places than the currency
+
+    Layer 2's aggregate can't be used
+      line 10, column 1: "Aggregate" is followed by "KWD 9,999 trillion", which is too large to hold exactly
+
+    Overlap of KWD 0.125 between Layer 1 and Layer 2
+      line 3, column 1: "Retention" gives attachment KWD 500,000 for Layer 1
+      line 2, column 1: "Limit" gives limit KWD 1,000,000.125 for Layer 1
+      line 9, column 1: "Retention" gives attachment KWD 1,500,000 for Layer 2
+
+    3 findings.
+
+    """
+  with_tool(() => {
+    expect check(slip.replace("\n", "\r\n")) == CommandResult { exit_code: 1, stdout }
+  })
+}

@@ -1,5 +1,6 @@
 // Counts of reinstatements in whole slips: alone, in lists, and against a total (rule 18).
-import ./helpers { contents, five_xs_seven, list_markers, pick, slip_of, terms }
+import server/scenarios { CommandResult }
+import ./helpers { check, contents, five_xs_seven, list_markers, pick, slip_of, terms, with_tool }
 import ./sharing
 import ./statements
 
@@ -336,3 +337,171 @@ expect terms("Unlimited reinstatements\n3 reinstatements at 50%") == "reinstatem
 
 // The first priced count has no phrase of its own.
 expect terms("2 reinstatements, 1 free, 3 reinstatements at 50%") == "reinstatements 2"
+
+// Whole slips, through main.
+
+test "reinstatements at different rates are added up" with scenarios {
+  slip = """
+    Cat Layer 1
+    Limit: USD 5m
+    Retention: USD 5m
+    Aggregate: USD 15m
+    Reinstatements: 1 at 100%, 1 at 50%
+
+    Property Cat Layer 2
+    Limit: USD 10m
+    Retention: USD 10m
+    Aggregate: USD 50m
+    Reinstatements: one free, two at 50% additional premium and
+    one @ 100% additional premium
+
+    Cat Layer 3
+    Limit: USD 20m
+    Retention: USD 21m
+    Aggregate: USD 60m
+    Reinstatements: two, one free and one at 100%
+
+    """
+  stdout = """
+    Layer        Attachment           Limit       Aggregate  Reinstatements
+    Layer 1   USD 5,000,000   USD 5,000,000  USD 15,000,000               2
+    Layer 2  USD 10,000,000  USD 10,000,000  USD 50,000,000               4
+    Layer 3  USD 21,000,000  USD 20,000,000  USD 60,000,000               2
+
+    Gap of USD 1,000,000 between Layer 2 and Layer 3
+      line 9, column 1: "Retention" gives attachment USD 10,000,000 for Layer 2
+      line 8, column 1: "Limit" gives limit USD 10,000,000 for Layer 2
+      line 16, column 1: "Retention" gives attachment USD 21,000,000 for Layer 3
+
+    1 finding.
+
+    """
+  with_tool(() => { expect check(slip) == CommandResult { exit_code: 1, stdout } })
+}
+
+test "priced counts on lines of their own are added up" with scenarios {
+  slip = """
+    Layer 1: USD 5m xs USD 5m, USD 15m in the aggregate
+    One reinstatement at 100%
+    One reinstatement at 50%
+
+    Layer 2: USD 10m xs USD 10m, USD 40m in the aggregate
+    Reinstatements:
+    - 1 free
+    - 1 at 100% additional premium
+    - 1 at 50%
+
+    Layer 3: USD 20m xs USD 20m, USD 80m in the aggregate
+    a) Two (2) reinstatements at 100%
+    b) One (1) reinstatement at 50%
+
+    Layer 4: USD 20m xs USD 40m, USD 40m in the aggregate
+    Reinstatements: 1 at 100%
+    Reinstatements: 1 at 100%
+
+    """
+  stdout = """
+    Layer        Attachment           Limit       Aggregate  Reinstatements
+    Layer 1   USD 5,000,000   USD 5,000,000  USD 15,000,000               2
+    Layer 2  USD 10,000,000  USD 10,000,000  USD 40,000,000               3
+    Layer 3  USD 20,000,000  USD 20,000,000  USD 80,000,000               3
+    Layer 4  USD 40,000,000  USD 20,000,000  USD 40,000,000               1
+
+    The tower stacks cleanly, and no term is missing.
+
+    """
+  with_tool(() => { expect check(slip) == CommandResult { stdout } })
+}
+
+test "priced counts on lines that end with a stop are added up" with scenarios {
+  slip = """
+    Layer 1: USD 5m xs USD 5m, USD 20m in the aggregate
+    Reinstatements:
+    (a) 1 at 100%;
+    (b) 1 at 75%; and
+    (c) 1 at 50%.
+
+    Layer 2: USD 10m xs USD 10m, USD 30m in the aggregate
+    One reinstatement at 100%.
+    One reinstatement at 50%.
+
+    """
+  stdout = """
+    Layer        Attachment           Limit       Aggregate  Reinstatements
+    Layer 1   USD 5,000,000   USD 5,000,000  USD 20,000,000               3
+    Layer 2  USD 10,000,000  USD 10,000,000  USD 30,000,000               2
+
+    The tower stacks cleanly, and no term is missing.
+
+    """
+  with_tool(() => { expect check(slip) == CommandResult { stdout } })
+}
+
+test "priced counts that come to more than the total are a second value" with scenarios {
+  slip = """
+    Layer 1: USD 5m xs USD 5m, USD 10m in the aggregate
+    No reinstatement.
+    1 reinstatement at 100%.
+
+    Layer 2: USD 10m xs USD 10m, USD 30m in the aggregate
+    Two reinstatements
+    Two reinstatements at 100%
+    One reinstatement at 50%
+
+    Layer 3: USD 20m xs USD 20m, USD 60m in the aggregate
+    Two reinstatements.
+    One reinstatement at 100%.
+    One reinstatement at 50%.
+
+    """
+  stdout = """
+    Layer        Attachment           Limit       Aggregate  Reinstatements
+    Layer 1   USD 5,000,000   USD 5,000,000  USD 10,000,000               ?
+    Layer 2  USD 10,000,000  USD 10,000,000  USD 30,000,000               ?
+    Layer 3  USD 20,000,000  USD 20,000,000  USD 60,000,000               2
+
+    Layer 1 gives two values for its reinstatements
+      line 2, column 4: "reinstatement" gives reinstatements 0
+      line 3, column 3: "reinstatement" gives reinstatements 1
+
+    Layer 2 gives two values for its reinstatements
+      line 6, column 5: "reinstatements" gives reinstatements 2
+      line 7, column 5: "reinstatements" gives reinstatements 3
+
+    2 findings.
+
+    """
+  with_tool(() => { expect check(slip) == CommandResult { exit_code: 1, stdout } })
+}
+
+test "a list of counts leaves instalments out, and may be unlimited or unclear" with scenarios {
+  slip = """
+    Layer 1: USD 5m xs USD 5m, USD 10m in the aggregate
+    Instalments: 4 at 25%
+    1 reinstatement at 100%
+
+    Layer 2: USD 10m xs USD 10m, USD 30m in the aggregate
+    2 reinstatements, 1 free, 3 reinstatements at 50%
+
+    Layer 3: USD 20m xs USD 20m, unlimited aggregate
+    Reinstatements: 1 free and unlimited at 100%
+
+    Layer 4: USD 20m xs USD 40m, USD 50m in the aggregate
+    Reinstatements: 1 free and 1.5 at 50%
+
+    """
+  stdout = """
+    Layer        Attachment           Limit       Aggregate  Reinstatements
+    Layer 1   USD 5,000,000   USD 5,000,000  USD 10,000,000               1
+    Layer 2  USD 10,000,000  USD 10,000,000  USD 30,000,000               2
+    Layer 3  USD 20,000,000  USD 20,000,000       unlimited       unlimited
+    Layer 4  USD 40,000,000  USD 20,000,000  USD 50,000,000               ?
+
+    Layer 4's reinstatements can't be used
+      line 12, column 1: "Reinstatements" is followed by "1 free and 1.5", which isn't one clear amount
+
+    1 finding.
+
+    """
+  with_tool(() => { expect check(slip) == CommandResult { exit_code: 1, stdout } })
+}

@@ -1,5 +1,6 @@
 // The currency that a layer has from its headings and its currency lines (rules 5 and 17).
-import ./helpers { contents, list_markers, pick, slip_of, values }
+import server/scenarios { CommandResult }
+import ./helpers { check, contents, list_markers, pick, slip_of, values, with_tool }
 
 table Code | spellings: List<Text> {
   usd      | ["USD", "US$", "$", "US Dollars", "U.S. Dollars", "United States Dollars (USD)"]
@@ -294,4 +295,193 @@ expect slip_of(
 test "Canadian dollars in thousands aren't stacked on US dollars" {
   expect contents("Layer 1\nlimit USD 5\nLayer 2 (CAD)\nxs $1 thousand")
     == [:value(:money(500)), :refused("$1 thousand", :other_currency)]
+}
+
+// Whole slips, through main.
+
+test "a currency line at the top isn't overlooked" with scenarios {
+  slip = """
+    Currency: EUR
+
+    Layer 1
+    Limit: 5m
+    Retention: 5m
+    Aggregate: 15m
+    Reinstatements: 2
+
+    Layer 2
+    Limit: USD 10m
+    Retention: USD 10m
+    Aggregate: unlimited
+    Reinstatements: 1
+
+    """
+  stdout = """
+    Layer       Attachment          Limit       Aggregate  Reinstatements
+    Layer 1  EUR 5,000,000  EUR 5,000,000  EUR 15,000,000               2
+    Layer 2              ?              ?       unlimited               1
+
+    Layer 2's attachment can't be used
+      line 11, column 1: "Retention" is followed by "USD 10m", which isn't in the slip's main currency
+
+    Layer 2's limit can't be used
+      line 10, column 1: "Limit" is followed by "USD 10m", which isn't in the slip's main currency
+
+    2 findings.
+
+    """
+  with_tool(() => { expect check(slip) == CommandResult { exit_code: 1, stdout } })
+}
+
+test "a layer's currency line counts wherever it stands" with scenarios {
+  slip = """
+    Currency: GBP
+
+    Layer 1
+    Limit: 2m
+    Retention: 1m
+    Aggregate: 4m
+    Reinstatements: 1
+
+    Layer 2
+    Limit: 5m
+    Retention: 3m
+    Aggregate: unlimited
+    Reinstatements: unlimited
+    Currency: Euros
+
+    """
+  stdout = """
+    Layer       Attachment          Limit      Aggregate  Reinstatements
+    Layer 1  GBP 1,000,000  GBP 2,000,000  GBP 4,000,000               1
+    Layer 2              ?              ?      unlimited       unlimited
+
+    Layer 2's attachment can't be used
+      line 11, column 1: "Retention" is followed by "3m", which isn't in the slip's main currency
+
+    Layer 2's limit can't be used
+      line 10, column 1: "Limit" is followed by "5m", which isn't in the slip's main currency
+
+    2 findings.
+
+    """
+  with_tool(() => { expect check(slip) == CommandResult { exit_code: 1, stdout } })
+}
+
+test "a currency's name after a heading isn't stacked as US dollars" with scenarios {
+  slip = """
+    Layer 1: USD 5m xs USD 5m, USD 15m in the aggregate, 2 reinstatements
+
+    Layer 2 (Canadian Dollars)
+    $10m xs $10m, $20m in the aggregate, 1 reinstatement
+
+    Layer 3 (Swiss Francs)
+    20m xs 20m, unlimited aggregate, unlimited reinstatements
+
+    """
+  stdout = """
+    Layer       Attachment          Limit       Aggregate  Reinstatements
+    Layer 1  USD 5,000,000  USD 5,000,000  USD 15,000,000               2
+    Layer 2              ?              ?               ?               1
+    Layer 3              ?              ?       unlimited       unlimited
+
+    Layer 2's attachment can't be used
+      line 4, column 6: "xs" is followed by "$10m", which isn't in the slip's main currency
+
+    Layer 2's limit can't be used
+      line 4, column 6: "xs" follows "$10m", which isn't in the slip's main currency
+
+    Layer 2's aggregate can't be used
+      line 4, column 27: "aggregate" follows "$20m", which isn't in the slip's main currency
+
+    Layer 3's attachment can't be used
+      line 7, column 5: "xs" is followed by "20m", which isn't in the slip's main currency
+
+    Layer 3's limit can't be used
+      line 7, column 5: "xs" follows "20m", which isn't in the slip's main currency
+
+    5 findings.
+
+    """
+  with_tool(() => { expect check(slip) == CommandResult { exit_code: 1, stdout } })
+}
+
+test "a currency line with a name that isn't known isn't ignored" with scenarios {
+  slip = """
+    Layer 1: USD 5m xs USD 5m, USD 15m in the aggregate, 2 reinstatements
+
+    Layer 2
+    - Currency: Brazilian Real (BRL)
+    - Limit: 10m
+    - Retention: 10m
+    - Aggregate: unlimited
+    - Reinstatements: 1
+
+    Layer 3
+    Currency: Malaysian Ringgit
+    Limit: 20m
+    Retention: USD 20m
+    Aggregate: 40m
+    Reinstatements: 1
+
+    """
+  stdout = """
+    Layer        Attachment          Limit       Aggregate  Reinstatements
+    Layer 1   USD 5,000,000  USD 5,000,000  USD 15,000,000               2
+    Layer 2               ?              ?       unlimited               1
+    Layer 3  USD 20,000,000              ?               ?               1
+
+    Layer 2's attachment can't be used
+      line 6, column 3: "Retention" is followed by "10m", which isn't in the slip's main currency
+
+    Layer 2's limit can't be used
+      line 5, column 3: "Limit" is followed by "10m", which isn't in the slip's main currency
+
+    Layer 3's limit can't be used
+      line 12, column 1: "Limit" is followed by "20m", which isn't one clear amount
+
+    Layer 3's aggregate can't be used
+      line 14, column 1: "Aggregate" is followed by "40m", which isn't one clear amount
+
+    Gap of USD 10,000,000 between Layer 1 and Layer 3
+      line 1, column 17: "xs" gives attachment USD 5,000,000 for Layer 1
+      line 1, column 17: "xs" gives limit USD 5,000,000 for Layer 1
+      line 13, column 1: "Retention" gives attachment USD 20,000,000 for Layer 3
+      A layer whose attachment isn't known may belong here.
+
+    5 findings.
+
+    """
+  with_tool(() => { expect check(slip) == CommandResult { exit_code: 1, stdout } })
+}
+
+test "\"ALL\" and \"Top\" are English, except as the code of an amount" with scenarios {
+  slip = """
+    Currency: ALL AMOUNTS IN EUR
+
+    Layer 1 (All)
+    Limit: 5m all risks
+    Retention: 5m
+    Aggregate: 15m in all
+    Reinstatements: 2
+
+    Layer 2 (Top)
+    Limit: 10m
+    Retention: 10m
+    Aggregate: ALL 2,000m
+    Reinstatements: 1
+
+    """
+  stdout = """
+    Layer        Attachment           Limit       Aggregate  Reinstatements
+    Layer 1   EUR 5,000,000   EUR 5,000,000  EUR 15,000,000               2
+    Layer 2  EUR 10,000,000  EUR 10,000,000               ?               1
+
+    Layer 2's aggregate can't be used
+      line 12, column 1: "Aggregate" is followed by "ALL 2,000m", which isn't in the slip's main currency
+
+    1 finding.
+
+    """
+  with_tool(() => { expect check(slip) == CommandResult { exit_code: 1, stdout } })
 }

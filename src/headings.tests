@@ -1,4 +1,5 @@
-import ./helpers { contents, pick, slip_of }
+import server/scenarios { CommandResult }
+import ./helpers { check, contents, pick, slip_of, with_tool }
 
 fn heading(slip: Str) -> Text? {
   start = slip.lower_ascii().find_bytes("layer") else panic("each case has the word")
@@ -107,3 +108,40 @@ test "any other line with words before a layer's name isn't a heading" (number: 
 }
 
 expect contents("Layer 1\n\nLimit Layer 1\nUSD 5m") == [:value(:money(500_000_000))]
+
+// Whole slips, through main.
+
+test "a layer with no terms yet is noticed after \"The\"" with scenarios {
+  slip = """
+    The First Layer
+    Limit: USD 5m
+    Retention: USD 5m
+    Aggregate: USD 15m
+    Reinstatements: 2
+
+    The Second Layer
+    Terms to be agreed
+
+    """
+  stdout = """
+    Layer            Attachment          Limit       Aggregate  Reinstatements
+    First Layer   USD 5,000,000  USD 5,000,000  USD 15,000,000               2
+    Second Layer              ?              ?               ?               ?
+
+    Second Layer is missing its attachment
+      line 7, column 5: "Second Layer" begins the layer
+
+    Second Layer is missing its limit
+      line 7, column 5: "Second Layer" begins the layer
+
+    Second Layer is missing its aggregate
+      line 7, column 5: "Second Layer" begins the layer
+
+    Second Layer is missing its reinstatements
+      line 7, column 5: "Second Layer" begins the layer
+
+    4 findings.
+
+    """
+  with_tool(() => { expect check(slip) == CommandResult { exit_code: 1, stdout } })
+}

@@ -1,6 +1,8 @@
 // What the tests of several modules share.
+import server/scenarios { CommandResult, run_command }
 import ./findings
 import ./layers
+import ./main
 import ./phrases { Phrase }
 import ./report
 import ./sharing
@@ -112,3 +114,13 @@ pub fn jumble(picks: [u8]) -> Text {
 
   text
 }
+
+pub const example: [u8] = embed "../examples/slip.txt"
+
+// Runs the real main on a simulated machine.
+pub fn with_tool(scene: fn()) {
+  files: [(Str, [u8])] = [("slip.txt", example), ("latin1.txt", [0xa3, '5'])]
+  scenarios.run(main.main, autostart: false, files: files, scene)
+}
+
+pub fn check(slip: Str) -> CommandResult { run_command("-", input: slip) }

@@ -1,5 +1,6 @@
 // Lists' markers before values (rule 14).
-import ./helpers { jumble, layer_sizes, list_markers, pick, terms }
+import server/scenarios { CommandResult }
+import ./helpers { check, jumble, layer_sizes, list_markers, pick, terms, with_tool }
 
 const value_first_lines: List<Text> = [
   "3 reinstatements",
@@ -52,4 +53,70 @@ test "a marker is no value, and doesn't join the lines around it" {
 test "nothing else is a marker" {
   lead = each("•", "a)", "+ ", "ab) ", "(a. ", "a ", "iiii. ", "Iv. ", "123. ", "1.2. ", "- a) ")
   expect terms("{lead}5k limit") == ""
+}
+
+// Whole slips, through main.
+
+test "a layer's own terms are read after bullets and letters" with scenarios {
+  slip = """
+    Layer 1
+    - EUR 1,500,000 xs EUR 500,000
+    - EUR 6,000,000 in the aggregate
+    - 3 reinstatements
+
+    Layer 2
+    • EUR 3,000,000 xs EUR 2,000,000
+    • EUR 6,000,000 aggregate
+
+    Layer 3
+    (a) EUR 5m limit
+    (b) EUR 5.5m retention
+    (c) EUR 5m annual aggregate
+    (d) No reinstatement
+
+    All layers: 1 reinstatement
+
+    """
+  stdout = """
+    Layer       Attachment          Limit      Aggregate  Reinstatements
+    Layer 1    EUR 500,000  EUR 1,500,000  EUR 6,000,000               3
+    Layer 2  EUR 2,000,000  EUR 3,000,000  EUR 6,000,000               1
+    Layer 3  EUR 5,500,000  EUR 5,000,000  EUR 5,000,000               0
+
+    Gap of EUR 500,000 between Layer 2 and Layer 3
+      line 7, column 17: "xs" gives attachment EUR 2,000,000 for Layer 2
+      line 7, column 17: "xs" gives limit EUR 3,000,000 for Layer 2
+      line 12, column 14: "retention" gives attachment EUR 5,500,000 for Layer 3
+
+    1 finding.
+
+    """
+  with_tool(() => { expect check(slip) == CommandResult { exit_code: 1, stdout } })
+}
+
+test "a list's numbers are passed over, and are never counts" with scenarios {
+  slip = """
+    Layer 1
+    1. USD 5m limit
+    2. USD 5m retention
+    3. USD 15m aggregate
+    4. 2 reinstatements
+
+    Layer 2
+    (1) USD 10m xs USD 10m
+    (2) USD 20m in the aggregate
+    (3) Reinstatements are as for the other layers.
+
+    All layers: 1 reinstatement
+
+    """
+  stdout = """
+    Layer        Attachment           Limit       Aggregate  Reinstatements
+    Layer 1   USD 5,000,000   USD 5,000,000  USD 15,000,000               2
+    Layer 2  USD 10,000,000  USD 10,000,000  USD 20,000,000               1
+
+    The tower stacks cleanly, and no term is missing.
+
+    """
+  with_tool(() => { expect check(slip) == CommandResult { stdout } })
 }

@@ -1,6 +1,7 @@
 // Layers' names inside terms (rule 8). reading.tests has years alone.
 import unicode
-import ./helpers { contents, pick, slip_of }
+import server/scenarios { CommandResult }
+import ./helpers { check, contents, pick, slip_of, with_tool }
 import ./phrases { Phrase }
 import ./statements { Content }
 
@@ -140,4 +141,164 @@ test "another layer's name that's a heading stays one" {
     ("Layer 2", :value(:money(200))),
   ]
   expect slip_of("Layer: limit: Layer: 5k").items is [_, _, :heading(_, false)]
+}
+
+// Whole slips, through main.
+
+test "a year before a value is passed over" with scenarios {
+  slip = """
+    Layer 1
+    Limit (2027): EUR 5m
+    Priority 2027: EUR 3m
+    Aggregate for the year 2027 EUR 15m
+    Reinstatements (2027): 2
+
+    """
+  stdout = """
+    Layer       Attachment          Limit       Aggregate  Reinstatements
+    Layer 1  EUR 3,000,000  EUR 5,000,000  EUR 15,000,000               2
+
+    The tower stacks cleanly, and no term is missing.
+
+    """
+  with_tool(() => { expect check(slip) == CommandResult { stdout } })
+}
+
+test "a year with no value after it isn't an amount" with scenarios {
+  slip = """
+    Layer 1
+    Limit: USD 5m
+    Retention: USD 5m
+    Aggregate for 2027: to be agreed
+    Reinstatements: 1
+
+    """
+  stdout = """
+    Layer       Attachment          Limit  Aggregate  Reinstatements
+    Layer 1  USD 5,000,000  USD 5,000,000          ?               1
+
+    Layer 1 is missing its aggregate
+      line 4, column 1: "Aggregate" has no amount after it
+
+    1 finding.
+
+    """
+  with_tool(() => { expect check(slip) == CommandResult { exit_code: 1, stdout } })
+}
+
+test "an amount may look like a year or a layer's number" with scenarios {
+  slip = """
+    Layer 1
+    Limit for this layer 5 million
+    Retention: 2000
+    Aggregate for 2000 million
+    Reinstatements: 1
+
+    """
+  stdout = """
+    Layer    Attachment      Limit      Aggregate  Reinstatements
+    Layer 1       2,000  5,000,000  2,000,000,000               1
+
+    The tower stacks cleanly, and no term is missing.
+
+    """
+  with_tool(() => { expect check(slip) == CommandResult { stdout } })
+}
+
+test "a gap is found although the terms name their layers" with scenarios {
+  slip = """
+    Layer 1
+    Limit for Layer 1 is USD 5m
+    Retention for Layer 1 is USD 5m
+    Aggregate for 2027: USD 15m
+    Reinstatements: 2
+
+    Layer 2
+    Limit for Layer 2 is USD 5m
+    Retention for Layer 2 is USD 12m
+    Aggregate for 2027: USD 10m
+    Reinstatements: 1
+
+    """
+  stdout = """
+    Layer        Attachment          Limit       Aggregate  Reinstatements
+    Layer 1   USD 5,000,000  USD 5,000,000  USD 15,000,000               2
+    Layer 2  USD 12,000,000  USD 5,000,000  USD 10,000,000               1
+
+    Gap of USD 2,000,000 between Layer 1 and Layer 2
+      line 3, column 1: "Retention" gives attachment USD 5,000,000 for Layer 1
+      line 2, column 1: "Limit" gives limit USD 5,000,000 for Layer 1
+      line 9, column 1: "Retention" gives attachment USD 12,000,000 for Layer 2
+
+    1 finding.
+
+    """
+  with_tool(() => { expect check(slip) == CommandResult { exit_code: 1, stdout } })
+}
+
+test "a layer's own name is passed over, with brackets or a colon" with scenarios {
+  slip = """
+    LAYER 1
+    Limit (Layer 1): USD 5m
+    Retention for layer 1 USD 2,500,000
+    Annual aggregate limit for Layer 1: USD 15m
+    Reinstatements for Layer 1: 2
+
+    LAYER 2
+    Limit Layer 2: USD 10m
+    Retention (Layer 2) USD 7.5m
+    Aggregate for Layer 2 for 2027: USD 20m
+    Reinstatements (Layer 2): one
+
+    """
+  stdout = """
+    Layer       Attachment           Limit       Aggregate  Reinstatements
+    LAYER 1  USD 2,500,000   USD 5,000,000  USD 15,000,000               2
+    LAYER 2  USD 7,500,000  USD 10,000,000  USD 20,000,000               1
+
+    The tower stacks cleanly, and no term is missing.
+
+    """
+  with_tool(() => { expect check(slip) == CommandResult { stdout } })
+}
+
+test "a layer's own name may have an ordinal" with scenarios {
+  slip = """
+    FIRST LAYER
+    Limit for the First Layer: GBP 2m
+    Deductible for the first layer is GBP 1m
+    Aggregate: GBP 4m
+    Reinstatements for the First Layer: 1
+
+    """
+  stdout = """
+    Layer           Attachment          Limit      Aggregate  Reinstatements
+    FIRST LAYER  GBP 1,000,000  GBP 2,000,000  GBP 4,000,000               1
+
+    The tower stacks cleanly, and no term is missing.
+
+    """
+  with_tool(() => { expect check(slip) == CommandResult { stdout } })
+}
+
+test "another layer's name ends the search" with scenarios {
+  slip = """
+    Layer 2
+    Limit: USD 5m
+    Retention: USD 10m
+    Aggregate (Layer 1): USD 15m
+    Reinstatements: 1
+
+    """
+  stdout = """
+    Layer        Attachment          Limit  Aggregate  Reinstatements
+    Layer 2  USD 10,000,000  USD 5,000,000          ?               1
+
+    Layer 2 is missing its aggregate
+      line 4, column 1: "Aggregate" has no amount after it
+
+    1 finding.
+
+    """
+  with_tool(() => { expect check(slip) == CommandResult { exit_code: 1, stdout } })
 }

@@ -1,5 +1,6 @@
 // Notice clauses such as "losses in excess of USD 250,000 are to be notified" (rule 10).
-import ./helpers { contents, pick, slip_of, values }
+import server/scenarios { CommandResult }
+import ./helpers { check, contents, pick, slip_of, values, with_tool }
 import ./layers
 import ./phrases { Term }
 import ./statements { Value }
@@ -79,3 +80,41 @@ test "an amount that's followed by anything else is still an attachment" {
 }
 
 expect values("Limit: USD 5m to be advised") == values("Limit: USD 5m")
+
+// Whole slips, through main.
+
+test "a notice clause doesn't give an attachment" with scenarios {
+  slip = """
+    Claims in excess of USD 100,000 shall be advised at once.
+
+    Layer 1
+    Limit: USD 5m
+    To pay losses in excess of USD 5m
+    Aggregate: USD 15m
+    Reinstatements: 2
+    Losses in excess of USD 250,000 are to be notified.
+
+    Layer 2
+    Limit: USD 10m
+    Retention: USD 9m
+    Aggregate: USD 20m
+    Reinstatements: 1
+    Any loss in excess of USD 4.5m must
+    be reported within 30 days.
+
+    """
+  stdout = """
+    Layer       Attachment           Limit       Aggregate  Reinstatements
+    Layer 1  USD 5,000,000   USD 5,000,000  USD 15,000,000               2
+    Layer 2  USD 9,000,000  USD 10,000,000  USD 20,000,000               1
+
+    Overlap of USD 1,000,000 between Layer 1 and Layer 2
+      line 5, column 15: "in excess of" gives attachment USD 5,000,000 for Layer 1
+      line 4, column 1: "Limit" gives limit USD 5,000,000 for Layer 1
+      line 12, column 1: "Retention" gives attachment USD 9,000,000 for Layer 2
+
+    1 finding.
+
+    """
+  with_tool(() => { expect check(slip) == CommandResult { exit_code: 1, stdout } })
+}

@@ -1,5 +1,5 @@
-import ./helpers { five_xs_seven, jumble, layer_sizes, slip_of, terms }
-import ./phrases { Phrase }
+import server/scenarios { CommandResult }
+import ./helpers { check, five_xs_seven, jumble, layer_sizes, slip_of, terms, with_tool }
 import ./sharing
 
 test "an amount before \"xs\" is the limit" {
@@ -320,3 +320,161 @@ test "after anything but a term and a stop, a value isn't read" {
 
 expect terms("5k xs 7k" + each(". ", " (") + "2027 reinstatements are as agreed") == five_xs_seven
 expect terms("5k limit. 9k attaching at 7k") == five_xs_seven
+
+// Whole slips, through main.
+
+test "amounts come first, over several lines or on one" with scenarios {
+  slip = """
+    FIRST LAYER
+    USD 5,000,000 each and every loss,
+    in excess of
+    USD 5,000,000 each and every loss
+    USD 15,000,000 in the annual aggregate
+    Two full reinstatements at 100% additional premium
+    Premium: USD 750,000
+
+    SECOND LAYER
+    USD 15m xs USD 10m
+    USD 30m in the aggregate
+    1 reinstatement at 100%
+
+    THIRD LAYER
+    USD 2.5m part of 25m xs 25.5m, USD 75m in the aggregate
+    one reinstatement at 100% and one at 50%
+
+    """
+  stdout = """
+    Layer             Attachment           Limit       Aggregate  Reinstatements
+    FIRST LAYER    USD 5,000,000   USD 5,000,000  USD 15,000,000               2
+    SECOND LAYER  USD 10,000,000  USD 15,000,000  USD 30,000,000               1
+    THIRD LAYER   USD 25,500,000  USD 25,000,000  USD 75,000,000               2
+
+    Gap of USD 500,000 between SECOND LAYER and THIRD LAYER
+      line 10, column 9: "xs" gives attachment USD 10,000,000 for SECOND LAYER
+      line 10, column 9: "xs" gives limit USD 15,000,000 for SECOND LAYER
+      line 15, column 22: "xs" gives attachment USD 25,500,000 for THIRD LAYER
+
+    1 finding.
+
+    """
+  with_tool(() => { expect check(slip) == CommandResult { exit_code: 1, stdout } })
+}
+
+test "\"in the aggregate\" takes a limit's amount, or shares it after \"and\"" with scenarios {
+  slip = """
+    Layer 1
+    Limit: USD 5m each and every loss, USD 15m in the aggregate
+    Retention: USD 5m
+    Reinstatements: 2
+
+    Layer 2
+    USD 10m each and every claim and in the aggregate xs USD 10m
+    No reinstatement
+
+    Layer 3
+    Limit USD 15m in the aggregate
+    Retention: USD 20m
+    Sub-limit: USD 1m in the aggregate
+    Reinstatements: 1
+
+    """
+  stdout = """
+    Layer        Attachment           Limit       Aggregate  Reinstatements
+    Layer 1   USD 5,000,000   USD 5,000,000  USD 15,000,000               2
+    Layer 2  USD 10,000,000  USD 10,000,000  USD 10,000,000               0
+    Layer 3  USD 20,000,000               ?  USD 15,000,000               1
+
+    Layer 3 is missing its limit
+      line 11, column 1: "Limit" has no amount after it
+
+    1 finding.
+
+    """
+  with_tool(() => { expect check(slip) == CommandResult { exit_code: 1, stdout } })
+}
+
+test "pairs look back, unless their amounts are something else's" with scenarios {
+  slip = """
+    Layer 1: $5m limit $10m retention, subject to 2 reinstatements
+    $15m annual aggregate
+
+    Layer 2
+    Premium USD 500,000
+    Excess of USD 15m
+    Aggregate: USD 20m
+    Clause 7 Reinstatements
+    One at 100%
+
+    Layer 3: USD 10m attaching at USD 25m
+    Limit: USD 10m; unlimited aggregate; unlimited free reinstatements
+
+    """
+  stdout = """
+    Layer        Attachment           Limit       Aggregate  Reinstatements
+    Layer 1  USD 10,000,000   USD 5,000,000  USD 15,000,000               2
+    Layer 2  USD 15,000,000               ?  USD 20,000,000               1
+    Layer 3  USD 25,000,000  USD 10,000,000       unlimited       unlimited
+
+    Layer 2 is missing its limit
+      line 4, column 1: "Layer 2" begins the layer
+
+    1 finding.
+
+    """
+  with_tool(() => { expect check(slip) == CommandResult { exit_code: 1, stdout } })
+}
+
+test "an amount before its phrase is refused as it would be after it" with scenarios {
+  slip = """
+    Reinstatements for all layers: 1
+
+    Layer 1: USD 5 to 10m xs USD 5m, USD 20m in the aggregate
+    Layer 2: EUR 10m xs USD 15m, USD 20.000.000 in the aggregate
+    Layer 3: USD 25m xs USD 25m
+
+    Each layer: USD 50m in the aggregate
+
+    """
+  stdout = """
+    Layer        Attachment           Limit       Aggregate  Reinstatements
+    Layer 1   USD 5,000,000               ?  USD 20,000,000               1
+    Layer 2  USD 15,000,000               ?               ?               1
+    Layer 3  USD 25,000,000  USD 25,000,000  USD 50,000,000               1
+
+    Layer 1's limit can't be used
+      line 3, column 23: "xs" follows "USD 5 to 10m", which isn't one clear amount
+
+    Layer 2's limit can't be used
+      line 4, column 18: "xs" follows "EUR 10m", which isn't in the slip's main currency
+
+    Layer 2's aggregate can't be used
+      line 4, column 52: "aggregate" follows "USD 20.000.000", which isn't one clear amount
+
+    3 findings.
+
+    """
+  with_tool(() => { expect check(slip) == CommandResult { exit_code: 1, stdout } })
+}
+
+test "a count is read after another term and a full stop or a dash" with scenarios {
+  slip = """
+    Layer 1: USD 5m xs USD 5m each and every loss. Two reinstatements.
+    Layer 2: USD 10m xs USD 10m - 3 reinstatements
+    Layer 3: USD 20m xs USD 20m (USD 20m aggregate), no reinstatements
+    Layer 4: USD 20m xs USD 40m
+
+    All layers: one reinstatement, USD 40m in the aggregate
+
+    """
+  stdout = """
+    Layer        Attachment           Limit       Aggregate  Reinstatements
+    Layer 1   USD 5,000,000   USD 5,000,000  USD 40,000,000               2
+    Layer 2  USD 10,000,000  USD 10,000,000  USD 40,000,000               3
+    Layer 3  USD 20,000,000  USD 20,000,000  USD 20,000,000               0
+    Layer 4  USD 40,000,000  USD 20,000,000  USD 40,000,000               1
+
+    The tower stacks cleanly, and no term is missing.
+
+    """
+  with_tool(() => { expect check(slip) == CommandResult { stdout } })
+}

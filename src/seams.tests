@@ -1,5 +1,6 @@
 // Two amounts that meet over a line's end or a comma.
-import ./helpers { terms }
+import server/scenarios { CommandResult }
+import ./helpers { check, terms, with_tool }
 
 type Thousands = Int where 1 <= it <= 999_999
 type Hundreds = Int where 100 <= it <= 999
@@ -67,4 +68,42 @@ test "the parts of one amount are never taken for two" (first: Thousands, second
     == "aggregate malformed"
   expect terms("2k limit\n{one}{divider}{other} in the aggregate")
     == "limit 2k, aggregate malformed"
+}
+
+// Whole slips, through main.
+
+test "two amounts that each have a phrase aren't taken for one" with scenarios {
+  slip = """
+    Currency: GBP
+
+    Layer 1
+    250,000 xs 250,000
+    750,000 in the aggregate
+    2 reinstatements
+
+    Layer 2
+    300,000 xs 500,000, 600k in the aggregate
+    1 reinstatement
+
+    Layer 3
+    Retention: 800,
+    000
+    Limit: 1m
+    Aggregate: 2m
+    1 reinstatement
+
+    """
+  stdout = """
+    Layer     Attachment          Limit      Aggregate  Reinstatements
+    Layer 1  GBP 250,000    GBP 250,000    GBP 750,000               2
+    Layer 2  GBP 500,000    GBP 300,000    GBP 600,000               1
+    Layer 3            ?  GBP 1,000,000  GBP 2,000,000               1
+
+    Layer 3's attachment can't be used
+      line 13, column 1: "Retention" is followed by "800, 000", which isn't one clear amount
+
+    1 finding.
+
+    """
+  with_tool(() => { expect check(slip) == CommandResult { exit_code: 1, stdout } })
 }

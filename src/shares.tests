@@ -1,5 +1,6 @@
 // Shares such as "USD 2m part of USD 10m" (rule 9).
-import ./helpers { contents, pick, values }
+import server/scenarios { CommandResult }
+import ./helpers { check, contents, pick, values, with_tool }
 
 const money_phrases: List<Text> = ["Limit:", "Retention", "xs", "Annual aggregate of"]
 
@@ -112,3 +113,36 @@ test "the whole may be on the next line, unless it may be a clause's number" {
 }
 
 expect values("Limit: USD 2m part of unlimited").1 == [:value(:unlimited)]
+
+// Whole slips, through main.
+
+test "a share doesn't hide an overlap" with scenarios {
+  slip = """
+    Layer 1
+    Limit: USD 5m part of USD 10m
+    Retention: USD 5m
+    Aggregate: USD 15m (being part of USD 30m)
+    Reinstatements: 2
+
+    Layer 2
+    Limit: USD 2,500,000 each and every loss, p/o 10m
+    Retention: USD 10m
+    Aggregate: USD 20m
+    Reinstatements: 1
+
+    """
+  stdout = """
+    Layer        Attachment           Limit       Aggregate  Reinstatements
+    Layer 1   USD 5,000,000  USD 10,000,000  USD 30,000,000               2
+    Layer 2  USD 10,000,000  USD 10,000,000  USD 20,000,000               1
+
+    Overlap of USD 5,000,000 between Layer 1 and Layer 2
+      line 3, column 1: "Retention" gives attachment USD 5,000,000 for Layer 1
+      line 2, column 1: "Limit" gives limit USD 10,000,000 for Layer 1
+      line 9, column 1: "Retention" gives attachment USD 10,000,000 for Layer 2
+
+    1 finding.
+
+    """
+  with_tool(() => { expect check(slip) == CommandResult { exit_code: 1, stdout } })
+}

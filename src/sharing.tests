@@ -1,4 +1,5 @@
-import ./helpers { counts_in, pick, report_on, slip_of, table_on }
+import server/scenarios { CommandResult }
+import ./helpers { check, counts_in, pick, report_on, slip_of, table_on, with_tool }
 
 // The report, less the line that each phrase is cited on.
 fn unplaced_report(text: Str) -> List<Text> {
@@ -215,4 +216,135 @@ test "no layer takes a shared total that its priced counts exceed" {
   expect counts_in("{shared}\nLayer 1\nLayer 2: 3 reinstatements") == "? 3"
   expect counts_in("Layer 1\nLayer 2: 3 reinstatements\n\n{shared}") == "? 3"
   expect counts_in("{shared}\n\n5k xs 5k\n10k xs 10k, 3 reinstatements") == "? 3"
+}
+
+// Whole slips, through main.
+
+test "a layer takes the shared terms that it has no value or label for" with scenarios {
+  slip = """
+    Layer 1: GBP 2m xs GBP 1m, 3 reinstatements
+    Layer 2: GBP 7m xs GBP 3m, GBP 14m in the aggregate
+    Layer 3: GBP 10m xs GBP 9m
+    Aggregate: to be agreed
+
+    All layers:
+    Aggregate: unlimited
+    One reinstatement at 100% additional premium
+
+    """
+  stdout = """
+    Layer       Attachment           Limit       Aggregate  Reinstatements
+    Layer 1  GBP 1,000,000   GBP 2,000,000       unlimited               3
+    Layer 2  GBP 3,000,000   GBP 7,000,000  GBP 14,000,000               1
+    Layer 3  GBP 9,000,000  GBP 10,000,000               ?               1
+
+    Layer 3 is missing its aggregate
+      line 4, column 1: "Aggregate" has no amount after it
+
+    Overlap of GBP 1,000,000 between Layer 2 and Layer 3
+      line 2, column 17: "xs" gives attachment GBP 3,000,000 for Layer 2
+      line 2, column 17: "xs" gives limit GBP 7,000,000 for Layer 2
+      line 3, column 18: "xs" gives attachment GBP 9,000,000 for Layer 3
+
+    2 findings.
+
+    """
+  with_tool(() => { expect check(slip) == CommandResult { exit_code: 1, stdout } })
+}
+
+test "a slip with no headings may share terms, and a currency line among them" with scenarios {
+  slip = """
+    5m xs 5m
+    10m xs 10m
+    20m xs 25m
+
+    ALL LAYERS
+    Currency: EUR
+    40m in the aggregate
+    one free reinstatement, one reinstatement at 50%
+
+    """
+  stdout = """
+    Layer             Attachment           Limit       Aggregate  Reinstatements
+    Layer at 1:4   EUR 5,000,000   EUR 5,000,000  EUR 40,000,000               2
+    Layer at 2:5  EUR 10,000,000  EUR 10,000,000  EUR 40,000,000               2
+    Layer at 3:5  EUR 25,000,000  EUR 20,000,000  EUR 40,000,000               2
+
+    Gap of EUR 5,000,000 between Layer at 2:5 and Layer at 3:5
+      line 2, column 5: "xs" gives attachment EUR 10,000,000 for Layer at 2:5
+      line 2, column 5: "xs" gives limit EUR 10,000,000 for Layer at 2:5
+      line 3, column 5: "xs" gives attachment EUR 25,000,000 for Layer at 3:5
+
+    1 finding.
+
+    """
+  with_tool(() => { expect check(slip) == CommandResult { exit_code: 1, stdout } })
+}
+
+test "two shared values for one term conflict in a layer that takes them" with scenarios {
+  slip = """
+    All layers: 2 reinstatements
+
+    Layer 1: USD 5m xs USD 5m, USD 15m in the aggregate
+    Reinstatements (all layers): 1
+
+    Layer 2 reinstatements: 3
+    Limit: USD 10m xs USD 10m
+    Aggregate: USD 40m
+
+    """
+  stdout = """
+    Layer        Attachment           Limit       Aggregate  Reinstatements
+    Layer 1   USD 5,000,000   USD 5,000,000  USD 15,000,000               ?
+    Layer 2  USD 10,000,000  USD 10,000,000  USD 40,000,000               3
+
+    Layer 1 gives two values for its reinstatements
+      line 1, column 15: "reinstatements" gives reinstatements 2
+      line 4, column 1: "Reinstatements" gives reinstatements 1
+
+    1 finding.
+
+    """
+  with_tool(() => { expect check(slip) == CommandResult { exit_code: 1, stdout } })
+}
+
+test "a tower whose layers take shared terms is clean" with scenarios {
+  slip = """
+    First Layer: $4m excess $1m
+    Second Layer: $5m excess $5m, with 1 reinstatement
+    Third Layer: $15m excess $10m, no reinstatements
+
+    All layers: 2 reinstatements; $30m in the aggregate
+
+    """
+  stdout = """
+    Layer             Attachment           Limit       Aggregate  Reinstatements
+    First Layer    USD 1,000,000   USD 4,000,000  USD 30,000,000               2
+    Second Layer   USD 5,000,000   USD 5,000,000  USD 30,000,000               1
+    Third Layer   USD 10,000,000  USD 15,000,000  USD 30,000,000               0
+
+    The tower stacks cleanly, and no term is missing.
+
+    """
+  with_tool(() => { expect check(slip) == CommandResult { stdout } })
+}
+
+test "with no headings, a count under a shared one is the layer's own" with scenarios {
+  slip = """
+    Reinstatements for all layers: 1 free
+    2 reinstatements at 50%
+    USD 5m xs USD 5m, USD 15m in the aggregate
+
+    USD 10m xs USD 10m, USD 20m in the aggregate
+
+    """
+  stdout = """
+    Layer             Attachment           Limit       Aggregate  Reinstatements
+    Layer at 2:3   USD 5,000,000   USD 5,000,000  USD 15,000,000               2
+    Layer at 5:9  USD 10,000,000  USD 10,000,000  USD 20,000,000               1
+
+    The tower stacks cleanly, and no term is missing.
+
+    """
+  with_tool(() => { expect check(slip) == CommandResult { stdout } })
 }

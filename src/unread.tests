@@ -1,5 +1,6 @@
 // A layer's own term that isn't read keeps the shared one out (rule 13).
-import ./helpers { counts_in, pick, report_on, slip_of, table_on }
+import server/scenarios { CommandResult }
+import ./helpers { check, counts_in, pick, report_on, slip_of, table_on, with_tool }
 import ./sharing { layers_of }
 import ./statements
 
@@ -209,4 +210,108 @@ test "a layer's number keeps nothing out, whatever the list calls a layer" {
   own = phrases.parse("layer: tranche\nall: all\nlimit: limit")
   slip = statements.read_slip("All: 9k limit\nTranche 1\nLimit as in tranche 2", own)
   expect layers_of(slip).layers[0].value_of(:limit) is not none
+}
+
+// Whole slips, through main.
+
+test "a count that isn't read keeps the shared one out" with scenarios {
+  slip = """
+    All layers: 1 reinstatement, USD 40m in the aggregate
+
+    Layer 1: USD 5m xs USD 5m
+    Two (2) full reinstatements
+
+    Layer 2: USD 10m xs USD 10m
+    Up to 3 reinstatements
+
+    Layer 3: USD 20m xs USD 20m
+    Sub-limit: USD 1m in the aggregate
+    Brokerage is not paid on reinstatements.
+
+    """
+  stdout = """
+    Layer        Attachment           Limit       Aggregate  Reinstatements
+    Layer 1   USD 5,000,000   USD 5,000,000  USD 40,000,000               2
+    Layer 2  USD 10,000,000  USD 10,000,000  USD 40,000,000               ?
+    Layer 3  USD 20,000,000  USD 20,000,000  USD 40,000,000               1
+
+    Layer 2 is missing its reinstatements
+      line 7, column 9: "reinstatements" has no amount after it
+
+    1 finding.
+
+    """
+  with_tool(() => { expect check(slip) == CommandResult { exit_code: 1, stdout } })
+}
+
+test "a shared term doesn't replace a layer's own that has more words" with scenarios {
+  slip = """
+    Limit for all layers: USD 5m
+    Reinstatements for all layers: 1
+
+    Layer 1: xs USD 5m, USD 10m in the aggregate
+    Reinstatement at 100% additional premium
+
+    Layer 2: xs USD 10m, USD 40m in the aggregate
+    Limit (USD): 10m
+    Reinstatement(s): 3
+
+    Layer 3: xs USD 20m, USD 20m in the aggregate
+    The limit will be USD 10m
+
+    """
+  stdout = """
+    Layer        Attachment          Limit       Aggregate  Reinstatements
+    Layer 1   USD 5,000,000  USD 5,000,000  USD 10,000,000               1
+    Layer 2  USD 10,000,000              ?  USD 40,000,000               ?
+    Layer 3  USD 20,000,000              ?  USD 20,000,000               1
+
+    Layer 2 is missing its limit
+      line 8, column 1: "Limit" has no amount after it
+
+    Layer 2 is missing its reinstatements
+      line 9, column 1: "Reinstatement" has no amount after it
+
+    Layer 3 is missing its limit
+      line 12, column 5: "limit" has no amount after it
+
+    3 findings.
+
+    """
+  with_tool(() => { expect check(slip) == CommandResult { exit_code: 1, stdout } })
+}
+
+test "a limit, a label or a count that isn't read keeps its shared term out" with scenarios {
+  slip = """
+    All layers: USD 5m limit, USD 20m in the aggregate, 1 reinstatement
+
+    Layer 1: xs USD 5m
+    The limit applies to 2027 losses
+
+    Layer 2: 5000000 xs USD 10m
+
+    Layer 3: xs USD 15m
+    Aggregate for Layer 3 each loss: to be agreed
+    Up to thirteen reinstatements
+
+    """
+  stdout = """
+    Layer        Attachment          Limit       Aggregate  Reinstatements
+    Layer 1   USD 5,000,000  USD 5,000,000  USD 20,000,000               1
+    Layer 2  USD 10,000,000              ?  USD 20,000,000               1
+    Layer 3  USD 15,000,000  USD 5,000,000               ?               ?
+
+    Layer 2 is missing its limit
+      line 6, column 1: "Layer 2" begins the layer
+
+    Layer 3 is missing its aggregate
+      line 9, column 1: "Aggregate" has no amount after it
+
+    Layer 3 is missing its reinstatements
+      line 10, column 16: "reinstatements" has no amount after it
+
+    3 findings.
+
+    """
+  with_tool(() => { expect check(slip) == CommandResult { exit_code: 1, stdout } })
 }

@@ -1,5 +1,6 @@
 // A phrase at a line's end, above words that would make a longer phrase of it.
-import ./helpers { built_in, five_xs_seven, terms }
+import server/scenarios { CommandResult }
+import ./helpers { built_in, check, five_xs_seven, terms, with_tool }
 
 test "\"in the aggregate\" after an amount changes nothing on the next line" {
   line = each(
@@ -57,4 +58,47 @@ test "a phrase still runs on if no colon follows, or it wouldn't take a value" {
   lead = each("Up to 9k ", "9000 ", "Sub-limit 9k ", "9k\n", "Clause 9, ")
   expect terms("{lead}aggregate\nlimit: 5k\n2 reinstatements\nPremium: 1k")
     == "aggregate 5k, reinstatements 2"
+}
+
+// Whole slips, through main.
+
+test "a phrase that ends its line doesn't join the label below" with scenarios {
+  slip = """
+    Layer 1
+    Retention: USD 5m
+    USD 15m aggregate
+    Limit: USD 5m
+    2 reinstatements
+
+    Layer 2
+    Limit: USD 10m
+    USD 20m annual aggregate
+    Retention: USD 9m
+    1 reinstatement
+
+    Layer 3
+    USD 20m xs USD 19m
+    USD 2m annual aggregate
+    deductible applies
+    1 reinstatement
+
+    """
+  stdout = """
+    Layer        Attachment           Limit       Aggregate  Reinstatements
+    Layer 1   USD 5,000,000   USD 5,000,000  USD 15,000,000               2
+    Layer 2   USD 9,000,000  USD 10,000,000  USD 20,000,000               1
+    Layer 3  USD 19,000,000  USD 20,000,000               ?               1
+
+    Layer 3 is missing its aggregate
+      line 13, column 1: "Layer 3" begins the layer
+
+    Overlap of USD 1,000,000 between Layer 1 and Layer 2
+      line 2, column 1: "Retention" gives attachment USD 5,000,000 for Layer 1
+      line 4, column 1: "Limit" gives limit USD 5,000,000 for Layer 1
+      line 10, column 1: "Retention" gives attachment USD 9,000,000 for Layer 2
+
+    2 findings.
+
+    """
+  with_tool(() => { expect check(slip) == CommandResult { exit_code: 1, stdout } })
 }
