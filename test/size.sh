@@ -2,6 +2,15 @@
 # Runs the built program on slips far larger than real ones, where quadratic work would never end.
 set -eu
 
+# check CODE ARGUMENT... leaves the report in `out`, and stops unless the exit code is CODE.
+check() {
+  expected=$1
+  shift
+  code=0
+  "$PROGRAM" "$@" > out || code=$?
+  [ "$code" = "$expected" ] || { echo "$*: expected exit code $expected, but got $code"; exit 1; }
+}
+
 # 100,000 layers from the top down, with one cent missing in the middle.
 awk 'BEGIN {
   for (n = 100000; n > 0; n--) {
@@ -10,23 +19,17 @@ awk 'BEGIN {
     print "Annual aggregate limit: 2m. Reinstatements: 1"
   }
 }' > tall
-code=0
-"$PROGRAM" tall > out || code=$?
-[ "$code" = 1 ]
+check 1 tall
 grep -qx 'Gap of USD 0.01 between Layer 50000 and Layer 50001' out
 [ "$(tail -n 1 out)" = '1 finding.' ]
 
-code=0
-"$PROGRAM" --short tall > out || code=$?
-[ "$code" = 1 ]
+check 1 --short tall
 grep -qx 'Layer 100000  *USD 100,000m  *USD 1m  *USD 2m  *1' out
 grep -qx 'Gap of USD 0.01 between Layer 50000 and Layer 50001' out
 
 # One line, on which one layer gives 100,000 different limits.
 awk 'BEGIN { printf "Layer 1"; for (n = 0; n < 100000; n++) printf " limit %dk", n }' > wide
-code=0
-"$PROGRAM" wide > out || code=$?
-[ "$code" = 1 ]
+check 1 wide
 [ "$(grep -c 'gives two values' out)" = 99999 ]
 
 # One line, on which a limit has 100,000 names and years before its amount, and a retention has
@@ -38,9 +41,7 @@ awk 'BEGIN {
   for (n = 0; n < 100000; n++) printf " of"
   for (n = 0; n < 100000; n++) printf " as Layer 1"
 }' > named
-code=0
-"$PROGRAM" named > out || code=$?
-[ "$code" = 1 ]
+check 1 named
 grep -qx 'Layer 1  *?  *USD 5,000,000  *?  *?' out
 
 # One line, on which a limit has 100,000 shares, and then as many linking words before its whole.
@@ -50,9 +51,7 @@ awk 'BEGIN {
   for (n = 0; n < 100000; n++) printf " in the"
   printf " p/o 5m"
 }' > shared
-code=0
-"$PROGRAM" shared > out || code=$?
-[ "$code" = 1 ]
+check 1 shared
 grep -qx 'Layer 1  *?  *USD 5,000,000  *?  *?' out
 
 # 100,000 layers that each have a currency line, under as many lines at the top.
@@ -64,7 +63,7 @@ awk 'BEGIN {
     print "Currency: EUR"
   }
 }' > lined
-"$PROGRAM" lined > out
+check 0 lined
 grep -q '^Layer 100000  *EUR 100,000,000,000 ' out
 
 # One line of 100,001 priced reinstatements.
@@ -72,9 +71,7 @@ awk 'BEGIN {
   printf "Layer 1 reinstatements one free"
   for (n = 0; n < 100000; n++) printf ", 1 at 50%%"
 }' > priced
-code=0
-"$PROGRAM" priced > out || code=$?
-[ "$code" = 1 ]
+check 1 priced
 grep -qx 'Layer 1  *?  *?  *?  *100001' out
 
 # 100,000 layers with their amounts first, which each share the same count, and each have a line that
@@ -86,7 +83,7 @@ awk 'BEGIN {
     print "Reinstatements for all layers: 1"
   }
 }' > market
-"$PROGRAM" market > out
+check 0 market
 grep -qx 'Layer 100000  *USD 100,000,000,000  *USD 1,000,000  *USD 2,000,000  *1' out
 
 # One line, with 100,000 numbers that aren't values, a run of as many pairs, and as many priced counts
@@ -98,9 +95,7 @@ awk 'BEGIN {
   for (n = 0; n < 100000; n++) printf " 5m limit"
   for (n = 0; n < 100000; n++) printf ", one reinstatement at 50%%"
 }' > run
-code=0
-"$PROGRAM" run > out || code=$?
-[ "$code" = 1 ]
+check 1 run
 grep -qx 'Layer 1  *?  *5,000,000  *?  *100000' out
 
 # 100,000 layers in lists, each with amounts that meet, a phrase above a label, and counts on two lines.
@@ -114,7 +109,7 @@ awk 'BEGIN {
     print "- 1 at 50%"
   }
 }' > listed
-"$PROGRAM" listed > out
+check 0 listed
 grep -qx 'Layer 100000  *10,000,000,000  *100,000  *200,000  *3' out
 
 # A list of 100,000 lines of priced counts, a line with as many numbers before a count that isn't
@@ -128,9 +123,7 @@ awk 'BEGIN {
   for (n = 0; n < 100000; n++) printf " 250,000, 750,000 sub-limit"
   print " 1m"
 }' > long
-code=0
-"$PROGRAM" long > out || code=$?
-[ "$code" = 1 ]
+check 1 long
 grep -qx 'Layer 1  *?  *?  *?  *100000' out
 grep -qx 'Layer 2 is missing its reinstatements' out
 grep -qx "Layer 3's limit can't be used" out
@@ -142,9 +135,7 @@ awk 'BEGIN {
   print "Layer 2"
   for (n = 0; n < 100000; n++) print "One reinstatement at 100%."
 }' > stopped
-code=0
-"$PROGRAM" stopped > out || code=$?
-[ "$code" = 1 ]
+check 1 stopped
 [ "$(grep -cx 'Layer [12]  *?  *?  *?  *100000' out)" = 2 ]
 
 # 100,000 layers with a title that ends with "Excess", a currency's name, an aggregate that isn't
@@ -160,9 +151,7 @@ awk 'BEGIN {
     print "1 reinstatement at 100%."
   }
 }' > titled
-code=0
-"$PROGRAM" titled > out || code=$?
-[ "$code" = 1 ]
+check 1 titled
 grep -qx 'Layer 100000  *CAD 100,000,000,000  *CAD 1,000,000  *?  *?' out
 [ "$(tail -n 1 out)" = '200,000 findings.' ]
 
@@ -179,8 +168,6 @@ awk 'BEGIN {
   print "\n2 reinstatements"
   for (n = 0; n < 100000; n++) print "1 free reinstatement"
 }' > hinted
-code=0
-"$PROGRAM" hinted > out || code=$?
-[ "$code" = 1 ]
+check 1 hinted
 grep -qx 'Layer 1  *?  *EUR 9,000,000  *?  *?' out
 grep -q 'gives reinstatements 100000$' out
