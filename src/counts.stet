@@ -112,65 +112,107 @@ pub fn Lists.add_up(
   if not (is_priced or @pass_phrase(edit cursor) or phrase_start is not none) { return first }
 
   start = phrase_start else first.start
-  is_shared = @says_all(start, cursor.at())
-  var total = first.reading, parts: Parts? = none
-  loop {
-    joined = after_joiner(cursor.rest)
-    next = joined else after_line_end(cursor.rest) else break
-    if not may_be_count(next) { break }
+  head = Head { start, count_start: first.start, is_shared: @says_all(start, cursor.at()) }
 
-    if not spans_lines and after_joiner(after_stop(cursor.rest) else cursor.rest) is none { break }
-
-    var after = next
-    _ = figures.take_numeral(edit after)
-    if after.size == next.size { after = after_own_digits(next[first_word(next).size..]) }
-
-    var ahead = Cursor { ..cursor, rest: after_more_of_count(after) else after }
-    (number, number_end) = (next[..next.size - ahead.rest.size], ahead.at())
-    if not @pass_price(edit ahead) { break }
-
-    // A line that repeats the phrase is a term of its own if just one of the two is for all layers.
-    if joined is none
-        and ahead.end > cursor.end
-        and @says_all(cursor.at(), ahead.at()) != is_shared {
-      is_under_label = @slip[start..first.start].has('\n')
-      is_in_layer = @names.own is not none or not @has_headings
-      if not is_shared or (is_in_layer and not is_under_label) { break }
-    }
-
-    if is_priced {
-      total = plus(total, number, @slip[first.start..number_end])
-    } else {
-      so_far = parts else Parts {
-        start: number_end - number.size,
-        phrase_start: if ahead.end > cursor.end { cursor.end } else { none },
-      }
-
-      parts = Parts { ..so_far, sum: plus(so_far.sum, number, @slip[so_far.start..number_end]) }
-    }
-
-    cursor = ahead
+  // A priced count begins the sum. A total stays out of it.
+  var sum: Sum? = if is_priced { Sum { start: first.start, reading: first.reading } } else { none }
+  while @next_count(cursor, spans_lines) is some(next) and not @is_own_term(next, head) {
+    so_far = take sum else Sum { start: next.start, phrase_start: next.phrase_start }
+    sum = so_far.plus(next, @slip)
+    cursor = next.after
   }
 
-  Found { reading: total, start: first.start, end: cursor.at(), rival: parts?.rival_of(total) }
+  var list = Found { ..first, end: cursor.at() }
+  if take sum is some(all) {
+    if is_priced { list.reading = all.reading } else { list.rival = all.rival_of(list.reading) }
+  }
+
+  list
 }
 
-// `written` is the list as far as the number.
-fn plus(take sum: Reading, number: Str, written: Str) -> Reading {
-  :count(so_far) = sum else return sum
-  if first_word(number).equals_no_case_ascii("unlimited") { return :unlimited }
-  if count_of_number(number) is some(count) { :count(so_far + count) } else { :malformed(written) }
+// A priced count that's joined on to a list. Its number is at `start..end`, and `phrase_start` is
+// given if it has its own phrase.
+type Joined {
+  start: Size,
+  end: Size,
+  phrase_start: Size?,
+  is_by_line_end: Bool,
+  is_shared: Bool,
+  after: Cursor,
 }
 
-// The priced counts that are joined on to a total. `phrase_start` is given if the first of them has
-// its own phrase.
-type Parts { start: Size, phrase_start: Size?, sum: Reading = :count(0) }
+fn Lists.next_count(self, cursor: Cursor, spans_lines: Bool) -> Joined? {
+  from self, cursor
 
-// A sum that's unclear may be more than the total too.
-fn Parts.rival_of(self, total: Reading) -> Frozen<Rival>? {
+  by_joiner = after_joiner(cursor.rest)
+  next = by_joiner else try after_line_end(cursor.rest)
+  if not may_be_count(next) { return none }
+  if not spans_lines and after_joiner(after_stop(cursor.rest) else cursor.rest) is none {
+    return none
+  }
+
+  var after = Cursor { ..cursor, rest: after_number(next) }
+  end = after.at()
+  if not @pass_price(edit after) { return none }
+
+  // A cursor only gets beyond the next mark by passing it as a phrase.
+  has_own_phrase = after.end > cursor.end
+  Joined {
+    start: cursor.end - next.size,
+    end,
+    phrase_start: if has_own_phrase { cursor.end } else { none },
+    is_by_line_end: by_joiner is none,
+    is_shared: @says_all(cursor.at(), after.at()),
+    after,
+  }
+}
+
+// Passes over a count in digits or in words, clear or not.
+fn after_number(text: Str) -> Str {
+  var rest = text
+  if figures.take_numeral(edit rest).is_empty() {
+    rest = after_own_digits(text[first_word(text).size..])
+  }
+
+  after_more_of_count(rest) else rest
+}
+
+// Where a list's term starts, where its first count does, and whether it's for all layers.
+type Head { start: Size, count_start: Size, is_shared: Bool }
+
+// A line that repeats the phrase is a term of its own if just one of the two is for all layers. But
+// a shared list goes on if it starts below its label, or stands where there's no layer.
+fn Lists.is_own_term(self, next: Joined, head: Head) -> Bool {
+  if not next.is_by_line_end or next.phrase_start is none { return false }
+  if next.is_shared == head.is_shared { return false }
+
+  is_under_label = @slip[head.start..head.count_start].has('\n')
+  is_in_layer = @names.own is not none or not @has_headings
+  next.is_shared or (is_in_layer and not is_under_label)
+}
+
+// What the priced counts from `start` on come to. `phrase_start` is that of the first of them.
+type Sum { start: Size, phrase_start: Size? = none, reading: Reading = :count(0) }
+
+fn Sum.plus(take self, next: Joined, slip: Str) -> Sum {
+  :count(so_far) = @reading else return self
+  number = slip[next.start..next.end]
+  sum: Reading = if first_word(number).equals_no_case_ascii("unlimited") {
+    :unlimited
+  } else if count_of_number(number) is some(count) {
+    :count(so_far + count)
+  } else {
+    :malformed(slip[@start..next.end])
+  }
+
+  Sum { start: @start, phrase_start: @phrase_start, reading: sum }
+}
+
+// The sum contradicts a total that it may be more than, if its first count has its own phrase.
+fn Sum.rival_of(self, total: Reading) -> Frozen<Rival>? {
   :count(most) = total else return none
-  if @sum is :count(sum) and sum <= most { return none }
-  Frozen.of(Rival { reading: @sum, phrase_start: try @phrase_start })
+  if @reading is :count(sum) and sum <= most { return none }
+  Frozen.of(Rival { reading: @reading, phrase_start: try @phrase_start })
 }
 
 fn Lists.says_all(self, start: Size, end: Size) -> Bool {
