@@ -1,5 +1,7 @@
 // Reads the currency before or after an amount, from its code, its sign or its name.
 
+part currency_names
+
 import unicode
 import ./markers
 import ./money { Currency }
@@ -7,23 +9,6 @@ import ./words {
   after_any_phrase, after_phrase, after_spaces, after_wrap, first_word, has_word_outside,
   money_links, share_links, starts_with_digit, take_letters, trailing_links,
 }
-
-// A bare "$" isn't here, since a code beside it says which dollar it is.
-const symbols: List<(Text, Text)> = [
-  ("US$", "USD"),
-  ("A$", "AUD"),
-  ("AU$", "AUD"),
-  ("C$", "CAD"),
-  ("CA$", "CAD"),
-  ("HK$", "HKD"),
-  ("NZ$", "NZD"),
-  ("S$", "SGD"),
-  ("R$", "BRL"),
-  ("£", "GBP"),
-  ("€", "EUR"),
-  ("¥", "JPY"),
-  ("₹", "INR"),
-]
 
 pub fn dollars_if(has_dollar_sign: Bool) -> Currency? {
   if has_dollar_sign { Currency.of("USD") } else { none }
@@ -37,7 +22,7 @@ pub fn says_us(written: Str) -> Bool {
 }
 
 pub fn take_currency(edit rest: Str) -> Currency? {
-  for (name, code) in [("us dollars", "USD"), ("japanese yen", "JPY")] {
+  for (name, code) in read_phrases {
     rest = after_phrase(rest, name) else continue
     return Currency.of(code)
   }
@@ -49,18 +34,11 @@ pub fn take_currency(edit rest: Str) -> Currency? {
 
   var ahead: Str = rest
   word = take_letters(edit ahead).upper_ascii()
+  if is_english(word, :before_word) and not first_word(after_spaces(ahead)).is_empty() {
+    return none
+  }
 
-  // These two are codes, but in "all risks" or "top layer" they're English.
-  if word is "ALL" | "TOP" and not first_word(after_spaces(ahead)).is_empty() { return none }
-
-  currency = try Currency.of(match word {
-    "DOLLARS" => "USD"
-    "EURO" | "EUROS" => "EUR"
-    "POUNDS" | "STERLING" => "GBP"
-    "YEN" => "JPY"
-    else => word[..]
-  })
-
+  currency = Currency.of(word) else try Currency.of(try read_words.get(word))
   rest = ahead
   currency
 }
@@ -97,7 +75,7 @@ fn name_in_brackets(line: Str) -> (Given, Size)? {
     if depth > 0 { continue }
 
     name = unicode.trim(line[..at])
-    if name.upper_ascii() is "ALL" | "TOP" { return none }  // As in "Layer 3 (Top)".
+    if is_english(name, :after_heading) { return none }
     return (try (given_by_name(name) else given_by_code_apart(name)), at + 1)
   }
 
@@ -154,7 +132,7 @@ fn only_code_in(text: Str) -> Currency? {
 fn given_by_name(written: Str) -> Given? {
   name = written.replace(".", "").replace("(", " ").replace(")", " ")
   var rest = unicode.trim(name)
-  if rest is "all" | "All" { return none }
+  if is_english(rest, :as_name) { return none }
 
   var ahead: Str = rest
   if rest == "$" { return :known(try dollars_if(true)) }
@@ -235,81 +213,15 @@ fn take_currency_in_aside(edit rest: Str) -> Currency? {
 fn take_clear_currency(edit rest: Str) -> Currency? {
   word = first_word(rest)
   is_code = Currency.of(word.upper_ascii()) is not none
-  if is_code and (word != word.upper_ascii() or word is "ALL" | "TOP") { return none }
+  if is_code and (word != word.upper_ascii() or is_english(word, :in_aside)) { return none }
   take_currency(edit rest)
-}
-
-const dollar_codes =
-  "AUD BBD BMD BND BSD BZD CAD FJD GYD HKD JMD KYD LRD NAD NZD SBD SGD SRD TTD TWD USD XCD"
-
-const peso_codes = "ARS CLP COP CUP DOP MXN PHP UYU"
-
-// Each common name, with the codes that it can stand for.
-const names: List<(Text, Text)> = [
-  ("australian dollars", "AUD"),
-  ("canadian dollars", "CAD"),
-  ("hong kong dollars", "HKD"),
-  ("new zealand dollars", "NZD"),
-  ("singapore dollars", "SGD"),
-  ("us dollars", "USD"),
-  ("united states dollars", "USD"),
-  ("swiss francs", "CHF"),
-  ("egyptian pounds", "EGP"),
-  ("korean won", "KPW KRW"),
-  ("baht", "THB"),
-  ("dinars", "BHD DZD IQD JOD KWD LYD RSD TND"),
-  ("dirhams", "AED MAD"),
-  ("dollars", dollar_codes),
-  ("euros", "EUR"),
-  ("francs", "BIF CDF CHF DJF GNF KMF RWF XAF XOF XPF"),
-  ("krona", "ISK SEK"),
-  ("krone", "DKK NOK"),
-  ("kroner", "DKK NOK"),
-  ("kronor", "SEK"),
-  ("lira", "TRY"),
-  ("pesos", peso_codes),
-  ("pounds", "EGP FKP GBP GIP LBP SDG SHP SSP SYP"),
-  ("rand", "ZAR"),
-  ("reais", "BRL"),
-  ("renminbi", "CNY"),
-  ("riyals", "QAR SAR"),
-  ("rmb", "CNY"),
-  ("rupees", "INR LKR MUR NPR PKR SCR"),
-  ("shillings", "KES SOS TZS UGX"),
-  ("yen", "JPY"),
-  ("yuan", "CNY"),
-  ("zloty", "PLN"),
-]
-
-// Short forms and withdrawn codes. They may be prose too, as in "Canadian business".
-table short_name(word: Str) -> Str? {
-  "australian" or "aus" => "AUD"
-  "canadian" or "cdn"   => "CAD"
-  "hk"                  => "HKD"
-  "nz"                  => "NZD"
-  "swiss" or "sfr"      => "CHF"
-  "stg"                 => "GBP"
-  "kr"                  => "DKK ISK NOK SEK"
-  "rs"                  => "INR LKR MUR NPR PKR SCR"
-  "rm"                  => "MYR"
-  "nis"                 => "ILS"
-  "ntd"                 => "TWD"
-  "cnh"                 => "CNY"
-  "ats" or "bef" or "dem" or "dm" or "esp" or "fim" or "frf" or "hrk" or "itl" or "nlg" => ""
-  else                  => none
 }
 
 // Whether the text starts with a code, a sign or any word of a currency's name.
 pub fn starts_with_mention(text: Str) -> Bool {
   var rest = text
   word = first_word(text).lower_ascii()
-  take_currency(edit rest) is not none or names.any(((name, _)) => name.words().has(word))
-}
-
-pub fn is_written_with_dollar_sign(currency: Currency) -> Bool {
-  dollar_codes.contains(currency.code)
-    or peso_codes.contains(currency.code)
-    or currency.code == "BRL"
+  take_currency(edit rest) is not none or common_names.any(((name, _)) => name.words().has(word))
 }
 
 // Takes a currency that has no code here, as in "5m Hong Kong dollars" or "5m ₩", so that the
@@ -328,7 +240,7 @@ pub fn take_unknown_currency(edit rest: Str) -> Bool {
 
     word = take_letters(edit ahead)
     if word.is_empty() and not ahead.starts_with("\n") { return false }  // This is only for speed.
-    if names.any(((name, _)) => name.equals_no_case_ascii(word)) {
+    if common_names.any(((name, _)) => name.equals_no_case_ascii(word)) {
       rest = ahead
       return true
     }
@@ -389,7 +301,7 @@ fn take_name(edit rest: Str) -> Text? {
   for _ in 0..3 {
     if first_word(ahead).is_empty() { return none }
 
-    for (name, codes) in names {
+    for (name, codes) in common_names {
       if name[0] != ahead[0].lower_ascii() { continue }  // This is only for speed.
 
       rest = after_phrase(ahead, name) else after_phrase(ahead, name.trim_suffix("s")) else continue
