@@ -3,22 +3,14 @@
 part currency_names
 
 import unicode
-import ./markers
 import ./money { Currency }
 import ./words {
   after_any_phrase, after_phrase, after_spaces, after_wrap, first_word, has_word_outside,
-  money_links, share_links, starts_with_digit, take_letters, trailing_links,
+  share_links, starts_with_digit, take_letters, trailing_links,
 }
 
 pub fn dollars_if(has_dollar_sign: Bool) -> Currency? {
   if has_dollar_sign { Currency.of("USD") } else { none }
-}
-
-// Whether an amount in dollars says that they're US dollars.
-pub fn says_us(written: Str) -> Bool {
-  unicode
-    .split_where(written, char => not unicode.is_letter(char))
-    .any(word => word.upper_ascii() is "US" | "USD")
 }
 
 pub fn take_currency(edit rest: Str) -> Currency? {
@@ -47,108 +39,6 @@ pub fn take_trailing_currency(edit rest: Str) -> Currency? {
   take_next_currency(edit rest) else take_currency_in_aside(edit rest)
 }
 
-// As in "Layer 2 (Swiss Francs)" or "Layer 2 in euros", but not "Layer 2 Sterling Mutual".
-pub fn take_heading_currency(edit rest: Str) -> Given? {
-  aside = Aside.after_amount(rest)
-  line = aside.text.cut('\n').0
-  named = if aside.is_bracketed { name_in_brackets(line) } else { full_name_at_start(line) }
-  if named is some((given, size)) {
-    rest = aside.text[size..]
-    return given
-  }
-
-  var ahead: Str = rest
-  currency = try take_currency_in_aside(edit ahead)
-  if not aside.is_bracketed and has_word_outside(ahead, money_links) { return none }
-
-  rest = ahead
-  :known(currency)
-}
-
-// `line` follows an opening bracket. Returns the currency, and the size up to and with the closing
-// one.
-fn name_in_brackets(line: Str) -> (Given, Size)? {
-  var depth = 1
-  for at, byte in line.bytes {
-    if byte is '(' | '[' { depth += 1 }
-    if byte is ')' | ']' { depth -= 1 }
-    if depth > 0 { continue }
-
-    name = unicode.trim(line[..at])
-    if is_english(name, :after_heading) { return none }
-    return (try (given_by_name(name) else given_by_code_apart(name)), at + 1)
-  }
-
-  none
-}
-
-// As in "Brazilian Real (BRL)" or "NGN - Naira", but not "EUR equivalent".
-fn given_by_code_apart(name: Str) -> Given? {
-  currency = try only_code_in(name)
-  is_apart = name.replace(" - ", ",")
-    .split_in(ascii_set("(),"))
-    .any(part => unicode.trim(part) == currency.code)
-  if is_apart and not name.bytes.any(byte => byte.is_digit()) { :known(currency) } else { none }
-}
-
-// With no brackets, a short form such as "Canadian" may as well be a territory.
-fn full_name_at_start(line: Str) -> (Given, Size)? {
-  name = line[..line.find_in(ascii_set(":,;")) else line.size]
-  undotted = name.replace(".", "")
-  var rest = undotted[..]
-  if take_name(edit rest) is none { none } else { (try given_by_name(name), name.size) }
-}
-
-// It's `unclear` if it could be one of several, as "francs" could, or has no code here. It's
-// `unread` if a currency line has words that aren't known at all.
-pub type Given = known(Currency) | unclear | unread
-
-// Any line that starts "Currency:", after any list's marker, and has more on it.
-pub fn given_by_line(line: Str) -> Given? {
-  after_word = try after_phrase(markers.after_marker(line) else line, "currency")
-  name = unicode.trim(try after_spaces(after_word).strip_prefix(":"))
-  if name.is_empty() { return none }
-  given_by_name(name) else only_code_in(name).map(code => Given.known(code)) else :unread
-}
-
-// The currency whose code is in the text, in capitals, if there's just one.
-fn only_code_in(text: Str) -> Currency? {
-  var found: Currency? = none, rest = text
-  while not rest.is_empty() {
-    var ahead: Str = rest
-    word = take_letters(edit rest)
-    if word.is_empty() { _ = rest.next_char() }
-    if Currency.of(word) is none { continue }
-
-    currency = take_currency(edit ahead) else continue
-    if found is not none and found != currency { return none }
-    found = currency
-  }
-
-  found
-}
-
-// A currency's code, sign or name, with nothing else.
-fn given_by_name(written: Str) -> Given? {
-  name = written.replace(".", "").replace("(", " ").replace(")", " ")
-  var rest = unicode.trim(name)
-  if is_english(rest, :as_name) { return none }
-
-  var ahead: Str = rest
-  if rest == "$" { return :known(try dollars_if(true)) }
-  if take_currency(edit ahead) is some(currency) and ahead.is_empty() { return :known(currency) }
-
-  // One name may narrow down another, as in "Norwegian Kroner (NOK)".
-  var codes = (try take_possible_codes(edit rest)).words().map(code => "{code}")
-  while not rest.is_empty() {
-    rest = after_spaces(rest)
-    others = try take_possible_codes(edit rest)
-    codes.retain(code => others.contains(code))
-  }
-
-  if codes is [code] and Currency.of(code) is some(currency) { :known(currency) } else { :unclear }
-}
-
 fn take_next_currency(edit rest: Str) -> Currency? {
   var ahead = after_wrap(rest)
   is_on_next_line = ahead.size < after_spaces(rest).size
@@ -170,9 +60,9 @@ fn take_next_currency(edit rest: Str) -> Currency? {
 }
 
 // Where a currency may be named on an amount's line, as in "5m in EUR", "5m [EUR]" or "5m, EUR".
-type Aside { text: Str, is_bracketed: Bool, follows_punctuation: Bool }
+pub data Aside { text: Str, is_bracketed: Bool, follows_punctuation: Bool }
 
-fn Aside.after_amount(rest: Str) -> Aside {
+pub fn Aside.after_amount(rest: Str) -> Aside {
   next = after_spaces(rest.strip_prefix(".-") else rest.strip_prefix("/-") else rest)
   var past = next
   follows_punctuation = past.next_char() is some(',' | ':' | '|' | '-' | '–' | '—')
@@ -201,7 +91,7 @@ fn Aside.close(self, after_currency: Str) -> Str? {
   if starts_with_digit(next.trim_prefix("$")) { none } else { after_currency }
 }
 
-fn take_currency_in_aside(edit rest: Str) -> Currency? {
+pub fn take_currency_in_aside(edit rest: Str) -> Currency? {
   aside = Aside.after_amount(rest)
   var ahead = aside.text.trim_prefix("$")
   currency = try (take_clear_currency(edit ahead) else dollars_if(aside.text.starts_with("$")))
@@ -281,7 +171,7 @@ pub fn after_name(text: Str) -> Str? {
 }
 
 // The codes that a name, a code or a sign can stand for. An unknown sign has none.
-fn take_possible_codes(edit rest: Str) -> Text? {
+pub fn take_possible_codes(edit rest: Str) -> Text? {
   if take_name(edit rest) is some(codes) { return codes }
   if take_clear_currency(edit rest) is some(currency) { return currency.code }
 
@@ -296,7 +186,7 @@ fn take_possible_codes(edit rest: Str) -> Text? {
 }
 
 // A name may be singular, and have up to two capitalized words before it, as in "Swiss franc".
-fn take_name(edit rest: Str) -> Text? {
+pub fn take_name(edit rest: Str) -> Text? {
   var ahead: Str = rest
   for _ in 0..3 {
     if first_word(ahead).is_empty() { return none }

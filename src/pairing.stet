@@ -5,6 +5,7 @@ part excess, hints, looking_back, moves, scene, seams, unread, wrapping
 import unicode
 import ./counts
 import ./currencies
+import ./denomination
 import ./figures
 import ./folding
 import ./headings { Names, OwnName }

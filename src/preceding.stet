@@ -6,6 +6,7 @@ part any_value
 import unicode
 import ./counts
 import ./currencies
+import ./denomination
 import ./figures
 import ./headings { Names }
 import ./phrases { Term }
@@ -315,7 +316,7 @@ fn Gap.after_currency_line(self, at: Size) -> Str? {
 
   (line, some(_)) = rest.cut('\n') else return none
   if line.cut(':').1?.bytes.any(byte => byte.is_digit()) != false { return none }
-  if currencies.given_by_line(line) is none { none } else { rest[line.size..] }
+  if denomination.rest_of_currency_line(line) is none { none } else { rest[line.size..] }
 }
 
 // As in "as for Layer 2b".

@@ -130,7 +130,7 @@ fn Scene.gap(self, site: Site, held: Held?) -> Gap {
   var gap = Gap { text, start: site.gap_start, heading_end: none, names: site.names }
   if @marks.get(site.mark - 1) is some(before) and before.role is :heading(_, _) {
     var rest = text[before.end..]
-    _ = currencies.take_heading_currency(edit rest)
+    _ = denomination.take_heading_currency(edit rest)
     gap.heading_end = text.size - rest.size
     if gap.start == before.end { gap.start = text.size - rest.size }
   }

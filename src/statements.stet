@@ -1,9 +1,7 @@
 // Turns a slip into the headings and the statements of terms that it holds.
 
 import unicode
-import ./currencies { Given }
-import ./denomination
-import ./headings
+import ./denomination { Denomination }
 import ./layers
 import ./markers
 import ./marking { Mark }
@@ -62,10 +60,10 @@ pub fn read_slip(slip: Str, list: [Phrase]) -> Slip {
   var (found, pairs) = pairing.mark_and_pair(text, list)
   marks = found.marks[..]
   places = places_of(text, marks)
-  given = denomination.by_section(text, headings_among(text, marks))
+  given = denomination.by_section(text, marks)
   source = Source { text, marks, places, given }
   for edit pair in pairs {
-    if not source.is_shared(pair) { give_currency(edit pair.reading, source.given_at(pair.mark)) }
+    if not source.is_shared(pair) { source.given_at(pair.mark).apply(edit pair.reading) }
   }
 
   groups = source.groups_of_layers(pairs)
@@ -102,9 +100,9 @@ fn places_of(text: Str, marks: [Mark]) -> List<Place> {
 
 // A slip's text and its marks, with a place for each, and the currencies that each section is
 // given.
-type Source { text: Str, marks: [Mark], places: [Place], given: [List<Given>] }
+type Source { text: Str, marks: [Mark], places: [Place], given: [Denomination] }
 
-fn Source.given_at(self, mark: Size) -> [Given] { @given[@places[mark].section] }
+fn Source.given_at(self, mark: Size) -> read Denomination { @given[@places[mark].section] }
 
 fn Source.is_shared(self, pair: Pair) -> Bool { pair.is_for_all or @places[pair.mark].is_shared }
 
@@ -127,14 +125,14 @@ fn Source.items(self, pairs: [Pair], currency: Currency?) -> List<Item> {
 }
 
 // Layers that are given the same currencies, and how many of them take each shared term.
-type Group { given: List<Given>, layers: List<Position> = [], takers: Map<Term, Int> = Map() }
+type Group { given: Denomination, layers: List<Position> = [], takers: Map<Term, Int> = Map() }
 
 // The slip's currency depends on which layers take a shared term. That doesn't depend on the
 // currency, so here the layers are assembled without it.
 fn Source.groups_of_layers(self, pairs: [Pair]) -> List<Group> {
   if not pairs.any(pair => @is_shared(pair)) { return [] }
 
-  var groups = Map<List<Given>, Group>()
+  var groups = Map<Denomination, Group>()
   for layer in layers.assemble(@items(pairs, none)).layers {
     at = layer.citation.position
     mark = @marks.partition_point(
@@ -163,8 +161,8 @@ fn Source.shared(self, pairs: [Pair], groups: [Group], currency: Currency?) -> S
   shared
 }
 
-fn as_given(take pair: Pair, given: [Given]) -> Pair {
-  give_currency(edit pair.reading, given)
+fn as_given(take pair: Pair, given: Denomination) -> Pair {
+  given.apply(edit pair.reading)
   pair
 }
 
@@ -203,45 +201,6 @@ fn Source.cite(self, mark: Mark) -> Citation {
 fn has_blank_line(text: Str) -> Bool {
   lines = text.split('\n').list()
   lines.size > 2 and lines[1..lines.size - 1].any(line => unicode.trim(line).is_empty())
-}
-
-fn headings_among(text: Str, marks: [Mark]) -> List<denomination.Heading> {
-  var found = List<denomination.Heading>()
-  for i, mark in marks {
-    if mark.role is :all_heading {
-      found.push(denomination.Heading { start: mark.start, is_for_all: true })
-    }
-
-    :heading(is_named, _) = mark.role else continue
-    var after = text[mark.end..marks.get(i + 1)?.start else text.size]
-    found.push(denomination.Heading {
-      name: if is_named { headings.normalize(text[mark.start..mark.end]) } else { none },
-      start: mark.start,
-      currency: currencies.take_heading_currency(edit after),
-    })
-  }
-
-  found
-}
-
-// The layer's currency goes to money that names none, or doesn't say which dollar it's in. If the
-// layer is given several, money is refused where it matters which. A currency line that's unread
-// matters only to money that names none.
-fn give_currency(edit found: Reading, given: [Given]) {
-  if given.is_empty() { return }
-  :money(figure, named, written) = found else return
-  if named is some(own) and (own.code != "USD" or currencies.says_us(written)) { return }
-
-  counted = given.filter(each => named is none or each is not :unread)
-  currency = currency_under(counted.first() else return, named)
-  is_clear = currency is not none and counted.all(each => currency_under(each, named) == currency)
-  found = if is_clear { :money(figure, currency, written) } else { :malformed(written) }
-}
-
-// `dollars` is USD for an amount that only says it's in dollars. Returns none if it's unclear.
-fn currency_under(given: Given, dollars: Currency?) -> Currency? {
-  :known(currency) = given else return none
-  if currencies.is_written_with_dollar_sign(currency) { currency } else { dollars else currency }
 }
 
 // The currency that's named most often, and in a tie, first. A shared amount counts once for each
