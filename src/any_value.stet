@@ -8,7 +8,7 @@ pub fn Gap.value_at_end(self, term: Term, may_join: Bool) -> Span? {
   var at: Size = @start
   while @next_value_start(at) is some(start) {
     found = @any_value_at(term, start)
-    end = found?.end else @text.size - after_token(@text[start..]).size
+    end = found?.end else @text.size - after_word_or_number(@text[start..]).size
     at = end
     if @is_no_value(term, found else continue) { continue }
 
@@ -67,7 +67,7 @@ fn may_number_clause(number: Str) -> Bool {
 pub fn Gap.is_other_number(self, slip: Str, count: Span) -> Bool {
   if @is_clause_title(slip, count) { return true }
 
-  lead = unicode.words(@text[@start..count.start].cut_last('\n').1 else @text[@start..count.start])
+  lead = unicode.words(words.last_line(@text[@start..count.start]))
   for i, each in reverse lead {
     word = each.trim_suffix(",").lower_ascii()
     is_number = starts_with_digit(word) or words.number_named(word) is not none

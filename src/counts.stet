@@ -255,11 +255,11 @@ fn Lists.pass_phrase(self, edit cursor: Cursor) -> Bool {
 fn after_full(text: Str) -> Str { after_phrase(text, "full") else text }
 
 fn after_price(text: Str) -> Str? {
-  rest = try (after_phrase(text, "free") else after_rate(text))
+  rest = try (after_phrase(text, "free") else after_rate_of_premium(text))
   after_phrase(rest, "additional premium") else rest
 }
 
-fn after_rate(text: Str) -> Str? {
+fn after_rate_of_premium(text: Str) -> Str? {
   rest = after_phrase(text, "at") else try after_wrap(text).strip_prefix("@")
   figures.after_percentage(after_wrap(rest))
 }

@@ -41,7 +41,7 @@ fn Scene.follows_amount(self, site: Site, held: Held?) -> Bool {
 // The phrase has a capital, and isn't the first thing on its line.
 fn Scene.has_title_words(self, site: Site) -> Bool {
   start = @marks[site.mark].start
-  lead = @text[..start].cut_last('\n').1 else @text[..start]
+  lead = words.last_line(@text[..start])
   @text[start] is 'A'..='Z' and not after_spaces(markers.after_marker(lead) else lead).is_empty()
 }
 

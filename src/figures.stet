@@ -10,16 +10,18 @@ import ./words {
   starts_with_digit, take_digits, take_letters,
 }
 
+// It `is_bare` as a Figure is, but may be so even if it's malformed. With only digits and points,
+// it may as well be a clause number or a day.
 pub data Written {
   figure: Figure?,  // none if it's malformed
   currency: Currency?,
-  is_plain: Bool,  // only digits and a point, so it may as well be a clause number or a day
-  size: Size,      // how many bytes it takes up
+  is_bare: Bool,
+  size: Size,  // how many bytes it takes up
 }
 
 // It's marked as money, or is too long for a count, a clause number or a year.
 pub fn Written.is_surely_money(self) -> Bool {
-  not @is_plain or (@figure is some(figure) and figure.whole.size > "2027".size)
+  not @is_bare or (@figure is some(figure) and figure.whole.size > "2027".size)
 }
 
 // It has a currency, but is under a thousand. That's more likely the start of an amount than all of
@@ -44,7 +46,7 @@ pub fn read(text: Str) -> Written? {
     else after_smaller_part(after, figure)
     else after_top_of_range(after, written)
     else return written
-  Written { ..written, figure: none, is_plain: false, size: text.size - rest.size }
+  Written { ..written, figure: none, is_bare: false, size: text.size - rest.size }
 }
 
 fn read_start(text: Str) -> Written? {
@@ -83,13 +85,13 @@ fn read_start(text: Str) -> Written? {
       and currency is some(named)
       and not currencies.is_written_with_dollar_sign(named))
   is_malformed = is_negative or is_doubtful or has_unclear_currency or not tail.is_empty()
-  is_plain = not is_marked
+  is_bare = not is_marked
     and not has_unclear_currency
     and numeral.bytes.all(byte => byte.is_digit() or byte == '.')
   Written {
-    figure: if is_malformed { none } else { figure_of(numeral, power else 0, is_plain) },
+    figure: if is_malformed { none } else { figure_of(numeral, power else 0, is_bare) },
     currency,
-    is_plain,
+    is_bare,
     size: text.size - rest.size,
   }
 }
@@ -265,7 +267,7 @@ fn take_tail(edit rest: Str) -> Str {
   tail
 }
 
-fn after_token(text: Str) -> Str {
+fn after_non_spaces(text: Str) -> Str {
   unicode.split_prefix_where(text, char => not char.is_space()).1
 }
 
@@ -276,7 +278,7 @@ fn after_odd_digits(text: Str) -> Str? {
   is_numeral = unicode.category(first) is :decimal_number | :other_number
   is_odd = first is '`' | '^' | '\u{80}'..='\u{10ffff}' and not first.is_space()
   joins_digits = is_odd and not take_numeral(edit rest).is_empty() and not is_percentage(rest)
-  if is_numeral or joins_digits { after_token(text) } else { none }
+  if is_numeral or joins_digits { after_non_spaces(text) } else { none }
 }
 
 const fractions_in_words: List<Text> = [
@@ -293,7 +295,7 @@ fn after_fraction(text: Str, figure: Figure) -> Str? {
 
 fn after_fraction_in_digits(text: Str, figure: Figure) -> Str? {
   var rest = after_spaces(text)
-  if rest.chars.next() is some('¼'..='¾' | '⅐'..='⅞') { return after_token(rest) }
+  if rest.chars.next() is some('¼'..='¾' | '⅐'..='⅞') { return after_non_spaces(rest) }
 
   // After a scale, "1/4" is more likely a date.
   numeral = take_numeral(edit rest)
@@ -365,7 +367,7 @@ fn after_top_of_range(text: Str, bottom: Written) -> Str? {
   top = try read_start(rest)
 
   // Neither "5m - 2 reinstatements" nor the count in "2 - USD 1m each" starts a range.
-  is_price = bottom.is_plain and not starts_with_digit(rest)
+  is_price = bottom.is_bare and not starts_with_digit(rest)
   if top.is_surely_money() and not is_price { rest[top.size..] } else { none }
 }
 

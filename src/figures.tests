@@ -93,8 +93,8 @@ test "percentages, dates and words aren't amounts" {
   ) == "no number"
 }
 
-expect read(each("7", "2.1 The"))?.is_plain == true
-expect read(each("$7", "7k", "7,000"))?.is_plain == false
+expect read(each("7", "2.1 The"))?.is_bare == true
+expect read(each("$7", "7k", "7,000"))?.is_bare == false
 
 test "any amount reads back exactly" (units: money.Amount) {
   shown = money.show(units, Currency.of(each("USD", "JPY", "KWD", "")))

@@ -4,8 +4,8 @@
 import unicode
 import ./figures
 import ./words {
-  after_phrase, after_spaces, after_wrap, first_word, last_word, starts_with_digit, take_digits,
-  take_letters,
+  after_phrase, after_spaces, after_wrap, first_word, last_line, last_word, starts_with_digit,
+  take_digits, take_letters,
 }
 
 // Byte offsets, which take in the ordinals and the label. `is_named` says whether it has either.
@@ -16,8 +16,8 @@ pub fn around(slip: Str, start: Size, end: Size) -> Heading? {
   whole = around_words(slip, start, end)
 
   // A title that ends with "Excess of Loss" makes one phrase with a "Layer" on the next line.
-  (_, some(last_line)) = slip[start..end].cut_last('\n') else return whole
-  word = after_spaces(last_line)
+  if not slip[start..end].has('\n') { return whole }
+  word = after_spaces(last_line(slip[start..end]))
   if word != first_word(word) { return whole }
   under_title = around_words(slip, end - word.size, end) else return whole
   if under_title.is_named or whole is none { under_title } else { whole }
@@ -53,18 +53,14 @@ fn named(slip: Str, start: Size, end: Size) -> Heading? {
 fn is_title(slip: Str, start: Size, end: Size) -> Bool {
   if not ends_heading(slip[end..]) or slip[start..end].has('\n') { return false }
 
-  (earlier, lead) = split_last_line(slip[..start])
+  lead = last_line(slip[..start])
+  earlier = slip[..start - lead.size].trim_suffix("\n")
   lead_words = unicode.words(lead)
-  unicode.trim(split_last_line(earlier).1).is_empty()
+  unicode.trim(last_line(earlier)).is_empty()
     and lead.chars.next_back() is some(gap)
     and gap.is_space()
     and lead_words.size <= 2
     and lead_words.all(word => word.chars.next() is some(initial) and unicode.is_upper(initial))
-}
-
-fn split_last_line(text: Str) -> (Str, Str) {
-  at = text.find_last('\n') else return (text[..0], text)
-  (text[..at], text[at + 1..])
 }
 
 // A layer's name inside a term. `is_own` says whether it names the layer that the term is under.

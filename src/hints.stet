@@ -51,7 +51,8 @@ fn Scene.has_hint(self, start: Size, end: Size) -> Bool {
     } else if headings.after_plural_name(rest) is some(after_name) {
       at = end - after_name.size
     } else if words.starts_with_digit(rest) {
-      after = after_rate(rest) else if follows_currency { none } else { after_year(rest) }
+      after = after_lone_percentage(rest)
+        else if follows_currency { none } else { after_possible_year(rest) }
       at = end - (after else return not is_in_notice(@text[at..])).size
     } else {
       at = end - after_word(rest).size
@@ -77,7 +78,7 @@ fn after_word(text: Str) -> Str {
 }
 
 // In "3 100%", only the second number is a percentage.
-fn after_rate(text: Str) -> Str? {
+fn after_lone_percentage(text: Str) -> Str? {
   var rest = text
   _ = figures.take_numeral(edit rest)
   rest = after_spaces(rest)
@@ -86,7 +87,7 @@ fn after_rate(text: Str) -> Str? {
 }
 
 // As in "2027", "2027/28" or "2027-28".
-fn after_year(text: Str) -> Str? {
+fn after_possible_year(text: Str) -> Str? {
   var rest = text
   if not reading.may_be_year(words.take_digits(edit rest)) { return none }
 

@@ -68,7 +68,7 @@ pub fn Gap.straight_count(self, lists: counts.Lists) -> Found? {
   while @next_value_start(at) is some(next) {
     if line_end <= next { line_end = next + @text[next..].find_or_end('\n') }
     first = counts.read_leading(@text, next, @text[next..line_end]) else {
-      at = @text.size - after_token(@text[next..]).size
+      at = @text.size - after_word_or_number(@text[next..]).size
       continue
     }
 
@@ -171,7 +171,7 @@ pub fn Gap.last_amount(self, term: Term) -> Found? {
   while @next_value_start(at) is some(next) {
     rest = @text[next..]
     if is_prose(rest) {
-      at = @text.size - after_token(rest).size  // This is only for speed.
+      at = @text.size - after_word_or_number(rest).size  // This is only for speed.
     } else if @amount_at(term, next) is some(found) {
       at = @text.size - after_join(@text[found.end..], @names).size
       last = found
@@ -182,7 +182,7 @@ pub fn Gap.last_amount(self, term: Term) -> Found? {
       at = found.end
       last = none
     } else {
-      at = @text.size - after_token(rest).size
+      at = @text.size - after_word_or_number(rest).size
     }
   }
 
@@ -360,7 +360,7 @@ fn after_clause_number(text: Str) -> Str? {
 }
 
 // Passes over a word with any digits that are stuck to it, a number, or else one character.
-fn after_token(text: Str) -> Str {
+fn after_word_or_number(text: Str) -> Str {
   var rest = text
   _ = take_letters(edit rest)
   _ = figures.take_numeral(edit rest)

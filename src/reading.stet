@@ -163,7 +163,7 @@ pub fn after_name_or_year(text: Str, at: Size, names: Names) -> Str? {
   from text
 
   after_name = names.after_any(text[at..])
-  after_spaces(after_name else try after_year(text, 0, at)).trim_prefix(")").trim_prefix(":")
+  after_spaces(after_name else try after_marked_year(text, 0, at)).trim_prefix(")").trim_prefix(":")
 }
 
 // Whether the text's second line starts with a capital.
@@ -209,7 +209,7 @@ fn after_links_and_years(term: Term, text: Str, start: Size) -> Str? {
   loop {
     rest = after_links(left[from..], links)
     at = left.size - after_links(rest, lead_words).size
-    after = after_year(left, from, at) else return rest
+    after = after_marked_year(left, from, at) else return rest
     if left[from..at].has('\n') { return none }
     left = after
     from = 0
@@ -224,7 +224,7 @@ pub fn may_be_year(number: Str) -> Bool {
 
 // Four bare digits are an amount, as in "Retention: 2000", unless what's around them says not.
 // The search for a value has come from `start` to the digits, which are at `at`.
-fn after_year(text: Str, start: Size, at: Size) -> Str? {
+fn after_marked_year(text: Str, start: Size, at: Size) -> Str? {
   from text
 
   var after = text[at..]
@@ -235,7 +235,7 @@ fn after_year(text: Str, start: Size, at: Size) -> Str? {
   if word.equals_no_case_ascii("year") and lead != "year" { return next[word.size..] }
 
   // As in "Limit 2027 - USD 5m", but not the range in "Limit 2000 - 5,000".
-  if before.size <= start and figures.read(text[at..])?.is_plain == true {
+  if before.size <= start and figures.read(text[at..])?.is_bare == true {
     if word.equals_no_case_ascii("is") { return next[word.size..] }
     if next.chars.next() is some('=' | '-' | '–' | '—') { return next.trim_prefix("=") }
   }
@@ -279,9 +279,9 @@ pub fn after_punctuation(text: Str) -> Str? {
 fn read_money(text: Str, is_on_later_line: Bool) -> Reading {
   written = figures.read(text) else return :absent
 
-  // A plain number may number the next clause, or count something else, as in "72 hours".
+  // A bare number may number the next clause, or count something else, as in "72 hours".
   after = text[written.size..]
-  if written.is_plain and (is_on_later_line or has_word_outside(after, trailing_links)) {
+  if written.is_bare and (is_on_later_line or has_word_outside(after, trailing_links)) {
     return :absent
   }
 

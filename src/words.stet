@@ -23,6 +23,9 @@ pub fn last_word(text: Str) -> Str {
   unicode.split_suffix_where(before_whitespace(text), char => unicode.is_letter(char)).1
 }
 
+// What follows the last line break, or else all of the text.
+pub fn last_line(text: Str) -> Str { text.cut_last('\n').1 else text }
+
 pub fn before_whitespace(text: Str) -> Str {
   unicode.split_suffix_where(text, char => char.is_space()).0
 }

@@ -70,8 +70,7 @@ fn breaks_before_labels(scene: Scene, wrapped: [Size]) -> Set<Size> {
     }
 
     above = words.before_spaces(scene.text[..mark.end].cut_last('\n').0)
-    line = above.cut_last('\n').1 else above
-    if is_label and may_hold_value(line) { above.size } else { none }
+    if is_label and may_hold_value(words.last_line(above)) { above.size } else { none }
   }))
 }
 
