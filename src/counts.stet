@@ -116,9 +116,13 @@ pub fn Lists.add_up(
 
   // A priced count begins the sum. A total stays out of it.
   var sum: Sum? = if is_priced { Sum { start: first.start, reading: first.reading } } else { none }
-  while @next_count(cursor, spans_lines) is some(next) and not @is_own_term(next, head) {
-    so_far = take sum else Sum { start: next.start, phrase_start: next.phrase_start }
-    sum = so_far.plus(next, @slip)
+  while @next_count(cursor, spans_lines) is some(next)
+      and not @is_own_term(head, cursor.at(), next) {
+    if sum is none {
+      sum = Sum { start: next.start, phrase_start: next.phrase_start }
+    }
+
+    if edit sum is some(so_far) { so_far.add(next, @slip) }
     cursor = next.after
   }
 
@@ -132,14 +136,7 @@ pub fn Lists.add_up(
 
 // A priced count that's joined on to a list. Its number is at `start..end`, and `phrase_start` is
 // given if it has its own phrase.
-type Joined {
-  start: Size,
-  end: Size,
-  phrase_start: Size?,
-  is_by_line_end: Bool,
-  is_shared: Bool,
-  after: Cursor,
-}
+type Joined { start: Size, end: Size, phrase_start: Size?, is_by_line_end: Bool, after: Cursor }
 
 fn Lists.next_count(self, cursor: Cursor, spans_lines: Bool) -> Joined? {
   from self, cursor
@@ -162,7 +159,6 @@ fn Lists.next_count(self, cursor: Cursor, spans_lines: Bool) -> Joined? {
     end,
     phrase_start: if has_own_phrase { cursor.end } else { none },
     is_by_line_end: by_joiner is none,
-    is_shared: @says_all(cursor.at(), after.at()),
     after,
   }
 }
@@ -182,30 +178,31 @@ type Head { start: Size, count_start: Size, is_shared: Bool }
 
 // A line that repeats the phrase is a term of its own if just one of the two is for all layers. But
 // a shared list goes on if it starts below its label, or stands where there's no layer.
-fn Lists.is_own_term(self, next: Joined, head: Head) -> Bool {
+// The list has come as far as `from`.
+fn Lists.is_own_term(self, head: Head, from: Size, next: Joined) -> Bool {
   if not next.is_by_line_end or next.phrase_start is none { return false }
-  if next.is_shared == head.is_shared { return false }
+
+  is_shared = @says_all(from, next.after.at())
+  if is_shared == head.is_shared { return false }
 
   is_under_label = @slip[head.start..head.count_start].has('\n')
   is_in_layer = @names.own is not none or not @has_headings
-  next.is_shared or (is_in_layer and not is_under_label)
+  is_shared or (is_in_layer and not is_under_label)
 }
 
 // What the priced counts from `start` on come to. `phrase_start` is that of the first of them.
 type Sum { start: Size, phrase_start: Size? = none, reading: Reading = :count(0) }
 
-fn Sum.plus(take self, next: Joined, slip: Str) -> Sum {
-  :count(so_far) = @reading else return self
+fn Sum.add(edit self, next: Joined, slip: Str) {
+  :count(so_far) = @reading else return
   number = slip[next.start..next.end]
-  sum: Reading = if first_word(number).equals_no_case_ascii("unlimited") {
+  @reading = if first_word(number).equals_no_case_ascii("unlimited") {
     :unlimited
   } else if count_of_number(number) is some(count) {
     :count(so_far + count)
   } else {
     :malformed(slip[@start..next.end])
   }
-
-  Sum { start: @start, phrase_start: @phrase_start, reading: sum }
 }
 
 // The sum contradicts a total that it may be more than, if its first count has its own phrase.

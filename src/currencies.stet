@@ -26,11 +26,12 @@ pub fn take_currency(edit rest: Str) -> Currency? {
 
   var ahead: Str = rest
   word = take_letters(edit ahead).upper_ascii()
+  if word.is_empty() { return none }  // This is only for speed.
   if is_english(word, :before_word) and not first_word(after_spaces(ahead)).is_empty() {
     return none
   }
 
-  currency = Currency.of(word) else try Currency.of(try read_words.get(word))
+  currency = try Currency.of(read_words.first_where(((name, _)) => name == word)?.1 else word)
   rest = ahead
   currency
 }

@@ -79,10 +79,11 @@ const common_names: List<(Text, Text)> = names.filter_map(name => (name.words, t
 const read_names: List<(Text, Text)> = names.filter_map(name => (name.words, try name.read_as))
 const read_phrases: List<(Text, Text)> = read_names.filter(((name, _)) => name.has(' '))
 
-const read_words: Map<Text, Text> = Map.of(
-  read_names.filter(((name, _)) => not name.has(' ')),
-  ((name, code)) => (name.upper_ascii(), code),
-)
+const read_words: List<(Text, Text)> = read_names.filter_map(((name, code)) => if name.has(' ') {
+  none
+} else {
+  (name.upper_ascii(), code)
+})
 
 // Short forms and withdrawn codes. They may be prose too, as in "Canadian business".
 table short_name(word: Str) -> Str? {

@@ -27,6 +27,7 @@ pub data Pair {
   is_tied: Bool = false,
   is_for_all: Bool = false,
   unread: Unread? = none,
+  lost_amount: Size? = none,  // where a limit's amount starts, if "in the aggregate" took it
 }
 
 // A value and the term that it's for, or none if that's ignored. An amount before "and in the
@@ -122,7 +123,11 @@ fn Pairing.add_both(edit self, scene: Scene, site: Site, take after: Found?) {
 
 fn Pairing.add_before(edit self, scene: Scene, site: Site, take before: Before) {
   is_held_for_all = before.is_held and @pairs[@pairs.size - 1].is_for_all
-  if before.is_held and not before.has_and { @pairs[@pairs.size - 1].reading = :absent }
+  if before.is_held and not before.has_and {
+    edit limit = @pairs[@pairs.size - 1]
+    limit.reading = :absent
+    limit.lost_amount = before.found.start
+  }
 
   if site.term is some(term) {
     @pairs.push(Pair {

@@ -39,28 +39,21 @@ fn Scene.begins_anew(self, site: Site, value: Span) -> Bool {
 // first, since a hint depends on whether the next phrase has one.
 fn Scene.note_signs_after(self, edit pairs: List<Pair>) {
   var hinted: Size? = none
-  for i in reverse 0..pairs.size {
-    if pairs[i].reading is not :absent or pairs[i].is_value_first { continue }
+  for edit pair in reverse pairs {
+    if pair.reading is not :absent or pair.is_value_first { continue }
 
-    // A pair is only tied to one with no value by taking its amount, as "in the aggregate" does.
-    has_lost_amount = pairs.get(i + 1)?.is_tied == true
-    at = @sites.partition_point(site => site.mark < pairs[i].mark)
-    if not @is_label(@sites[at], has_lost_amount) {
+    at = @sites.partition_point(site => site.mark < pair.mark)
+    if not @is_label(@sites[at], pair.lost_amount) {
       if not @is_hinted(at, hinted == at + 1) { continue }
       hinted = at
     }
 
-    pairs[i].unread = :at_phrase
+    pair.unread = :at_phrase
   }
 }
 
 // In "Limit: USD 15m in the aggregate", the colon may be anywhere before the amount.
-fn Scene.is_label(self, site: Site, has_lost_amount: Bool) -> Bool {
-  if @text.get(@marks[site.mark].end) == ':' { return true }  // This is only for speed.
-
-  if has_lost_amount and @value_after(site) is some(amount) {
-    @text[@marks[site.mark].end..amount.start].has(':')
-  } else {
-    @has_colon(site)
-  }
+fn Scene.is_label(self, site: Site, lost_amount: Size?) -> Bool {
+  end = lost_amount else return @has_colon(site)
+  @text[@marks[site.mark].end..end].has(':')
 }
