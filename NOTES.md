@@ -38,17 +38,14 @@ were read under it. README.md lists the wordings that are misread.
 
 ## Other rules
 The tower
-- A slip holds one tower. Layers are adjacent in order of attachment, so it may be listed from the top
-  down. Layers that attach at the same amount keep the slip's order.
+- A slip holds one tower, which may be listed from the top down.
 - If one layer lies wholly inside another, SPEC.md's difference is reported as it stands. So the
   overlap can be larger than the inner layer, and a gap can be reported above the inner layer although
   the outer one covers it.
-- A layer with no usable attachment has no place in the tower, so its neighbors are adjacent, and each
-  gap says that it may belong there. One with no usable limit is checked against the layer below but
-  not the one above.
+- The neighbors of a layer with no usable attachment are adjacent, and each gap says that it may belong
+  there. One with no usable limit is still checked against the layer below.
 
 Phrases
-- A phrase counts in any sentence but a notice clause.
 - Only whole words match. Case, runs of spaces, hyphens or en dashes between words, and characters
   that can't be seen don't matter.
 - A phrase may wrap onto the next line, even after a hyphen, but not over a blank one. So "Aggregate"
@@ -58,12 +55,9 @@ Phrases
   the next line's phrase. Any other phrase that would take the value before it doesn't wrap into a label.
   Here that's any words that would finish a longer phrase, with a colon after them or after a name, a
   year or linking words, as in "Premium:", "Layer 2:" or "Limit each loss:".
-- Under any other line that ends with "aggregate", "Retention:" is an aggregate retention, and the
-  attachment is reported missing. For rule 13, a value is before the longer phrase only.
-- Only words that are listed together qualify a limit. "Aggregate (limit)", and "aggre-" with "gate
-  limit" on the next line, give the limit.
-- A phrase's length is its count of characters. Of two that overlap and are as long, the earlier
-  wins. A match that lost doesn't displace a third.
+- Otherwise the two lines make one phrase, as "Up to USD 15m aggregate" and "Retention:" do. For rule 13, a
+  value is then before the longer phrase only.
+- A phrase's length is its count of characters. A match that lost doesn't displace a third.
 - "Limit" at the start of a line is read, although the line before ends with "Standard Time", "local
   time" or "Greenwich Mean Time". It's still a time limit if a period follows it ("1,095 days"), or if
   it's on the zone's own line ("the standard time limit"). The same goes for any two `ignore` phrases
@@ -78,19 +72,18 @@ Headings
 - A heading is a `layer` phrase with an ordinal ("First", "2nd", "Top"), a label ("2", "No. 2", "B",
   "IV") or both. It starts a line or a sentence, or has a colon after it. A colon, a semicolon, a closing
   bracket or "|" before it is as good as a full stop.
-- With no colon after it, it isn't a heading straight under a line that ends with "and", "by", "for", "from",
-  "in", "of", "on", "or", "per", "the", "this", "to", "under" or "with", in any case.
+- With no colon after it, it isn't a heading straight under a line that ends with "and", "by", "for",
+  "from", "in", "of", "on", "or", "per", "the", "this", "to", "under" or "with", in any case.
 - It may also end a line that holds only one or two words with capitals before it ("The Second Layer"),
   if that line starts the slip or follows a blank one. Those words aren't part of its name. A word is
   whatever lies between spaces, as "Non-Marine" does.
 - A layer's name is all of its ordinals and its label, as in "Upper Middle Layer", "Working Layer 2",
   "Layer 2.1.3" or "Layer 2(a)". A letter after a space, as in "Layer 2 (a)", is part of it only at
   the end of the line or before a colon.
-- With no ordinal or label, the phrase has to start a line or a sentence, and end the line or have a colon. That
-  layer is named by its position, as are those of a slip with no headings.
+- With no ordinal or label, the phrase has to start a line or a sentence, and end the line or have a
+  colon. That layer is named by its position, as are those of a slip with no headings.
 - "Layer 2" at the start of a line is a heading even if the line before ends with "Excess of Loss" or
   "each".
-- "Layer (2)" isn't a heading. Its terms go to the layer before, and if it has none it goes unnoticed.
 - "Excess Layer 1: USD 5m" is a heading, since the longest phrase decides. "Excess for Layer 1: USD 5m"
   is an attachment.
 - A heading that's repeated goes back to the same layer.
@@ -101,6 +94,7 @@ Amounts
   years may come between a phrase and its amount. A full stop, a comma, a blank line, another phrase
   or another layer's name ends the search. Linking words, ordinals and scales are English, and
   aren't configurable.
+- A term that's followed by another layer's name has no amount.
 - A layer's own name is its heading's words, in any case, so "Layer 1" isn't "First Layer". In a slip
   with no headings, every name is another layer's. Another layer's name may still be a heading.
   Under "Working Layer 1", which has both an ordinal and a label, a term may give the label or not.
@@ -116,26 +110,25 @@ Amounts
 - In a notice clause, an attachment's phrase has no amount. That's where the amount, clear or not, is
   followed by "be notified", "be advised" or "be reported", with only "is", "are", "to", "shall", "must"
   or "will" between. The clause may wrap, but not over a blank line.
-- A notice clause's other words affect the lines beside it as any line's would. Straight above "The
-  Second Layer", it leaves no blank line, so that isn't a heading. One that starts "Euro losses" gives
-  its currency to a bare amount at the end of the line before.
 - A phrase with no amount is taken as prose, and is cited only if the layer lacks that term.
 - Commas mark thousands, and a full stop is the decimal point. Other groupings, ranges and negative
   amounts are refused. Scales such as k, m, mio and bn are read, but amounts in words aren't.
 - A range may be written with a dash or "to". With a space in it, its second number needs a currency,
-  a scale, a comma or five digits, so "USD 5m - 2 reinstatements" isn't one.
+  a scale, a comma or five digits, so "USD 5m - 2 reinstatements" isn't one. But "xs USD 5m - USD 15m
+  aggregate" is.
 - An amount is refused if a second one is next on its line, after spaces, "|", "/", "+", "plus" or
   "or". So a table with a column for each layer is refused. A second amount that names another
   currency is taken as a conversion, and is passed over.
-- Where a line's end or a comma divides two amounts, either's phrase may be an `ignore` phrase. The
-  first has to be a clear amount, and the second's phrase has to take it. So three in a row are refused.
-  So is "250,000" above "Euros 750,000 aggregate", since a currency's name may follow its amount.
-- Where other words come between two amounts, the first counts, as in "USD 5m per risk, USD 10m per
-  event".
-- A currency or a scale in a sentence doesn't count, so "All amounts in thousands" changes nothing.
-- A number is refused if a fraction ("2½m", "2 1/2m", "2 and a half million"), more digits after a
-  sign that isn't ASCII ("2·5m"), a scale that's cut off ("5-million") or a smaller part ("5 million
-  500 thousand") follows it.
+- A line's end, or a comma and a space, divides two amounts that each have a phrase, as in "xs 250,000,
+  750,000 in the aggregate". Either's may be an `ignore` phrase. The first has to be a clear amount of 1,000
+  or more. The second needs a thousands comma or a scale, can't start with "00", and has to be taken by its
+  phrase.
+- Otherwise digits that run on are refused as one amount, as three amounts in a row are, or two if the
+  first line ends with a comma. So is "250,000" above "Euros 750,000 aggregate", since a currency's name
+  may follow its amount.
+- A number is refused if a fraction ("2½m", "2 1/2m", "2 and a half million"), more digits after a sign
+  that isn't ASCII ("2·5m"), a scale that's joined on by punctuation ("5-million") or a smaller part ("5
+  million 500 thousand") follows it.
 - So is one with more zeros after a space ("50 00"), or with its scale in an aside ("5,000 ('000)").
 - An amount under 1,000 that has a currency and no scale is refused if more digits follow it, or a
   word that may be a scale ("EUR 5 Mrd"). That's any word but a linking word, a currency, "all", "and",
@@ -152,17 +145,19 @@ Amounts
   own, though it still counts towards the slip's. No other reason for refusing it is given.
 - "Nil" is zero. Any term but the attachment may be "unlimited". A layer above one whose limit is
   unlimited is reported as an unlimited overlap.
+
+Reinstatements
 - After their phrase, reinstatements are the first count, in digits or in words up to twelve, or "none".
-  They aren't checked against the aggregate.
-- A count's digits in brackets are on its line, and the brackets may be round or square. A year or a
-  rate there, as in "two (100%)", isn't its digits.
+- A count's digits in brackets are on its line, and the brackets may be round or square. If they differ
+  from its word, as in "Two (3)", the term is refused. A year or a rate there, as in "two (100%)", isn't
+  its digits.
 - A count is priced if "free" follows it, or "at" or "@" and a percentage in digits, with or without
   "additional premium". If the first count is priced, each priced count that's joined on by a comma,
-  "and", "plus", "+" or a line's end is added, but not across a blank line. Any other words end the
-  list, and so do a full stop and a semicolon within a line. A first count that isn't priced is the total.
-- But if the first priced count that's joined on to it has its own phrase, those counts are added up. If
-  they come to more, the term has two values, and if their sum is unclear, it's refused. Both values are
-  the same layer's, even in a slip with no headings, or else both are shared.
+  "and", "plus", "+" or a line's end is added. Any phrase between a count and its price has to be on the
+  count's line. A blank line or a repeated label ends the list.
+- A first count that isn't priced is the total. If rule 18 keeps it from being used, the term has two
+  values, or is refused if the sum is unclear. Both values are the same layer's, even in a slip with no
+  headings, or else both are shared.
 - In a list of counts, a line that ends with a full stop, a semicolon or "; and" is as one that ends
   bare. So "Two reinstatements." above "One reinstatement at 100%." is 2.
 - A priced count that's joined on and is unclear ("1.5 at 50%") has the term refused. If it's
@@ -170,11 +165,20 @@ Amounts
 - A period, a date or a rate ("12 months", "one hundred percent") isn't a count. Nor is a number on a
   later line that has a word after it, other than one like "at", "free" or "full", unless it's in both
   words and digits. A range ("1 to 3"), a half and a count of four digits or more are refused.
+- A count before its phrase may be "no" or "unlimited", and have "full" or "free" after it. "7.1
+  Reinstatements", with a point and a capital, is a clause's title. The 2 in "Layers 1 and 2
+  reinstatements" is a layer's.
+- Priced counts are added up with or without the phrase repeated. A line's end doesn't join on a count
+  with its phrase if only one of the two is for all layers (rule 13), unless the list starts below a
+  shared label. So with no headings, "2 reinstatements at 50%" under "Reinstatements for all layers: 1 free"
+  is the layer's own. Nor does it join a count that isn't a term's, as in "Instalments: 4 at 25%".
 
 Lists
-- A value after a marker starts its line for the line above too, so "Limit:" above "(a) USD 5m" is a
-  limit. A marker before anything else changes nothing.
-- A marker may be indented, and a line has only one. A Roman numeral is below 1,000, and in one case.
+- A marker starts its line, may be indented, and has a space after it. It's "-", "–", "•" or "*", or else
+  a letter, a Roman numeral or one or two digits, written as in "a)", "(a)" or "a.". A line has only one,
+  and a Roman numeral is below 1,000 and in one case.
+- A marker is never a value, so "(3) Reinstatements" has no count.
+- A value after a marker starts its line, for the line above too, so "Limit:" above "(a) USD 5m" is a limit.
 - A marker divides two numbers that a line's end alone doesn't. So under "Premium 50,000", "- 750,000 in
   the aggregate" is read, but with no marker the two are refused as one number. For rule 14, that line
   doesn't start with a value, but with the rest of the number.
@@ -186,13 +190,16 @@ Amounts first
   come before the colon. Nor does a phrase look back if another layer's name follows it on its line.
 - An amount that's already an earlier phrase's stays so, even an `ignore` phrase's. That has the amount
   that a limit's phrase would have in its place, before it or after it. So has another layer's name
-  in a term. But such a name, a time zone or "Excess of Loss" that ends a line has none on the next.
+  in a term. But such a name, or an `ignore` phrase whose last word is "time" or "loss", has none on the
+  next line if it ends its own.
 - An amount before "xs", "excess of", "in excess of", or "excess" and an amount, is the limit, except in
   a notice clause. Only spaces, commas and linking words may come between. If the amount starts its line
   or follows a heading, so may line ends, but no blank line.
 - An amount that's joined in the same way to "in the aggregate" or "in the annual aggregate" is the
-  aggregate. It's taken from a limit's phrase, but from no other. After "and", these words leave the
-  limit too, even one from a later "xs".
+  aggregate. It's taken from a limit's phrase, but from no other, so "Limit USD 15m in the aggregate" gives
+  no limit. After "and", these words leave the limit too, even one from a later "xs".
+- These wordings for a limit or an aggregate are English. They have to be in the list, which can't add to
+  them.
 - Any other term's phrase takes the value straight before it on its line, if that starts the line, or
   follows a heading, a comma, a semicolon, "and", "with", "subject to" or another such pair. Punctuation
   such as a dash may come after the heading or the pair.
@@ -209,32 +216,26 @@ Amounts first
   has a colon or follows a term's value. So does "in the aggregate" after an amount that's another phrase's.
 - "Excess" ends a title if it has a capital, isn't first on its line, and has no amount joined before it.
   Above a line with "xs" or the like, it then takes nothing, even if it has a colon or the limit isn't read.
-- A title that ends with "XS" takes the amount below it, and "First Excess: USD 5m xs USD 5m" has no limit.
+- Any other "excess" at a line's end takes the amount below it. So "USD 10m excess" above "USD 5m" is a
+  limit and an attachment.
 - A conversion, a share's closing bracket, the layer's own name or a year may always come between an
   amount and the phrase after it.
 - A number before an amount is passed over if it's plainly a clause's or a name's, as in "1. 5m xs" or
-  "Section 1 USD 5m xs". If only punctuation or "×" is between them, the two are otherwise refused, as in
+  "Section 1 USD 5m xs". Otherwise, if only punctuation or "×" is between, the two are refused, as in
   "2 × USD 5m xs" or "1 - USD 5m xs".
 - An amount isn't read, before its phrase or after it, if it follows a currency's common name, short form or
   sign that no amount is read in ("Swiss francs 5m", "SFr 5m", "MX$5m").
-- A count before its phrase may be "no" or "unlimited", and have "full" or "free" after it. "7.1
-  Reinstatements", with a point and a capital, is a clause's title. The 2 in "Layers 1 and 2
-  reinstatements" is a layer's.
-- Priced counts are added up with or without the phrase repeated. A line's end doesn't join on a count
-  with its phrase if only one of the two is for all layers (rule 13), unless the list starts below a
-  shared label. So with no headings, "2 reinstatements at 50%" under "Reinstatements for all layers: 1 free"
-  is the layer's own. Nor does it join a count that isn't a term's, as in "Instalments: 4 at 25%".
 
 Terms for all layers
 - An `all` phrase at a line's start, with a colon or nothing after it, is no layer, but counts as a
   heading for an amount that follows it. Terms after it are shared, up to the next layer's heading or,
   in a slip with none, the next blank line. A currency line among them counts as one at the slip's top.
-- Where a term could give its own layer's name, an `all` phrase shares that term alone. After both the
-  phrase and the value, as in "Reinstatements: 1 for all layers", it changes nothing.
+- Where a term could give its own layer's name, an `all` phrase shares that term alone.
 - A layer takes a shared term unless it has its own value for it, used or refused, or that term's phrase
   has a colon or digits after it on its line, before any full stop or other phrase. A percentage, a year,
   a layer's number, another phrase's value and a notice clause don't count. So "Retention: USD 5m to be
-  advised" doesn't keep a shared one out.
+  advised" doesn't keep a shared one out, but "The limit applies for 12 months" does. A term that's kept out
+  is reported missing.
 - There, a year may be "2027/28" but has no currency, and a layer's number may be one of "Layers 1, 2
   and 3". A row of dots or a decimal point isn't a full stop, but the one in "approx." is. "Layer" and "all
   layers" are other phrases only where they're headings or end the search for a value.
@@ -247,12 +248,15 @@ Terms for all layers
 - Such a value may be in words ("five million", "2 (two)"), in a currency that isn't read, or bare
   ("5000000"). But bare digits from 1900 to 2099 are a year. "(7)" is a clause's number, and so is "7"
   or "7.1" before an amount's phrase. Before "reinstatements", the 7 of "Clause 7" passes for a count.
-- "Losses over the USD 1m retention are to be notified" keeps no shared attachment out.
-- It gets the value and the findings that it would if the term stood under its first heading, cited
-  where the term does stand. So a shared amount that names no currency has the layer's, even if it
-  stands under another layer's currency line. For rule 5 it's under the line of the layer that takes it.
+- A value straight before its phrase keeps no shared term out if it's another phrase's, a year, a marker,
+  part of a layer's name or in a notice clause, as in "Losses over the USD 1m retention are to be
+  notified".
+- A layer that takes a term gets the value and the findings that it would if the term stood under its
+  first heading, cited where the term does stand. So a shared amount that names no currency has the
+  layer's, even if it stands under another layer's currency line. For rule 5 it's under the line of the
+  layer that takes it.
 - A shared amount counts towards the slip's currency once for each layer that takes it. For a tie, it
-  counts where it stands. One that no layer takes is passed over.
+  counts where it stands.
 
 Shares
 - An amount is a share if "part of" or "p/o" follows it, after only spaces, a comma, an opening
@@ -274,9 +278,8 @@ Currencies
   currency's code, sign or name, which may have brackets or full stops ("Euro (EUR)", "U.S. Dollars"), it
   counts as a heading's currency does, but for all of its layer, wherever in the layer it stands.
 - So does any other that holds just one currency's code in capitals, even twice. "ALL" or "TOP" before a
-  word is English, and "Currency: Canadian Dollars, payable in USD" is USD.
-  Under the rest, an amount with no currency or sign of its own is refused, whatever else
-  its layer is given, and a "$" is what it would be without the line.
+  word is English. Under the rest, such as "Currency: EUR or USD", an amount with no currency or sign of
+  its own is refused, whatever else its layer is given. Such a line doesn't say which dollar a "$" is.
 - In brackets after a heading, any such code, sign or name counts, but "(Top)" and "(All)" are English. So
   does a code that brackets, a comma or " - " set apart from words with no digits ("Real (BRL)"). With no
   brackets, a full name counts at the line's end or before a colon, a comma or a semicolon.
@@ -286,7 +289,6 @@ Currencies
   amounts that depend on which is meant are refused. So are those under a line or a heading whose
   currency is unclear ("francs", "DEM").
 - "$" and "dollars" mean USD unless a code is beside the "$", or the layer is given another dollar.
-  "¥" means JPY.
 - A currency may follow its amount, on the same line or the next. On the same line it may also be in
   brackets, or come after "in", ".-", "/-", a comma, a colon, a dash or "|". After those last four, it's
   prose if any word but a linking word follows ("5m, Euro losses").
@@ -294,12 +296,11 @@ Currencies
   word but a linking word follows ("Canadian business").
 - An amount that's followed by another currency's sign or common name ("5m Swiss francs") is refused.
   So is one with two currencies that can't be the same ("USD 5m EUR", "$5m euros"), unless the second
-  starts an amount of its own ("USD 5m (EUR 4.6m)"). Any other word after it is taken as prose.
+  starts an amount of its own ("USD 5m (EUR 4.6m)").
 
 Short forms
-- With `--short`, a million or more is in millions ("USD 2.25m", "JPY 12,500m"), and a thousand or more
-  in thousands ("GBP 12.5k"), with no spare zeros. A smaller amount has no short form.
-- That goes for the table, a gap's or an overlap's size and the amounts that a finding cites, but not for
-  text that's quoted from the slip.
-- An amount with no exact short form stays in full, and keeps all its currency's decimal places, as in
+- A short form has commas and no spare zeros ("JPY 12,500m").
+- `--short` goes for the table, a gap's or an overlap's size and the amounts that a finding cites, but not
+  for text that's quoted from the slip.
+- An amount with no exact short form keeps all its currency's decimal places, as in
   "KWD 1,000.125".
